@@ -1,0 +1,57 @@
+// The first screen, with a card for each of the user's homes.
+import icons { Icon }
+import locale
+import widgets/dialog
+import ../../src/homes { HomeSummary }
+import ./layout { Field, FormButtons, Shell }
+
+view HomesScreen() at "/" in Shell {
+  live cards = await Server.homes.list()
+  var is_adding = false
+
+  <title>"Your homes"</title>
+  <header>
+    <h1>"Your homes"</h1>
+    <button on.click={@is_adding = true}><Icon name={icons.plus}/>"Add a home"</button>
+  </header>
+  if @cards.is_empty() { <NoHomes/> }
+  <ul class="home-cards">
+    for card in @cards { <HomeCard home={card}/> }
+  </ul>
+  if @is_adding { <NewHomeDialog on.close={@is_adding = false}/> }
+}
+
+view NoHomes() {
+  <div class="empty">
+    <Icon name={icons.house}/>
+    <h2>"No homes yet"</h2>
+    <p>"If you're a cleaner, add a home, list its chores and book a visit."</p>
+    <p>"If you're a client, open the invitation link that your cleaner sent you."</p>
+  </div>
+}
+
+view HomeCard(home: HomeSummary) {
+  <li class="card home-card">
+    <h3>{home.details.name}</h3>
+    <p class="muted">{home.details.address}</p>
+  </li>
+}
+
+// A cleaner works near where they are, so a new home takes their device's time zone.
+fn device_zone() -> Text { locale.zone_name() else "UTC" }
+
+view NewHomeDialog(on.close) {
+  <dialog.Dialog aria-label="New home" on.close={on.close()}>
+    <form
+      on.submit={
+        _ = await Server.homes.add(device_zone(), form)
+        on.close()
+      }
+    >
+      <h2>"Add a home that you clean"</h2>
+      <Field label="Name" name="name" placeholder="The Okafors" required autocomplete="off"/>
+      <Field label="Address" name="address" autocomplete="off"/>
+      <FormButtons submit="Add home" on.cancel={on.close()}/>
+    </form>
+  </dialog.Dialog>
+}

@@ -1,0 +1,45 @@
+// Listing and adding homes.
+import calls
+import server/backend { Tx, User }
+import server/private_rows { Private }
+import ./access
+import ./account
+import ./model/calendar
+import ./model/home { Home, HomeDetails }
+import ./state { State }
+
+const max_homes = 100
+
+pub data HomeSummary { key id: Text, details: HomeDetails, cleaner: Text, may_manage: Bool }
+
+fn summary(user: User, db: State, id: Str) -> HomeSummary {
+  home = access.home_for(db, user, id, :see)
+  HomeSummary {
+    id,
+    details: home.details,
+    cleaner: account.name_of(db, home.cleaner_id),
+    may_manage: access.may(user, home, :manage),
+  }
+}
+
+export query list(user: User, db: State) -> List<HomeSummary> {
+  access.home_ids(db, user).map(id => summary(user, db, id))
+}
+
+// Whoever adds a home is its cleaner. This returns its id.
+export mutation add(
+  user: User,
+  edit db: State,
+  edit tx: Tx,
+  zone: Text,
+  details: HomeDetails,
+) -> Text {
+  calendar.check_zone(zone)
+  if access.home_ids(db, user).size >= max_homes {
+    fail calls.invalid("You can have up to {max_homes} homes. Delete one that you no longer clean.")
+  }
+
+  id = tx.new_id()
+  db.homes.insert(id, Private(id, Home { cleaner_id: user.id, details, zone }))
+  id
+}

@@ -1,0 +1,46 @@
+import test_tabs { css, open_tab }
+import server/scenarios { anonymous, kill, start }
+import ./account { join_by_form, joined }
+import ./main { play }
+
+with scenarios
+
+test "a cleaner joins, and adds their first home" with test_tabs {
+  play(() => {
+    tab = open_tab("/")
+    join_by_form(tab, "rosa")
+    expect tab.is_visible("No homes yet")
+    tab.click("Add a home")
+    tab.type("Name", " ")
+    tab.click("Add home")
+    expect tab.is_visible("Name the home, in up to 60 characters.")
+    tab.type("Name", "Elm Road")
+    tab.click("Add home")
+    tab.visit("/")
+    expect tab.texts(css(".home-card h3")) == ["Elm Road"]
+  })
+}
+
+test "a home is added once, even if the call is repeated after a crash" {
+  play(() => {
+    rosa = joined("rosa")
+    same_call = rosa.with_header("idempotency-key", "first-home")
+    id = same_call.send(Server.homes.add("UTC", HomeDetails { name: "Elm Road" }))
+    kill()
+    start([])
+    expect same_call.send(Server.homes.add("UTC", HomeDetails { name: "Elm Road" })) == id
+    expect rosa.send(Server.homes.list()).size == 1
+    expect joined("mal").send(Server.homes.list()).is_empty()
+    expect anonymous().send(Server.homes.list()) fails e and e.kind is :signed_out
+  })
+}
+
+test "a home needs a real time zone, and one cleaner can't add them without end" {
+  play(() => {
+    (rosa, details) = (joined("rosa"), HomeDetails { name: "Elm Road" })
+    expect rosa.send(Server.homes.add("Mars/Olympus", details)) fails e
+      and e.message == "We don't know that time zone."
+    for _ in 0..100 { _ = rosa.send(Server.homes.add("UTC", details)) }
+    expect rosa.send(Server.homes.add("UTC", details)) fails e and e.message.contains("100 homes")
+  })
+}

@@ -1,0 +1,27 @@
+// A home, and who belongs to it. All that's needed to plan a visit is in this one value, so the
+// rules that tie its parts together can be stated on its type.
+
+pub type HomeName = Text
+  where not it.is_blank() and it.char_count() <= 60, "Name the home, in up to 60 characters."
+
+pub type Address = Text where it.char_count() <= 200, "Keep the address to 200 characters."
+pub type Note = Text where it.char_count() <= 1_000, "Keep this to 1,000 characters."
+
+pub data HomeDetails { name: HomeName, address: Address = "", notes: Note = "" }
+
+pub type Role = cleaner | client
+
+pub data Home {
+  cleaner_id: Text,
+  details: HomeDetails,
+  zone: Text,  // Its name in the tz database. Every date and time for this home is in that zone.
+  client_ids: List<Text> = [],
+}
+
+pub fn Home.role_of(self, user_id: Str) -> Role? {
+  claim (result is some(:cleaner)) == (user_id == @cleaner_id)
+  claim (result is none) == (user_id != @cleaner_id and not @client_ids.has(user_id))
+
+  if user_id == @cleaner_id { return :cleaner }
+  if @client_ids.has(user_id) { :client } else { none }
+}
