@@ -10,6 +10,26 @@
 
 .brand { font-family: var(--font-heading); font-size: 1.2rem }
 .account { display: flex; align-items: center; gap: 0.5rem; color: inherit; text-decoration: none }
+.home-heading { justify-content: start; flex-wrap: nowrap; gap: 0.5rem }
+.home-panel { display: grid; grid-template-columns: minmax(0, 1fr); gap: 1.25rem }
+h1, h2, h3, b { overflow-wrap: anywhere }
+b { font-weight: 600 }
+
+/* Each room has a hue, which tints its icon and its stretch of a visit's time bar. */
+.room-kitchen { --hue: 75 }
+.room-bathroom { --hue: 225 }
+.room-bedroom { --hue: 300 }
+.room-living { --hue: 35 }
+.room-laundry { --hue: 350 }
+.room-whole_home { --hue: 160 }
+
+[class*="room-"] {
+  --room-tint: light-dark(oklch(90% 0.065 var(--hue)), oklch(38% 0.06 var(--hue)));
+  --room-ink: light-dark(oklch(36% 0.08 var(--hue)), oklch(92% 0.05 var(--hue)));
+}
+
+.named { display: flex; align-items: center; gap: 0.7rem }
+.field-pairs { display: grid; grid-template-columns: repeat(2, minmax(0, 1fr)); gap: 1rem; align-items: start }
 
 .sign-in { width: 100%; max-width: 24rem; margin-inline: auto }
 .signed-out { visibility: hidden }

@@ -1,10 +1,12 @@
 import server/access_test { Customer }
-import server/scenarios { anonymous }
+import server/scenarios { TestClient, anonymous }
 import server/two_worlds
 import ./account { joined }
 import ./main { play }
+import ./model/chore { weekly }
 import ./model/home { HomeDetails, HomeName }
 import ./homes
+import ./chores
 
 with scenarios
 
@@ -38,6 +40,12 @@ test "nothing tells an outsider where a home's key is kept" {
 fn set_up_users(name: Str) -> Customer {
   (user, signed_out) = (joined(name), joined("old-{name}"))
   expect signed_out.post("/_calls/sign_out", "").status() == 204
-  _ = user.send(Server.homes.add("UTC", HomeDetails { name: HomeName.of(name) else never }))
+  _ = add_home(user, HomeName.of(name) else never)
   Customer { people: [user], refused: [(signed_out, "/_calls/account/my_name")] }
+}
+
+fn add_home(cleaner: TestClient, name: HomeName) -> Text {
+  id = cleaner.send(Server.homes.add("UTC", HomeDetails { name }))
+  cleaner.send(Server.chores.add(id, weekly(name, 30, 1)))
+  id
 }

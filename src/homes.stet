@@ -26,6 +26,8 @@ export query list(user: User, db: State) -> List<HomeSummary> {
   access.home_ids(db, user).map(id => summary(user, db, id))
 }
 
+export query one(user: User, db: State, home_id: Text) -> HomeSummary { summary(user, db, home_id) }
+
 // Whoever adds a home is its cleaner. This returns its id.
 export mutation add(
   user: User,

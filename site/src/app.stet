@@ -4,6 +4,7 @@ import calls { CallError }
 import site
 import ./layout { Narrow }
 import ./account_screen
+import ./chores_screen
 import ./homes_screen
 import ./reset_screens
 import ./sign_in { SignInForm }

@@ -1,6 +1,7 @@
 // The first screen, with a card for each of the user's homes.
 import icons { Icon }
 import locale
+import router
 import widgets/dialog
 import ../../src/homes { HomeSummary }
 import ./layout { Field, FormButtons, Shell }
@@ -32,7 +33,7 @@ view NoHomes() {
 
 view HomeCard(home: HomeSummary) {
   <li class="card home-card">
-    <h3>{home.details.name}</h3>
+    <h3><a href="/homes/{home.id}/chores">{home.details.name}</a></h3>
     <p class="muted">{home.details.address}</p>
   </li>
 }
@@ -44,8 +45,8 @@ view NewHomeDialog(on.close) {
   <dialog.Dialog aria-label="New home" on.close={on.close()}>
     <form
       on.submit={
-        _ = await Server.homes.add(device_zone(), form)
-        on.close()
+        id = await Server.homes.add(device_zone(), form)
+        router.push("/homes/{id}/chores")
       }
     >
       <h2>"Add a home that you clean"</h2>

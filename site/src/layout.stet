@@ -51,9 +51,9 @@ pub view Shell(children: view()) in Layout {
 pub view Field(label: Str, ...input) {<div><label>{label} <input .../></label></div>}
 
 // The buttons at the end of a dialog's form.
-pub view FormButtons(submit: Str, on.cancel) {
+pub view FormButtons(submit: Str, cancel: Str = "Cancel", on.cancel) {
   <footer>
-    <button type="button" on.click={on.cancel()}>"Cancel"</button>
+    <button type="button" on.click={on.cancel()}>{cancel}</button>
     <button class="primary">{submit}</button>
   </footer>
 }

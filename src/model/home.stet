@@ -1,5 +1,12 @@
 // A home, and who belongs to it. All that's needed to plan a visit is in this one value, so the
 // rules that tie its parts together can be stated on its type.
+part home_chores
+
+import calls
+import time { Date }
+import unicode
+import ./calendar
+import ./chore { Chore, ChoreDetails }
 
 pub type HomeName = Text
   where not it.is_blank() and it.char_count() <= 60, "Name the home, in up to 60 characters."
@@ -16,7 +23,10 @@ pub data Home {
   details: HomeDetails,
   zone: Text,  // Its name in the tz database. Every date and time for this home is in that zone.
   client_ids: List<Text> = [],
+  chores: List<Chore> = [],  // In the order that they were added.
 }
+
+pub fn Home.date_at(self, now: Moment) -> Date { calendar.date_at(@zone, now) }
 
 pub fn Home.role_of(self, user_id: Str) -> Role? {
   claim (result is some(:cleaner)) == (user_id == @cleaner_id)

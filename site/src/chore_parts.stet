@@ -1,0 +1,23 @@
+// The small pieces that show a chore, wherever it's listed.
+import icons { Icon }
+import ../../share/rooms { Room }
+import ../../share/wording
+
+pub view RoomIcon(room: Room) {
+  <span class="room-icon room-{room.name}" role="img" aria-label={room.label}>
+    match room {
+      :kitchen => <Icon name={icons.cooking_pot}/>
+      :bathroom => <Icon name={icons.bath}/>
+      :bedroom => <Icon name={icons.bed_double}/>
+      :living => <Icon name={icons.sofa}/>
+      :laundry => <Icon name={icons.shirt}/>
+      :whole_home => <Icon name={icons.house}/>
+    }
+  </span>
+}
+
+pub view Lateness(days_overdue: Int) {
+  <span class="lateness" class.late={days_overdue > 0} class.very-late={days_overdue >= 14}>
+    {wording.lateness(days_overdue)}
+  </span>
+}

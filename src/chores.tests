@@ -1,0 +1,83 @@
+import test_tabs { css }
+import server/scenarios
+import ./main { play }
+import ./model/chore { ChoreName, weekly }
+import ./scene { elm_road }
+
+with scenarios
+
+test "the table shows each chore's figures, most overdue first" with test_tabs {
+  play(() => {
+    home = elm_road()
+    tab = home.open(home.cleaner, "chores")
+    expect tab.texts(css("tbody b")) == ["Bath", "Mop", "Dust", "Beds", "Oven", "Windows"]
+    expect tab.texts(css("tbody td"))[..6]
+      == ["Bath", "Whole home", "1 h", "Every week", "Feb 2, 2027", "20 days overdue"]
+    expect tab.texts(css(".lateness"))[3..] == ["1 day overdue", "Due", "Not due for 3 days"]
+  })
+}
+
+test "a cleaner adds a common chore, edits it and removes it" with test_tabs {
+  play(() => {
+    home = elm_road()
+    tab = home.open(home.cleaner, "chores")
+    tab.click("Add a chore")
+    tab.click("Ironing")
+    tab.type("Last done, if known", "2027-03-02")
+    tab.click("Add chore")
+    expect tab.is_visible("That day hasn't come yet.")
+    tab.type("Last done, if known", "")
+    tab.click("Add chore")
+    tab.click("Close")
+    expect home.chore("Ironing").details
+      == ChoreDetails { name: "Ironing", room: :laundry, minutes: 40, every_days: 21 }
+
+    tab.click("Edit Ironing")
+    tab.type("Minutes it takes", "0")
+    tab.click("Save")
+    expect tab.is_visible("Enter from 1 to 720 minutes.")
+    tab.type("Minutes it takes", "75")
+    tab.click("Save")
+    expect tab.is_visible("1 h 15 min")
+
+    tab.click("Remove Ironing")
+    tab.click("Remove")
+    expect tab.texts(css("tbody b")) == ["Bath", "Mop", "Dust", "Beds", "Oven", "Windows"]
+  })
+}
+
+test "a screen that's out of date can't overwrite or remove a chore" {
+  play(() => {
+    home = elm_road()
+    oven = home.chore("Oven")
+    update = Server.chores.update(home.id, oven.id, Edit.of(oven.details, weekly("Oven", 55, 0)))
+    stale = Server.chores.update(home.id, oven.id, Edit.of(oven.details, weekly("Hob", 5, 0)))
+    _ = home.cleaner.send(update)
+    expect home.cleaner.send(stale) fails e and e.code == "changed_elsewhere"
+    expect home.cleaner.send(Server.chores.remove(home.id, oven.id, Seen.of(oven.details))) fails e
+      and e.code == "changed_elsewhere"
+  })
+}
+
+test "chores have different names, and there's a limit on them" {
+  play(() => {
+    home = elm_road()
+    expect home.cleaner.send(Server.chores.add(home.id, weekly(" OVEN", 5, 0))) fails e
+      and e.message == "This home already has a chore with that name."
+    for number in 6..120 {
+      home.cleaner.send(
+        Server.chores.add(home.id, weekly(ChoreName.of("{number}") else never, 5, 0))
+      )
+    }
+
+    expect home.cleaner.send(Server.chores.add(home.id, weekly("More", 5, 0))) fails e
+      and e.message == "A home can have up to 120 chores."
+  })
+}
+
+test "days are counted by the home's own calendar" {
+  // At 09:00 UTC on March 1, it's still February 28 in Honolulu.
+  play(() => {
+    expect elm_road(zone: "Pacific/Honolulu").chore("Bath").days_overdue == 19
+  })
+}

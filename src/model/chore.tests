@@ -1,0 +1,27 @@
+// Scenes start on Monday, March 1, 2027, so the tests count their days from there.
+pub fn march(day: Int) -> Date { Date.of(2027, 3, 1)?.plus_days(day - 1) else never }
+
+// A weekly chore that's this many days overdue on March 1.
+pub fn weekly(name: ChoreName, minutes: Minutes, overdue: Int) -> ChoreDetails {
+  ChoreDetails { name, minutes, every_days: 7, last_done: march(1 - 7 - overdue) }
+}
+
+// Its id is its name.
+pub fn saved(details: ChoreDetails) -> Chore {
+  Chore { id: details.name, details, added_on: march(1) }
+}
+
+test "a chore is due one interval after it was last done" {
+  oven = saved(ChoreDetails { name: "Oven", minutes: 45, every_days: 10, last_done: march(2) })
+  expect [11, 12, 15].map(day => oven.days_overdue(march(day))) == [-1, 0, 3]
+}
+
+test "a chore that has never been done is due when it's added" {
+  expect saved(ChoreDetails { name: "Oven", minutes: 45, every_days: 90 }).days_overdue(march(4))
+    == 3
+}
+
+test "the most overdue come first, and a tie goes to the one that was added first" {
+  chores = [weekly("Dust", 5, 2), weekly("Oven", 5, -1), weekly("Bath", 5, 2), weekly("Mop", 5, 9)]
+  expect most_overdue_first(chores.map(saved)).map(it => it.id) == ["Mop", "Dust", "Bath", "Oven"]
+}

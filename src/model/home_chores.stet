@@ -1,0 +1,36 @@
+// Changes to a home's list of chores.
+part of home
+
+const max_chores = 120
+
+pub fn Home.chore(self, id: Str) -> Chore {
+  @chores.first_where(it => it.id == id) else fail calls.not_found("That chore has been removed.")
+}
+
+pub fn Home.add_chore(edit self, id: Str, details: ChoreDetails, now: Moment) {
+  if @chores.size >= max_chores {
+    fail calls.invalid("A home can have up to {max_chores} chores.")
+  }
+
+  @check_details(id, details, now)
+  @chores.push(Chore { id, details, added_on: @date_at(now) })
+}
+
+pub fn Home.change_chore(edit self, id: Str, details: ChoreDetails, now: Moment) {
+  @check_details(id, details, now)
+  @chores = @chores.map(it => if it.id == id { Chore { ..it, details } } else { it })
+}
+
+pub fn Home.remove_chore(edit self, id: Str) { @chores.retain(it => it.id != id) }
+
+fn Home.check_details(self, id: Str, details: ChoreDetails, now: Moment) {
+  // A pin names the chores that it pushes out, so each name has to mean one chore.
+  name_key = unicode.name_key(details.name)
+  if @chores.any(it => it.id != id and unicode.name_key(it.details.name) == name_key) {
+    fail calls.invalid("This home already has a chore with that name.", field: "name")
+  }
+
+  if details.last_done is some(day) and day > @date_at(now) {
+    fail calls.invalid("That day hasn't come yet.", field: "last_done")
+  }
+}
