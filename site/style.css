@@ -30,6 +30,17 @@ b { font-weight: 600 }
 
 .named { display: flex; align-items: center; gap: 0.7rem }
 .field-pairs { display: grid; grid-template-columns: repeat(2, minmax(0, 1fr)); gap: 1rem; align-items: start }
+.eyebrow { color: var(--primary-text); font-size: 0.75rem; font-weight: 600; letter-spacing: 0.06em; text-transform: uppercase }
+
+/* Two lists side by side, or one above the other on a phone. */
+.halves { display: grid; grid-template-columns: repeat(auto-fit, minmax(min(22rem, 100%), 1fr)); gap: 2rem 3rem; align-items: start }
+.halves > section { display: grid; grid-template-columns: minmax(0, 1fr); gap: 0.4rem; margin: 0; padding: 0; border: 0 }
+.halves h2 { font-size: 1.25rem }
+
+.rows { margin: 0; padding: 0; list-style: none }
+.rows > li { display: flex; align-items: center; gap: 0.75rem; margin: 0; padding-block: 0.65rem }
+.rows > li + li { border-top: 1px solid var(--border) }
+.words { display: grid; flex: 1; min-width: 0 }
 
 .sign-in { width: 100%; max-width: 24rem; margin-inline: auto }
 .signed-out { visibility: hidden }

@@ -1,3 +1,4 @@
+import calls { Edit, Seen }
 import server/access_test { Customer }
 import server/scenarios { TestClient, anonymous }
 import server/two_worlds
@@ -5,8 +6,10 @@ import ./account { joined }
 import ./main { play }
 import ./model/chore { weekly }
 import ./model/home { HomeDetails, HomeName }
+import ./scene { TestHome, on_day }
 import ./homes
 import ./chores
+import ./visits
 
 with scenarios
 
@@ -44,8 +47,18 @@ fn set_up_users(name: Str) -> Customer {
   Customer { people: [user], refused: [(signed_out, "/_calls/account/my_name")] }
 }
 
-fn add_home(cleaner: TestClient, name: HomeName) -> Text {
+// This makes the calls whose arguments the test can't work out by itself.
+fn add_home(cleaner: TestClient, name: HomeName) -> TestHome {
   id = cleaner.send(Server.homes.add("UTC", HomeDetails { name }))
-  cleaner.send(Server.chores.add(id, weekly(name, 30, 1)))
-  id
+  home = TestHome { id, cleaner }.booked()
+  for chore_name in [name, "Spare"] {
+    cleaner.send(Server.chores.add(id, weekly(chore_name, 30, 1)))
+  }
+
+  spare = home.chore("Spare")
+  _ = cleaner.send(Server.chores.update(id, spare.id, Edit.of(spare.details, spare.details)))
+  cleaner.send(Server.chores.remove(id, spare.id, Seen.of(spare.details)))
+  cleaner.send(Server.visits.cancel(id, home.visit().id, Seen.of(on_day(1))))
+  home.booked().rebook(on_day(20))
+  home
 }

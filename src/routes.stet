@@ -5,8 +5,10 @@ import ./account
 import ./account_mail
 import ./chores
 import ./homes
+import ./next_visit
 import ./reset
 import ./state { database }
+import ./visits
 
 // To keep one user from filling the server, add `calls_per_tenant` (`stet doc OVERLOAD`).
 pub fn config() -> http.Config {
@@ -20,7 +22,9 @@ pub fn add(edit router: backend.Router) {
   account.add_routes(edit router)
   chores.add_routes(edit router)
   homes.add_routes(edit router)
+  next_visit.add_routes(edit router)
   reset.add_routes(edit router)
+  visits.add_routes(edit router)
   backend.add_sign_out(edit router, database)
   router.background(() => account_mail.send_codes(database))
   router.background(() => account_mail.send_links(database))

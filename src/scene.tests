@@ -1,11 +1,16 @@
 // The home that most scenes are played in.
+import calls { Edit }
 import test_tabs { BrowserTab }
+import time { TimeOfDay }
 import server/scenarios { TestClient }
 import ./account { joined }
 import ./chores { ListedChore }
 import ./homes
-import ./model/chore { weekly }
+import ./model/chore { march, weekly }
 import ./model/home { HomeDetails }
+import ./model/visit { Booking }
+import ./next_visit { NextVisit }
+import ./visits
 
 pub data TestHome { id: Text, cleaner: TestClient }
 
@@ -36,4 +41,24 @@ pub fn TestHome.chores(self) -> List<ListedChore> { @cleaner.send(Server.chores.
 
 pub fn TestHome.chore(self, name: Str) -> ListedChore {
   copy (@chores().first_where(it => it.details.name == name) else panic("there's no such chore"))
+}
+
+// Three hours from 10:00 on that day of March, every week.
+pub fn on_day(day: Int) -> Booking {
+  Booking { day: march(day), time: TimeOfDay.of(10, 0, 0) else never }
+}
+
+// The visit starts an hour after the scene does. Bath, Mop, Dust and Beds take 170 of its minutes.
+pub fn TestHome.booked(self) -> TestHome {
+  @cleaner.send(Server.visits.book(@id, on_day(1)))
+  self
+}
+
+pub fn TestHome.visit(self) -> NextVisit {
+  @cleaner.send(Server.next_visit.show(@id)) else panic("no visit is booked")
+}
+
+pub fn TestHome.rebook(self, booking: Booking) {
+  visit = @visit()
+  _ = @cleaner.send(Server.visits.rebook(@id, visit.id, Edit.of(visit.booking, booking)))
 }

@@ -8,6 +8,7 @@ import ./chores_screen
 import ./homes_screen
 import ./reset_screens
 import ./sign_in { SignInForm }
+import ./visit_screen
 
 // The page's settings, which an ordinary app leaves as they are.
 const config = site.Config {}

@@ -2,6 +2,7 @@
 import icons { Icon }
 import ../../share/rooms { Room }
 import ../../share/wording
+import ../../src/chores { ListedChore }
 
 pub view RoomIcon(room: Room) {
   <span class="room-icon room-{room.name}" role="img" aria-label={room.label}>
@@ -20,4 +21,11 @@ pub view Lateness(days_overdue: Int) {
   <span class="lateness" class.late={days_overdue > 0} class.very-late={days_overdue >= 14}>
     {wording.lateness(days_overdue)}
   </span>
+}
+
+pub view ChoreFacts(chore: ListedChore) {
+  <small class="facts muted">
+    "{wording.minutes(chore.details.minutes)} · "
+    <Lateness days_overdue={chore.days_overdue}/>
+  </small>
 }

@@ -6,12 +6,13 @@ import ../../src/homes
 import ./layout { Shell }
 
 table Section | label: Str {
+  visit       | "Next visit"
   chores      | "Chores"
 }
 
 pub view HomeLayout(home_id: Text, children: view()) at "/homes/{home_id}" in Shell {
   live home = await Server.homes.one(home_id)
-  live section = Section.from_name(router.segments().last() else "") else :chores
+  live section = Section.from_name(router.segments().last() else "") else :visit
 
   <title>"{@home.details.name}: {@section.label}"</title>
   <header class="home-heading">

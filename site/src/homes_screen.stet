@@ -33,7 +33,7 @@ view NoHomes() {
 
 view HomeCard(home: HomeSummary) {
   <li class="card home-card">
-    <h3><a href="/homes/{home.id}/chores">{home.details.name}</a></h3>
+    <h3><a href="/homes/{home.id}/visit">{home.details.name}</a></h3>
     <p class="muted">{home.details.address}</p>
   </li>
 }

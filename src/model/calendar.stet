@@ -1,8 +1,8 @@
 // Dates and times as a home's own clocks show them.
 import calls
-import time { Date }
+import time { Date, TimeOfDay }
 import tzdata
-import zone { Zone }
+import zone { LocalTime, Zone }
 
 pub fn check_zone(name: Str) {
   if tzdata.load(name) is none { fail calls.invalid("We don't know that time zone.") }
@@ -14,4 +14,12 @@ fn saved_zone(name: Str) -> Zone {
 
 pub fn date_at(zone_name: Str, moment: Moment) -> Date {
   saved_zone(zone_name).to_local(moment).date
+}
+
+// When the clocks change, a time that they repeat is taken the first time, and one that they skip
+// moves forward.
+pub fn moment_at(zone_name: Str, date: Date, time: TimeOfDay) -> Moment {
+  match saved_zone(zone_name).to_moment(LocalTime { date, time }) {
+    :unique(moment) | :ambiguous(moment, _) | :skipped(_, moment) => moment
+  }
 }

@@ -1,12 +1,14 @@
 // A home, and who belongs to it. All that's needed to plan a visit is in this one value, so the
 // rules that tie its parts together can be stated on its type.
 part home_chores
+part home_visits
 
 import calls
 import time { Date }
 import unicode
 import ./calendar
 import ./chore { Chore, ChoreDetails }
+import ./visit { Booking, Visit }
 
 pub type HomeName = Text
   where not it.is_blank() and it.char_count() <= 60, "Name the home, in up to 60 characters."
@@ -24,6 +26,7 @@ pub data Home {
   zone: Text,  // Its name in the tz database. Every date and time for this home is in that zone.
   client_ids: List<Text> = [],
   chores: List<Chore> = [],  // In the order that they were added.
+  visit: Visit? = none,      // The next one. Only one is booked at a time.
 }
 
 pub fn Home.date_at(self, now: Moment) -> Date { calendar.date_at(@zone, now) }

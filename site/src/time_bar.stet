@@ -1,0 +1,40 @@
+// A visit drawn to scale. The bar is the booked time, and each chore takes its share of it.
+import ../../share/wording
+import ../../src/model/visit { Booking }
+import ../../src/next_visit { VisitChore }
+import ./dates
+
+fn percent(minutes: Int, booked: Int) -> F64 { 100.0 * F64(minutes) / F64(booked) }
+
+// The list below the bar says the same in words, so screen readers skip this.
+pub view TimeBar(planned: [VisitChore], booked: Int) {
+  <div class="time-bar" aria-hidden="true">
+    for item in planned key item.chore.id {
+      details = item.chore.details
+      <div
+        class="stretch room-{details.room.name}"
+        style.width="{percent(details.minutes, booked)}%"
+        data-tip="{details.name}, {wording.minutes(details.minutes)}"
+      >
+        <span class="name">{details.name}</span>
+        <span class="length">"{details.minutes}"<span class="unit">" min"</span></span>
+      </div>
+    }
+  </div>
+}
+
+pub view TimeScale(booking: Booking) {
+  // A mark that's near the end would run into the finishing time.
+  live hours_apart = booking.minutes.ceil_div(240)
+  live marks = [1, 2, 3].map(n => n * @hours_apart * 60).filter(at => at * 4 <= booking.minutes * 3)
+
+  <div class="time-scale" aria-hidden="true">
+    <span>{dates.clock_after(booking, 0)}</span>
+    for at in @marks {
+      <span class="mark" style.left="{percent(at, booking.minutes)}%">
+        {dates.clock_after(booking, at)}
+      </span>
+    }
+    <span>{dates.clock_after(booking, booking.minutes)}</span>
+  </div>
+}

@@ -1,0 +1,21 @@
+// Booking a home's next visit.
+part of home
+
+// A screen may have been open since last week, so a change has to say which visit it's for.
+pub fn Home.visit_with_id(self, id: Str) -> Visit {
+  if @visit is some(visit) and visit.id == id { return visit }
+  fail calls.invalid("That visit has been finished or canceled.")
+}
+
+// Books the next visit, or moves it if there already is one.
+pub fn Home.book(edit self, new_id: Str, booking: Booking, now: Moment) {
+  if booking.day < @date_at(now) and @visit?.booking.day != booking.day {
+    fail calls.invalid("That day has already passed.", field: "day")
+  }
+
+  starts_at = calendar.moment_at(@zone, booking.day, booking.time)
+  @visit = match @visit {
+    some(visit) => Visit { ..visit, booking, starts_at }
+    none => Visit { id: new_id, booking, starts_at }
+  }
+}

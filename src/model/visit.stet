@@ -1,0 +1,12 @@
+// A visit that has been booked, and not yet finished.
+import time { Date, TimeOfDay }
+import /share/repeats { Repeat }
+import ./chore { Minutes }
+
+pub data Booking { day: Date, time: TimeOfDay, minutes: Minutes = 180, repeat: Repeat = :weekly }
+
+pub data Visit {
+  id: Text,
+  booking: Booking,
+  starts_at: Moment,  // The booking's day and time, in the home's zone.
+}

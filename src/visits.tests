@@ -1,0 +1,61 @@
+import test_tabs { css }
+import server/scenarios
+import ./main { play }
+import ./model/chore { march }
+import ./scene { elm_road, on_day }
+
+with scenarios
+
+test "a booked visit is filled with the most overdue chores that fit" with test_tabs {
+  play(() => {
+    home = elm_road()
+    tab = home.open(home.cleaner, "visit")
+    tab.click("Book a visit")
+    tab.type("Day", "2027-02-28")
+    tab.type("Start time", "10:00")
+    tab.click("Book")
+    expect tab.is_visible("That day has already passed.")
+    tab.type("Day", "2027-03-03")
+    tab.click("Book")
+
+    expect tab.is_visible("Wednesday, Mar 3") and tab.is_visible("2 h 50 min of 3 h planned")
+    expect tab.texts(css(".planned b")) == ["Bath", "Mop", "Dust", "Beds"]
+    expect tab.texts(css(".left-out b")) == ["Oven", "Windows"]
+    expect tab.texts(css(".left-out .facts"))
+      == ["50 min · 2 days overdue", "2 h 20 min · Not due for 1 day"]
+    expect tab.texts(css(".time-scale span")) == ["10:00 AM", "11:00 AM", "12:00 PM", "1:00 PM"]
+  })
+}
+
+test "a shorter visit is planned again and drawn to scale, and can be canceled" with test_tabs {
+  play(() => {
+    home = elm_road().booked()
+    tab = home.open(home.cleaner, "visit")
+    tab.click("Visit options")
+    tab.click("Change the day or length")
+    tab.type("Minutes booked", "100")
+    tab.click("Save")
+    expect tab.is_visible("10:00 AM to 11:40 AM · 1 h 30 min of 1 h 40 min planned")
+    expect tab.texts(css(".stretch .name")) == ["Bath", "Dust"]
+    expect tab.attribute(css(".stretch:first-child"), "style")?.contains("width: 60%") == true
+    expect tab.attribute(css(".stretch:last-child"), "style")?.contains("width: 30%") == true
+
+    tab.click("Visit options")
+    tab.click("Cancel the visit")
+    tab.click("Cancel it")
+    expect tab.is_visible("No visit is booked")
+  })
+}
+
+test "a screen that's out of date can't book over a visit, or cancel one that has moved" {
+  play(() => {
+    home = elm_road().booked()
+    (rosa, visit) = (home.cleaner, home.visit())
+    expect rosa.send(Server.visits.book(home.id, on_day(9))) fails e
+      and e.message == "The next visit is already booked."
+    home.rebook(on_day(5))
+    expect rosa.send(Server.visits.cancel(home.id, visit.id, Seen.of(visit.booking))) fails e
+      and e.code == "changed_elsewhere"
+    expect home.visit().booking.day == march(5)
+  })
+}
