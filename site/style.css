@@ -28,6 +28,7 @@ b { font-weight: 600 }
   --room-ink: light-dark(oklch(36% 0.08 var(--hue)), oklch(92% 0.05 var(--hue)));
 }
 
+.typed { white-space: pre-wrap; overflow-wrap: anywhere }
 .named { display: flex; align-items: center; gap: 0.7rem }
 .field-pairs { display: grid; grid-template-columns: repeat(2, minmax(0, 1fr)); gap: 1rem; align-items: start }
 .eyebrow { color: var(--primary-text); font-size: 0.75rem; font-weight: 600; letter-spacing: 0.06em; text-transform: uppercase }

@@ -16,7 +16,9 @@ with scenarios
 // This finds each export by itself, and fails if one lets a user see or change what's another's.
 test "each route keeps users apart" {
   set_time_limit(5m)
-  access_test.run(play, set_up_users, [:shared("/_calls/account/join"), :shared("/_calls/reset/*")])
+  access_test.run(play, set_up_users, [
+    :shared("/_calls/account/join"), :shared("/_calls/reset/*"), :shared("/_calls/homes/zones"),
+  ])
 }
 
 // This plays a scene twice, changing only the secret, and compares all that the outsiders are sent.
@@ -27,14 +29,8 @@ test "nothing tells an outsider where a home's key is kept" {
     _ = worlds.secretly_either(
       owner: rosa,
       outsiders: [mal, anonymous()],
-      () => rosa.post_call(Server.homes.add("UTC", HomeDetails {
-        name: "Oak",
-        notes: "In the shed",
-      })),
-      () => rosa.post_call(Server.homes.add("UTC", HomeDetails {
-        name: "Ash",
-        notes: "Under a pot",
-      })),
+      () => rosa.post_call(Server.homes.add(HomeDetails { name: "Oak", notes: "In the shed" })),
+      () => rosa.post_call(Server.homes.add(HomeDetails { name: "Ash", notes: "Under a pot" })),
     )
   })
 }
@@ -49,7 +45,7 @@ fn set_up_users(name: Str) -> Customer {
 
 // This makes the calls whose arguments the test can't work out by itself.
 fn add_home(cleaner: TestClient, name: HomeName) -> TestHome {
-  id = cleaner.send(Server.homes.add("UTC", HomeDetails { name }))
+  id = cleaner.send(Server.homes.add(HomeDetails { name }))
   home = TestHome { id, cleaner }.booked()
   for chore_name in [name, "Spare"] {
     cleaner.send(Server.chores.add(id, weekly(chore_name, 30, 1)))

@@ -1,5 +1,6 @@
-// Listing and adding homes.
-import calls
+// Listing, adding, changing and deleting homes.
+import calls { Edit, Seen }
+import tzdata
 import server/backend { Tx, User }
 import server/private_rows { Private }
 import ./access
@@ -29,19 +30,33 @@ export query list(user: User, db: State) -> List<HomeSummary> {
 export query one(user: User, db: State, home_id: Text) -> HomeSummary { summary(user, db, home_id) }
 
 // Whoever adds a home is its cleaner. This returns its id.
-export mutation add(
-  user: User,
-  edit db: State,
-  edit tx: Tx,
-  zone: Text,
-  details: HomeDetails,
-) -> Text {
-  calendar.check_zone(zone)
+export mutation add(user: User, edit db: State, edit tx: Tx, details: HomeDetails) -> Text {
+  calendar.check_zone(details.zone)
   if access.home_ids(db, user).size >= max_homes {
     fail calls.invalid("You can have up to {max_homes} homes. Delete one that you no longer clean.")
   }
 
   id = tx.new_id()
-  db.homes.insert(id, Private(id, Home { cleaner_id: user.id, details, zone }))
+  db.homes.insert(id, Private(id, Home { cleaner_id: user.id, details }))
   id
 }
+
+export mutation update(
+  user: User,
+  edit db: State,
+  home_id: Text,
+  change: Edit<HomeDetails>,
+) -> HomeDetails {
+  var home = access.home_for(db, user, home_id, :manage)
+  details = change.over(home.details)
+  home.set_details(details)
+  db.save_home(home_id, home)
+  details
+}
+
+export mutation delete(user: User, edit db: State, home_id: Text, seen: Seen<HomeDetails>) {
+  seen.check_unchanged(access.home_for(db, user, home_id, :manage).details)
+  db.homes.remove(home_id)
+}
+
+export query zones(_user: User) -> List<Text> { tzdata.names() }

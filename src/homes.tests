@@ -2,6 +2,7 @@ import test_tabs { css, open_tab }
 import server/scenarios { anonymous, kill, start }
 import ./account { join_by_form, joined }
 import ./main { play }
+import ./scene { elm_road }
 
 with scenarios
 
@@ -25,10 +26,10 @@ test "a home is added once, even if the call is repeated after a crash" {
   play(() => {
     rosa = joined("rosa")
     same_call = rosa.with_header("idempotency-key", "first-home")
-    id = same_call.send(Server.homes.add("UTC", HomeDetails { name: "Elm Road" }))
+    id = same_call.send(Server.homes.add(HomeDetails { name: "Elm Road" }))
     kill()
     start([])
-    expect same_call.send(Server.homes.add("UTC", HomeDetails { name: "Elm Road" })) == id
+    expect same_call.send(Server.homes.add(HomeDetails { name: "Elm Road" })) == id
     expect rosa.send(Server.homes.list()).size == 1
     expect joined("mal").send(Server.homes.list()).is_empty()
     expect anonymous().send(Server.homes.list()) fails e and e.kind is :signed_out
@@ -38,9 +39,26 @@ test "a home is added once, even if the call is repeated after a crash" {
 test "a home needs a real time zone, and one cleaner can't add them without end" {
   play(() => {
     (rosa, details) = (joined("rosa"), HomeDetails { name: "Elm Road" })
-    expect rosa.send(Server.homes.add("Mars/Olympus", details)) fails e
+    expect rosa.send(Server.homes.add(HomeDetails { ..details, zone: "Mars/Olympus" })) fails e
       and e.message == "We don't know that time zone."
-    for _ in 0..100 { _ = rosa.send(Server.homes.add("UTC", details)) }
-    expect rosa.send(Server.homes.add("UTC", details)) fails e and e.message.contains("100 homes")
+    for _ in 0..100 { _ = rosa.send(Server.homes.add(details)) }
+    expect rosa.send(Server.homes.add(details)) fails e and e.message.contains("100 homes")
+  })
+}
+
+test "a cleaner edits a home, and then deletes it" with test_tabs {
+  play(() => {
+    home = elm_road().booked()
+    tab = home.open(home.cleaner, "details")
+    tab.type("Name", "Oak Lane")
+    tab.type("Time zone", "honol")
+    tab.click("Pacific/Honolulu")
+    tab.click("Save")
+    expect tab.texts(css("h1")) == ["Oak Lane"]
+    expect home.cleaner.send(Server.homes.one(home.id)).details.zone == "Pacific/Honolulu"
+
+    tab.click("Delete this home")
+    tab.click("Delete")
+    expect tab.is_visible("No homes yet")
   })
 }

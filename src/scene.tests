@@ -18,7 +18,7 @@ pub data TestHome { id: Text, cleaner: TestClient }
 // They're added in another order, so that a list that isn't sorted is noticed.
 pub fn elm_road(zone: Str = "UTC") -> TestHome {
   cleaner = joined("rosa")
-  id = cleaner.send(Server.homes.add(zone, HomeDetails { name: "Elm Road" }))
+  id = cleaner.send(Server.homes.add(HomeDetails { name: "Elm Road", zone }))
   for details in [
     weekly("Oven", 50, 0),
     weekly("Dust", 30, 5),

@@ -4,12 +4,7 @@ import ./model/home { HomeDetails }
 
 // Rosa cleans it, and Ann lives there.
 fn elm_road() -> Home {
-  Home {
-    cleaner_id: "rosa",
-    details: HomeDetails { name: "Elm Road" },
-    zone: "UTC",
-    client_ids: ["ann"],
-  }
+  Home { cleaner_id: "rosa", details: HomeDetails { name: "Elm Road" }, client_ids: ["ann"] }
 }
 
 fn is_allowed(user_id: Str, first: Home = elm_road(), make_edit: fn(edit State)) -> Bool {

@@ -5,6 +5,7 @@ import site
 import ./layout { Narrow }
 import ./account_screen
 import ./chores_screen
+import ./details_screen
 import ./homes_screen
 import ./reset_screens
 import ./sign_in { SignInForm }

@@ -8,6 +8,7 @@ import ./layout { Shell }
 table Section | label: Str {
   visit       | "Next visit"
   chores      | "Chores"
+  details     | "Details"
 }
 
 pub view HomeLayout(home_id: Text, children: view()) at "/homes/{home_id}" in Shell {

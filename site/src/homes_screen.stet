@@ -45,13 +45,14 @@ view NewHomeDialog(on.close) {
   <dialog.Dialog aria-label="New home" on.close={on.close()}>
     <form
       on.submit={
-        id = await Server.homes.add(device_zone(), form)
+        id = await Server.homes.add(form)
         router.push("/homes/{id}/chores")
       }
     >
       <h2>"Add a home that you clean"</h2>
       <Field label="Name" name="name" placeholder="The Okafors" required autocomplete="off"/>
       <Field label="Address" name="address" autocomplete="off"/>
+      <input type="hidden" name="zone" form-value={device_zone()}/>
       <FormButtons submit="Add home" on.cancel={on.close()}/>
     </form>
   </dialog.Dialog>

@@ -16,20 +16,24 @@ pub type HomeName = Text
 pub type Address = Text where it.char_count() <= 200, "Keep the address to 200 characters."
 pub type Note = Text where it.char_count() <= 1_000, "Keep this to 1,000 characters."
 
-pub data HomeDetails { name: HomeName, address: Address = "", notes: Note = "" }
+pub data HomeDetails {
+  name: HomeName,
+  address: Address = "",
+  notes: Note = "",
+  zone: Text = "UTC",  // Its name in the tz database. All of the home's dates and times are in it.
+}
 
 pub type Role = cleaner | client
 
 pub data Home {
   cleaner_id: Text,
   details: HomeDetails,
-  zone: Text,  // Its name in the tz database. Every date and time for this home is in that zone.
   client_ids: List<Text> = [],
   chores: List<Chore> = [],  // In the order that they were added.
   visit: Visit? = none,      // The next one. Only one is booked at a time.
 }
 
-pub fn Home.date_at(self, now: Moment) -> Date { calendar.date_at(@zone, now) }
+pub fn Home.date_at(self, now: Moment) -> Date { calendar.date_at(@details.zone, now) }
 
 pub fn Home.role_of(self, user_id: Str) -> Role? {
   claim (result is some(:cleaner)) == (user_id == @cleaner_id)
@@ -37,4 +41,12 @@ pub fn Home.role_of(self, user_id: Str) -> Role? {
 
   if user_id == @cleaner_id { return :cleaner }
   if @client_ids.has(user_id) { :client } else { none }
+}
+
+pub fn Home.set_details(edit self, details: HomeDetails) {
+  calendar.check_zone(details.zone)
+  @details = details
+  if edit @visit is some(visit) {
+    visit.starts_at = calendar.moment_at(details.zone, visit.booking.day, visit.booking.time)
+  }
 }

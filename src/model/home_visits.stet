@@ -13,7 +13,7 @@ pub fn Home.book(edit self, new_id: Str, booking: Booking, now: Moment) {
     fail calls.invalid("That day has already passed.", field: "day")
   }
 
-  starts_at = calendar.moment_at(@zone, booking.day, booking.time)
+  starts_at = calendar.moment_at(@details.zone, booking.day, booking.time)
   @visit = match @visit {
     some(visit) => Visit { ..visit, booking, starts_at }
     none => Visit { id: new_id, booking, starts_at }
