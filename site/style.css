@@ -11,7 +11,9 @@
 .brand { font-family: var(--font-heading); font-size: 1.2rem }
 .account { display: flex; align-items: center; gap: 0.5rem; color: inherit; text-decoration: none }
 .home-heading { justify-content: start; flex-wrap: nowrap; gap: 0.5rem }
-.home-panel { display: grid; grid-template-columns: minmax(0, 1fr); gap: 1.25rem }
+.home-panel { display: grid; grid-template-columns: minmax(0, 1fr); gap: 2rem }
+.home-panel :is(h2, h3, p), .card :is(h2, h3, p) { margin: 0 }
+h2, h3 { font-family: var(--font-heading) }
 h1, h2, h3, b { overflow-wrap: anywhere }
 b { font-weight: 600 }
 

@@ -3,15 +3,17 @@
 import calls
 import server/backend { User }
 import server/private_rows
-import ./model/home { Home, Role }
+import ./model/home { Home, Invitation, Role }
 import ./state { State }
 
-pub type Action = see | manage
+pub type Action = see | manage | leave
 
 table refusal(role: Role, action: Action) -> Str? {
   _        | :see    => none
   :cleaner | :manage => none
   :client  | :manage => "Only this home's cleaner can do that."
+  :client  | :leave  => none
+  :cleaner | :leave  => "You clean this home, so you can't leave it. You can delete it."
 }
 
 // Returns the home if `user` may do `action` there. A stranger gets the same answer as for a home
@@ -40,4 +42,20 @@ pub fn may(user: User, home: Home, action: Action) -> Bool {
 // The homes where `user` is the cleaner or a client, oldest first.
 pub fn home_ids(db: State, user: User) -> List<Text> {
   db.homes.all_with_key(it => it.person, user.id).keys()
+}
+
+// A client who could read a link could let someone else in.
+pub fn invitations(user: User, home: Home) -> List<Invitation> {
+  if may(user, home, :manage) { home.invitations } else { [] }
+}
+
+// The only way to a home for someone who isn't yet one of its people.
+pub fn home_by_invitation(db: State, id: Str, code: Str, now: Moment) -> Home? {
+  claim if result is some(found) {
+    found.invitations.any(it => it.code == code and now < it.expires_at)
+  }
+
+  stored = try db.homes.get(id)
+  home = try stored.read(private_rows.read_as(id))
+  if home.is_invited(code, now) { home } else { none }
 }

@@ -10,6 +10,7 @@ import ./scene { TestHome, on_day }
 import ./homes
 import ./chores
 import ./visits
+import ./clients
 
 with scenarios
 
@@ -17,7 +18,11 @@ with scenarios
 test "each route keeps users apart" {
   set_time_limit(5m)
   access_test.run(play, set_up_users, [
-    :shared("/_calls/account/join"), :shared("/_calls/reset/*"), :shared("/_calls/homes/zones"),
+    :shared("/_calls/account/join"),
+    :shared("/_calls/reset/*"),
+    :shared("/_calls/homes/zones"),
+    :shared_input("POST /_calls/clients/greeting", "code"),
+    :shared_input("POST /_calls/clients/accept", "code"),
   ])
 }
 
@@ -39,9 +44,23 @@ test "nothing tells an outsider where a home's key is kept" {
 fn set_up_users(name: Str) -> Customer {
   (user, signed_out) = (joined(name), joined("old-{name}"))
   expect signed_out.post("/_calls/sign_out", "").status() == 204
-  _ = add_home(user, HomeName.of(name) else never)
-  Customer { people: [user], refused: [(signed_out, "/_calls/account/my_name")] }
+  home = add_home(user, HomeName.of(name) else never)
+  (leaver, client) = (home.client("left-{name}"), home.client("client-{name}"))
+  leaver_id = user.send(Server.clients.list(home.id)).clients[0].id
+  _ = user.send(Server.clients.greeting(home.id, home.new_code()))
+  Customer {
+    people: [copy user, copy client],
+    refused: [(signed_out, "/_calls/account/my_name"), (client, only_for_cleaners)],
+    leavers: [(leaver, user.new_call(Server.clients.remove(home.id, leaver_id)))],
+  }
 }
+
+// What a client may use comes after `except`, so that a route that's added later is tested too.
+const only_for_cleaners = """
+  /_calls/homes/* /_calls/chores/* /_calls/clients/* /_calls/visits/* except
+  /_calls/homes/list /_calls/homes/one /_calls/homes/add /_calls/homes/zones /_calls/chores/list
+  /_calls/clients/list /_calls/clients/greeting /_calls/clients/accept /_calls/clients/leave
+  """
 
 // This makes the calls whose arguments the test can't work out by itself.
 fn add_home(cleaner: TestClient, name: HomeName) -> TestHome {

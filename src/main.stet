@@ -17,7 +17,11 @@ import ./routes
 import ./state { database }
 
 // Only these can look inside a saved home.
-claim never uses private_rows.read_as except [access.home_for, state.State.rules]
+claim never uses private_rows.read_as except [
+  access.home_for,
+  access.home_by_invitation,
+  state.State.rules,
+]
 
 fn main() {
   system.private_file_modes()  // so that this machine's other users can't read what it saves

@@ -4,6 +4,7 @@ import server/http
 import ./account
 import ./account_mail
 import ./chores
+import ./clients
 import ./homes
 import ./next_visit
 import ./reset
@@ -21,6 +22,7 @@ pub fn config() -> http.Config {
 pub fn add(edit router: backend.Router) {
   account.add_routes(edit router)
   chores.add_routes(edit router)
+  clients.add_routes(edit router)
   homes.add_routes(edit router)
   next_visit.add_routes(edit router)
   reset.add_routes(edit router)

@@ -5,6 +5,7 @@ import time { TimeOfDay }
 import server/scenarios { TestClient }
 import ./account { joined }
 import ./chores { ListedChore }
+import ./clients
 import ./homes
 import ./model/chore { march, weekly }
 import ./model/home { HomeDetails }
@@ -61,4 +62,16 @@ pub fn TestHome.visit(self) -> NextVisit {
 pub fn TestHome.rebook(self, booking: Booking) {
   visit = @visit()
   _ = @cleaner.send(Server.visits.rebook(@id, visit.id, Edit.of(visit.booking, booking)))
+}
+
+pub fn TestHome.new_code(self) -> Text {
+  @cleaner.send(Server.clients.invite(@id, "Someone"))
+  @cleaner.send(Server.clients.list(@id)).invitations.last()?.code else never
+}
+
+// Has someone join the site, and accept an invitation to this home.
+pub fn TestHome.client(self, name: Str) -> TestClient {
+  client = joined(name)
+  client.send(Server.clients.accept(@id, @new_code()))
+  client
 }

@@ -4,6 +4,7 @@ import server/private_rows { Private }
 import server/saved_state
 import server/store
 import ./model/home { Home }
+import ./rules
 
 pub type UserName = Text
   where not it.is_blank() and it.char_count() <= 100, "Enter a name of up to 100 characters."
@@ -49,16 +50,19 @@ pub State is saved_state.Stored {
 
     only_cleaner = homes.all_changes(before.homes, (id, old_row, new_row) => {
       reader = private_rows.read_as(id)
-      is_theirs_to_change(tx.user_id, inside(old_row, reader), inside(new_row, reader))
+      rules.is_theirs_to_change(tx.user_id, inside(old_row, reader), inside(new_row, reader))
     })
 
     tx.guard_rule("only its cleaner can change a home", only_cleaner)
+
+    only_invited = homes.all_changes(before.homes, (id, old_row, new_row) => {
+      reader = private_rows.read_as(id)
+      (was, home) = (inside(old_row, reader), inside(new_row, reader))
+      rules.clients_were_invited(tx.user_id, tx.now, was, home)
+    })
+
+    tx.guard_rule("a new client uses up an invitation from the cleaner", only_invited)
   }
 }
 
 fn inside(row: Private<Home>?, reader: private_rows.Reader) -> Home? { (try row).read(reader) }
-
-// `before` is none for a home that's being added, and `after` for one that's being deleted.
-fn is_theirs_to_change(user_id: Str, before: Home?, after: Home?) -> Bool {
-  (before?.cleaner_id else user_id) == user_id and (after?.cleaner_id else user_id) == user_id
-}

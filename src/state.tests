@@ -1,6 +1,6 @@
 // These tests break each rule on purpose. The mutations never do, so nothing else would notice if a
 // rule were weakened.
-import ./model/home { HomeDetails }
+import ./model/home { HomeDetails, Invitation }
 
 // Rosa cleans it, and Ann lives there.
 fn elm_road() -> Home {
@@ -30,8 +30,30 @@ test "nobody can set someone else's name" {
 test "only its cleaner can add, change or delete a home" {
   user_id = each("rosa", "ann", "mal", "")
   is_cleaner = user_id == "rosa"
-  expect is_allowed(user_id, db => db.save_home("oak", elm_road())) == is_cleaner
+  expect is_allowed(user_id, db => db.save_home("oak", Home { ..elm_road(), client_ids: [] }))
+    == is_cleaner
   expect is_allowed(user_id, db => db.homes.remove("elm")) == is_cleaner
   expect may_change(user_id, home => { home.details.name = "Mine" }) == is_cleaner
   expect not may_change(user_id, home => { home.cleaner_id = "mal" })
+}
+
+test "a new client uses up an invitation from the cleaner" {
+  invitation = Invitation { code: "secret", invitee: "Bo", expires_at: Moment.epoch() + 1s }
+  invited = Home { ..elm_road(), invitations: [invitation] }
+  expired = Home {
+    ..invited,
+    invitations: [Invitation { ..invitation, expires_at: Moment.epoch() }],
+  }
+
+  expect may_change("bo", invited, home => home.admit("bo", "secret"))
+  expect not may_change("bo", invited, home => home.admit("bo", "guess"))
+  expect not may_change("bo", expired, home => home.admit("bo", "secret"))
+  expect not may_change(each("rosa", "ann"), invited, home => home.admit("bo", "secret"))
+  expect not may_change("ann", home => home.invitations.push(invitation))
+  expect not is_allowed("rosa", db => db.save_home("oak", elm_road()))
+}
+
+test "only the cleaner or the client themselves can remove a client" {
+  expect may_change(each("rosa", "ann"), home => home.client_ids.clear())
+  expect not may_change("bo", home => home.client_ids.clear())
 }

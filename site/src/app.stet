@@ -7,6 +7,7 @@ import ./account_screen
 import ./chores_screen
 import ./details_screen
 import ./homes_screen
+import ./join_screen
 import ./reset_screens
 import ./sign_in { SignInForm }
 import ./visit_screen

@@ -1,4 +1,4 @@
-// A home's address and notes, which its cleaner can edit.
+// A home's address and notes, which its cleaner can edit, and its people.
 import calls
 import editing { Draft }
 import router
@@ -6,17 +6,24 @@ import text_search
 import widgets/combobox { Combobox }
 import widgets/dialog
 import widgets/toasts
+import ../../src/clients
 import ../../src/homes { HomeSummary }
 import ./home_layout { HomeLayout }
 import ./layout { Field }
+import ./people { People }
 
 view DetailsScreen(home_id: Text) at "/homes/{home_id}/details" in HomeLayout {
   live home = await Server.homes.one(home_id)
+  live household = await Server.clients.list(home_id)
 
   <div class="halves">
     <section>
       <h2>"About this home"</h2>
       if @home.may_manage { <DetailsForm home={@home}/> } else { <Details home={@home}/> }
+    </section>
+    <section>
+      <h2>"Who can see it"</h2>
+      <People home={@home} household={@household}/>
     </section>
   </div>
 }

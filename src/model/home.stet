@@ -1,6 +1,7 @@
 // A home, and who belongs to it. All that's needed to plan a visit is in this one value, so the
 // rules that tie its parts together can be stated on its type.
 part home_chores
+part home_clients
 part home_visits
 
 import calls
@@ -29,6 +30,7 @@ pub data Home {
   cleaner_id: Text,
   details: HomeDetails,
   client_ids: List<Text> = [],
+  invitations: List<Invitation> = [],
   chores: List<Chore> = [],  // In the order that they were added.
   visit: Visit? = none,      // The next one. Only one is booked at a time.
 }

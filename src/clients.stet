@@ -1,0 +1,67 @@
+// A home's clients, and the links that invite them.
+import calls
+import server/backend { Now, Tx, User }
+import ./access
+import ./account
+import ./model/home { Invitation, Invitee }
+import ./state { State }
+
+pub data Client { key id: Text, name: Text }
+pub data Household { clients: List<Client>, invitations: List<Invitation> }
+
+export query list(user: User, db: State, now: Now, home_id: Text) -> Household {
+  home = access.home_for(db, user, home_id, :see)
+  Household {
+    clients: home.client_ids.map(id => Client { id, name: account.name_of(db, id) }),
+    invitations: access.invitations(user, home).filter(it => now < it.expires_at),
+  }
+}
+
+export mutation invite(user: User, edit db: State, edit tx: Tx, home_id: Text, invitee: Invitee) {
+  var home = access.home_for(db, user, home_id, :manage)
+  home.invite(tx.new_id(), invitee, tx.now)
+  db.save_home(home_id, home)
+}
+
+export mutation withdraw(user: User, edit db: State, home_id: Text, code: Text) {
+  var home = access.home_for(db, user, home_id, :manage)
+
+  // If the link went to the wrong person, the cleaner needs to know that it's too late.
+  if not home.invitations.any(it => it.code == code) {
+    fail calls.invalid("That link has already been used or withdrawn. Check the list of clients.")
+  }
+
+  home.invitations.retain(it => it.code != code)
+  db.save_home(home_id, home)
+}
+
+// All that someone is told before they accept.
+pub data Greeting { home_name: Text, cleaner: Text }
+
+export query greeting(_user: User, db: State, now: Now, home_id: Text, code: Text) -> Greeting? {
+  home = try access.home_by_invitation(db, home_id, code, now)
+  Greeting { home_name: home.details.name, cleaner: account.name_of(db, home.cleaner_id) }
+}
+
+export mutation accept(user: User, edit db: State, edit tx: Tx, home_id: Text, code: Text) {
+  var home = access.home_by_invitation(db, home_id, code, tx.now)
+    else fail calls.not_found("This link no longer works. Ask your cleaner for a new one.")
+  home.admit(user.id, code)
+  db.save_home(home_id, home)
+}
+
+export mutation remove(user: User, edit db: State, home_id: Text, client_id: Text) {
+  var home = access.home_for(db, user, home_id, :manage)
+  if not home.client_ids.has(client_id) { fail calls.not_found("They're no longer a client here.") }
+  home.client_ids.retain(id => id != client_id)
+
+  // They may have been sent a second link, and there's no telling which it is.
+  home.invitations.clear()
+  db.save_home(home_id, home)
+}
+
+export mutation leave(user: User, edit db: State, home_id: Text) {
+  var home = access.home_for(db, user, home_id, :leave)
+  home.client_ids.retain(id => id != user.id)
+  db.save_home(home_id, home)
+}

@@ -1,0 +1,29 @@
+// What each of the rules in `State.rules` allows. These compare a home as it was before a change
+// with how it is after. `before` is none if it's being added, and `after` if it's being deleted.
+import ./model/home { Home }
+
+pub fn is_theirs_to_change(user_id: Str, before: Home?, after: Home?) -> Bool {
+  match (before, after) {
+    (some(was), some(home)) => {
+      if user_id == was.cleaner_id { return home.cleaner_id == user_id }
+      home == Home { ..was, client_ids: home.client_ids, invitations: home.invitations }
+    }
+    (some(home), none) | (none, some(home)) => home.cleaner_id == user_id
+    (none, none) => true
+  }
+}
+
+pub fn clients_were_invited(user_id: Str, now: Moment, before: Home?, after: Home?) -> Bool {
+  home = after else return true
+  was = before else return home.client_ids.is_empty()
+  if user_id == was.cleaner_id { return home.client_ids.all(id => was.client_ids.has(id)) }
+
+  if home.invitations == was.invitations {
+    return home.client_ids == was.client_ids
+      or home.client_ids == was.client_ids.filter(id => id != user_id)
+  }
+
+  home.client_ids == was.client_ids + [Text(user_id)] and was.invitations.any(used => {
+    now < used.expires_at and home.invitations == was.invitations.filter(it => it.code != used.code)
+  })
+}
