@@ -6,14 +6,14 @@ import server/private_rows
 import ./model/home { Home, Invitation, Role }
 import ./state { State }
 
-pub type Action = see | manage | leave
+pub type Action = see | pin | manage | leave
 
 table refusal(role: Role, action: Action) -> Str? {
-  _        | :see    => none
-  :cleaner | :manage => none
-  :client  | :manage => "Only this home's cleaner can do that."
-  :client  | :leave  => none
-  :cleaner | :leave  => "You clean this home, so you can't leave it. You can delete it."
+  _        | :see or :pin => none
+  :cleaner | :manage      => none
+  :client  | :manage      => "Only this home's cleaner can do that."
+  :client  | :leave       => none
+  :cleaner | :leave       => "You clean this home, so you can't leave it. You can delete it."
 }
 
 // Returns the home if `user` may do `action` there. A stranger gets the same answer as for a home

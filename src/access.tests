@@ -75,5 +75,6 @@ fn add_home(cleaner: TestClient, name: HomeName) -> TestHome {
   cleaner.send(Server.chores.remove(id, spare.id, Seen.of(spare.details)))
   cleaner.send(Server.visits.cancel(id, home.visit().id, Seen.of(on_day(1))))
   home.booked().rebook(on_day(20))
+  cleaner.send(home.pin(name))
   home
 }

@@ -1,20 +1,27 @@
 // What the page is told about a home's next visit.
 import time { Date }
 import server/backend { Now, User }
+import ../share/pin_limits { PinRefusal }
 import ./access
 import ./chores { ListedChore, listed }
 import ./model/chore { Chore, most_overdue_first }
+import ./model/home { Home }
 import ./model/plan
 import ./model/visit { Booking, Visit }
 import ./state { State }
 
-// How overdue the chore is, is counted to the day of the visit.
-pub data VisitChore { chore: ListedChore }
+pub data VisitChore {
+  chore: ListedChore,  // Its days overdue are counted to the day of the visit.
+  is_pinned: Bool,
+  pushes_out: List<Text>,
+  pin_refusal: PinRefusal?,
+}
 
 pub data NextVisit {
   id: Text,
   booking: Booking,
   today: Date,
+  has_started: Bool,
   planned: List<VisitChore>,
   left_out: List<VisitChore>,
 }
@@ -23,16 +30,35 @@ export query show(user: User, db: State, now: Now, home_id: Text) -> NextVisit? 
   home = access.home_for(db, user, home_id, :see)
   visit = try home.visit
   queue = most_overdue_first(home.chores)
-  planned = plan.suggest(queue, [], visit.booking.minutes)
+  planned = plan.suggest(queue, visit.pins, visit.booking.minutes)
   NextVisit {
     id: visit.id,
     booking: visit.booking,
     today: home.date_at(now),
-    planned: planned.map(it => describe(it, visit)),
-    left_out: plan.without(queue, planned).map(it => describe(it, visit)),
+    has_started: visit.has_started(now),
+    planned: planned.map(it => describe(it, home, visit, queue)),
+    left_out: plan.without(queue, planned).map(it => describe(it, home, visit, queue)),
   }
 }
 
-fn describe(chore: Chore, visit: Visit) -> VisitChore {
-  VisitChore { chore: listed(chore, visit.booking.day) }
+fn describe(chore: Chore, home: Home, visit: Visit, queue: [Chore]) -> VisitChore {
+  is_pinned = visit.pins.has(chore.id)
+  pin_refusal = if is_pinned { none } else { home.pin_refusal(visit, chore.details.minutes) }
+  VisitChore {
+    chore: listed(chore, visit.booking.day),
+    is_pinned,
+    pushes_out: if pin_refusal is none { cost_of_pin(queue, visit, chore.id) } else { [] },
+    pin_refusal,
+  }
+}
+
+// The names of the chores that this one has pushed out, or would if it were pinned.
+pub fn cost_of_pin(queue: [Chore], visit: Visit, chore_id: Str) -> List<Text> {
+  pushed_out = if visit.pins.has(chore_id) {
+    plan.pushed_out_by(queue, visit.pins, visit.booking.minutes, chore_id)
+  } else {
+    plan.would_push_out(queue, visit.pins, visit.booking.minutes, chore_id)
+  }
+
+  pushed_out.map(it => Text(it.details.name))
 }

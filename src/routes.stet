@@ -7,6 +7,7 @@ import ./chores
 import ./clients
 import ./homes
 import ./next_visit
+import ./pins
 import ./reset
 import ./state { database }
 import ./visits
@@ -25,6 +26,7 @@ pub fn add(edit router: backend.Router) {
   clients.add_routes(edit router)
   homes.add_routes(edit router)
   next_visit.add_routes(edit router)
+  pins.add_routes(edit router)
   reset.add_routes(edit router)
   visits.add_routes(edit router)
   backend.add_sign_out(edit router, database)

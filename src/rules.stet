@@ -1,12 +1,15 @@
 // What each of the rules in `State.rules` allows. These compare a home as it was before a change
 // with how it is after. `before` is none if it's being added, and `after` if it's being deleted.
 import ./model/home { Home }
+import ./model/visit { Visit }
 
 pub fn is_theirs_to_change(user_id: Str, before: Home?, after: Home?) -> Bool {
   match (before, after) {
     (some(was), some(home)) => {
       if user_id == was.cleaner_id { return home.cleaner_id == user_id }
-      home == Home { ..was, client_ids: home.client_ids, invitations: home.invitations }
+      pins = if was.client_ids.has(user_id) { home.pins() } else { was.pins() }
+      visit = was.visit.map(it => Visit { ..it, pins })
+      home == Home { ..was, client_ids: home.client_ids, invitations: home.invitations, visit }
     }
     (some(home), none) | (none, some(home)) => home.cleaner_id == user_id
     (none, none) => true
@@ -26,4 +29,9 @@ pub fn clients_were_invited(user_id: Str, now: Moment, before: Home?, after: Hom
   home.client_ids == was.client_ids + [Text(user_id)] and was.invitations.any(used => {
     now < used.expires_at and home.invitations == was.invitations.filter(it => it.code != used.code)
   })
+}
+
+pub fn pins_stay_locked(now: Moment, before: Home?, after: Home?) -> Bool {
+  (some(was), some(visit)) = (before?.visit, after?.visit) else return true
+  visit.id != was.id or not was.has_started(now) or visit.pins == was.pins
 }

@@ -1,5 +1,5 @@
 // The home that most scenes are played in.
-import calls { Edit }
+import calls { Edit, ExportCall, Seen }
 import test_tabs { BrowserTab }
 import time { TimeOfDay }
 import server/scenarios { TestClient }
@@ -11,6 +11,7 @@ import ./model/chore { march, weekly }
 import ./model/home { HomeDetails }
 import ./model/visit { Booking }
 import ./next_visit { NextVisit }
+import ./pins
 import ./visits
 
 pub data TestHome { id: Text, cleaner: TestClient }
@@ -74,4 +75,16 @@ pub fn TestHome.client(self, name: Str) -> TestClient {
   client = joined(name)
   client.send(Server.clients.accept(@id, @new_code()))
   client
+}
+
+// The call that the chore's Pin button would make now.
+pub fn TestHome.pin(self, name: Str) -> ExportCall<()> {
+  visit = @visit()
+  items = visit.planned + visit.left_out
+  item = items.first_where(it => it.chore.details.name == name) else panic("there's no such chore")
+  Server.pins.pin(@id, visit.id, item.chore.id, Seen.of(item.pushes_out))
+}
+
+pub fn TestHome.pinned(self) -> List<Text> {
+  @visit().planned.filter(it => it.is_pinned).map(it => Text(it.chore.details.name))
 }

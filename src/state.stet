@@ -53,7 +53,10 @@ pub State is saved_state.Stored {
       rules.is_theirs_to_change(tx.user_id, inside(old_row, reader), inside(new_row, reader))
     })
 
-    tx.guard_rule("only its cleaner can change a home", only_cleaner)
+    tx.guard_rule(
+      "only its cleaner can change a home, apart from its pins and clients",
+      only_cleaner,
+    )
 
     only_invited = homes.all_changes(before.homes, (id, old_row, new_row) => {
       reader = private_rows.read_as(id)
@@ -62,6 +65,19 @@ pub State is saved_state.Stored {
     })
 
     tx.guard_rule("a new client uses up an invitation from the cleaner", only_invited)
+
+    pins_fit = homes.all_changes(before.homes, (id, _, new_row) => {
+      inside(new_row, private_rows.read_as(id))?.pins_fit() else true
+    })
+
+    tx.guard_rule("the pinned chores fit in the visit", pins_fit)
+
+    pins_locked = homes.all_changes(before.homes, (id, old_row, new_row) => {
+      reader = private_rows.read_as(id)
+      rules.pins_stay_locked(tx.now, inside(old_row, reader), inside(new_row, reader))
+    })
+
+    tx.guard_rule("pins don't change once the visit has started", pins_locked)
   }
 }
 

@@ -1,6 +1,9 @@
 // These tests break each rule on purpose. The mutations never do, so nothing else would notice if a
 // rule were weakened.
+import ./model/chore { saved, weekly }
 import ./model/home { HomeDetails, Invitation }
+import ./model/visit { Visit }
+import ./scene { on_day }
 
 // Rosa cleans it, and Ann lives there.
 fn elm_road() -> Home {
@@ -56,4 +59,42 @@ test "a new client uses up an invitation from the cleaner" {
 test "only the cleaner or the client themselves can remove a client" {
   expect may_change(each("rosa", "ann"), home => home.client_ids.clear())
   expect not may_change("bo", home => home.client_ids.clear())
+}
+
+// The oven is pinned, for a visit of 180 minutes.
+fn booked(starts_in: Duration) -> Home {
+  Home {
+    ..elm_road(),
+    chores: [weekly("Oven", 100, 0), weekly("Bath", 80, 0), weekly("Windows", 81, 0)].map(saved),
+    visit: Visit {
+      id: "next",
+      booking: on_day(1),
+      starts_at: Moment.epoch() + starts_in,
+      pins: ["Oven"],
+    },
+  }
+}
+
+fn may_change_visit(user_id: Str, first: Home, make_edit: fn(edit Visit)) -> Bool {
+  may_change(user_id, first, home => {
+    if edit home.visit is some(visit) { make_edit(edit visit) }
+  })
+}
+
+test "the pinned chores fit in the visit" {
+  expect may_change_visit("ann", booked(1h), visit => visit.pins.push("Bath"))
+  expect not may_change_visit("ann", booked(1h), visit => visit.pins.push("Windows"))
+  expect not may_change_visit("rosa", booked(1h), visit => { visit.booking.minutes = 99 })
+  expect not may_change("rosa", booked(1h), home => { home.chores[0].details.minutes = 181 })
+}
+
+test "pins don't change once the visit has started" {
+  expect may_change_visit("ann", booked(1ms), visit => visit.pins.clear())
+  expect not may_change_visit(each("ann", "rosa"), booked(0s), visit => visit.pins.clear())
+}
+
+test "a client can change nothing about a visit but its pins, and a stranger not even those" {
+  expect not may_change_visit("ann", booked(1h), visit => { visit.starts_at += 1h })
+  expect not may_change("ann", booked(1h), home => { home.visit = none })
+  expect not may_change_visit("mal", booked(1h), visit => visit.pins.clear())
 }

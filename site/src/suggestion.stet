@@ -1,12 +1,24 @@
 // The chores that fit in the next visit, beside those that don't.
+import icons { Icon }
+import ../../share/pin_limits { PinRefusal, max_pins }
 import ../../src/homes { HomeSummary }
-import ../../src/next_visit { NextVisit, VisitChore }
-import ./chore_parts { ChoreFacts, RoomIcon }
+import ../../src/next_visit { NextVisit }
+import ./pin_row { PinRow }
 
-pub view Suggestion(home: HomeSummary, visit: NextVisit) {
+// `considered` is the id of the left-out chore that has the pointer or the focus.
+pub view Suggestion(home: HomeSummary, visit: NextVisit, edit considered: Text?) {
+  live pin_count = visit.planned.count(it => it.is_pinned)
+
   <div class="halves">
     <section class="planned">
-      <h2>"In this visit"</h2>
+      <div class="row">
+        <h2>"In this visit"</h2>
+        if visit.has_started {
+          <span class="badge end"><Icon name={icons.lock}/>"Pins are locked"</span>
+        } else {
+          <span class="badge primary end">"{@pin_count} of {max_pins} pins used"</span>
+        }
+      </div>
       <p class="muted">"Pinned chores come first, and then the most overdue that fit."</p>
       if visit.planned.is_empty() {
         <p class="empty">
@@ -14,26 +26,36 @@ pub view Suggestion(home: HomeSummary, visit: NextVisit) {
         </p>
       }
       <ol class="rows">
-        for item in visit.planned key item.chore.id { <ChoreRow item={item}/> }
+        for item in visit.planned key item.chore.id {
+          <PinRow home_id={home.id} visit={visit} item={item}/>
+        }
       </ol>
     </section>
     <section class="left-out">
       <h2>"Left for another time"</h2>
-      <p class="muted">"These keep their place in line."</p>
+      <p class="muted">
+        if visit.has_started {
+          "These keep their place in line."
+        } else if @pin_count == max_pins {
+          "{PinRefusal.too_many.reason()}"
+        } else {
+          "These keep their place in line. Pin one before the visit starts to bring it in."
+        }
+      </p>
       if visit.left_out.is_empty() { <p class="empty">"Nothing has to wait."</p> }
       <ol class="rows">
-        for item in visit.left_out key item.chore.id { <ChoreRow item={item}/> }
+        for item in visit.left_out key item.chore.id {
+          <PinRow
+            home_id={home.id}
+            visit={visit}
+            item={item}
+            on.pointerenter={@considered = item.chore.id}
+            on.focusin={@considered = item.chore.id}
+            on.pointerleave={@considered = none}
+            on.focusout={@considered = none}
+          />
+        }
       </ol>
     </section>
   </div>
-}
-
-view ChoreRow(item: VisitChore) {
-  <li>
-    <RoomIcon room={item.chore.details.room}/>
-    <div class="words">
-      <b>{item.chore.details.name}</b>
-      <ChoreFacts chore={item.chore}/>
-    </div>
-  </li>
 }

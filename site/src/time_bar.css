@@ -23,6 +23,9 @@
   transition: opacity 150ms;
 }
 
+.pinned { box-shadow: inset -2px 0 var(--card), inset 0 -4px var(--primary) }
+.at-risk { opacity: 0.35; text-decoration: line-through }
+.sign { display: flex; justify-content: center }
 .name { padding-inline: 0.4rem; max-height: 2.4em; overflow: hidden; font-weight: 600 }
 
 @container (width < 5rem) {

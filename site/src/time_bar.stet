@@ -1,4 +1,5 @@
 // A visit drawn to scale. The bar is the booked time, and each chore takes its share of it.
+import icons { Icon }
 import ../../share/wording
 import ../../src/model/visit { Booking }
 import ../../src/next_visit { VisitChore }
@@ -6,16 +7,20 @@ import ./dates
 
 fn percent(minutes: Int, booked: Int) -> F64 { 100.0 * F64(minutes) / F64(booked) }
 
-// The list below the bar says the same in words, so screen readers skip this.
-pub view TimeBar(planned: [VisitChore], booked: Int) {
+// The list below the bar says the same in words, so screen readers skip this. `at_risk` names the
+// chores that a pin would push out.
+pub view TimeBar(planned: [VisitChore], booked: Int, at_risk: [Text]) {
   <div class="time-bar" aria-hidden="true">
     for item in planned key item.chore.id {
       details = item.chore.details
       <div
         class="stretch room-{details.room.name}"
+        class.pinned={item.is_pinned}
+        class.at-risk={at_risk.has(details.name)}
         style.width="{percent(details.minutes, booked)}%"
         data-tip="{details.name}, {wording.minutes(details.minutes)}"
       >
+        if item.is_pinned { <span class="sign"><Icon name={icons.pin}/></span> }
         <span class="name">{details.name}</span>
         <span class="length">"{details.minutes}"<span class="unit">" min"</span></span>
       </div>

@@ -12,7 +12,7 @@ import ./booking_dialogs { RebookDialog }
 import ./dates
 import ./time_bar { TimeBar, TimeScale }
 
-pub view VisitCard(home: HomeSummary, visit: NextVisit) {
+pub view VisitCard(home: HomeSummary, visit: NextVisit, at_risk: [Text]) {
   live booking = visit.booking
   live planned_minutes = visit.planned.sum(it => it.chore.details.minutes)
 
@@ -33,7 +33,7 @@ pub view VisitCard(home: HomeSummary, visit: NextVisit) {
       if home.may_manage { <CleanerButtons home_id={home.id} visit={visit}/> }
     </div>
     <div>
-      <TimeBar planned={visit.planned} booked={@booking.minutes}/>
+      <TimeBar planned={visit.planned} booked={@booking.minutes} at_risk={at_risk}/>
       <TimeScale booking={@booking}/>
     </div>
   </div>

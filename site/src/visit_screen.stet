@@ -10,10 +10,14 @@ import ./visit_card { VisitCard }
 view VisitScreen(home_id: Text) at "/homes/{home_id}/visit" in HomeLayout {
   live home = await Server.homes.one(home_id)
   live next = await Server.next_visit.show(home_id)
+  var considered: Text? = none
 
   if @next is some(visit) {
-    <VisitCard home={@home} visit={visit} key={visit.id}/>
-    <Suggestion home={@home} visit={visit}/>
+    at_risk = visit.left_out.first_where(
+      it => it.chore.id == @considered and not visit.has_started
+    )?.pushes_out else []
+    <VisitCard home={@home} visit={visit} at_risk={at_risk} key={visit.id}/>
+    <Suggestion home={@home} visit={visit} considered={edit @considered}/>
   } else {
     <NoVisit home={@home}/>
   }

@@ -2,13 +2,16 @@
 // rules that tie its parts together can be stated on its type.
 part home_chores
 part home_clients
+part home_pins
 part home_visits
 
 import calls
 import time { Date }
 import unicode
+import /share/pin_limits { PinRefusal, max_pins }
 import ./calendar
-import ./chore { Chore, ChoreDetails }
+import ./chore { Chore, ChoreDetails, Minutes }
+import ./plan
 import ./visit { Booking, Visit }
 
 pub type HomeName = Text

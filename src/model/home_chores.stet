@@ -19,9 +19,21 @@ pub fn Home.add_chore(edit self, id: Str, details: ChoreDetails, now: Moment) {
 pub fn Home.change_chore(edit self, id: Str, details: ChoreDetails, now: Moment) {
   @check_details(id, details, now)
   @chores = @chores.map(it => if it.id == id { Chore { ..it, details } } else { it })
+  if not @pins_fit() {
+    fail calls.invalid(
+      "This chore is pinned, and would no longer fit in the visit.",
+      field: "minutes",
+    )
+  }
 }
 
-pub fn Home.remove_chore(edit self, id: Str) { @chores.retain(it => it.id != id) }
+pub fn Home.remove_chore(edit self, id: Str) {
+  if @pins().has(id) {
+    fail calls.invalid("That chore can't be removed while it's pinned.")
+  }
+
+  @chores.retain(it => it.id != id)
+}
 
 fn Home.check_details(self, id: Str, details: ChoreDetails, now: Moment) {
   // A pin names the chores that it pushes out, so each name has to mean one chore.

@@ -18,4 +18,11 @@ pub fn Home.book(edit self, new_id: Str, booking: Booking, now: Moment) {
     some(visit) => Visit { ..visit, booking, starts_at }
     none => Visit { id: new_id, booking, starts_at }
   }
+
+  if not @pins_fit() {
+    fail calls.invalid(
+      "The pinned chores need longer than that. Unpin one first.",
+      field: "minutes",
+    )
+  }
 }

@@ -1,0 +1,56 @@
+// A chore in the next visit's lists, with what pinning it costs and the button that does so.
+import calls { Seen }
+import icons { Icon }
+import locale
+import ../../src/next_visit { NextVisit, VisitChore }
+import ../../src/pins
+import ./chore_parts { ChoreFacts, RoomIcon }
+
+pub view PinRow(home_id: Text, visit: NextVisit, item: VisitChore, ...li) {
+  <li class.pinned={item.is_pinned} ...>
+    <RoomIcon room={item.chore.details.room}/>
+    <div class="words">
+      <b>{item.chore.details.name}</b>
+      <ChoreFacts chore={item.chore}/>
+      if cost(item, visit) is some(sentence) { <small class="cost">{sentence}</small> }
+    </div>
+    if not visit.has_started {
+      <PinButton home_id={home_id} visit_id={visit.id} item={item}/>
+    } else if item.is_pinned {
+      <span class="badge primary"><Icon name={icons.pin}/>"Pinned"</span>
+    }
+  </li>
+}
+
+fn cost(item: VisitChore, visit: NextVisit) -> Text? {
+  names = if item.pushes_out.is_empty() { "nothing" } else { locale.list(item.pushes_out) }
+  if item.is_pinned { return "Pushed out {names}" }
+  if visit.has_started or visit.planned.has(item) { return none }
+  match item.pin_refusal {
+    none => "Would push out {names}"
+    some(:too_many) => none  // That's said once, above the list.
+    some(refusal) => refusal.reason()
+  }
+}
+
+view PinButton(home_id: Text, visit_id: Text, item: VisitChore) {
+  live chore = item.chore
+
+  if item.is_pinned {
+    <button
+      class="unpin"
+      aria-label="Unpin {@chore.details.name}"
+      on.click={await Server.pins.unpin(home_id, visit_id, @chore.id)}
+    >
+      <Icon name={icons.pin_off}/>"Unpin"
+    </button>
+  } else {
+    <button
+      aria-label="Pin {@chore.details.name}"
+      disabled={item.pin_refusal is not none}
+      on.click={await Server.pins.pin(home_id, visit_id, @chore.id, Seen.of(item.pushes_out))}
+    >
+      <Icon name={icons.pin}/>"Pin"
+    </button>
+  }
+}

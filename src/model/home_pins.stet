@@ -1,0 +1,47 @@
+// Pinning chores for the next visit.
+part of home
+
+pub fn Home.pins(self) -> List<Text> { @visit?.pins else [] }
+
+// How many of the booked minutes the pins leave for other chores.
+fn Home.unpinned_minutes(self, visit: Visit) -> Int {
+  visit.booking.minutes - plan.total_minutes(plan.pinned(@chores, visit.pins))
+}
+
+pub fn Home.pins_fit(self) -> Bool { @unpinned_minutes(@visit else return true) >= 0 }
+
+pub fn Home.pin_refusal(self, visit: Visit, minutes: Minutes) -> PinRefusal? {
+  spec taken = @chores.filter(it => visit.pins.has(it.id)).sum(it => it.details.minutes)
+  claim (result is none) == (visit.pins.size < 3 and taken + minutes <= visit.booking.minutes)
+
+  if minutes > visit.booking.minutes { return :longer_than_visit }
+  if visit.pins.size >= max_pins { return :too_many }
+  spare = @unpinned_minutes(visit)
+  if minutes > spare { :too_long(spare) } else { none }
+}
+
+pub fn Home.pin(edit self, visit_id: Str, chore_id: Str, now: Moment) {
+  var visit = @visit_open_to_pins(visit_id, now)
+  if visit.pins.has(chore_id) { return }
+  if @pin_refusal(visit, @chore(chore_id).details.minutes) is some(refusal) {
+    fail calls.invalid(refusal.reason())
+  }
+
+  visit.pins.push(chore_id)
+  @visit = visit
+}
+
+pub fn Home.unpin(edit self, visit_id: Str, chore_id: Str, now: Moment) {
+  var visit = @visit_open_to_pins(visit_id, now)
+  visit.pins.retain(id => id != chore_id)
+  @visit = visit
+}
+
+fn Home.visit_open_to_pins(self, id: Str, now: Moment) -> Visit {
+  visit = @visit_with_id(id)
+  if visit.has_started(now) {
+    fail calls.invalid("The visit has started, so its pins can't be changed.")
+  }
+
+  visit
+}

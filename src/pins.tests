@@ -1,0 +1,146 @@
+import calls { Edit }
+import tasks
+import test_tabs { css }
+import server/scenarios { becomes_true, kill, start, wait }
+import ./main { play }
+import ./model/chore { weekly }
+import ./model/visit { Booking }
+import ./scene { elm_road, on_day }
+import ./chores
+
+with scenarios
+
+test "a client sees what a pin would push out, pins it, and changes their mind" with test_tabs {
+  play(() => {
+    home = elm_road().booked()
+    tab = home.open(home.client("ann"), "visit")
+    expect tab.texts(css(".cost"))
+      == ["Would push out Dust and Beds", "Would push out Bath, Mop, and Beds"]
+    tab.hover("Pin Oven")
+    expect tab.texts(css(".at-risk .name")) == ["Dust", "Beds"]
+
+    tab.click("Pin Oven")
+    expect tab.texts(css(".planned b")) == ["Oven", "Bath", "Mop"]
+    expect tab.texts(css(".stretch.pinned .name")) == ["Oven"]
+    expect tab.texts(css(".left-out b")) == ["Dust", "Beds", "Windows"]
+    expect tab.texts(css(".cost")) == [
+      "Pushed out Dust and Beds",
+      "Would push out Mop",
+      "Would push out Mop",
+      "Too long to pin. The other pins leave 2 h 10 min.",
+    ]
+    expect tab.is_disabled("Pin Windows") and tab.is_visible("1 of 3 pins used")
+    expect tab.is_visible("2 h 35 min of 3 h planned")
+
+    tab.click("Unpin Oven")
+    expect tab.texts(css(".planned b")) == ["Bath", "Mop", "Dust", "Beds"]
+  })
+}
+
+test "pins may fill a visit exactly, but not go a minute over" {
+  play(() => {
+    home = elm_road().booked()
+    ann = home.client("ann")
+    home.rebook(Booking { ..on_day(1), minutes: 109 })
+    expect ann.send(home.pin("Windows")) fails e
+      and e.message == "This takes longer than the whole visit."
+    ann.send(home.pin("Oven"))
+    expect ann.send(home.pin("Bath")) fails e
+      and e.message == "Too long to pin. The other pins leave 59 min."
+    home.rebook(Booking { ..on_day(1), minutes: 110 })
+    ann.send(home.pin("Bath"))
+    expect home.pinned() == ["Bath", "Oven"]
+  })
+}
+
+test "a fourth pin is refused" {
+  play(() => {
+    home = elm_road().booked()
+    for name in ["Dust", "Beds", "Mop"] { home.cleaner.send(home.pin(name)) }
+    expect home.client("ann").send(home.pin("Oven")) fails e
+      and e.message.starts_with("All 3 pins are in use")
+  })
+}
+
+test "the cleaner can't squeeze out a pin by changing the visit or the chore" {
+  play(() => {
+    home = elm_road().booked()
+    (rosa, oven) = (home.cleaner, home.chore("Oven"))
+    home.client("ann").send(home.pin("Oven"))
+    expect home.rebook(Booking { ..on_day(1), minutes: 49 }) fails e
+      and e.message.contains("pinned")
+    longer = Edit.of(oven.details, weekly("Oven", 181, 0))
+    expect rosa.send(Server.chores.update(home.id, oven.id, longer)) fails e
+      and e.message.contains("pinned")
+    expect rosa.send(Server.chores.remove(home.id, oven.id, Seen.of(oven.details))) fails e
+      and e.message.contains("pinned")
+    home.rebook(on_day(4))
+    expect home.pinned() == ["Oven"]
+  })
+}
+
+test "of two pins that are sent at once and don't both fit, one is refused" {
+  play(() => {
+    home = elm_road().booked()
+    (people, wanted) =
+      ([home.client("ann"), home.client("bo")], [home.pin("Oven"), home.pin("Windows")])
+    simulate(only: [], () => {
+      replies = tasks.map_index(2, i => people[i].post_call(wanted[i]))
+      expect replies.map(it => it.status()).sorted() == [200, 400]
+    })
+
+    expect home.pinned().size == 1
+  })
+}
+
+test "a pin isn't saved if its cost changes while it's on its way" with test_tabs {
+  play(() => {
+    home = elm_road().booked()
+    (ann, bo) = (home.open(home.client("ann"), "visit"), home.client("bo"))
+    ann.set_network(:late_request(2s))
+    ann.click("Pin Oven")
+    bo.send(home.pin("Beds"))
+    expect becomes_true(10s, () => ann.has_text(css("body"), "The plan has just changed."))
+    expect home.pinned() == ["Beds"]
+  })
+}
+
+test "a pin is saved once on a bad network, and outlasts a restart" with test_tabs {
+  play(() => {
+    home = elm_road().booked()
+    tab = home.open(home.client("ann"), "visit")
+    tab.set_network(each(:lost_request(1), :lost_reply(1)))
+    tab.click("Pin Oven")
+    expect becomes_true(45s, () => tab.is_visible("1 of 3 pins used"))
+    kill()
+    start([])
+    expect home.pinned() == ["Oven"]
+  })
+}
+
+test "pins lock at the booked time in the home's zone, even if the cleaner presses nothing" {
+  play(() => {
+    home = elm_road(zone: "America/New_York").booked()
+    ann = home.client("ann")
+    wait(6h - 1m)
+    ann.send(home.pin("Oven"))
+    wait(1m)
+    unpin = Server.pins.unpin(home.id, home.visit().id, home.chore("Oven").id)
+    for call in [home.pin("Dust"), unpin] {
+      expect ann.send(call) fails e
+        and e.message == "The visit has started, so its pins can't be changed."
+    }
+  })
+}
+
+test "an open screen loses its pin buttons when the time comes" with test_tabs {
+  play(() => {
+    home = elm_road().booked()
+    ann = home.client("ann")
+    wait(59m)
+    tab = home.open(ann, "visit")
+    expect tab.is_visible("Pin Oven")
+    wait(1m)
+    expect tab.is_visible("Pins are locked") and not tab.is_visible("Pin Oven")
+  })
+}
