@@ -13,6 +13,7 @@ import ./state { State }
 pub data VisitChore {
   chore: ListedChore,  // Its days overdue are counted to the day of the visit.
   is_pinned: Bool,
+  is_done: Bool,
   pushes_out: List<Text>,
   pin_refusal: PinRefusal?,
 }
@@ -21,7 +22,8 @@ pub data NextVisit {
   id: Text,
   booking: Booking,
   today: Date,
-  has_started: Bool,
+  has_started: Bool,  // Either its time has come, or it's under way.
+  is_under_way: Bool,
   planned: List<VisitChore>,
   left_out: List<VisitChore>,
 }
@@ -36,6 +38,7 @@ export query show(user: User, db: State, now: Now, home_id: Text) -> NextVisit? 
     booking: visit.booking,
     today: home.date_at(now),
     has_started: visit.has_started(now),
+    is_under_way: visit.work is not none,
     planned: planned.map(it => describe(it, home, visit, queue)),
     left_out: plan.without(queue, planned).map(it => describe(it, home, visit, queue)),
   }
@@ -47,6 +50,7 @@ fn describe(chore: Chore, home: Home, visit: Visit, queue: [Chore]) -> VisitChor
   VisitChore {
     chore: listed(chore, visit.booking.day),
     is_pinned,
+    is_done: visit.work is some(work) and work.done_ids.has(chore.id),
     pushes_out: if pin_refusal is none { cost_of_pin(queue, visit, chore.id) } else { [] },
     pin_refusal,
   }

@@ -88,3 +88,11 @@ pub fn TestHome.pin(self, name: Str) -> ExportCall<()> {
 pub fn TestHome.pinned(self) -> List<Text> {
   @visit().planned.filter(it => it.is_pinned).map(it => Text(it.chore.details.name))
 }
+
+pub fn TestHome.start_and_tick(self, names: [Str]) {
+  visit_id = @visit().id
+  @cleaner.send(Server.visits.start(@id, visit_id))
+  for name in names {
+    @cleaner.send(Server.visits.tick(@chore(name).id, @id, visit_id, true))
+  }
+}

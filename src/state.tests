@@ -1,8 +1,8 @@
 // These tests break each rule on purpose. The mutations never do, so nothing else would notice if a
 // rule were weakened.
-import ./model/chore { saved, weekly }
+import ./model/chore { march, saved, weekly }
 import ./model/home { HomeDetails, Invitation }
-import ./model/visit { Visit }
+import ./model/visit { Visit, Work }
 import ./scene { on_day }
 
 // Rosa cleans it, and Ann lives there.
@@ -91,6 +91,10 @@ test "the pinned chores fit in the visit" {
 test "pins don't change once the visit has started" {
   expect may_change_visit("ann", booked(1ms), visit => visit.pins.clear())
   expect not may_change_visit(each("ann", "rosa"), booked(0s), visit => visit.pins.clear())
+
+  var early = booked(1h)
+  if edit early.visit is some(begun) { begun.work = Work { day: march(1) } }
+  expect not may_change_visit("ann", early, visit => visit.pins.clear())
 }
 
 test "a client can change nothing about a visit but its pins, and a stranger not even those" {

@@ -35,7 +35,38 @@ export mutation cancel(
   seen: Seen<Booking>,
 ) {
   var home = access.home_for(db, user, home_id, :manage)
-  seen.check_unchanged(home.visit_with_id(visit_id).booking)
+  visit = home.visit_with_id(visit_id)
+  seen.check_unchanged(visit.booking)
+  if visit.work is not none {
+    fail calls.invalid("This visit is under way. To cancel it, undo its start.")
+  }
+
   home.visit = none
+  db.save_home(home_id, home)
+}
+
+export mutation start(user: User, edit db: State, edit tx: Tx, home_id: Text, visit_id: Text) {
+  var home = access.home_for(db, user, home_id, :manage)
+  home.start(visit_id, tx.now)
+  db.save_home(home_id, home)
+}
+
+export mutation undo_start(user: User, edit db: State, home_id: Text, visit_id: Text) {
+  var home = access.home_for(db, user, home_id, :manage)
+  home.undo_start(visit_id)
+  db.save_home(home_id, home)
+}
+
+// The chore comes first, since the page finds a tick that's being saved by its first argument.
+export mutation tick(
+  user: User,
+  edit db: State,
+  chore_id: Text,
+  home_id: Text,
+  visit_id: Text,
+  is_done: Bool,
+) {
+  var home = access.home_for(db, user, home_id, :manage)
+  home.tick(visit_id, chore_id, is_done)
   db.save_home(home_id, home)
 }

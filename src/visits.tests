@@ -1,5 +1,5 @@
 import test_tabs { css }
-import server/scenarios
+import server/scenarios { becomes_true, kill }
 import ./main { play }
 import ./model/chore { march }
 import ./scene { elm_road, on_day }
@@ -57,5 +57,49 @@ test "a screen that's out of date can't book over a visit, or cancel one that ha
     expect rosa.send(Server.visits.cancel(home.id, visit.id, Seen.of(visit.booking))) fails e
       and e.code == "changed_elsewhere"
     expect home.visit().booking.day == march(5)
+  })
+}
+
+test "a client follows along as the cleaner ticks chores off" with test_tabs {
+  play(() => {
+    home = elm_road().booked()
+    (rosa, ann) = (home.open(home.cleaner, "visit"), home.open(home.client("ann"), "visit"))
+    expect not ann.is_visible("Start visit")
+    rosa.click("Start visit")
+    for name in ["Bath", "Mop", "Oven", "Mop"] { rosa.click(name) }
+    expect becomes_true(5s, () => ann.texts(css(".done b")) == ["Bath", "Oven"])
+    expect ann.is_visible("1 of 4 done") and ann.is_disabled("Dust")
+  })
+}
+
+test "starting early locks the pins, until the cleaner undoes it" with test_tabs {
+  play(() => {
+    home = elm_road().booked()
+    home.rebook(on_day(5))
+    (rosa, ann) = (home.open(home.cleaner, "visit"), home.client("ann"))
+    rosa.click("Start visit")
+    rosa.click("Start today")
+    expect ann.send(home.pin("Oven")) fails e and e.message.starts_with("The visit has started")
+    expect home.rebook(on_day(6)) fails e and e.message.contains("under way")
+
+    rosa.click("Visit options")
+    rosa.click("Undo the start")
+    ann.send(home.pin("Oven"))
+  })
+}
+
+test "ticks need a started visit, outlast a crash, and aren't lost to an undo" {
+  play(() => {
+    home = elm_road().booked()
+    (rosa, visit_id) = (home.cleaner, home.visit().id)
+    expect rosa.send(Server.visits.tick(home.chore("Mop").id, home.id, visit_id, true)) fails e
+      and e.message == "Start the visit first."
+    home.start_and_tick(["Mop"])
+    kill()
+    scenarios.start([])
+    rosa.send(Server.visits.start(home.id, visit_id))
+    expect rosa.send(Server.visits.undo_start(home.id, visit_id)) fails e
+      and e.message.contains("ticked")
+    expect home.visit().planned.map(it => it.is_done) == [false, true, false, false]
   })
 }

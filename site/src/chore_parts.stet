@@ -23,9 +23,13 @@ pub view Lateness(days_overdue: Int) {
   </span>
 }
 
-pub view ChoreFacts(chore: ListedChore) {
+pub view ChoreFacts(chore: ListedChore, is_done: Bool = false) {
   <small class="facts muted">
     "{wording.minutes(chore.details.minutes)} · "
-    <Lateness days_overdue={chore.days_overdue}/>
+    if is_done { "Done" } else { <Lateness days_overdue={chore.days_overdue}/> }
   </small>
+}
+
+pub view PinnedBadge() {
+  <span class="badge primary"><Icon name={icons.pin}/>"Pinned"</span>
 }

@@ -4,7 +4,7 @@ import icons { Icon }
 import locale
 import ../../src/next_visit { NextVisit, VisitChore }
 import ../../src/pins
-import ./chore_parts { ChoreFacts, RoomIcon }
+import ./chore_parts { ChoreFacts, PinnedBadge, RoomIcon }
 
 pub view PinRow(home_id: Text, visit: NextVisit, item: VisitChore, ...li) {
   <li class.pinned={item.is_pinned} ...>
@@ -17,7 +17,7 @@ pub view PinRow(home_id: Text, visit: NextVisit, item: VisitChore, ...li) {
     if not visit.has_started {
       <PinButton home_id={home_id} visit_id={visit.id} item={item}/>
     } else if item.is_pinned {
-      <span class="badge primary"><Icon name={icons.pin}/>"Pinned"</span>
+      <PinnedBadge/>
     }
   </li>
 }

@@ -1,14 +1,10 @@
 // The top of the visit screen, with the visit's time and the cleaner's buttons.
-import calls
 import icons { Icon }
 import locale
-import widgets/dialog
-import widgets/menus
 import ../../share/wording
 import ../../src/homes { HomeSummary }
 import ../../src/next_visit { NextVisit }
-import ../../src/visits
-import ./booking_dialogs { RebookDialog }
+import ./cleaner_buttons { CleanerButtons }
 import ./dates
 import ./time_bar { TimeBar, TimeScale }
 
@@ -20,7 +16,12 @@ pub view VisitCard(home: HomeSummary, visit: NextVisit, at_risk: [Text]) {
     <div class="top">
       <div class="when">
         <p class="eyebrow">
-          "{locale.relative_date(@booking.day, visit.today)} · {@booking.repeat.label}"
+          if visit.is_under_way {
+            "Under way"
+          } else {
+            "{locale.relative_date(@booking.day, visit.today)}"
+          }
+          " · {@booking.repeat.label}"
         </p>
         <h2>{dates.day(@booking.day)}</h2>
         <p class="muted">
@@ -36,36 +37,10 @@ pub view VisitCard(home: HomeSummary, visit: NextVisit, at_risk: [Text]) {
       <TimeBar planned={visit.planned} booked={@booking.minutes} at_risk={at_risk}/>
       <TimeScale booking={@booking}/>
     </div>
-  </div>
-}
-
-view CleanerButtons(home_id: Text, visit: NextVisit) {
-  live decision = calls.deciding_on(visit.booking)
-  var is_rebooking = false
-
-  action cancel() {
-    skip if running
-
-    is_sure = await dialog.confirm(
-      "Cancel this visit?",
-      detail: "Its pins are dropped, and it won't repeat. To skip a week, change its day instead.",
-      accept: "Cancel it",
-      decline: "Keep it",
-      is_destructive: true,
-    )
-    if is_sure {
-      await Server.visits.cancel(home_id, visit.id, @decision.seen)
+    if home.may_manage and not home.details.notes.is_blank() {
+      <p class="note">
+        <Icon name={icons.key_round}/><span class="typed">{home.details.notes}</span>
+      </p>
     }
-  }
-
-  <div class="row">
-    <menus.Menu class="icon" aria-label="Visit options">
-      view label() { <Icon name={icons.ellipsis}/> }
-      <menus.MenuItem on.click={@is_rebooking = true}>"Change the day or length"</menus.MenuItem>
-      <menus.MenuItem on.click={cancel()}>"Cancel the visit"</menus.MenuItem>
-    </menus.Menu>
   </div>
-  if @is_rebooking {
-    <RebookDialog home_id={home_id} visit={visit} on.close={@is_rebooking = false}/>
-  }
 }

@@ -3,6 +3,7 @@ import icons { Icon }
 import ../../src/homes { HomeSummary }
 import ../../src/next_visit
 import ./booking_dialogs { BookDialog }
+import ./checklist { Checklist }
 import ./home_layout { HomeLayout }
 import ./suggestion { Suggestion }
 import ./visit_card { VisitCard }
@@ -17,7 +18,11 @@ view VisitScreen(home_id: Text) at "/homes/{home_id}/visit" in HomeLayout {
       it => it.chore.id == @considered and not visit.has_started
     )?.pushes_out else []
     <VisitCard home={@home} visit={visit} at_risk={at_risk} key={visit.id}/>
-    <Suggestion home={@home} visit={visit} considered={edit @considered}/>
+    if visit.is_under_way {
+      <Checklist home={@home} visit={visit}/>
+    } else {
+      <Suggestion home={@home} visit={visit} considered={edit @considered}/>
+    }
   } else {
     <NoVisit home={@home}/>
   }

@@ -4,6 +4,7 @@ part home_chores
 part home_clients
 part home_pins
 part home_visits
+part home_work
 
 import calls
 import time { Date }
@@ -12,7 +13,7 @@ import /share/pin_limits { PinRefusal, max_pins }
 import ./calendar
 import ./chore { Chore, ChoreDetails, Minutes }
 import ./plan
-import ./visit { Booking, Visit }
+import ./visit { Booking, Visit, Work }
 
 pub type HomeName = Text
   where not it.is_blank() and it.char_count() <= 60, "Name the home, in up to 60 characters."

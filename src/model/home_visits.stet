@@ -13,6 +13,10 @@ pub fn Home.book(edit self, new_id: Str, booking: Booking, now: Moment) {
     fail calls.invalid("That day has already passed.", field: "day")
   }
 
+  if @visit is some(begun) and begun.work is not none and begun.booking.day != booking.day {
+    fail calls.invalid("This visit is under way. To move it, undo its start.", field: "day")
+  }
+
   starts_at = calendar.moment_at(@details.zone, booking.day, booking.time)
   @visit = match @visit {
     some(visit) => Visit { ..visit, booking, starts_at }

@@ -5,11 +5,18 @@ import ./chore { Minutes }
 
 pub data Booking { day: Date, time: TimeOfDay, minutes: Minutes = 180, repeat: Repeat = :weekly }
 
+// `day` is when the chores count as done. A cleaner may tick them days afterward, so it's never
+// later than the booked day.
+pub data Work { day: Date, done_ids: List<Text> = [] }
+
 pub data Visit {
   id: Text,
   booking: Booking,
   starts_at: Moment,      // The booking's day and time, in the home's zone.
   pins: List<Text> = [],  // The chores' ids, in the order that they were pinned.
+  work: Work? = none,     // This is there once the cleaner has pressed Start.
 }
 
-pub fn Visit.has_started(self, now: Moment) -> Bool { now >= @starts_at }
+pub fn Visit.has_started(self, now: Moment) -> Bool { now >= @starts_at or @work is not none }
+
+pub fn Visit.done_ids(self) -> List<Text> { @work?.done_ids else [] }

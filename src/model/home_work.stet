@@ -1,0 +1,30 @@
+// A visit that's under way.
+part of home
+
+pub fn Home.start(edit self, visit_id: Str, now: Moment) {
+  var visit = @visit_with_id(visit_id)
+  if visit.work is none {
+    visit.work = Work { day: min(visit.booking.day, @date_at(now)) }
+  }
+
+  @visit = visit
+}
+
+pub fn Home.undo_start(edit self, visit_id: Str) {
+  visit = @visit_with_id(visit_id)
+  if not visit.done_ids().is_empty() {
+    fail calls.invalid("Some chores are ticked. Untick them first, or finish the visit.")
+  }
+
+  @visit = Visit { ..visit, work: none }
+}
+
+pub fn Home.tick(edit self, visit_id: Str, chore_id: Str, is_done: Bool) {
+  visit = @visit_with_id(visit_id)
+  var work = work_of(visit)
+  work.done_ids.retain(id => id != chore_id)
+  if is_done { work.done_ids.push(@chore(chore_id).id) }
+  @visit = Visit { ..visit, work }
+}
+
+fn work_of(visit: Visit) -> Work { visit.work else fail calls.invalid("Start the visit first.") }
