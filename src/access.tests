@@ -1,6 +1,6 @@
 import calls { Edit, Seen }
 import server/access_test { Customer }
-import server/scenarios { TestClient, anonymous }
+import server/scenarios { anonymous }
 import server/two_worlds
 import ./account { joined }
 import ./main { play }
@@ -44,10 +44,12 @@ test "nothing tells an outsider where a home's key is kept" {
 fn set_up_users(name: Str) -> Customer {
   (user, signed_out) = (joined(name), joined("old-{name}"))
   expect signed_out.post("/_calls/sign_out", "").status() == 204
-  home = add_home(user, HomeName.of(name) else never)
+  title = HomeName.of(name) else never
+  home = TestHome { id: user.send(Server.homes.add(HomeDetails { name: title })), cleaner: user }
   (leaver, client) = (home.client("left-{name}"), home.client("client-{name}"))
   leaver_id = user.send(Server.clients.list(home.id)).clients[0].id
   _ = user.send(Server.clients.greeting(home.id, home.new_code()))
+  play_a_visit(home, title)
   Customer {
     people: [copy user, copy client],
     refused: [(signed_out, "/_calls/account/my_name"), (client, only_for_cleaners)],
@@ -63,9 +65,8 @@ const only_for_cleaners = """
   """
 
 // This makes the calls whose arguments the test can't work out by itself.
-fn add_home(cleaner: TestClient, name: HomeName) -> TestHome {
-  id = cleaner.send(Server.homes.add(HomeDetails { name }))
-  home = TestHome { id, cleaner }.booked()
+fn play_a_visit(home: TestHome, name: HomeName) {
+  TestHome { id, cleaner } = home.booked()
   for chore_name in [name, "Spare"] {
     cleaner.send(Server.chores.add(id, weekly(chore_name, 30, 1)))
   }
@@ -76,5 +77,6 @@ fn add_home(cleaner: TestClient, name: HomeName) -> TestHome {
   cleaner.send(Server.visits.cancel(id, home.visit().id, Seen.of(on_day(1))))
   home.booked().rebook(on_day(20))
   cleaner.send(home.pin(name))
-  home
+  home.start_and_tick([name])
+  cleaner.send(home.finish())
 }

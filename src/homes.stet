@@ -57,6 +57,7 @@ export mutation update(
 export mutation delete(user: User, edit db: State, home_id: Text, seen: Seen<HomeDetails>) {
   seen.check_unchanged(access.home_for(db, user, home_id, :manage).details)
   db.homes.remove(home_id)
+  _ = db.reports.remove_range(:under(home_id))
 }
 
 export query zones(_user: User) -> List<Text> { tzdata.names() }

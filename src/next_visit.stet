@@ -50,7 +50,7 @@ fn describe(chore: Chore, home: Home, visit: Visit, queue: [Chore]) -> VisitChor
   VisitChore {
     chore: listed(chore, visit.booking.day),
     is_pinned,
-    is_done: visit.work is some(work) and work.done_ids.has(chore.id),
+    is_done: visit.is_ticked(chore.id),
     pushes_out: if pin_refusal is none { cost_of_pin(queue, visit, chore.id) } else { [] },
     pin_refusal,
   }

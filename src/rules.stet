@@ -35,3 +35,13 @@ pub fn pins_stay_locked(now: Moment, before: Home?, after: Home?) -> Bool {
   (some(was), some(visit)) = (before?.visit, after?.visit) else return true
   visit.id != was.id or not was.has_started(now) or visit.pins == was.pins
 }
+
+// This is about the change that ends a visit, whether by finishing it or canceling it.
+pub fn skipped_chores_stay(before: Home?, after: Home?) -> Bool {
+  (some(was), some(home)) = (before, after) else return true
+  visit = was.visit else return true
+  if home.visit?.id == visit.id { return true }
+  home.chores.size == was.chores.size and every i in 0..was.chores.size {
+    visit.is_ticked(was.chores[i].id) or home.chores[i] == was.chores[i]
+  }
+}

@@ -8,7 +8,7 @@ import ./chores { ListedChore }
 import ./clients
 import ./homes
 import ./model/chore { march, weekly }
-import ./model/home { HomeDetails }
+import ./model/home { HomeDetails, Note }
 import ./model/visit { Booking }
 import ./next_visit { NextVisit }
 import ./pins
@@ -95,4 +95,11 @@ pub fn TestHome.start_and_tick(self, names: [Str]) {
   for name in names {
     @cleaner.send(Server.visits.tick(@chore(name).id, @id, visit_id, true))
   }
+}
+
+// The call that the Finish button would make now.
+pub fn TestHome.finish(self, note: Note = "") -> ExportCall<()> {
+  visit = @visit()
+  done_ids = (visit.planned + visit.left_out).filter(it => it.is_done).map(it => it.chore.id)
+  Server.visits.finish(@id, visit.id, Seen.of(done_ids.sorted()), note)
 }

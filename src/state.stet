@@ -4,6 +4,7 @@ import server/private_rows { Private }
 import server/saved_state
 import server/store
 import ./model/home { Home }
+import ./model/report { Report }
 import ./rules
 
 pub type UserName = Text
@@ -13,6 +14,9 @@ pub type UserName = Text
 pub type State {
   pub names: store.Table<Text, UserName> = store.Table(),  // by user id
   pub homes: store.Table<Text, Private<Home>, store.InMemory, HomeIndexes> = store.Table(),
+
+  // By the ids of the home and the visit, which puts each home's in the order that they happened.
+  pub reports: store.Table<(Text, Text), Private<Report>> = store.Table(),
 }
 
 pub State is store.Tables
@@ -43,7 +47,7 @@ pub State is saved_state.Stored {
   // This runs after every change, whichever mutation made it. If a rule is broken, nothing is
   // saved.
   fn rules(before: State, after: State, edit tx: saved_state.Tx) {
-    State { names, homes } = after
+    State { names, homes, reports } = after
 
     only_own_name = names.all_changes(before.names, (user_id, _, _) => user_id == tx.user_id)
     tx.guard_rule("nobody can set someone else's name", only_own_name)
@@ -78,6 +82,19 @@ pub State is saved_state.Stored {
     })
 
     tx.guard_rule("pins don't change once the visit has started", pins_locked)
+
+    places_kept = homes.all_changes(before.homes, (id, old_row, new_row) => {
+      reader = private_rows.read_as(id)
+      rules.skipped_chores_stay(inside(old_row, reader), inside(new_row, reader))
+    })
+
+    tx.guard_rule("a chore that a visit didn't do is left as it was", places_kept)
+
+    reports_last = reports.all_changes(before.reports, (key, old_row, new_row) => {
+      old_row is none or (new_row is none and not homes.has(key.0))
+    })
+
+    tx.guard_rule("a visit's report never changes, and only goes with its home", reports_last)
   }
 }
 

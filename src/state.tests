@@ -10,9 +10,14 @@ fn elm_road() -> Home {
   Home { cleaner_id: "rosa", details: HomeDetails { name: "Elm Road" }, client_ids: ["ann"] }
 }
 
+fn report_on(day: Int) -> Private<Report> {
+  Private("elm", Report { visit_id: "last", day: march(day), done: [], skipped: [], note: "" })
+}
+
 fn is_allowed(user_id: Str, first: Home = elm_road(), make_edit: fn(edit State)) -> Bool {
   var before = State {}
   before.save_home("elm", first)
+  before.reports.insert(("elm", "last"), report_on(1))
   var after = copy before, tx = saved_state.fake_tx(user_id, Moment.epoch())
   make_edit(edit after)
   saved_state.run_rules(before, after, edit tx)
@@ -101,4 +106,25 @@ test "a client can change nothing about a visit but its pins, and a stranger not
   expect not may_change_visit("ann", booked(1h), visit => { visit.starts_at += 1h })
   expect not may_change("ann", booked(1h), home => { home.visit = none })
   expect not may_change_visit("mal", booked(1h), visit => visit.pins.clear())
+}
+
+test "a chore that a visit didn't do is left as it was" {
+  var first = booked(0s)
+  if edit first.visit is some(begun) { begun.work = Work { day: march(1), done_ids: ["Oven"] } }
+  position = each(0, 1)
+  is_accepted = may_change("rosa", first, home => {
+    home.visit = none
+    home.chores[position].details.last_done = march(1)
+  })
+
+  expect is_accepted == (position == 0)
+}
+
+test "a visit's report never changes, and only goes with its home" {
+  expect not is_allowed("rosa", db => db.reports.put(("elm", "last"), report_on(2)))
+  expect not is_allowed("rosa", db => db.reports.remove(("elm", "last")))
+  expect is_allowed("rosa", db => {
+    db.reports.remove(("elm", "last"))
+    db.homes.remove("elm")
+  })
 }

@@ -1,7 +1,9 @@
 // What a cleaner does with a home's next visit.
 import calls { Edit, Seen }
 import server/backend { Tx, User }
+import server/private_rows { Private }
 import ./access
+import ./model/home { Note }
 import ./model/visit { Booking }
 import ./state { State }
 
@@ -68,5 +70,22 @@ export mutation tick(
 ) {
   var home = access.home_for(db, user, home_id, :manage)
   home.tick(visit_id, chore_id, is_done)
+  db.save_home(home_id, home)
+}
+
+// `seen` is the sorted ids of the chores that the cleaner saw ticked.
+export mutation finish(
+  user: User,
+  edit db: State,
+  edit tx: Tx,
+  home_id: Text,
+  visit_id: Text,
+  seen: Seen<List<Text>>,
+  note: Note,
+) {
+  var home = access.home_for(db, user, home_id, :manage)
+  seen.check_unchanged(home.visit_with_id(visit_id).done_ids().sorted())
+  report = home.finish(visit_id, note, tx.new_id(), tx.now)
+  db.reports.insert((home_id, visit_id), Private(home_id, report))
   db.save_home(home_id, home)
 }

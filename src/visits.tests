@@ -1,8 +1,9 @@
 import test_tabs { css }
-import server/scenarios { becomes_true, kill }
+import server/scenarios { becomes_true, kill, wait }
 import ./main { play }
 import ./model/chore { march }
 import ./scene { elm_road, on_day }
+import ./next_visit
 
 with scenarios
 
@@ -101,5 +102,73 @@ test "ticks need a started visit, outlast a crash, and aren't lost to an undo" {
     expect rosa.send(Server.visits.undo_start(home.id, visit_id)) fails e
       and e.message.contains("ticked")
     expect home.visit().planned.map(it => it.is_done) == [false, true, false, false]
+  })
+}
+
+test "finishing books the next visit, which begins with the chore that was skipped" with test_tabs {
+  play(() => {
+    home = elm_road().booked()
+    home.cleaner.send(home.pin("Oven"))
+    home.start_and_tick(["Oven", "Mop", "Beds"])
+    tab = home.open(home.cleaner, "visit")
+    tab.click("Finish visit")
+    expect tab.is_visible("Finish with 3 chores done?")
+    expect tab.is_visible("Skipped: Bath. A skipped chore keeps its place in line.")
+
+    // If the call were saved twice, the next visit would be on March 15.
+    tab.set_network(each(:ok, :lost_reply(1)))
+    tab.click("Finish")
+    expect becomes_true(
+      45s,
+      () => tab.is_visible("That visit is finished, and is now under Past visits."),
+    )
+    expect tab.is_visible("Monday, Mar 8") and tab.is_visible("0 of 3 pins used")
+    expect tab.texts(css(".planned b")) == ["Bath", "Dust", "Oven", "Beds"]
+    expect tab.texts(css(".planned .lateness"))
+      == ["27 days overdue", "12 days overdue", "Due", "Due"]
+  })
+}
+
+test "chores that are ticked days afterward count as done on the day of the visit" {
+  play(() => {
+    home = elm_road().booked()
+    wait(72h)
+    home.start_and_tick(["Mop"])
+    home.cleaner.send(home.finish())
+    expect home.chore("Mop").details.last_done == march(1)
+  })
+}
+
+test "a single visit that's done early counts from that day, and books no other" {
+  play(() => {
+    home = elm_road().booked()
+    home.rebook(Booking { ..on_day(5), repeat: :once })
+    home.start_and_tick(["Mop"])
+    home.cleaner.send(home.finish())
+    expect home.chore("Mop").details.last_done == march(1)
+    expect home.cleaner.send(Server.next_visit.show(home.id)) is none
+  })
+}
+
+test "a pin or a Finish that was meant for one visit doesn't land on the next" {
+  play(() => {
+    home = elm_road().booked()
+    late_pin = home.pin("Oven")
+    home.start_and_tick([])
+    finishing = home.finish()
+    home.cleaner.send(finishing)
+    for call in [late_pin, finishing] {
+      expect home.cleaner.send(call) fails e
+        and e.message == "That visit has been finished or canceled."
+    }
+  })
+}
+
+test "a visit isn't finished from a screen that's missing a tick" {
+  play(() => {
+    home = elm_road().booked()
+    finishing = home.finish()
+    home.start_and_tick(["Mop"])
+    expect home.cleaner.send(finishing) fails e and e.code == "changed_elsewhere"
   })
 }

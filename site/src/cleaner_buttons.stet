@@ -7,10 +7,12 @@ import ../../src/next_visit { NextVisit }
 import ../../src/visits
 import ./booking_dialogs { RebookDialog }
 import ./dates
+import ./finish_dialog { FinishDialog }
 
 pub view CleanerButtons(home_id: Text, visit: NextVisit) {
   live decision = calls.deciding_on(visit.booking)
   var is_rebooking = false
+  var is_finishing = false
 
   action cancel() {
     skip if running
@@ -41,7 +43,11 @@ pub view CleanerButtons(home_id: Text, visit: NextVisit) {
   }
 
   <div class="row">
-    if not visit.is_under_way {
+    if visit.is_under_way {
+      <button class="primary" on.click={@is_finishing = true}>
+        <Icon name={icons.check}/>"Finish visit"
+      </button>
+    } else {
       <button class.primary={visit.booking.day <= visit.today} on.click={start()}>
         <Icon name={icons.play}/>"Start visit"
       </button>
@@ -58,6 +64,9 @@ pub view CleanerButtons(home_id: Text, visit: NextVisit) {
       }
     </menus.Menu>
   </div>
+  if @is_finishing {
+    <FinishDialog home_id={home_id} visit={visit} on.close={@is_finishing = false}/>
+  }
   if @is_rebooking {
     <RebookDialog home_id={home_id} visit={visit} on.close={@is_rebooking = false}/>
   }

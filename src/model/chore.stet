@@ -27,6 +27,14 @@ fn Chore.due_day(self) -> Int {
 // This is negative until the chore is due.
 pub fn Chore.days_overdue(self, day: Date) -> Int { day.day_number() - @due_day() }
 
+// A visit may be finished late, after the cleaner has recorded a newer day by hand.
+pub fn Chore.done_on(self, day: Date) -> Chore {
+  Chore {
+    ..self,
+    details: ChoreDetails { ..@details, last_done: max(day, @details.last_done else day) },
+  }
+}
+
 // The order goes by due dates, and so it doesn't depend on what day it is. That's why a chore that
 // isn't done keeps its place. Chores that are due together stay in the order that they were added.
 pub fn most_overdue_first(chores: [Chore]) -> List<Chore> {

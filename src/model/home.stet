@@ -13,6 +13,7 @@ import /share/pin_limits { PinRefusal, max_pins }
 import ./calendar
 import ./chore { Chore, ChoreDetails, Minutes }
 import ./plan
+import ./report { Report }
 import ./visit { Booking, Visit, Work }
 
 pub type HomeName = Text
@@ -41,6 +42,10 @@ pub data Home {
 
 pub fn Home.date_at(self, now: Moment) -> Date { calendar.date_at(@details.zone, now) }
 
+fn Home.start_of(self, booking: Booking) -> Moment {
+  calendar.moment_at(@details.zone, booking.day, booking.time)
+}
+
 pub fn Home.role_of(self, user_id: Str) -> Role? {
   claim (result is some(:cleaner)) == (user_id == @cleaner_id)
   claim (result is none) == (user_id != @cleaner_id and not @client_ids.has(user_id))
@@ -52,7 +57,5 @@ pub fn Home.role_of(self, user_id: Str) -> Role? {
 pub fn Home.set_details(edit self, details: HomeDetails) {
   calendar.check_zone(details.zone)
   @details = details
-  if edit @visit is some(visit) {
-    visit.starts_at = calendar.moment_at(details.zone, visit.booking.day, visit.booking.time)
-  }
+  @visit = @visit.map(it => Visit { ..it, starts_at: @start_of(it.booking) })
 }

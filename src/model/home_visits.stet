@@ -17,7 +17,7 @@ pub fn Home.book(edit self, new_id: Str, booking: Booking, now: Moment) {
     fail calls.invalid("This visit is under way. To move it, undo its start.", field: "day")
   }
 
-  starts_at = calendar.moment_at(@details.zone, booking.day, booking.time)
+  starts_at = @start_of(booking)
   @visit = match @visit {
     some(visit) => Visit { ..visit, booking, starts_at }
     none => Visit { id: new_id, booking, starts_at }

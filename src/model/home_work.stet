@@ -28,3 +28,16 @@ pub fn Home.tick(edit self, visit_id: Str, chore_id: Str, is_done: Bool) {
 }
 
 fn work_of(visit: Visit) -> Work { visit.work else fail calls.invalid("Start the visit first.") }
+
+// Records what was done, and books the next visit if this one repeats.
+pub fn Home.finish(edit self, visit_id: Str, note: Note, next_id: Str, now: Moment) -> Report {
+  visit = @visit_with_id(visit_id)
+  work = work_of(visit)
+  finished = Report(@chores, visit, work, note)
+  @chores = @chores.map(it => if work.done_ids.has(it.id) { it.done_on(work.day) } else { it })
+  @visit = visit.booking.next(@date_at(now)).map(booking => {
+    Visit { id: next_id, booking, starts_at: @start_of(booking) }
+  })
+
+  finished
+}

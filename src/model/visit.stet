@@ -20,3 +20,14 @@ pub data Visit {
 pub fn Visit.has_started(self, now: Moment) -> Bool { now >= @starts_at or @work is not none }
 
 pub fn Visit.done_ids(self) -> List<Text> { @work?.done_ids else [] }
+
+pub fn Visit.is_ticked(self, chore_id: Str) -> Bool {
+  @work is some(work) and work.done_ids.has(chore_id)
+}
+
+// The booking that follows this one. Any that would already have passed are left out.
+pub fn Booking.next(self, today: Date) -> Booking? {
+  days_apart = try @repeat.days
+  turns = max(1, time.days_between(@day, today).ceil_div(days_apart))
+  Booking { ..self, day: try @day.plus_days(turns * days_apart) }
+}

@@ -1,0 +1,34 @@
+// The last step of a visit, which says what's about to be recorded.
+import calls
+import locale
+import widgets/dialog
+import widgets/toasts
+import ../../src/next_visit { NextVisit }
+import ../../src/visits
+import ./layout { FormButtons }
+
+pub view FinishDialog(home_id: Text, visit: NextVisit, on.close) {
+  live done_ids =
+    (visit.planned + visit.left_out).filter(it => it.is_done).map(it => it.chore.id).sorted()
+  live decision = calls.deciding_on(@done_ids)
+  live skipped = visit.planned.filter(it => not it.is_done).map(it => Text(it.chore.details.name))
+
+  <dialog.Dialog aria-label="Finish this visit" on.close={on.close()}>
+    <form
+      on.submit={
+        await Server.visits.finish(home_id, visit.id, @decision.seen, form)
+        toasts.show("That visit is finished, and is now under Past visits.", kind: :success)
+      }
+    >
+      <h2>"Finish with {@done_ids.size.with_noun("chore", "chores")} done?"</h2>
+      if not @skipped.is_empty() {
+        <p>"Skipped: {locale.list(@skipped)}. A skipped chore keeps its place in line."</p>
+      }
+      <label>
+        "A note for the client, if you like"
+        <textarea name="note" placeholder="You're nearly out of dish soap."></textarea>
+      </label>
+      <FormButtons submit="Finish" cancel="Not yet" on.cancel={on.close()}/>
+    </form>
+  </dialog.Dialog>
+}

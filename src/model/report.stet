@@ -1,0 +1,46 @@
+// The record of a finished visit. It has its own copy of each chore's name and length, so it stays
+// true if they're later changed.
+import time { Date }
+import /share/rooms { Room }
+import ./chore { Chore, Minutes, most_overdue_first }
+import ./home { Note }
+import ./plan
+import ./visit { Visit, Work }
+
+pub data ReportLine {
+  key chore_id: Text,
+  name: Text,
+  room: Room,
+  minutes: Minutes,
+  was_pinned: Bool,
+}
+
+pub data Report {
+  key visit_id: Text,
+  day: Date,
+  done: List<ReportLine>,
+  skipped: List<ReportLine>,  // These were planned, and weren't done.
+  note: Note,
+}
+
+pub fn Report.new(chores: [Chore], visit: Visit, work: Work, note: Note) -> Report {
+  queue = most_overdue_first(chores)
+  planned = plan.suggest(queue, visit.pins, visit.booking.minutes)
+  Report {
+    visit_id: visit.id,
+    day: work.day,
+    done: queue.filter(it => work.done_ids.has(it.id)).map(it => line(it, visit)),
+    skipped: planned.filter(it => not work.done_ids.has(it.id)).map(it => line(it, visit)),
+    note,
+  }
+}
+
+fn line(chore: Chore, visit: Visit) -> ReportLine {
+  ReportLine {
+    chore_id: chore.id,
+    name: chore.details.name,
+    room: chore.details.room,
+    minutes: chore.details.minutes,
+    was_pinned: visit.pins.has(chore.id),
+  }
+}
