@@ -3,7 +3,9 @@
 import calls
 import server/backend { User }
 import server/private_rows
+import server/store
 import ./model/home { Home, Invitation, Role }
+import ./model/report { Report }
 import ./state { State }
 
 pub type Action = see | pin | manage | leave
@@ -58,4 +60,21 @@ pub fn home_by_invitation(db: State, id: Str, code: Str, now: Moment) -> Home? {
   stored = try db.homes.get(id)
   home = try stored.read(private_rows.read_as(id))
   if home.is_invited(code, now) { home } else { none }
+}
+
+pub fn newest_reports(
+  db: State,
+  user: User,
+  home_id: Str,
+  cursor: Str,
+  count: Int,
+) -> store.Page<Report> {
+  claim if succeeds { home_for(id: home_id) returned _ }
+
+  _ = home_for(db, user, home_id, :see)
+  reader = private_rows.read_as(home_id)
+  db.reports.all()
+    .under(home_id)
+    .reversed()
+    .page(cursor, count, (_, stored) => copy stored.read(reader))
 }

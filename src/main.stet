@@ -16,10 +16,11 @@ import ./access
 import ./routes
 import ./state { database }
 
-// Only these can look inside a saved home.
+// Only these can look inside a saved home or report.
 claim never uses private_rows.read_as except [
   access.home_for,
   access.home_by_invitation,
+  access.newest_reports,
   state.State.rules,
 ]
 

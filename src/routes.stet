@@ -5,6 +5,7 @@ import ./account
 import ./account_mail
 import ./chores
 import ./clients
+import ./history
 import ./homes
 import ./next_visit
 import ./pins
@@ -24,6 +25,7 @@ pub fn add(edit router: backend.Router) {
   account.add_routes(edit router)
   chores.add_routes(edit router)
   clients.add_routes(edit router)
+  history.add_routes(edit router)
   homes.add_routes(edit router)
   next_visit.add_routes(edit router)
   pins.add_routes(edit router)

@@ -6,6 +6,7 @@ import ./layout { Narrow }
 import ./account_screen
 import ./chores_screen
 import ./details_screen
+import ./history_screen
 import ./homes_screen
 import ./join_screen
 import ./reset_screens

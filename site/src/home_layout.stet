@@ -7,6 +7,7 @@ import ./layout { Shell }
 
 table Section | label: Str {
   visit       | "Next visit"
+  history     | "Past visits"
   chores      | "Chores"
   details     | "Details"
 }

@@ -1,5 +1,6 @@
 // The record of a finished visit. It has its own copy of each chore's name and length, so it stays
 // true if they're later changed.
+import json { Json }
 import time { Date }
 import /share/rooms { Room }
 import ./chore { Chore, Minutes, most_overdue_first }
@@ -22,6 +23,9 @@ pub data Report {
   skipped: List<ReportLine>,  // These were planned, and weren't done.
   note: Note,
 }
+
+// Everyone in the home may see all of a report, so it's sent just as it's saved.
+pub Report is Json
 
 pub fn Report.new(chores: [Chore], visit: Visit, work: Work, note: Note) -> Report {
   queue = most_overdue_first(chores)

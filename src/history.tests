@@ -1,0 +1,57 @@
+import calls { Seen }
+import test_tabs { css }
+import server/scenarios { stored_rows }
+import ./homes
+import ./main { play }
+import ./scene { elm_road }
+
+with scenarios
+
+test "a client sees what was done and skipped, and what has been waiting longest" with test_tabs {
+  play(() => {
+    home = elm_road().booked()
+    home.cleaner.send(home.pin("Oven"))
+    home.start_and_tick(["Mop", "Beds"])
+    home.cleaner.send(home.finish(note: "The oven was still hot."))
+
+    tab = home.open(home.client("ann"), "history")
+    expect tab.is_visible("Monday, Mar 1, 2027") and tab.is_visible("2 done · 1 h 20 min")
+    expect tab.texts(css(".were-done li")) == ["Mop", "Beds"]
+    expect tab.texts(css(".were-skipped li")) == ["Oven", "Bath"]
+    expect tab.texts(css("li:has([aria-label=Pinned])")) == ["Oven"]
+    expect tab.is_visible("The oven was still hot.")
+    expect tab.texts(css(".waiting b")) == ["Bath", "Dust"]
+    expect tab.texts(css(".waiting .lateness")) == ["20 days overdue", "5 days overdue"]
+    expect tab.attribute(css("li:last-child .wait"), "style")?.contains("width: 25%") == true
+  })
+}
+
+test "past visits come newest first, a page at a time" with test_tabs {
+  play(() => {
+    home = elm_road().booked()
+    tab = home.open(home.cleaner, "history")
+    expect tab.is_visible("No visit has been finished yet.")
+    for number in 1..=10 {
+      home.start_and_tick(["Bath", "Mop", "Dust", "Beds"])
+      home.cleaner.send(home.finish(note: "{number}"))
+    }
+
+    tab.reload()
+    expect tab.is_visible("Nothing is overdue.")
+    expect tab.texts(css(".report .note")) == ["10", "9", "8", "7", "6", "5", "4", "3"]
+    tab.click("Older visits")
+    expect tab.texts(css(".report .note")) == ["2", "1"]
+  })
+}
+
+test "deleting a home deletes its past visits" {
+  play(() => {
+    home = elm_road().booked()
+    home.start_and_tick([])
+    home.cleaner.send(home.finish())
+    expect stored_rows("reports").size == 1
+    details = home.cleaner.send(Server.homes.one(home.id)).details
+    home.cleaner.send(Server.homes.delete(home.id, Seen.of(details)))
+    expect stored_rows("reports").is_empty()
+  })
+}
