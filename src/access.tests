@@ -60,7 +60,7 @@ fn set_up_users(name: Str) -> Customer {
 // What a client may use comes after `except`, so that a route that's added later is tested too.
 const only_for_cleaners = """
   /_calls/homes/* /_calls/chores/* /_calls/clients/* /_calls/visits/* except
-  /_calls/homes/list /_calls/homes/one /_calls/homes/add /_calls/homes/zones /_calls/chores/list
+  /_calls/homes/one /_calls/homes/add /_calls/homes/zones /_calls/chores/list
   /_calls/clients/list /_calls/clients/greeting /_calls/clients/accept /_calls/clients/leave
   """
 

@@ -1,4 +1,4 @@
-// Listing, adding, changing and deleting homes.
+// Adding, changing and deleting homes.
 import calls { Edit, Seen }
 import tzdata
 import server/backend { Tx, User }
@@ -13,8 +13,7 @@ const max_homes = 100
 
 pub data HomeSummary { key id: Text, details: HomeDetails, cleaner: Text, may_manage: Bool }
 
-fn summary(user: User, db: State, id: Str) -> HomeSummary {
-  home = access.home_for(db, user, id, :see)
+pub fn summary(user: User, db: State, id: Str, home: Home) -> HomeSummary {
   HomeSummary {
     id,
     details: home.details,
@@ -23,11 +22,9 @@ fn summary(user: User, db: State, id: Str) -> HomeSummary {
   }
 }
 
-export query list(user: User, db: State) -> List<HomeSummary> {
-  access.home_ids(db, user).map(id => summary(user, db, id))
+export query one(user: User, db: State, home_id: Text) -> HomeSummary {
+  summary(user, db, home_id, access.home_for(db, user, home_id, :see))
 }
-
-export query one(user: User, db: State, home_id: Text) -> HomeSummary { summary(user, db, home_id) }
 
 // Whoever adds a home is its cleaner. This returns its id.
 export mutation add(user: User, edit db: State, edit tx: Tx, details: HomeDetails) -> Text {

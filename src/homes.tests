@@ -3,6 +3,7 @@ import server/scenarios { anonymous, kill, start }
 import ./account { join_by_form, joined }
 import ./main { play }
 import ./scene { elm_road }
+import ./overview
 
 with scenarios
 
@@ -30,9 +31,9 @@ test "a home is added once, even if the call is repeated after a crash" {
     kill()
     start([])
     expect same_call.send(Server.homes.add(HomeDetails { name: "Elm Road" })) == id
-    expect rosa.send(Server.homes.list()).size == 1
-    expect joined("mal").send(Server.homes.list()).is_empty()
-    expect anonymous().send(Server.homes.list()) fails e and e.kind is :signed_out
+    expect rosa.send(Server.overview.list()).size == 1
+    expect joined("mal").send(Server.overview.list()).is_empty()
+    expect anonymous().send(Server.overview.list()) fails e and e.kind is :signed_out
   })
 }
 

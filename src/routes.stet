@@ -8,6 +8,7 @@ import ./clients
 import ./history
 import ./homes
 import ./next_visit
+import ./overview
 import ./pins
 import ./reset
 import ./state { database }
@@ -28,6 +29,7 @@ pub fn add(edit router: backend.Router) {
   history.add_routes(edit router)
   homes.add_routes(edit router)
   next_visit.add_routes(edit router)
+  overview.add_routes(edit router)
   pins.add_routes(edit router)
   reset.add_routes(edit router)
   visits.add_routes(edit router)

@@ -3,11 +3,13 @@ import icons { Icon }
 import locale
 import router
 import widgets/dialog
-import ../../src/homes { HomeSummary }
+import ../../src/homes
+import ../../src/overview
+import ./home_card { HomeCard }
 import ./layout { Field, FormButtons, Shell }
 
 view HomesScreen() at "/" in Shell {
-  live cards = await Server.homes.list()
+  live cards = await Server.overview.list()
   var is_adding = false
 
   <title>"Your homes"</title>
@@ -17,7 +19,7 @@ view HomesScreen() at "/" in Shell {
   </header>
   if @cards.is_empty() { <NoHomes/> }
   <ul class="home-cards">
-    for card in @cards { <HomeCard home={card}/> }
+    for card in @cards key card.home.id { <HomeCard glance={card}/> }
   </ul>
   if @is_adding { <NewHomeDialog on.close={@is_adding = false}/> }
 }
@@ -29,13 +31,6 @@ view NoHomes() {
     <p>"If you're a cleaner, add a home, list its chores and book a visit."</p>
     <p>"If you're a client, open the invitation link that your cleaner sent you."</p>
   </div>
-}
-
-view HomeCard(home: HomeSummary) {
-  <li class="card home-card">
-    <h3><a href="/homes/{home.id}/visit">{home.details.name}</a></h3>
-    <p class="muted">{home.details.address}</p>
-  </li>
 }
 
 // A cleaner works near where they are, so a new home takes their device's time zone.

@@ -51,3 +51,5 @@
   .time-bar { height: 3rem }
   .name { display: none }
 }
+
+.time-bar.thin { height: 0.9rem }

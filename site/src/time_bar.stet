@@ -1,6 +1,7 @@
 // A visit drawn to scale. The bar is the booked time, and each chore takes its share of it.
 import icons { Icon }
 import ../../share/wording
+import ../../src/chores { ListedChore }
 import ../../src/model/visit { Booking }
 import ../../src/next_visit { VisitChore }
 import ./dates
@@ -41,5 +42,16 @@ pub view TimeScale(booking: Booking) {
       </span>
     }
     <span>{dates.clock_after(booking, booking.minutes)}</span>
+  </div>
+}
+
+pub view SmallTimeBar(planned: [ListedChore], booked: Int) {
+  <div class="time-bar thin" aria-hidden="true">
+    for chore in planned {
+      <div
+        class="stretch room-{chore.details.room.name}"
+        style.width="{percent(chore.details.minutes, booked)}%"
+      ></div>
+    }
   </div>
 }
