@@ -11,6 +11,7 @@ import ./homes
 import ./chores
 import ./visits
 import ./clients
+import ./sample
 
 with scenarios
 
@@ -50,6 +51,7 @@ fn set_up_users(name: Str) -> Customer {
   leaver_id = user.send(Server.clients.list(home.id)).clients[0].id
   _ = user.send(Server.clients.greeting(home.id, home.new_code()))
   play_a_visit(home, title)
+  _ = user.send(Server.sample.add("UTC"))
   Customer {
     people: [copy user, copy client],
     refused: [(signed_out, "/_calls/account/my_name"), (client, only_for_cleaners)],

@@ -2,7 +2,6 @@
 import calls { Edit, Seen }
 import tzdata
 import server/backend { Tx, User }
-import server/private_rows { Private }
 import ./access
 import ./account
 import ./model/calendar
@@ -26,15 +25,19 @@ export query one(user: User, db: State, home_id: Text) -> HomeSummary {
   summary(user, db, home_id, access.home_for(db, user, home_id, :see))
 }
 
-// Whoever adds a home is its cleaner. This returns its id.
-export mutation add(user: User, edit db: State, edit tx: Tx, details: HomeDetails) -> Text {
+// Whoever adds a home is its cleaner.
+pub fn new_home(user: User, db: State, details: HomeDetails) -> Home {
   calendar.check_zone(details.zone)
   if access.home_ids(db, user).size >= max_homes {
     fail calls.invalid("You can have up to {max_homes} homes. Delete one that you no longer clean.")
   }
 
+  Home { cleaner_id: user.id, details }
+}
+
+export mutation add(user: User, edit db: State, edit tx: Tx, details: HomeDetails) -> Text {
   id = tx.new_id()
-  db.homes.insert(id, Private(id, Home { cleaner_id: user.id, details }))
+  db.add_home(id, new_home(user, db, details))
   id
 }
 

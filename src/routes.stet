@@ -11,6 +11,7 @@ import ./next_visit
 import ./overview
 import ./pins
 import ./reset
+import ./sample
 import ./state { database }
 import ./visits
 
@@ -32,6 +33,7 @@ pub fn add(edit router: backend.Router) {
   overview.add_routes(edit router)
   pins.add_routes(edit router)
   reset.add_routes(edit router)
+  sample.add_routes(edit router)
   visits.add_routes(edit router)
   backend.add_sign_out(edit router, database)
   router.background(() => account_mail.send_codes(database))

@@ -31,7 +31,12 @@ pub HomeIndexes is store.Indexes<Text, Private<Home>> {
   }
 }
 
+pub fn State.add_home(edit self, id: Str, take home: Home) { @homes.insert(id, Private(id, home)) }
 pub fn State.save_home(edit self, id: Str, take home: Home) { @homes.put(id, Private(id, home)) }
+
+pub fn State.add_report(edit self, home_id: Str, report: Report) {
+  @reports.insert((home_id, report.visit_id), Private(home_id, report))
+}
 
 pub const database = saved_state.Database<State>.new()
 

@@ -1,7 +1,6 @@
 // What a cleaner does with a home's next visit.
 import calls { Edit, Seen }
 import server/backend { Tx, User }
-import server/private_rows { Private }
 import ./access
 import ./model/home { Note }
 import ./model/visit { Booking }
@@ -86,6 +85,6 @@ export mutation finish(
   var home = access.home_for(db, user, home_id, :manage)
   seen.check_unchanged(home.visit_with_id(visit_id).done_ids().sorted())
   report = home.finish(visit_id, note, tx.new_id(), tx.now)
-  db.reports.insert((home_id, visit_id), Private(home_id, report))
+  db.add_report(home_id, report)
   db.save_home(home_id, home)
 }

@@ -5,6 +5,7 @@ import router
 import widgets/dialog
 import ../../src/homes
 import ../../src/overview
+import ../../src/sample
 import ./home_card { HomeCard }
 import ./layout { Field, FormButtons, Shell }
 
@@ -30,6 +31,14 @@ view NoHomes() {
     <h2>"No homes yet"</h2>
     <p>"If you're a cleaner, add a home, list its chores and book a visit."</p>
     <p>"If you're a client, open the invitation link that your cleaner sent you."</p>
+    <button
+      on.click={
+        id = await Server.sample.add(device_zone())
+        router.push("/homes/{id}/visit")
+      }
+    >
+      "Try a sample home"
+    </button>
   </div>
 }
 

@@ -1,0 +1,69 @@
+// A sample home, so that a new cleaner can look around before typing in their own. Its past visits
+// are played through the same code as real ones.
+import time { Date, TimeOfDay }
+import server/backend { Tx, User }
+import ../share/common_chores { CommonChore }
+import ./homes
+import ./model/chore { ChoreDetails, most_overdue_first }
+import ./model/home { Home, HomeDetails, Note }
+import ./model/plan
+import ./model/report { Report }
+import ./model/visit { Booking }
+import ./state { State }
+
+const notes: List<Note> = [
+  "The limescale took longer than usual, so I ran out of time.",
+  "You're nearly out of dish soap. Biscuit supervised.",
+]
+
+export mutation add(user: User, edit db: State, edit tx: Tx, zone: Text) -> Text {
+  var home = homes.new_home(user, db, HomeDetails {
+    name: "Sample home",
+    address: "14 Alder Street",
+    notes: "The mop is under the stairs. Don't let Biscuit the cat out.",
+    zone,
+  })
+
+  home_id = tx.new_id()
+
+  // This puts the next visit tomorrow.
+  first_day = days_before(home.date_at(tx.now), 14 * notes.size - 1)
+  for common in CommonChore.all {
+    home.add_chore(common.name, details_of(common, first_day), tx.now)
+  }
+
+  booking = Booking { day: first_day, time: TimeOfDay.of(14, 0, 0) else never, repeat: :two_weeks }
+  home.book(tx.new_id(), booking, first_day.start_of_day() - 24h)
+  for note in notes {
+    db.add_report(home_id, play_visit(edit home, note, tx.new_id()))
+  }
+
+  home.pin(home.visit?.id else never, CommonChore.oven.name, tx.now)
+  db.add_home(home_id, home)
+  home_id
+}
+
+fn days_before(day: Date, count: Int) -> Date {
+  day.plus_days(-count) else panic("the clock is far off")
+}
+
+// The chores fall due on different days around `day`.
+fn details_of(common: CommonChore, day: Date) -> ChoreDetails {
+  ChoreDetails {
+    name: common.title,
+    room: common.room,
+    minutes: common.minutes,
+    every_days: common.every_days,
+    last_done: days_before(day, common.every_days + 7 - 2 * Int(common)),
+  }
+}
+
+// Does all but the last of the planned chores.
+fn play_visit(edit home: Home, note: Note, next_id: Str) -> Report {
+  visit = copy (home.visit else panic("the sample's visits repeat"))
+  var planned = plan.suggest(most_overdue_first(home.chores), [], visit.booking.minutes)
+  _ = planned.pop()
+  home.start(visit.id, visit.starts_at)
+  for done in planned { home.tick(visit.id, done.id, true) }
+  home.finish(visit.id, note, next_id, visit.starts_at)
+}
