@@ -12,7 +12,7 @@
 .account { display: flex; align-items: center; gap: 0.5rem; color: inherit; text-decoration: none }
 .home-heading { justify-content: start; flex-wrap: nowrap; gap: 0.5rem }
 .home-panel { display: grid; grid-template-columns: minmax(0, 1fr); gap: 2rem }
-.home-panel :is(h2, h3, p), .card :is(h2, h3, p) { margin: 0 }
+.home-panel :is(h2, h3, p, .row), .card :is(h2, h3, p) { margin: 0 }
 h2, h3 { font-family: var(--font-heading) }
 h1, h2, h3, b { overflow-wrap: anywhere }
 b { font-weight: 600 }
@@ -31,7 +31,7 @@ b { font-weight: 600 }
 }
 
 .typed { white-space: pre-wrap; overflow-wrap: anywhere }
-.note { display: flex; gap: 0.6rem; padding: 0.7rem 0.9rem; border-radius: 0.6rem; background: var(--muted) }
+.note { display: flex; max-width: none; gap: 0.6rem; padding: 0.7rem 0.9rem; border-radius: 0.6rem; background: var(--muted) }
 .note > svg { flex: none; margin-top: 0.15rem; color: var(--primary-text) }
 .named { display: flex; align-items: center; gap: 0.7rem }
 .field-pairs { display: grid; grid-template-columns: repeat(2, minmax(0, 1fr)); gap: 1rem; align-items: start }
@@ -40,6 +40,7 @@ b { font-weight: 600 }
 /* Two lists side by side, or one above the other on a phone. */
 .halves { display: grid; grid-template-columns: repeat(auto-fit, minmax(min(22rem, 100%), 1fr)); gap: 2rem 3rem; align-items: start }
 .halves > section { display: grid; grid-template-columns: minmax(0, 1fr); gap: 0.4rem; margin: 0; padding: 0; border: 0 }
+.halves form { max-width: none }
 .halves h2 { font-size: 1.25rem }
 
 .rows { margin: 0; padding: 0; list-style: none }

@@ -32,7 +32,8 @@ test "a cleaner adds a common chore, edits it and removes it" with test_tabs {
     expect home.chore("Ironing").details
       == ChoreDetails { name: "Ironing", room: :laundry, minutes: 40, every_days: 21 }
 
-    tab.click("Edit Ironing")
+    tab.click("Options for Ironing")
+    tab.click("Edit this chore")
     tab.type("Minutes it takes", "0")
     tab.click("Save")
     expect tab.is_visible("Enter from 1 to 720 minutes.")
@@ -40,7 +41,8 @@ test "a cleaner adds a common chore, edits it and removes it" with test_tabs {
     tab.click("Save")
     expect tab.is_visible("1 h 15 min")
 
-    tab.click("Remove Ironing")
+    tab.click("Options for Ironing")
+    tab.click("Remove this chore")
     tab.click("Remove")
     expect tab.texts(css("tbody b")) == ["Bath", "Mop", "Dust", "Beds", "Oven", "Windows"]
   })

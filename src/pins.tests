@@ -15,7 +15,7 @@ test "a client sees what a pin would push out, pins it, and changes their mind" 
     home = elm_road().booked()
     tab = home.open(home.client("ann"), "visit")
     expect tab.texts(css(".cost"))
-      == ["Would push out Dust and Beds", "Would push out Bath, Mop, and Beds"]
+      == ["Would push out “Dust” and “Beds”", "Would push out “Bath”, “Mop”, and “Beds”"]
     tab.hover("Pin Oven")
     expect tab.texts(css(".at-risk .name")) == ["Dust", "Beds"]
 
@@ -24,9 +24,9 @@ test "a client sees what a pin would push out, pins it, and changes their mind" 
     expect tab.texts(css(".stretch.pinned .name")) == ["Oven"]
     expect tab.texts(css(".left-out b")) == ["Dust", "Beds", "Windows"]
     expect tab.texts(css(".cost")) == [
-      "Pushed out Dust and Beds",
-      "Would push out Mop",
-      "Would push out Mop",
+      "Pushed out “Dust” and “Beds”",
+      "Would push out “Mop”",
+      "Would push out “Mop”",
       "Too long to pin. The other pins leave 2 h 10 min.",
     ]
     expect tab.is_disabled("Pin Windows") and tab.is_visible("1 of 3 pins used")

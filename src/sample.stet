@@ -27,12 +27,12 @@ export mutation add(user: User, edit db: State, edit tx: Tx, zone: Text) -> Text
   home_id = tx.new_id()
 
   // This puts the next visit tomorrow.
-  first_day = days_before(home.date_at(tx.now), 14 * notes.size - 1)
+  first_day = days_before(home.date_at(tx.now), 7 * notes.size - 1)
   for common in CommonChore.all {
     home.add_chore(common.name, details_of(common, first_day), tx.now)
   }
 
-  booking = Booking { day: first_day, time: TimeOfDay.of(14, 0, 0) else never, repeat: :two_weeks }
+  booking = Booking { day: first_day, time: TimeOfDay.of(14, 0, 0) else never }
   home.book(tx.new_id(), booking, first_day.start_of_day() - 24h)
   for note in notes {
     db.add_report(home_id, play_visit(edit home, note, tx.new_id()))
@@ -54,7 +54,7 @@ fn details_of(common: CommonChore, day: Date) -> ChoreDetails {
     room: common.room,
     minutes: common.minutes,
     every_days: common.every_days,
-    last_done: days_before(day, common.every_days + 7 - 2 * Int(common)),
+    last_done: days_before(day, common.every_days + 12 - 2 * Int(common)),
   }
 }
 

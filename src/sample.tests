@@ -11,7 +11,7 @@ test "the sample home has past visits, and a pin for tomorrow, in any time zone"
     tab.visit("/")
     join_by_form(tab, "rosa")
     tab.click("Try a sample home")
-    expect tab.texts(css(".eyebrow"))[0].lower_ascii() == "tomorrow · every 2 weeks"
+    expect tab.texts(css(".eyebrow"))[0].lower_ascii() == "tomorrow · every week"
     expect tab.texts(css("li.pinned b")) == ["Clean the oven"]
     tab.click("Past visits")
     expect tab.count(css(".report")) == 2

@@ -113,7 +113,7 @@ test "finishing books the next visit, which begins with the chore that was skipp
     tab = home.open(home.cleaner, "visit")
     tab.click("Finish visit")
     expect tab.is_visible("Finish with 3 chores done?")
-    expect tab.is_visible("Skipped: Bath. A skipped chore keeps its place in line.")
+    expect tab.is_visible("Skipped: “Bath”. A skipped chore keeps its place in line.")
 
     // If the call were saved twice, the next visit would be on March 15.
     tab.set_network(each(:ok, :lost_reply(1)))

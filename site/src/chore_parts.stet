@@ -1,5 +1,6 @@
 // The small pieces that show a chore, wherever it's listed.
 import icons { Icon }
+import locale
 import ../../share/rooms { Room }
 import ../../share/wording
 import ../../src/chores { ListedChore }
@@ -33,3 +34,6 @@ pub view ChoreFacts(chore: ListedChore, is_done: Bool = false) {
 pub view PinnedBadge() {
   <span class="badge primary"><Icon name={icons.pin}/>"Pinned"</span>
 }
+
+// The quotes keep the names apart, since one may have an "and" of its own.
+pub fn quoted_list(names: [Text]) -> Text { locale.list(names.map(name => Text("“{name}”"))) }

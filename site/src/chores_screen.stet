@@ -4,6 +4,7 @@ import icons { Icon }
 import locale
 import extra/data_table { DataTable, FilterOption, column }
 import widgets/dialog
+import widgets/menus
 import ../../share/rooms { Room }
 import ../../share/wording
 import ../../src/chores { ListedChore }
@@ -15,7 +16,7 @@ import ./home_layout { HomeLayout }
 fn columns(may_manage: Bool) -> List<data_table.Column> {
   room_options = Room.all.map(room => FilterOption { value: room.name, label: room.label })
   var all: List<data_table.Column> = [
-    column("details.name", "Chore", cell_class: "wrap"),
+    column("details.name", "Chore", width: 300, cell_class: "wrap"),
     column("details.room", "Room", options: room_options, cell_class: "wide-only"),
     column("details.minutes", "Takes"),
     column("details.every_days", "How often"),
@@ -23,7 +24,7 @@ fn columns(may_manage: Bool) -> List<data_table.Column> {
     column("days_overdue", "Today"),
   ]
 
-  if may_manage { all.push(data_table.actions_column("Change", width: 96)) }
+  if may_manage { all.push(data_table.actions_column("Change")) }
   all
 }
 
@@ -44,7 +45,7 @@ view ChoresScreen(home_id: Text) at "/homes/{home_id}/chores" in HomeLayout {
     }
     view cell(row, field) {
       if field == "actions" {
-        <RowButtons home_id={home_id} chore={row} on.change={@editing_id = row.id}/>
+        <RowMenu home_id={home_id} chore={row} on.change={@editing_id = row.id}/>
       } else {
         <Cell chore={row} field={field}/>
       }
@@ -73,22 +74,21 @@ view Cell(chore: ListedChore, field: Str) {
   }
 }
 
-view RowButtons(home_id: Text, chore: ListedChore, on.change) {
+view RowMenu(home_id: Text, chore: ListedChore, on.change) {
   live name = chore.details.name
   live decision = calls.deciding_on(chore.details)
 
-  <button class="ghost icon small" aria-label="Edit {@name}" on.click={on.change()}>
-    <Icon name={icons.pencil}/>
-  </button>
-  <button
-    class="ghost icon small"
-    aria-label="Remove {@name}"
-    on.click={
-      if await dialog.confirm("Remove “{@name}”?", accept: "Remove", is_destructive: true) {
-        await Server.chores.remove(home_id, chore.id, @decision.seen)
-      }
+  action remove() {
+    skip if running
+
+    if await dialog.confirm("Remove “{@name}”?", accept: "Remove", is_destructive: true) {
+      await Server.chores.remove(home_id, chore.id, @decision.seen)
     }
-  >
-    <Icon name={icons.trash_2}/>
-  </button>
+  }
+
+  <menus.Menu class="ghost icon" aria-label="Options for {@name}">
+    view label() { <Icon name={icons.ellipsis}/> }
+    <menus.MenuItem on.click={on.change()}>"Edit this chore"</menus.MenuItem>
+    <menus.MenuItem on.click={remove()}>"Remove this chore"</menus.MenuItem>
+  </menus.Menu>
 }

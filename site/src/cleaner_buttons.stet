@@ -44,7 +44,11 @@ pub view CleanerButtons(home_id: Text, visit: NextVisit) {
 
   <div class="row">
     if visit.is_under_way {
-      <button class="primary" on.click={@is_finishing = true}>
+      <button
+        class="primary"
+        disabled={not Server.visits.tick.pending.is_empty()}
+        on.click={@is_finishing = true}
+      >
         <Icon name={icons.check}/>"Finish visit"
       </button>
     } else {

@@ -90,7 +90,7 @@ view DeleteButton(home: HomeSummary) {
 
   <button
     type="button"
-    class="ghost"
+    class="ghost delete"
     on.click={
       detail =
         "Its chores and visits are deleted too, for you and its clients. This can't be undone."

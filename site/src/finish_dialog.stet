@@ -1,10 +1,10 @@
 // The last step of a visit, which says what's about to be recorded.
 import calls
-import locale
 import widgets/dialog
 import widgets/toasts
 import ../../src/next_visit { NextVisit }
 import ../../src/visits
+import ./chore_parts { quoted_list }
 import ./layout { FormButtons }
 
 pub view FinishDialog(home_id: Text, visit: NextVisit, on.close) {
@@ -22,7 +22,7 @@ pub view FinishDialog(home_id: Text, visit: NextVisit, on.close) {
     >
       <h2>"Finish with {@done_ids.size.with_noun("chore", "chores")} done?"</h2>
       if not @skipped.is_empty() {
-        <p>"Skipped: {locale.list(@skipped)}. A skipped chore keeps its place in line."</p>
+        <p>"Skipped: {quoted_list(@skipped)}. A skipped chore keeps its place in line."</p>
       }
       <label>
         "A note for the client, if you like"

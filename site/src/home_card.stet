@@ -28,7 +28,7 @@ pub view HomeCard(glance: Glance) {
     }
     if not glance.pinned.is_empty() {
       <p class="fact">
-        <Icon name={icons.pin}/><span>"Pinned: {locale.list(glance.pinned)}"</span>
+        <Icon name={icons.pin}/><span>"Pinned: {glance.pinned.join(", ")}"</span>
       </p>
     }
     if glance.most_overdue is some(chore) {

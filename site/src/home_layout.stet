@@ -9,7 +9,7 @@ table Section | label: Str {
   visit       | "Next visit"
   history     | "Past visits"
   chores      | "Chores"
-  details     | "Details"
+  details     | "People & details"
 }
 
 pub view HomeLayout(home_id: Text, children: view()) at "/homes/{home_id}" in Shell {

@@ -16,7 +16,9 @@ view HomesScreen() at "/" in Shell {
   <title>"Your homes"</title>
   <header>
     <h1>"Your homes"</h1>
-    <button on.click={@is_adding = true}><Icon name={icons.plus}/>"Add a home"</button>
+    <button class.primary={@cards.is_empty()} on.click={@is_adding = true}>
+      <Icon name={icons.plus}/>"Add a home"
+    </button>
   </header>
   if @cards.is_empty() { <NoHomes/> }
   <ul class="home-cards">
@@ -29,8 +31,8 @@ view NoHomes() {
   <div class="empty">
     <Icon name={icons.house}/>
     <h2>"No homes yet"</h2>
-    <p>"If you're a cleaner, add a home, list its chores and book a visit."</p>
-    <p>"If you're a client, open the invitation link that your cleaner sent you."</p>
+    <p>"Cleaners: add a home and list its chores."</p>
+    <p>"Clients: open the link that your cleaner sent you."</p>
     <button
       on.click={
         id = await Server.sample.add(device_zone())

@@ -1,10 +1,9 @@
 // A chore in the next visit's lists, with what pinning it costs and the button that does so.
 import calls { Seen }
 import icons { Icon }
-import locale
 import ../../src/next_visit { NextVisit, VisitChore }
 import ../../src/pins
-import ./chore_parts { ChoreFacts, PinnedBadge, RoomIcon }
+import ./chore_parts { ChoreFacts, PinnedBadge, RoomIcon, quoted_list }
 
 pub view PinRow(home_id: Text, visit: NextVisit, item: VisitChore, ...li) {
   <li class.pinned={item.is_pinned} ...>
@@ -23,7 +22,7 @@ pub view PinRow(home_id: Text, visit: NextVisit, item: VisitChore, ...li) {
 }
 
 fn cost(item: VisitChore, visit: NextVisit) -> Text? {
-  names = if item.pushes_out.is_empty() { "nothing" } else { locale.list(item.pushes_out) }
+  names = if item.pushes_out.is_empty() { "nothing" } else { quoted_list(item.pushes_out) }
   if item.is_pinned { return "Pushed out {names}" }
   if visit.has_started or visit.planned.has(item) { return none }
   match item.pin_refusal {

@@ -19,7 +19,9 @@ pub view Suggestion(home: HomeSummary, visit: NextVisit, edit considered: Text?)
           <span class="badge primary end">"{@pin_count} of {max_pins} pins used"</span>
         }
       </div>
-      <p class="muted">"Pinned chores come first, and then the most overdue that fit."</p>
+      <p class="muted">
+        "Pinned chores come first, and then those that are most overdue on the day."
+      </p>
       if visit.planned.is_empty() {
         <p class="empty">
           "Nothing is planned yet. " <a href="/homes/{home.id}/chores">"See the chores"</a>

@@ -24,7 +24,7 @@
 }
 
 .pinned { box-shadow: inset -2px 0 var(--card), inset 0 -4px var(--primary) }
-.at-risk { opacity: 0.35; text-decoration: line-through }
+.at-risk { opacity: 0.45; text-decoration: line-through }
 .sign { display: flex; justify-content: center }
 .name { padding-inline: 0.4rem; max-height: 2.4em; overflow: hidden; font-weight: 600 }
 

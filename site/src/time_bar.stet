@@ -21,7 +21,11 @@ pub view TimeBar(planned: [VisitChore], booked: Int, at_risk: [Text]) {
         style.width="{percent(details.minutes, booked)}%"
         data-tip="{details.name}, {wording.minutes(details.minutes)}"
       >
-        if item.is_pinned { <span class="sign"><Icon name={icons.pin}/></span> }
+        if item.is_done {
+          <span class="sign"><Icon name={icons.circle_check}/></span>
+        } else if item.is_pinned {
+          <span class="sign"><Icon name={icons.pin}/></span>
+        }
         <span class="name">{details.name}</span>
         <span class="length">"{details.minutes}"<span class="unit">" min"</span></span>
       </div>
