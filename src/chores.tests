@@ -83,3 +83,14 @@ test "days are counted by the home's own calendar" {
     expect elm_road(zone: "Pacific/Honolulu").chore("Bath").days_overdue == 19
   })
 }
+
+test "a ticked chore can't be removed, which would leave the visit unable to finish" {
+  play(() => {
+    home = elm_road().booked()
+    home.start_and_tick(["Oven"])
+    oven = home.chore("Oven")
+    expect home.cleaner.send(Server.chores.remove(home.id, oven.id, Seen.of(oven.details))) fails e
+      and e.message.starts_with("That chore is ticked.")
+    home.cleaner.send(home.finish())
+  })
+}

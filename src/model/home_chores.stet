@@ -32,6 +32,10 @@ pub fn Home.remove_chore(edit self, id: Str) {
     fail calls.invalid("That chore can't be removed while it's pinned.")
   }
 
+  if @visit is some(visit) and visit.is_ticked(id) {
+    fail calls.invalid("That chore is ticked. Finish the visit first, or untick it.")
+  }
+
   @chores.retain(it => it.id != id)
 }
 
