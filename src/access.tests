@@ -1,17 +1,21 @@
 import calls { Edit, Seen }
+import test_tabs
 import server/access_test { Customer }
-import server/scenarios { anonymous }
+import server/scenarios { Reply, TestClient, anonymous }
 import server/two_worlds
 import ./account { joined }
 import ./main { play }
 import ./model/chore { weekly }
 import ./model/home { HomeDetails, HomeName }
-import ./scene { TestHome, on_day }
+import ./scene { TestHome, elm_road, on_day }
 import ./homes
 import ./chores
 import ./visits
 import ./clients
 import ./sample
+import ./history
+import ./next_visit
+import ./pins
 
 with scenarios
 
@@ -28,17 +32,85 @@ test "each route keeps users apart" {
 }
 
 // This plays a scene twice, changing only the secret, and compares all that the outsiders are sent.
-test "nothing tells an outsider where a home's key is kept" {
-  set_time_limit(5m)
+test "nothing tells the same cleaner's other client where a home's key is kept" {
+  set_time_limit(10m)
   two_worlds.run(play, worlds => {
-    (rosa, mal) = (joined("rosa"), joined("mal"))
+    rosa = joined("rosa")
+    elm = TestHome { id: rosa.send(Server.homes.add(HomeDetails { name: "Elm" })), cleaner: rosa }
     _ = worlds.secretly_either(
       owner: rosa,
-      outsiders: [mal, anonymous()],
+      outsiders: [elm.client("ann"), anonymous()],
       () => rosa.post_call(Server.homes.add(HomeDetails { name: "Oak", notes: "In the shed" })),
       () => rosa.post_call(Server.homes.add(HomeDetails { name: "Ash", notes: "Under a pot" })),
     )
   })
+}
+
+test "a client is refused each of the cleaner's calls, and a stranger is told there's no such home" {
+  play(() => {
+    home = elm_road().booked()
+    (ann, mal) = (home.client("ann"), joined("mal"))
+    for reply in try_cleaners_calls(ann, home) {
+      expect reply.text_at("message") == "Only this home's cleaner can do that."
+    }
+
+    for reply in try_cleaners_calls(mal, home) + try_clients_calls(mal, home) {
+      expect reply.text_at("message") == "We can't find that among your homes."
+    }
+
+    expect try_clients_calls(ann, home).all(reply => reply.status() == 200)
+    expect mal.post_call(Server.homes.one("nowhere")).body
+      == mal.post_call(Server.homes.one(home.id)).body
+  })
+}
+
+test "a client's screens offer none of the cleaner's controls" with test_tabs {
+  play(() => {
+    home = elm_road().booked()
+    tab = home.open(home.client("ann"), each("visit", "chores", "details"))
+    expect tab.is_visible("Cleaned by rosa")
+    for control in [
+      "Visit options", "Add a chore", "Options for Oven", "Save", "Make a link", "Remove ann",
+    ] {
+      expect not tab.is_visible(control)
+    }
+  })
+}
+
+fn try_cleaners_calls(person: TestClient, home: TestHome) -> List<Reply> {
+  (id, visit, oven) = (home.id, home.visit(), home.chore("Oven"))
+  details = HomeDetails { name: "Elm Road" }
+  client_id = home.cleaner.send(Server.clients.list(id)).clients[0].id
+  [
+    person.post_call(Server.homes.update(id, Edit.of(details, details))),
+    person.post_call(Server.homes.delete(id, Seen.of(details))),
+    person.post_call(Server.chores.add(id, weekly("Hob", 5, 0))),
+    person.post_call(Server.chores.update(id, oven.id, Edit.of(oven.details, oven.details))),
+    person.post_call(Server.chores.remove(id, oven.id, Seen.of(oven.details))),
+    person.post_call(Server.clients.invite(id, "A friend")),
+    person.post_call(Server.clients.withdraw(id, home.new_code())),
+    person.post_call(Server.clients.remove(id, client_id)),
+    person.post_call(Server.visits.book(id, on_day(2))),
+    person.post_call(Server.visits.rebook(id, visit.id, Edit.of(visit.booking, on_day(2)))),
+    person.post_call(Server.visits.cancel(id, visit.id, Seen.of(visit.booking))),
+    person.post_call(Server.visits.start(id, visit.id)),
+    person.post_call(Server.visits.undo_start(id, visit.id)),
+    person.post_call(Server.visits.tick(oven.id, id, visit.id, true)),
+    person.post_call(home.finish()),
+  ]
+}
+
+fn try_clients_calls(person: TestClient, home: TestHome) -> List<Reply> {
+  [
+    person.post_call(Server.homes.one(home.id)),
+    person.post_call(Server.chores.list(home.id)),
+    person.post_call(Server.clients.list(home.id)),
+    person.post_call(Server.history.list(home.id, none)),
+    person.post_call(Server.next_visit.show(home.id)),
+    person.post_call(home.pin("Oven")),
+    person.post_call(Server.pins.unpin(home.id, home.visit().id, home.chore("Oven").id)),
+    person.post_call(Server.clients.leave(home.id)),
+  ]
 }
 
 // This is called for each of two users, on one server.

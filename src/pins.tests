@@ -4,9 +4,11 @@ import test_tabs { css }
 import server/scenarios { becomes_true, kill, start, wait }
 import ./main { play }
 import ./model/chore { weekly }
+import ./model/home { HomeDetails }
 import ./model/visit { Booking }
 import ./scene { elm_road, on_day }
 import ./chores
+import ./homes
 
 with scenarios
 
@@ -142,5 +144,16 @@ test "an open screen loses its pin buttons when the time comes" with test_tabs {
     expect tab.is_visible("Pin Oven")
     wait(1m)
     expect tab.is_visible("Pins are locked") and not tab.is_visible("Pin Oven")
+  })
+}
+
+test "correcting the home's time zone moves the moment when its pins lock" {
+  play(() => {
+    home = elm_road().booked()
+    was = HomeDetails { name: "Elm Road" }
+    expect not home.visit().has_started
+    change = Edit.of(was, HomeDetails { ..was, zone: "Europe/Berlin" })
+    _ = home.cleaner.send(Server.homes.update(home.id, change))
+    expect home.visit().has_started
   })
 }

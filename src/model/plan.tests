@@ -95,3 +95,16 @@ test "a pin pushes out just what the client was told it would" (
   expect pushed_out_by(queue, pins, booked, newest)
     == would_push_out(queue, pins[..pins.size - 1], booked, newest)
 }
+
+// The page relies on this, and shows no cost beside such a chore.
+test "pinning a chore that's already planned pushes nothing out" (
+  lengths: Lengths,
+  picks: [u8; 2],
+  booked: Booked,
+) {
+  queue = queue_of(lengths.map(it => Minutes(it)))
+  pins = pins_that_fit(queue, picks, booked)
+  for planned in suggest(queue, pins, booked) {
+    expect would_push_out(queue, pins, booked, planned.id).is_empty()
+  }
+}
