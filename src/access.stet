@@ -26,6 +26,11 @@ pub fn home_for(db: State, user: User, id: Str, action: Action) -> Home {
   }
 
   claim if succeeds and action is :manage { result.cleaner_id == user.id }
+  claim if succeeds {
+    db.homes.row(id) is some(row)
+      and row.read(private_rows.read_as(id)) is some(saved)
+      and identical(saved, result)
+  }
 
   stored = db.homes.get(id) else fail no_such_home()
   home = stored.read(private_rows.read_as(id)) else fail no_such_home()

@@ -24,6 +24,7 @@ pub data NextVisit {
   today: Date,
   has_started: Bool,  // Either its time has come, or it's under way.
   is_under_way: Bool,
+  done_ids: List<Text>,
   planned: List<VisitChore>,
   left_out: List<VisitChore>,
 }
@@ -39,6 +40,7 @@ export query show(user: User, db: State, now: Now, home_id: Text) -> NextVisit? 
     today: home.date_at(now),
     has_started: visit.has_started(now),
     is_under_way: visit.work is not none,
+    done_ids: visit.done_ids(),
     planned: planned.map(it => describe(it, home, visit, queue)),
     left_out: plan.without(queue, planned).map(it => describe(it, home, visit, queue)),
   }
@@ -51,18 +53,7 @@ fn describe(chore: Chore, home: Home, visit: Visit, queue: [Chore]) -> VisitChor
     chore: listed(chore, visit.booking.day),
     is_pinned,
     is_done: visit.is_ticked(chore.id),
-    pushes_out: if pin_refusal is none { cost_of_pin(queue, visit, chore.id) } else { [] },
+    pushes_out: if pin_refusal is none { visit.cost_of_pin(queue, chore.id) } else { [] },
     pin_refusal,
   }
-}
-
-// The names of the chores that this one has pushed out, or would if it were pinned.
-pub fn cost_of_pin(queue: [Chore], visit: Visit, chore_id: Str) -> List<Text> {
-  pushed_out = if visit.pins.has(chore_id) {
-    plan.pushed_out_by(queue, visit.pins, visit.booking.minutes, chore_id)
-  } else {
-    plan.would_push_out(queue, visit.pins, visit.booking.minutes, chore_id)
-  }
-
-  pushed_out.map(it => Text(it.details.name))
 }

@@ -2,8 +2,6 @@
 import calls { Seen }
 import server/backend { Tx, User }
 import ./access
-import ./model/chore { most_overdue_first }
-import ./next_visit
 import ./state { State }
 
 // `seen` is the names of the chores that the person was told this would push out.
@@ -17,10 +15,9 @@ export mutation pin(
   seen: Seen<List<Text>>,
 ) {
   var home = access.home_for(db, user, home_id, :pin)
-  visit = home.visit_with_id(visit_id)
-  home.pin(visit_id, chore_id, tx.now)
+  pushed_out = home.pin(visit_id, chore_id, tx.now)
   seen.check_unchanged(
-    next_visit.cost_of_pin(most_overdue_first(home.chores), visit, chore_id),
+    pushed_out,
     "The plan has just changed. Check what this would push out now, and pin it again.",
   )
   db.save_home(home_id, home)

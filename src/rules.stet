@@ -1,5 +1,6 @@
 // What each of the rules in `State.rules` allows. These compare a home as it was before a change
 // with how it is after. `before` is none if it's being added, and `after` if it's being deleted.
+import ./model/chore { Chore }
 import ./model/home { Home }
 import ./model/visit { Visit }
 
@@ -32,7 +33,9 @@ pub fn clients_were_invited(user_id: Str, now: Moment, before: Home?, after: Hom
 }
 
 pub fn pins_stay_locked(now: Moment, before: Home?, after: Home?) -> Bool {
-  (some(was), some(visit)) = (before?.visit, after?.visit) else return true
+  (some(old_home), some(new_home)) = (before, after) else return true
+  was = old_home.visit else return true
+  visit = new_home.visit else return true
   visit.id != was.id or not was.has_started(now) or visit.pins == was.pins
 }
 
@@ -40,8 +43,11 @@ pub fn pins_stay_locked(now: Moment, before: Home?, after: Home?) -> Bool {
 pub fn skipped_chores_stay(before: Home?, after: Home?) -> Bool {
   (some(was), some(home)) = (before, after) else return true
   visit = was.visit else return true
-  if home.visit?.id == visit.id { return true }
-  home.chores.size == was.chores.size and every i in 0..was.chores.size {
-    visit.is_ticked(was.chores[i].id) or home.chores[i] == was.chores[i]
-  }
+  if home.visit is some(next) and next.id == visit.id { return true }
+  differ_only_if_ticked(was.chores, home.chores, visit)
+}
+
+fn differ_only_if_ticked(before: [Chore], after: [Chore], visit: Visit) -> Bool {
+  after.size == before.size
+    and every i in 0..before.size { visit.is_ticked(before[i].id) or after[i] == before[i] }
 }

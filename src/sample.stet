@@ -25,22 +25,33 @@ export mutation add(user: User, edit db: State, edit tx: Tx, zone: Text) -> Text
   })
 
   home_id = tx.new_id()
+  for report in furnish(edit home, tx.now, [tx.new_id(), tx.new_id(), tx.new_id()]) {
+    db.add_report(home_id, report)
+  }
+
+  db.add_home(home_id, home)
+  home_id
+}
+
+// Gives the home its chores and visits, and returns the reports of those that are past.
+fn furnish(edit home: Home, now: Moment, visit_ids: [Text]) -> List<Report> {
+  claim has_same_people(home, old home)
 
   // This puts the next visit tomorrow.
-  first_day = days_before(home.date_at(tx.now), 7 * notes.size - 1)
+  first_day = days_before(home.date_at(now), 7 * notes.size - 1)
   for common in CommonChore.all {
-    home.add_chore(common.name, details_of(common, first_day), tx.now)
+    invariant has_same_people(home, old home)
+
+    home.add_chore(common.name, details_of(common, first_day), now)
   }
 
   booking = Booking { day: first_day, time: TimeOfDay.of(14, 0, 0) else never }
-  home.book(tx.new_id(), booking, first_day.start_of_day() - 24h)
-  for note in notes {
-    db.add_report(home_id, play_visit(edit home, note, tx.new_id()))
-  }
+  home.book(visit_ids[0], booking, first_day.start_of_day() - 24h)
+  var reports = List<Report>()
+  for i, note in notes { reports.push(play_visit(edit home, note, visit_ids[i + 1])) }
 
-  home.pin(home.visit?.id else never, CommonChore.oven.name, tx.now)
-  db.add_home(home_id, home)
-  home_id
+  _ = home.pin(home.visit?.id else never, CommonChore.oven.name, now)
+  reports
 }
 
 fn days_before(day: Date, count: Int) -> Date {
@@ -60,10 +71,21 @@ fn details_of(common: CommonChore, day: Date) -> ChoreDetails {
 
 // Does all but the last of the planned chores.
 fn play_visit(edit home: Home, note: Note, next_id: Str) -> Report {
+  claim has_same_people(home, old home)
+
   visit = copy (home.visit else panic("the sample's visits repeat"))
   var planned = plan.suggest(most_overdue_first(home.chores), [], visit.booking.minutes)
   _ = planned.pop()
   home.start(visit.id, visit.starts_at)
-  for done in planned { home.tick(visit.id, done.id, true) }
+  for done in planned {
+    invariant has_same_people(home, old home)
+
+    home.tick(visit.id, done.id, true)
+  }
+
   home.finish(visit.id, note, next_id, visit.starts_at)
+}
+
+spec fn has_same_people(home: Home, other: Home) -> Bool {
+  home.cleaner_id == other.cleaner_id and identical(home.client_ids, other.client_ids)
 }

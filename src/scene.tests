@@ -100,6 +100,5 @@ pub fn TestHome.start_and_tick(self, names: [Str]) {
 // The call that the Finish button would make now.
 pub fn TestHome.finish(self, note: Note = "") -> ExportCall<()> {
   visit = @visit()
-  done_ids = (visit.planned + visit.left_out).filter(it => it.is_done).map(it => it.chore.id)
-  Server.visits.finish(@id, visit.id, Seen.of(done_ids.sorted()), note)
+  Server.visits.finish(@id, visit.id, Seen.of(visit.done_ids), note)
 }

@@ -55,17 +55,19 @@ pub State is saved_state.Stored {
     State { names, homes, reports } = after
 
     only_own_name = names.all_changes(before.names, (user_id, _, _) => user_id == tx.user_id)
-    tx.guard_rule("nobody can set someone else's name", only_own_name)
+    kept_only_own_name = tx.keeps_rule("nobody can set someone else's name", only_own_name)
+    proved require kept_only_own_name
 
     only_cleaner = homes.all_changes(before.homes, (id, old_row, new_row) => {
       reader = private_rows.read_as(id)
       rules.is_theirs_to_change(tx.user_id, inside(old_row, reader), inside(new_row, reader))
     })
 
-    tx.guard_rule(
+    kept_only_cleaner = tx.keeps_rule(
       "only its cleaner can change a home, apart from its pins and clients",
       only_cleaner,
     )
+    proved require kept_only_cleaner
 
     only_invited = homes.all_changes(before.homes, (id, old_row, new_row) => {
       reader = private_rows.read_as(id)
@@ -73,7 +75,9 @@ pub State is saved_state.Stored {
       rules.clients_were_invited(tx.user_id, tx.now, was, home)
     })
 
-    tx.guard_rule("a new client uses up an invitation from the cleaner", only_invited)
+    kept_only_invited =
+      tx.keeps_rule("a new client uses up an invitation from the cleaner", only_invited)
+    proved require kept_only_invited
 
     pins_fit = homes.all_changes(before.homes, (id, _, new_row) => {
       inside(new_row, private_rows.read_as(id))?.pins_fit() else true
@@ -86,20 +90,25 @@ pub State is saved_state.Stored {
       rules.pins_stay_locked(tx.now, inside(old_row, reader), inside(new_row, reader))
     })
 
-    tx.guard_rule("pins don't change once the visit has started", pins_locked)
+    kept_pins_locked = tx.keeps_rule("pins don't change once the visit has started", pins_locked)
+    proved require kept_pins_locked
 
     places_kept = homes.all_changes(before.homes, (id, old_row, new_row) => {
       reader = private_rows.read_as(id)
       rules.skipped_chores_stay(inside(old_row, reader), inside(new_row, reader))
     })
 
-    tx.guard_rule("a chore that a visit didn't do is left as it was", places_kept)
+    kept_places_kept =
+      tx.keeps_rule("a chore that a visit didn't do is left as it was", places_kept)
+    proved require kept_places_kept
 
     reports_last = reports.all_changes(before.reports, (key, old_row, new_row) => {
       old_row is none or (new_row is none and not homes.has(key.0))
     })
 
-    tx.guard_rule("a visit's report never changes, and only goes with its home", reports_last)
+    kept_reports_last =
+      tx.keeps_rule("a visit's report never changes, and only goes with its home", reports_last)
+    proved require kept_reports_last
   }
 }
 

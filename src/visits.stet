@@ -4,6 +4,7 @@ import server/backend { Tx, User }
 import ./access
 import ./model/home { Note }
 import ./model/visit { Booking }
+import ./rules
 import ./state { State }
 
 export mutation book(user: User, edit db: State, edit tx: Tx, home_id: Text, booking: Booking) {
@@ -72,7 +73,7 @@ export mutation tick(
   db.save_home(home_id, home)
 }
 
-// `seen` is the sorted ids of the chores that the cleaner saw ticked.
+// `seen` is the ids of the chores that the cleaner saw ticked.
 export mutation finish(
   user: User,
   edit db: State,
@@ -83,8 +84,11 @@ export mutation finish(
   note: Note,
 ) {
   var home = access.home_for(db, user, home_id, :manage)
-  seen.check_unchanged(home.visit_with_id(visit_id).done_ids().sorted())
+  seen.check_unchanged(home.visit_with_id(visit_id).done_ids())
+  spec was = home
   report = home.finish(visit_id, note, tx.new_id(), tx.now)
+  prove rules.pins_stay_locked(tx.now, was, home)
+  prove rules.skipped_chores_stay(was, home)
   db.add_report(home_id, report)
   db.save_home(home_id, home)
 }

@@ -8,9 +8,7 @@ import ./chore_parts { quoted_list }
 import ./layout { FormButtons }
 
 pub view FinishDialog(home_id: Text, visit: NextVisit, on.close) {
-  live done_ids =
-    (visit.planned + visit.left_out).filter(it => it.is_done).map(it => it.chore.id).sorted()
-  live decision = calls.deciding_on(@done_ids)
+  live decision = calls.deciding_on(visit.done_ids)
   live skipped = visit.planned.filter(it => not it.is_done).map(it => Text(it.chore.details.name))
 
   <dialog.Dialog aria-label="Finish this visit" on.close={on.close()}>
@@ -20,7 +18,7 @@ pub view FinishDialog(home_id: Text, visit: NextVisit, on.close) {
         toasts.show("That visit is finished, and is now under Past visits.", kind: :success)
       }
     >
-      <h2>"Finish with {@done_ids.size.with_noun("chore", "chores")} done?"</h2>
+      <h2>"Finish with {visit.done_ids.size.with_noun("chore", "chores")} done?"</h2>
       if not @skipped.is_empty() {
         <p>"Skipped: {quoted_list(@skipped)}. A skipped chore keeps its place in line."</p>
       }

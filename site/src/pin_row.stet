@@ -47,7 +47,10 @@ view PinButton(home_id: Text, visit_id: Text, item: VisitChore) {
     <button
       aria-label="Pin {@chore.details.name}"
       disabled={item.pin_refusal is not none}
-      on.click={await Server.pins.pin(home_id, visit_id, @chore.id, Seen.of(item.pushes_out))}
+      on.click={
+        // allow(unchecked-edit): Each pin changes the other rows' costs as the person watches.
+        await Server.pins.pin(home_id, visit_id, @chore.id, Seen.of(item.pushes_out))
+      }
     >
       <Icon name={icons.pin}/>"Pin"
     </button>

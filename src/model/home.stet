@@ -11,7 +11,7 @@ import time { Date }
 import unicode
 import /share/pin_limits { PinRefusal, max_pins }
 import ./calendar
-import ./chore { Chore, ChoreDetails, Minutes }
+import ./chore { Chore, ChoreDetails, Minutes, most_overdue_first }
 import ./plan
 import ./report { Report }
 import ./visit { Booking, Visit, Work }

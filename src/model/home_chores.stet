@@ -17,6 +17,8 @@ pub fn Home.add_chore(edit self, id: Str, details: ChoreDetails, now: Moment) {
 }
 
 pub fn Home.change_chore(edit self, id: Str, details: ChoreDetails, now: Moment) {
+  claim identical(self, Home { ..old self, chores: @chores })
+
   @check_details(id, details, now)
   @chores = @chores.map(it => if it.id == id { Chore { ..it, details } } else { it })
   if not @pins_fit() {

@@ -20,15 +20,25 @@ pub fn Home.pin_refusal(self, visit: Visit, minutes: Minutes) -> PinRefusal? {
   if minutes > spare { :too_long(spare) } else { none }
 }
 
-pub fn Home.pin(edit self, visit_id: Str, chore_id: Str, now: Moment) {
+// Returns the names of the chores that the pin pushes out.
+pub fn Home.pin(edit self, visit_id: Str, chore_id: Str, now: Moment) -> List<Text> {
+  claim identical(self, Home { ..old self, visit: @visit })
+  claim if succeeds {
+    old @visit is some(was)
+      and @visit is some(new)
+      and identical(new, Visit { ..was, pins: new.pins })
+  }
+
   var visit = @visit_open_to_pins(visit_id, now)
-  if visit.pins.has(chore_id) { return }
+  cost = visit.cost_of_pin(most_overdue_first(@chores), chore_id)
+  if visit.pins.has(chore_id) { return cost }
   if @pin_refusal(visit, @chore(chore_id).details.minutes) is some(refusal) {
     fail calls.invalid(refusal.reason())
   }
 
   visit.pins.push(chore_id)
   @visit = visit
+  cost
 }
 
 pub fn Home.unpin(edit self, visit_id: Str, chore_id: Str, now: Moment) {

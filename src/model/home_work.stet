@@ -31,6 +31,16 @@ fn work_of(visit: Visit) -> Work { visit.work else fail calls.invalid("Start the
 
 // Records what was done, and books the next visit if this one repeats.
 pub fn Home.finish(edit self, visit_id: Str, note: Note, next_id: Str, now: Moment) -> Report {
+  claim @chores.size == (old @chores).size
+  claim every i, chore in old @chores {
+    (old @visit is some(ended) and ended.is_ticked(chore.id)) or identical(@chores[i], chore)
+  }
+
+  claim identical(self, Home { ..old self, chores: @chores, visit: @visit })
+  claim if succeeds { old @visit is some(ended) and ended.id == visit_id }
+  claim if succeeds and @visit is some(next) { next.id != visit_id }
+
+  if next_id == visit_id { panic("each visit has an id of its own") }
   visit = @visit_with_id(visit_id)
   work = work_of(visit)
   finished = Report(@chores, visit, work, note)

@@ -11,16 +11,41 @@ pub fn pinned(queue: [Chore], pins: [Text]) -> List<Chore> { queue.filter(it => 
 pub fn suggest(queue: [Chore], pins: [Text], booked: Minutes) -> List<Chore> {
   claim result.sum(it => it.details.minutes) <= booked
 
-  fill(pinned(queue, pins) + queue.filter(it => not pins.has(it.id)), booked)
+  // Pins that fit are all in the visit, ahead of everything else.
+  spec wanted = queue.filter(it => pins.has(it.id))
+  claim if total_minutes(wanted) <= booked {
+    result.size >= wanted.size and identical(result[..wanted.size], wanted[..])
+  }
+
+  // Nobody pays for idle time that a waiting chore could have used.
+  claim every chore in queue {
+    result.has(chore) or total_minutes(result) + chore.details.minutes > booked
+  }
+
+  first = fill(pinned(queue, pins), booked)
+  first + fill(queue.filter(it => not pins.has(it.id)), booked - total_minutes(first))
 }
 
 // Takes each chore in turn. One that's too long is passed over, so that a shorter one can use the
 // time.
-fn fill(candidates: [Chore], booked: Minutes) -> List<Chore> {
+fn fill(candidates: [Chore], booked: Size) -> List<Chore> {
+  claim if total_minutes(candidates) <= booked { identical(result[..], candidates) }
   claim total_minutes(result) <= booked
+  claim every chore in candidates {
+    result.has(chore) or total_minutes(result) + chore.details.minutes > booked
+  }
 
   var chosen = List<Chore>(), spare: Int = booked
-  for candidate in candidates {
+  for at, candidate in candidates {
+    invariant spare == booked - total_minutes(chosen) and spare >= 0
+    invariant if total_minutes(candidates[..at]) <= booked {
+      identical(chosen[..], candidates[..at])
+    }
+
+    invariant every passed in candidates[..at] {
+      chosen.has(passed) or passed.details.minutes > spare
+    }
+
     if candidate.details.minutes <= spare {
       chosen.push(candidate)
       spare -= candidate.details.minutes

@@ -1,7 +1,8 @@
 // A visit that has been booked, and not yet finished.
 import time { Date, TimeOfDay }
 import /share/repeats { Repeat }
-import ./chore { Minutes }
+import ./chore { Chore, Minutes }
+import ./plan
 
 pub data Booking { day: Date, time: TimeOfDay, minutes: Minutes = 180, repeat: Repeat = :weekly }
 
@@ -23,6 +24,17 @@ pub fn Visit.done_ids(self) -> List<Text> { @work?.done_ids else [] }
 
 pub fn Visit.is_ticked(self, chore_id: Str) -> Bool {
   @work is some(work) and work.done_ids.has(chore_id)
+}
+
+// The names of the chores that this one has pushed out, or would if it were pinned.
+pub fn Visit.cost_of_pin(self, queue: [Chore], chore_id: Str) -> List<Text> {
+  pushed_out = if @pins.has(chore_id) {
+    plan.pushed_out_by(queue, @pins, @booking.minutes, chore_id)
+  } else {
+    plan.would_push_out(queue, @pins, @booking.minutes, chore_id)
+  }
+
+  pushed_out.map(it => Text(it.details.name))
 }
 
 // The booking that follows this one. Any that would already have passed are left out.
