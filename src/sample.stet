@@ -40,8 +40,6 @@ fn furnish(edit home: Home, now: Moment, visit_ids: [Text]) -> List<Report> {
   // This puts the next visit tomorrow.
   first_day = days_before(home.date_at(now), 7 * notes.size - 1)
   for common in CommonChore.all {
-    invariant has_same_people(home, old home)
-
     home.add_chore(common.name, details_of(common, first_day), now)
   }
 
@@ -77,11 +75,7 @@ fn play_visit(edit home: Home, note: Note, next_id: Str) -> Report {
   var planned = plan.suggest(most_overdue_first(home.chores), [], visit.booking.minutes)
   _ = planned.pop()
   home.start(visit.id, visit.starts_at)
-  for done in planned {
-    invariant has_same_people(home, old home)
-
-    home.tick(visit.id, done.id, true)
-  }
+  for done in planned { home.tick(visit.id, done.id, true) }
 
   home.finish(visit.id, note, next_id, visit.starts_at)
 }

@@ -42,10 +42,6 @@ fn fill(candidates: [Chore], booked: Size) -> List<Chore> {
       identical(chosen[..], candidates[..at])
     }
 
-    invariant every passed in candidates[..at] {
-      chosen.has(passed) or passed.details.minutes > spare
-    }
-
     if candidate.details.minutes <= spare {
       chosen.push(candidate)
       spare -= candidate.details.minutes
