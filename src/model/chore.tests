@@ -25,3 +25,35 @@ test "the most overdue come first, and a tie goes to the one that was added firs
   chores = [weekly("Dust", 5, 2), weekly("Oven", 5, -1), weekly("Bath", 5, 2), weekly("Mop", 5, 9)]
   expect most_overdue_first(chores.map(saved)).map(it => it.id) == ["Mop", "Dust", "Bath", "Oven"]
 }
+
+data Drawn { every_days: Interval, days_ago: u8, is_done: Bool }
+
+test "whatever a visit does, no chore gets ahead of one that it skipped" (drawn: [Drawn; 6]) {
+  before = List.filled_by(drawn.size, i => {
+    Drawn { every_days, days_ago, .. } = drawn[i]
+    details = ChoreDetails {
+      name: "Any",
+      minutes: 5,
+      every_days,
+      last_done: march(9 - Int(days_ago)),
+    }
+
+    Chore { id: "{i}", details, added_on: march(1) }
+  })
+
+  after = List.filled_by(drawn.size, i => if drawn[i].is_done {
+    before[i].done_on(march(1))
+  } else {
+    before[i]
+  })
+
+  for i, skipped in before {
+    if drawn[i].is_done { continue }
+    expect ids_ahead_of(skipped, after).all(id => ids_ahead_of(skipped, before).has(id))
+  }
+}
+
+fn ids_ahead_of(chore: Chore, chores: [Chore]) -> List<Text> {
+  queue = most_overdue_first(chores)
+  queue[..(queue.find(chore) else never)].map(it => it.id)
+}

@@ -55,6 +55,12 @@ pub fn Home.role_of(self, user_id: Str) -> Role? {
 }
 
 pub fn Home.set_details(edit self, details: HomeDetails) {
+  claim identical(self, Home { ..old self, details: @details, visit: @visit })
+  claim (@visit is none) == (old @visit is none)
+  claim if @visit is some(new) {
+    old @visit is some(was) and identical(new, Visit { ..was, starts_at: new.starts_at })
+  }
+
   calendar.check_zone(details.zone)
   @details = details
   @visit = @visit.map(it => Visit { ..it, starts_at: @start_of(it.booking) })

@@ -26,6 +26,13 @@ pub fn Visit.is_ticked(self, chore_id: Str) -> Bool {
   @work is some(work) and work.done_ids.has(chore_id)
 }
 
+// The rules and the code that they check both call those two, so only this would notice a mistake.
+pub proof fn started_and_ticked_mean(visit: Visit, now: Moment, chore_id: Text) {
+  claim (not visit.has_started(now)) == (now < visit.starts_at and visit.work is none)
+  claim visit.is_ticked(chore_id)
+    == (visit.work is some(work) and any id in work.done_ids { id == chore_id })
+}
+
 // The names of the chores that this one has pushed out, or would if it were pinned.
 pub fn Visit.cost_of_pin(self, queue: [Chore], chore_id: Str) -> List<Text> {
   pushed_out = if @pins.has(chore_id) {
