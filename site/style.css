@@ -34,7 +34,7 @@ b { font-weight: 600 }
 .note { display: flex; max-width: none; gap: 0.6rem; padding: 0.7rem 0.9rem; border-radius: 0.6rem; background: var(--muted) }
 .note > svg { flex: none; margin-top: 0.15rem; color: var(--primary-text) }
 .named { display: flex; align-items: center; gap: 0.7rem }
-.field-pairs { display: grid; grid-template-columns: repeat(2, minmax(0, 1fr)); gap: 1rem; align-items: start }
+.field-pairs { display: grid; grid-template-columns: repeat(auto-fit, minmax(9.5rem, 1fr)); gap: 1rem; align-items: start }
 .eyebrow { color: var(--primary-text); font-size: 0.75rem; font-weight: 600; letter-spacing: 0.06em; text-transform: uppercase }
 
 /* Two lists side by side, or one above the other on a phone. */

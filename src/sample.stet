@@ -48,7 +48,7 @@ fn furnish(edit home: Home, now: Moment, visit_ids: [Text]) -> List<Report> {
   var reports = List<Report>()
   for i, note in notes { reports.push(play_visit(edit home, note, visit_ids[i + 1])) }
 
-  _ = home.pin(home.visit?.id else never, CommonChore.oven.name, now)
+  _ = home.pin(home.visit?.id else never, CommonChore.fridge.name, now)
   reports
 }
 

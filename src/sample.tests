@@ -12,7 +12,7 @@ test "the sample home has past visits, and a pin for tomorrow, in any time zone"
     join_by_form(tab, "rosa")
     tab.click("Try a sample home")
     expect tab.texts(css(".eyebrow"))[0].lower_ascii() == "tomorrow · every week"
-    expect tab.texts(css("li.pinned b")) == ["Clean the oven"]
+    expect tab.texts(css("li.pinned b")) == ["Clean the fridge"]
     tab.click("Past visits")
     expect tab.count(css(".report")) == 2
   })

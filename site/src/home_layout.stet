@@ -9,7 +9,7 @@ table Section | label: Str {
   visit       | "Next visit"
   history     | "Past visits"
   chores      | "Chores"
-  details     | "People & details"
+  details     | "Household"
 }
 
 pub view HomeLayout(home_id: Text, children: view()) at "/homes/{home_id}" in Shell {
