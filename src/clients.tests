@@ -93,3 +93,12 @@ test "a client who has been removed can't come back with a spare link" {
     expect ann.send(Server.clients.accept(home.id, spare)) fails e and e.kind is :not_found
   })
 }
+
+test "a home has room for ten clients, counting those who are invited" {
+  play(() => {
+    home = elm_road()
+    _ = home.client("ann")
+    for _ in 0..9 { _ = home.new_code() }
+    expect home.new_code() fails e and e.message.contains("up to 10 clients")
+  })
+}

@@ -1,4 +1,4 @@
-import test_tabs { css, open_tab }
+import test_tabs { css, open_blank_tab }
 import server/scenarios { anonymous, kill, start }
 import ./account { join_by_form, joined }
 import ./main { play }
@@ -9,7 +9,9 @@ with scenarios
 
 test "a cleaner joins, and adds their first home" with test_tabs {
   play(() => {
-    tab = open_tab("/")
+    tab = open_blank_tab()
+    tab.set_time_zone("Europe/Lisbon")
+    tab.visit("/")
     join_by_form(tab, "rosa")
     expect tab.is_visible("No homes yet")
     tab.click("Add a home")
@@ -18,6 +20,8 @@ test "a cleaner joins, and adds their first home" with test_tabs {
     expect tab.is_visible("Name the home, in up to 60 characters.")
     tab.type("Name", "Elm Road")
     tab.click("Add home")
+    tab.click("Household")
+    expect tab.value("Time zone") == "Europe/Lisbon"
     tab.visit("/")
     expect tab.texts(css(".home-card h3")) == ["Elm Road"]
   })

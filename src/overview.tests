@@ -30,5 +30,10 @@ test "a cleaner's homes are in the order of their visits, and a client sees only
     expect own.texts(css(".home-card h3")) == ["Elm Road"] and own.count(css(".stretch")) == 3
     expect own.is_visible("Thursday, Mar 4 · 10:00 AM to 1:00 PM")
     expect own.texts(css(".fact")) == ["Pinned: Oven", "Waiting longest: Bath, 21 days overdue"]
+    expect own.attribute(css(".stretch:last-child"), "style")?.contains("width: 25%") == true
+
+    elm.start_and_tick([])
+    own.reload()
+    expect own.texts(css(".eyebrow"))[0].lower_ascii() == "under way"
   })
 }

@@ -38,6 +38,7 @@ test "a shorter visit is planned again and drawn to scale, and can be canceled" 
     tab.click("Save")
     expect tab.is_visible("10:00 AM to 11:40 AM · 1 h 30 min of 1 h 40 min planned")
     expect tab.texts(css(".stretch .name")) == ["Bath", "Dust"]
+    expect tab.attribute(css(".mark", text: "11:00 AM"), "style")?.contains("left: 60%") == true
     expect tab.attribute(css(".stretch:first-child"), "style")?.contains("width: 60%") == true
     expect tab.attribute(css(".stretch:last-child"), "style")?.contains("width: 30%") == true
 
