@@ -1,0 +1,84 @@
+#!/usr/bin/env python3
+"""Has the built server plan the largest visit there can be, for a cleaner with the most homes."""
+import http.client
+import json
+import os
+import re
+import subprocess
+import time
+import uuid
+
+cookie = ""
+
+
+def call(name, /, **arguments):
+    global cookie
+    connection = http.client.HTTPConnection("127.0.0.1", int(os.environ["PORT"]), timeout=30)
+    connection.request("POST", f"/_calls/{name}", json.dumps(arguments), {
+        "Content-Type": "application/json",
+        "Cookie": cookie,
+        "Idempotency-Key": str(uuid.uuid4()),
+        "Origin": os.environ["URL"].rstrip("/"),
+    })
+    reply = connection.getresponse()
+    body = reply.read()
+    assert reply.status == 200, (name, reply.status, body)
+    cookie = reply.getheader("Set-Cookie", cookie).split(";")[0]
+    return json.loads(body)
+
+
+def timed(name, **arguments):
+    start = time.monotonic()
+    result = call(name, **arguments)
+    print(f"{name} took {1000 * (time.monotonic() - start):.0f} ms")
+    return result
+
+
+def eventually(attempt):
+    """Waits for the server to start listening, or to print something."""
+    for _ in range(300):
+        try:
+            return attempt()
+        except (ConnectionRefusedError, IndexError):
+            time.sleep(0.1)
+    return attempt()
+
+
+def join():
+    person = {"name": "Rosa", "email": "rosa@example.com", "password": "a-long-password"}
+    eventually(lambda: call("account/join", **person))
+    pattern = r"mail: +(\w+-\w+-\w+)"
+    code = eventually(lambda: re.findall(pattern, open("server.log").read())[0])
+    call("account/join", code=code, **person)
+
+
+def plan_largest_visit():
+    home_id = call("homes/add", details={"name": "Manor"})
+    for number in range(120):
+        details = {"name": f"{number:060}", "minutes": 7, "every_days": 7}
+        call("chores/add", home_id=home_id, details=details)
+    booking = {"day": "9999-12-31", "time": "08:00", "minutes": 720}
+    call("visits/book", home_id=home_id, booking=booking)
+
+    # There's room for 102 chores, and a pin on any other would push out the last of those.
+    visit = timed("next_visit/show", home_id=home_id)
+    assert len(visit["planned"]) == 102
+    assert [item["pushes_out"] for item in visit["left_out"]] == [[f"{101:060}"]] * 18
+
+
+def list_most_homes():
+    for _ in range(99):
+        call("sample/add", zone="Europe/London")
+    assert len(timed("overview/list")) == 100
+
+
+with open("server.log", "w") as log:
+    settings = {**os.environ, "SMTP": "log"}
+    server = subprocess.Popen([os.environ["PROGRAM"]], env=settings, stdout=log, stderr=log)
+    try:
+        join()
+        plan_largest_visit()
+        list_most_homes()
+    finally:
+        server.terminate()
+        server.wait()
