@@ -38,3 +38,21 @@ The brief leaves these open. Each says what the app does today.
 7. People see only their own homes. To anyone else, a home looks as if it didn't exist.
 8. Only a home's cleaner can change the home, its chores or its visits.
 9. Nobody becomes a client without an invitation from the cleaner, and each invitation works once.
+
+## Other rules that a user would notice
+
+- A chore that has never been done is due on the day it's added. Chores that are due together go in the order they were added.
+- A chore that's too long for the time left is passed over for shorter ones, so a pin can also let a short chore in. One that's longer than the whole visit says so.
+- A pin answers for what it pushed out given the pins before it, for as long as those chores stay out.
+- A pin is refused if what it would push out has changed since the screen was drawn.
+- Anyone in the home can remove any pin. Moving a visit keeps its pins, and canceling it drops them and ends the repeat.
+- The next visit counts days overdue to its own day. The other screens count to today. Both go by the home's time zone, which starts as that of the cleaner's device.
+- A home has one visit booked at a time, for today or later. Visits to different homes may overlap.
+- Finishing a repeating visit books the next on the same weekday, counting from the booked day, and leaving out days that have passed.
+- Ticked chores count as done on the booked day, or on the day of an early start. Chores outside the plan can be ticked too.
+- If the cleaner changes the chores or the length during a visit, the plan follows, and the ticks stay.
+- A visit that's under way can't be canceled or moved to another day. Its start can be undone while nothing is ticked.
+- A finished visit can't be changed. To correct a tick, edit the chore's "Last done".
+- A chore can't be removed while it's pinned or ticked, and no two in a home share a name.
+- An invitation lasts two weeks, and works for whoever has its link. Removing a client withdraws the home's unused links.
+- Someone with 100 homes can't add another. A home has up to 120 chores and 10 clients. A chore or a visit takes up to 12 hours, and a chore repeats within 730 days.
