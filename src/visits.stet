@@ -87,6 +87,8 @@ export mutation finish(
   seen.check_unchanged(home.visit_with_id(visit_id).done_ids())
   spec was = home
   report = home.finish(visit_id, note, tx.new_id(), tx.now)
+
+  // The proof of `State.rules` needs these two steps to get through this mutation.
   prove rules.pins_stay_locked(tx.now, was, home)
   prove rules.skipped_chores_stay(was, home)
   db.add_report(home_id, report)
