@@ -49,7 +49,7 @@ The brief leaves these open. Each says what the app does today.
 - The next visit counts days overdue to its own day. The other screens count to today. Both go by the home's time zone, which starts as that of the cleaner's device.
 - A home has one visit booked at a time, for today or later. Visits to different homes may overlap.
 - Finishing a repeating visit books the next on the same weekday, counting from the booked day, and leaving out days that have passed.
-- Ticked chores count as done on the booked day, or on the day of an early start. Chores outside the plan can be ticked too.
+- Ticked chores count as done on the booked day, or on the day of an early start. A chore that was last done after that day keeps its date, and a new one that was added after it counts as done on the day it was added. Chores outside the plan can be ticked too.
 - If the cleaner changes the chores or the length during a visit, the plan follows, and the ticks stay.
 - A visit that's under way can't be canceled or moved to another day. Its start can be undone while nothing is ticked.
 - A finished visit can't be changed. To correct a tick, edit the chore's "Last done".

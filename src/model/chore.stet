@@ -27,11 +27,14 @@ fn Chore.due_day(self) -> Int {
 // This is negative until the chore is due.
 pub fn Chore.days_overdue(self, day: Date) -> Int { day.day_number() - @due_day() }
 
-// A visit may be finished late, after the cleaner has recorded a newer day by hand.
+// A visit may be finished late, after the cleaner has added the chore or recorded a newer day by
+// hand. Going back to the visit's day would then make the chore more overdue than it was.
 pub fn Chore.done_on(self, day: Date) -> Chore {
+  claim result.due_day() >= @due_day()
+
   Chore {
     ..self,
-    details: ChoreDetails { ..@details, last_done: max(day, @details.last_done else day) },
+    details: ChoreDetails { ..@details, last_done: max(day, @details.last_done else @added_on) },
   }
 }
 

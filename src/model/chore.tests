@@ -26,19 +26,33 @@ test "the most overdue come first, and a tie goes to the one that was added firs
   expect most_overdue_first(chores.map(saved)).map(it => it.id) == ["Mop", "Dust", "Bath", "Oven"]
 }
 
-data Drawn { every_days: Interval, days_ago: u8, is_done: Bool }
+test "a chore that was added after the visit's day isn't made more overdue by being ticked" {
+  skipped = saved(weekly("Bath", 5, -14))
+  oven = Chore {
+    id: "Oven",
+    details: ChoreDetails { name: "Oven", minutes: 5, every_days: 7 },
+    added_on: march(20),
+  }
+
+  for chores in [[skipped, oven], [skipped, oven.done_on(march(1))]] {
+    expect most_overdue_first(chores).map(it => it.id) == ["Bath", "Oven"]
+  }
+}
+
+data Drawn { every_days: Interval, days_ago: u8, is_new: Bool, is_done: Bool }
 
 test "whatever a visit does, no chore gets ahead of one that it skipped" (drawn: [Drawn; 6]) {
   before = List.filled_by(drawn.size, i => {
-    Drawn { every_days, days_ago, .. } = drawn[i]
+    Drawn { every_days, days_ago, is_new, .. } = drawn[i]
+    day = march(9 - Int(days_ago))
     details = ChoreDetails {
       name: "Any",
       minutes: 5,
       every_days,
-      last_done: march(9 - Int(days_ago)),
+      last_done: if is_new { none } else { day },
     }
 
-    Chore { id: "{i}", details, added_on: march(1) }
+    Chore { id: "{i}", details, added_on: day }
   })
 
   after = List.filled_by(drawn.size, i => if drawn[i].is_done {
