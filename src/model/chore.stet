@@ -25,7 +25,14 @@ fn Chore.due_day(self) -> Int {
 }
 
 // This is negative until the chore is due.
-pub fn Chore.days_overdue(self, day: Date) -> Int { day.day_number() - @due_day() }
+pub fn Chore.days_overdue(self, day: Date) -> Int {
+  claim result == match @details.last_done {
+    some(last_done) => time.days_between(last_done, day) - @details.every_days
+    none => time.days_between(@added_on, day)
+  }
+
+  day.day_number() - @due_day()
+}
 
 // A visit may be finished late, after the cleaner has added the chore or recorded a newer day by
 // hand. Going back to the visit's day would then make the chore more overdue than it was.
@@ -48,5 +55,62 @@ pub fn most_overdue_first(chores: [Chore]) -> List<Chore> {
     }
   }
 
+  claim every j in 0..result.size {
+    every i in 0..j { goes_before(chores, result[i], result[j]) }
+  }
+
   chores.sorted_by(chore => chore.due_day())
+}
+
+spec fn goes_before(chores: [Chore], one: Chore, other: Chore) -> Bool {
+  one.due_day() < other.due_day()
+    or (one.due_day() == other.due_day() and appears_before(chores, one, other))
+}
+
+// Whichever chores a visit does, and whatever its day, one that's then ahead of a skipped chore was
+// already ahead of it.
+pub proof fn nothing_overtakes(
+  before: [Chore],
+  after: [Chore],
+  day: Date,
+  skipped: Size,
+  other: Size,
+) {
+  require before.all_distinct(it => it.id), after.size == before.size
+  require every i, chore in before {
+    identical(after[i], chore) or identical(after[i], chore.done_on(day))
+  }
+
+  require other < before.size, skipped < before.size, identical(after[skipped], before[skipped])
+
+  claim if appears_before(most_overdue_first(after), after[other], after[skipped]) {
+    appears_before(most_overdue_first(before), before[other], before[skipped])
+  }
+
+  prove every i in 0..after.size { after[i].id == before[i].id }
+  prove after[other].due_day() >= before[other].due_day()
+
+  order_in_queue(before, other, skipped)
+  order_in_queue(after, other, skipped)
+}
+
+proof fn order_in_queue(chores: [Chore], one: Size, other: Size) {
+  require chores.all_distinct(it => it.id), one < chores.size, other < chores.size
+
+  spec gap = chores[other].due_day() - chores[one].due_day()
+  claim appears_before(most_overdue_first(chores), chores[one], chores[other])
+    == (gap > 0 or (gap == 0 and one < other))
+
+  queue = most_overdue_first(chores)
+  permutation_has_same_items(queue, chores)
+  prove if appears_before(chores, chores[one], chores[other]) { one < other }
+  prove if appears_before(chores, chores[other], chores[one]) { other < one }
+  i = queue.find_where(it => identical(it, chores[one])) else never
+  j = queue.find_where(it => identical(it, chores[other])) else never
+  prove if j < i { goes_before(chores, chores[other], chores[one]) }
+  prove if i == j { one == other }
+  prove if i < j { appears_before(queue, chores[one], chores[other]) }
+  prove if appears_before(queue, chores[one], chores[other]) {
+    goes_before(chores, chores[one], chores[other])
+  }
 }
