@@ -1,7 +1,10 @@
 // Fills a visit with chores, and works out what each pin costs. Throughout, `queue` is a home's
 // chores, most overdue first, and `pins` is the ids of the pinned ones, in the order they were
 // pinned.
-import ./chore { Chore, Minutes }
+part plan_proofs
+
+import time { Date }
+import ./chore { Chore, Minutes, most_overdue_first }
 
 pub fn total_minutes(chores: [Chore]) -> Int { chores.sum(it => it.details.minutes) }
 
@@ -9,6 +12,7 @@ pub fn pinned(queue: [Chore], pins: [Text]) -> List<Chore> { queue.filter(it => 
 
 // The chores to do in a visit of `booked` minutes, in order.
 pub fn suggest(queue: [Chore], pins: [Text], booked: Minutes) -> List<Chore> {
+  claim identical(result[..], taken_in_turn(pins_first(queue, pins), booked))
   claim result.sum(it => it.details.minutes) <= booked
 
   // Pins that fit are all in the visit, ahead of everything else.
@@ -22,13 +26,37 @@ pub fn suggest(queue: [Chore], pins: [Text], booked: Minutes) -> List<Chore> {
     result.has(chore) or total_minutes(result) + chore.details.minutes > booked
   }
 
+  // No chore is made up, or planned twice.
+  claim every chore in result { queue.has(chore) }
+  claim if queue.all_distinct(it => it.id) { result.all_distinct(it => it.id) }
+
   first = fill(pinned(queue, pins), booked)
+  proof taken_from_both(wanted, queue.filter(it => not pins.has(it.id)), booked)
   first + fill(queue.filter(it => not pins.has(it.id)), booked - total_minutes(first))
+}
+
+pub spec fn pins_first(queue: [Chore], pins: [Text]) -> [Chore] {
+  queue.filter(it => pins.has(it.id)) + queue.filter(it => not pins.has(it.id))
+}
+
+// A chore is taken just if it fits beside those that were taken before it.
+pub spec fn taken_in_turn(line: [Chore], booked: Int) -> [Chore] {
+  claim every chore in result { line.has(chore) }
+  claim if line.all_distinct(it => it.id) { result.all_distinct(it => it.id) }
+
+  last = line.last() else return []
+  ahead = taken_in_turn(line[..line.size - 1], booked)
+  if ahead.sum(it => it.details.minutes) + last.details.minutes <= booked {
+    ahead + [last]
+  } else {
+    ahead
+  }
 }
 
 // Takes each chore in turn. One that's too long is passed over, so that a shorter one can use the
 // time.
 fn fill(candidates: [Chore], booked: Size) -> List<Chore> {
+  claim identical(result[..], taken_in_turn(candidates, booked))
   claim if total_minutes(candidates) <= booked { identical(result[..], candidates) }
   claim total_minutes(result) <= booked
   claim every chore in candidates {
@@ -37,6 +65,7 @@ fn fill(candidates: [Chore], booked: Size) -> List<Chore> {
 
   var chosen = List<Chore>(), spare: Int = booked
   for at, candidate in candidates {
+    invariant identical(chosen[..], taken_in_turn(candidates[..at], booked))
     invariant spare == booked - total_minutes(chosen) and spare >= 0
     invariant if total_minutes(candidates[..at]) <= booked {
       identical(chosen[..], candidates[..at])

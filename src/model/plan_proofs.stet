@@ -1,0 +1,92 @@
+// What a client can rely on in a plan, worded without the planner's steps. Nothing here runs.
+part of plan
+
+// No chore goes ahead of a more urgent one, or takes time that a more urgent one could have used.
+pub proof fn most_urgent_go_first(chores: [Chore], pins: [Text], booked: Minutes, day: Date) {
+  spec visit = suggest(most_overdue_first(chores), pins, booked)
+  claim is_by_urgency(visit, pins, day)
+  claim every chore in chores {
+    visit.has(chore) or minutes_ahead_of(chore, visit, pins, day) + chore.details.minutes > booked
+  }
+
+  queue = most_overdue_first(chores)
+  line = pins_first(queue, pins)
+  prove is_by_urgency(queue, [], day)
+  unpinned_stay_in_order(queue, pins, day)
+  prove is_by_urgency(line, pins, day)
+  prove every chore in chores { queue.has(chore) }
+  prove every chore in queue { line.has(chore) }
+  taken_in_order(line, pins, booked, day)
+  prove every chore in line {
+    visit.has(chore) or minutes_ahead_of(chore, visit, pins, day) + chore.details.minutes > booked
+  } by {
+    passed_over_for_lack_of_time(line, pins, booked, day, chore)
+  }
+}
+
+spec fn is_as_urgent(chore: Chore, other: Chore, pins: [Text], day: Date) -> Bool {
+  pins.has(chore.id)
+    or (not pins.has(other.id) and chore.days_overdue(day) >= other.days_overdue(day))
+}
+
+spec fn is_by_urgency(line: [Chore], pins: [Text], day: Date) -> Bool {
+  every j in 0..line.size {
+    every i in 0..j { is_as_urgent(line[i], line[j], pins, day) }
+  }
+}
+
+spec fn minutes_ahead_of(chore: Chore, visit: [Chore], pins: [Text], day: Date) -> Int {
+  visit.sum(it => if is_as_urgent(it, chore, pins, day) { Int(it.details.minutes) } else { 0 })
+}
+
+// ## Lemmas
+
+proof fn unpinned_stay_in_order(queue: [Chore], pins: [Text], day: Date) {
+  require is_by_urgency(queue, [], day)
+
+  claim is_by_urgency(queue.filter(it => not pins.has(it.id)), pins, day)
+
+  if queue.size > 0 { unpinned_stay_in_order(queue[..queue.size - 1], pins, day) }
+}
+
+proof fn taken_in_order(line: [Chore], pins: [Text], booked: Int, day: Date) {
+  require is_by_urgency(line, pins, day)
+
+  claim is_by_urgency(taken_in_turn(line, booked), pins, day)
+
+  if line.size > 0 { taken_in_order(line[..line.size - 1], pins, booked, day) }
+}
+
+proof fn passed_over_for_lack_of_time(
+  line: [Chore],
+  pins: [Text],
+  booked: Int,
+  day: Date,
+  chore: Chore,
+) {
+  require is_by_urgency(line, pins, day), line.has(chore)
+
+  spec visit = taken_in_turn(line, booked)
+  claim visit.has(chore)
+    or minutes_ahead_of(chore, visit, pins, day) + chore.details.minutes > booked
+
+  earlier = line[..line.size - 1]
+  if earlier.has(chore) {
+    passed_over_for_lack_of_time(earlier, pins, booked, day, chore)
+  } else {
+    prove identical(chore, line[line.size - 1])
+    ahead = taken_in_turn(earlier, booked)
+    prove every it in ahead { is_as_urgent(it, chore, pins, day) }
+    prove minutes_ahead_of(chore, ahead, pins, day) == ahead.sum(it => it.details.minutes)
+  }
+}
+
+proof fn taken_from_both(front: [Chore], back: [Chore], booked: Int) {
+  spec first = taken_in_turn(front, booked)
+  claim identical(
+    taken_in_turn(front + back, booked),
+    first + taken_in_turn(back, booked - first.sum(it => it.details.minutes)),
+  )
+
+  if back.size > 0 { taken_from_both(front, back[..back.size - 1], booked) }
+}
