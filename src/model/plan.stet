@@ -2,6 +2,7 @@
 // chores, most overdue first, and `pins` is the ids of the pinned ones, in the order they were
 // pinned.
 part plan_proofs
+part plan_spec
 
 import time { Date }
 import ./chore { Chore, Minutes, most_overdue_first }
@@ -12,7 +13,7 @@ pub fn pinned(queue: [Chore], pins: [Text]) -> List<Chore> { queue.filter(it => 
 
 // The chores to do in a visit of `booked` minutes, in order.
 pub fn suggest(queue: [Chore], pins: [Text], booked: Minutes) -> List<Chore> {
-  claim identical(result[..], taken_in_turn(pins_first(queue, pins), booked))
+  claim identical(result[..], visit_with(queue, pins, booked))
   claim result.sum(it => it.details.minutes) <= booked
 
   // Pins that fit are all in the visit, ahead of everything else.
@@ -31,26 +32,13 @@ pub fn suggest(queue: [Chore], pins: [Text], booked: Minutes) -> List<Chore> {
   claim if queue.all_distinct(it => it.id) { result.all_distinct(it => it.id) }
 
   first = fill(pinned(queue, pins), booked)
-  proof taken_from_both(wanted, queue.filter(it => not pins.has(it.id)), booked)
-  first + fill(queue.filter(it => not pins.has(it.id)), booked - total_minutes(first))
-}
-
-pub spec fn pins_first(queue: [Chore], pins: [Text]) -> [Chore] {
-  queue.filter(it => pins.has(it.id)) + queue.filter(it => not pins.has(it.id))
-}
-
-// A chore is taken just if it fits beside those that were taken before it.
-pub spec fn taken_in_turn(line: [Chore], booked: Int) -> [Chore] {
-  claim every chore in result { line.has(chore) }
-  claim if line.all_distinct(it => it.id) { result.all_distinct(it => it.id) }
-
-  last = line.last() else return []
-  ahead = taken_in_turn(line[..line.size - 1], booked)
-  if ahead.sum(it => it.details.minutes) + last.details.minutes <= booked {
-    ahead + [last]
-  } else {
-    ahead
-  }
+  others = queue.filter(it => not pins.has(it.id))
+  rest = fill(others, booked - total_minutes(first))
+  proof taken_from_both(wanted, others, booked)
+  prove identical(first[..], taken_in_turn(wanted, booked))
+  prove identical(pins_first(queue, pins), wanted + others)
+  prove identical(visit_with(queue, pins, booked), first + rest)
+  first + rest
 }
 
 // Takes each chore in turn. One that's too long is passed over, so that a shorter one can use the
@@ -82,12 +70,19 @@ fn fill(candidates: [Chore], booked: Size) -> List<Chore> {
 
 // The chores that would leave the visit if `chore_id` were pinned too.
 pub fn would_push_out(queue: [Chore], pins: [Text], booked: Minutes, chore_id: Str) -> List<Chore> {
+  claim identical(
+    result[..],
+    lost(visit_with(queue, pins, booked), visit_with(queue, pins + [Text(chore_id)], booked)),
+  )
+
   without(suggest(queue, pins, booked), suggest(queue, pins + [Text(chore_id)], booked))
 }
 
 // The chores that this pin pushed out, given the pins before it, and that are still out. Asking
 // instead what would return without it could blame two pins for one chore, and neither for another.
 pub fn pushed_out_by(queue: [Chore], pins: [Text], booked: Minutes, chore_id: Str) -> List<Chore> {
+  claim identical(result[..], blamed_on(queue, pins, booked, chore_id))
+
   position = pins.find_where(id => id == chore_id) else return []
   without(would_push_out(queue, pins[..position], booked, chore_id), suggest(queue, pins, booked))
 }

@@ -39,7 +39,47 @@ spec fn minutes_ahead_of(chore: Chore, visit: [Chore], pins: [Text], day: Date) 
   visit.sum(it => if is_as_urgent(it, chore, pins, day) { Int(it.details.minutes) } else { 0 })
 }
 
+// A chore that would be done if there were no pins is either still in the visit, or shown beside a
+// pin. And no pin is blamed for a chore that's in the visit.
+pub proof fn pins_answer_for_all(queue: [Chore], pins: [Text], booked: Minutes, chore_id: Text) {
+  spec is_planned = includes(visit_with(queue, pins, booked), chore_id)
+  spec is_shown = any pin in pins { includes(blamed_on(queue, pins, booked, pin), chore_id) }
+  claim if includes(visit_with(queue, [], booked), chore_id) { is_planned or is_shown }
+  claim not (is_planned and is_shown)
+
+  if includes(visit_with(queue, [], booked), chore_id) and not is_planned {
+    prove identical(pins[..0], [])
+    a_later_pin_answers(queue, pins, booked, chore_id, 0)
+  }
+}
+
 // ## Lemmas
+
+proof fn a_later_pin_answers(queue: [Chore], pins: [Text], booked: Int, chore_id: Text, at: Int) {
+  decreases pins.size - at
+  require 0 <= at <= pins.size
+  require includes(visit_with(queue, pins[..at], booked), chore_id)
+  require not includes(visit_with(queue, pins, booked), chore_id)
+
+  claim any pin in pins { includes(blamed_on(queue, pins, booked, pin), chore_id) }
+
+  prove at < pins.size
+
+  if includes(visit_with(queue, pins[..at + 1], booked), chore_id) {
+    a_later_pin_answers(queue, pins, booked, chore_id, at + 1)
+  } else {
+    if pins[..at].has(pins[at]) { same_pins_same_line(queue, pins[..at], pins[..at + 1]) }
+    prove not pins[..at].has(pins[at])
+    prove pins.find_where(id => id == pins[at]) == at
+    prove includes(blamed_on(queue, pins, booked, pins[at]), chore_id)
+  }
+}
+
+proof fn same_pins_same_line(queue: [Chore], pins: [Text], others: [Text]) {
+  require every chore in queue { pins.has(chore.id) == others.has(chore.id) }
+
+  claim identical(pins_first(queue, pins), pins_first(queue, others))
+}
 
 proof fn unpinned_stay_in_order(queue: [Chore], pins: [Text], day: Date) {
   require is_by_urgency(queue, [], day)

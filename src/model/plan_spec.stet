@@ -1,0 +1,44 @@
+// What the planner has to work out. Nothing here runs, or calls the code that it judges.
+part of plan
+
+pub spec fn visit_with(queue: [Chore], pins: [Text], booked: Int) -> [Chore] {
+  claim every chore in result { queue.has(chore) }
+  claim if queue.all_distinct(it => it.id) { result.all_distinct(it => it.id) }
+
+  taken_in_turn(pins_first(queue, pins), booked)
+}
+
+spec fn pins_first(queue: [Chore], pins: [Text]) -> [Chore] {
+  claim is_permutation(result, queue)
+
+  queue.filter(it => pins.has(it.id)) + queue.filter(it => not pins.has(it.id))
+}
+
+// A chore is taken just if it fits beside those that were taken before it.
+spec fn taken_in_turn(line: [Chore], booked: Int) -> [Chore] {
+  claim every chore in result { line.has(chore) }
+  claim if line.all_distinct(it => it.id) { result.all_distinct(it => it.id) }
+
+  last = line.last() else return []
+  ahead = taken_in_turn(line[..line.size - 1], booked)
+  if ahead.sum(it => it.details.minutes) + last.details.minutes <= booked {
+    ahead + [last]
+  } else {
+    ahead
+  }
+}
+
+pub spec fn includes(visit: [Chore], chore_id: Str) -> Bool {
+  any chore in visit { chore.id == chore_id }
+}
+
+pub spec fn lost(before: [Chore], after: [Chore]) -> [Chore] {
+  before.filter(it => not includes(after, it.id))
+}
+
+// What left the visit when this pin was added, and hasn't come back.
+pub spec fn blamed_on(queue: [Chore], pins: [Text], booked: Int, pin: Str) -> [Chore] {
+  at = pins.find_where(id => id == pin) else return []
+  left = lost(visit_with(queue, pins[..at], booked), visit_with(queue, pins[..at + 1], booked))
+  lost(left, visit_with(queue, pins, booked))
+}
