@@ -21,6 +21,7 @@ claim never uses private_rows.read_as except [
   access.home_for,
   access.home_by_invitation,
   access.newest_reports,
+  state.State.invariants,
   state.State.rules,
 ]
 

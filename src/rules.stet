@@ -32,6 +32,35 @@ pub fn clients_were_invited(user_id: Str, now: Moment, before: Home?, after: Hom
   })
 }
 
+pub fn can_still_be_planned(before: Home?, after: Home?) -> Bool {
+  home = after else return true
+  can_be_planned(home) or (before is some(was) and not can_be_planned(was))
+}
+
+// This doesn't call `Home.pins_fit`, or a slip there would change the rule along with the code.
+pub fn pins_fit(home: Home) -> Bool {
+  visit = home.visit else return true
+  home.chores.sum(it => if visit.pins.has(it.id) { Int(it.details.minutes) } else { 0 })
+    <= visit.booking.minutes
+}
+
+// A pin on a chore that has gone would fit, and yet never be done.
+pub fn pins_are_on_chores(home: Home) -> Bool {
+  visit = home.visit else return true
+  visit.pins.all(pin => home.chores.any(chore => chore.id == pin))
+}
+
+pub fn chore_ids_differ(home: Home) -> Bool {
+  every j in 0..home.chores.size {
+    every i in 0..j { home.chores[i].id != home.chores[j].id }
+  }
+}
+
+// The planner's claims about pins rest on this.
+pub fn can_be_planned(home: Home) -> Bool {
+  chore_ids_differ(home) and pins_are_on_chores(home) and pins_fit(home)
+}
+
 pub fn pins_stay_locked(now: Moment, before: Home?, after: Home?) -> Bool {
   (some(old_home), some(new_home)) = (before, after) else return true
   was = old_home.visit else return true

@@ -10,6 +10,7 @@ import ./model/plan
 import ./model/report { Report }
 import ./model/visit { Booking }
 import ./state { State }
+import ./rules
 
 const notes: List<Note> = [
   "The limescale took longer than usual, so I ran out of time.",
@@ -36,17 +37,24 @@ export mutation add(user: User, edit db: State, edit tx: Tx, zone: Text) -> Text
 // Gives the home its chores and visits, and returns the reports of those that are past.
 fn furnish(edit home: Home, now: Moment, visit_ids: [Text]) -> List<Report> {
   claim has_same_people(home, old home)
+  claim if succeeds and rules.can_be_planned(old home) { rules.can_be_planned(home) }
 
   // This puts the next visit tomorrow.
   first_day = days_before(home.date_at(now), 7 * notes.size - 1)
   for common in CommonChore.all {
+    invariant if rules.can_be_planned(old home) { rules.can_be_planned(home) }
+
     home.add_chore(common.name, details_of(common, first_day), now)
   }
 
   booking = Booking { day: first_day, time: TimeOfDay.of(14, 0, 0) else never }
   home.book(visit_ids[0], booking, first_day.start_of_day() - 24h)
   var reports = List<Report>()
-  for i, note in notes { reports.push(play_visit(edit home, note, visit_ids[i + 1])) }
+  for i, note in notes {
+    invariant if rules.can_be_planned(old home) { rules.can_be_planned(home) }
+
+    reports.push(play_visit(edit home, note, visit_ids[i + 1]))
+  }
 
   _ = home.pin(home.visit?.id else never, CommonChore.fridge.name, now)
   reports
@@ -70,6 +78,7 @@ fn details_of(common: CommonChore, day: Date) -> ChoreDetails {
 // Does all but the last of the planned chores.
 fn play_visit(edit home: Home, note: Note, next_id: Str) -> Report {
   claim has_same_people(home, old home)
+  claim if succeeds and rules.can_be_planned(old home) { rules.can_be_planned(home) }
 
   visit = copy (home.visit else panic("the sample's visits repeat"))
   var planned = plan.suggest(most_overdue_first(home.chores), [], visit.booking.minutes)

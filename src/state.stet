@@ -31,8 +31,28 @@ pub HomeIndexes is store.Indexes<Text, Private<Home>> {
   }
 }
 
-pub fn State.add_home(edit self, id: Str, take home: Home) { @homes.insert(id, Private(id, home)) }
-pub fn State.save_home(edit self, id: Str, take home: Home) { @homes.put(id, Private(id, home)) }
+// With the claims on these two, the proofs of `State.rules` needn't look inside the table.
+pub fn State.add_home(edit self, id: Str, take home: Home) {
+  claim (old @homes).row(id) is none and @has_saved_only(old self, id, old home)
+
+  @homes.insert(id, Private(id, home))
+}
+
+pub fn State.save_home(edit self, id: Str, take home: Home) {
+  claim @has_saved_only(old self, id, old home)
+
+  @homes.put(id, Private(id, home))
+}
+
+spec fn State.has_saved_only(self, before: State, id: Str, home: Home) -> Bool {
+  identical(self, State { ..before, homes: @homes })
+    and @homes.differs_only_at(before.homes, id)
+    and identical(@saved_home(id), some(home))
+}
+
+pub spec fn State.saved_home(self, id: Str) -> Home? {
+  inside(@homes.row(id), private_rows.read_as(id))
+}
 
 pub fn State.add_report(edit self, home_id: Str, report: Report) {
   @reports.insert((home_id, report.visit_id), Private(home_id, report))
@@ -79,11 +99,14 @@ pub State is saved_state.Stored {
       tx.keeps_rule("a new client uses up an invitation from the cleaner", only_invited)
     proved require kept_only_invited
 
-    pins_fit = homes.all_changes(before.homes, (id, _, new_row) => {
-      inside(new_row, private_rows.read_as(id))?.pins_fit() else true
+    // A proof has to start from any rows at all. `invariants` makes sure that they start out sound.
+    pins_fit = homes.all_changes(before.homes, (id, old_row, new_row) => {
+      reader = private_rows.read_as(id)
+      rules.can_still_be_planned(inside(old_row, reader), inside(new_row, reader))
     })
 
-    tx.guard_rule("the pinned chores fit in the visit", pins_fit)
+    kept_pins_fit = tx.keeps_rule("the pinned chores still fit in the visit", pins_fit)
+    proved require kept_pins_fit
 
     pins_locked = homes.all_changes(before.homes, (id, old_row, new_row) => {
       reader = private_rows.read_as(id)
@@ -109,6 +132,16 @@ pub State is saved_state.Stored {
     kept_reports_last =
       tx.keeps_rule("a visit's report never changes, and only goes with its home", reports_last)
     proved require kept_reports_last
+  }
+
+  // This runs after every change too, and on all the rows that a new release starts with.
+  fn invariants(before: State, after: State, edit checks: saved_state.Checks) {
+    pins_fit = after.homes.all_changes(before.homes, (id, _, new_row) => {
+      home = inside(new_row, private_rows.read_as(id)) else return true
+      rules.can_be_planned(home)
+    })
+
+    checks.guard_rule("the pinned chores fit in the visit", pins_fit)
   }
 }
 

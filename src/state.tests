@@ -93,6 +93,22 @@ test "the pinned chores fit in the visit" {
   expect not may_change("rosa", booked(1h), home => { home.chores[0].details.minutes = 181 })
 }
 
+test "each pin is on just one of the home's chores" {
+  expect may_change("rosa", booked(1h), home => home.chores.retain(it => it.id != "Bath"))
+  expect not may_change("rosa", booked(1h), home => home.chores.retain(it => it.id != "Oven"))
+  expect not may_change_visit("ann", booked(1h), visit => visit.pins.push("Hob"))
+  expect may_change("rosa", booked(1h), home => home.chores.push(saved(weekly("Hob", 5, 0))))
+  expect not may_change("rosa", booked(1h), home => home.chores.push(saved(weekly("Bath", 5, 0))))
+}
+
+test "a home whose pins already didn't fit isn't saved again" {
+  var overfull = booked(1h)
+  overfull.chores[0].details.minutes = 181
+  expect not may_change("rosa", overfull, home => { home.details.name = "Mine" })
+  expect not rules.can_still_be_planned(booked(1h), overfull)
+  expect not rules.can_still_be_planned(none, overfull)
+}
+
 test "pins don't change once the visit has started" {
   expect may_change_visit("ann", booked(1ms), visit => visit.pins.clear())
   expect not may_change_visit(each("ann", "rosa"), booked(0s), visit => visit.pins.clear())

@@ -4,7 +4,6 @@ import server/backend { Tx, User }
 import ./access
 import ./model/home { Note }
 import ./model/visit { Booking }
-import ./rules
 import ./state { State }
 
 export mutation book(user: User, edit db: State, edit tx: Tx, home_id: Text, booking: Booking) {
@@ -85,12 +84,7 @@ export mutation finish(
 ) {
   var home = access.home_for(db, user, home_id, :manage)
   seen.check_unchanged(home.visit_with_id(visit_id).done_ids())
-  spec was = home
   report = home.finish(visit_id, note, tx.new_id(), tx.now)
-
-  // The proof of `State.rules` needs these two steps to get through this mutation.
-  prove rules.pins_stay_locked(tx.now, was, home)
-  prove rules.skipped_chores_stay(was, home)
   db.add_report(home_id, report)
   db.save_home(home_id, home)
 }

@@ -10,6 +10,7 @@ import calls
 import time { Date }
 import unicode
 import /share/pin_limits { PinRefusal, max_pins }
+import ../rules
 import ./calendar
 import ./chore { Chore, ChoreDetails, Minutes, most_overdue_first }
 import ./plan

@@ -8,6 +8,9 @@ pub fn Home.chore(self, id: Str) -> Chore {
 }
 
 pub fn Home.add_chore(edit self, id: Str, details: ChoreDetails, now: Moment) {
+  claim if succeeds and rules.can_be_planned(old self) { rules.can_be_planned(self) }
+
+  if @chores.any(it => it.id == id) { panic("each chore has an id of its own") }
   if @chores.size >= max_chores {
     fail calls.invalid("A home can have up to {max_chores} chores.")
   }
@@ -18,6 +21,7 @@ pub fn Home.add_chore(edit self, id: Str, details: ChoreDetails, now: Moment) {
 
 pub fn Home.change_chore(edit self, id: Str, details: ChoreDetails, now: Moment) {
   claim identical(self, Home { ..old self, chores: @chores })
+  claim if succeeds and rules.can_be_planned(old self) { rules.can_be_planned(self) }
 
   @check_details(id, details, now)
   @chores = @chores.map(it => if it.id == id { Chore { ..it, details } } else { it })
@@ -30,6 +34,8 @@ pub fn Home.change_chore(edit self, id: Str, details: ChoreDetails, now: Moment)
 }
 
 pub fn Home.remove_chore(edit self, id: Str) {
+  claim if succeeds and rules.can_be_planned(old self) { rules.can_be_planned(self) }
+
   if @pins().has(id) {
     fail calls.invalid("That chore can't be removed while it's pinned.")
   }

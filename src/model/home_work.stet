@@ -39,15 +39,21 @@ pub fn Home.finish(edit self, visit_id: Str, note: Note, next_id: Str, now: Mome
   claim identical(self, Home { ..old self, chores: @chores, visit: @visit })
   claim if succeeds { old @visit is some(ended) and ended.id == visit_id }
   claim if succeeds and @visit is some(next) { next.id != visit_id }
+  claim if succeeds and rules.can_be_planned(old self) { rules.can_be_planned(self) }
 
   if next_id == visit_id { panic("each visit has an id of its own") }
   visit = @visit_with_id(visit_id)
   work = work_of(visit)
   finished = Report(@chores, visit, work, note)
   @chores = @chores.map(it => if work.done_ids.has(it.id) { it.done_on(work.day) } else { it })
+  prove every i in 0..@chores.size { @chores[i].id == (old @chores)[i].id }
   @visit = visit.booking.next(@date_at(now)).map(booking => {
     Visit { id: next_id, booking, starts_at: @start_of(booking) }
   })
 
+  prove if @visit is some(next) { next.pins.is_empty() }
+  prove if rules.chore_ids_differ(old self) { rules.chore_ids_differ(self) }
+  prove rules.pins_are_on_chores(self)
+  prove rules.pins_fit(self)
   finished
 }
