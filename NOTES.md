@@ -6,7 +6,7 @@ The brief leaves these open. Each says what the app does today.
 
 - **Is "most overdue" counted in days, or against how often a chore is done?** In days past its due date. By the other measure a weekly chore would overtake a skipped monthly one, which would then lose its place.
 - **Should spare time go to chores that aren't due yet?** It does, soonest due first, since the time is paid for.
-- **When does a visit start?** At its booked time, or when the cleaner presses Start if that's earlier. If the cleaner moves a missed visit to a later time, or undoes an early start, it hasn't started, and pins open again.
+- **When does a visit start?** At its booked time, or when the cleaner presses Start if that's earlier. If the cleaner moves a missed visit to a later time, changes the home to a time zone where that time hasn't come, or undoes an early start, it hasn't started, and pins open again.
 - **How many is "a few" pins?** Three for a visit, shared by everyone in the home.
 - **Does a skipped pin carry over?** No. The visit's report shows that it was skipped, and the client can pin it again.
 - **Is anyone in charge?** No. Anyone can join, and whoever adds a home is its cleaner.

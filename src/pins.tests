@@ -9,6 +9,7 @@ import ./model/visit { Booking }
 import ./scene { elm_road, on_day }
 import ./chores
 import ./homes
+import ./visits
 
 with scenarios
 
@@ -155,5 +156,19 @@ test "correcting the home's time zone moves the moment when its pins lock" {
     change = Edit.of(was, HomeDetails { ..was, zone: "Europe/Berlin" })
     _ = home.cleaner.send(Server.homes.update(home.id, change))
     expect home.visit().has_started
+  })
+}
+
+test "a missed visit's pins open again only if the cleaner moves it to a later time" {
+  play(() => {
+    home = elm_road().booked()
+    ann = home.client("ann")
+    wait(2h)
+    home.rebook(Booking { ..on_day(1), minutes: 200 })
+    home.start_and_tick([])
+    home.cleaner.send(Server.visits.undo_start(home.id, home.visit().id))
+    expect ann.send(home.pin("Oven")) fails e and e.message.starts_with("The visit has started")
+    home.rebook(on_day(2))
+    ann.send(home.pin("Oven"))
   })
 }

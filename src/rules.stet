@@ -1,5 +1,6 @@
 // What each of the rules in `State.rules` allows. These compare a home as it was before a change
 // with how it is after. `before` is none if it's being added, and `after` if it's being deleted.
+import ./model/calendar
 import ./model/chore { Chore }
 import ./model/home { Home }
 import ./model/visit { Visit }
@@ -62,10 +63,32 @@ pub fn can_be_planned(home: Home) -> Bool {
 }
 
 pub fn pins_stay_locked(now: Moment, before: Home?, after: Home?) -> Bool {
-  (some(old_home), some(new_home)) = (before, after) else return true
-  was = old_home.visit else return true
-  visit = new_home.visit else return true
-  visit.id != was.id or not was.has_started(now) or visit.pins == was.pins
+  visit = after?.visit else return true
+  if before?.visit is some(was) and was.id == visit.id {
+    return visit.pins == was.pins or not (was.has_started(now) or visit.has_started(now))
+  }
+
+  // Otherwise a new id would be a way round the lock. Only the sample home arrives with a pin.
+  visit.pins.is_empty() or (before is none and not visit.has_started(now))
+}
+
+// A start that's left alone isn't tested again, since a newer release may have other rules for its
+// zone, and would then refuse every change to the home.
+pub fn start_follows_booking(before: Home?, after: Home?) -> Bool {
+  home = after else return true
+  visit = home.visit else return true
+  is_left_alone = before is some(old_home)
+    and old_home.visit is some(was)
+    and old_home.details.zone == home.details.zone
+    and was.booking.day == visit.booking.day
+    and was.booking.time == visit.booking.time
+    and was.starts_at == visit.starts_at
+  is_left_alone or starts_as_booked(home)
+}
+
+pub fn starts_as_booked(home: Home) -> Bool {
+  visit = home.visit else return true
+  visit.starts_at == calendar.moment_at(home.details.zone, visit.booking.day, visit.booking.time)
 }
 
 // This is about the change that ends a visit, whether by finishing it or canceling it.

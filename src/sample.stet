@@ -38,6 +38,9 @@ export mutation add(user: User, edit db: State, edit tx: Tx, zone: Text) -> Text
 fn furnish(edit home: Home, now: Moment, visit_ids: [Text]) -> List<Report> {
   claim has_same_people(home, old home)
   claim if succeeds and rules.can_be_planned(old home) { rules.can_be_planned(home) }
+  claim if succeeds {
+    rules.starts_as_booked(home) and rules.pins_stay_locked(now, none, home)
+  }
 
   // This puts the next visit tomorrow.
   first_day = days_before(home.date_at(now), 7 * notes.size - 1)
@@ -51,6 +54,7 @@ fn furnish(edit home: Home, now: Moment, visit_ids: [Text]) -> List<Report> {
   home.book(visit_ids[0], booking, first_day.start_of_day() - 24h)
   var reports = List<Report>()
   for i, note in notes {
+    invariant rules.starts_as_booked(home)
     invariant if rules.can_be_planned(old home) { rules.can_be_planned(home) }
 
     reports.push(play_visit(edit home, note, visit_ids[i + 1]))
@@ -79,6 +83,7 @@ fn details_of(common: CommonChore, day: Date) -> ChoreDetails {
 fn play_visit(edit home: Home, note: Note, next_id: Str) -> Report {
   claim has_same_people(home, old home)
   claim if succeeds and rules.can_be_planned(old home) { rules.can_be_planned(home) }
+  claim if succeeds { rules.starts_as_booked(home) }
 
   visit = copy (home.visit else panic("the sample's visits repeat"))
   var planned = plan.suggest(most_overdue_first(home.chores), [], visit.booking.minutes)

@@ -116,6 +116,14 @@ pub State is saved_state.Stored {
     kept_pins_locked = tx.keeps_rule("pins don't change once the visit has started", pins_locked)
     proved require kept_pins_locked
 
+    on_time = homes.all_changes(before.homes, (id, old_row, new_row) => {
+      reader = private_rows.read_as(id)
+      rules.start_follows_booking(inside(old_row, reader), inside(new_row, reader))
+    })
+
+    kept_on_time = tx.keeps_rule("a visit starts at its booked time in the home's zone", on_time)
+    proved require kept_on_time
+
     places_kept = homes.all_changes(before.homes, (id, old_row, new_row) => {
       reader = private_rows.read_as(id)
       rules.skipped_chores_stay(inside(old_row, reader), inside(new_row, reader))

@@ -89,6 +89,7 @@ fn may_change_visit(user_id: Str, first: Home, make_edit: fn(edit Visit)) -> Boo
 test "the pinned chores fit in the visit" {
   expect may_change_visit("ann", booked(1h), visit => visit.pins.push("Bath"))
   expect not may_change_visit("ann", booked(1h), visit => visit.pins.push("Windows"))
+  expect may_change_visit("rosa", booked(1h), visit => { visit.booking.minutes = 100 })
   expect not may_change_visit("rosa", booked(1h), visit => { visit.booking.minutes = 99 })
   expect not may_change("rosa", booked(1h), home => { home.chores[0].details.minutes = 181 })
 }
@@ -118,8 +119,40 @@ test "pins don't change once the visit has started" {
   expect not may_change_visit("ann", early, visit => visit.pins.clear())
 }
 
+test "pins can't be changed along with the visit's id, or with its start" {
+  expect not may_change_visit("rosa", booked(each(0s, 1h)), visit => { visit.id = "other" })
+  expect may_change_visit("rosa", booked(0s), visit => {
+    visit.id = "other"
+    visit.pins.clear()
+  })
+
+  expect not may_change_visit("rosa", booked(1h), visit => {
+    visit.work = Work { day: march(1) }
+    visit.pins.clear()
+  })
+
+  expect rules.pins_stay_locked(Moment.epoch(), none, booked(1ms))
+  expect not rules.pins_stay_locked(Moment.epoch(), none, booked(0s))
+}
+
+test "a visit starts at its booked time in the home's zone" {
+  var first = booked(1h)
+  first.details.zone = "America/New_York"
+  hour_in_utc = each(10, 15)
+  is_accepted = may_change_visit("rosa", first, visit => {
+    visit.booking = on_day(2)
+    visit.starts_at = march(2).start_of_day() + 1h * hour_in_utc
+  })
+
+  expect is_accepted == (hour_in_utc == 15)
+  expect not may_change_visit("rosa", first, visit => { visit.starts_at += 1h })
+  expect not may_change_visit("rosa", first, visit => { visit.booking = on_day(2) })
+  expect not may_change("rosa", first, home => { home.details.zone = "Europe/Berlin" })
+}
+
 test "a client can change nothing about a visit but its pins, and a stranger not even those" {
   expect not may_change_visit("ann", booked(1h), visit => { visit.starts_at += 1h })
+  expect not may_change_visit("ann", booked(1h), visit => { visit.booking.minutes = 200 })
   expect not may_change("ann", booked(1h), home => { home.visit = none })
   expect not may_change_visit("mal", booked(1h), visit => visit.pins.clear())
 }

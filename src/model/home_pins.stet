@@ -26,6 +26,7 @@ pub fn Home.pin(edit self, visit_id: Str, chore_id: Str, now: Moment) -> List<Te
   claim if succeeds and rules.can_be_planned(old self) { rules.can_be_planned(self) }
   claim if succeeds {
     old @visit is some(was)
+      and not was.has_started(now)
       and @visit is some(new)
       and identical(new, Visit { ..was, pins: new.pins })
   }
