@@ -91,15 +91,41 @@ pub fn starts_as_booked(home: Home) -> Bool {
   visit.starts_at == calendar.moment_at(home.details.zone, visit.booking.day, visit.booking.time)
 }
 
-// This is about the change that ends a visit, whether by finishing it or canceling it.
+// Chores change in only two ways. The end of a visit dates those that were ticked, and the cleaner
+// edits the list, in a change that does nothing else.
 pub fn skipped_chores_stay(before: Home?, after: Home?) -> Bool {
   (some(was), some(home)) = (before, after) else return true
-  visit = was.visit else return true
-  if home.visit is some(next) and next.id == visit.id { return true }
-  differ_only_if_ticked(was.chores, home.chores, visit)
+  if home.chores == was.chores { return true }
+  if was.visit is some(visit) and not (home.visit is some(next) and next.id == visit.id) {
+    return differ_only_if_ticked(was.chores, home.chores, visit)
+  }
+
+  home == Home { ..was, chores: home.chores } and is_one_edit(was.chores, home.chores)
 }
 
 fn differ_only_if_ticked(before: [Chore], after: [Chore], visit: Visit) -> Bool {
-  after.size == before.size
-    and every i in 0..before.size { visit.is_ticked(before[i].id) or after[i] == before[i] }
+  work = visit.work else return false
+  after.size == before.size and every i in 0..before.size {
+    after[i] == before[i]
+      or (work.done_ids.has(before[i].id) and after[i] == before[i].done_on(work.day))
+  }
+}
+
+// Ties go by the order of the list, so no edit may shuffle it.
+fn is_one_edit(before: [Chore], after: [Chore]) -> Bool {
+  if after.size > before.size { return after[..before.size] == before }
+  if after.size < before.size {
+    return before.any(
+      gone => not after.has(gone) and after == before.filter(it => it.id != gone.id)[..]
+    )
+  }
+
+  every edited in 0..before.size {
+    after[edited] == before[edited]
+      or (after[edited].id == before[edited].id
+        and after[edited].added_on == before[edited].added_on
+        and every i in 0..before.size {
+          after[i] == before[i] or before[i].id == before[edited].id
+        })
+  }
 }

@@ -158,15 +158,64 @@ test "a client can change nothing about a visit but its pins, and a stranger not
 }
 
 test "a chore that a visit didn't do is left as it was" {
-  var first = booked(0s)
-  if edit first.visit is some(begun) { begun.work = Work { day: march(1), done_ids: ["Oven"] } }
   position = each(0, 1)
-  is_accepted = may_change("rosa", first, home => {
+  is_accepted = may_change("rosa", with_oven_ticked(), home => {
     home.visit = none
     home.chores[position].details.last_done = march(1)
   })
 
   expect is_accepted == (position == 0)
+}
+
+fn with_oven_ticked() -> Home {
+  var home = booked(0s)
+  if edit home.visit is some(begun) { begun.work = Work { day: march(1), done_ids: ["Oven"] } }
+  home
+}
+
+test "the end of a visit can't date a ticked chore back, or touch a chore if it never began" {
+  expect not may_change("rosa", with_oven_ticked(), home => {
+    home.visit = none
+    home.chores[0].details.last_done = march(-30)
+  })
+
+  expect not may_change("rosa", booked(1h), home => {
+    home.visit = none
+    home.chores[0].details.last_done = march(1)
+  })
+}
+
+type OtherChange = nothing | start | lengthen | unpin | rename
+
+test "a chore's dates can't change along with anything else" {
+  other = each(OtherChange.nothing, :start, :lengthen, :unpin, :rename)
+  is_redated = each(false, true)
+  is_accepted = may_change("rosa", booked(1h), home => {
+    if is_redated { home.chores[1].details.last_done = march(1) }
+    if other is :rename { home.details.name = "Oak Lane" }
+    if edit home.visit is some(visit) {
+      if other is :start { visit.work = Work { day: march(1), done_ids: ["Bath"] } }
+      if other is :lengthen { visit.booking.minutes = 200 }
+      if other is :unpin { visit.pins.clear() }
+    }
+  })
+
+  expect is_accepted == (other is :nothing or not is_redated)
+}
+
+test "adding, editing or removing a chore leaves the others' dates and order alone" {
+  hob = saved(weekly("Hob", 5, 0))
+  expect not may_change("rosa", booked(1h), home => home.chores.insert(0, hob))
+  expect not may_change("rosa", booked(1h), home => home.chores.swap(1, 2))
+  expect not may_change("rosa", booked(1h), home => { home.chores[1].added_on = march(2) })
+  expect not may_change("rosa", booked(1h), home => {
+    for edit chore in home.chores { chore.details.last_done = march(1) }
+  })
+
+  expect not may_change("rosa", booked(1h), home => {
+    _ = home.chores.pop()
+    home.chores.swap(0, 1)
+  })
 }
 
 test "a visit's report never changes, and only goes with its home" {

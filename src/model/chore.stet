@@ -38,6 +38,10 @@ pub fn Chore.days_overdue(self, day: Date) -> Int {
 // hand. Going back to the visit's day would then make the chore more overdue than it was.
 pub fn Chore.done_on(self, day: Date) -> Chore {
   claim result.due_day() >= @due_day()
+  claim result.details.last_done is some(done)
+    and done >= day
+    and identical(result, Chore { ..self, details: ChoreDetails { ..@details, last_done: done } })
+  claim if (@details.last_done else @added_on) <= day { result.details.last_done == day }
 
   Chore {
     ..self,

@@ -21,6 +21,12 @@ pub fn Home.add_chore(edit self, id: Str, details: ChoreDetails, now: Moment) {
 
 pub fn Home.change_chore(edit self, id: Str, details: ChoreDetails, now: Moment) {
   claim identical(self, Home { ..old self, chores: @chores })
+  claim if succeeds {
+    @chores.size == (old @chores).size and every i, chore in old @chores {
+      identical(@chores[i], if chore.id == id { Chore { ..chore, details } } else { chore })
+    }
+  }
+
   claim if succeeds and rules.can_be_planned(old self) { rules.can_be_planned(self) }
 
   @check_details(id, details, now)

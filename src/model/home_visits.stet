@@ -9,6 +9,8 @@ pub fn Home.visit_with_id(self, id: Str) -> Visit {
 
 // Books the next visit, or moves it if there already is one.
 pub fn Home.book(edit self, new_id: Str, booking: Booking, now: Moment) {
+  claim identical(self, Home { ..old self, visit: @visit })
+
   if booking.day < @date_at(now) and @visit?.booking.day != booking.day {
     fail calls.invalid("That day has already passed.", field: "day")
   }

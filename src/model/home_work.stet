@@ -2,6 +2,8 @@
 part of home
 
 pub fn Home.start(edit self, visit_id: Str, now: Moment) {
+  claim identical(self, Home { ..old self, visit: @visit })
+
   var visit = @visit_with_id(visit_id)
   if visit.work is none {
     visit.work = Work { day: min(visit.booking.day, @date_at(now)) }
@@ -11,6 +13,8 @@ pub fn Home.start(edit self, visit_id: Str, now: Moment) {
 }
 
 pub fn Home.undo_start(edit self, visit_id: Str) {
+  claim identical(self, Home { ..old self, visit: @visit })
+
   visit = @visit_with_id(visit_id)
   if not visit.done_ids().is_empty() {
     fail calls.invalid("Some chores are ticked. Untick them first, or finish the visit.")
@@ -20,6 +24,16 @@ pub fn Home.undo_start(edit self, visit_id: Str) {
 }
 
 pub fn Home.tick(edit self, visit_id: Str, chore_id: Str, is_done: Bool) {
+  claim identical(self, Home { ..old self, visit: @visit })
+  claim if succeeds {
+    old @visit is some(was)
+      and @visit is some(new)
+      and identical(new, Visit { ..was, work: new.work })
+      and every id: Text {
+        new.is_ticked(id) == if id == chore_id { is_done } else { was.is_ticked(id) }
+      }
+  }
+
   visit = @visit_with_id(visit_id)
   var work = work_of(visit)
   work.done_ids.retain(id => id != chore_id)
@@ -34,6 +48,12 @@ pub fn Home.finish(edit self, visit_id: Str, note: Note, next_id: Str, now: Mome
   claim @chores.size == (old @chores).size
   claim every i, chore in old @chores {
     (old @visit is some(ended) and ended.is_ticked(chore.id)) or identical(@chores[i], chore)
+  }
+
+  claim if succeeds {
+    old @visit is some(ended) and ended.work is some(done) and every i, chore in old @chores {
+      if done.done_ids.has(chore.id) { identical(@chores[i], chore.done_on(done.day)) }
+    }
   }
 
   claim identical(self, Home { ..old self, chores: @chores, visit: @visit })
