@@ -7,7 +7,7 @@ import ./chores { ListedChore, listed }
 import ./model/chore { Chore, most_overdue_first }
 import ./model/home { Home }
 import ./model/plan
-import ./model/visit { Booking, Visit }
+import ./model/visit { Booking, Visit, are_names_of }
 import ./state { State }
 
 pub data VisitChore {
@@ -30,8 +30,22 @@ pub data NextVisit {
 }
 
 export query show(user: User, db: State, now: Now, home_id: Text) -> NextVisit? {
+  claim if succeeds {
+    db.saved_home(home_id) is some(saved) and match (result, saved.visit) {
+      (some(shown), some(visit)) => is_true_to(shown, saved, visit, now)
+      (none, none) => true
+      else => false
+    }
+  }
+
   home = access.home_for(db, user, home_id, :see)
-  visit = try home.visit
+  describe_visit(home, try home.visit, now)
+}
+
+fn describe_visit(home: Home, visit: Visit, now: Moment) -> NextVisit {
+  claim is_true_to(result, home, visit, now)
+  claim result.planned.sum(it => it.chore.details.minutes) <= result.booking.minutes
+
   queue = most_overdue_first(home.chores)
   planned = plan.suggest(queue, visit.pins, visit.booking.minutes)
   NextVisit {
@@ -47,6 +61,8 @@ export query show(user: User, db: State, now: Now, home_id: Text) -> NextVisit? 
 }
 
 fn describe(chore: Chore, home: Home, visit: Visit, queue: [Chore]) -> VisitChore {
+  claim is_row_for(result, chore, home, visit, queue)
+
   is_pinned = visit.pins.has(chore.id)
   pin_refusal = if is_pinned { none } else { home.pin_refusal(visit, chore.details.minutes) }
   VisitChore {
@@ -56,4 +72,44 @@ fn describe(chore: Chore, home: Home, visit: Visit, queue: [Chore]) -> VisitChor
     pushes_out: if pin_refusal is none { visit.cost_of_pin(queue, chore.id) } else { [] },
     pin_refusal,
   }
+}
+
+// The plan is the one for this home's chores, pins and minutes, and every other chore is left out.
+spec fn is_true_to(shown: NextVisit, home: Home, visit: Visit, now: Moment) -> Bool {
+  queue = most_overdue_first(home.chores)
+  shown.id == visit.id
+    and shown.booking == visit.booking
+    and shown.has_started == visit.has_started(now)
+    and are_rows_for(shown.planned, visit.planned(queue), home, visit, queue)
+    and are_rows_for(shown.left_out, plan.lost(queue, visit.planned(queue)), home, visit, queue)
+}
+
+spec fn are_rows_for(
+  rows: [VisitChore],
+  chores: [Chore],
+  home: Home,
+  visit: Visit,
+  queue: [Chore],
+) -> Bool {
+  rows.size == chores.size
+    and every i, chore in chores { is_row_for(rows[i], chore, home, visit, queue) }
+}
+
+spec fn is_row_for(
+  row: VisitChore,
+  chore: Chore,
+  home: Home,
+  visit: Visit,
+  queue: [Chore],
+) -> Bool {
+  opaque
+  row.chore.id == chore.id
+    and row.chore.details == chore.details
+    and row.chore.days_overdue == chore.days_overdue(visit.booking.day)
+    and row.is_pinned == visit.pins.has(chore.id)
+    and row.is_done == visit.is_ticked(chore.id)
+    and (row.pin_refusal is none)
+      == (row.is_pinned or home.has_room_for(visit, chore.details.minutes))
+    and (row.pin_refusal is not none
+      or are_names_of(row.pushes_out, visit.displaced_by(queue, chore.id)))
 }

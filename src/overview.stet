@@ -22,12 +22,20 @@ pub data Glance {
 
 // The home with the soonest visit comes first, and those with none come last.
 export query list(user: User, db: State, now: Now) -> List<Glance> {
+  claim if succeeds {
+    every shown in result {
+      db.saved_home(shown.home.id) is some(saved) and is_true_to(shown, saved)
+    }
+  }
+
   var mine = access.home_ids(db, user).map(id => (id, access.home_for(db, user, id, :see)))
   mine.sort_by(((_, home)) => (home.visit is none, home.visit?.starts_at else now))
   mine.map(((id, home)) => glance(home, homes.summary(user, db, id, home), home.date_at(now)))
 }
 
 fn glance(home: Home, summary: HomeSummary, today: Date) -> Glance {
+  claim is_true_to(result, home) and result.home.id == summary.id
+
   queue = most_overdue_first(home.chores)
   planned = home.visit.map(it => plan.suggest(queue, it.pins, it.booking.minutes)) else []
   Glance {
@@ -39,4 +47,16 @@ fn glance(home: Home, summary: HomeSummary, today: Date) -> Glance {
     pinned: plan.pinned(queue, home.pins()).map(it => Text(it.details.name)),
     most_overdue: queue.first_where(it => it.days_overdue(today) > 0).map(it => listed(it, today)),
   }
+}
+
+// The plan is the one for this home's chores, pins and minutes.
+spec fn is_true_to(shown: Glance, home: Home) -> Bool {
+  opaque
+  visit = home.visit else return shown.booking is none and shown.planned.is_empty()
+  planned = visit.planned(most_overdue_first(home.chores))
+  shown.booking == visit.booking
+    and shown.planned.size == planned.size
+    and every i, chore in planned {
+      shown.planned[i].id == chore.id and shown.planned[i].details == chore.details
+    }
 }

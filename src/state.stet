@@ -58,6 +58,10 @@ pub fn State.add_report(edit self, home_id: Str, report: Report) {
   @reports.insert((home_id, report.visit_id), Private(home_id, report))
 }
 
+pub spec fn State.saved_report(self, home_id: Str, visit_id: Str) -> Report? {
+  (try @reports.row((home_id, visit_id))).read(private_rows.read_as(home_id))
+}
+
 pub const database = saved_state.Database<State>.new()
 
 // Users sign in with an email address that they've shown is theirs. Their session is in a cookie.

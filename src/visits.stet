@@ -82,6 +82,15 @@ export mutation finish(
   seen: Seen<List<Text>>,
   note: Note,
 ) {
+  // The report goes by the home as it was, before the ticked chores were dated.
+  claim if succeeds {
+    (old db).saved_home(home_id) is some(was)
+      and was.visit is some(visit)
+      and visit.work is some(work)
+      and db.saved_report(home_id, visit_id) is some(saved)
+      and saved.is_true_to(was.chores, visit, work)
+  }
+
   var home = access.home_for(db, user, home_id, :manage)
   seen.check_unchanged(home.visit_with_id(visit_id).done_ids())
   report = home.finish(visit_id, note, tx.new_id(), tx.now)

@@ -10,9 +10,13 @@ fn Home.unpinned_minutes(self, visit: Visit) -> Int {
 
 pub fn Home.pins_fit(self) -> Bool { @unpinned_minutes(@visit else return true) >= 0 }
 
+pub spec fn Home.has_room_for(self, visit: Visit, minutes: Minutes) -> Bool {
+  taken = @chores.filter(it => visit.pins.has(it.id)).sum(it => it.details.minutes)
+  visit.pins.size < 3 and taken + minutes <= visit.booking.minutes
+}
+
 pub fn Home.pin_refusal(self, visit: Visit, minutes: Minutes) -> PinRefusal? {
-  spec taken = @chores.filter(it => visit.pins.has(it.id)).sum(it => it.details.minutes)
-  claim (result is none) == (visit.pins.size < 3 and taken + minutes <= visit.booking.minutes)
+  claim (result is none) == @has_room_for(visit, minutes)
 
   if minutes > visit.booking.minutes { return :longer_than_visit }
   if visit.pins.size >= max_pins { return :too_many }
@@ -74,6 +78,32 @@ fn Home.visit_open_to_pins(self, id: Str, now: Moment) -> Visit {
   }
 
   visit
+}
+
+// In any home that can be saved, a client gets every chore that they pinned, and none is done
+// twice.
+pub proof fn pins_are_honored(home: Home, visit: Visit) {
+  require rules.can_be_planned(home), identical(home.visit, some(visit))
+
+  spec planned = visit.planned(most_overdue_first(home.chores))
+  claim every pin in visit.pins { plan.includes(planned, pin) }
+  claim planned.all_distinct(it => it.id)
+
+  queue = most_overdue_first(home.chores)
+  wanted = queue.filter(it => visit.pins.has(it.id))
+  prove home.chores.all_distinct(it => it.id)
+  prove queue.all_distinct(it => it.id)
+  prove wanted.sum(it => it.details.minutes) <= visit.booking.minutes
+  plan.pins_that_fit_are_taken(queue, visit.pins, visit.booking.minutes)
+  prove every chore in wanted { planned.has(chore) }
+  prove every chore in home.chores { queue.has(chore) }
+  prove every chore in home.chores {
+    if visit.pins.has(chore.id) { wanted.has(chore) }
+  }
+
+  prove every chore in home.chores {
+    if visit.pins.has(chore.id) { plan.includes(planned, chore.id) }
+  }
 }
 
 proof fn pin_adds_its_minutes(chores: [Chore], before: [Text], after: [Text], chore: Chore) {

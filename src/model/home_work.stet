@@ -58,6 +58,13 @@ pub fn Home.finish(edit self, visit_id: Str, note: Note, next_id: Str, now: Mome
 
   claim identical(self, Home { ..old self, chores: @chores, visit: @visit })
   claim if succeeds { old @visit is some(ended) and ended.id == visit_id }
+  claim if succeeds {
+    old @visit is some(ended)
+      and ended.work is some(done)
+      and result.visit_id == visit_id
+      and result.is_true_to(old @chores, ended, done)
+  }
+
   claim if succeeds and @visit is some(next) { next.id != visit_id and next.pins.is_empty() }
   claim if succeeds { rules.starts_as_booked(self) }
   claim if succeeds and rules.can_be_planned(old self) { rules.can_be_planned(self) }

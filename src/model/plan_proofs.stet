@@ -55,6 +55,25 @@ pub proof fn pins_answer_for_all(queue: [Chore], pins: [Text], booked: Minutes, 
 
 // ## Lemmas
 
+pub proof fn pins_that_fit_are_taken(queue: [Chore], pins: [Text], booked: Int) {
+  spec wanted = queue.filter(it => pins.has(it.id))
+
+  require wanted.sum(it => it.details.minutes) <= booked
+
+  claim every chore in wanted { visit_with(queue, pins, booked).has(chore) }
+
+  all_are_taken(wanted, booked)
+  taken_from_both(wanted, queue.filter(it => not pins.has(it.id)), booked)
+}
+
+proof fn all_are_taken(line: [Chore], booked: Int) {
+  require line.sum(it => it.details.minutes) <= booked
+
+  claim identical(taken_in_turn(line, booked), line)
+
+  if line.size > 0 { all_are_taken(line[..line.size - 1], booked) }
+}
+
 proof fn a_later_pin_answers(queue: [Chore], pins: [Text], booked: Int, chore_id: Text, at: Int) {
   decreases pins.size - at
   require 0 <= at <= pins.size

@@ -28,6 +28,8 @@ pub data Report {
 pub Report is Json
 
 pub fn Report.new(chores: [Chore], visit: Visit, work: Work, note: Note) -> Report {
+  claim result.is_true_to(chores, visit, work) and result.visit_id == visit.id
+
   queue = most_overdue_first(chores)
   planned = plan.suggest(queue, visit.pins, visit.booking.minutes)
   Report {
@@ -46,5 +48,27 @@ fn line(chore: Chore, visit: Visit) -> ReportLine {
     room: chore.details.room,
     minutes: chore.details.minutes,
     was_pinned: visit.pins.has(chore.id),
+  }
+}
+
+// It has each ticked chore as done, and the rest of that visit's plan as skipped.
+pub spec fn Report.is_true_to(self, chores: [Chore], visit: Visit, work: Work) -> Bool {
+  opaque
+  queue = most_overdue_first(chores)
+  @day == work.day
+    and are_lines_for(@done, queue.filter(it => work.done_ids.has(it.id)), visit)
+    and are_lines_for(
+      @skipped,
+      visit.planned(queue).filter(it => not work.done_ids.has(it.id)),
+      visit,
+    )
+}
+
+spec fn are_lines_for(lines: [ReportLine], chores: [Chore], visit: Visit) -> Bool {
+  lines.size == chores.size and every i, chore in chores {
+    lines[i].chore_id == chore.id
+      and lines[i].name == chore.details.name
+      and lines[i].minutes == chore.details.minutes
+      and lines[i].was_pinned == visit.pins.has(chore.id)
   }
 }

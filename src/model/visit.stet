@@ -33,8 +33,26 @@ pub proof fn started_and_ticked_mean(visit: Visit, now: Moment, chore_id: Text) 
     == (visit.work is some(work) and any id in work.done_ids { id == chore_id })
 }
 
-// The names of the chores that this one has pushed out, or would if it were pinned.
+pub spec fn Visit.planned(self, queue: [Chore]) -> [Chore] {
+  plan.visit_with(queue, @pins, @booking.minutes)
+}
+
+// The chores that this one has pushed out, or would if it were pinned.
+pub spec fn Visit.displaced_by(self, queue: [Chore], chore_id: Text) -> [Chore] {
+  if @pins.has(chore_id) {
+    return plan.blamed_on(queue, @pins, @booking.minutes, chore_id)
+  }
+
+  plan.lost(@planned(queue), plan.visit_with(queue, @pins + [chore_id], @booking.minutes))
+}
+
+pub spec fn are_names_of(names: [Text], chores: [Chore]) -> Bool {
+  names.size == chores.size and every i, chore in chores { names[i] == chore.details.name }
+}
+
 pub fn Visit.cost_of_pin(self, queue: [Chore], chore_id: Str) -> List<Text> {
+  claim are_names_of(result, @displaced_by(queue, chore_id))
+
   pushed_out = if @pins.has(chore_id) {
     plan.pushed_out_by(queue, @pins, @booking.minutes, chore_id)
   } else {
