@@ -26,6 +26,16 @@ pub fn home_for(db: State, user: User, id: Str, action: Action) -> Home {
   }
 
   claim if succeeds and action is :manage { result.cleaner_id == user.id }
+
+  // Nobody is kept out of their own home.
+  claim if db.saved_home(id) is some(saved) {
+    if saved.cleaner_id == user.id {
+      succeeds == (action is not :leave)
+    } else if saved.client_ids.has(user.id) {
+      succeeds == (action is not :manage)
+    }
+  }
+
   claim if succeeds {
     db.homes.row(id) is some(row)
       and row.read(private_rows.read_as(id)) is some(saved)

@@ -24,8 +24,17 @@ pub fn Home.pin_refusal(self, visit: Visit, minutes: Minutes) -> PinRefusal? {
   if minutes > spare { :too_long(spare) } else { none }
 }
 
+pub spec fn Home.takes_pin(self, visit_id: Str, chore_id: Str, now: Moment) -> Bool {
+  visit = @visit else return false
+  if visit.id != visit_id or visit.has_started(now) { return false }
+  if visit.pins.has(chore_id) { return true }
+  @chores.first_where(it => it.id == chore_id) is some(chore)
+    and @has_room_for(visit, chore.details.minutes)
+}
+
 // Returns the names of the chores that the pin pushes out.
 pub fn Home.pin(edit self, visit_id: Str, chore_id: Str, now: Moment) -> List<Text> {
+  claim succeeds == (old self).takes_pin(visit_id, chore_id, now)
   claim identical(self, Home { ..old self, visit: @visit })
   claim if succeeds and rules.can_be_planned(old self) { rules.can_be_planned(self) }
   claim if succeeds {
@@ -33,6 +42,11 @@ pub fn Home.pin(edit self, visit_id: Str, chore_id: Str, now: Moment) -> List<Te
       and not was.has_started(now)
       and @visit is some(new)
       and identical(new, Visit { ..was, pins: new.pins })
+      and identical(
+        new.pins[..],
+        if was.pins.has(chore_id) { was.pins[..] } else { was.pins + [Text(chore_id)] },
+      )
+      and are_names_of(result, was.displaced_by(most_overdue_first(@chores), chore_id))
   }
 
   var visit = @visit_open_to_pins(visit_id, now)
@@ -56,6 +70,7 @@ pub fn Home.pin(edit self, visit_id: Str, chore_id: Str, now: Moment) -> List<Te
 }
 
 pub fn Home.unpin(edit self, visit_id: Str, chore_id: Str, now: Moment) {
+  claim succeeds == (old @visit is some(was) and was.id == visit_id and not was.has_started(now))
   claim identical(self, Home { ..old self, visit: @visit })
   claim if succeeds and rules.can_be_planned(old self) { rules.can_be_planned(self) }
   claim if succeeds {
