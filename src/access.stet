@@ -58,6 +58,12 @@ pub fn may(user: User, home: Home, action: Action) -> Bool {
 
 // The homes where `user` is the cleaner or a client, oldest first.
 pub fn home_ids(db: State, user: User) -> List<Text> {
+  claim every id: Text {
+    if db.saved_home(id) is some(home) {
+      result.has(id) == (home.cleaner_id == user.id or home.client_ids.has(user.id))
+    }
+  }
+
   db.homes.all_with_key(it => it.person, user.id).keys()
 }
 
@@ -85,6 +91,9 @@ pub fn newest_reports(
   count: Int,
 ) -> store.Page<Report> {
   claim if succeeds { home_for(id: home_id) returned _ }
+  claim if succeeds {
+    every report in result.items { db.is_report_of(home_id, report) }
+  }
 
   _ = home_for(db, user, home_id, :see)
   reader = private_rows.read_as(home_id)

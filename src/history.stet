@@ -10,6 +10,10 @@ const page_size = 8
 pub data ReportPage { reports: List<Report>, next: Text? }
 
 export query list(user: User, db: State, home_id: Text, before: Text?) -> ReportPage {
+  claim if succeeds {
+    every report in result.reports { db.is_report_of(home_id, report) }
+  }
+
   page = access.newest_reports(db, user, home_id, before else "", page_size)
   ReportPage { reports: page.items, next: page.next }
 }

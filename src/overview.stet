@@ -28,9 +28,40 @@ export query list(user: User, db: State, now: Now) -> List<Glance> {
     }
   }
 
-  var mine = access.home_ids(db, user).map(id => (id, access.home_for(db, user, id, :see)))
-  mine.sort_by(((_, home)) => (home.visit is none, home.visit?.starts_at else now))
-  mine.map(((id, home)) => glance(home, homes.summary(user, db, id, home), home.date_at(now)))
+  claim if succeeds {
+    every shown in result {
+      timed_glance(user, db, shown.home.id, now) returns own and identical(own.1, shown)
+    }
+  }
+
+  claim if succeeds {
+    is_permutation(result.map(it => it.home.id), access.home_ids(db, user))
+  }
+
+  ids = access.home_ids(db, user)
+  mine = ids.map(id => timed_glance(user, db, id, now))
+  prove every i, id in ids { mine[i].1.home.id == id }
+  prove identical(mine.map(it => it.1).map(it => it.home.id), ids)
+  soonest_first(mine, now)
+}
+
+// Also returns when the home's next visit starts.
+pub fn timed_glance(user: User, db: State, id: Str, now: Moment) -> (Moment?, Glance) {
+  claim if succeeds {
+    result.1.home.id == id and db.saved_home(id) is some(saved) and is_true_to(result.1, saved)
+  }
+
+  home = access.home_for(db, user, id, :see)
+  (home.visit?.starts_at, glance(home, homes.summary(user, db, id, home), home.date_at(now)))
+}
+
+fn soonest_first(take mine: List<(Moment?, Glance)>, now: Moment) -> List<Glance> {
+  claim is_permutation(result, (old mine).map(it => it.1))
+  claim every shown in result {
+    any timed in old mine { identical(timed.1, shown) }
+  }
+
+  mine.sorted_by(((start, _)) => (start is none, start else now)).map(((_, shown)) => shown)
 }
 
 fn glance(home: Home, summary: HomeSummary, today: Date) -> Glance {

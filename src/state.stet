@@ -25,6 +25,11 @@ pub data HomeIndexes { person: store.Index<Text> }
 
 pub HomeIndexes is store.Indexes<Text, Private<Home>> {
   fn add_keys(edit self, _id: Text, stored: Private<Home>) {
+    claim every id: Text {
+      @person.has(id)
+        == ((old @person).has(id) or stored.read_for_index(old @person).role_of(id) is not none)
+    }
+
     home = stored.read_for_index(@person)
     @person.add(home.cleaner_id)
     for client_id in home.client_ids { @person.add(client_id) }
@@ -60,6 +65,14 @@ pub fn State.add_report(edit self, home_id: Str, report: Report) {
 
 pub spec fn State.saved_report(self, home_id: Str, visit_id: Str) -> Report? {
   (try @reports.row((home_id, visit_id))).read(private_rows.read_as(home_id))
+}
+
+pub spec fn State.is_report_of(self, home_id: Str, report: Report) -> Bool {
+  any key: (Text, Text) {
+    @reports.row(key) is some(row)
+      and row.read(private_rows.read_as(home_id)) is some(saved)
+      and identical(saved, report)
+  }
 }
 
 pub const database = saved_state.Database<State>.new()
