@@ -3,7 +3,7 @@ import calls
 import server/backend { Now, Tx, User }
 import ./access
 import ./account
-import ./model/home { Invitation, Invitee }
+import ./model/home { Home, Invitation, Invitee }
 import ./state { State }
 
 pub data Client { key id: Text, name: Text }
@@ -18,6 +18,13 @@ export query list(user: User, db: State, now: Now, home_id: Text) -> Household {
 }
 
 export mutation invite(user: User, edit db: State, edit tx: Tx, home_id: Text, invitee: Invitee) {
+  // The code isn't saved anywhere that a client can read.
+  claim if succeeds {
+    (old db).saved_home(home_id) is some(was)
+      and db.saved_home(home_id) is some(saved)
+      and db.has_saved_only(old db, home_id, Home { ..was, invitations: saved.invitations })
+  }
+
   var home = access.home_for(db, user, home_id, :manage)
   home.invite(tx.new_id(), invitee, tx.now)
   db.save_home(home_id, home)

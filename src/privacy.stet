@@ -1,11 +1,18 @@
 // Proves that what someone is sent depends only on what they may see. Each function makes the same
 // call on two servers that look alike to the user, and compares the replies, refusals included.
 // Nothing calls this code.
-import server/backend { Now, User }
+part privacy_changes
+
+import calls { CallError, Edit, Seen }
+import server/backend { Now, Tx, User }
 import ./chores { ListedChore }
 import ./clients { Greeting, Household }
 import ./homes { HomeSummary }
-import ./model/home { Home }
+import ./model/chore { ChoreDetails }
+import ./model/home { Home, HomeDetails, Invitee, Note }
+import ./model/visit { Booking }
+import ./pins
+import ./visits
 import ./next_visit { NextVisit }
 import ./state { State }
 import ./history

@@ -49,7 +49,7 @@ pub fn State.save_home(edit self, id: Str, take home: Home) {
   @homes.put(id, Private(id, home))
 }
 
-spec fn State.has_saved_only(self, before: State, id: Str, home: Home) -> Bool {
+pub spec fn State.has_saved_only(self, before: State, id: Str, home: Home) -> Bool {
   identical(self, State { ..before, homes: @homes })
     and @homes.differs_only_at(before.homes, id)
     and identical(@saved_home(id), some(home))
