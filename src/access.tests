@@ -1,21 +1,22 @@
-import calls { Edit, Seen }
+import calls { Edit, ExportCall, Seen }
 import test_tabs
 import server/access_test { Customer }
-import server/scenarios { Reply, TestClient, anonymous }
+import server/scenarios { Reply, TestClient, anonymous, checkpoint }
 import server/two_worlds
-import ./account { joined }
+import ./account { joined, mailed_code }
 import ./main { play }
 import ./model/chore { weekly }
 import ./model/home { HomeDetails, HomeName }
 import ./scene { TestHome, elm_road, on_day }
 import ./homes
-import ./chores
+import ./chores { ListedChore }
 import ./visits
 import ./clients
 import ./sample
 import ./history
-import ./next_visit
+import ./next_visit { NextVisit }
 import ./pins
+import ./reset
 
 with scenarios
 
@@ -31,18 +32,87 @@ test "each route keeps users apart" {
   ])
 }
 
-// This plays a scene twice, changing only the secret, and compares all that the outsiders are sent.
+// Elm Road after one visit, with Dust pinned for the next. Returns its client too.
+fn lived_in_home() -> (TestHome, TestClient) {
+  home = elm_road().booked()
+  bo = home.client("bo")
+  home.start_and_tick(["Mop"])
+  home.cleaner.send(home.finish(note: "The key is in the shed."))
+  bo.send(home.pin("Dust"))
+  reset_a_password()
+  (home, bo)
+}
+
+// This shows two_worlds what that call's arguments look like.
+fn reset_a_password() {
+  _ = joined("di")
+  since = checkpoint()
+  anonymous().send(Server.reset.send_link("di@example.com"))
+  anonymous().send(Server.reset.set_password(mailed_code("di", since), "another-password"))
+}
+
+// Ann lives in another home that the same cleaner looks after.
+fn neighbor_of(home: TestHome) -> TestClient {
+  id = home.cleaner.send(Server.homes.add(HomeDetails { name: "Oak Lane" }))
+  TestHome { id, cleaner: home.cleaner }.client("ann")
+}
+
+// These play a scene twice, changing only the secret, and compare all that the outsiders are sent.
 test "nothing tells the same cleaner's other client where a home's key is kept" {
   set_time_limit(10m)
   two_worlds.run(play, worlds => {
-    rosa = joined("rosa")
-    elm = TestHome { id: rosa.send(Server.homes.add(HomeDetails { name: "Elm" })), cleaner: rosa }
+    (home, _) = lived_in_home()
+    (rosa, target) = (home.cleaner, target_in(home))
+    outsiders = [neighbor_of(home), anonymous()]
+
+    // The outsiders are handed every code in the scene, and one that works tells the home's name.
+    rosa.send(Server.clients.withdraw(home.id, target.code))
+    in_shed = Edit.of(target.details, HomeDetails { name: "Oak", notes: "In the shed" })
+    under_pot = Edit.of(target.details, HomeDetails { name: "Ash", notes: "Under a pot" })
     _ = worlds.secretly_either(
       owner: rosa,
-      outsiders: [elm.client("ann"), anonymous()],
-      () => rosa.post_call(Server.homes.add(HomeDetails { name: "Oak", notes: "In the shed" })),
-      () => rosa.post_call(Server.homes.add(HomeDetails { name: "Ash", notes: "Under a pot" })),
+      outsiders: outsiders,
+      () => rosa.post_call(Server.homes.update(home.id, in_shed)),
+      () => rosa.post_call(Server.homes.update(home.id, under_pot)),
     )
+
+    for outsider in outsiders { _ = try_every_call(outsider, target) }
+  })
+}
+
+test "nothing tells another home's client, or one who was removed, whether a home exists" {
+  set_time_limit(10m)
+  two_worlds.run(play, worlds => {
+    (home, bo) = lived_in_home()
+    (rosa, target) = (home.cleaner, target_in(home))
+    rosa.send(Server.clients.remove(home.id, target.client_id))
+    outsiders = [neighbor_of(home), bo, anonymous()]
+    _ = worlds.secretly(
+      owner: rosa,
+      outsiders: outsiders,
+      () => rosa.post_call(Server.homes.delete(home.id, Seen.of(target.details))),
+    )
+
+    for outsider in outsiders { _ = try_every_call(outsider, target) }
+  })
+}
+
+// The secret can't be the code itself, which the outsiders would be handed.
+test "nothing tells a home's own client who is invited, or sends them a code" {
+  set_time_limit(10m)
+  two_worlds.run(play, worlds => {
+    (home, bo) = lived_in_home()
+    (rosa, cy, target) = (home.cleaner, home.client("cy"), target_in(home))
+    _ = worlds.secretly_either(
+      owner: rosa,
+      outsiders: [bo, cy],
+      () => rosa.post_call(Server.clients.invite(home.id, "The lodger")),
+      () => rosa.post_call(Server.clients.invite(home.id, "The nephew")),
+    )
+
+    // Cy ends by leaving the home, and Bo stays for the calls that two_worlds makes.
+    replies = try_every_call(cy, target) + try_link(bo, target) + try_cleaners_calls(bo, target)
+    expect not replies.any(reply => reply.contains(target.code))
   })
 }
 
@@ -50,15 +120,16 @@ test "a client is refused each of the cleaner's calls, and a stranger is told th
   play(() => {
     home = elm_road().booked()
     (ann, mal) = (home.client("ann"), joined("mal"))
-    for reply in try_cleaners_calls(ann, home) {
+    target = target_in(home)
+    for reply in try_cleaners_calls(ann, target) {
       expect reply.text_at("message") == "Only this home's cleaner can do that."
     }
 
-    for reply in try_cleaners_calls(mal, home) + try_clients_calls(mal, home) {
+    for reply in try_cleaners_calls(mal, target) + try_clients_calls(mal, target) {
       expect reply.text_at("message") == "We can't find that among your homes."
     }
 
-    expect try_clients_calls(ann, home).all(reply => reply.status() == 200)
+    expect try_clients_calls(ann, target).all(reply => reply.status() == 200)
     expect mal.post_call(Server.homes.one("nowhere")).body
       == mal.post_call(Server.homes.one(home.id)).body
   })
@@ -77,10 +148,43 @@ test "a client's screens offer none of the cleaner's controls" with test_tabs {
   })
 }
 
-fn try_cleaners_calls(person: TestClient, home: TestHome) -> List<Reply> {
-  (id, visit, oven) = (home.id, home.visit(), home.chore("Oven"))
-  details = HomeDetails { name: "Elm Road" }
-  client_id = home.cleaner.send(Server.clients.list(id)).clients[0].id
+// What someone would need to know to make each call on a home work.
+data Target {
+  id: Text,
+  details: HomeDetails,
+  visit: NextVisit,
+  oven: ListedChore,
+  pin: ExportCall<()>,
+  client_id: Text,
+  code: Text,
+}
+
+fn target_in(home: TestHome) -> Target {
+  Target {
+    id: home.id,
+    details: home.cleaner.send(Server.homes.one(home.id)).details,
+    visit: home.visit(),
+    oven: home.chore("Oven"),
+    pin: home.pin("Oven"),
+    client_id: home.cleaner.send(Server.clients.list(home.id)).clients[0].id,
+    code: home.new_code(),
+  }
+}
+
+// two_worlds can't make up arguments that agree, and compares these replies by itself.
+fn try_every_call(person: TestClient, target: Target) -> List<Reply> {
+  try_link(person, target) + try_cleaners_calls(person, target) + try_clients_calls(person, target)
+}
+
+fn try_link(person: TestClient, target: Target) -> List<Reply> {
+  [
+    person.post_call(Server.clients.greeting(target.id, target.code)),
+    person.post_call(Server.clients.accept(target.id, target.code)),
+  ]
+}
+
+fn try_cleaners_calls(person: TestClient, target: Target) -> List<Reply> {
+  Target { id, details, visit, oven, client_id, code, .. } = target
   [
     person.post_call(Server.homes.update(id, Edit.of(details, details))),
     person.post_call(Server.homes.delete(id, Seen.of(details))),
@@ -88,7 +192,7 @@ fn try_cleaners_calls(person: TestClient, home: TestHome) -> List<Reply> {
     person.post_call(Server.chores.update(id, oven.id, Edit.of(oven.details, oven.details))),
     person.post_call(Server.chores.remove(id, oven.id, Seen.of(oven.details))),
     person.post_call(Server.clients.invite(id, "A friend")),
-    person.post_call(Server.clients.withdraw(id, home.new_code())),
+    person.post_call(Server.clients.withdraw(id, code)),
     person.post_call(Server.clients.remove(id, client_id)),
     person.post_call(Server.visits.book(id, on_day(2))),
     person.post_call(Server.visits.rebook(id, visit.id, Edit.of(visit.booking, on_day(2)))),
@@ -96,20 +200,21 @@ fn try_cleaners_calls(person: TestClient, home: TestHome) -> List<Reply> {
     person.post_call(Server.visits.start(id, visit.id)),
     person.post_call(Server.visits.undo_start(id, visit.id)),
     person.post_call(Server.visits.tick(oven.id, id, visit.id, true)),
-    person.post_call(home.finish()),
+    person.post_call(Server.visits.finish(id, visit.id, Seen.of(visit.done_ids), "")),
   ]
 }
 
-fn try_clients_calls(person: TestClient, home: TestHome) -> List<Reply> {
+fn try_clients_calls(person: TestClient, target: Target) -> List<Reply> {
+  Target { id, visit, oven, pin, .. } = target
   [
-    person.post_call(Server.homes.one(home.id)),
-    person.post_call(Server.chores.list(home.id)),
-    person.post_call(Server.clients.list(home.id)),
-    person.post_call(Server.history.list(home.id, none)),
-    person.post_call(Server.next_visit.show(home.id)),
-    person.post_call(home.pin("Oven")),
-    person.post_call(Server.pins.unpin(home.id, home.visit().id, home.chore("Oven").id)),
-    person.post_call(Server.clients.leave(home.id)),
+    person.post_call(Server.homes.one(id)),
+    person.post_call(Server.chores.list(id)),
+    person.post_call(Server.clients.list(id)),
+    person.post_call(Server.history.list(id, none)),
+    person.post_call(Server.next_visit.show(id)),
+    person.post_call(pin),
+    person.post_call(Server.pins.unpin(id, visit.id, oven.id)),
+    person.post_call(Server.clients.leave(id)),
   ]
 }
 
