@@ -1,0 +1,312 @@
+// Plays generated steps on the real server and on a plain model that's written from NOTES.md. A
+// server that refused everything would keep most of the proved rules, and this would notice.
+import calls { Edit, Seen }
+import server/scenarios { TestClient, anonymous, as_user, wait }
+import ./account
+import ./chores
+import ./history
+import ./main { play }
+import ./model/chore { ChoreDetails, ChoreName, Minutes, march }
+import ./model/visit { Booking }
+import ./next_visit
+import ./overview
+import ./pins
+import ./scene { TestHome, elm_road, on_day }
+import ./visits
+
+with scenarios
+
+// Elm Road's chores in the order that they're added, and the day of March when each is due.
+table Job | title: ChoreName | minutes: Minutes | due: Int {
+  oven    | "Oven"           | 50               | 1
+  dust    | "Dust"           | 30               | -4
+  bath    | "Bath"           | 60               | -19
+  windows | "Windows"        | 140              | 4
+  mop     | "Mop"            | 45               | -9
+  beds    | "Beds"           | 35               | 0
+}
+
+// These make exact fits and near misses common.
+table Length | minutes: Minutes {
+  tiny       | 5
+  short      | 79
+  medium     | 110
+  long       | 190
+}
+
+type Days = Int where 0 <= it <= 10
+
+type Step =
+  | add(Job)
+  | resize(Job, Length)
+  | remove(Job)
+  | pin(Job)
+  | unpin(Job)
+  | book(Days, Length)
+  | cancel
+  | start
+  | undo_start
+  | tick(Job, Bool)
+  | finish
+  | pass(Days)
+
+// `since` is the day that it was last done, or else added.
+data PlainChore { job: Job, minutes: Int, since: Int, due: Int }
+
+data PlainVisit {
+  day: Int,
+  minutes: Int,
+  pins: List<Job> = [],
+  begun_on: Int? = none,
+  ticked: List<Job> = [],
+}
+
+data PlainReport { day: Int, done: List<Job>, skipped: List<Job> }
+
+// Days are counted from March 1. It's always just after 09:00, and visits are at 10:00.
+data PlainHome {
+  today: Int = 1,
+  chores: List<PlainChore>,
+  visit: PlainVisit? = PlainVisit { day: 1, minutes: 180 },
+  last_report: PlainReport? = none,
+}
+
+test "the server agrees with a plain model of a home" (steps: [Step; 40]) {
+  set_time_limit(5m)
+  compare(steps)
+}
+
+test "they agree on a visit that's finished weeks late, with a chore that was added since" {
+  compare([
+    :remove(:oven), :start, :tick(:bath, true), :tick(:dust, true), :finish,
+    :start, :tick(:bath, true), :finish,
+    :pin(:windows), :pin(:beds), :pass(10), :pass(10), :pass(10), :add(:oven),
+    :start, :tick(:oven, true), :finish,
+  ])
+}
+
+fn compare(steps: [Step]) {
+  play(() => {
+    var home = elm_road().booked()
+    var ann = home.client("ann")
+    var model = PlainHome {
+      chores: Job.all.map(job => PlainChore {
+        job,
+        minutes: job.minutes,
+        since: job.due - 7,
+        due: job.due,
+      }),
+    }
+
+    var signed_in_on = 1  // A sign-in lasts 30 days.
+    for step in steps {
+      next = after_step(model, step)
+      expect is_accepted(home, ann, step, model.today) == (next is not none)
+      if next is some(changed) { model = changed }
+      if model.today >= signed_in_on + 30 {
+        (home.cleaner, ann, signed_in_on) = (signed_in("rosa"), signed_in("ann"), model.today)
+      }
+
+      check_screens(home, ann, model)
+    }
+  })
+}
+
+// ## The model
+
+fn PlainHome.line(self) -> List<PlainChore> { @chores.sorted_by(it => it.due) }
+
+fn PlainHome.plan(self, pins: [Job], minutes: Int) -> List<Job> {
+  var planned = List<Job>(), used = 0
+  for next in @line().sorted_by(it => not pins.has(it.job)) {
+    if used + next.minutes > minutes { continue }
+    planned.push(next.job)
+    used += next.minutes
+  }
+
+  planned
+}
+
+fn PlainHome.can_hold(self, pins: [Job], minutes: Int) -> Bool {
+  pins.size <= 3 and pins.all(job => @plan(pins, minutes).has(job))
+}
+
+fn PlainHome.cost(self, visit: PlainVisit, job: Job) -> List<Job> {
+  all_pins = if visit.pins.has(job) { copy visit.pins } else { visit.pins + [job] }
+  if not @can_hold(all_pins, visit.minutes) { return [] }
+  at = all_pins.find(job) else never
+  (then, now) = (@plan(all_pins[..=at], visit.minutes), @plan(all_pins, visit.minutes))
+  @plan(all_pins[..at], visit.minutes).filter(it => not then.has(it) and not now.has(it))
+}
+
+fn PlainVisit.has_started(self, today: Int) -> Bool { today > @day or @begun_on is not none }
+
+// Returns none if the step should be refused.
+fn after_step(take home: PlainHome, step: Step) -> PlainHome? {
+  today = home.today
+  match step {
+    :pass(days) => home.today += days
+    :add(job) => {
+      if home.chores.any(it => it.job == job) { return none }
+      home.chores.push(PlainChore { job, minutes: job.minutes, since: today, due: today })
+    }
+    :resize(job, length) => {
+      at = try home.chores.find_where(it => it.job == job)
+      home.chores[at].minutes = length.minutes
+    }
+    :remove(job) => {
+      if home.visit is some(visit) and visit.ticked.has(job) { return none }
+      at = try home.chores.find_where(it => it.job == job)
+      home.chores.remove(at)
+    }
+    :book(days, length) if home.visit is none => home.visit = PlainVisit {
+      day: today + days,
+      minutes: length.minutes,
+    }
+    :cancel => {
+      if (try home.visit).begun_on is not none { return none }
+      home.visit = none
+    }
+    :finish => return after_finish(home)
+    :tick(job, _) | :unpin(job) if not home.chores.any(it => it.job == job) => return none
+    else => home.visit = try visit_after_step(try home.visit, step, today)
+  }
+
+  if home.visit is some(visit) and not home.can_hold(visit.pins, visit.minutes) { return none }
+  home
+}
+
+fn visit_after_step(take visit: PlainVisit, step: Step, today: Int) -> PlainVisit? {
+  match step {
+    :pin(_) | :unpin(_) if visit.has_started(today) => return none
+    :pin(job) => if not visit.pins.has(job) { visit.pins.push(job) }
+    :unpin(job) => visit.pins.retain(it => it != job)
+    :book(days, length) if visit.begun_on is none or visit.day == today + days => {
+      visit.day = today + days
+      visit.minutes = length.minutes
+    }
+    :start => visit.begun_on = visit.begun_on else min(today, visit.day)
+    :undo_start if visit.ticked.is_empty() => visit.begun_on = none
+    :tick(job, is_done) if visit.begun_on is not none => {
+      visit.ticked.retain(it => it != job)
+      if is_done { visit.ticked.push(job) }
+    }
+    else => return none
+  }
+
+  visit
+}
+
+fn after_finish(take home: PlainHome) -> PlainHome? {
+  visit = copy try home.visit
+  day = try visit.begun_on
+  home.last_report = PlainReport {
+    day,
+    done: home.line().map(it => it.job).filter(it => visit.ticked.has(it)),
+    skipped: home.plan(visit.pins, visit.minutes).filter(it => not visit.ticked.has(it)),
+  }
+
+  for edit done in home.chores {
+    if not visit.ticked.has(done.job) { continue }
+    done.since = max(done.since, day)
+    done.due = done.since + 7
+  }
+
+  var next_day = visit.day + 7
+  while next_day < home.today { next_day += 7 }
+  home.visit = PlainVisit { day: next_day, minutes: visit.minutes }
+  home
+}
+
+// ## The server
+
+fn signed_in(name: Str) -> TestClient {
+  reply = anonymous().post_call(Server.account.sign_in("{name}@example.com", "a-password"))
+  as_user(name).with_login(reply)
+}
+
+fn is_accepted(home: TestHome, ann: TestClient, step: Step, today: Int) -> Bool {
+  (id, rosa) = (home.id, home.cleaner)
+  visit = rosa.send(Server.next_visit.show(id))
+  (visit_id, booking) = (visit?.id else "", visit?.booking else on_day(1))
+  if step is :resize(job, _) | :remove(job) | :pin(job) | :unpin(job) | :tick(job, _) {
+    // The page has no button for a chore that has gone.
+    if not home.chores().any(it => it.details.name == job.title) { return false }
+  }
+
+  reply = match step {
+    :pass(days) => {
+      wait(24h * days)
+      return true
+    }
+    :add(job) => rosa.post_call(Server.chores.add(id, ChoreDetails {
+      name: job.title,
+      minutes: job.minutes,
+      every_days: 7,
+    }))
+    :resize(job, length) => {
+      was = home.chore(job.title)
+      change = Edit.of(was.details, ChoreDetails { ..was.details, minutes: length.minutes })
+      rosa.post_call(Server.chores.update(id, was.id, change))
+    }
+    :remove(job) => {
+      was = home.chore(job.title)
+      rosa.post_call(Server.chores.remove(id, was.id, Seen.of(was.details)))
+    }
+    :pin(_) if visit is none => return false
+    :pin(job) => ann.post_call(home.pin(job.title))
+    :unpin(job) => ann.post_call(Server.pins.unpin(id, visit_id, home.chore(job.title).id))
+    :book(days, length) => {
+      wanted = Booking { ..on_day(today + days), minutes: length.minutes }
+      if visit is none {
+        rosa.post_call(Server.visits.book(id, wanted))
+      } else {
+        rosa.post_call(Server.visits.rebook(id, visit_id, Edit.of(booking, wanted)))
+      }
+    }
+    :cancel => rosa.post_call(Server.visits.cancel(id, visit_id, Seen.of(booking)))
+    :start => rosa.post_call(Server.visits.start(id, visit_id))
+    :undo_start => rosa.post_call(Server.visits.undo_start(id, visit_id))
+    :tick(job, is_done) =>
+      rosa.post_call(Server.visits.tick(home.chore(job.title).id, id, visit_id, is_done))
+    :finish =>
+      rosa.post_call(Server.visits.finish(id, visit_id, Seen.of(visit?.done_ids else []), ""))
+  }
+
+  expect reply.status() is 200 | 400
+  reply.status() == 200
+}
+
+fn titles(jobs: [Job]) -> List<Text> { jobs.map(it => Text(it.title)) }
+
+fn check_screens(home: TestHome, ann: TestClient, model: PlainHome) {
+  line = model.line()
+  expect ann.send(Server.chores.list(home.id)).map(it => (it.details.name, it.days_overdue))
+    == line.map(it => (it.job.title, model.today - it.due))
+
+  glance = ann.send(Server.overview.list())[0]
+  expect glance.most_overdue?.details.name
+    == line.first_where(it => it.due < model.today)?.job.title
+
+  if model.last_report is some(expected) {
+    report = ann.send(Server.history.list(home.id, none)).reports[0]
+    expect report.day == march(expected.day)
+    expect report.done.map(it => it.name) == titles(expected.done)
+    expect report.skipped.map(it => it.name) == titles(expected.skipped)
+  }
+
+  reply = ann.send(Server.next_visit.show(home.id))
+  expect reply?.booking.day == model.visit.map(it => march(it.day))
+  (some(shown), some(visit)) = (reply, model.visit) else return
+  planned = model.plan(visit.pins, visit.minutes)
+  expect shown.has_started == visit.has_started(model.today) and shown.planned.size == planned.size
+  expect glance.planned.map(it => Text(it.details.name)) == titles(planned)
+  expect glance.pinned == titles(planned[..visit.pins.size])
+
+  jobs = planned + line.map(it => it.job).filter(it => not planned.has(it))
+  rows = shown.planned + shown.left_out
+  expect rows.map(it => (it.chore.details.name, it.is_pinned, it.is_done, it.pushes_out))
+    == jobs.map(
+      it => (it.title, visit.pins.has(it), visit.ticked.has(it), titles(model.cost(visit, it)))
+    )
+}
