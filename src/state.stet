@@ -95,6 +95,12 @@ pub State is saved_state.Stored {
     kept_only_own_name = tx.keeps_rule("nobody can set someone else's name", only_own_name)
     proved require kept_only_own_name
 
+    // The other rules can't look inside a row that has the wrong owner, and would let it through.
+    well_filed = homes.all_changes(before.homes, (id, _, row) => row is none or row?.owner == id)
+      and reports.all_changes(before.reports, (key, _, row) => row is none or row?.owner == key.0)
+    kept_well_filed = tx.keeps_rule("each row is filed under its own home", well_filed)
+    proved require kept_well_filed
+
     only_cleaner = homes.all_changes(before.homes, (id, old_row, new_row) => {
       reader = private_rows.read_as(id)
       rules.is_theirs_to_change(tx.user_id, inside(old_row, reader), inside(new_row, reader))
@@ -149,6 +155,14 @@ pub State is saved_state.Stored {
     kept_places_kept =
       tx.keeps_rule("a chore that a visit didn't do is left as it was", places_kept)
     proved require kept_places_kept
+
+    by_cleaner = reports.all_changes(before.reports, (key, _, new_row) => {
+      new_row is none
+        or inside(homes.get(key.0), private_rows.read_as(key.0))?.cleaner_id == tx.user_id
+    })
+
+    kept_by_cleaner = tx.keeps_rule("only a home's cleaner can add a report", by_cleaner)
+    proved require kept_by_cleaner
 
     reports_last = reports.all_changes(before.reports, (key, old_row, new_row) => {
       old_row is none or (new_row is none and not homes.has(key.0))

@@ -226,3 +226,17 @@ test "a visit's report never changes, and only goes with its home" {
     db.homes.remove("elm")
   })
 }
+
+test "only a home's cleaner can add a report" {
+  user_id = each("rosa", "ann", "mal", "")
+  expect is_allowed(user_id, db => db.reports.put(("elm", "new"), report_on(2)))
+    == (user_id == "rosa")
+}
+
+test "each row is filed under its own home" {
+  expect not is_allowed("mal", db => db.homes.put("oak", Private("ash", elm_road())))
+  expect not is_allowed("rosa", db => {
+    db.save_home("oak", Home { ..elm_road(), client_ids: [] })
+    db.reports.put(("oak", "new"), report_on(2))
+  })
+}
