@@ -12,11 +12,21 @@ pub data ListedChore { key id: Text, details: ChoreDetails, days_overdue: Int }
 pub ListedChore is fields.Fields
 
 pub fn listed(chore: Chore, day: Date) -> ListedChore {
+  claim result.id == chore.id and result.details == chore.details
+  claim result.days_overdue == chore.days_overdue(day)
+
   ListedChore { id: chore.id, details: chore.details, days_overdue: chore.days_overdue(day) }
 }
 
 // Every chore as it stands today, starting with the one that has been waiting longest.
 export query list(user: User, db: State, now: Now, home_id: Text) -> List<ListedChore> {
+  claim if succeeds {
+    db.saved_home(home_id) is some(saved)
+      and if saved.date_at(now) returns day {
+        identical(result, most_overdue_first(saved.chores).map(it => listed(it, day)))
+      }
+  }
+
   home = access.home_for(db, user, home_id, :see)
   today = home.date_at(now)
   most_overdue_first(home.chores).map(it => listed(it, today))

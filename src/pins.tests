@@ -96,6 +96,32 @@ test "of two pins that are sent at once and don't both fit, one is refused" {
   })
 }
 
+type Squeeze = shorten_visit | lengthen_chore | remove_chore
+
+test "a pin that races with the cleaner's change is either refused or kept in the visit" {
+  squeeze = each(Squeeze.shorten_visit, :lengthen_chore, :remove_chore)
+  play(() => {
+    home = elm_road().booked()
+    (rosa, ann, oven, visit) = (home.cleaner, home.client("ann"), home.chore("Oven"), home.visit())
+    pinning = home.pin("Oven")
+    shorter = Edit.of(visit.booking, Booking { ..visit.booking, minutes: 49 })
+    longer = Edit.of(oven.details, weekly("Oven", 181, 0))
+    simulate(only: [], () => {
+      replies = tasks.map_index(2, i => match squeeze {
+        _ if i == 0 => ann.post_call(pinning)
+        :shorten_visit => rosa.post_call(Server.visits.rebook(home.id, visit.id, shorter))
+        :lengthen_chore => rosa.post_call(Server.chores.update(home.id, oven.id, longer))
+        :remove_chore =>
+          rosa.post_call(Server.chores.remove(home.id, oven.id, Seen.of(oven.details)))
+      })
+
+      refusal = if squeeze is :remove_chore { 404 } else { 400 }
+      expect (replies[0].status(), replies[1].status())
+        == if home.pinned().has("Oven") { (200, 400) } else { (refusal, 200) }
+    })
+  })
+}
+
 test "a pin isn't saved if its cost changes while it's on its way" with test_tabs {
   play(() => {
     home = elm_road().booked()
