@@ -5,19 +5,18 @@ part privacy_changes
 
 import calls { CallError, Edit, Seen }
 import server/backend { Now, Tx, User }
-import ./chores { ListedChore }
-import ./clients { Greeting, Household }
-import ./homes { HomeSummary }
+import ./chores
+import ./clients { Greeting }
+import ./history
+import ./homes
 import ./model/chore { ChoreDetails }
 import ./model/home { Home, HomeDetails, Invitee, Note }
 import ./model/visit { Booking }
-import ./pins
-import ./visits
-import ./next_visit { NextVisit }
-import ./state { State }
-import ./history
+import ./next_visit
 import ./overview
-import ./access
+import ./pins
+import ./state { State }
+import ./visits
 
 // All that someone may know of a home. This doesn't call access.stet, or a slip there would change
 // the rule along with the code.

@@ -25,6 +25,7 @@ pub type Change =
 
 pub type Saved = nothing | home(HomeDetails) | chore(ChoreDetails) | booking(Booking)
 
+// Someone who isn't allowed gets a fixed refusal, whatever is in the home.
 pub fn make(user: User, edit db: State, edit tx: Tx, id: Text, change: Change) -> Saved {
   spec known = known_to(user, old db, id)
   claim if known is none and change is not :accept(_) {

@@ -3,6 +3,7 @@
 part home_chores
 part home_clients
 part home_pins
+part home_proofs
 part home_visits
 part home_work
 

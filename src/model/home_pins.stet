@@ -94,42 +94,3 @@ fn Home.visit_open_to_pins(self, id: Str, now: Moment) -> Visit {
 
   visit
 }
-
-// In any home that can be saved, a client gets every chore that they pinned, and none is done
-// twice.
-pub proof fn pins_are_honored(home: Home, visit: Visit) {
-  require rules.can_be_planned(home), identical(home.visit, some(visit))
-
-  spec planned = visit.planned(most_overdue_first(home.chores))
-  claim every pin in visit.pins { plan.includes(planned, pin) }
-  claim planned.all_distinct(it => it.id)
-
-  queue = most_overdue_first(home.chores)
-  wanted = queue.filter(it => visit.pins.has(it.id))
-  prove home.chores.all_distinct(it => it.id)
-  prove queue.all_distinct(it => it.id)
-  prove wanted.sum(it => it.details.minutes) <= visit.booking.minutes
-  plan.pins_that_fit_are_taken(queue, visit.pins, visit.booking.minutes)
-  prove every chore in wanted { planned.has(chore) }
-  prove every chore in home.chores { queue.has(chore) }
-  prove every chore in home.chores {
-    if visit.pins.has(chore.id) { wanted.has(chore) }
-  }
-
-  prove every chore in home.chores {
-    if visit.pins.has(chore.id) { plan.includes(planned, chore.id) }
-  }
-}
-
-proof fn pin_adds_its_minutes(chores: [Chore], before: [Text], after: [Text], chore: Chore) {
-  require identical(after, before + [chore.id]), not before.has(chore.id)
-
-  spec added = chores.filter(it => after.has(it.id)).sum(it => it.details.minutes)
-    - chores.filter(it => before.has(it.id)).sum(it => it.details.minutes)
-  claim if not chores.any(it => it.id == chore.id) { added == 0 }
-  claim if chores.all_distinct(it => it.id) and chores.has(chore) { added == chore.details.minutes }
-
-  if chores.size > 0 {
-    pin_adds_its_minutes(chores[..chores.size - 1], before, after, chore)
-  }
-}
