@@ -40,7 +40,6 @@ export query list(user: User, db: State, now: Now) -> List<Glance> {
 
   ids = access.home_ids(db, user)
   mine = ids.map(id => timed_glance(user, db, id, now))
-  prove every i, id in ids { mine[i].1.home.id == id }
   prove identical(mine.map(it => it.1).map(it => it.home.id), ids)
   soonest_first(mine, now)
 }

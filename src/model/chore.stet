@@ -91,9 +91,7 @@ pub proof fn nothing_overtakes(
     appears_before(most_overdue_first(before), before[other], before[skipped])
   }
 
-  prove every i in 0..after.size { after[i].id == before[i].id }
-  prove after[other].due_day() >= before[other].due_day()
-
+  // Both lines go by due day and then by position, and only the other chore's day can have grown.
   order_in_queue(before, other, skipped)
   order_in_queue(after, other, skipped)
 }
@@ -106,14 +104,9 @@ proof fn order_in_queue(chores: [Chore], one: Size, other: Size) {
     == (gap > 0 or (gap == 0 and one < other))
 
   queue = most_overdue_first(chores)
-  permutation_has_same_items(queue, chores)
-  prove if appears_before(chores, chores[one], chores[other]) { one < other }
-  prove if appears_before(chores, chores[other], chores[one]) { other < one }
   i = queue.find_where(it => identical(it, chores[one])) else never
   j = queue.find_where(it => identical(it, chores[other])) else never
   prove if j < i { goes_before(chores, chores[other], chores[one]) }
-  prove if i == j { one == other }
-  prove if i < j { appears_before(queue, chores[one], chores[other]) }
   prove if appears_before(queue, chores[one], chores[other]) {
     goes_before(chores, chores[one], chores[other])
   }

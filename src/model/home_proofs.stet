@@ -11,16 +11,8 @@ pub proof fn pins_are_honored(home: Home, visit: Visit) {
   claim planned.all_distinct(it => it.id)
 
   queue = most_overdue_first(home.chores)
-  wanted = queue.filter(it => visit.pins.has(it.id))
-  prove home.chores.all_distinct(it => it.id)
   prove queue.all_distinct(it => it.id)
-  prove wanted.sum(it => it.details.minutes) <= visit.booking.minutes
   plan.pins_that_fit_are_taken(queue, visit.pins, visit.booking.minutes)
-  prove every chore in wanted { planned.has(chore) }
-  prove every chore in home.chores { queue.has(chore) }
-  prove every chore in home.chores {
-    if visit.pins.has(chore.id) { wanted.has(chore) }
-  }
 
   prove every chore in home.chores {
     if visit.pins.has(chore.id) { plan.includes(planned, chore.id) }

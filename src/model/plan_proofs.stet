@@ -11,11 +11,7 @@ pub proof fn most_urgent_go_first(chores: [Chore], pins: [Text], booked: Minutes
 
   queue = most_overdue_first(chores)
   line = pins_first(queue, pins)
-  prove is_by_urgency(queue, [], day)
   unpinned_stay_in_order(queue, pins, day)
-  prove is_by_urgency(line, pins, day)
-  prove every chore in chores { queue.has(chore) }
-  prove every chore in queue { line.has(chore) }
   taken_in_order(line, pins, booked, day)
   prove every chore in line {
     visit.has(chore) or minutes_ahead_of(chore, visit, pins, day) + chore.details.minutes > booked
@@ -48,7 +44,6 @@ pub proof fn pins_answer_for_all(queue: [Chore], pins: [Text], booked: Minutes, 
   claim not (is_planned and is_shown)
 
   if includes(visit_with(queue, [], booked), chore_id) and not is_planned {
-    prove identical(pins[..0], [])
     a_later_pin_answers(queue, pins, booked, chore_id, 0)
   }
 }
@@ -133,10 +128,8 @@ proof fn passed_over_for_lack_of_time(
   if earlier.has(chore) {
     passed_over_for_lack_of_time(earlier, pins, booked, day, chore)
   } else {
-    prove identical(chore, line[line.size - 1])
     ahead = taken_in_turn(earlier, booked)
     prove every it in ahead { is_as_urgent(it, chore, pins, day) }
-    prove minutes_ahead_of(chore, ahead, pins, day) == ahead.sum(it => it.details.minutes)
   }
 }
 
