@@ -9,6 +9,7 @@ The brief leaves these open. Each says what the app does today.
 - **When does a visit start?** At its booked time, or when the cleaner presses Start if that's earlier. If the cleaner moves a missed visit to a later time, changes the home to a time zone where that time hasn't come, or undoes an early start, it hasn't started, and pins open again.
 - **How many is "a few" pins?** Three for a visit, shared by everyone in the home.
 - **Does a skipped pin carry over?** No. The visit's report shows that it was skipped, and the client can pin it again.
+- **What if a chore is added after a visit's day, and ticked when that visit is finished late?** It counts as done on the day it was added. The visit's own day could make it more overdue than it was, and put it ahead of a skipped chore.
 - **Is anyone in charge?** No. Anyone can join, and whoever adds a home is its cleaner.
 
 ## Rules that always hold
@@ -49,7 +50,7 @@ The brief leaves these open. Each says what the app does today.
 - The next visit counts days overdue to its own day. The other screens count to today. Both go by the home's time zone, which starts as that of the cleaner's device.
 - A home has one visit booked at a time, for today or later. Visits to different homes may overlap.
 - Finishing a repeating visit books the next on the same weekday, counting from the booked day, and leaving out days that have passed.
-- Ticked chores count as done on the booked day, or on the day of an early start. A chore that was last done after that day keeps its date, and a new one that was added after it counts as done on the day it was added. Chores outside the plan can be ticked too.
+- Ticked chores count as done on the booked day, or on the day of an early start. A chore that was last done after that day keeps its date, and a new one is never dated before it was added. Chores outside the plan can be ticked too.
 - If the cleaner changes the chores or the length during a visit, the plan follows, and the ticks stay.
 - A visit that's under way can't be canceled or moved to another day. Its start can be undone while nothing is ticked.
 - A finished visit can't be changed. To correct a tick, edit the chore's "Last done".

@@ -12,23 +12,40 @@ Open http://127.0.0.1:8081 and create an account, with the code that's printed i
 
 ## What's proved, and what's tested
 
-**Proved of the planner,** for any chores, pins and length of visit:
-- A suggested visit never runs over the booked minutes.
-- If the pinned chores fit, they're all in the visit, ahead of the others.
-- No chore is left out that would fit in the time to spare.
-- The line of chores has each one once, in order of days overdue. Counting those days is only tested.
+The numbers are those of the rules in [NOTES.md](NOTES.md).
 
-**Proved of every mutation:**
-- A visit's pins don't change once its start time has come, or while the cleaner has it under way. Working out that time from the home's zone is only tested.
-- Finishing or canceling a visit leaves each chore that wasn't ticked just as it was.
-- Only a home's cleaner changes it, except that clients can pin and leave, and someone can join by using up an invitation that hasn't expired.
+**Proved of the plan (1, 2),** for any chores, pins and length of visit:
+- It never runs over the booked minutes, and has no chore twice.
+- Every pinned chore is in it. They come first, and then the others, most overdue first. A tie goes to the one that was added first.
+- A chore is only left out if the pins, and the chores that are at least as overdue, leave it no room.
+- The next visit's screen and the list of homes are sent the plan for that home's saved chores, pins and minutes. A report has the ticked chores as done, and the rest of that plan as skipped.
+- The list of chores has each one once, in order of days overdue. Working out today's date in the home's zone is only tested.
+
+**Proved of pins (3, 4, 5):**
+- No mutation makes the pins too long for their visit, or removes a pinned chore. That the homes which a new release starts with obey this is checked as it starts. That a new chore's id is unused is checked on every call.
+- Until its visit starts, a home takes any pin on one of its chores that fits and isn't a fourth. That the page's request gets through to it is only tested.
+- A new pin is only saved if the chores that leave the visit are just those that the request named.
+- A chore that would be planned if there were no pins is either still planned, or sent beside a pin that pushed it out. No pin is blamed for a chore that's planned.
+- No mutation changes a visit's pins once its start time has come, or while it's under way. A new visit has none, apart from one in a new home, such as the sample. The cleaner can still cancel or postpone a visit, as NOTES.md says.
+- The start time is worked out again whenever the booked day, the time or the home's zone changes. Turning those three into a moment is only tested. If a later release has new rules for a zone, a visit that's already booked keeps its old moment until the booking or the home's details are saved again.
+
+**Proved of skipped chores (6):**
+- Finishing or canceling a visit leaves each chore that wasn't ticked just as it was, and no chore gets ahead of it, ties included.
+- Booking, moving, starting, ticking and pinning change no chore. Nor does adding, editing or removing one chore change another.
+
+**Proved of who may change what (8, 9),** for every mutation:
+- Only a home's cleaner changes it or adds a report, except that clients can pin and leave, and someone can join by using up an invitation that hasn't expired.
 - A visit's report never changes, and is only deleted with its home.
 
-**Proved of access:** a saved home is only handed to a query or a mutation for its cleaner, one of its clients or someone with a working invitation code. Its reports are only handed over after the same check for a cleaner or a client. What's then sent to each of them is only tested.
+**Proved of who is told what (7),** for today's queries and mutations that name a home:
+- A stranger, or another home's client, gets the same reply or refusal whatever is in a home, and whether or not it exists. A working invitation code is the one exception: it shows the names of the home and its cleaner, and lets them join.
+- What a client is sent doesn't depend on the home's invitations, unless they already have a working code.
+- The list of homes has just the user's own, and a page of past visits has only that home's reports. That their order and paging give nothing away is only tested. So are the replies to adding a home, and to the calls about accounts.
+- These proofs say nothing of timing or of panics. That inviting someone doesn't copy the code to where a client could read it is proved, but it isn't of the other mutations.
 
-**Checked on every save:** the pinned chores fit in the booked minutes. The function that decides on a new pin is also proved to refuse just a fourth pin or one that wouldn't fit.
+**Checked on every save,** as well as proved: the rules in src/state.stet.
 
-**Only tested:** everything else. That includes the whole page, that unpinned chores are taken most overdue first, what each pin is said to push out, that a chore that was done doesn't get ahead of a skipped one, and repeat bookings. The tests also try races, stale screens, lost replies and restarts. The proofs trust Stet's store and sign-in.
+**Only tested:** everything else. That includes the whole page, repeat bookings, the day on which a visit counts as done, the limits on homes, chores and clients, and that the cleaner's valid requests are accepted. One test compares the server with a plain model of a home, and three compare all that outsiders are sent when a secret changes. Others try races, stale screens, lost replies and restarts. The proofs trust Stet's store and sign-in, and the way that it sends a reply.
 
 ## Reading the code
 
@@ -36,9 +53,10 @@ Open http://127.0.0.1:8081 and create an account, with the code that's printed i
 
 | Where | What |
 |-|-|
-| src/model/ | Homes, chores and visits as plain values. Start with plan.stet |
+| src/model/ | Homes, chores and visits as plain values. Start with plan.stet, and its spec in plan_spec.stet |
 | src/state.stet, src/rules.stet | What's saved, and the rules for every change |
 | src/access.stet | Who may see and do what |
+| src/privacy.stet | The proofs that replies give nothing away |
 | The rest of src/ | The queries and mutations that the page calls, with their tests |
 | site/src/ | The page, which starts in app.stet |
 | share/ | Words and limits that both sides use |
