@@ -14,7 +14,7 @@ Open http://127.0.0.1:8081 and create an account, with the code that's printed i
 
 The numbers are those of the rules in [NOTES.md](NOTES.md).
 
-**Proved of the plan (1, 2),** for any chores, pins and length of visit:
+**Proved of the plan (1, 2),** for any home that can be saved:
 - It never runs over the booked minutes, and has no chore twice.
 - Every pinned chore is in it. They come first, and then the others, most overdue first. A tie goes to the one that was added first.
 - A chore is only left out if the pins, and the chores that are at least as overdue, leave it no room.
@@ -22,7 +22,7 @@ The numbers are those of the rules in [NOTES.md](NOTES.md).
 - The list of chores has each one once, in order of days overdue. Working out today's date in the home's zone is only tested.
 
 **Proved of pins (3, 4, 5):**
-- No mutation makes the pins too long for their visit, or removes a pinned chore. That the homes which a new release starts with obey this is checked as it starts. That a new chore's id is unused is checked on every call.
+- No mutation makes the pins too long for their visit, or leaves one on a chore that has gone. Moving or shortening a visit, or editing or removing a chore, never drops a pin to make room. That the homes which a new release starts with have pins that fit is checked as it starts. That a new chore's id is unused is checked on every call.
 - Until its visit starts, a home takes any pin on one of its chores that fits and isn't a fourth. That the page's request gets through to it is only tested.
 - A new pin is only saved if the chores that leave the visit are just those that the request named.
 - A chore that would be planned if there were no pins is either still planned, or sent beside a pin that pushed it out. No pin is blamed for a chore that's planned.

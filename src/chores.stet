@@ -46,6 +46,8 @@ export mutation update(
   chore_id: Text,
   change: Edit<ChoreDetails>,
 ) -> ChoreDetails {
+  claim if succeeds { db.has_same_pins(old db, home_id) }
+
   var home = access.home_for(db, user, home_id, :manage)
   details = change.over(home.chore(chore_id).details)
   home.change_chore(chore_id, details, now)
@@ -60,6 +62,8 @@ export mutation remove(
   chore_id: Text,
   seen: Seen<ChoreDetails>,
 ) {
+  claim if succeeds { db.has_same_pins(old db, home_id) }
+
   var home = access.home_for(db, user, home_id, :manage)
   seen.check_unchanged(home.chore(chore_id).details)
   home.remove_chore(chore_id)

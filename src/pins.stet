@@ -25,6 +25,8 @@ export mutation pin(
       and costs_what_was_seen(was, saved, chore_id, seen.value)
   }
 
+  claim if succeeds { db.has_same_chores(old db, home_id) }
+
   var home = access.home_for(db, user, home_id, :pin)
   pushed_out = home.pin(visit_id, chore_id, tx.now)
   seen.check_unchanged(
@@ -51,6 +53,8 @@ export mutation unpin(
   visit_id: Text,
   chore_id: Text,
 ) {
+  claim if succeeds { db.has_same_chores(old db, home_id) }
+
   var home = access.home_for(db, user, home_id, :pin)
   home.unpin(visit_id, chore_id, tx.now)
   db.save_home(home_id, home)

@@ -59,6 +59,16 @@ pub spec fn State.saved_home(self, id: Str) -> Home? {
   inside(@homes.row(id), private_rows.read_as(id))
 }
 
+pub spec fn State.has_same_chores(self, before: State, id: Str) -> Bool {
+  (some(was), some(home)) = (before.saved_home(id), @saved_home(id)) else return false
+  identical(home.chores, was.chores)
+}
+
+pub spec fn State.has_same_pins(self, before: State, id: Str) -> Bool {
+  (some(was), some(home)) = (before.saved_home(id), @saved_home(id)) else return false
+  home.visit?.pins == was.visit?.pins
+}
+
 pub fn State.add_report(edit self, home_id: Str, report: Report) {
   @reports.insert((home_id, report.visit_id), Private(home_id, report))
 }

@@ -7,6 +7,8 @@ import ./model/visit { Booking }
 import ./state { State }
 
 export mutation book(user: User, edit db: State, edit tx: Tx, home_id: Text, booking: Booking) {
+  claim if succeeds { db.has_same_chores(old db, home_id) }
+
   var home = access.home_for(db, user, home_id, :manage)
   if home.visit is not none { fail calls.invalid("The next visit is already booked.") }
   home.book(tx.new_id(), booking, tx.now)
@@ -21,6 +23,10 @@ export mutation rebook(
   visit_id: Text,
   change: Edit<Booking>,
 ) -> Booking {
+  claim if succeeds {
+    db.has_same_chores(old db, home_id) and db.has_same_pins(old db, home_id)
+  }
+
   var home = access.home_for(db, user, home_id, :manage)
   booking = change.over(home.visit_with_id(visit_id).booking)
   home.book(visit_id, booking, tx.now)
@@ -35,6 +41,8 @@ export mutation cancel(
   visit_id: Text,
   seen: Seen<Booking>,
 ) {
+  claim if succeeds { db.has_same_chores(old db, home_id) }
+
   var home = access.home_for(db, user, home_id, :manage)
   visit = home.visit_with_id(visit_id)
   seen.check_unchanged(visit.booking)
@@ -47,12 +55,16 @@ export mutation cancel(
 }
 
 export mutation start(user: User, edit db: State, edit tx: Tx, home_id: Text, visit_id: Text) {
+  claim if succeeds { db.has_same_chores(old db, home_id) }
+
   var home = access.home_for(db, user, home_id, :manage)
   home.start(visit_id, tx.now)
   db.save_home(home_id, home)
 }
 
 export mutation undo_start(user: User, edit db: State, home_id: Text, visit_id: Text) {
+  claim if succeeds { db.has_same_chores(old db, home_id) }
+
   var home = access.home_for(db, user, home_id, :manage)
   home.undo_start(visit_id)
   db.save_home(home_id, home)
@@ -67,6 +79,8 @@ export mutation tick(
   visit_id: Text,
   is_done: Bool,
 ) {
+  claim if succeeds { db.has_same_chores(old db, home_id) }
+
   var home = access.home_for(db, user, home_id, :manage)
   home.tick(visit_id, chore_id, is_done)
   db.save_home(home_id, home)
