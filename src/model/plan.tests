@@ -35,6 +35,13 @@ test "a chore that a later pin lets back in is no longer shown as pushed out" {
   expect letters(pushed_out_by(queue, ["C", "D"], 100, "D")) == "A"
 }
 
+test "a chore that comes back and is pushed out again is shown beside the later pin alone" {
+  (queue, pins) = (queue_of([90, 10, 10, 20, 70]), ["C", "D", "E"].map(id => Text(id)))
+  expect [0, 1, 2, 3].map(count => letters(suggest(queue, pins[..count], 100)))
+    == ["AB", "CA", "CDB", "CDE"]
+  expect pins.map(id => letters(pushed_out_by(queue, pins, 100, id))) == ["", "A", "B"]
+}
+
 // Small numbers make exact fits and near misses common.
 type Short = Int where 1 <= it <= 9
 type Lengths = List<Short> where 1 <= it.size <= 12
