@@ -48,6 +48,20 @@ pub proof fn pins_answer_for_all(queue: [Chore], pins: [Text], booked: Minutes, 
   }
 }
 
+// No chore is shown beside two pins.
+pub proof fn only_one_pin_answers(
+  queue: [Chore],
+  pins: [Text],
+  booked: Minutes,
+  chore_id: Text,
+  pin: Text,
+  other: Text,
+) {
+  claim if pin != other and includes(blamed_on(queue, pins, booked, pin), chore_id) {
+    not includes(blamed_on(queue, pins, booked, other), chore_id)
+  }
+}
+
 // ## Lemmas
 
 pub proof fn pins_that_fit_are_taken(queue: [Chore], pins: [Text], booked: Int) {
