@@ -135,8 +135,8 @@ fn PlainHome.cost(self, visit: PlainVisit, job: Job) -> List<Job> {
   all_pins = if visit.pins.has(job) { copy visit.pins } else { visit.pins + [job] }
   if not @can_hold(all_pins, visit.minutes) { return [] }
   at = all_pins.find(job) else never
-  (then, now) = (@plan(all_pins[..=at], visit.minutes), @plan(all_pins, visit.minutes))
-  @plan(all_pins[..at], visit.minutes).filter(it => not then.has(it) and not now.has(it))
+  plans = List.filled_by(all_pins.size + 1, count => @plan(all_pins[..count], visit.minutes))
+  plans[at].filter(it => plans.find_last_where(planned => planned.has(it)) == at)
 }
 
 fn PlainVisit.has_started(self, today: Int) -> Bool { today > @day or @begun_on is not none }

@@ -78,13 +78,21 @@ pub fn would_push_out(queue: [Chore], pins: [Text], booked: Minutes, chore_id: S
   without(suggest(queue, pins, booked), suggest(queue, pins + [Text(chore_id)], booked))
 }
 
-// The chores that this pin pushed out, given the pins before it, and that are still out. Asking
-// instead what would return without it could blame two pins for one chore, and neither for another.
+// The chores that this pin pushed out, given the pins before it, and that have stayed out since.
+// Asking instead what would return without it could blame two pins for one chore, and neither for
+// another.
 pub fn pushed_out_by(queue: [Chore], pins: [Text], booked: Minutes, chore_id: Str) -> List<Chore> {
   claim identical(result[..], blamed_on(queue, pins, booked, chore_id))
 
   position = pins.find_where(id => id == chore_id) else return []
-  without(would_push_out(queue, pins[..position], booked, chore_id), suggest(queue, pins, booked))
+  var still_out = suggest(queue, pins[..position], booked)
+  for next in position..pins.size {
+    invariant identical(still_out[..], out_since(queue, pins[..next], booked, position))
+
+    still_out = without(still_out, suggest(queue, pins[..next + 1], booked))
+  }
+
+  still_out
 }
 
 pub fn without(chores: [Chore], others: [Chore]) -> List<Chore> {

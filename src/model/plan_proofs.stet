@@ -44,7 +44,7 @@ pub proof fn pins_answer_for_all(queue: [Chore], pins: [Text], booked: Minutes, 
   claim not (is_planned and is_shown)
 
   if includes(visit_with(queue, [], booked), chore_id) and not is_planned {
-    a_later_pin_answers(queue, pins, booked, chore_id, 0)
+    an_earlier_pin_answers(queue, pins, booked, chore_id, pins.size)
   }
 }
 
@@ -60,6 +60,9 @@ pub proof fn only_one_pin_answers(
   claim if pin != other and includes(blamed_on(queue, pins, booked, pin), chore_id) {
     not includes(blamed_on(queue, pins, booked, other), chore_id)
   }
+
+  if pins.find_where(id => id == pin) is some(at) { stays_out(queue, pins, booked, chore_id, at) }
+  if pins.find_where(id => id == other) is some(at) { stays_out(queue, pins, booked, chore_id, at) }
 }
 
 // ## Lemmas
@@ -83,23 +86,57 @@ proof fn all_are_taken(line: [Chore], booked: Int) {
   if line.size > 0 { all_are_taken(line[..line.size - 1], booked) }
 }
 
-proof fn a_later_pin_answers(queue: [Chore], pins: [Text], booked: Int, chore_id: Text, at: Int) {
-  decreases pins.size - at
-  require 0 <= at <= pins.size
-  require includes(visit_with(queue, pins[..at], booked), chore_id)
-  require not includes(visit_with(queue, pins, booked), chore_id)
+proof fn stays_out(queue: [Chore], pins: [Text], booked: Int, chore_id: Text, count: Size) {
+  require count <= pins.size
+
+  claim includes(out_since(queue, pins, booked, count), chore_id)
+    == (includes(visit_with(queue, pins[..count], booked), chore_id)
+      and every later in count + 1..=pins.size {
+        not includes(visit_with(queue, pins[..later], booked), chore_id)
+      })
+
+  if pins.size > count {
+    earlier = pins[..pins.size - 1]
+    stays_out(queue, earlier, booked, chore_id, count)
+    prove every later in count..pins.size {
+      includes(visit_with(queue, earlier[..later], booked), chore_id)
+        == includes(visit_with(queue, pins[..later], booked), chore_id)
+    }
+
+    prove includes(out_since(queue, pins, booked, count), chore_id)
+      == (includes(out_since(queue, earlier, booked, count), chore_id)
+        and not includes(visit_with(queue, pins[..pins.size], booked), chore_id))
+  }
+}
+
+// Goes back to the last plan that had the chore.
+proof fn an_earlier_pin_answers(
+  queue: [Chore],
+  pins: [Text],
+  booked: Int,
+  chore_id: Text,
+  count: Size,
+) {
+  decreases count
+  require count <= pins.size, includes(visit_with(queue, [], booked), chore_id)
+  require every later in count..=pins.size {
+    not includes(visit_with(queue, pins[..later], booked), chore_id)
+  }
 
   claim any pin in pins { includes(blamed_on(queue, pins, booked, pin), chore_id) }
 
-  prove at < pins.size
+  prove not includes(visit_with(queue, pins[..count], booked), chore_id)
+  prove count > 0
 
-  if includes(visit_with(queue, pins[..at + 1], booked), chore_id) {
-    a_later_pin_answers(queue, pins, booked, chore_id, at + 1)
-  } else {
-    if pins[..at].has(pins[at]) { same_pins_same_line(queue, pins[..at], pins[..at + 1]) }
+  at = count - 1
+  if includes(visit_with(queue, pins[..at], booked), chore_id) {
+    if pins[..at].has(pins[at]) { same_pins_same_line(queue, pins[..at], pins[..count]) }
     prove not pins[..at].has(pins[at])
     prove pins.find_where(id => id == pins[at]) == at
+    stays_out(queue, pins, booked, chore_id, at)
     prove includes(blamed_on(queue, pins, booked, pins[at]), chore_id)
+  } else {
+    an_earlier_pin_answers(queue, pins, booked, chore_id, at)
   }
 }
 

@@ -36,9 +36,14 @@ pub spec fn lost(before: [Chore], after: [Chore]) -> [Chore] {
   before.filter(it => not includes(after, it.id))
 }
 
-// What left the visit when this pin was added, and hasn't come back.
+// What left the visit when this pin was added, and that no later pin brought back.
 pub spec fn blamed_on(queue: [Chore], pins: [Text], booked: Int, pin: Str) -> [Chore] {
   at = pins.find_where(id => id == pin) else return []
-  left = lost(visit_with(queue, pins[..at], booked), visit_with(queue, pins[..at + 1], booked))
-  lost(left, visit_with(queue, pins, booked))
+  out_since(queue, pins, booked, at)
+}
+
+// The chores that were planned with the first `count` pins, and never again as more were added.
+spec fn out_since(queue: [Chore], pins: [Text], booked: Int, count: Size) -> [Chore] {
+  if pins.size <= count { return visit_with(queue, pins, booked) }
+  lost(out_since(queue, pins[..pins.size - 1], booked, count), visit_with(queue, pins, booked))
 }
