@@ -94,6 +94,17 @@ test "a client who has been removed can't come back with a spare link" {
   })
 }
 
+test "a client can't save a spare link by leaving just before they're removed" {
+  play(() => {
+    home = elm_road()
+    (ann, spare) = (home.client("ann"), home.new_code())
+    ann_id = ann.send(Server.clients.list(home.id)).clients[0].id
+    ann.send(Server.clients.leave(home.id))
+    _ = home.cleaner.post_call(Server.clients.remove(home.id, ann_id))
+    expect ann.send(Server.clients.accept(home.id, spare)) fails e and e.kind is :not_found
+  })
+}
+
 test "a home has room for ten clients, counting those who are invited" {
   play(() => {
     home = elm_road()
