@@ -31,6 +31,10 @@ export mutation invite(user: User, edit db: State, edit tx: Tx, home_id: Text, i
 }
 
 export mutation withdraw(user: User, edit db: State, home_id: Text, code: Text) {
+  claim if succeeds {
+    db.saved_home(home_id) is some(saved) and every left in saved.invitations { left.code != code }
+  }
+
   var home = access.home_for(db, user, home_id, :manage)
 
   // If the link went to the wrong person, the cleaner needs to know that it's too late.
@@ -58,6 +62,14 @@ export mutation accept(user: User, edit db: State, edit tx: Tx, home_id: Text, c
 }
 
 export mutation remove(user: User, edit db: State, home_id: Text, client_id: Text) {
+  // Whatever the client has done first, the cleaner can shut them out, with no way back in.
+  claim if (old db).saved_home(home_id) is some(was) and was.cleaner_id == user.id {
+    succeeds
+      and db.saved_home(home_id) is some(saved)
+      and saved.client_ids == was.client_ids.filter(id => id != client_id)
+      and saved.invitations.is_empty()
+  }
+
   var home = access.home_for(db, user, home_id, :manage)
   if not home.client_ids.has(client_id) { fail calls.not_found("They're no longer a client here.") }
   home.client_ids.retain(id => id != client_id)
@@ -68,6 +80,10 @@ export mutation remove(user: User, edit db: State, home_id: Text, client_id: Tex
 }
 
 export mutation leave(user: User, edit db: State, home_id: Text) {
+  claim if succeeds {
+    db.saved_home(home_id) is some(saved) and saved.role_of(user.id) is none
+  }
+
   var home = access.home_for(db, user, home_id, :leave)
   home.client_ids.retain(id => id != user.id)
   db.save_home(home_id, home)
