@@ -64,17 +64,17 @@ export mutation accept(user: User, edit db: State, edit tx: Tx, home_id: Text, c
 export mutation remove(user: User, edit db: State, home_id: Text, client_id: Text) {
   // Whatever the client has done first, the cleaner can shut them out, with no way back in.
   claim if (old db).saved_home(home_id) is some(was) and was.cleaner_id == user.id {
-    succeeds
-      and db.saved_home(home_id) is some(saved)
+    db.saved_home(home_id) is some(saved)
       and saved.client_ids == was.client_ids.filter(id => id != client_id)
       and saved.invitations.is_empty()
   }
 
   var home = access.home_for(db, user, home_id, :manage)
-  if not home.client_ids.has(client_id) { fail calls.not_found("They're no longer a client here.") }
-  home.client_ids.retain(id => id != client_id)
 
-  // They may have been sent a second link, and there's no telling which it is.
+  // Even if they've just left, they may have a second link, and there's no telling which it is.
+  may_have_access = home.client_ids.has(client_id) or not home.invitations.is_empty()
+  if not may_have_access { fail calls.not_found("They're no longer a client here.") }
+  home.client_ids.retain(id => id != client_id)
   home.invitations.clear()
   db.save_home(home_id, home)
 }

@@ -100,7 +100,7 @@ test "a client can't save a spare link by leaving just before they're removed" {
     (ann, spare) = (home.client("ann"), home.new_code())
     ann_id = ann.send(Server.clients.list(home.id)).clients[0].id
     ann.send(Server.clients.leave(home.id))
-    _ = home.cleaner.post_call(Server.clients.remove(home.id, ann_id))
+    home.cleaner.send(Server.clients.remove(home.id, ann_id))
     expect ann.send(Server.clients.accept(home.id, spare)) fails e and e.kind is :not_found
   })
 }
