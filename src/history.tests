@@ -1,9 +1,10 @@
 import calls { Seen }
 import test_tabs { css }
-import server/scenarios { stored_rows }
+import server/scenarios { stored_rows, wait }
 import ./homes
 import ./main { play }
-import ./scene { elm_road }
+import ./scene { TestHome, elm_road }
+import ./visits
 
 with scenarios
 
@@ -54,4 +55,28 @@ test "deleting a home deletes its past visits" {
     home.cleaner.send(Server.homes.delete(home.id, Seen.of(details)))
     expect stored_rows("reports").is_empty()
   })
+}
+
+test "a home can't have a sixth visit in one day, but can have it the next day" {
+  play(() => {
+    home = elm_road().booked()
+    expect finish_until_refused(home) == 5
+    expect home.start_and_tick([]) fails e
+      and e.message == "A home can have up to 5 visits in a day. Start this one tomorrow."
+    wait(24h)
+    expect finish_until_refused(home) == 5
+  })
+}
+
+// Returns how many visits were finished. It gives up after twenty.
+fn finish_until_refused(home: TestHome) -> Int {
+  for finished in 0..20 {
+    if home.cleaner.post_call(Server.visits.start(home.id, home.visit().id)).status() == 400 {
+      return finished
+    }
+
+    home.cleaner.send(home.finish())
+  }
+
+  20
 }
