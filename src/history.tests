@@ -1,8 +1,10 @@
-import calls { Seen }
+import calls { Edit, Seen }
 import test_tabs { css }
 import server/scenarios { stored_rows, wait }
 import ./homes
 import ./main { play }
+import ./model/home { HomeDetails }
+import ./model/visit { Booking }
 import ./scene { TestHome, elm_road }
 import ./visits
 
@@ -66,6 +68,41 @@ test "a home can't have a sixth visit in one day, but can have it the next day" 
     wait(24h)
     expect finish_until_refused(home) == 5
   })
+}
+
+type Trick = book_today | book_afresh | move_east | move_west | wait_a_day
+
+test "whatever its cleaner tries, a home's past visits grow only with the calendar" (
+  tricks: [Trick; 6],
+) {
+  set_time_limit(5m)
+  play(() => {
+    home = elm_road().booked()
+    var days = Set.of([home.visit().today])
+    for trick in tricks {
+      play_trick(home, trick)
+      _ = days.add(home.visit().today)
+      _ = finish_until_refused(home)
+      expect stored_rows("reports").size <= 5 * days.size
+    }
+  })
+}
+
+fn play_trick(home: TestHome, trick: Trick) {
+  (rosa, visit) = (home.cleaner, home.visit())
+  match trick {
+    :book_today => home.rebook(Booking { ..visit.booking, day: visit.today })
+    :book_afresh => {
+      rosa.send(Server.visits.cancel(home.id, visit.id, Seen.of(visit.booking)))
+      rosa.send(Server.visits.book(home.id, Booking { ..visit.booking, day: visit.today }))
+    }
+    :move_east | :move_west => {
+      was = rosa.send(Server.homes.one(home.id)).details
+      zone = if trick is :move_east { "Pacific/Kiritimati" } else { "Pacific/Pago_Pago" }
+      _ = rosa.send(Server.homes.update(home.id, Edit.of(was, HomeDetails { ..was, zone })))
+    }
+    :wait_a_day => wait(24h)
+  }
 }
 
 // Returns how many visits were finished. It gives up after twenty.
