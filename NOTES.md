@@ -56,5 +56,5 @@ The brief leaves these open. Each says what the app does today.
 - A finished visit can't be changed. To correct a tick, edit the chore's "Last done".
 - A chore can't be removed while it's pinned or ticked, and no two in a home share a name.
 - An invitation lasts two weeks, and works for whoever has its link. Removing a client withdraws the home's unused links.
-- Someone with 100 homes can't add another. A home has up to 120 chores and 10 clients. A chore or a visit takes up to 12 hours, and a chore repeats within 730 days.
+- Someone with 100 homes can't add another. A home has up to 120 chores, 10 clients and 5 visits in a day. A chore or a visit takes up to 12 hours, and a chore repeats within 730 days.
 - A sign-in lasts 30 days.

@@ -32,14 +32,16 @@ test "a client sees what was done and skipped, and what has been waiting longest
 test "past visits come newest first, a page at a time" with test_tabs {
   play(() => {
     home = elm_road().booked()
-    tab = home.open(home.cleaner, "history")
-    expect tab.is_visible("No visit has been finished yet.")
+    empty = home.open(home.cleaner, "history")
+    expect empty.is_visible("No visit has been finished yet.")
+    empty.close()
     for number in 1..=10 {
-      home.start_and_tick(["Bath", "Mop", "Dust", "Beds"])
+      if number == 6 { wait(24h) }
+      home.start_and_tick(["Bath", "Mop", "Dust", "Beds", "Oven"])
       home.cleaner.send(home.finish(note: "{number}"))
     }
 
-    tab.reload()
+    tab = home.open(home.cleaner, "history")
     expect tab.is_visible("Nothing is overdue.")
     expect tab.texts(css(".report .note")) == ["10", "9", "8", "7", "6", "5", "4", "3"]
     tab.click("Older visits")
@@ -64,7 +66,7 @@ test "a home can't have a sixth visit in one day, but can have it the next day" 
     home = elm_road().booked()
     expect finish_until_refused(home) == 5
     expect home.start_and_tick([]) fails e
-      and e.message == "A home can have up to 5 visits in a day. Start this one tomorrow."
+      and e.message == "A home can have up to 5 visits in a day. Keep this one for another day."
     wait(24h)
     expect finish_until_refused(home) == 5
   })

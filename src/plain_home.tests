@@ -68,7 +68,7 @@ data PlainHome {
   today: Int = 1,
   chores: List<PlainChore>,
   visit: PlainVisit? = PlainVisit { day: 1, minutes: 180 },
-  last_report: PlainReport? = none,
+  reports: List<PlainReport> = [],
 }
 
 test "the server agrees with a plain model of a home" (steps: [Step; 40]) {
@@ -167,6 +167,10 @@ fn after_step(take home: PlainHome, step: Step) -> PlainHome? {
       if (try home.visit).begun_on is not none { return none }
       home.visit = none
     }
+    :start
+      if home.visit is some(next)
+        and next.begun_on is none
+        and home.reports.count(it => it.day == min(today, next.day)) == 5 => return none
     :finish => return after_finish(home)
     :tick(job, _) | :unpin(job) if not home.chores.any(it => it.job == job) => return none
     else => home.visit = try visit_after_step(try home.visit, step, today)
@@ -200,11 +204,11 @@ fn visit_after_step(take visit: PlainVisit, step: Step, today: Int) -> PlainVisi
 fn after_finish(take home: PlainHome) -> PlainHome? {
   visit = copy try home.visit
   day = try visit.begun_on
-  home.last_report = PlainReport {
+  home.reports.push(PlainReport {
     day,
     done: home.line().map(it => it.job).filter(it => visit.ticked.has(it)),
     skipped: home.plan(visit.pins, visit.minutes).filter(it => not visit.ticked.has(it)),
-  }
+  })
 
   for edit done in home.chores {
     if not visit.ticked.has(done.job) { continue }
@@ -288,7 +292,7 @@ fn check_screens(home: TestHome, ann: TestClient, model: PlainHome) {
   expect glance.most_overdue?.details.name
     == line.first_where(it => it.due < model.today)?.job.title
 
-  if model.last_report is some(expected) {
+  if model.reports.last() is some(expected) {
     report = ann.send(Server.history.list(home.id, none)).reports[0]
     expect report.day == march(expected.day)
     expect report.done.map(it => it.name) == titles(expected.done)

@@ -1,12 +1,24 @@
 // A visit that's under way.
 part of home
 
+// Each visit leaves a report for good, so without a limit one account could fill the server.
+const max_visits_a_day = 5
+
 pub fn Home.start(edit self, visit_id: Str, now: Moment) {
   claim identical(self, Home { ..old self, visit: @visit })
 
   var visit = @visit_with_id(visit_id)
   if visit.work is none {
-    visit.work = Work { day: min(visit.booking.day, @date_at(now)) }
+    day = min(visit.booking.day, @date_at(now))
+
+    // This is refused now and not at the end, when it would cost the cleaner their ticks.
+    if @latest_visit_days.get(max_visits_a_day - 1) is some(oldest) and oldest >= day {
+      fail calls.invalid(
+        "A home can have up to {max_visits_a_day} visits in a day. Keep this one for another day."
+      )
+    }
+
+    visit.work = Work { day }
   }
 
   @visit = visit
@@ -56,7 +68,7 @@ pub fn Home.finish(edit self, visit_id: Str, note: Note, next_id: Str, now: Mome
     }
   }
 
-  claim identical(self, Home { ..old self, chores: @chores, visit: @visit })
+  claim identical(self, Home { ..old self, chores: @chores, visit: @visit, latest_visit_days: @latest_visit_days })
   claim if succeeds { old @visit is some(ended) and ended.id == visit_id }
   claim if succeeds {
     old @visit is some(ended)
@@ -73,6 +85,8 @@ pub fn Home.finish(edit self, visit_id: Str, note: Note, next_id: Str, now: Mome
   visit = @visit_with_id(visit_id)
   work = work_of(visit)
   finished = Report(@chores, visit, work, note)
+  @latest_visit_days.insert(0, work.day)
+  @latest_visit_days.truncate(max_visits_a_day)
   @chores = @chores.map(it => if work.done_ids.has(it.id) { it.done_on(work.day) } else { it })
   prove every i in 0..@chores.size { @chores[i].id == (old @chores)[i].id }
   @visit = visit.booking.next(@date_at(now)).map(booking => {
