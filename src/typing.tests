@@ -1,6 +1,7 @@
 // The two long texts that a cleaner writes mustn't be lost by a step away from their forms.
-import test_tabs
+import test_tabs { BrowserTab }
 import server/scenarios
+import ./history
 import ./main { play }
 import ./scene { elm_road }
 
@@ -19,5 +20,39 @@ test "a note is still there after going back to tick one more chore" {
     tab.click("Bath")
     tab.click("Finish visit")
     expect tab.value(visit_note) == "The tap leaks."
+  })
+}
+
+type Detour = other_section | all_homes | reload
+
+fn take_detour(tab: BrowserTab, detour: Detour) {
+  match detour {
+    :other_section => tab.click("Chores")
+    :all_homes => tab.click("All homes")
+    :reload => tab.reload()
+  }
+}
+
+test "a note reaches its own visit's report and no other, wherever the cleaner goes meanwhile" {
+  set_time_limit(2m)
+  play(() => {
+    home = elm_road().booked()
+    home.start_and_tick(["Mop"])
+    tab = home.open(home.cleaner, "visit")
+    tab.click("Finish visit")
+    tab.type(visit_note, "The tap leaks.")
+    if each(true, false) { tab.click("Not yet") } else { tab.press("escape") }
+    detour = each(Detour.other_section, :all_homes, :reload)
+    take_detour(tab, detour)
+    if detour is not :reload { tab.back() }
+    tab.click("Finish visit")
+    tab.click("Finish")
+    expect home.cleaner.send(Server.history.list(home.id, none)).reports.map(it => it.note)
+      == ["The tap leaks."]
+
+    tab.click("Start visit")
+    tab.click("Start today")
+    tab.click("Finish visit")
+    expect tab.value(visit_note) == "" and not tab.screen().contains("The tap leaks.")
   })
 }
