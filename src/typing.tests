@@ -8,6 +8,7 @@ import ./scene { elm_road }
 with scenarios, test_tabs
 
 const visit_note = "A note for the client, if you like"
+const home_notes = "Notes, which clients see too"
 
 test "a note is still there after going back to tick one more chore" {
   play(() => {
@@ -54,5 +55,19 @@ test "a note reaches its own visit's report and no other, wherever the cleaner g
     tab.click("Start today")
     tab.click("Finish visit")
     expect tab.value(visit_note) == "" and not tab.screen().contains("The tap leaks.")
+  })
+}
+
+test "a home's unsaved notes aren't dropped by a press on another section" {
+  play(() => {
+    home = elm_road()
+    tab = home.open(home.cleaner, "details")
+    tab.type(home_notes, "The key is in the shed.")
+    tab.click("Chores")
+    tab.click("Keep editing")
+    expect tab.value(home_notes) == "The key is in the shed."
+    tab.click("Chores")
+    tab.click("Leave")
+    expect tab.is_visible("Add a chore")
   })
 }
