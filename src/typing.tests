@@ -71,3 +71,21 @@ test "a home's unsaved notes aren't dropped by a press on another section" {
     expect tab.is_visible("Add a chore")
   })
 }
+
+test "each way off a home's details asks first, until they're saved" {
+  detour = each(Detour.other_section, :all_homes, :reload)
+  play(() => {
+    home = elm_road()
+    tab = home.open(home.cleaner, "details")
+    tab.type(home_notes, "The key is in the shed.")
+
+    // A test's tab says no to the browser's question, and Escape says no to the page's.
+    take_detour(tab, detour)
+    tab.press("escape")
+    expect tab.value(home_notes) == "The key is in the shed."
+
+    tab.click("Save")
+    take_detour(tab, detour)
+    expect tab.is_visible("About this home") == (detour is :reload)
+  })
+}
