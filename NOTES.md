@@ -54,6 +54,7 @@ The brief leaves these open. Each says what the app does today.
 - If the cleaner changes the chores or the length during a visit, the plan follows, and the ticks stay.
 - A visit that's under way can't be canceled or moved to another day. Its start can be undone while nothing is ticked.
 - A note for the client stays on the cleaner's device, even through a sign-out, until it's sent or discarded.
+- Leaving a home's unsaved details asks first. Closing the dialog for a new home, a chore or a booking drops what was typed in it.
 - A finished visit can't be changed. To correct a tick, edit the chore's "Last done".
 - A chore can't be removed while it's pinned or ticked, and no two in a home share a name.
 - An invitation lasts two weeks, and works for whoever has its link. Removing a client withdraws the home's unused links.

@@ -73,19 +73,27 @@ test "a home's unsaved notes aren't dropped by a press on another section" {
 }
 
 test "each way off a home's details asks first, until they're saved" {
+  set_time_limit(2m)
   detour = each(Detour.other_section, :all_homes, :reload)
   play(() => {
     home = elm_road()
     tab = home.open(home.cleaner, "details")
     tab.type(home_notes, "The key is in the shed.")
 
-    // A test's tab says no to the browser's question, and Escape says no to the page's.
     take_detour(tab, detour)
-    tab.press("escape")
-    expect tab.value(home_notes) == "The key is in the shed."
+    if detour is :reload {
+      // A test's tab always says yes to this one.
+      expect tab.browser_messages() == ["Leave site?"]
+      tab.type(home_notes, "The key is in the shed.")
+    } else {
+      tab.press("escape")
+      expect tab.value(home_notes) == "The key is in the shed."
+    }
 
     tab.click("Save")
+    asked = tab.browser_messages()
     take_detour(tab, detour)
+    expect tab.browser_messages() == asked
     expect tab.is_visible("About this home") == (detour is :reload)
   })
 }

@@ -1,6 +1,7 @@
 // A home's address and notes, which its cleaner can edit, and its people.
 import calls
 import editing { Draft }
+import form_state
 import router
 import text_search
 import widgets/combobox { Combobox }
@@ -41,7 +42,15 @@ view Details(home: HomeSummary) {
 view DetailsForm(home: HomeSummary) {
   var draft = Draft.of(home.details)
 
+  // The notes may say where the key is, so they aren't kept on the device, and leaving loses them.
+  task guard_typing {
+    run while form_state.is_dirty("home-details")
+
+    await router.ask_before_leaving("Leave without saving?")
+  }
+
   <form
+    id="home-details"
     edits={edit @draft}
     key={home.id}
     on.submit={

@@ -1,6 +1,8 @@
 // The heading and the tabs that go around each of a home's screens.
+import form_state
 import icons { Icon }
 import router
+import widgets/dialog
 import widgets/tabs
 import ../../src/homes
 import ./layout { Shell }
@@ -15,6 +17,19 @@ table Section | label: Str {
 pub view HomeLayout(home_id: Text, children: view()) at "/homes/{home_id}" in Shell {
   live home = await Server.homes.one(home_id)
   live section = Section.from_name(router.segments().last() else "") else :visit
+
+  // `ask_before_leaving` doesn't cover a move that's made by code.
+  action open(chosen: Section) {
+    skip if running
+
+    if chosen != @section and form_state.is_dirty("home-details") {
+      if not await dialog.confirm("Leave without saving?", accept: "Leave", decline: "Keep editing") {
+        return
+      }
+    }
+
+    router.push("/homes/{home_id}/{chosen.name}")
+  }
 
   <title>"{@home.details.name}: {@section.label}"</title>
   <header class="home-heading">
@@ -31,7 +46,7 @@ pub view HomeLayout(home_id: Text, children: view()) at "/homes/{home_id}" in Sh
     aria-label="Sections"
     items={Section.all}
     selected={@section}
-    on.select={router.push("/homes/{home_id}/{value.name}")}
+    on.select={open(value)}
   >
     view label(item) { {item.label} }
   </tabs.Tabs>
