@@ -40,6 +40,16 @@ test "a client sees what a pin would push out, pins it, and changes their mind" 
   })
 }
 
+test "what a pin pushed out is still shown once the visit is under way" with test_tabs {
+  play(() => {
+    home = elm_road().booked()
+    ann = home.client("ann")
+    ann.send(home.pin("Oven"))
+    home.start_and_tick(["Mop"])
+    expect home.open(ann, "visit").is_visible("Pushed out “Dust” and “Beds”")
+  })
+}
+
 test "pins may fill a visit exactly, but not go a minute over" {
   play(() => {
     home = elm_road().booked()
