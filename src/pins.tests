@@ -40,13 +40,22 @@ test "a client sees what a pin would push out, pins it, and changes their mind" 
   })
 }
 
-test "what a pin pushed out is still shown once the visit is under way" with test_tabs {
+type Stage = booked | time_has_come | under_way
+
+test "everyone is shown what a pin pushed out, at each stage of a visit" with test_tabs {
+  set_time_limit(2m)
   play(() => {
     home = elm_road().booked()
     ann = home.client("ann")
     ann.send(home.pin("Oven"))
-    home.start_and_tick(["Mop"])
-    expect home.open(ann, "visit").is_visible("Pushed out “Dust” and “Beds”")
+    match each(Stage.booked, :time_has_come, :under_way) {
+      :booked => {}
+      :time_has_come => wait(1h)
+      :under_way => home.start_and_tick(["Mop"])
+    }
+
+    tab = home.open(if each(true, false) { ann } else { home.cleaner }, "visit")
+    expect tab.is_visible("Pushed out “Dust” and “Beds”")
   })
 }
 
