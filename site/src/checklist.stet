@@ -3,6 +3,7 @@ import ../../src/homes { HomeSummary }
 import ../../src/next_visit { NextVisit, VisitChore }
 import ../../src/visits
 import ./chore_parts { ChoreFacts, PinnedBadge, RoomIcon }
+import ./pin_row { PushedOut }
 
 pub view Checklist(home: HomeSummary, visit: NextVisit) {
   <div class="halves">
@@ -50,6 +51,7 @@ view TickRow(home: HomeSummary, visit_id: Text, item: VisitChore) {
       <span class="words">
         <b>{@chore.details.name}</b>
         <ChoreFacts chore={@chore} is_done={@is_done}/>
+        if item.is_pinned { <PushedOut names={item.pushes_out}/> }
       </span>
       if item.is_pinned { <PinnedBadge/> }
     </label>

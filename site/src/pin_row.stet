@@ -11,7 +11,11 @@ pub view PinRow(home_id: Text, visit: NextVisit, item: VisitChore, ...li) {
     <div class="words">
       <b>{item.chore.details.name}</b>
       <ChoreFacts chore={item.chore}/>
-      if cost(item, visit) is some(sentence) { <small class="cost">{sentence}</small> }
+      if item.is_pinned {
+        <PushedOut names={item.pushes_out}/>
+      } else if cost(item, visit) is some(sentence) {
+        <small class="cost">{sentence}</small>
+      }
     </div>
     if not visit.has_started {
       <PinButton home_id={home_id} visit_id={visit.id} item={item}/>
@@ -21,12 +25,17 @@ pub view PinRow(home_id: Text, visit: NextVisit, item: VisitChore, ...li) {
   </li>
 }
 
+pub view PushedOut(names: [Text]) {
+  <small class="cost paid">"Pushed out {in_words(names)}"</small>
+}
+
+fn in_words(names: [Text]) -> Text { if names.is_empty() { "nothing" } else { quoted_list(names) } }
+
+// What pinning a chore would cost, or why it can't be pinned.
 fn cost(item: VisitChore, visit: NextVisit) -> Text? {
-  names = if item.pushes_out.is_empty() { "nothing" } else { quoted_list(item.pushes_out) }
-  if item.is_pinned { return "Pushed out {names}" }
   if visit.has_started or visit.planned.has(item) { return none }
   match item.pin_refusal {
-    none => "Would push out {names}"
+    none => "Would push out {in_words(item.pushes_out)}"
     some(:too_many) => none  // That's said once, above the list.
     some(refusal) => refusal.reason()
   }
