@@ -26,11 +26,15 @@ spec fn known_to(user: User, db: State, home_id: Str) -> Home? {
   if home.client_ids.has(user.id) { Home { ..home, invitations: [] } } else { none }
 }
 
-// They may differ in every other home, in this one's invitations if the user is its client, and in
-// whether it even exists if they're a stranger.
+// They may differ in every other home and its people's names, in this one's invitations if the user
+// is its client, and in whether it even exists if they're a stranger.
 spec fn look_alike(user: User, db: State, other: State, home_id: Str) -> Bool {
-  identical(db.names, other.names)
-    and identical(known_to(user, db, home_id), known_to(user, other, home_id))
+  known = known_to(user, db, home_id)
+  identical(known, known_to(user, other, home_id))
+    and if known is some(home) {
+      db.names.row(home.cleaner_id) == other.names.row(home.cleaner_id)
+        and every id in home.client_ids { db.names.row(id) == other.names.row(id) }
+    }
 }
 
 spec fn opens_door(db: State, home_id: Str, code: Str, now: Moment) -> Bool {
