@@ -23,7 +23,11 @@ pub view HomeLayout(home_id: Text, children: view()) at "/homes/{home_id}" in Sh
     skip if running
 
     if chosen != @section and form_state.is_dirty("home-details") {
-      if not await dialog.confirm("Leave without saving?", accept: "Leave", decline: "Keep editing") {
+      if not await dialog.confirm(
+        "Leave without saving?",
+        accept: "Leave",
+        decline: "Keep editing",
+      ) {
         return
       }
     }

@@ -29,7 +29,9 @@ pub view PushedOut(names: [Text]) {
   <small class="cost paid">"Pushed out {in_words(names)}"</small>
 }
 
-fn in_words(names: [Text]) -> Text { if names.is_empty() { "nothing" } else { quoted_list(names) } }
+fn in_words(names: [Text]) -> Text {
+  if names.is_empty() { "nothing" } else { quoted_list(names) }
+}
 
 // What pinning a chore would cost, or why it can't be pinned.
 fn cost(item: VisitChore, visit: NextVisit) -> Text? {

@@ -40,7 +40,9 @@ pub data Home {
   invitations: List<Invitation> = [],
   chores: List<Chore> = [],  // In the order that they were added.
   visit: Visit? = none,      // The next one. Only one is booked at a time.
-  latest_visit_days: List<Date> = [],  // Those of the last few that were finished, newest first.
+
+  // The days of the last few that were finished, newest first.
+  latest_visit_days: List<Date> = [],
 }
 
 pub fn Home.date_at(self, now: Moment) -> Date { calendar.date_at(@details.zone, now) }

@@ -68,7 +68,13 @@ pub fn Home.finish(edit self, visit_id: Str, note: Note, next_id: Str, now: Mome
     }
   }
 
-  claim identical(self, Home { ..old self, chores: @chores, visit: @visit, latest_visit_days: @latest_visit_days })
+  claim identical(self, Home {
+    ..old self,
+    chores: @chores,
+    visit: @visit,
+    latest_visit_days: @latest_visit_days,
+  })
+
   claim if succeeds { old @visit is some(ended) and ended.id == visit_id }
   claim if succeeds {
     old @visit is some(ended)
