@@ -33,6 +33,14 @@ export query list(user: User, db: State, now: Now, home_id: Text) -> List<Listed
 }
 
 export mutation add(user: User, edit db: State, edit tx: Tx, home_id: Text, details: ChoreDetails) {
+  claim if succeeds {
+    (old db).saved_home(home_id) is some(was)
+      and db.saved_home(home_id) is some(saved)
+      and saved.chores.last() is some(added)
+      and added.details == details
+      and identical(saved.chores[..], was.chores + [added])
+  }
+
   var home = access.home_for(db, user, home_id, :manage)
   home.add_chore(tx.new_id(), details, tx.now)
   db.save_home(home_id, home)
@@ -63,6 +71,13 @@ export mutation remove(
   seen: Seen<ChoreDetails>,
 ) {
   claim if succeeds { db.has_same_pins(old db, home_id) }
+
+  // `State.rules` lets any one chore go, so this says which.
+  claim if succeeds {
+    (old db).saved_home(home_id) is some(was)
+      and db.saved_home(home_id) is some(saved)
+      and identical(saved.chores, was.chores.filter(it => it.id != chore_id))
+  }
 
   var home = access.home_for(db, user, home_id, :manage)
   seen.check_unchanged(home.chore(chore_id).details)

@@ -69,6 +69,12 @@ pub spec fn State.has_same_pins(self, before: State, id: Str) -> Bool {
   home.visit?.pins == was.visit?.pins
 }
 
+pub spec fn State.has_same_ticks(self, before: State, id: Str) -> Bool {
+  (some(was), some(visit)) =
+    (before.saved_home(id)?.visit, @saved_home(id)?.visit) else return false
+  every chore_id: Text { visit.is_ticked(chore_id) == was.is_ticked(chore_id) }
+}
+
 pub fn State.add_report(edit self, home_id: Str, report: Report) {
   @reports.insert((home_id, report.visit_id), Private(home_id, report))
 }

@@ -24,7 +24,9 @@ export mutation rebook(
   change: Edit<Booking>,
 ) -> Booking {
   claim if succeeds {
-    db.has_same_chores(old db, home_id) and db.has_same_pins(old db, home_id)
+    db.has_same_chores(old db, home_id)
+      and db.has_same_pins(old db, home_id)
+      and db.has_same_ticks(old db, home_id)
   }
 
   var home = access.home_for(db, user, home_id, :manage)
@@ -56,6 +58,10 @@ export mutation cancel(
 
 export mutation start(user: User, edit db: State, edit tx: Tx, home_id: Text, visit_id: Text) {
   claim if succeeds { db.has_same_chores(old db, home_id) }
+  claim if succeeds { db.has_same_ticks(old db, home_id) }
+
+  // This is what locks the pins before the booked time.
+  claim if succeeds { db.saved_home(home_id)?.visit?.work is not none }
 
   var home = access.home_for(db, user, home_id, :manage)
   home.start(visit_id, tx.now)
@@ -64,6 +70,7 @@ export mutation start(user: User, edit db: State, edit tx: Tx, home_id: Text, vi
 
 export mutation undo_start(user: User, edit db: State, home_id: Text, visit_id: Text) {
   claim if succeeds { db.has_same_chores(old db, home_id) }
+  claim if succeeds { db.has_same_ticks(old db, home_id) }
 
   var home = access.home_for(db, user, home_id, :manage)
   home.undo_start(visit_id)
@@ -103,6 +110,17 @@ export mutation finish(
       and visit.work is some(work)
       and db.saved_report(home_id, visit_id) is some(saved)
       and saved.is_true_to(was.chores, visit, work)
+  }
+
+  // A chore that was done doesn't stay overdue.
+  claim if succeeds {
+    (old db).saved_home(home_id) is some(was)
+      and was.visit?.work is some(work)
+      and db.saved_home(home_id) is some(saved)
+      and saved.chores.size == was.chores.size
+      and every i, chore in was.chores {
+        if work.done_ids.has(chore.id) { identical(saved.chores[i], chore.done_on(work.day)) }
+      }
   }
 
   var home = access.home_for(db, user, home_id, :manage)
