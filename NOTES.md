@@ -4,12 +4,16 @@
 
 The brief leaves these open. Each says what the app does today.
 
+- **Should the plan be fixed once a visit is under way?** It isn't: it follows the cleaner's changes to the chores or the length, and the ticks stay. So adding a long, overdue chore can move ticked ones out of the plan, and what's done and what's still planned can then come to more than the booked minutes. And a visit that's finished late can report as skipped a chore that was added after its day. The alternative is to save the plan at Start, and offer later chores only as extras.
+- **What should become of a visit that nobody finishes?** It stays the next visit, with its pins locked, so clients can't pin for the following week. If the cleaner presses Start on it a week later, that day's work is dated a week back, and Finish books a visit for today, whose time may have passed. The alternatives are to ask which day is meant, or to move a missed visit on by itself.
+- **How much may one account save?** A past visit is kept as long as its home, and a home can have five in a day. With 100 of the largest homes that's about 25 MB a day, and anyone can make more accounts. The alternatives are to drop old visits, or to approve cleaners.
+- **Should a client's leaving withdraw the home's unused links, as a removal does?** It doesn't, since they may be other people's. So someone who was sent two can leave, and come back with the second unless the cleaner withdraws it.
 - **Is "most overdue" counted in days, or against how often a chore is done?** In days past its due date. By the other measure a weekly chore would overtake a skipped monthly one, which would then lose its place.
 - **Should spare time go to chores that aren't due yet?** It does, soonest due first, since the time is paid for.
-- **When does a visit start?** At its booked time, or when the cleaner presses Start if that's earlier. If the cleaner moves a missed visit to a later time, changes the home to a time zone where that time hasn't come, or undoes an early start, it hasn't started, and pins open again.
+- **When does a visit start?** At its booked time, or when the cleaner presses Start if that's earlier. If the cleaner moves a missed visit to a later time, changes the home to a time zone where that time hasn't come, or undoes an early start, it hasn't started, and pins open again. The alternative is a lock that never lifts, which would leave a postponed visit with its old pins.
 - **How many is "a few" pins?** Three for a visit, shared by everyone in the home.
 - **Does a skipped pin carry over?** No. The visit's report shows that it was skipped, and the client can pin it again.
-- **What if a chore is added after a visit's day, and ticked when that visit is finished late?** It counts as done on the day it was added. The visit's own day could make it more overdue than it was, and put it ahead of a skipped chore.
+- **What if a chore is added after a visit's day, and ticked when that visit is finished late?** If it has no "Last done", it counts as done on the day it was added. The visit's own day could make it more overdue than it was, and put it ahead of a skipped chore.
 - **Is anyone in charge?** No. Anyone can join, and whoever adds a home is its cleaner.
 
 ## Rules that always hold
@@ -50,13 +54,12 @@ The brief leaves these open. Each says what the app does today.
 - The next visit counts days overdue to its own day. The other screens count to today. Both go by the home's time zone, which starts as that of the cleaner's device.
 - A home has one visit booked at a time, for today or later. Visits to different homes may overlap.
 - Finishing a repeating visit books the next on the same weekday, counting from the booked day, and leaving out days that have passed.
-- Ticked chores count as done on the booked day, or on the day of an early start. A chore that was last done after that day keeps its date, and a new one is never dated before it was added. Chores outside the plan can be ticked too.
-- If the cleaner changes the chores or the length during a visit, the plan follows, and the ticks stay.
+- Ticked chores count as done on the booked day, or on the day of an early start. A chore that was last done after that day keeps its date, and one that has never been done isn't dated before it was added. Chores outside the plan can be ticked too.
 - A visit that's under way can't be canceled or moved to another day. Its start can be undone while nothing is ticked.
 - A note for the client stays on the cleaner's device, even through a sign-out, until it's sent or discarded.
 - Leaving a home's unsaved details asks first. Closing the dialog for a new home, a chore or a booking drops what was typed in it.
 - A finished visit can't be changed. To correct a tick, edit the chore's "Last done".
 - A chore can't be removed while it's pinned or ticked, and no two in a home share a name.
-- An invitation lasts two weeks, and works for whoever has its link. Removing a client withdraws the home's unused links.
-- Someone with 100 homes can't add another. A home has up to 120 chores, 10 clients and 5 visits in a day. A chore or a visit takes up to 12 hours, and a chore repeats within 730 days.
-- A sign-in lasts 30 days.
+- An invitation lasts two weeks, and works for whoever has its link. Removing a client withdraws the home's unused links, even if they have just left.
+- Someone with 100 homes can't add another, but can still accept an invitation. A home has up to 120 chores, 10 clients and 5 visits in a day. A chore or a visit takes up to 12 hours, and a chore repeats within 730 days.
+- A sign-in lasts 30 days, even if it's in use.

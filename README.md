@@ -15,7 +15,7 @@ Open http://127.0.0.1:8081 and create an account, with the code that's printed i
 The numbers are those of the rules in [NOTES.md](NOTES.md).
 
 **Proved of the plan (1, 2),** for any home that can be saved:
-- It never runs over the booked minutes, and has no chore twice.
+- It never runs over the booked minutes, and has no chore twice. That doesn't count ticked chores that are outside the plan, or that an edit has moved out of it.
 - Every pinned chore is in it. They come first, and then the others, most overdue first. A tie goes to the one that was added first.
 - A chore is only left out if the pins, and the chores that are at least as overdue, leave it no room.
 - The next visit's screen and the list of homes are sent the plan for that home's saved chores, pins and minutes. A report has the ticked chores as done, and the rest of that plan as skipped.
@@ -25,27 +25,30 @@ The numbers are those of the rules in [NOTES.md](NOTES.md).
 - No mutation makes the pins too long for their visit, or leaves one on a chore that has gone. Moving or shortening a visit, or editing or removing a chore, never drops a pin to make room. That the homes which a new release starts with have pins that fit is checked as it starts. That a new chore's id is unused is checked on every call.
 - Until its visit starts, a home takes any pin on one of its chores that fits and isn't a fourth. That the page's request gets through to it is only tested.
 - A new pin is only saved if the chores that leave the visit are just those that the request named.
-- A chore that would be planned if there were no pins is either still planned, or sent beside a pin that pushed it out. No pin is blamed for a chore that's planned.
-- No mutation changes a visit's pins once its start time has come, or while it's under way. A new visit has none, apart from one in a new home, such as the sample. The cleaner can still cancel or postpone a visit, as NOTES.md says.
+- A chore that would be planned if there were no pins is either still planned, or sent beside a pin that pushed it out. No chore is beside two pins, and no pin is blamed for one that's planned.
+- No mutation changes a visit's pins once its start time has come, or once the cleaner has pressed Start. A new visit has none, apart from one in a new home, such as the sample. The cleaner can still cancel a visit, or reopen its pins by postponing it, changing the zone or undoing an early start.
 - The start time is worked out again whenever the booked day, the time or the home's zone changes. Turning those three into a moment is only tested. If a later release has new rules for a zone, a visit that's already booked keeps its old moment until the booking or the home's details are saved again.
 
 **Proved of skipped chores (6):**
 - Finishing or canceling a visit leaves each chore that wasn't ticked just as it was, and no chore gets ahead of it, ties included.
 - Booking, moving, starting, ticking and pinning change no chore. Nor does adding, editing or removing one chore change another.
+- Starting a visit, moving it and undoing its start lose no tick, and finishing it dates each ticked chore.
 
 **Proved of who may change what (8, 9),** for every mutation:
 - Only a home's cleaner changes it or adds a report, except that clients can pin and leave, and someone can join by using up an invitation that hasn't expired.
+- Someone who leaves or is removed is no longer a client. A withdrawn link is gone, and so is every link after a removal.
 - A visit's report never changes, and is only deleted with its home.
 
 **Proved of who is told what (7),** for today's queries and mutations that name a home:
 - A stranger, or another home's client, gets the same reply or refusal whatever is in a home, and whether or not it exists. A working invitation code is the one exception: it shows the names of the home and its cleaner, and lets them join.
+- Apart from that, no reply depends on the name of anyone who isn't in the home.
 - What a client is sent doesn't depend on the home's invitations, unless they already have a working code.
 - The list of homes has just the user's own, and a page of past visits has only that home's reports. That their order and paging give nothing away is only tested. So are the replies to adding a home, and to the calls about accounts.
 - These proofs say nothing of timing or of panics. That inviting someone doesn't copy the code to where a client could read it is proved, but it isn't of the other mutations.
 
 **Checked on every save,** as well as proved: the rules in src/state.stet.
 
-**Only tested:** everything else. That includes the whole page, repeat bookings, the day on which a visit counts as done, the limits on homes, chores and clients, and that the cleaner's valid requests are accepted. One test compares the server with a plain model of a home, and three compare all that outsiders are sent when a secret changes. Others try races, stale screens, lost replies and restarts. The proofs trust Stet's store and sign-in, and the way that it sends a reply.
+**Only tested:** everything else. That includes the whole page, repeat bookings, the day on which a visit counts as done, the limits on homes, chores, clients and visits in a day, and that the cleaner's valid requests are accepted. One test compares the server with a plain model of a home, and three compare all that outsiders are sent when a secret changes. Others try races, stale screens, lost replies and restarts. The proofs trust Stet's store and sign-in, and the way that it sends a reply.
 
 ## Reading the code
 
@@ -61,9 +64,9 @@ The numbers are those of the rules in [NOTES.md](NOTES.md).
 | site/src/ | The page, which starts in app.stet |
 | share/ | Words and limits that both sides use |
 
-Run `stet accept` after changing a saved type.
+Run `stet accept` after changing a saved type. An earlier release may then refuse the data, so back it up before you deploy.
 
-The page uses Stet's look, data_table, dialog, menus, tabs, toasts, tooltips, combobox, avatar and icons. A visit's chores are plain lists and not a data_table, since their order is the plan and mustn't be sorted. Common chores are buttons and not a combobox, so that a cleaner sees which ones a home still lacks.
+The page uses Stet's look, data_table, dialog, menus, tabs, toasts, tooltips, combobox, avatar, drafts and icons. A visit's chores are plain lists and not a data_table, since their order is the plan and mustn't be sorted. Common chores are buttons and not a combobox, so that a cleaner sees which ones a home still lacks.
 
 ## Putting it online
 Stet's pages are experimental.
