@@ -98,10 +98,6 @@ proof fn stays_out(queue: [Chore], pins: [Text], booked: Int, chore_id: Text, co
   if pins.size > count {
     earlier = pins[..pins.size - 1]
     stays_out(queue, earlier, booked, chore_id, count)
-    prove every later in count..pins.size {
-      includes(visit_with(queue, earlier[..later], booked), chore_id)
-        == includes(visit_with(queue, pins[..later], booked), chore_id)
-    }
 
     prove includes(out_since(queue, pins, booked, count), chore_id)
       == (includes(out_since(queue, earlier, booked, count), chore_id)
@@ -126,15 +122,11 @@ proof fn an_earlier_pin_answers(
   claim any pin in pins { includes(blamed_on(queue, pins, booked, pin), chore_id) }
 
   prove not includes(visit_with(queue, pins[..count], booked), chore_id)
-  prove count > 0
 
   at = count - 1
   if includes(visit_with(queue, pins[..at], booked), chore_id) {
     if pins[..at].has(pins[at]) { same_pins_same_line(queue, pins[..at], pins[..count]) }
-    prove not pins[..at].has(pins[at])
-    prove pins.find_where(id => id == pins[at]) == at
     stays_out(queue, pins, booked, chore_id, at)
-    prove includes(blamed_on(queue, pins, booked, pins[at]), chore_id)
   } else {
     an_earlier_pin_answers(queue, pins, booked, chore_id, at)
   }
