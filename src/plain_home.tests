@@ -39,6 +39,7 @@ type Days = Int where 0 <= it <= 10
 type Step =
   | add(Job)
   | resize(Job, Length)
+  | redate(Job, Days)
   | remove(Job)
   | pin(Job)
   | unpin(Job)
@@ -51,17 +52,21 @@ type Step =
   | pass(Days)
 
 // `since` is the day that it was last done, or else added.
-data PlainChore { job: Job, minutes: Int, since: Int, due: Int }
+data PlainChore { job: Job, minutes: Minutes, since: Int, due: Int }
+
+// A line of the checklist, as it was when Start was pressed.
+data PlainLine { chore: PlainChore, pushed_out: List<Job> }
 
 data PlainVisit {
   day: Int,
   minutes: Int,
   pins: List<Job> = [],
   begun_on: Int? = none,
+  checklist: List<PlainLine> = [],
   ticked: List<Job> = [],
 }
 
-data PlainReport { day: Int, done: List<Job>, skipped: List<Job> }
+data PlainReport { day: Int, done: List<(Text, Minutes)>, skipped: List<(Text, Minutes)> }
 
 // Days are counted from March 1. It's always just after 09:00, and visits are at 10:00.
 data PlainHome {
@@ -83,6 +88,12 @@ test "they agree on a visit that's finished weeks late, with a chore that was ad
     :pin(:windows), :pin(:beds), :pass(10), :pass(10), :pass(10), :add(:oven),
     :start, :tick(:oven, true), :finish,
   ])
+}
+
+test "whatever is done to a home during a visit, they agree on its plan" (steps: [Step; 12]) {
+  set_time_limit(5m)
+  before: List<Step> = [:pin(:oven), :pin(:beds), :start, :tick(:bath, true), :tick(:beds, true)]
+  compare(before + steps[..] + [Step.finish])
 }
 
 fn compare(steps: [Step]) {
@@ -139,6 +150,15 @@ fn PlainHome.cost(self, visit: PlainVisit, job: Job) -> List<Job> {
   plans[at].filter(it => plans.find_last_where(planned => planned.has(it)) == at)
 }
 
+// The plan, with what each pin pushed out. Only before Start is it worked out afresh.
+fn PlainHome.checklist(self, visit: PlainVisit) -> List<PlainLine> {
+  if visit.begun_on is not none { return visit.checklist }
+  @plan(visit.pins, visit.minutes).map(job => PlainLine {
+    chore: @chores.first_where(it => it.job == job) else never,
+    pushed_out: if visit.pins.has(job) { @cost(visit, job) } else { [] },
+  })
+}
+
 fn PlainVisit.has_started(self, today: Int) -> Bool { today > @day or @begun_on is not none }
 
 // Returns none if the step should be refused.
@@ -154,8 +174,18 @@ fn after_step(take home: PlainHome, step: Step) -> PlainHome? {
       at = try home.chores.find_where(it => it.job == job)
       home.chores[at].minutes = length.minutes
     }
+    :redate(job, days) => {
+      at = try home.chores.find_where(it => it.job == job)
+      home.chores[at].since = today - 3 * days
+      home.chores[at].due = today - 3 * days + 7
+    }
     :remove(job) => {
-      if home.visit is some(visit) and visit.ticked.has(job) { return none }
+      if edit home.visit is some(visit) {
+        if visit.ticked.has(job) { return none }
+        visit.checklist.retain(it => it.chore.job != job)
+        for edit line in visit.checklist { line.pushed_out.retain(it => it != job) }
+      }
+
       at = try home.chores.find_where(it => it.job == job)
       home.chores.remove(at)
     }
@@ -167,16 +197,26 @@ fn after_step(take home: PlainHome, step: Step) -> PlainHome? {
       if (try home.visit).begun_on is not none { return none }
       home.visit = none
     }
-    :start
-      if home.visit is some(next)
-        and next.begun_on is none
-        and home.reports.count(it => it.day == min(today, next.day)) == 5 => return none
+    :start => return after_start(home)
     :finish => return after_finish(home)
     :tick(job, _) | :unpin(job) if not home.chores.any(it => it.job == job) => return none
     else => home.visit = try visit_after_step(try home.visit, step, today)
   }
 
-  if home.visit is some(visit) and not home.can_hold(visit.pins, visit.minutes) { return none }
+  if home.visit is some(visit) {
+    if not home.can_hold(visit.pins, visit.minutes) { return none }
+    if home.checklist(visit).sum(it => it.chore.minutes) > visit.minutes { return none }
+  }
+
+  home
+}
+
+fn after_start(take home: PlainHome) -> PlainHome? {
+  visit = copy try home.visit
+  if visit.begun_on is not none { return home }
+  day = min(home.today, visit.day)
+  if home.reports.count(it => it.day == day) == 5 { return none }
+  home.visit = PlainVisit { ..visit, begun_on: day, checklist: home.checklist(visit) }
   home
 }
 
@@ -189,7 +229,6 @@ fn visit_after_step(take visit: PlainVisit, step: Step, today: Int) -> PlainVisi
       visit.day = today + days
       visit.minutes = length.minutes
     }
-    :start => visit.begun_on = visit.begun_on else min(today, visit.day)
     :undo_start if visit.ticked.is_empty() => visit.begun_on = none
     :tick(job, is_done) if visit.begun_on is not none => {
       visit.ticked.retain(it => it != job)
@@ -204,10 +243,17 @@ fn visit_after_step(take visit: PlainVisit, step: Step, today: Int) -> PlainVisi
 fn after_finish(take home: PlainHome) -> PlainHome? {
   visit = copy try home.visit
   day = try visit.begun_on
+  planned = visit.checklist.map(it => it.chore)
+  at_start = home.chores.map(now => planned.first_where(it => it.job == now.job) else now)
   home.reports.push(PlainReport {
     day,
-    done: home.line().map(it => it.job).filter(it => visit.ticked.has(it)),
-    skipped: home.plan(visit.pins, visit.minutes).filter(it => not visit.ticked.has(it)),
+    done: at_start
+      .filter(it => visit.ticked.has(it.job))
+      .sorted_by(it => it.due)
+      .map(it => (Text(it.job.title), it.minutes)),
+    skipped: planned
+      .filter(it => not visit.ticked.has(it.job))
+      .map(it => (Text(it.job.title), it.minutes)),
   })
 
   for edit done in home.chores {
@@ -233,7 +279,12 @@ fn is_accepted(home: TestHome, ann: TestClient, step: Step, today: Int) -> Bool 
   (id, rosa) = (home.id, home.cleaner)
   visit = rosa.send(Server.next_visit.show(id))
   (visit_id, booking) = (visit?.id else "", visit?.booking else on_day(1))
-  if step is :resize(job, _) | :remove(job) | :pin(job) | :unpin(job) | :tick(job, _) {
+  if step is :resize(job, _)
+      | :redate(job, _)
+      | :remove(job)
+      | :pin(job)
+      | :unpin(job)
+      | :tick(job, _) {
     // The page has no button for a chore that has gone.
     if not home.chores().any(it => it.details.name == job.title) { return false }
   }
@@ -252,6 +303,11 @@ fn is_accepted(home: TestHome, ann: TestClient, step: Step, today: Int) -> Bool 
       was = home.chore(job.title)
       change = Edit.of(was.details, ChoreDetails { ..was.details, minutes: length.minutes })
       rosa.post_call(Server.chores.update(id, was.id, change))
+    }
+    :redate(job, days) => {
+      was = home.chore(job.title)
+      redated = ChoreDetails { ..was.details, last_done: march(today - 3 * days) }
+      rosa.post_call(Server.chores.update(id, was.id, Edit.of(was.details, redated)))
     }
     :remove(job) => {
       was = home.chore(job.title)
@@ -295,22 +351,34 @@ fn check_screens(home: TestHome, ann: TestClient, model: PlainHome) {
   if model.reports.last() is some(expected) {
     report = ann.send(Server.history.list(home.id, none)).reports[0]
     expect report.day == march(expected.day)
-    expect report.done.map(it => it.name) == titles(expected.done)
-    expect report.skipped.map(it => it.name) == titles(expected.skipped)
+    expect report.done.map(it => (it.name, it.minutes)) == expected.done
+    expect report.skipped.map(it => (it.name, it.minutes)) == expected.skipped
   }
 
   reply = ann.send(Server.next_visit.show(home.id))
   expect reply?.booking.day == model.visit.map(it => march(it.day))
   (some(shown), some(visit)) = (reply, model.visit) else return
-  planned = model.plan(visit.pins, visit.minutes)
+  checklist = model.checklist(visit)
+  planned = checklist.map(it => it.chore.job)
   expect shown.has_started == visit.has_started(model.today) and shown.planned.size == planned.size
-  expect glance.planned.map(it => Text(it.details.name)) == titles(planned)
+  expect glance.planned.map(it => (it.details.name, it.details.minutes))
+    == checklist.map(it => (it.chore.job.title, it.chore.minutes))
   expect glance.pinned == titles(planned[..visit.pins.size])
 
-  jobs = planned + line.map(it => it.job).filter(it => not planned.has(it))
+  chores_shown = checklist.map(it => it.chore) + line.filter(it => not planned.has(it.job))
   rows = shown.planned + shown.left_out
-  expect rows.map(it => (it.chore.details.name, it.is_pinned, it.is_done, it.pushes_out))
-    == jobs.map(
-      it => (it.title, visit.pins.has(it), visit.ticked.has(it), titles(model.cost(visit, it)))
-    )
+  expect rows.map(it => (it.chore.details.name, it.chore.details.minutes, it.chore.days_overdue))
+    == chores_shown.map(it => (it.job.title, it.minutes, visit.day - it.due))
+
+  for i, row in rows {
+    job = chores_shown[i].job
+    cost = if visit.begun_on is none {
+      model.cost(visit, job)
+    } else {
+      checklist.get(i)?.pushed_out else []
+    }
+
+    expect (row.is_pinned, row.is_done, row.pushes_out)
+      == (visit.pins.has(job), visit.ticked.has(job), titles(cost))
+  }
 }
