@@ -31,14 +31,10 @@ pub fn suggest(queue: [Chore], pins: [Text], booked: Minutes) -> List<Chore> {
   claim every chore in result { queue.has(chore) }
   claim if queue.all_distinct(it => it.id) { result.all_distinct(it => it.id) }
 
-  first = fill(pinned(queue, pins), booked)
   others = queue.filter(it => not pins.has(it.id))
-  rest = fill(others, booked - total_minutes(first))
   proof taken_from_both(wanted, others, booked)
-  prove identical(first[..], taken_in_turn(wanted, booked))
-  prove identical(pins_first(queue, pins), wanted + others)
-  prove identical(visit_with(queue, pins, booked), first + rest)
-  first + rest
+  proof if total_minutes(wanted) <= booked { all_are_taken(wanted, booked) }
+  fill(pinned(queue, pins) + others, booked)
 }
 
 // Takes each chore in turn. One that's too long is passed over, so that a shorter one can use the
