@@ -4,7 +4,6 @@
 
 The brief leaves these open. Each says what the app does today.
 
-- **Should the plan be fixed once a visit is under way?** It isn't: it follows the cleaner's changes to the chores or the length, and the ticks stay. So adding a long, overdue chore can move ticked ones out of the plan, and what's done and what's still planned can then come to more than the booked minutes. And a visit that's finished late can report as skipped a chore that was added after its day. The alternative is to save the plan at Start, and offer later chores only as extras.
 - **What should become of a visit that nobody finishes?** It stays the next visit, with its pins locked, so clients can't pin for the following week. If the cleaner presses Start on it a week later, that day's work is dated a week back, and Finish books a visit for today, whose time may have passed. The alternatives are to ask which day is meant, or to move a missed visit on by itself.
 - **How much may one account save?** A past visit is kept as long as its home, and a home can have five in a day. With 100 of the largest homes that's about 25 MB a day, and anyone can make more accounts. The alternatives are to drop old visits, or to approve cleaners.
 - **Should a client's leaving withdraw the home's unused links, as a removal does?** It doesn't, since they may be other people's. So someone who was sent two can leave, and come back with the second unless the cleaner withdraws it.
@@ -32,7 +31,7 @@ The brief leaves these open. Each says what the app does today.
 ### Visits
 
 1. A suggested visit never runs over the booked minutes.
-2. Pinned chores come first, and then the others, most overdue first. A chore is only left out if it doesn't fit in the time that's left.
+2. Until Start is pressed, pinned chores come first, and then the others, most overdue first. A chore is only left out if it doesn't fit in the time that's left.
 3. A pin that wouldn't fit is refused. So is any other change that would make the pins too long for the visit.
 4. Every chore that the pins push out is shown beside the pin that pushed it out.
 5. Nobody can change the pins once the visit has started.
@@ -43,6 +42,11 @@ The brief leaves these open. Each says what the app does today.
 7. People see only their own homes. To anyone else, a home looks as if it didn't exist.
 8. Only a home's cleaner can change the home, its chores or its visits.
 9. Nobody becomes a client without an invitation from the cleaner, and each invitation works once.
+
+### Starting a visit
+
+10. Once Start is pressed, nothing enters the plan, only a removed chore leaves it, and it never runs over the booked minutes.
+11. A report calls a chore skipped only if it was in the plan at Start.
 
 ## Other rules that a user would notice
 
@@ -55,7 +59,9 @@ The brief leaves these open. Each says what the app does today.
 - A home has one visit booked at a time, for today or later. Visits to different homes may overlap.
 - Finishing a repeating visit books the next on the same weekday, counting from the booked day, and leaving out days that have passed.
 - Ticked chores count as done on the booked day, or on the day of an early start. A chore that was last done after that day keeps its date, and one that has never been done isn't dated before it was added. Chores outside the plan can be ticked too.
-- A visit that's under way can't be canceled or moved to another day. Its start can be undone while nothing is ticked.
+- Start fixes the plan's chores, their order, their minutes and days overdue, and what each pin pushed out, on every screen and in the report. A new name or room shows at once, and other edits to a planned chore count from the next visit.
+- A chore that's added after Start goes under "If there's time". One that's removed leaves the plan and the lists beside the pins, and nothing takes its place.
+- A visit that's under way can't be canceled, moved to another day or made shorter than its plan. Its pinned chores have to fit at their edited minutes too. Its start can be undone while nothing is ticked, and the plan then follows the chores again.
 - A note for the client stays on the cleaner's device, even through a sign-out, until it's sent or discarded.
 - Leaving a home's unsaved details asks first. Closing the dialog for a new home, a chore or a booking drops what was typed in it.
 - A finished visit can't be changed. To correct a tick, edit the chore's "Last done".

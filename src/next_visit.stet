@@ -47,7 +47,7 @@ fn describe_visit(home: Home, visit: Visit, now: Moment) -> NextVisit {
   claim result.planned.sum(it => it.chore.details.minutes) <= result.booking.minutes
 
   queue = most_overdue_first(home.chores)
-  planned = plan.suggest(queue, visit.pins, visit.booking.minutes)
+  planned = visit.chores_to_do(queue)
   NextVisit {
     id: visit.id,
     booking: visit.booking,

@@ -67,14 +67,14 @@ fn glance(home: Home, summary: HomeSummary, today: Date) -> Glance {
   claim is_true_to(result, home) and result.home.id == summary.id
 
   queue = most_overdue_first(home.chores)
-  planned = home.visit.map(it => plan.suggest(queue, it.pins, it.booking.minutes)) else []
+  planned = home.visit.map(it => it.chores_to_do(queue)) else []
   Glance {
     home: summary,
     today,
     booking: home.visit?.booking,
     is_under_way: home.visit?.work is not none,
     planned: planned.map(it => listed(it, today)),
-    pinned: plan.pinned(queue, home.pins()).map(it => Text(it.details.name)),
+    pinned: plan.pinned(planned, home.pins()).map(it => Text(it.details.name)),
     most_overdue: queue.first_where(it => it.days_overdue(today) > 0).map(it => listed(it, today)),
   }
 }

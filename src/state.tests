@@ -1,6 +1,7 @@
 // These tests break each rule on purpose. The mutations never do, so nothing else would notice if a
 // rule were weakened.
 import ./model/chore { march, saved, weekly }
+import ./model/fixed_plan { FixedPlan }
 import ./model/home { HomeDetails, Invitation }
 import ./model/visit { Visit, Work }
 import ./scene { on_day }
@@ -80,6 +81,11 @@ fn booked(starts_in: Duration) -> Home {
   }
 }
 
+// What Start would save for that visit, with these chores ticked.
+fn started(done_ids: List<Text> = []) -> Work {
+  Work { day: march(1), plan: FixedPlan(booked(1h).chores, ["Oven"], 180), done_ids }
+}
+
 fn may_change_visit(user_id: Str, first: Home, make_edit: fn(edit Visit)) -> Bool {
   may_change(user_id, first, home => {
     if edit home.visit is some(visit) { make_edit(edit visit) }
@@ -115,7 +121,7 @@ test "pins don't change once the visit has started" {
   expect not may_change_visit(each("ann", "rosa"), booked(0s), visit => visit.pins.clear())
 
   var early = booked(1h)
-  if edit early.visit is some(begun) { begun.work = Work { day: march(1) } }
+  if edit early.visit is some(begun) { begun.work = started() }
   expect not may_change_visit("ann", early, visit => visit.pins.clear())
 }
 
@@ -127,7 +133,7 @@ test "pins can't be changed along with the visit's id, or with its start" {
   })
 
   expect not may_change_visit("rosa", booked(1h), visit => {
-    visit.work = Work { day: march(1) }
+    visit.work = started()
     visit.pins.clear()
   })
 
@@ -169,7 +175,7 @@ test "a chore that a visit didn't do is left as it was" {
 
 fn with_oven_ticked() -> Home {
   var home = booked(0s)
-  if edit home.visit is some(begun) { begun.work = Work { day: march(1), done_ids: ["Oven"] } }
+  if edit home.visit is some(begun) { begun.work = started(done_ids: ["Oven"]) }
   home
 }
 
@@ -194,7 +200,7 @@ test "a chore's dates can't change along with anything else" {
     if is_redated { home.chores[1].details.last_done = march(1) }
     if other is :rename { home.details.name = "Oak Lane" }
     if edit home.visit is some(visit) {
-      if other is :start { visit.work = Work { day: march(1), done_ids: ["Bath"] } }
+      if other is :start { visit.work = started(done_ids: ["Bath"]) }
       if other is :lengthen { visit.booking.minutes = 200 }
       if other is :unpin { visit.pins.clear() }
     }

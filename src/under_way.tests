@@ -1,11 +1,14 @@
 // What becomes of a visit's plan once the cleaner has pressed Start.
+import calls { Edit, Seen }
 import test_tabs { css }
 import server/scenarios { kill, wait }
 import ./chores
 import ./history
 import ./main { play }
-import ./model/chore { march, weekly }
-import ./scene { elm_road }
+import ./model/chore { ChoreDetails, march, weekly }
+import ./model/visit { Booking }
+import ./overview
+import ./scene { TestHome, elm_road, on_day }
 
 with scenarios
 
@@ -50,5 +53,108 @@ test "a late finish doesn't report as skipped a chore that was added since" {
     report = home.cleaner.send(Server.history.list(home.id, none)).reports[0]
     expect report.day == march(1) and report.skipped.map(it => it.name) == ["Dust", "Beds"]
     expect home.visit().booking.day == march(8)
+  })
+}
+
+fn edit_chore(home: TestHome, name: Str, make_edit: fn(edit ChoreDetails)) {
+  was = home.chore(name)
+  var details = copy was.details
+  make_edit(edit details)
+  _ = home.cleaner.send(Server.chores.update(home.id, was.id, Edit.of(was.details, details)))
+}
+
+fn remove_chore(home: TestHome, name: Str) {
+  was = home.chore(name)
+  home.cleaner.send(Server.chores.remove(home.id, was.id, Seen.of(was.details)))
+}
+
+test "a planned chore keeps its minutes, and a pin its cost, until the start is undone"
+    with test_tabs {
+  play(() => {
+    home = elm_road().booked()
+    home.cleaner.send(home.pin("Oven"))
+    home.start_and_tick([])
+    edit_chore(home, "Bath", it => { it.minutes = 20 })
+    tab = home.open(home.cleaner, "visit")
+    expect tab.texts(css(".planned b")) == ["Oven", "Bath", "Mop"]
+    expect tab.texts(css(".planned .facts"))[1] == "1 h · 20 days overdue"
+    expect tab.is_visible("2 h 35 min of 3 h planned")
+    expect tab.is_visible("Pushed out “Dust” and “Beds”")
+
+    tab.click("Visit options")
+    tab.click("Undo the start")
+    expect tab.texts(css(".planned b")) == ["Oven", "Bath", "Mop", "Dust", "Beds"]
+    expect tab.is_visible("3 h of 3 h planned") and tab.is_visible("Pushed out nothing")
+  })
+}
+
+test "a new length leaves the plan alone, and nothing replaces a removed chore" with test_tabs {
+  play(() => {
+    home = elm_road().booked()
+    home.start_and_tick([])
+    tab = home.open(home.cleaner, "visit")
+    tab.click("Visit options")
+    tab.click("Change the day or length")
+    tab.type("Minutes booked", "169")
+    tab.click("Save")
+    expect tab.is_visible("This visit is under way, and its checklist takes 170 minutes.")
+    tab.type("Minutes booked", "170")
+    tab.click("Save")
+    expect tab.is_visible("2 h 50 min of 2 h 50 min planned")
+
+    home.rebook(Booking { ..on_day(1), minutes: 240 })
+    tab.reload()
+    expect tab.texts(css(".planned b")) == ["Bath", "Mop", "Dust", "Beds"]
+    remove_chore(home, "Dust")
+    tab.reload()
+    expect tab.texts(css(".planned b")) == ["Bath", "Mop", "Beds"]
+    expect tab.is_visible("2 h 20 min of 4 h planned")
+
+    edit_chore(home, "Mop", it => { it.name = "Floors" })
+    home.cleaner.send(home.finish())
+    tab.visit("/homes/{home.id}/history")
+    expect tab.texts(css(".were-skipped li")) == ["Bath", "Floors", "Beds"]
+  })
+}
+
+test "a new name or room shows at once, and a removed chore leaves the list beside its pin" {
+  play(() => {
+    home = elm_road().booked()
+    home.cleaner.send(home.pin("Oven"))
+    home.start_and_tick(["Oven"])
+    edit_chore(home, "Oven", it => {
+      it = ChoreDetails { name: "Stove", room: :kitchen, minutes: 5, every_days: 30 }
+    })
+
+    edit_chore(home, "Beds", it => { it.name = "Linen" })
+    remove_chore(home, "Dust")
+    home.cleaner.send(Server.chores.add(home.id, weekly("Dust", 30, 5)))
+    stove = home.visit().planned[0]
+    expect stove.chore.details == ChoreDetails { ..weekly("Stove", 50, 0), room: :kitchen }
+    expect stove.pushes_out == ["Linen"]
+    expect home.cleaner.send(Server.overview.list())[0].pinned == ["Stove"]
+
+    home.cleaner.send(home.finish())
+    report = home.cleaner.send(Server.history.list(home.id, none)).reports[0]
+    expect report.done.map(it => "{it.name}, {it.room.name}, {it.minutes}")
+      == ["Stove, kitchen, 50"]
+    expect home.chore("Stove").details == ChoreDetails {
+      name: "Stove",
+      room: :kitchen,
+      minutes: 5,
+      every_days: 30,
+      last_done: march(1),
+    }
+  })
+}
+
+test "a pinned chore still can't be removed during a visit, or made too long for it" {
+  play(() => {
+    home = elm_road().booked()
+    home.cleaner.send(home.pin("Oven"))
+    home.start_and_tick([])
+    expect remove_chore(home, "Oven") fails e and e.message.contains("pinned")
+    expect edit_chore(home, "Oven", it => { it.minutes = 181 }) fails e
+      and e.message.contains("pinned")
   })
 }

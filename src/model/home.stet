@@ -4,16 +4,19 @@ part home_chores
 part home_clients
 part home_pins
 part home_proofs
+part home_upgrade
 part home_visits
 part home_work
 
 import calls
 import time { Date }
 import unicode
+import server/store
 import /share/pin_limits { PinRefusal, max_pins }
 import ../rules
 import ./calendar
 import ./chore { Chore, ChoreDetails, Minutes, most_overdue_first }
+import ./fixed_plan { FixedPlan }
 import ./plan
 import ./report { Report }
 import ./visit { Booking, Visit, Work, are_names_of }

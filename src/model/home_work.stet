@@ -18,7 +18,8 @@ pub fn Home.start(edit self, visit_id: Str, now: Moment) {
       )
     }
 
-    visit.work = Work { day }
+    queue = most_overdue_first(@chores)
+    visit.work = Work { day, plan: FixedPlan(queue, visit.pins, visit.booking.minutes) }
   }
 
   @visit = visit

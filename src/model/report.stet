@@ -5,7 +5,6 @@ import time { Date }
 import /share/rooms { Room }
 import ./chore { Chore, Minutes, most_overdue_first }
 import ./home { Note }
-import ./plan
 import ./visit { Visit, Work }
 
 pub data ReportLine {
@@ -30,8 +29,8 @@ pub Report is Json
 pub fn Report.new(chores: [Chore], visit: Visit, work: Work, note: Note) -> Report {
   claim result.is_true_to(chores, visit, work) and result.visit_id == visit.id
 
-  queue = most_overdue_first(chores)
-  planned = plan.suggest(queue, visit.pins, visit.booking.minutes)
+  queue = most_overdue_first(chores.map(it => work.plan.version_of(it)))
+  planned = work.plan.remaining(chores)
   Report {
     visit_id: visit.id,
     day: work.day,
@@ -54,12 +53,12 @@ fn line(chore: Chore, visit: Visit) -> ReportLine {
 // It has each ticked chore as done, and the rest of that visit's plan as skipped.
 pub spec fn Report.is_true_to(self, chores: [Chore], visit: Visit, work: Work) -> Bool {
   opaque
-  queue = most_overdue_first(chores)
+  queue = most_overdue_first(chores.map(it => work.plan.version_of(it)))
   @day == work.day
     and are_lines_for(@done, queue.filter(it => work.done_ids.has(it.id)), visit)
     and are_lines_for(
       @skipped,
-      visit.planned(queue).filter(it => not work.done_ids.has(it.id)),
+      work.plan.remaining(chores).filter(it => not work.done_ids.has(it.id)),
       visit,
     )
 }

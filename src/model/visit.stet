@@ -2,13 +2,14 @@
 import time { Date, TimeOfDay }
 import /share/repeats { Repeat }
 import ./chore { Chore, Minutes }
+import ./fixed_plan { FixedPlan }
 import ./plan
 
 pub data Booking { day: Date, time: TimeOfDay, minutes: Minutes = 180, repeat: Repeat = :weekly }
 
 // `day` is when the chores count as done. A cleaner may tick them days afterward, so it's never
 // later than the booked day.
-pub data Work { day: Date, done_ids: List<Text> = [] }
+pub data Work { day: Date, plan: FixedPlan, done_ids: List<Text> = [] }
 
 pub data Visit {
   id: Text,
@@ -34,11 +35,23 @@ pub proof fn started_and_ticked_mean(visit: Visit, now: Moment, chore_id: Text) 
 }
 
 pub spec fn Visit.planned(self, queue: [Chore]) -> [Chore] {
+  if @work is some(work) { return work.plan.remaining(queue) }
   plan.visit_with(queue, @pins, @booking.minutes)
+}
+
+// The plan follows the home's chores until the cleaner presses Start.
+pub fn Visit.chores_to_do(self, queue: [Chore]) -> List<Chore> {
+  claim identical(result[..], @planned(queue))
+
+  match @work {
+    some(work) => work.plan.remaining(queue)
+    none => plan.suggest(queue, @pins, @booking.minutes)
+  }
 }
 
 // The chores that this one has pushed out, or would if it were pinned.
 pub spec fn Visit.displaced_by(self, queue: [Chore], chore_id: Text) -> [Chore] {
+  if @work is some(work) { return work.plan.pushed_out_by(queue, chore_id) }
   if @pins.has(chore_id) {
     return plan.blamed_on(queue, @pins, @booking.minutes, chore_id)
   }
@@ -53,7 +66,9 @@ pub spec fn are_names_of(names: [Text], chores: [Chore]) -> Bool {
 pub fn Visit.cost_of_pin(self, queue: [Chore], chore_id: Str) -> List<Text> {
   claim are_names_of(result, @displaced_by(queue, chore_id))
 
-  pushed_out = if @pins.has(chore_id) {
+  pushed_out = if @work is some(work) {
+    work.plan.pushed_out_by(queue, chore_id)
+  } else if @pins.has(chore_id) {
     plan.pushed_out_by(queue, @pins, @booking.minutes, chore_id)
   } else {
     plan.would_push_out(queue, @pins, @booking.minutes, chore_id)
