@@ -214,7 +214,8 @@ fn after_step(take home: PlainHome, step: Step) -> PlainHome? {
 fn after_start(take home: PlainHome) -> PlainHome? {
   visit = copy try home.visit
   if visit.begun_on is not none { return home }
-  day = min(home.today, visit.day)
+  if home.today > visit.day { return none }
+  day = home.today
   if home.reports.count(it => it.day == day) == 5 { return none }
   home.visit = PlainVisit { ..visit, begun_on: day, checklist: home.checklist(visit) }
   home

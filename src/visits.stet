@@ -60,6 +60,16 @@ export mutation start(user: User, edit db: State, edit tx: Tx, home_id: Text, vi
   claim if succeeds { db.has_same_chores(old db, home_id) }
   claim if succeeds { db.has_same_ticks(old db, home_id) }
 
+  // Only the cleaner knows which day a late start is for, so it's never guessed.
+  claim if succeeds {
+    (old db).saved_home(home_id) is some(was)
+      and was.visit is some(visit)
+      and db.saved_home(home_id)?.visit?.work is some(work)
+      and if visit.work is none and was.date_at(old tx.now) returns today {
+        work.day == today and today <= visit.booking.day
+      }
+  }
+
   // This is what locks the pins before the booked time.
   claim if succeeds { db.saved_home(home_id)?.visit?.work is not none }
 
