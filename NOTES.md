@@ -4,7 +4,6 @@
 
 The brief leaves these open. Each says what the app does today.
 
-- **What should become of a visit that nobody finishes?** It stays the next visit, with its pins locked, so clients can't pin for the following week. If the cleaner presses Start on it a week later, that day's work is dated a week back, and Finish books a visit for today, whose time may have passed. The alternatives are to ask which day is meant, or to move a missed visit on by itself.
 - **How much may one account save?** A past visit is kept as long as its home, and a home can have five in a day. With 100 of the largest homes that's about 25 MB a day, and anyone can make more accounts. The alternatives are to drop old visits, or to approve cleaners.
 - **Should a client's leaving withdraw the home's unused links, as a removal does?** It doesn't, since they may be other people's. So someone who was sent two can leave, and come back with the second unless the cleaner withdraws it.
 - **Is "most overdue" counted in days, or against how often a chore is done?** In days past its due date. By the other measure a weekly chore would overtake a skipped monthly one, which would then lose its place.
@@ -47,6 +46,7 @@ The brief leaves these open. Each says what the app does today.
 
 10. Once Start is pressed, nothing enters the plan, only a removed chore leaves it, and it never runs over the booked minutes.
 11. A report calls a chore skipped only if it was in the plan at Start.
+12. No visit is started after its booked day unless the cleaner has said which day it's for, even from a screen left open since before.
 
 ## Other rules that a user would notice
 
@@ -57,8 +57,9 @@ The brief leaves these open. Each says what the app does today.
 - Anyone in the home can remove any pin. Moving a visit keeps its pins, and canceling it drops them and ends the repeat.
 - The next visit counts days overdue to its own day. The other screens count to today. Both go by the home's time zone, which starts as that of the cleaner's device.
 - A home has one visit booked at a time, for today or later. Visits to different homes may overlap.
-- Finishing a repeating visit books the next on the same weekday, counting from the booked day, and leaving out days that have passed.
-- Ticked chores count as done on the booked day, or on the day of an early start. A chore that was last done after that day keeps its date, and one that has never been done isn't dated before it was added. Chores outside the plan can be ticked too.
+- Finishing a repeating visit books the series' first day after both the booked day and the day that the visit counts for, on its usual weekday. Days that have passed by then are left out.
+- After the booked day, Start asks whether the visit was done on that day or is being done today. Either way its pins stay, locked. Only undoing the start changes the answer.
+- Ticked chores and the report are dated the day of the start, or the booked day if the cleaner chose that, however late Finish comes. A chore that was last done after that day keeps its date, and one that has never been done isn't dated before it was added. Chores outside the plan can be ticked too.
 - Start fixes the plan's chores, their order, their minutes and days overdue, and what each pin pushed out, on every screen and in the report. A new name or room shows at once, and other edits to a planned chore count from the next visit.
 - A chore that's added after Start goes under "If there's time". One that's removed leaves the plan and the lists beside the pins, and nothing takes its place.
 - A visit that's under way can't be canceled, moved to another day or made shorter than its plan. Its pinned chores have to fit at their edited minutes too. Its start can be undone while nothing is ticked, and the plan then follows the chores again.

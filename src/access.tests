@@ -197,7 +197,7 @@ fn try_cleaners_calls(person: TestClient, target: Target) -> List<Reply> {
     person.post_call(Server.visits.book(id, on_day(2))),
     person.post_call(Server.visits.rebook(id, visit.id, Edit.of(visit.booking, on_day(2)))),
     person.post_call(Server.visits.cancel(id, visit.id, Seen.of(visit.booking))),
-    person.post_call(Server.visits.start(id, visit.id)),
+    person.post_call(Server.visits.start(id, visit.id, none)),
     person.post_call(Server.visits.undo_start(id, visit.id)),
     person.post_call(Server.visits.tick(oven.id, id, visit.id, true)),
     person.post_call(Server.visits.finish(id, visit.id, Seen.of(visit.done_ids), "")),

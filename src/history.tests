@@ -110,7 +110,8 @@ fn play_trick(home: TestHome, trick: Trick) {
 // Returns how many visits were finished. It gives up after twenty.
 fn finish_until_refused(home: TestHome) -> Int {
   for finished in 0..20 {
-    if home.cleaner.post_call(Server.visits.start(home.id, home.visit().id)).status() == 400 {
+    if home.cleaner.post_call(Server.visits.start(home.id, home.visit().id, :today)).status()
+        == 400 {
       return finished
     }
 

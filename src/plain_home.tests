@@ -7,7 +7,7 @@ import ./chores
 import ./history
 import ./main { play }
 import ./model/chore { ChoreDetails, ChoreName, Minutes, march }
-import ./model/visit { Booking }
+import ./model/visit { Booking, DayMeant }
 import ./next_visit
 import ./overview
 import ./pins
@@ -36,6 +36,8 @@ table Length | minutes: Minutes {
 
 type Days = Int where 0 <= it <= 10
 
+type Answer = nothing | booked_day | today
+
 type Step =
   | add(Job)
   | resize(Job, Length)
@@ -45,7 +47,7 @@ type Step =
   | unpin(Job)
   | book(Days, Length)
   | cancel
-  | start
+  | start(Answer)
   | undo_start
   | tick(Job, Bool)
   | finish
@@ -83,17 +85,28 @@ test "the server agrees with a plain model of a home" (steps: [Step; 40]) {
 
 test "they agree on a visit that's finished weeks late, with a chore that was added since" {
   compare([
-    :remove(:oven), :start, :tick(:bath, true), :tick(:dust, true), :finish,
-    :start, :tick(:bath, true), :finish,
+    :remove(:oven), :start(:nothing), :tick(:bath, true), :tick(:dust, true), :finish,
+    :start(:nothing), :tick(:bath, true), :finish,
     :pin(:windows), :pin(:beds), :pass(10), :pass(10), :pass(10), :add(:oven),
-    :start, :tick(:oven, true), :finish,
+    :start(:nothing), :start(:booked_day), :start(:today), :tick(:oven, true), :finish,
   ])
 }
 
 test "whatever is done to a home during a visit, they agree on its plan" (steps: [Step; 12]) {
   set_time_limit(5m)
-  before: List<Step> = [:pin(:oven), :pin(:beds), :start, :tick(:bath, true), :tick(:beds, true)]
+  before: List<Step> = [
+    :pin(:oven), :pin(:beds), :start(:nothing), :tick(:bath, true), :tick(:beds, true),
+  ]
   compare(before + steps[..] + [Step.finish])
+}
+
+test "however late a visit is started and finished, they agree on its dates" (
+  before_start: Days,
+  answer: Answer,
+  before_finish: Days,
+) {
+  set_time_limit(5m)
+  compare([:pass(before_start), :start(answer), :tick(:bath, true), :pass(before_finish), :finish])
 }
 
 fn compare(steps: [Step]) {
@@ -197,7 +210,7 @@ fn after_step(take home: PlainHome, step: Step) -> PlainHome? {
       if (try home.visit).begun_on is not none { return none }
       home.visit = none
     }
-    :start => return after_start(home)
+    :start(answer) => return after_start(home, answer)
     :finish => return after_finish(home)
     :tick(job, _) | :unpin(job) if not home.chores.any(it => it.job == job) => return none
     else => home.visit = try visit_after_step(try home.visit, step, today)
@@ -211,11 +224,14 @@ fn after_step(take home: PlainHome, step: Step) -> PlainHome? {
   home
 }
 
-fn after_start(take home: PlainHome) -> PlainHome? {
+fn after_start(take home: PlainHome, answer: Answer) -> PlainHome? {
   visit = copy try home.visit
-  if visit.begun_on is not none { return home }
-  if home.today > visit.day { return none }
-  day = home.today
+  day = if answer is :booked_day { visit.day } else { home.today }
+  if visit.begun_on is some(begun) {
+    return if answer is :nothing or begun == day { home } else { none }
+  }
+
+  if day > home.today or (answer is :nothing and home.today > visit.day) { return none }
   if home.reports.count(it => it.day == day) == 5 { return none }
   home.visit = PlainVisit { ..visit, begun_on: day, checklist: home.checklist(visit) }
   home
@@ -264,7 +280,7 @@ fn after_finish(take home: PlainHome) -> PlainHome? {
   }
 
   var next_day = visit.day + 7
-  while next_day < home.today { next_day += 7 }
+  while next_day <= day or next_day < home.today { next_day += 7 }
   home.visit = PlainVisit { day: next_day, minutes: visit.minutes }
   home
 }
@@ -326,7 +342,15 @@ fn is_accepted(home: TestHome, ann: TestClient, step: Step, today: Int) -> Bool 
       }
     }
     :cancel => rosa.post_call(Server.visits.cancel(id, visit_id, Seen.of(booking)))
-    :start => rosa.post_call(Server.visits.start(id, visit_id))
+    :start(answer) => {
+      meant: DayMeant? = match answer {
+        :nothing => none
+        :booked_day => :booked(booking.day)
+        :today => :today
+      }
+
+      rosa.post_call(Server.visits.start(id, visit_id, meant))
+    }
     :undo_start => rosa.post_call(Server.visits.undo_start(id, visit_id))
     :tick(job, is_done) =>
       rosa.post_call(Server.visits.tick(home.chore(job.title).id, id, visit_id, is_done))

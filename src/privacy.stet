@@ -11,7 +11,7 @@ import ./history
 import ./homes
 import ./model/chore { ChoreDetails }
 import ./model/home { Home, HomeDetails, Invitee, Note }
-import ./model/visit { Booking }
+import ./model/visit { Booking, DayMeant }
 import ./next_visit
 import ./overview
 import ./pins

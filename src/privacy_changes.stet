@@ -18,7 +18,7 @@ pub type Change =
   | book(Booking)
   | rebook(Text, Edit<Booking>)
   | cancel(Text, Seen<Booking>)
-  | start(Text)
+  | start(Text, DayMeant?)
   | undo_start(Text)
   | tick(Text, Text, Bool)
   | finish(Text, Seen<List<Text>>, Note)
@@ -66,7 +66,7 @@ pub fn make(user: User, edit db: State, edit tx: Tx, id: Text, change: Change) -
     :rebook(visit_id, booking) =>
       return :booking(visits.rebook(user, edit db, edit tx, id, visit_id, booking))
     :cancel(visit_id, seen) => visits.cancel(user, edit db, id, visit_id, seen)
-    :start(visit_id) => visits.start(user, edit db, edit tx, id, visit_id)
+    :start(visit_id, meant) => visits.start(user, edit db, edit tx, id, visit_id, meant)
     :undo_start(visit_id) => visits.undo_start(user, edit db, id, visit_id)
     :tick(visit_id, chore_id, is_done) =>
       visits.tick(user, edit db, chore_id, id, visit_id, is_done)

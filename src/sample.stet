@@ -88,7 +88,7 @@ fn play_visit(edit home: Home, note: Note, next_id: Str) -> Report {
   visit = copy (home.visit else panic("the sample's visits repeat"))
   var planned = plan.suggest(most_overdue_first(home.chores), [], visit.booking.minutes)
   _ = planned.pop()
-  home.start(visit.id, visit.starts_at)
+  home.start(visit.id, none, visit.starts_at)
   for done in planned { home.tick(visit.id, done.id, true) }
 
   home.finish(visit.id, note, next_id, visit.starts_at)

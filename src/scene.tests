@@ -9,7 +9,7 @@ import ./clients
 import ./homes
 import ./model/chore { march, weekly }
 import ./model/home { HomeDetails, Note }
-import ./model/visit { Booking }
+import ./model/visit { Booking, DayMeant }
 import ./next_visit { NextVisit }
 import ./pins
 import ./visits
@@ -89,9 +89,9 @@ pub fn TestHome.pinned(self) -> List<Text> {
   @visit().planned.filter(it => it.is_pinned).map(it => Text(it.chore.details.name))
 }
 
-pub fn TestHome.start_and_tick(self, names: [Str]) {
+pub fn TestHome.start_and_tick(self, names: [Str], meant: DayMeant? = none) {
   visit_id = @visit().id
-  @cleaner.send(Server.visits.start(@id, visit_id))
+  @cleaner.send(Server.visits.start(@id, visit_id, meant))
   for name in names {
     @cleaner.send(Server.visits.tick(@chore(name).id, @id, visit_id, true))
   }

@@ -3,7 +3,7 @@ import calls { Edit, Seen }
 import server/backend { Tx, User }
 import ./access
 import ./model/home { Note }
-import ./model/visit { Booking }
+import ./model/visit { Booking, DayMeant }
 import ./state { State }
 
 export mutation book(user: User, edit db: State, edit tx: Tx, home_id: Text, booking: Booking) {
@@ -56,7 +56,15 @@ export mutation cancel(
   db.save_home(home_id, home)
 }
 
-export mutation start(user: User, edit db: State, edit tx: Tx, home_id: Text, visit_id: Text) {
+// After the booked day, `meant` has to say which day the visit is for.
+export mutation start(
+  user: User,
+  edit db: State,
+  edit tx: Tx,
+  home_id: Text,
+  visit_id: Text,
+  meant: DayMeant?,
+) {
   claim if succeeds { db.has_same_chores(old db, home_id) }
   claim if succeeds { db.has_same_ticks(old db, home_id) }
 
@@ -66,7 +74,11 @@ export mutation start(user: User, edit db: State, edit tx: Tx, home_id: Text, vi
       and was.visit is some(visit)
       and db.saved_home(home_id)?.visit?.work is some(work)
       and if visit.work is none and was.date_at(old tx.now) returns today {
-        work.day == today and today <= visit.booking.day
+        match meant {
+          none => work.day == today and today <= visit.booking.day
+          some(:today) => work.day == today
+          some(:booked(day)) => work.day == day and day == visit.booking.day and day <= today
+        }
       }
   }
 
@@ -74,7 +86,7 @@ export mutation start(user: User, edit db: State, edit tx: Tx, home_id: Text, vi
   claim if succeeds { db.saved_home(home_id)?.visit?.work is not none }
 
   var home = access.home_for(db, user, home_id, :manage)
-  home.start(visit_id, tx.now)
+  home.start(visit_id, meant, tx.now)
   db.save_home(home_id, home)
 }
 

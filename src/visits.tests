@@ -99,7 +99,7 @@ test "ticks need a started visit, outlast a crash, and aren't lost to an undo" {
     home.start_and_tick(["Mop"])
     kill()
     scenarios.start([])
-    rosa.send(Server.visits.start(home.id, visit_id))
+    rosa.send(Server.visits.start(home.id, visit_id, none))
     expect rosa.send(Server.visits.undo_start(home.id, visit_id)) fails e
       and e.message.contains("ticked")
     expect home.visit().planned.map(it => it.is_done) == [false, true, false, false]
@@ -134,7 +134,7 @@ test "chores that are ticked days afterward count as done on the day of the visi
   play(() => {
     home = elm_road().booked()
     wait(72h)
-    home.start_and_tick(["Mop"])
+    home.start_and_tick(["Mop"], meant: :booked(march(1)))
     home.cleaner.send(home.finish())
     expect home.chore("Mop").details.last_done == march(1)
   })

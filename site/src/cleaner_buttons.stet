@@ -6,8 +6,8 @@ import widgets/menus
 import ../../src/next_visit { NextVisit }
 import ../../src/visits
 import ./booking_dialogs { RebookDialog }
-import ./dates
 import ./finish_dialog { FinishDialog }
+import ./start_button { StartButton }
 
 pub view CleanerButtons(home_id: Text, visit: NextVisit) {
   live decision = calls.deciding_on(visit.booking)
@@ -29,19 +29,6 @@ pub view CleanerButtons(home_id: Text, visit: NextVisit) {
     }
   }
 
-  action start() {
-    skip if running
-
-    if visit.booking.day > visit.today {
-      detail = "It's booked for {dates.day(visit.booking.day)}. Starting it locks the pins."
-      if not await dialog.confirm("Start this visit early?", detail, accept: "Start today") {
-        return
-      }
-    }
-
-    await Server.visits.start(home_id, visit.id)
-  }
-
   <div class="row">
     if visit.is_under_way {
       <button
@@ -52,9 +39,7 @@ pub view CleanerButtons(home_id: Text, visit: NextVisit) {
         <Icon name={icons.check}/>"Finish visit"
       </button>
     } else {
-      <button class.primary={visit.booking.day <= visit.today} on.click={start()}>
-        <Icon name={icons.play}/>"Start visit"
-      </button>
+      <StartButton home_id={home_id} visit={visit}/>
     }
     <menus.Menu class="icon" aria-label="Visit options">
       view label() { <Icon name={icons.ellipsis}/> }

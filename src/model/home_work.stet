@@ -4,25 +4,35 @@ part of home
 // Each visit leaves a report for good, so without a limit one account could fill the server.
 const max_visits_a_day = 5
 
-pub fn Home.start(edit self, visit_id: Str, now: Moment) {
+pub fn Home.start(edit self, visit_id: Str, meant: DayMeant?, now: Moment) {
   claim identical(self, Home { ..old self, visit: @visit })
 
-  var visit = @visit_with_id(visit_id)
-  if visit.work is none {
-    day = min(visit.booking.day, @date_at(now))
-
-    // This is refused now and not at the end, when it would cost the cleaner their ticks.
-    if @latest_visit_days.get(max_visits_a_day - 1) is some(oldest) and oldest >= day {
-      fail calls.invalid(
-        "A home can have up to {max_visits_a_day} visits in a day. Keep this one for another day."
-      )
-    }
-
-    queue = most_overdue_first(@chores)
-    visit.work = Work { day, plan: FixedPlan(queue, visit.pins, visit.booking.minutes) }
+  visit = @visit_with_id(visit_id)
+  today = @date_at(now)
+  day = if meant is some(:booked(named)) { named } else { today }
+  if visit.work is some(work) {
+    if meant is none or day == work.day { return }
+    fail calls.invalid("This visit is under way for another day. To change that, undo its start.")
   }
 
-  @visit = visit
+  if meant is none and today > visit.booking.day {
+    fail calls.invalid("This visit's day has passed, so say which day it's for.")
+      .with_code("day_needed")
+  }
+
+  if meant is some(:booked(_)) and (day != visit.booking.day or day > today) {
+    fail calls.invalid("This visit's day has changed. Check it, and start again.")
+  }
+
+  // This is refused now and not at the end, when it would cost the cleaner their ticks.
+  if @latest_visit_days.get(max_visits_a_day - 1) is some(oldest) and oldest >= day {
+    fail calls.invalid(
+      "A home can have up to {max_visits_a_day} visits in a day. Keep this one for another day."
+    )
+  }
+
+  fixed = FixedPlan(most_overdue_first(@chores), visit.pins, visit.booking.minutes)
+  @visit = Visit { ..visit, work: Work { day, plan: fixed } }
 }
 
 pub fn Home.undo_start(edit self, visit_id: Str) {
@@ -96,7 +106,7 @@ pub fn Home.finish(edit self, visit_id: Str, note: Note, next_id: Str, now: Mome
   @latest_visit_days.truncate(max_visits_a_day)
   @chores = @chores.map(it => if work.done_ids.has(it.id) { it.done_on(work.day) } else { it })
   prove every i in 0..@chores.size { @chores[i].id == (old @chores)[i].id }
-  @visit = visit.booking.next(@date_at(now)).map(booking => {
+  @visit = visit.booking.next(work.day, @date_at(now)).map(booking => {
     Visit { id: next_id, booking, starts_at: @start_of(booking) }
   })
 

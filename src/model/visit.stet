@@ -7,8 +7,11 @@ import ./plan
 
 pub data Booking { day: Date, time: TimeOfDay, minutes: Minutes = 180, repeat: Repeat = :weekly }
 
-// `day` is when the chores count as done. A cleaner may tick them days afterward, so it's never
-// later than the booked day.
+// Which day a late start is for. The booked day is named, in case the visit has since been moved.
+// Today isn't, since a screen that was left open has the wrong date for it.
+pub type DayMeant = booked(Date) | today
+
+// `day` is when the chores count as done, however long afterward they're ticked.
 pub data Work { day: Date, plan: FixedPlan, done_ids: List<Text> = [] }
 
 pub data Visit {
@@ -77,9 +80,11 @@ pub fn Visit.cost_of_pin(self, queue: [Chore], chore_id: Str) -> List<Text> {
   pushed_out.map(it => Text(it.details.name))
 }
 
-// The booking that follows this one. Any that would already have passed are left out.
-pub fn Booking.next(self, today: Date) -> Booking? {
+// The first booking after both this one and the day that it was done. Any that would already have
+// passed are left out.
+pub fn Booking.next(self, done_on: Date, today: Date) -> Booking? {
   days_apart = try @repeat.days
-  turns = max(1, time.days_between(@day, today).ceil_div(days_apart))
+  least_days = max(time.days_between(@day, done_on) + 1, time.days_between(@day, today))
+  turns = max(1, least_days.ceil_div(days_apart))
   Booking { ..self, day: try @day.plus_days(turns * days_apart) }
 }
