@@ -60,6 +60,7 @@ The brief leaves these open. Each says what the app does today.
 - Finishing a repeating visit books the series' first day after both the booked day and the day that the visit counts for, on its usual weekday. Days that have passed by then are left out.
 - After the booked day, Start asks whether the visit was done on that day or is being done today. Either way its pins stay, locked. Only undoing the start changes the answer.
 - Ticked chores and the report are dated the day of the start, or the booked day if the cleaner chose that, however late Finish comes. A chore that was last done after that day keeps its date, and one that has never been done isn't dated before it was added. Chores outside the plan can be ticked too.
+- Nothing moves or finishes by itself. Once a visit's day has passed (if it's under way, the day that it counts for), its screen and its card say "not finished yet", and the screen tells clients when pinning opens again.
 - Start fixes the plan's chores, their order, their minutes and days overdue, and what each pin pushed out, on every screen and in the report. A new name or room shows at once, and other edits to a planned chore count from the next visit.
 - A chore that's added after Start goes under "If there's time". One that's removed leaves the plan and the lists beside the pins, and nothing takes its place.
 - A visit that's under way can't be canceled, moved to another day or made shorter than its plan. Its pinned chores have to fit at their edited minutes too. Its start can be undone while nothing is ticked, and the plan then follows the chores again.

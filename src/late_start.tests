@@ -1,11 +1,12 @@
-// A visit that's started after its booked day.
+// A visit that's still there after its booked day.
 import tasks
 import test_tabs { css }
-import server/scenarios { becomes_true, wait }
+import server/scenarios { TestClient, becomes_true, wait }
 import ./history
 import ./main { play }
 import ./model/chore { march }
-import ./scene { elm_road, on_day }
+import ./pins
+import ./scene { TestHome, elm_road, on_day }
 import ./visits
 
 with scenarios
@@ -131,5 +132,67 @@ test "of two starts that are sent at once for different days, one is refused" {
       expect home.cleaner.send(Server.history.list(home.id, none)).reports[0].day
         == march(if statuses[0] == 200 { 1 } else { 2 })
     })
+  })
+}
+
+// Whether the visit's screen says so, and whether its card does.
+fn say_not_finished(home: TestHome, person: TestClient) -> (Bool, Bool) {
+  tab = home.open(person, "visit")
+  on_screen = tab.screen().contains("not finished yet")
+  tab.visit("/")
+  on_card = tab.texts(css(".home-card .eyebrow"))[0].lower_ascii().contains("not finished yet")
+  tab.close()
+  (on_screen, on_card)
+}
+
+type Progress = not_started | started_on_time | started_early
+
+test "a visit is \"not finished yet\" from the day after the one that it counts for"
+    with test_tabs {
+  set_time_limit(2m)
+  play(() => {
+    home = elm_road().booked()
+    progress = each(Progress.not_started, :started_on_time, :started_early)
+    if progress is :started_early { home.rebook(on_day(5)) }
+    if progress is not :not_started { home.start_and_tick(["Bath", "Mop"]) }
+    wait(14h)
+    expect say_not_finished(home, home.cleaner) == (false, false)
+    wait(1h)
+    expect say_not_finished(home, home.cleaner) == (true, true)
+  })
+}
+
+test "a late start for today isn't \"not finished yet\" until tomorrow" with test_tabs {
+  set_time_limit(2m)
+  play(() => {
+    home = elm_road().booked()
+    ann = home.client("ann")
+    wait(24h)
+    home.start_and_tick(["Bath"], meant: :today)
+    expect say_not_finished(home, ann) == (false, false)
+    tab = home.open(ann, "visit")
+    expect tab.is_visible("It was started late, and counts for Tuesday, Mar 2.")
+    tab.close()
+    wait(24h)
+    expect say_not_finished(home, ann) == (true, true)
+  })
+}
+
+test "a client is told why a missed visit takes no pins" with test_tabs {
+  play(() => {
+    home = elm_road().booked()
+    ann = home.client("ann")
+    ann.send(home.pin("Oven"))
+    wait(24h * 7 + 3h)
+    tab = home.open(ann, "visit")
+    expect tab.texts(css(".unfinished")) == [
+      "The visit of Monday, Mar 1 is not finished yet. Pinning opens again once rosa has dealt with it.",
+    ]
+
+    expect not tab.is_visible("Pin Dust") and not tab.is_visible("Unpin Oven")
+    unpin = Server.pins.unpin(home.id, home.visit().id, home.chore("Oven").id)
+    for call in [home.pin("Dust"), unpin] {
+      expect ann.send(call) fails e and e.message.starts_with("The visit has started")
+    }
   })
 }

@@ -22,6 +22,7 @@ pub data NextVisit {
   id: Text,
   booking: Booking,
   today: Date,
+  counts_for: Date,
   has_started: Bool,  // Either its time has come, or it's under way.
   is_under_way: Bool,
   done_ids: List<Text>,
@@ -52,6 +53,7 @@ fn describe_visit(home: Home, visit: Visit, now: Moment) -> NextVisit {
     id: visit.id,
     booking: visit.booking,
     today: home.date_at(now),
+    counts_for: visit.counts_for(),
     has_started: visit.has_started(now),
     is_under_way: visit.work is not none,
     done_ids: visit.done_ids(),

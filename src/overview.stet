@@ -15,6 +15,7 @@ pub data Glance {
   today: Date,
   booking: Booking?,
   is_under_way: Bool,
+  counts_for: Date?,
   planned: List<ListedChore>,
   pinned: List<Text>,
   most_overdue: ListedChore?,
@@ -73,6 +74,7 @@ fn glance(home: Home, summary: HomeSummary, today: Date) -> Glance {
     today,
     booking: home.visit?.booking,
     is_under_way: home.visit?.work is not none,
+    counts_for: home.visit?.counts_for(),
     planned: planned.map(it => listed(it, today)),
     pinned: plan.pinned(planned, home.pins()).map(it => Text(it.details.name)),
     most_overdue: queue.first_where(it => it.days_overdue(today) > 0).map(it => listed(it, today)),

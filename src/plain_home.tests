@@ -383,6 +383,9 @@ fn check_screens(home: TestHome, ann: TestClient, model: PlainHome) {
   reply = ann.send(Server.next_visit.show(home.id))
   expect reply?.booking.day == model.visit.map(it => march(it.day))
   (some(shown), some(visit)) = (reply, model.visit) else return
+  expect shown.counts_for == march(visit.begun_on else visit.day)
+    and shown.today == march(model.today)
+  expect glance.counts_for == shown.counts_for and glance.today == shown.today
   checklist = model.checklist(visit)
   planned = checklist.map(it => it.chore.job)
   expect shown.has_started == visit.has_started(model.today) and shown.planned.size == planned.size

@@ -43,7 +43,6 @@ pub view HomeCard(glance: Glance) {
 }
 
 fn status(glance: Glance, booking: Booking) -> Text {
-  if glance.is_under_way { return "Under way" }
-  when = locale.relative_date(booking.day, glance.today)
-  if booking.day < glance.today { "{when} · not finished yet" } else { when }
+  when: Text = if glance.is_under_way { "Under way" } else { locale.relative_date(booking.day, glance.today) }
+  if glance.counts_for is some(day) and day < glance.today { "{when} · not finished yet" } else { when }
 }

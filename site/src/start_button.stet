@@ -48,14 +48,14 @@ view WhichDayDialog(home_id: Text, visit: NextVisit, on.close) {
       "Was it done on its booked day, or is it being done today? "
       "The chores that you tick and the report get that date."
     </p>
-    <footer>
-      <button on.click={on.close()}>"Cancel"</button>
+    <div class="answers">
       <button on.click={await Server.visits.start(home_id, visit.id, :booked(@booked_day))}>
         "Done on {dates.day(@booked_day)}"
       </button>
       <button on.click={await Server.visits.start(home_id, visit.id, :today)}>
         "Being done today"
       </button>
-    </footer>
+    </div>
+    <footer><button class="ghost" autofocus on.click={on.close()}>"Cancel"</button></footer>
   </dialog.Dialog>
 }

@@ -30,9 +30,13 @@ pub view VisitCard(home: HomeSummary, visit: NextVisit, at_risk: [Text]) {
             "{wording.minutes(@planned_minutes)} of {wording.minutes(@booking.minutes)} planned"
           </b>
         </p>
+        if visit.counts_for > @booking.day {
+          <p class="muted">"It was started late, and counts for {dates.day(visit.counts_for)}."</p>
+        }
       </div>
       if home.may_manage { <CleanerButtons home_id={home.id} visit={visit}/> }
     </div>
+    if visit.counts_for < visit.today { <Unfinished home={home} visit={visit}/> }
     <div>
       <TimeBar planned={visit.planned} booked={@booking.minutes} at_risk={at_risk}/>
       <TimeScale booking={@booking}/>
@@ -43,4 +47,20 @@ pub view VisitCard(home: HomeSummary, visit: NextVisit, at_risk: [Text]) {
       </p>
     }
   </div>
+}
+
+view Unfinished(home: HomeSummary, visit: NextVisit) {
+  <p class="note unfinished">
+    <Icon name={icons.hourglass}/>
+    <span>
+      "The visit of {dates.day(visit.counts_for)} is not finished yet. "
+      if not home.may_manage {
+        "Pinning opens again once {home.cleaner} has dealt with it."
+      } else if visit.is_under_way {
+        "Clients can't pin until you finish it."
+      } else {
+        "Clients can't pin until you finish it or move it."
+      }
+    </span>
+  </p>
 }

@@ -24,6 +24,9 @@ pub data Visit {
 
 pub fn Visit.has_started(self, now: Moment) -> Bool { now >= @starts_at or @work is not none }
 
+// The day on which its chores count as done. Once that has passed, it's "not finished yet".
+pub fn Visit.counts_for(self) -> Date { @work?.day else @booking.day }
+
 pub fn Visit.done_ids(self) -> List<Text> { @work?.done_ids else [] }
 
 pub fn Visit.is_ticked(self, chore_id: Str) -> Bool {

@@ -1,0 +1,1 @@
+.answers { display: grid; gap: 0.5rem; margin-top: 1rem }
