@@ -8,6 +8,7 @@ import ./model/chore { Chore, most_overdue_first }
 import ./model/home { Home }
 import ./model/plan
 import ./model/visit { Booking, Visit, are_names_of }
+import ./rules
 import ./state { State }
 
 pub data VisitChore {
@@ -45,7 +46,9 @@ export query show(user: User, db: State, now: Now, home_id: Text) -> NextVisit? 
 
 fn describe_visit(home: Home, visit: Visit, now: Moment) -> NextVisit {
   claim is_true_to(result, home, visit, now)
-  claim result.planned.sum(it => it.chore.details.minutes) <= result.booking.minutes
+  claim if visit.work is none or (identical(home.visit, some(visit)) and rules.can_be_planned(home)) {
+    result.planned.sum(it => it.chore.details.minutes) <= result.booking.minutes
+  }
 
   queue = most_overdue_first(home.chores)
   planned = visit.chores_to_do(queue)

@@ -1,7 +1,8 @@
 // What each of the rules in `State.rules` allows. These compare a home as it was before a change
 // with how it is after. `before` is none if it's being added, and `after` if it's being deleted.
 import ./model/calendar
-import ./model/chore { Chore }
+import ./model/chore { Chore, most_overdue_first }
+import ./model/fixed_plan { FixedPlan }
 import ./model/home { Home }
 import ./model/visit { Visit }
 
@@ -51,15 +52,47 @@ pub fn pins_are_on_chores(home: Home) -> Bool {
   visit.pins.all(pin => home.chores.any(chore => chore.id == pin))
 }
 
-pub fn chore_ids_differ(home: Home) -> Bool {
-  every j in 0..home.chores.size {
-    every i in 0..j { home.chores[i].id != home.chores[j].id }
+pub fn chore_ids_differ(home: Home) -> Bool { ids_differ(home.chores) }
+
+fn ids_differ(chores: [Chore]) -> Bool {
+  every j in 0..chores.size {
+    every i in 0..j { chores[i].id != chores[j].id }
   }
+}
+
+fn has_id(chores: [Chore], id: Str) -> Bool { chores.any(it => it.id == id) }
+
+// A plan that Start has fixed has every pin and no chore twice, and what's left of it fits.
+pub fn fixed_plan_is_sound(home: Home) -> Bool {
+  visit = home.visit else return true
+  work = visit.work else return true
+  planned = work.plan.chores
+  ids_differ(planned)
+    and visit.pins.all(pin => has_id(planned, pin))
+    and planned.sum(it => if has_id(home.chores, it.id) { Int(it.details.minutes) } else { 0 })
+      <= visit.booking.minutes
 }
 
 // The planner's claims about pins rest on this.
 pub fn can_be_planned(home: Home) -> Bool {
-  chore_ids_differ(home) and pins_are_on_chores(home) and pins_fit(home)
+  chore_ids_differ(home) and pins_are_on_chores(home) and pins_fit(home) and fixed_plan_is_sound(home)
+}
+
+// A start saves the plan as it then is. After that its plan and its day are left alone, and a
+// removed chore doesn't come back.
+pub fn start_is_held(before: Home?, after: Home?) -> Bool {
+  home = after else return true
+  visit = home.visit else return true
+  work = visit.work else return true
+  was = before else return false
+  if was.visit is some(earlier) and earlier.id == visit.id and earlier.work is some(begun) {
+    return work.plan == begun.plan
+      and work.day == begun.day
+      and work.plan.chores.all(it => has_id(was.chores, it.id) or not has_id(home.chores, it.id))
+  }
+
+  was.visit?.id == visit.id
+    and work.plan == FixedPlan(most_overdue_first(home.chores), visit.pins, visit.booking.minutes)
 }
 
 pub fn pins_stay_locked(now: Moment, before: Home?, after: Home?) -> Bool {

@@ -144,7 +144,7 @@ pub State is saved_state.Stored {
       rules.can_still_be_planned(inside(old_row, reader), inside(new_row, reader))
     })
 
-    kept_pins_fit = tx.keeps_rule("the pinned chores still fit in the visit", pins_fit)
+    kept_pins_fit = tx.keeps_rule("the pins and the plan still fit in the visit", pins_fit)
     proved require kept_pins_fit
 
     pins_locked = homes.all_changes(before.homes, (id, old_row, new_row) => {
@@ -154,6 +154,14 @@ pub State is saved_state.Stored {
 
     kept_pins_locked = tx.keeps_rule("pins don't change once the visit has started", pins_locked)
     proved require kept_pins_locked
+
+    start_held = homes.all_changes(before.homes, (id, old_row, new_row) => {
+      reader = private_rows.read_as(id)
+      rules.start_is_held(inside(old_row, reader), inside(new_row, reader))
+    })
+
+    kept_start_held = tx.keeps_rule("Start fixes a visit's plan and its day", start_held)
+    proved require kept_start_held
 
     on_time = homes.all_changes(before.homes, (id, old_row, new_row) => {
       reader = private_rows.read_as(id)
@@ -196,7 +204,7 @@ pub State is saved_state.Stored {
       rules.can_be_planned(home)
     })
 
-    checks.guard_rule("the pinned chores fit in the visit", pins_fit)
+    checks.guard_rule("the pins and the plan fit in the visit", pins_fit)
   }
 }
 

@@ -1,6 +1,6 @@
 // These tests break each rule on purpose. The mutations never do, so nothing else would notice if a
 // rule were weakened.
-import ./model/chore { march, saved, weekly }
+import ./model/chore { march, most_overdue_first, saved, weekly }
 import ./model/fixed_plan { FixedPlan }
 import ./model/home { HomeDetails, Invitation }
 import ./model/visit { Visit, Work }
@@ -82,8 +82,12 @@ fn booked(starts_in: Duration) -> Home {
 }
 
 // What Start would save for that visit, with these chores ticked.
-fn started(done_ids: List<Text> = []) -> Work {
-  Work { day: march(1), plan: FixedPlan(booked(1h).chores, ["Oven"], 180), done_ids }
+fn started(
+  home: Home = booked(1h),
+  pins: List<Text> = ["Oven"],
+  done_ids: List<Text> = [],
+) -> Work {
+  Work { day: march(1), plan: FixedPlan(most_overdue_first(home.chores), pins, 180), done_ids }
 }
 
 fn may_change_visit(user_id: Str, first: Home, make_edit: fn(edit Visit)) -> Bool {
@@ -133,12 +137,55 @@ test "pins can't be changed along with the visit's id, or with its start" {
   })
 
   expect not may_change_visit("rosa", booked(1h), visit => {
-    visit.work = started()
+    visit.work = started(pins: [])
     visit.pins.clear()
   })
 
   expect rules.pins_stay_locked(Moment.epoch(), none, booked(1ms))
   expect not rules.pins_stay_locked(Moment.epoch(), none, booked(0s))
+}
+
+fn under_way() -> Home {
+  var home = booked(0s)
+  if edit home.visit is some(begun) { begun.work = started() }
+  home
+}
+
+fn may_change_work(make_edit: fn(edit Work)) -> Bool {
+  may_change_visit("rosa", under_way(), visit => {
+    if edit visit.work is some(work) { make_edit(edit work) }
+  })
+}
+
+test "Start saves the plan as it then is, and that plan and its day are left alone" {
+  expect may_change_visit("rosa", booked(0s), visit => { visit.work = started() })
+  expect not may_change_visit("rosa", booked(0s), visit => {
+    visit.work = Work { day: march(1), plan: FixedPlan(booked(0s).chores, ["Oven"], 100) }
+  })
+
+  expect may_change_work(work => work.done_ids.push("Windows"))
+  expect not may_change_work(work => work.plan.chores.truncate(1))
+  expect not may_change_work(work => work.plan.chores.swap(0, 1))
+  expect not may_change_work(work => work.plan.costs.clear())
+  expect not may_change_work(work => { work.plan.chores[1].details.minutes = 20 })
+  expect not may_change_work(work => { work.day = march(2) })
+  expect not rules.start_is_held(each(none, some(elm_road())), under_way())
+}
+
+test "a fixed plan has its pins and fits, and a chore that has left it can't come back" {
+  expect not may_change_visit("rosa", under_way(), visit => { visit.booking.minutes = 179 })
+  var less_bath = under_way()
+  bath = less_bath.chores.remove(1)
+  expect may_change_visit("rosa", less_bath, visit => { visit.booking.minutes = 100 })
+  expect not may_change("rosa", less_bath, home => home.chores.push(bath))
+
+  var unsound = under_way()
+  if edit unsound.visit is some(visit) and edit visit.work is some(work) {
+    work.plan.chores = if each(true, false) { [bath] } else { [less_bath.chores[0], bath, bath] }
+    visit.booking.minutes = 720
+  }
+
+  expect rules.can_be_planned(under_way()) and not rules.can_be_planned(unsound)
 }
 
 test "a visit starts at its booked time in the home's zone" {
@@ -199,8 +246,9 @@ test "a chore's dates can't change along with anything else" {
   is_accepted = may_change("rosa", booked(1h), home => {
     if is_redated { home.chores[1].details.last_done = march(1) }
     if other is :rename { home.details.name = "Oak Lane" }
+    work = started(home, done_ids: ["Bath"])
     if edit home.visit is some(visit) {
-      if other is :start { visit.work = started(done_ids: ["Bath"]) }
+      if other is :start { visit.work = work }
       if other is :lengthen { visit.booking.minutes = 200 }
       if other is :unpin { visit.pins.clear() }
     }

@@ -1,5 +1,5 @@
 #!/usr/bin/env python3
-"""Has the built server plan the largest visit there can be, for a cleaner with the most homes."""
+"""Has the built server plan and finish the largest visit there can be, for a cleaner with the most homes."""
 import http.client
 import json
 import os
@@ -64,6 +64,19 @@ def plan_largest_visit():
     visit = timed("next_visit/show", home_id=home_id)
     assert len(visit["planned"]) == 102
     assert [item["pushes_out"] for item in visit["left_out"]] == [[f"{101:060}"]] * 18
+    return home_id, visit
+
+
+def work_largest_visit(home_id, booked):
+    ids = {"home_id": home_id, "visit_id": booked["id"]}
+    chore_ids = [item["chore"]["id"] for item in booked["planned"]]
+    timed("visits/start", **ids)
+    timed("visits/tick", chore_id=chore_ids[0], is_done=True, **ids)
+    visit = timed("next_visit/show", home_id=home_id)
+    assert [item["chore"]["id"] for item in visit["planned"]] == chore_ids
+    timed("visits/finish", seen=chore_ids[:1], note="", **ids)
+    report = call("history/list", home_id=home_id)["reports"][0]
+    assert [line["chore_id"] for line in report["skipped"]] == chore_ids[1:]
 
 
 def list_most_homes():
@@ -77,7 +90,7 @@ with open("server.log", "w") as log:
     server = subprocess.Popen([os.environ["PROGRAM"]], env=settings, stdout=log, stderr=log)
     try:
         join()
-        plan_largest_visit()
+        work_largest_visit(*plan_largest_visit())
         list_most_homes()
     finally:
         server.terminate()

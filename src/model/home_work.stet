@@ -6,6 +6,8 @@ const max_visits_a_day = 5
 
 pub fn Home.start(edit self, visit_id: Str, meant: DayMeant?, now: Moment) {
   claim identical(self, Home { ..old self, visit: @visit })
+  claim if succeeds and rules.can_be_planned(old self) { rules.can_be_planned(self) }
+  claim if succeeds { rules.start_is_held(old self, self) }
 
   visit = @visit_with_id(visit_id)
   today = @date_at(now)
@@ -94,7 +96,7 @@ pub fn Home.finish(edit self, visit_id: Str, note: Note, next_id: Str, now: Mome
       and result.is_true_to(old @chores, ended, done)
   }
 
-  claim if succeeds and @visit is some(next) { next.id != visit_id and next.pins.is_empty() }
+  claim if succeeds and @visit is some(next) { next.id != visit_id and next.pins.is_empty() and next.work is none }
   claim if succeeds { rules.starts_as_booked(self) }
   claim if succeeds and rules.can_be_planned(old self) { rules.can_be_planned(self) }
 

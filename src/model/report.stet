@@ -5,6 +5,7 @@ import time { Date }
 import /share/rooms { Room }
 import ./chore { Chore, Minutes, most_overdue_first }
 import ./home { Note }
+import ./plan
 import ./visit { Visit, Work }
 
 pub data ReportLine {
@@ -28,6 +29,7 @@ pub Report is Json
 
 pub fn Report.new(chores: [Chore], visit: Visit, work: Work, note: Note) -> Report {
   claim result.is_true_to(chores, visit, work) and result.visit_id == visit.id
+  claim every missed in result.skipped { plan.includes(work.plan.chores, missed.chore_id) }
 
   queue = most_overdue_first(chores.map(it => work.plan.version_of(it)))
   planned = work.plan.remaining(chores)

@@ -86,6 +86,8 @@ pub fn Visit.cost_of_pin(self, queue: [Chore], chore_id: Str) -> List<Text> {
 // The first booking after both this one and the day that it was done. Any that would already have
 // passed are left out.
 pub fn Booking.next(self, done_on: Date, today: Date) -> Booking? {
+  claim if result is some(next) { next.day > @day and next.day > done_on and next.day >= today }
+
   days_apart = try @repeat.days
   least_days = max(time.days_between(@day, done_on) + 1, time.days_between(@day, today))
   turns = max(1, least_days.ceil_div(days_apart))
