@@ -5,7 +5,7 @@ import ../share/pin_limits { PinRefusal }
 import ./access
 import ./chores { ListedChore, listed }
 import ./model/chore { Chore, most_overdue_first }
-import ./model/home { Home }
+import ./model/home { Home, plan_fits }
 import ./model/plan
 import ./model/visit { Booking, Visit, are_names_of }
 import ./rules
@@ -46,12 +46,19 @@ export query show(user: User, db: State, now: Now, home_id: Text) -> NextVisit? 
 
 fn describe_visit(home: Home, visit: Visit, now: Moment) -> NextVisit {
   claim is_true_to(result, home, visit, now)
-  claim if visit.work is none or (identical(home.visit, some(visit)) and rules.can_be_planned(home)) {
+  claim if visit.work is none
+      or (identical(home.visit, some(visit)) and rules.can_be_planned(home)) {
     result.planned.sum(it => it.chore.details.minutes) <= result.booking.minutes
   }
 
   queue = most_overdue_first(home.chores)
   planned = visit.chores_to_do(queue)
+  proof if identical(home.visit, some(visit)) and rules.can_be_planned(home) {
+    plan_fits(home, visit)
+  }
+
+  rows = planned.map(it => describe(it, home, visit, queue))
+  prove rows.sum(it => it.chore.details.minutes) == plan.total_minutes(planned)
   NextVisit {
     id: visit.id,
     booking: visit.booking,
@@ -60,7 +67,7 @@ fn describe_visit(home: Home, visit: Visit, now: Moment) -> NextVisit {
     has_started: visit.has_started(now),
     is_under_way: visit.work is not none,
     done_ids: visit.done_ids(),
-    planned: planned.map(it => describe(it, home, visit, queue)),
+    planned: rows,
     left_out: plan.without(queue, planned).map(it => describe(it, home, visit, queue)),
   }
 }
@@ -79,7 +86,7 @@ fn describe(chore: Chore, home: Home, visit: Visit, queue: [Chore]) -> VisitChor
   }
 }
 
-// The plan is the one for this home's chores, pins and minutes, and every other chore is left out.
+// The plan is this visit's own, and every other chore is left out.
 spec fn is_true_to(shown: NextVisit, home: Home, visit: Visit, now: Moment) -> Bool {
   queue = most_overdue_first(home.chores)
   shown.id == visit.id

@@ -81,7 +81,7 @@ fn glance(home: Home, summary: HomeSummary, today: Date) -> Glance {
   }
 }
 
-// The plan is the one for this home's chores, pins and minutes.
+// The plan is that of this home's next visit.
 spec fn is_true_to(shown: Glance, home: Home) -> Bool {
   opaque
   visit = home.visit else return shown.booking is none and shown.planned.is_empty()

@@ -54,13 +54,18 @@ pub fn pins_are_on_chores(home: Home) -> Bool {
 
 pub fn chore_ids_differ(home: Home) -> Bool { ids_differ(home.chores) }
 
-fn ids_differ(chores: [Chore]) -> Bool {
+pub fn ids_differ(chores: [Chore]) -> Bool {
   every j in 0..chores.size {
     every i in 0..j { chores[i].id != chores[j].id }
   }
 }
 
-fn has_id(chores: [Chore], id: Str) -> Bool { chores.any(it => it.id == id) }
+pub fn has_id(chores: [Chore], id: Str) -> Bool { chores.any(it => it.id == id) }
+
+// The minutes of the planned chores that the home still has.
+pub fn minutes_left(planned: [Chore], chores: [Chore]) -> Int {
+  planned.sum(it => if has_id(chores, it.id) { Int(it.details.minutes) } else { 0 })
+}
 
 // A plan that Start has fixed has every pin and no chore twice, and what's left of it fits.
 pub fn fixed_plan_is_sound(home: Home) -> Bool {
@@ -69,13 +74,15 @@ pub fn fixed_plan_is_sound(home: Home) -> Bool {
   planned = work.plan.chores
   ids_differ(planned)
     and visit.pins.all(pin => has_id(planned, pin))
-    and planned.sum(it => if has_id(home.chores, it.id) { Int(it.details.minutes) } else { 0 })
-      <= visit.booking.minutes
+    and minutes_left(planned, home.chores) <= visit.booking.minutes
 }
 
 // The planner's claims about pins rest on this.
 pub fn can_be_planned(home: Home) -> Bool {
-  chore_ids_differ(home) and pins_are_on_chores(home) and pins_fit(home) and fixed_plan_is_sound(home)
+  chore_ids_differ(home)
+    and pins_are_on_chores(home)
+    and pins_fit(home)
+    and fixed_plan_is_sound(home)
 }
 
 // A start saves the plan as it then is. After that its plan and its day are left alone, and a

@@ -43,6 +43,15 @@ pub view HomeCard(glance: Glance) {
 }
 
 fn status(glance: Glance, booking: Booking) -> Text {
-  when: Text = if glance.is_under_way { "Under way" } else { locale.relative_date(booking.day, glance.today) }
-  if glance.counts_for is some(day) and day < glance.today { "{when} · not finished yet" } else { when }
+  when: Text = if glance.is_under_way {
+    "Under way"
+  } else {
+    locale.relative_date(booking.day, glance.today)
+  }
+
+  if glance.counts_for is some(day) and day < glance.today {
+    "{when} · not finished yet"
+  } else {
+    when
+  }
 }

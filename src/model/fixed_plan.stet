@@ -11,7 +11,10 @@ pub fn FixedPlan.new(queue: [Chore], pins: [Text], booked: Minutes) -> FixedPlan
   claim identical(result.chores[..], plan.visit_with(queue, pins, booked))
   claim result.costs.size == pins.size and every i, pin in pins {
     result.costs[i].pin == pin
-      and identical(result.costs[i].pushed_out_ids, plan.blamed_on(queue, pins, booked, pin).map(it => it.id))
+      and identical(
+        result.costs[i].pushed_out_ids,
+        plan.blamed_on(queue, pins, booked, pin).map(it => it.id),
+      )
   }
 
   FixedPlan {
@@ -27,9 +30,12 @@ pub fn FixedPlan.new(queue: [Chore], pins: [Text], booked: Minutes) -> FixedPlan
 pub fn FixedPlan.remaining(self, chores: [Chore]) -> List<Chore> {
   spec kept = @chores.filter(it => plan.includes(chores, it.id))
   claim result.size == kept.size and every i, planned in kept {
-    any current in chores { current.id == planned.id and is_relabeled(result[i], planned, current) }
+    any current in chores {
+      current.id == planned.id and is_relabeled(result[i], planned, current)
+    }
   }
 
+  claim if @chores.all_distinct(it => it.id) { result.all_distinct(it => it.id) }
   claim plan.total_minutes(result)
     == @chores.sum(it => if plan.includes(chores, it.id) { Int(it.details.minutes) } else { 0 })
 

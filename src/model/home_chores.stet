@@ -10,7 +10,8 @@ pub fn Home.chore(self, id: Str) -> Chore {
 pub fn Home.add_chore(edit self, id: Str, details: ChoreDetails, now: Moment) {
   claim if succeeds and rules.can_be_planned(old self) { rules.can_be_planned(self) }
 
-  if @chores.any(it => it.id == id) or (@visit?.work is some(work) and work.plan.chores.any(it => it.id == id)) {
+  if @chores.any(it => it.id == id)
+      or (@visit?.work is some(work) and work.plan.chores.any(it => it.id == id)) {
     panic("each chore has an id of its own")
   }
 

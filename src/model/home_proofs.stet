@@ -12,10 +12,52 @@ pub proof fn pins_are_honored(home: Home, visit: Visit) {
 
   queue = most_overdue_first(home.chores)
   prove queue.all_distinct(it => it.id)
+  if visit.work is some(work) {
+    prove work.plan.chores.all_distinct(it => it.id)
+    return
+  }
+
   plan.pins_that_fit_are_taken(queue, visit.pins, visit.booking.minutes)
 
   prove every chore in home.chores {
     if visit.pins.has(chore.id) { plan.includes(planned, chore.id) }
+  }
+}
+
+// Nor does its plan run over the booked minutes, before Start or after.
+pub proof fn plan_fits(home: Home, visit: Visit) {
+  require rules.can_be_planned(home), identical(home.visit, some(visit))
+
+  spec queue = most_overdue_first(home.chores)
+  claim plan.total_minutes(visit.chores_to_do(queue)) <= visit.booking.minutes
+
+  if visit.work is some(work) {
+    prove every id: Text { plan.includes(queue, id) == rules.has_id(home.chores, id) }
+    same_minutes_left(work.plan.chores, home.chores, queue)
+  }
+}
+
+// Pressing Start doesn't itself change the plan.
+pub proof fn start_keeps_the_plan(queue: [Chore], pins: [Text], booked: Minutes) {
+  spec before = plan.visit_with(queue, pins, booked)
+  spec after = FixedPlan(queue, pins, booked).remaining(queue)
+  claim after.size == before.size and every i, chore in before {
+    after[i].id == chore.id and after[i].details.minutes == chore.details.minutes
+  }
+
+  fixed = FixedPlan(queue, pins, booked)
+  prove every chore in fixed.chores { plan.includes(queue, chore.id) }
+  prove identical(fixed.chores.filter(it => plan.includes(queue, it.id)), fixed.chores)
+}
+
+proof fn same_minutes_left(planned: [Chore], chores: [Chore], queue: [Chore]) {
+  require every id: Text { plan.includes(queue, id) == rules.has_id(chores, id) }
+
+  claim planned.sum(it => if plan.includes(queue, it.id) { Int(it.details.minutes) } else { 0 })
+    == rules.minutes_left(planned, chores)
+
+  if planned.size > 0 {
+    same_minutes_left(planned[..planned.size - 1], chores, queue)
   }
 }
 

@@ -10,6 +10,7 @@ pub fn Home.visit_with_id(self, id: Str) -> Visit {
 // Books the next visit, or moves it if there already is one.
 pub fn Home.book(edit self, new_id: Str, booking: Booking, now: Moment) {
   claim identical(self, Home { ..old self, visit: @visit })
+  claim if succeeds and rules.can_be_planned(old self) { rules.can_be_planned(self) }
 
   if booking.day < @date_at(now) and @visit?.booking.day != booking.day {
     fail calls.invalid("That day has already passed.", field: "day")

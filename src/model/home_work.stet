@@ -34,7 +34,13 @@ pub fn Home.start(edit self, visit_id: Str, meant: DayMeant?, now: Moment) {
   }
 
   fixed = FixedPlan(most_overdue_first(@chores), visit.pins, visit.booking.minutes)
+  proof if rules.can_be_planned(self) { pins_are_honored(self, visit) }
+  prove rules.minutes_left(fixed.chores, @chores) <= visit.booking.minutes
+  prove if rules.can_be_planned(self) { fixed.chores.all_distinct(it => it.id) }
+  prove if rules.can_be_planned(self) { rules.ids_differ(fixed.chores) }
+  prove if rules.can_be_planned(self) { visit.pins.all(pin => rules.has_id(fixed.chores, pin)) }
   @visit = Visit { ..visit, work: Work { day, plan: fixed } }
+  prove if rules.can_be_planned(old self) { rules.fixed_plan_is_sound(self) }
 }
 
 pub fn Home.undo_start(edit self, visit_id: Str) {
@@ -50,6 +56,7 @@ pub fn Home.undo_start(edit self, visit_id: Str) {
 
 pub fn Home.tick(edit self, visit_id: Str, chore_id: Str, is_done: Bool) {
   claim identical(self, Home { ..old self, visit: @visit })
+  claim if succeeds and rules.can_be_planned(old self) { rules.can_be_planned(self) }
   claim if succeeds {
     old @visit is some(was)
       and @visit is some(new)
@@ -96,7 +103,11 @@ pub fn Home.finish(edit self, visit_id: Str, note: Note, next_id: Str, now: Mome
       and result.is_true_to(old @chores, ended, done)
   }
 
-  claim if succeeds and @visit is some(next) { next.id != visit_id and next.pins.is_empty() and next.work is none }
+  claim if succeeds and @visit is some(next) {
+    next.id != visit_id and next.pins.is_empty() and next.work is none
+  }
+
+  claim if succeeds and @visit is some(next) { next.booking.day > result.day }
   claim if succeeds { rules.starts_as_booked(self) }
   claim if succeeds and rules.can_be_planned(old self) { rules.can_be_planned(self) }
 
