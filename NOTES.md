@@ -2,17 +2,7 @@
 
 ## Open questions
 
-The brief leaves these open. Each says what the app does today.
-
-- **How much may one account save?** A past visit is kept as long as its home, and a home can have five in a day. With 100 of the largest homes that's about 25 MB a day, and anyone can make more accounts. The alternatives are to drop old visits, or to approve cleaners.
-- **Should a client's leaving withdraw the home's unused links, as a removal does?** It doesn't, since they may be other people's. So someone who was sent two can leave, and come back with the second unless the cleaner withdraws it.
-- **Is "most overdue" counted in days, or against how often a chore is done?** In days past its due date. By the other measure a weekly chore would overtake a skipped monthly one, which would then lose its place.
-- **Should spare time go to chores that aren't due yet?** It does, soonest due first, since the time is paid for.
-- **When does a visit start?** At its booked time, or when the cleaner presses Start if that's earlier. If the cleaner moves a missed visit to a later time, changes the home to a time zone where that time hasn't come, or undoes an early start, it hasn't started, and pins open again. The alternative is a lock that never lifts, which would leave a postponed visit with its old pins.
-- **How many is "a few" pins?** Three for a visit, shared by everyone in the home.
-- **Does a skipped pin carry over?** No. The visit's report shows that it was skipped, and the client can pin it again.
-- **What if a chore is added after a visit's day, and ticked when that visit is finished late?** If it has no "Last done", it counts as done on the day it was added. The visit's own day could make it more overdue than it was, and put it ahead of a skipped chore.
-- **Is anyone in charge?** No. Anyone can join, and whoever adds a home is its cleaner.
+There are none.
 
 ## Rules that always hold
 
@@ -50,24 +40,28 @@ The brief leaves these open. Each says what the app does today.
 
 ## Other rules that a user would notice
 
+- Nobody is in charge. Anyone can join, and whoever adds a home is its cleaner.
+- "Most overdue" is counted in days past a chore's due date, however often it's done. Spare time goes to chores that aren't due yet, soonest due first.
 - A chore that has never been done is due on the day it's added. Chores that are due together go in the order they were added.
 - A chore that's too long for the time left is passed over for shorter ones, so a pin can also let a short chore in. One that's longer than the whole visit says so.
+- A visit has three pins, shared by everyone in the home. A skipped pin doesn't carry over: the report shows that it was skipped, and it can be pinned again.
+- A visit starts, and its pins lock, at its booked time, or when the cleaner presses Start if that's earlier. Until Start is pressed, the cleaner may reopen the pins by postponing the visit, or by changing to a zone where its time hasn't come. Undoing an early start reopens them too.
 - A pin answers for what it pushed out given the pins before it, for as long as those chores stay out.
 - A pin is refused if what it would push out has changed since the screen was drawn.
 - Anyone in the home can remove any pin. Moving a visit keeps its pins, and canceling it drops them and ends the repeat.
-- The next visit counts days overdue to its own day. The other screens count to today. Both go by the home's time zone, which starts as that of the cleaner's device.
+- The next visit counts days overdue to its booked day. The other screens count to today. Both go by the home's time zone, which starts as that of the cleaner's device.
 - A home has one visit booked at a time, for today or later. Visits to different homes may overlap.
 - Finishing a repeating visit books the series' first day after both the booked day and the day that the visit counts for, on its usual weekday. Days that have passed by then are left out.
 - After the booked day, Start asks whether the visit was done on that day or is being done today. Either way its pins stay, locked. Only undoing the start changes the answer.
-- Ticked chores and the report are dated the day of the start, or the booked day if the cleaner chose that, however late Finish comes. A chore that was last done after that day keeps its date, and one that has never been done isn't dated before it was added. Chores outside the plan can be ticked too.
+- Ticked chores and the report are dated the day of the start, or the booked day if the cleaner chose that, however late Finish comes. A chore that was last done after that day keeps its date, and one that has no "Last done" and was added after that day is dated the day it was added. Chores outside the plan can be ticked too.
 - Nothing moves or finishes by itself. Once a visit's day has passed (if it's under way, the day that it counts for), its screen and its card say "not finished yet", and the screen tells clients when pinning opens again.
 - Start fixes the plan's chores, their order, their minutes and days overdue, and what each pin pushed out, on every screen and in the report. A new name or room shows at once, and other edits to a planned chore count from the next visit.
 - A chore that's added after Start goes under "If there's time". One that's removed leaves the plan and the lists beside the pins, and nothing takes its place.
 - A visit that's under way can't be canceled, moved to another day or made shorter than its plan. Its pinned chores have to fit at their edited minutes too. Its start can be undone while nothing is ticked, and the plan then follows the chores again.
 - A note for the client stays on the cleaner's device, even through a sign-out, until it's sent or discarded.
 - Leaving a home's unsaved details asks first. Closing the dialog for a new home, a chore or a booking drops what was typed in it.
-- A finished visit can't be changed. To correct a tick, edit the chore's "Last done".
+- A past visit is kept as long as its home, and can't be changed. To correct a tick, edit the chore's "Last done".
 - A chore can't be removed while it's pinned or ticked, and no two in a home share a name.
-- An invitation lasts two weeks, and works for whoever has its link. Removing a client withdraws the home's unused links, even if they have just left.
+- An invitation lasts two weeks, and works for whoever has its link. Removing a client withdraws the home's unused links, even if they have just left. A client's own leaving withdraws none.
 - Someone with 100 homes can't add another, but can still accept an invitation. A home has up to 120 chores, 10 clients and 5 visits in a day. A chore or a visit takes up to 12 hours, and a chore repeats within 730 days.
 - A sign-in lasts 30 days, even if it's in use.

@@ -1,6 +1,6 @@
 # Three Hours of Cleaning
 
-A portal for house cleaners and their clients. A cleaner lists each home's chores and books a visit, and the app fills the time with the chores that are most overdue. Clients pin up to three, and see beforehand what each pin would push out. The cleaner ticks what was done, and everyone in the home sees what was skipped and what has been waiting longest.
+A portal for house cleaners and their clients. A cleaner lists each home's chores and books a visit, and the app fills the time with the chores that are most overdue. Clients pin up to three, and see beforehand what each pin would push out. Pressing Start fixes the plan. The cleaner ticks what was done, and everyone in the home sees what was skipped and what has been waiting longest.
 
 ## Starting it
 
@@ -15,17 +15,24 @@ Open http://127.0.0.1:8081 and create an account, with the code that's printed i
 The numbers are those of the rules in [NOTES.md](NOTES.md).
 
 **Proved of the plan (1, 2),** for any home that can be saved:
-- It never runs over the booked minutes, and has no chore twice. That doesn't count ticked chores that are outside the plan, or that an edit has moved out of it.
-- Every pinned chore is in it. They come first, and then the others, most overdue first. A tie goes to the one that was added first.
-- A chore is only left out if the pins, and the chores that are at least as overdue, leave it no room.
-- The next visit's screen and the list of homes are sent the plan for that home's saved chores, pins and minutes. A report has the ticked chores as done, and the rest of that plan as skipped.
+- It never runs over the booked minutes, and has no chore twice. Every pinned chore is in it. Ticked chores that are outside the plan don't count toward its minutes.
+- Until Start, pinned chores come first, and then the others, most overdue first. A tie goes to the one that was added first.
+- Until Start, a chore is only left out if the pins, and the chores that are at least as overdue, leave it no room.
+- The next visit's screen and the list of homes are sent the plan for that home's saved chores, pins and minutes, or after Start, the plan that it fixed. A report has the ticked chores as done, and the rest of the fixed plan as skipped.
 - The list of chores has each one once, in order of days overdue. Working out today's date in the home's zone is only tested.
+
+**Proved of a visit that's under way (10, 11, 12):**
+- Start saves the plan as it then is, with what each pin pushed out. No mutation changes that, or the day that the visit counts for, short of undoing the start or ending the visit.
+- What's shown is that plan, in its order and with its minutes, under today's names and rooms. Only a removed chore leaves it or the lists beside the pins, and none comes back. A report calls no other chore skipped.
+- The call that starts a visit is refused after the booked day unless it says which day is meant, and saves that day. That the page asks and sends the right answer, and that no other call starts a visit, is only tested.
+- The visit that Finish books comes after the day of the report. That it's the first such day of the series is only tested.
+- That a visit which was under way in older data keeps its ticks and its plan is only tested. That its plan fits is checked as the server starts.
 
 **Proved of pins (3, 4, 5):**
 - No mutation makes the pins too long for their visit, or leaves one on a chore that has gone. Moving or shortening a visit, or editing or removing a chore, never drops a pin to make room. That the homes which a new release starts with have pins that fit is checked as it starts. That a new chore's id is unused is checked on every call.
 - Until its visit starts, a home takes any pin on one of its chores that fits and isn't a fourth. That the page's request gets through to it is only tested.
 - A new pin is only saved if the chores that leave the visit are just those that the request named.
-- A chore that would be planned if there were no pins is either still planned, or sent beside a pin that pushed it out. No chore is beside two pins, and no pin is blamed for one that's planned.
+- Until Start, a chore that would be planned if there were no pins is either still planned, or sent beside a pin that pushed it out. No chore is beside two pins, and no pin is blamed for one that's planned.
 - No mutation changes a visit's pins once its start time has come, or once the cleaner has pressed Start. A new visit has none, apart from one in a new home, such as the sample. The cleaner can still cancel a visit, or reopen its pins by postponing it, changing the zone or undoing an early start.
 - The start time is worked out again whenever the booked day, the time or the home's zone changes. Turning those three into a moment is only tested. If a later release has new rules for a zone, a visit that's already booked keeps its old moment until the booking or the home's details are saved again.
 
@@ -48,15 +55,15 @@ The numbers are those of the rules in [NOTES.md](NOTES.md).
 
 **Checked on every save,** as well as proved: the rules in src/state.stet.
 
-**Only tested:** everything else. That includes the whole page, repeat bookings, the day on which a visit counts as done, the limits on homes, chores, clients and visits in a day, and that the cleaner's valid requests are accepted. One test compares the server with a plain model of a home, and three compare all that outsiders are sent when a secret changes. Others try races, stale screens, lost replies and restarts. The proofs trust Stet's store and sign-in, and the way that it sends a reply.
+**Only tested:** everything else. That includes the whole page, repeat bookings, when a visit is "not finished yet", the limits on homes, chores, clients and visits in a day, and that the cleaner's valid requests are accepted. One test compares the server with a plain model of a home, and three compare all that outsiders are sent when a secret changes. Others try races, stale screens, lost replies and restarts. The proofs trust Stet's store and sign-in, and the way that it sends a reply.
 
 ## Reading the code
 
-[NOTES.md](NOTES.md) has the rules, and the questions that the brief left open.
+[NOTES.md](NOTES.md) has the rules.
 
 | Where | What |
 |-|-|
-| src/model/ | Homes, chores and visits as plain values. Start with plan.stet, and its spec in plan_spec.stet |
+| src/model/ | Homes, chores and visits as plain values. Start with plan.stet, and its spec in plan_spec.stet. fixed_plan.stet is what Start saves |
 | src/state.stet, src/rules.stet | What's saved, and the rules for every change |
 | src/access.stet | Who may see and do what |
 | src/privacy.stet | The proofs that replies give nothing away |
@@ -76,3 +83,5 @@ For a hosting service, run `stet release --verify --target x86_64-linux-gnu` and
 - STET_BEHIND_PROXY=https says that a proxy in front of it handles TLS. With no proxy, as on a local network, set it to `none`. Passwords and cookies then travel unencrypted.
 - DATA is the folder that it saves in, which has to be on a disk that lasts. After the first start, set DATA_THERE=1, so that it won't start empty if that disk is missing. Back it up with `out/backup --from FOLDER --to NEW_FOLDER`, and never with cp.
 - SMTP is the mail relay's HOST:PORT, and SMTP_LOGIN is user:password@HOST if it needs a login. MAIL_FROM is the sender's address, and SITE_URL is where a mail's links lead. The server starts without these, but nobody can join until it can send mail. To print mail instead, set SMTP=log.
+
+**How much one account can save.** Past visits are kept as long as their home, and the server holds all of its data in memory, where it has to fit in half. An account can add 100 homes, which take about 10 MB if they're all as large as can be. Each can have five visits in a day, so one account can add up to about 25 MB a day, or 9 GB a year. The data folder may need twice that. Anyone can make more accounts, so watch the server's memory and disk. Deleting a home deletes its past visits.
