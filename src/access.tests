@@ -256,6 +256,6 @@ fn play_a_visit(home: TestHome, name: HomeName) {
   cleaner.send(Server.visits.cancel(id, home.visit().id, Seen.of(on_day(1))))
   home.booked().rebook(on_day(20))
   cleaner.send(home.pin(name))
-  home.start_and_tick([name])
+  home.start_and_tick([name], meant: :today)
   cleaner.send(home.finish())
 }
