@@ -32,7 +32,7 @@ The numbers are those of the rules in [NOTES.md](NOTES.md).
 - No mutation makes the pins too long for their visit, or leaves one on a chore that has gone. Moving or shortening a visit, or editing or removing a chore, never drops a pin to make room. That the homes which a new release starts with have pins that fit is checked as it starts. That a new chore's id is unused is checked on every call.
 - Until its visit starts, a home takes any pin on one of its chores that fits and isn't a fourth. That the page's request gets through to it is only tested.
 - A new pin is only saved if the chores that leave the visit are just those that the request named.
-- Until Start, a chore that would be planned if there were no pins is either still planned, or sent beside a pin that pushed it out. No chore is beside two pins, and no pin is blamed for one that's planned.
+- In each plan up to the one that Start fixes, a chore that would be planned if there were no pins is either still planned, or sent beside a pin that pushed it out. No chore is beside two pins, and no pin is blamed for one that's planned.
 - No mutation changes a visit's pins once its start time has come, or once the cleaner has pressed Start. A new visit has none, apart from one in a new home, such as the sample. The cleaner can still cancel a visit, or reopen its pins by postponing it, changing the zone or undoing an early start.
 - The start time is worked out again whenever the booked day, the time or the home's zone changes. Turning those three into a moment is only tested. If a later release has new rules for a zone, a visit that's already booked keeps its old moment until the booking or the home's details are saved again.
 
