@@ -2,7 +2,7 @@
 
 ## Open questions
 
-There are none.
+- After the booked time and before Start, nobody can put a basic back, but the cleaner can still unmark it, which ends its being aside. Marking it again then puts it in the plan, if it fits. Should that be refused? It's allowed, since the cleaner decides which chores are basics, and can reopen the pins anyway.
 
 ## Rules that always hold
 
@@ -12,7 +12,8 @@ There are none.
 |-|-|-|-|
 | See the home, its chores, its next visit and its past visits | Yes | Yes | No |
 | Pin and unpin chores, until the visit starts | Yes | Yes | No |
-| Change the home and its chores | Yes | No | No |
+| Set a basic aside or put it back, until the visit starts | Yes | Yes | No |
+| Change the home and its chores, and say which are basics | Yes | No | No |
 | Book, move, start and finish visits, and tick chores | Yes | No | No |
 | Invite and remove clients, and see the invitation links | Yes | No | No |
 | Leave the home | No | Yes | No |
@@ -20,8 +21,8 @@ There are none.
 ### Visits
 
 1. A suggested visit never runs over the booked minutes.
-2. Until Start is pressed, pinned chores come first, and then the others, most overdue first. A chore is only left out if it doesn't fit in the time that's left.
-3. A pin that wouldn't fit is refused. So is any other change that would make the pins too long for the visit.
+2. Until Start is pressed, pinned chores come first, then the basics in the order they were added, and then the others, most overdue first. A chore is only left out if it's set aside, or doesn't fit in the time that's left.
+3. Two things each fit in a booked visit, even one that's under way: the pins with the basics that aren't set aside, and all of the basics. A change that would break either is refused.
 4. Every chore that the pins push out is shown beside the pin that pushed it out.
 5. Nobody can change the pins once the visit has started.
 6. A skipped chore keeps its place among the overdue.
@@ -38,12 +39,26 @@ There are none.
 11. A report calls a chore skipped only if it was in the plan at Start.
 12. No visit is started after its booked day unless the cleaner has said which day it's for, even from a screen left open since before.
 
+### Basics
+
+A basic is a chore that's marked "Every visit".
+
+13. Until Start is pressed, every basic is in the plan unless someone in the home set it aside for that very visit. One that's set aside is never in the plan.
+14. Nothing is ever unpinned, unmarked or set aside by itself to make room.
+15. Nobody can set a basic aside or put it back while the pins are locked, and only the cleaner decides which chores are basics.
+16. No chore is both pinned and a basic.
+
 ## Other rules that a user would notice
 
 - Nobody is in charge. Anyone can join, and whoever adds a home is its cleaner.
 - "Most overdue" is counted in days past a chore's due date, however often it's done. Spare time goes to chores that aren't due yet, soonest due first.
 - A chore that has never been done is due on the day it's added. Chores that are due together go in the order they were added.
-- A chore that's too long for the time left is passed over for shorter ones, so a pin can also let a short chore in. One that's longer than the whole visit says so.
+- A chore that's too long for the time left is passed over for shorter ones, so a pin can also let a short chore in. Until the pins lock, one that's longer than the whole visit says so, as does one that's longer than the time left by the basics that aren't set aside.
+- Basics use no pins. A basic's interval and "Last done" decide only its place in the list of chores, under "Waiting longest" and among those left out.
+- Among the common chores, and in a new sample home, the counters, the toilet and the vacuuming are basics.
+- A basic that's set aside is listed with those left out, as "Not this time", and its dates don't change. Moving the visit keeps it aside. Finishing or canceling the visit ends that, as does unmarking it.
+- A report lists a basic that was set aside as "Set aside", unless it was ticked or removed. A planned basic that isn't ticked is skipped.
+- A refusal for lack of time gives the minutes that the visit would need. It only advises unpinning or setting a basic aside while the pins are open. With no visit booked, the basics have no limit.
 - A visit has three pins, shared by everyone in the home. A skipped pin doesn't carry over: the report shows that it was skipped, and it can be pinned again.
 - A visit starts, and its pins lock, at its booked time, or when the cleaner presses Start if that's earlier. Until Start is pressed, the cleaner may reopen the pins by postponing the visit, or by changing to a zone where its time hasn't come. Undoing an early start reopens them too.
 - A pin answers for what it pushed out given the pins before it, for as long as those chores stay out.
@@ -56,8 +71,9 @@ There are none.
 - Ticked chores and the report are dated the day of the start, or the booked day if the cleaner chose that, however late Finish comes. A chore that was last done after that day keeps its date, and one that has no "Last done" and was added after that day is dated the day it was added. Chores outside the plan can be ticked too.
 - Nothing moves or finishes by itself. Once a visit's day has passed (if it's under way, the day that it counts for), its screen and its card say "not finished yet", and the screen tells clients when pinning opens again.
 - Start fixes the plan's chores, their order, their minutes and days overdue, and what each pin pushed out, on every screen and in the report. A new name or room shows at once, and other edits to a planned chore count from the next visit.
+- Start also fixes which chores are basics and which are set aside. Marking or unmarking counts from the next visit, or from undoing the start, so a basic that's unmarked and marked again in between is still aside.
 - A chore that's added after Start goes under "If there's time". One that's removed leaves the plan and the lists beside the pins, and nothing takes its place.
-- A visit that's under way can't be canceled, moved to another day or made shorter than its plan. Its pinned chores have to fit at their edited minutes too. Its start can be undone while nothing is ticked, and the plan then follows the chores again.
+- A visit that's under way can't be canceled, moved to another day or made shorter than its plan. Its pins and basics have to fit as they're now marked and at their edited minutes too, and a pinned chore still can't be made a basic, since the start may be undone. Its start can be undone while nothing is ticked, and the plan then follows the chores again.
 - A note for the client stays on the cleaner's device, even through a sign-out, until it's sent or discarded.
 - Leaving a home's unsaved details asks first. Closing the dialog for a new home, a chore or a booking drops what was typed in it.
 - A past visit is kept as long as its home, and can't be changed. To correct a tick, edit the chore's "Last done".
