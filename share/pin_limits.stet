@@ -3,13 +3,27 @@ import ./wording
 
 pub const max_pins = 3
 
-// `spare` is how many of the booked minutes the other pins leave.
-pub type PinRefusal = too_many | too_long(spare: Int) | longer_than_visit
+// `spare` is how many of the booked minutes the basics and the other pins leave.
+pub type PinRefusal =
+  | basic
+  | too_many
+  | too_long(spare: Int)
+  | too_long_with_basics(spare: Int)
+  | longer_than_basics_leave(after_basics: Int, spare: Int)
+  | longer_than_visit
 
 pub fn PinRefusal.reason(self) -> Text {
   match self {
+    :basic => "This is done at every visit, so it can't be pinned."
     :too_many => "All {max_pins} pins are in use. Unpin a chore to pin another."
     :too_long(spare) => "Too long to pin. The other pins leave {wording.minutes(spare)}."
+    :too_long_with_basics(spare) =>
+      "Too long to pin. The basics and the other pins leave {spare.with_noun("minute", "minutes")}."
+    :longer_than_basics_leave(after_basics, spare) => {
+      left = after_basics.with_noun("minute", "minutes")
+      pins: Text = if spare < after_basics { " The pins leave {spare} of those." } else { "" }
+      "This takes longer than the {left} that the basics leave.{pins}"
+    }
     :longer_than_visit => "This takes longer than the whole visit."
   }
 }

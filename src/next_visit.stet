@@ -14,6 +14,7 @@ import ./state { State }
 pub data VisitChore {
   chore: ListedChore,  // Its days overdue are counted to the day of the visit.
   is_pinned: Bool,
+  is_basic: Bool,  // In this visit, which after Start may not be as the chore is now marked.
   is_done: Bool,
   pushes_out: List<Text>,
   pin_refusal: PinRefusal?,
@@ -52,12 +53,12 @@ fn describe_visit(home: Home, visit: Visit, now: Moment) -> NextVisit {
   }
 
   queue = most_overdue_first(home.chores)
-  planned = visit.chores_to_do(queue)
+  planned = visit.chores_to_do(home.chores)
   proof if identical(home.visit, some(visit)) and rules.can_be_planned(home) {
     plan_fits(home, visit)
   }
 
-  rows = planned.map(it => describe(it, home, visit, queue))
+  rows = planned.map(it => describe(it, home, visit))
   prove rows.sum(it => it.chore.details.minutes) == plan.total_minutes(planned)
   NextVisit {
     id: visit.id,
@@ -68,20 +69,21 @@ fn describe_visit(home: Home, visit: Visit, now: Moment) -> NextVisit {
     is_under_way: visit.work is not none,
     done_ids: visit.done_ids(),
     planned: rows,
-    left_out: plan.without(queue, planned).map(it => describe(it, home, visit, queue)),
+    left_out: plan.without(queue, planned).map(it => describe(it, home, visit)),
   }
 }
 
-fn describe(chore: Chore, home: Home, visit: Visit, queue: [Chore]) -> VisitChore {
-  claim is_row_for(result, chore, home, visit, queue)
+fn describe(chore: Chore, home: Home, visit: Visit) -> VisitChore {
+  claim is_row_for(result, chore, home, visit)
 
   is_pinned = visit.pins.has(chore.id)
-  pin_refusal = if is_pinned { none } else { home.pin_refusal(visit, chore.details.minutes) }
+  pin_refusal = if is_pinned { none } else { home.pin_refusal(visit, chore) }
   VisitChore {
     chore: listed(chore, visit.booking.day),
     is_pinned,
+    is_basic: visit.has_as_basic(chore),
     is_done: visit.is_ticked(chore.id),
-    pushes_out: if pin_refusal is none { visit.cost_of_pin(queue, chore.id) } else { [] },
+    pushes_out: if pin_refusal is none { visit.cost_of_pin(home.chores, chore.id) } else { [] },
     pin_refusal,
   }
 }
@@ -92,36 +94,23 @@ spec fn is_true_to(shown: NextVisit, home: Home, visit: Visit, now: Moment) -> B
   shown.id == visit.id
     and shown.booking == visit.booking
     and shown.has_started == visit.has_started(now)
-    and are_rows_for(shown.planned, visit.planned(queue), home, visit, queue)
-    and are_rows_for(shown.left_out, plan.lost(queue, visit.planned(queue)), home, visit, queue)
+    and are_rows_for(shown.planned, visit.planned(home.chores), home, visit)
+    and are_rows_for(shown.left_out, plan.lost(queue, visit.planned(home.chores)), home, visit)
 }
 
-spec fn are_rows_for(
-  rows: [VisitChore],
-  chores: [Chore],
-  home: Home,
-  visit: Visit,
-  queue: [Chore],
-) -> Bool {
-  rows.size == chores.size
-    and every i, chore in chores { is_row_for(rows[i], chore, home, visit, queue) }
+spec fn are_rows_for(rows: [VisitChore], chores: [Chore], home: Home, visit: Visit) -> Bool {
+  rows.size == chores.size and every i, chore in chores { is_row_for(rows[i], chore, home, visit) }
 }
 
-spec fn is_row_for(
-  row: VisitChore,
-  chore: Chore,
-  home: Home,
-  visit: Visit,
-  queue: [Chore],
-) -> Bool {
+spec fn is_row_for(row: VisitChore, chore: Chore, home: Home, visit: Visit) -> Bool {
   opaque
   row.chore.id == chore.id
     and row.chore.details == chore.details
     and row.chore.days_overdue == chore.days_overdue(visit.booking.day)
     and row.is_pinned == visit.pins.has(chore.id)
+    and row.is_basic == visit.has_as_basic(chore)
     and row.is_done == visit.is_ticked(chore.id)
-    and (row.pin_refusal is none)
-      == (row.is_pinned or home.has_room_for(visit, chore.details.minutes))
+    and (row.pin_refusal is none) == (row.is_pinned or home.has_room_for(visit, chore))
     and (row.pin_refusal is not none
-      or are_names_of(row.pushes_out, visit.displaced_by(queue, chore.id)))
+      or are_names_of(row.pushes_out, visit.displaced_by(home.chores, chore.id)))
 }

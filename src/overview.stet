@@ -68,7 +68,7 @@ fn glance(home: Home, summary: HomeSummary, today: Date) -> Glance {
   claim is_true_to(result, home) and result.home.id == summary.id
 
   queue = most_overdue_first(home.chores)
-  planned = home.visit.map(it => it.chores_to_do(queue)) else []
+  planned = home.visit.map(it => it.chores_to_do(home.chores)) else []
   Glance {
     home: summary,
     today,
@@ -85,7 +85,7 @@ fn glance(home: Home, summary: HomeSummary, today: Date) -> Glance {
 spec fn is_true_to(shown: Glance, home: Home) -> Bool {
   opaque
   visit = home.visit else return shown.booking is none and shown.planned.is_empty()
-  planned = visit.planned(most_overdue_first(home.chores))
+  planned = visit.planned(home.chores)
   shown.booking == visit.booking
     and shown.planned.size == planned.size
     and every i, chore in planned {

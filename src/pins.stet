@@ -2,7 +2,6 @@
 import calls { Seen }
 import server/backend { Tx, User }
 import ./access
-import ./model/chore { most_overdue_first }
 import ./model/home { Home }
 import ./model/plan
 import ./model/visit { are_names_of }
@@ -38,10 +37,7 @@ export mutation pin(
 
 spec fn costs_what_was_seen(before: Home, after: Home, chore_id: Text, names: [Text]) -> Bool {
   (some(was), some(visit)) = (before.visit, after.visit) else return false
-  gone = plan.lost(
-    was.planned(most_overdue_first(before.chores)),
-    visit.planned(most_overdue_first(after.chores)),
-  )
+  gone = plan.lost(was.planned(before.chores), visit.planned(after.chores))
   visit.pins.has(chore_id) and (was.pins.has(chore_id) or are_names_of(names, gone))
 }
 

@@ -65,10 +65,12 @@ test "pins may fill a visit exactly, but not go a minute over" {
     ann = home.client("ann")
     home.rebook(Booking { ..on_day(1), minutes: 109 })
     expect ann.send(home.pin("Windows")) fails e
-      and e.message == "This takes longer than the whole visit."
+      and e.message
+        == "This takes longer than the whole visit. This pin would need a visit of 140 minutes."
     ann.send(home.pin("Oven"))
     expect ann.send(home.pin("Bath")) fails e
-      and e.message == "Too long to pin. The other pins leave 59 min."
+      and e.message
+        == "Too long to pin. The other pins leave 59 min. This pin would need a visit of 110 minutes."
     home.rebook(Booking { ..on_day(1), minutes: 110 })
     ann.send(home.pin("Bath"))
     expect home.pinned() == ["Bath", "Oven"]

@@ -42,6 +42,7 @@ type Step =
   | add(Job)
   | resize(Job, Length)
   | redate(Job, Days)
+  | mark(Job, Bool)
   | remove(Job)
   | pin(Job)
   | unpin(Job)
@@ -54,7 +55,7 @@ type Step =
   | pass(Days)
 
 // `since` is the day that it was last done, or else added.
-data PlainChore { job: Job, minutes: Minutes, since: Int, due: Int }
+data PlainChore { job: Job, minutes: Minutes, since: Int, due: Int, is_basic: Bool = false }
 
 // A line of the checklist, as it was when Start was pressed.
 data PlainLine { chore: PlainChore, pushed_out: List<Job> }
@@ -140,9 +141,13 @@ fn compare(steps: [Step]) {
 
 fn PlainHome.line(self) -> List<PlainChore> { @chores.sorted_by(it => it.due) }
 
+fn PlainHome.basics(self) -> List<PlainChore> { @chores.filter(it => it.is_basic) }
+
 fn PlainHome.plan(self, pins: [Job], minutes: Int) -> List<Job> {
   var planned = List<Job>(), used = 0
-  for next in @line().sorted_by(it => not pins.has(it.job)) {
+  pinned = @line().filter(it => pins.has(it.job))
+  others = @line().filter(it => not pins.has(it.job) and not it.is_basic)
+  for next in pinned + @basics() + others {
     if used + next.minutes > minutes { continue }
     planned.push(next.job)
     used += next.minutes
@@ -152,7 +157,10 @@ fn PlainHome.plan(self, pins: [Job], minutes: Int) -> List<Job> {
 }
 
 fn PlainHome.can_hold(self, pins: [Job], minutes: Int) -> Bool {
-  pins.size <= 3 and pins.all(job => @plan(pins, minutes).has(job))
+  planned = @plan(pins, minutes)
+  pins.size <= 3
+    and pins.all(job => planned.has(job))
+    and @basics().all(it => planned.has(it.job) and not pins.has(it.job))
 }
 
 fn PlainHome.cost(self, visit: PlainVisit, job: Job) -> List<Job> {
@@ -191,6 +199,10 @@ fn after_step(take home: PlainHome, step: Step) -> PlainHome? {
       at = try home.chores.find_where(it => it.job == job)
       home.chores[at].since = today - 3 * days
       home.chores[at].due = today - 3 * days + 7
+    }
+    :mark(job, is_basic) => {
+      at = try home.chores.find_where(it => it.job == job)
+      home.chores[at].is_basic = is_basic
     }
     :remove(job) => {
       if edit home.visit is some(visit) {
@@ -298,6 +310,7 @@ fn is_accepted(home: TestHome, ann: TestClient, step: Step, today: Int) -> Bool 
   (visit_id, booking) = (visit?.id else "", visit?.booking else on_day(1))
   if step is :resize(job, _)
       | :redate(job, _)
+      | :mark(job, _)
       | :remove(job)
       | :pin(job)
       | :unpin(job)
@@ -325,6 +338,11 @@ fn is_accepted(home: TestHome, ann: TestClient, step: Step, today: Int) -> Bool 
       was = home.chore(job.title)
       redated = ChoreDetails { ..was.details, last_done: march(today - 3 * days) }
       rosa.post_call(Server.chores.update(id, was.id, Edit.of(was.details, redated)))
+    }
+    :mark(job, is_basic) => {
+      was = home.chore(job.title)
+      marked = ChoreDetails { ..was.details, is_basic }
+      rosa.post_call(Server.chores.update(id, was.id, Edit.of(was.details, marked)))
     }
     :remove(job) => {
       was = home.chore(job.title)
@@ -408,5 +426,6 @@ fn check_screens(home: TestHome, ann: TestClient, model: PlainHome) {
 
     expect (row.is_pinned, row.is_done, row.pushes_out)
       == (visit.pins.has(job), visit.ticked.has(job), titles(cost))
+    expect row.is_basic == (planned.has(job) and chores_shown[i].is_basic)
   }
 }

@@ -1,9 +1,10 @@
 // What each of the rules in `State.rules` allows. These compare a home as it was before a change
 // with how it is after. `before` is none if it's being added, and `after` if it's being deleted.
 import ./model/calendar
-import ./model/chore { Chore, most_overdue_first }
+import ./model/chore { Chore }
 import ./model/fixed_plan { FixedPlan }
 import ./model/home { Home }
+import ./model/plan
 import ./model/visit { Visit }
 
 pub fn is_theirs_to_change(user_id: Str, before: Home?, after: Home?) -> Bool {
@@ -39,11 +40,17 @@ pub fn can_still_be_planned(before: Home?, after: Home?) -> Bool {
   can_be_planned(home) or (before is some(was) and not can_be_planned(was))
 }
 
-// This doesn't call `Home.pins_fit`, or a slip there would change the rule along with the code.
+// This doesn't call `Home.check_fit`, or a slip there would change the rule along with the code.
 pub fn pins_fit(home: Home) -> Bool {
   visit = home.visit else return true
   home.chores.sum(it => if visit.pins.has(it.id) { Int(it.details.minutes) } else { 0 })
+      + home.chores.sum(it => if it.details.is_basic { Int(it.details.minutes) } else { 0 })
     <= visit.booking.minutes
+}
+
+pub fn no_basic_is_pinned(home: Home) -> Bool {
+  visit = home.visit else return true
+  home.chores.all(it => not (it.details.is_basic and visit.pins.has(it.id)))
 }
 
 // A pin on a chore that has gone would fit, and yet never be done.
@@ -82,6 +89,7 @@ pub fn can_be_planned(home: Home) -> Bool {
   chore_ids_differ(home)
     and pins_are_on_chores(home)
     and pins_fit(home)
+    and no_basic_is_pinned(home)
     and fixed_plan_is_sound(home)
 }
 
@@ -99,7 +107,7 @@ pub fn start_is_held(before: Home?, after: Home?) -> Bool {
   }
 
   was.visit?.id == visit.id
-    and work.plan == FixedPlan(most_overdue_first(home.chores), visit.pins, visit.booking.minutes)
+    and work.plan == FixedPlan(plan.line_up(home.chores), visit.pins, visit.booking.minutes)
 }
 
 pub fn pins_stay_locked(now: Moment, before: Home?, after: Home?) -> Bool {

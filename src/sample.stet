@@ -4,9 +4,8 @@ import time { Date, TimeOfDay }
 import server/backend { Tx, User }
 import ../share/common_chores { CommonChore }
 import ./homes
-import ./model/chore { ChoreDetails, most_overdue_first }
+import ./model/chore { ChoreDetails }
 import ./model/home { Home, HomeDetails, Note }
-import ./model/plan
 import ./model/report { Report }
 import ./model/visit { Booking }
 import ./state { State }
@@ -86,7 +85,7 @@ fn play_visit(edit home: Home, note: Note, next_id: Str) -> Report {
   claim if succeeds { rules.starts_as_booked(home) }
 
   visit = copy (home.visit else panic("the sample's visits repeat"))
-  var planned = plan.suggest(most_overdue_first(home.chores), [], visit.booking.minutes)
+  var planned = visit.chores_to_do(home.chores)
   _ = planned.pop()
   home.start(visit.id, none, visit.starts_at)
   for done in planned { home.tick(visit.id, done.id, true) }

@@ -7,7 +7,7 @@ import ./account { joined }
 import ./chores { ListedChore }
 import ./clients
 import ./homes
-import ./model/chore { march, weekly }
+import ./model/chore { ChoreDetails, basic, march, weekly }
 import ./model/home { HomeDetails, Note }
 import ./model/visit { Booking, DayMeant }
 import ./next_visit { NextVisit }
@@ -35,6 +35,15 @@ pub fn elm_road(zone: Str = "UTC") -> TestHome {
   TestHome { id, cleaner }
 }
 
+// Adds Vacuum and then Toilet, which is the more overdue of the two.
+pub fn TestHome.with_basics(self) -> TestHome {
+  for details in [basic("Vacuum", 35, -4), basic("Toilet", 15, -1)] {
+    @cleaner.send(Server.chores.add(@id, details))
+  }
+
+  self
+}
+
 pub fn TestHome.open(self, person: TestClient, section: Str) -> BrowserTab {
   person.open_tab("/homes/{@id}/{section}")
 }
@@ -43,6 +52,22 @@ pub fn TestHome.chores(self) -> List<ListedChore> { @cleaner.send(Server.chores.
 
 pub fn TestHome.chore(self, name: Str) -> ListedChore {
   copy (@chores().first_where(it => it.details.name == name) else panic("there's no such chore"))
+}
+
+pub fn TestHome.edit_chore(self, name: Str, make_edit: fn(edit ChoreDetails)) {
+  was = @chore(name)
+  var details = copy was.details
+  make_edit(edit details)
+  _ = @cleaner.send(Server.chores.update(@id, was.id, Edit.of(was.details, details)))
+}
+
+pub fn TestHome.mark(self, name: Str, is_basic: Bool = true) {
+  @edit_chore(name, it => { it.is_basic = is_basic })
+}
+
+pub fn TestHome.remove_chore(self, name: Str) {
+  was = @chore(name)
+  @cleaner.send(Server.chores.remove(@id, was.id, Seen.of(was.details)))
 }
 
 // Three hours from 10:00 on that day of March, every week.
@@ -58,6 +83,12 @@ pub fn TestHome.booked(self) -> TestHome {
 
 pub fn TestHome.visit(self) -> NextVisit {
   @cleaner.send(Server.next_visit.show(@id)) else panic("no visit is booked")
+}
+
+// The planned chores and their minutes, as in "Bath, Mop: 105".
+pub fn TestHome.plan(self) -> Text {
+  planned = @visit().planned.map(it => it.chore.details)
+  "{planned.map(it => it.name).join(", ")}: {planned.sum(it => it.minutes)}"
 }
 
 pub fn TestHome.rebook(self, booking: Booking) {

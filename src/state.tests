@@ -104,6 +104,17 @@ test "the pinned chores fit in the visit" {
   expect not may_change("rosa", booked(1h), home => { home.chores[0].details.minutes = 181 })
 }
 
+test "the basics fit beside the pins, and none is pinned" {
+  position = each(0, 1, 2)
+  is_accepted = may_change("rosa", booked(1h), home => {
+    home.chores[position].details.minutes = if position == 0 { 5 } else { 79 + position }
+    home.chores[position].details.is_basic = true
+  })
+
+  expect is_accepted == (position == 1)
+  expect not may_change("ann", booked(1h), home => { home.chores[1].details.is_basic = true })
+}
+
 test "each pin is on just one of the home's chores" {
   expect may_change("rosa", booked(1h), home => home.chores.retain(it => it.id != "Bath"))
   expect not may_change("rosa", booked(1h), home => home.chores.retain(it => it.id != "Oven"))

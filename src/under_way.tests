@@ -1,5 +1,4 @@
 // What becomes of a visit's plan once the cleaner has pressed Start.
-import calls { Edit, Seen }
 import test_tabs { css }
 import server/scenarios { kill, wait }
 import ./chores
@@ -8,7 +7,7 @@ import ./main { play }
 import ./model/chore { ChoreDetails, march, weekly }
 import ./model/visit { Booking }
 import ./overview
-import ./scene { TestHome, elm_road, on_day }
+import ./scene { elm_road, on_day }
 
 with scenarios
 
@@ -56,25 +55,13 @@ test "a late finish doesn't report as skipped a chore that was added since" {
   })
 }
 
-fn edit_chore(home: TestHome, name: Str, make_edit: fn(edit ChoreDetails)) {
-  was = home.chore(name)
-  var details = copy was.details
-  make_edit(edit details)
-  _ = home.cleaner.send(Server.chores.update(home.id, was.id, Edit.of(was.details, details)))
-}
-
-fn remove_chore(home: TestHome, name: Str) {
-  was = home.chore(name)
-  home.cleaner.send(Server.chores.remove(home.id, was.id, Seen.of(was.details)))
-}
-
 test "a planned chore keeps its minutes, and a pin its cost, until the start is undone"
     with test_tabs {
   play(() => {
     home = elm_road().booked()
     home.cleaner.send(home.pin("Oven"))
     home.start_and_tick([])
-    edit_chore(home, "Bath", it => { it.minutes = 20 })
+    home.edit_chore("Bath", it => { it.minutes = 20 })
     tab = home.open(home.cleaner, "visit")
     expect tab.texts(css(".planned b")) == ["Oven", "Bath", "Mop"]
     expect tab.texts(css(".planned .facts"))[1] == "1 h · 20 days overdue"
@@ -105,12 +92,12 @@ test "a new length leaves the plan alone, and nothing replaces a removed chore" 
     home.rebook(Booking { ..on_day(1), minutes: 240 })
     tab.reload()
     expect tab.texts(css(".planned b")) == ["Bath", "Mop", "Dust", "Beds"]
-    remove_chore(home, "Dust")
+    home.remove_chore("Dust")
     tab.reload()
     expect tab.texts(css(".planned b")) == ["Bath", "Mop", "Beds"]
     expect tab.is_visible("2 h 20 min of 4 h planned")
 
-    edit_chore(home, "Mop", it => { it.name = "Floors" })
+    home.edit_chore("Mop", it => { it.name = "Floors" })
     home.cleaner.send(home.finish())
     tab.visit("/homes/{home.id}/history")
     expect tab.texts(css(".were-skipped li")) == ["Bath", "Floors", "Beds"]
@@ -122,12 +109,12 @@ test "a new name or room shows at once, and a removed chore leaves the list besi
     home = elm_road().booked()
     home.cleaner.send(home.pin("Oven"))
     home.start_and_tick(["Oven"])
-    edit_chore(home, "Oven", it => {
+    home.edit_chore("Oven", it => {
       it = ChoreDetails { name: "Stove", room: :kitchen, minutes: 5, every_days: 30 }
     })
 
-    edit_chore(home, "Beds", it => { it.name = "Linen" })
-    remove_chore(home, "Dust")
+    home.edit_chore("Beds", it => { it.name = "Linen" })
+    home.remove_chore("Dust")
     home.cleaner.send(Server.chores.add(home.id, weekly("Dust", 30, 5)))
     stove = home.visit().planned[0]
     expect stove.chore.details == ChoreDetails { ..weekly("Stove", 50, 0), room: :kitchen }
@@ -153,8 +140,8 @@ test "a pinned chore still can't be removed during a visit, or made too long for
     home = elm_road().booked()
     home.cleaner.send(home.pin("Oven"))
     home.start_and_tick([])
-    expect remove_chore(home, "Oven") fails e and e.message.contains("pinned")
-    expect edit_chore(home, "Oven", it => { it.minutes = 181 }) fails e
+    expect home.remove_chore("Oven") fails e and e.message.contains("pinned")
+    expect home.edit_chore("Oven", it => { it.minutes = 181 }) fails e
       and e.message.contains("pinned")
   })
 }

@@ -14,6 +14,7 @@ pub data ChoreDetails {
   minutes: Minutes,
   every_days: Interval,
   last_done: Date? = none,
+  is_basic: Bool = false,  // It's done at every visit.
 }
 
 pub data Chore { key id: Text, details: ChoreDetails, added_on: Date }

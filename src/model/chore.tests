@@ -6,6 +6,10 @@ pub fn weekly(name: ChoreName, minutes: Minutes, overdue: Int) -> ChoreDetails {
   ChoreDetails { name, minutes, every_days: 7, last_done: march(1 - 7 - overdue) }
 }
 
+pub fn basic(name: ChoreName, minutes: Minutes, overdue: Int) -> ChoreDetails {
+  ChoreDetails { ..weekly(name, minutes, overdue), is_basic: true }
+}
+
 // Its id is its name.
 pub fn saved(details: ChoreDetails) -> Chore {
   Chore { id: details.name, details, added_on: march(1) }

@@ -2,6 +2,7 @@
 // rules that tie its parts together can be stated on its type.
 part home_chores
 part home_clients
+part home_fit
 part home_pins
 part home_proofs
 part home_upgrade

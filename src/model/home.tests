@@ -35,7 +35,28 @@ test "a visit that was already under way keeps its ticks and the plan that it sh
   expect visit.work?.day == march(1) and rules.can_be_planned(home)
 
   home.add_chore("Garage", weekly("Garage", 130, 40), visit.starts_at)
-  queue = most_overdue_first(home.chores)
-  expect visit.chores_to_do(queue).map(it => it.id) == ["Oven", "Bath", "Mop"]
-  expect visit.cost_of_pin(queue, "Oven") == ["Dust", "Beds"]
+  expect visit.chores_to_do(home.chores).map(it => it.id) == ["Oven", "Bath", "Mop"]
+  expect visit.cost_of_pin(home.chores, "Oven") == ["Dust", "Beds"]
+}
+
+// The release before there were basics wrote this one. Oven is pinned, and Mop is ticked.
+const before_basics = """
+  iAAAUgdMCvMhwqrruD7EccwCRHJvc2GF2F34iba8+NdY6ERuZXh0g9lw2cSyxYI1q3HMoQLVaQ7ZRE92ZW5iRER1c3RE
+  QmVkc6MD2F0sb8KqRE92ZW4ZjlGFhwX5Ht8wUmhx0MBcdRmHUURPdmVuGDIHREJhdGgZjlGFhwX5Ht8wUmhx0MBcdRlz
+  UURCYXRoGDwHQ01vcBmOUYWHBfke3zBSaHHQwFx1GX1RQ01vcBgtB2FDTW9wGY5RHgComxSiaAZhRE92ZW6EUmixcbLF
+  2MYYtMDHsRmOURsAUSUCYIQ5Bd8wS93X30BIRWxtIFJvYWRAQ1VUQ2BgpQPYXSxvwqpET3ZlbhmOUYWHBfke3zBSaHHQ
+  wFx1GYdRRE92ZW4YMgdERHVzdBmOUYWHBfke3zBSaHHQwFx1GYJRRER1c3QYHgdEQmF0aBmOUYWHBfke3zBSaHHQwFx1
+  GXNRREJhdGgYPAdDTW9wGY5RhYcF+R7fMFJocdDAXHUZfVFDTW9wGC0HREJlZHMZjlGFhwX5Ht8wUmhx0MBcdRmGUURC
+  ZWRzGCMH
+  """
+
+test "a home from an earlier release has no basics, and keeps its plan and its ticks" {
+  row = codec.from_base64(before_basics.replace("\n", "")) else never
+  home = bytes.read_row<Home>(row) else panic("it can't be read")
+  expect home.chores.size == 5 and not home.chores.any(it => it.details.is_basic)
+  visit = home.visit_with_id("next")
+  expect visit.chores_to_do(home.chores)
+    == [home.chore("Oven"), home.chore("Bath"), home.chore("Mop")]
+  expect visit.cost_of_pin(home.chores, "Oven") == ["Dust", "Beds"]
+  expect visit.done_ids() == ["Mop"] and rules.can_be_planned(home)
 }

@@ -21,6 +21,7 @@ pub fn Home.add_chore(edit self, id: Str, details: ChoreDetails, now: Moment) {
 
   @check_details(id, details, now)
   @chores.push(Chore { id, details, added_on: @date_at(now) })
+  @check_fit(@are_pins_locked(now), field: "minutes")
 }
 
 pub fn Home.change_chore(edit self, id: Str, details: ChoreDetails, now: Moment) {
@@ -35,12 +36,7 @@ pub fn Home.change_chore(edit self, id: Str, details: ChoreDetails, now: Moment)
 
   @check_details(id, details, now)
   @chores = @chores.map(it => if it.id == id { Chore { ..it, details } } else { it })
-  if not @pins_fit() {
-    fail calls.invalid(
-      "This chore is pinned, and would no longer fit in the visit.",
-      field: "minutes",
-    )
-  }
+  @check_fit(@are_pins_locked(now), field: "minutes")
 }
 
 pub fn Home.remove_chore(edit self, id: Str) {
@@ -66,5 +62,9 @@ fn Home.check_details(self, id: Str, details: ChoreDetails, now: Moment) {
 
   if details.last_done is some(day) and day > @date_at(now) {
     fail calls.invalid("That day hasn't come yet.", field: "last_done")
+  }
+
+  if details.is_basic and @pins().has(id) {
+    fail calls.invalid("This chore can't be made a basic while it's pinned.", field: "is_basic")
   }
 }

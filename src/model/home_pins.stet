@@ -3,33 +3,37 @@ part of home
 
 pub fn Home.pins(self) -> List<Text> { @visit?.pins else [] }
 
-// How many of the booked minutes the pins leave for other chores.
-fn Home.unpinned_minutes(self, visit: Visit) -> Int {
-  visit.booking.minutes - plan.total_minutes(plan.pinned(@chores, visit.pins))
+fn Home.are_pins_locked(self, now: Moment) -> Bool {
+  @visit is some(visit) and visit.has_started(now)
 }
 
-pub fn Home.pins_fit(self) -> Bool { @unpinned_minutes(@visit else return true) >= 0 }
-
-pub spec fn Home.has_room_for(self, visit: Visit, minutes: Minutes) -> Bool {
-  taken = @chores.filter(it => visit.pins.has(it.id)).sum(it => it.details.minutes)
-  visit.pins.size < 3 and taken + minutes <= visit.booking.minutes
+pub spec fn Home.has_room_for(self, visit: Visit, chore: Chore) -> Bool {
+  pinned = @chores.filter(it => visit.pins.has(it.id)).sum(it => it.details.minutes)
+  basics = @chores.filter(it => it.details.is_basic).sum(it => it.details.minutes)
+  not chore.details.is_basic
+    and visit.pins.size < 3
+    and pinned + basics + chore.details.minutes <= visit.booking.minutes
 }
 
-pub fn Home.pin_refusal(self, visit: Visit, minutes: Minutes) -> PinRefusal? {
-  claim (result is none) == @has_room_for(visit, minutes)
+pub fn Home.pin_refusal(self, visit: Visit, chore: Chore) -> PinRefusal? {
+  claim (result is none) == @has_room_for(visit, chore)
 
-  if minutes > visit.booking.minutes { return :longer_than_visit }
+  (minutes, booked) = (chore.details.minutes, visit.booking.minutes)
+  if chore.details.is_basic { return :basic }
+  if minutes > booked { return :longer_than_visit }
+  after_basics = booked - @basic_minutes()
+  spare = after_basics - @pinned_minutes(visit)
+  if minutes > after_basics { return :longer_than_basics_leave(after_basics, spare) }
   if visit.pins.size >= max_pins { return :too_many }
-  spare = @unpinned_minutes(visit)
-  if minutes > spare { :too_long(spare) } else { none }
+  if minutes <= spare { return none }
+  if after_basics < booked { :too_long_with_basics(spare) } else { :too_long(spare) }
 }
 
 pub spec fn Home.takes_pin(self, visit_id: Str, chore_id: Str, now: Moment) -> Bool {
   visit = @visit else return false
   if visit.id != visit_id or visit.has_started(now) { return false }
   if visit.pins.has(chore_id) { return true }
-  @chores.first_where(it => it.id == chore_id) is some(chore)
-    and @has_room_for(visit, chore.details.minutes)
+  @chores.first_where(it => it.id == chore_id) is some(chore) and @has_room_for(visit, chore)
 }
 
 // Returns the names of the chores that the pin pushes out.
@@ -46,15 +50,17 @@ pub fn Home.pin(edit self, visit_id: Str, chore_id: Str, now: Moment) -> List<Te
         new.pins[..],
         if was.pins.has(chore_id) { was.pins[..] } else { was.pins + [Text(chore_id)] },
       )
-      and are_names_of(result, was.displaced_by(most_overdue_first(@chores), chore_id))
+      and are_names_of(result, was.displaced_by(@chores, chore_id))
   }
 
   var visit = @visit_open_to_pins(visit_id, now)
-  cost = visit.cost_of_pin(most_overdue_first(@chores), chore_id)
+  cost = visit.cost_of_pin(@chores, chore_id)
   if visit.pins.has(chore_id) { return cost }
   chore = @chore(chore_id)
-  if @pin_refusal(visit, chore.details.minutes) is some(refusal) {
-    fail calls.invalid(refusal.reason())
+  if @pin_refusal(visit, chore) is some(refusal) {
+    if refusal is :basic | :too_many { fail calls.invalid(refusal.reason()) }
+    needed = @minutes_needed(visit) + chore.details.minutes
+    fail calls.invalid("{refusal.reason()} This pin would need a visit of {needed} minutes.")
   }
 
   spec earlier_pins = visit.pins

@@ -6,11 +6,11 @@ part of home
 pub proof fn pins_are_honored(home: Home, visit: Visit) {
   require rules.can_be_planned(home), identical(home.visit, some(visit))
 
-  spec planned = visit.planned(most_overdue_first(home.chores))
+  spec planned = visit.planned(home.chores)
   claim every pin in visit.pins { plan.includes(planned, pin) }
   claim planned.all_distinct(it => it.id)
 
-  queue = most_overdue_first(home.chores)
+  queue = plan.line_up(home.chores)
   prove queue.all_distinct(it => it.id)
   if visit.work is some(work) {
     prove work.plan.chores.all_distinct(it => it.id)
@@ -28,37 +28,30 @@ pub proof fn pins_are_honored(home: Home, visit: Visit) {
 pub proof fn plan_fits(home: Home, visit: Visit) {
   require rules.can_be_planned(home), identical(home.visit, some(visit))
 
-  spec queue = most_overdue_first(home.chores)
-  claim plan.total_minutes(visit.chores_to_do(queue)) <= visit.booking.minutes
+  claim plan.total_minutes(visit.chores_to_do(home.chores)) <= visit.booking.minutes
 
-  if visit.work is some(work) {
-    prove every id: Text { plan.includes(queue, id) == rules.has_id(home.chores, id) }
-    same_minutes_left(work.plan.chores, home.chores, queue)
-  }
+  if visit.work is some(work) { same_minutes_left(work.plan.chores, home.chores) }
 }
 
 // Pressing Start doesn't itself change the plan.
-pub proof fn start_keeps_the_plan(queue: [Chore], pins: [Text], booked: Minutes) {
+pub proof fn start_keeps_the_plan(chores: [Chore], pins: [Text], booked: Minutes) {
+  spec queue = plan.line_up(chores)
   spec before = plan.visit_with(queue, pins, booked)
-  spec after = FixedPlan(queue, pins, booked).remaining(queue)
+  spec after = FixedPlan(queue, pins, booked).remaining(chores)
   claim after.size == before.size and every i, chore in before {
     after[i].id == chore.id and after[i].details.minutes == chore.details.minutes
   }
 
   fixed = FixedPlan(queue, pins, booked)
-  prove every chore in fixed.chores { plan.includes(queue, chore.id) }
-  prove identical(fixed.chores.filter(it => plan.includes(queue, it.id)), fixed.chores)
+  prove every chore in fixed.chores { plan.includes(chores, chore.id) }
+  prove identical(fixed.chores.filter(it => plan.includes(chores, it.id)), fixed.chores)
 }
 
-proof fn same_minutes_left(planned: [Chore], chores: [Chore], queue: [Chore]) {
-  require every id: Text { plan.includes(queue, id) == rules.has_id(chores, id) }
-
-  claim planned.sum(it => if plan.includes(queue, it.id) { Int(it.details.minutes) } else { 0 })
+proof fn same_minutes_left(planned: [Chore], chores: [Chore]) {
+  claim planned.sum(it => if plan.includes(chores, it.id) { Int(it.details.minutes) } else { 0 })
     == rules.minutes_left(planned, chores)
 
-  if planned.size > 0 {
-    same_minutes_left(planned[..planned.size - 1], chores, queue)
-  }
+  if planned.size > 0 { same_minutes_left(planned[..planned.size - 1], chores) }
 }
 
 proof fn pin_adds_its_minutes(chores: [Chore], before: [Text], after: [Text], chore: Chore) {

@@ -21,8 +21,9 @@ pub fn Home.book(edit self, new_id: Str, booking: Booking, now: Moment) {
       fail calls.invalid("This visit is under way. To move it, undo its start.", field: "day")
     }
 
+    // If the pins and the basics need even longer, that's the figure to give.
     planned = plan.total_minutes(work.plan.remaining(@chores))
-    if booking.minutes < planned {
+    if booking.minutes < planned and planned >= @minutes_needed(begun) {
       fail calls.invalid(
         "This visit is under way, and its checklist takes {planned} minutes.",
         field: "minutes",
@@ -30,16 +31,12 @@ pub fn Home.book(edit self, new_id: Str, booking: Booking, now: Moment) {
     }
   }
 
+  was_locked = @are_pins_locked(now)
   starts_at = @start_of(booking)
   @visit = match @visit {
     some(visit) => Visit { ..visit, booking, starts_at }
     none => Visit { id: new_id, booking, starts_at }
   }
 
-  if not @pins_fit() {
-    fail calls.invalid(
-      "The pinned chores need longer than that. Unpin one first.",
-      field: "minutes",
-    )
-  }
+  @check_fit(was_locked, field: "minutes")
 }

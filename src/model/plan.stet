@@ -1,6 +1,5 @@
-// Fills a visit with chores, and works out what each pin costs. Throughout, `queue` is a home's
-// chores, most overdue first, and `pins` is the ids of the pinned ones, in the order they were
-// pinned.
+// Fills a visit with chores, and works out what each pin costs. Throughout, `queue` is the chores
+// as `line_up` gives them, and `pins` is the ids of the pinned ones, in the order they were pinned.
 part plan_proofs
 part plan_spec
 
@@ -10,6 +9,12 @@ import ./chore { Chore, Minutes, most_overdue_first }
 pub fn total_minutes(chores: [Chore]) -> Int { chores.sum(it => it.details.minutes) }
 
 pub fn pinned(queue: [Chore], pins: [Text]) -> List<Chore> { queue.filter(it => pins.has(it.id)) }
+
+// The order in which a home's chores get the time that the pins leave.
+pub fn line_up(chores: [Chore]) -> List<Chore> {
+  chores.filter(it => it.details.is_basic)
+    + most_overdue_first(chores).filter(it => not it.details.is_basic)
+}
 
 // The chores to do in a visit of `booked` minutes, in order.
 pub fn suggest(queue: [Chore], pins: [Text], booked: Minutes) -> List<Chore> {

@@ -40,44 +40,52 @@ pub proof fn started_and_ticked_mean(visit: Visit, now: Moment, chore_id: Text) 
     == (visit.work is some(work) and any id in work.done_ids { id == chore_id })
 }
 
-pub spec fn Visit.planned(self, queue: [Chore]) -> [Chore] {
-  if @work is some(work) { return work.plan.remaining(queue) }
-  plan.visit_with(queue, @pins, @booking.minutes)
+// Marking or unmarking a chore after Start makes no difference to this visit.
+pub fn Visit.has_as_basic(self, chore: Chore) -> Bool {
+  work = @work else return chore.details.is_basic
+  work.plan.chores.any(it => it.id == chore.id and it.details.is_basic)
+}
+
+// Here and below, `chores` is all of the home's, in the order that they were added.
+pub spec fn Visit.planned(self, chores: [Chore]) -> [Chore] {
+  if @work is some(work) { return work.plan.remaining(chores) }
+  plan.visit_with(plan.line_up(chores), @pins, @booking.minutes)
 }
 
 // The plan follows the home's chores until the cleaner presses Start.
-pub fn Visit.chores_to_do(self, queue: [Chore]) -> List<Chore> {
-  claim identical(result[..], @planned(queue))
+pub fn Visit.chores_to_do(self, chores: [Chore]) -> List<Chore> {
+  claim identical(result[..], @planned(chores))
 
   match @work {
-    some(work) => work.plan.remaining(queue)
-    none => plan.suggest(queue, @pins, @booking.minutes)
+    some(work) => work.plan.remaining(chores)
+    none => plan.suggest(plan.line_up(chores), @pins, @booking.minutes)
   }
 }
 
 // The chores that this one has pushed out, or would if it were pinned.
-pub spec fn Visit.displaced_by(self, queue: [Chore], chore_id: Text) -> [Chore] {
-  if @work is some(work) { return work.plan.pushed_out_by(queue, chore_id) }
+pub spec fn Visit.displaced_by(self, chores: [Chore], chore_id: Text) -> [Chore] {
+  if @work is some(work) { return work.plan.pushed_out_by(chores, chore_id) }
+  queue = plan.line_up(chores)
   if @pins.has(chore_id) {
     return plan.blamed_on(queue, @pins, @booking.minutes, chore_id)
   }
 
-  plan.lost(@planned(queue), plan.visit_with(queue, @pins + [chore_id], @booking.minutes))
+  plan.lost(@planned(chores), plan.visit_with(queue, @pins + [chore_id], @booking.minutes))
 }
 
 pub spec fn are_names_of(names: [Text], chores: [Chore]) -> Bool {
   names.size == chores.size and every i, chore in chores { names[i] == chore.details.name }
 }
 
-pub fn Visit.cost_of_pin(self, queue: [Chore], chore_id: Str) -> List<Text> {
-  claim are_names_of(result, @displaced_by(queue, chore_id))
+pub fn Visit.cost_of_pin(self, chores: [Chore], chore_id: Str) -> List<Text> {
+  claim are_names_of(result, @displaced_by(chores, chore_id))
 
   pushed_out = if @work is some(work) {
-    work.plan.pushed_out_by(queue, chore_id)
+    work.plan.pushed_out_by(chores, chore_id)
   } else if @pins.has(chore_id) {
-    plan.pushed_out_by(queue, @pins, @booking.minutes, chore_id)
+    plan.pushed_out_by(plan.line_up(chores), @pins, @booking.minutes, chore_id)
   } else {
-    plan.would_push_out(queue, @pins, @booking.minutes, chore_id)
+    plan.would_push_out(plan.line_up(chores), @pins, @booking.minutes, chore_id)
   }
 
   pushed_out.map(it => Text(it.details.name))

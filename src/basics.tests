@@ -1,0 +1,110 @@
+// The chores that are done at every visit.
+import server/scenarios { wait }
+import ./chores
+import ./main { play }
+import ./model/chore { basic }
+import ./model/visit { Booking }
+import ./scene { elm_road, on_day }
+import ./visits
+
+with scenarios
+
+test "the basics come first, in the order they were added, and can't be pinned" {
+  play(() => {
+    home = elm_road().with_basics().booked()
+    ann = home.client("ann")
+    expect home.plan() == "Vacuum, Toilet, Bath, Mop: 155" and home.pinned().is_empty()
+    expect ann.send(home.pin("Windows")) fails e
+      and e.message.starts_with("This takes longer than the 130 minutes that the basics leave.")
+      and e.message.ends_with("This pin would need a visit of 190 minutes.")
+    expect ann.send(home.pin("Vacuum")) fails e
+      and e.message == "This is done at every visit, so it can't be pinned."
+    expect home.chores().map(it => it.details.name)
+      == ["Bath", "Mop", "Dust", "Beds", "Oven", "Toilet", "Windows", "Vacuum"]
+  })
+}
+
+test "a pin goes ahead of the basics, and has to fit beside them" {
+  play(() => {
+    home = elm_road().with_basics().booked()
+    home.client("ann").send(home.pin("Oven"))
+    expect home.plan() == "Oven, Vacuum, Toilet, Bath: 160"
+    expect home.visit().planned[0].pushes_out == ["Mop"]
+    expect home.mark("Oven") fails e
+      and e.message == "This chore can't be made a basic while it's pinned."
+    expect home.rebook(Booking { ..on_day(1), minutes: 99 }) fails e
+      and e.message.contains("would need 100 minutes, in a visit of 99.")
+    home.rebook(Booking { ..on_day(1), minutes: 100 })
+    expect home.plan() == "Oven, Vacuum, Toilet: 100"
+  })
+}
+
+test "basics use none of the three pins" {
+  play(() => {
+    home = elm_road().with_basics().booked()
+    for name in ["Oven", "Beds", "Mop"] { home.cleaner.send(home.pin(name)) }
+    expect home.plan() == "Mop, Beds, Oven, Vacuum, Toilet: 180"
+  })
+}
+
+test "with no visit booked the basics have no limit, but a booking has to hold them" {
+  play(() => {
+    home = elm_road().with_basics()
+    home.mark("Windows")
+    expect home.booked() fails e
+      and e.message == "The basics would need 190 minutes, in a visit of 180."
+    home.cleaner.send(Server.visits.book(home.id, Booking { ..on_day(1), minutes: 190 }))
+    expect home.plan() == "Windows, Vacuum, Toilet: 190"
+  })
+}
+
+type Stage = open | time_has_come | under_way
+
+test "a refusal gives the minutes needed, and advises nothing that's locked" {
+  set_time_limit(2m)
+  stage = each(Stage.open, :time_has_come, :under_way)
+  play(() => {
+    home = elm_road().with_basics().booked()
+    home.rebook(Booking { ..on_day(1), minutes: 100 })
+    home.cleaner.send(home.pin("Oven"))
+    if stage is :time_has_come { wait(1h) }
+    if stage is :under_way { home.start_and_tick([]) }
+    advice = if stage is :open { " Unpin a chore first." } else { "" }
+    need = "The pinned chores and the basics would need"
+    one_over = "{need} 101 minutes, in a visit of 100.{advice}"
+
+    expect home.cleaner.send(Server.chores.add(home.id, basic("Bins", 1, 0))) fails e
+      and e.message == one_over
+    expect home.edit_chore("Toilet", it => { it.minutes = 16 }) fails e and e.message == one_over
+    expect home.edit_chore("Oven", it => { it.minutes = 51 }) fails e and e.message == one_over
+    expect home.mark("Dust") fails e
+      and e.message == "{need} 130 minutes, in a visit of 100.{advice}"
+
+    // Unpinning wouldn't help with this one.
+    expect home.mark("Bath") fails e and e.message == "{need} 160 minutes, in a visit of 100."
+
+    // A postponement would open the pins, but it's refused along with the new length.
+    if stage is not :under_way {
+      expect home.rebook(Booking { ..on_day(2), minutes: 99 }) fails e
+        and e.message == "{need} 100 minutes, in a visit of 99.{advice}"
+    }
+
+    expect home.plan() == "Oven, Vacuum, Toilet: 100"
+  })
+}
+
+test "a visit that's under way has to hold both its checklist and the basics as they now are" {
+  play(() => {
+    home = elm_road().with_basics().booked()
+    home.start_and_tick([])
+    expect home.rebook(Booking { ..on_day(1), minutes: 10 }) fails e
+      and e.message == "This visit is under way, and its checklist takes 155 minutes."
+    home.edit_chore("Vacuum", it => { it.minutes = 150 })
+    expect home.rebook(Booking { ..on_day(1), minutes: 10 }) fails e
+      and e.message == "The basics would need 165 minutes, in a visit of 10."
+    home.rebook(Booking { ..on_day(1), minutes: 165 })
+    expect home.plan() == "Vacuum, Toilet, Bath, Mop: 155"
+    home.cleaner.send(Server.visits.undo_start(home.id, home.visit().id))
+    expect home.plan() == "Vacuum, Toilet: 165"
+  })
+}
