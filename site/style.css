@@ -34,6 +34,7 @@ b { font-weight: 600 }
 .note { display: flex; max-width: none; gap: 0.6rem; padding: 0.7rem 0.9rem; border-radius: 0.6rem; background: var(--muted) }
 .note > svg { flex: none; margin-top: 0.15rem; color: var(--primary-text) }
 .named { display: flex; align-items: center; gap: 0.7rem }
+.labeled { display: flex; flex-wrap: wrap; align-items: center; gap: 0 0.5rem; min-width: 0 }
 .field-pairs { display: grid; grid-template-columns: repeat(auto-fit, minmax(9.5rem, 1fr)); gap: 1rem; align-items: start }
 .eyebrow { color: var(--primary-text); font-size: 0.75rem; font-weight: 600; letter-spacing: 0.06em; text-transform: uppercase }
 

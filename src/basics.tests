@@ -1,4 +1,5 @@
 // The chores that are done at every visit.
+import test_tabs { css }
 import server/scenarios { wait }
 import ./chores
 import ./main { play }
@@ -106,5 +107,80 @@ test "a visit that's under way has to hold both its checklist and the basics as 
     expect home.plan() == "Vacuum, Toilet, Bath, Mop: 155"
     home.cleaner.send(Server.visits.undo_start(home.id, home.visit().id))
     expect home.plan() == "Vacuum, Toilet: 165"
+  })
+}
+
+const basics_shown = "li:has(.basic) b"
+
+test "everyone sees which chores are basics, and which one they leave no time for" with test_tabs {
+  play(() => {
+    home = elm_road().with_basics().booked()
+    tab = home.open(home.client("ann"), "visit")
+    expect tab.texts(css(".planned b")) == ["Vacuum", "Toilet", "Bath", "Mop"]
+    expect tab.texts(css(basics_shown)) == ["Vacuum", "Toilet"]
+      and tab.is_visible("0 of 3 pins used")
+    expect tab.texts(css(".basic")) == ["Every visit", "Every visit"]
+    expect not tab.is_visible("Pin Vacuum") and tab.is_disabled("Pin Windows")
+    too_long = "This takes longer than the 130 minutes that the basics leave."
+    expect tab.texts(css(".cost")).last() == too_long
+
+    // It still says so once every pin is in use.
+    for name in ["Dust", "Beds", "Mop"] { tab.click("Pin {name}") }
+    expect tab.texts(css(".left-out .cost")) == ["{too_long} The pins leave 20 of those."]
+
+    tab.click("Chores")
+    expect tab.texts(css("tr:has(.basic) b")) == ["Toilet", "Vacuum"]
+  })
+}
+
+test "a cleaner marks a chore as it's added or edited, and is told if it can't be" with test_tabs {
+  play(() => {
+    home = elm_road().booked()
+    home.cleaner.send(home.pin("Oven"))
+    tab = home.open(home.cleaner, "chores")
+    tab.click("Add a chore")
+    for idea in ["Counters and sink", "Ironing", "Toilet and basin", "Vacuum"] {
+      tab.click(idea)
+      expect tab.is_checked("Every visit") == (idea != "Ironing")
+    }
+
+    tab.click("Add chore")
+    expect not tab.is_checked("Every visit")
+    tab.click("Close")
+
+    for (name, refusal) in [
+      ("Oven", "This chore can't be made a basic while it's pinned."),
+      ("Windows", "would need 225 minutes, in a visit of 180."),
+      ("Dust", ""),
+    ] {
+      tab.click("Options for {name}")
+      tab.click("Edit this chore")
+      tab.click("Every visit")
+      tab.click("Save")
+      if refusal.is_empty() { continue }
+      expect tab.has_text(css("dialog[open]"), refusal)
+      tab.click("Every visit")
+      tab.click("Save")
+    }
+
+    expect tab.texts(css("tr:has(.basic) b")) == ["Dust", "Vacuum"]
+    expect home.plan() == "Oven, Dust, Vacuum, Bath: 175"
+  })
+}
+
+test "marking or unmarking after Start counts once the start is undone" with test_tabs {
+  play(() => {
+    home = elm_road().with_basics().booked()
+    home.start_and_tick([])
+    for name in ["Beds", "Bath"] { home.mark(name) }
+    home.mark("Toilet", is_basic: false)
+    tab = home.open(home.cleaner, "visit")
+    expect tab.texts(css(".planned b")) == ["Vacuum", "Toilet", "Bath", "Mop"]
+    expect tab.texts(css(basics_shown)) == ["Vacuum", "Toilet"]
+
+    tab.click("Visit options")
+    tab.click("Undo the start")
+    expect tab.texts(css(".planned b")) == ["Bath", "Beds", "Vacuum", "Mop"]
+    expect tab.texts(css(basics_shown)) == ["Bath", "Beds", "Vacuum"]
   })
 }

@@ -75,6 +75,7 @@ fn details_of(common: CommonChore, day: Date) -> ChoreDetails {
     minutes: common.minutes,
     every_days: common.every_days,
     last_done: days_before(day, common.every_days + 12 - 2 * Int(common)),
+    is_basic: common.is_basic,
   }
 }
 

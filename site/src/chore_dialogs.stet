@@ -18,6 +18,7 @@ pub view NewChoreDialog(home_id: Text, listed: [ListedChore], on.close) {
     @draft.room.set(idea.room)
     @draft.minutes.set(idea.minutes)
     @draft.every_days.set(idea.every_days)
+    @draft.is_basic.set(idea.is_basic)
   }
 
   <dialog.Dialog aria-label="New chore" on.close={on.close()}>
@@ -80,5 +81,9 @@ view ChoreFields(edit draft: Draft<ChoreDetails>) {
       </select>
     </label>
     <Field label="Last done, if known" type="date" value={edit @draft.last_done}/>
+  </div>
+  <div>
+    <label><input type="checkbox" checked={edit @draft.is_basic}/>"Every visit"</label>
+    <small class="muted">"This makes it a basic, which is planned whether or not it's due."</small>
   </div>
 }

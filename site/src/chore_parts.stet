@@ -35,5 +35,9 @@ pub view PinnedBadge() {
   <span class="badge primary"><Icon name={icons.pin}/>"Pinned"</span>
 }
 
+pub view BasicBadge() {
+  <span class="badge basic"><Icon name={icons.repeat}/>"Every visit"</span>
+}
+
 // The quotes keep the names apart, since one may have an "and" of its own.
 pub fn quoted_list(names: [Text]) -> Text { locale.list(names.map(name => Text("“{name}”"))) }

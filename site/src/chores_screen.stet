@@ -10,7 +10,7 @@ import ../../share/wording
 import ../../src/chores { ListedChore }
 import ../../src/homes
 import ./chore_dialogs { EditChoreDialog, NewChoreDialog }
-import ./chore_parts { Lateness, RoomIcon }
+import ./chore_parts { BasicBadge, Lateness, RoomIcon }
 import ./home_layout { HomeLayout }
 
 fn columns(may_manage: Bool) -> List<data_table.Column> {
@@ -64,7 +64,8 @@ view Cell(chore: ListedChore, field: Str) {
 
   match field {
     "details.name" => <span class="named">
-      <RoomIcon room={@details.room}/><b>{@details.name}</b>
+      <RoomIcon room={@details.room}/>
+      <span class="labeled"><b>{@details.name}</b> if @details.is_basic { <BasicBadge/> }</span>
     </span>
     "details.room" => "{@details.room.label}"
     "details.minutes" => "{wording.minutes(@details.minutes)}"

@@ -3,13 +3,16 @@ import calls { Seen }
 import icons { Icon }
 import ../../src/next_visit { NextVisit, VisitChore }
 import ../../src/pins
-import ./chore_parts { ChoreFacts, PinnedBadge, RoomIcon, quoted_list }
+import ./chore_parts { BasicBadge, ChoreFacts, PinnedBadge, RoomIcon, quoted_list }
 
 pub view PinRow(home_id: Text, visit: NextVisit, item: VisitChore, ...li) {
   <li class.pinned={item.is_pinned} ...>
     <RoomIcon room={item.chore.details.room}/>
     <div class="words">
-      <b>{item.chore.details.name}</b>
+      <span class="labeled">
+        <b>{item.chore.details.name}</b>
+        if item.is_basic { <BasicBadge/> }
+      </span>
       <ChoreFacts chore={item.chore}/>
       if item.is_pinned {
         <PushedOut names={item.pushes_out}/>
@@ -18,7 +21,7 @@ pub view PinRow(home_id: Text, visit: NextVisit, item: VisitChore, ...li) {
       }
     </div>
     if not visit.has_started {
-      <PinButton home_id={home_id} visit_id={visit.id} item={item}/>
+      if not item.is_basic { <PinButton home_id={home_id} visit_id={visit.id} item={item}/> }
     } else if item.is_pinned {
       <PinnedBadge/>
     }

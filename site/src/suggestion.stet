@@ -20,7 +20,11 @@ pub view Suggestion(home: HomeSummary, visit: NextVisit, edit considered: Text?)
         }
       </div>
       <p class="muted">
-        "Pinned chores come first, and then those that are most overdue on the day."
+        if visit.planned.any(it => it.is_basic) {
+          "Pinned chores come first, then the basics, and then those that are most overdue on the day."
+        } else {
+          "Pinned chores come first, and then those that are most overdue on the day."
+        }
       </p>
       if visit.planned.is_empty() {
         <p class="empty">

@@ -14,17 +14,20 @@ pub view TimeBar(planned: [VisitChore], booked: Int, at_risk: [Text]) {
   <div class="time-bar" aria-hidden="true">
     for item in planned key item.chore.id {
       details = item.chore.details
+      label = if item.is_basic { ", every visit" } else { "" }
       <div
         class="stretch room-{details.room.name}"
         class.pinned={item.is_pinned}
         class.at-risk={at_risk.has(details.name)}
         style.width="{percent(details.minutes, booked)}%"
-        data-tip="{details.name}, {wording.minutes(details.minutes)}"
+        data-tip="{details.name}, {wording.minutes(details.minutes)}{label}"
       >
         if item.is_done {
           <span class="sign"><Icon name={icons.circle_check}/></span>
         } else if item.is_pinned {
           <span class="sign"><Icon name={icons.pin}/></span>
+        } else if item.is_basic {
+          <span class="sign"><Icon name={icons.repeat}/></span>
         }
         <span class="name">{details.name}</span>
         <span class="length">"{details.minutes}"<span class="unit">" min"</span></span>
