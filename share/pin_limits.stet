@@ -13,16 +13,19 @@ pub type PinRefusal =
   | longer_than_visit
 
 pub fn PinRefusal.reason(self) -> Text {
+  advice = "Setting a basic aside makes room."
   match self {
     :basic => "This is done at every visit, so it can't be pinned."
     :too_many => "All {max_pins} pins are in use. Unpin a chore to pin another."
     :too_long(spare) => "Too long to pin. The other pins leave {wording.minutes(spare)}."
-    :too_long_with_basics(spare) =>
-      "Too long to pin. The basics and the other pins leave {spare.with_noun("minute", "minutes")}."
+    :too_long_with_basics(spare) => {
+      left = spare.with_noun("minute", "minutes")
+      "Too long to pin. The basics and the other pins leave {left}. {advice}"
+    }
     :longer_than_basics_leave(after_basics, spare) => {
       left = after_basics.with_noun("minute", "minutes")
       pins: Text = if spare < after_basics { " The pins leave {spare} of those." } else { "" }
-      "This takes longer than the {left} that the basics leave.{pins}"
+      "This takes longer than the {left} that the basics leave.{pins} {advice}"
     }
     :longer_than_visit => "This takes longer than the whole visit."
   }

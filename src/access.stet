@@ -8,14 +8,14 @@ import ./model/home { Home, Invitation, Role }
 import ./model/report { Report }
 import ./state { State }
 
-pub type Action = see | pin | manage | leave
+pub type Action = see | pin | set_aside | manage | leave
 
 table refusal(role: Role, action: Action) -> Str? {
-  _        | :see or :pin => none
-  :cleaner | :manage      => none
-  :client  | :manage      => "Only this home's cleaner can do that."
-  :client  | :leave       => none
-  :cleaner | :leave       => "You clean this home, so you can't leave it. You can delete it."
+  _        | :see or :pin or :set_aside => none
+  :cleaner | :manage                    => none
+  :client  | :manage                    => "Only this home's cleaner can do that."
+  :client  | :leave                     => none
+  :cleaner | :leave                     => "You clean this home, so you can't leave it. You can delete it."
 }
 
 // Returns the home if `user` may do `action` there. A stranger gets the same answer as for a home

@@ -5,9 +5,10 @@ import server/scenarios { Reply, TestClient, anonymous, checkpoint }
 import server/two_worlds
 import ./account { joined, mailed_code }
 import ./main { play }
-import ./model/chore { weekly }
+import ./model/chore { basic, weekly }
 import ./model/home { HomeDetails, HomeName }
 import ./scene { TestHome, elm_road, on_day }
+import ./basics
 import ./homes
 import ./chores { ListedChore }
 import ./visits
@@ -34,7 +35,7 @@ test "each route keeps users apart" {
 
 // Elm Road after one visit, with Dust pinned for the next. Returns its client too.
 fn lived_in_home() -> (TestHome, TestClient) {
-  home = elm_road().booked()
+  home = elm_road().with_basics().booked()
   bo = home.client("bo")
   home.start_and_tick(["Mop"])
   home.cleaner.send(home.finish(note: "The key is in the shed."))
@@ -118,7 +119,7 @@ test "nothing tells a home's own client who is invited, or sends them a code" {
 
 test "a client is refused each of the cleaner's calls, and a stranger is told there's no such home" {
   play(() => {
-    home = elm_road().booked()
+    home = elm_road().with_basics().booked()
     (ann, mal) = (home.client("ann"), joined("mal"))
     target = target_in(home)
     for reply in try_cleaners_calls(ann, target) {
@@ -154,6 +155,7 @@ data Target {
   details: HomeDetails,
   visit: NextVisit,
   oven: ListedChore,
+  vacuum_id: Text,
   pin: ExportCall<()>,
   client_id: Text,
   code: Text,
@@ -165,6 +167,7 @@ fn target_in(home: TestHome) -> Target {
     details: home.cleaner.send(Server.homes.one(home.id)).details,
     visit: home.visit(),
     oven: home.chore("Oven"),
+    vacuum_id: home.chore("Vacuum").id,
     pin: home.pin("Oven"),
     client_id: home.cleaner.send(Server.clients.list(home.id)).clients[0].id,
     code: home.new_code(),
@@ -205,7 +208,7 @@ fn try_cleaners_calls(person: TestClient, target: Target) -> List<Reply> {
 }
 
 fn try_clients_calls(person: TestClient, target: Target) -> List<Reply> {
-  Target { id, visit, oven, pin, .. } = target
+  Target { id, visit, oven, vacuum_id, pin, .. } = target
   [
     person.post_call(Server.homes.one(id)),
     person.post_call(Server.chores.list(id)),
@@ -214,6 +217,8 @@ fn try_clients_calls(person: TestClient, target: Target) -> List<Reply> {
     person.post_call(Server.next_visit.show(id)),
     person.post_call(pin),
     person.post_call(Server.pins.unpin(id, visit.id, oven.id)),
+    person.post_call(Server.basics.set_aside(id, visit.id, vacuum_id)),
+    person.post_call(Server.basics.put_back(id, visit.id, vacuum_id)),
     person.post_call(Server.clients.leave(id)),
   ]
 }
@@ -255,6 +260,8 @@ fn play_a_visit(home: TestHome, name: HomeName) {
   cleaner.send(Server.chores.remove(id, spare.id, Seen.of(spare.details)))
   cleaner.send(Server.visits.cancel(id, home.visit().id, Seen.of(on_day(1))))
   home.booked().rebook(on_day(20))
+  cleaner.send(Server.chores.add(id, basic("Bins", 5, 1)))
+  cleaner.send(home.set_aside("Bins"))
   cleaner.send(home.pin(name))
   home.start_and_tick([name], meant: :today)
   cleaner.send(home.finish())

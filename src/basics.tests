@@ -31,6 +31,10 @@ test "a pin goes ahead of the basics, and has to fit beside them" {
     home.client("ann").send(home.pin("Oven"))
     expect home.plan() == "Oven, Vacuum, Toilet, Bath: 160"
     expect home.visit().planned[0].pushes_out == ["Mop"]
+    home.cleaner.send(home.pin("Bath"))
+    expect home.visit().left_out[0].pin_refusal?.reason()
+      == "Too long to pin. The basics and the other pins leave 20 minutes. Setting a basic aside makes room."
+    home.cleaner.send(home.unpin("Bath"))
     expect home.mark("Oven") fails e
       and e.message == "This chore can't be made a basic while it's pinned."
     expect home.rebook(Booking { ..on_day(1), minutes: 99 }) fails e
@@ -70,7 +74,7 @@ test "a refusal gives the minutes needed, and advises nothing that's locked" {
     home.cleaner.send(home.pin("Oven"))
     if stage is :time_has_come { wait(1h) }
     if stage is :under_way { home.start_and_tick([]) }
-    advice = if stage is :open { " Unpin a chore first." } else { "" }
+    advice = if stage is :open { " Unpin a chore or set a basic aside first." } else { "" }
     need = "The pinned chores and the basics would need"
     one_over = "{need} 101 minutes, in a visit of 100.{advice}"
 
@@ -121,12 +125,13 @@ test "everyone sees which chores are basics, and which one they leave no time fo
       and tab.is_visible("0 of 3 pins used")
     expect tab.texts(css(".basic")) == ["Every visit", "Every visit"]
     expect not tab.is_visible("Pin Vacuum") and tab.is_disabled("Pin Windows")
+    advice = "Setting a basic aside makes room."
     too_long = "This takes longer than the 130 minutes that the basics leave."
-    expect tab.texts(css(".cost")).last() == too_long
+    expect tab.texts(css(".cost")).last() == "{too_long} {advice}"
 
     // It still says so once every pin is in use.
     for name in ["Dust", "Beds", "Mop"] { tab.click("Pin {name}") }
-    expect tab.texts(css(".left-out .cost")) == ["{too_long} The pins leave 20 of those."]
+    expect tab.texts(css(".left-out .cost")) == ["{too_long} The pins leave 20 of those. {advice}"]
 
     tab.click("Chores")
     expect tab.texts(css("tr:has(.basic) b")) == ["Toilet", "Vacuum"]

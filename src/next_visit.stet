@@ -15,6 +15,7 @@ pub data VisitChore {
   chore: ListedChore,  // Its days overdue are counted to the day of the visit.
   is_pinned: Bool,
   is_basic: Bool,  // In this visit, which after Start may not be as the chore is now marked.
+  is_set_aside: Bool,
   is_done: Bool,
   pushes_out: List<Text>,
   pin_refusal: PinRefusal?,
@@ -82,6 +83,7 @@ fn describe(chore: Chore, home: Home, visit: Visit) -> VisitChore {
     chore: listed(chore, visit.booking.day),
     is_pinned,
     is_basic: visit.has_as_basic(chore),
+    is_set_aside: visit.aside_ids.has(chore.id),
     is_done: visit.is_ticked(chore.id),
     pushes_out: if pin_refusal is none { visit.cost_of_pin(home.chores, chore.id) } else { [] },
     pin_refusal,
@@ -109,6 +111,7 @@ spec fn is_row_for(row: VisitChore, chore: Chore, home: Home, visit: Visit) -> B
     and row.chore.days_overdue == chore.days_overdue(visit.booking.day)
     and row.is_pinned == visit.pins.has(chore.id)
     and row.is_basic == visit.has_as_basic(chore)
+    and row.is_set_aside == visit.aside_ids.has(chore.id)
     and row.is_done == visit.is_ticked(chore.id)
     and (row.pin_refusal is none) == (row.is_pinned or home.has_room_for(visit, chore))
     and (row.pin_refusal is not none

@@ -3,6 +3,7 @@
 import calls { Edit, Seen }
 import server/scenarios { TestClient, anonymous, as_user, wait }
 import ./account
+import ./basics
 import ./chores
 import ./history
 import ./main { play }
@@ -46,6 +47,8 @@ type Step =
   | remove(Job)
   | pin(Job)
   | unpin(Job)
+  | set_aside(Job)
+  | put_back(Job)
   | book(Days, Length)
   | cancel
   | start(Answer)
@@ -64,6 +67,7 @@ data PlainVisit {
   day: Int,
   minutes: Int,
   pins: List<Job> = [],
+  aside: List<Job> = [],
   begun_on: Int? = none,
   checklist: List<PlainLine> = [],
   ticked: List<Job> = [],
@@ -99,6 +103,18 @@ test "whatever is done to a home during a visit, they agree on its plan" (steps:
     :pin(:oven), :pin(:beds), :start(:nothing), :tick(:bath, true), :tick(:beds, true),
   ]
   compare(before + steps[..] + [Step.finish])
+}
+
+test "they agree on a home whose basics are tight, before a visit and during it" (
+  before_start: [Step; 10],
+  after_start: [Step; 10],
+) {
+  set_time_limit(5m)
+  tight: List<Step> = [
+    :mark(:beds, true), :mark(:mop, true), :mark(:dust, true), :set_aside(:mop), :set_aside(:dust),
+    :pin(:windows),
+  ]
+  compare(tight + before_start[..] + [Step.start(:today)] + after_start[..] + [Step.finish])
 }
 
 test "however late a visit is started and finished, they agree on its dates" (
@@ -143,11 +159,16 @@ fn PlainHome.line(self) -> List<PlainChore> { @chores.sorted_by(it => it.due) }
 
 fn PlainHome.basics(self) -> List<PlainChore> { @chores.filter(it => it.is_basic) }
 
+fn PlainHome.kept_basics(self) -> List<PlainChore> {
+  aside = @visit?.aside else []
+  @basics().filter(it => not aside.has(it.job))
+}
+
 fn PlainHome.plan(self, pins: [Job], minutes: Int) -> List<Job> {
   var planned = List<Job>(), used = 0
   pinned = @line().filter(it => pins.has(it.job))
   others = @line().filter(it => not pins.has(it.job) and not it.is_basic)
-  for next in pinned + @basics() + others {
+  for next in pinned + @kept_basics() + others {
     if used + next.minutes > minutes { continue }
     planned.push(next.job)
     used += next.minutes
@@ -160,7 +181,9 @@ fn PlainHome.can_hold(self, pins: [Job], minutes: Int) -> Bool {
   planned = @plan(pins, minutes)
   pins.size <= 3
     and pins.all(job => planned.has(job))
-    and @basics().all(it => planned.has(it.job) and not pins.has(it.job))
+    and @kept_basics().all(it => planned.has(it.job))
+    and not @basics().any(it => pins.has(it.job))
+    and @basics().sum(it => it.minutes) <= minutes
 }
 
 fn PlainHome.cost(self, visit: PlainVisit, job: Job) -> List<Job> {
@@ -207,6 +230,7 @@ fn after_step(take home: PlainHome, step: Step) -> PlainHome? {
     :remove(job) => {
       if edit home.visit is some(visit) {
         if visit.ticked.has(job) { return none }
+        visit.aside.retain(it => it != job)
         visit.checklist.retain(it => it.chore.job != job)
         for edit line in visit.checklist { line.pushed_out.retain(it => it != job) }
       }
@@ -224,8 +248,15 @@ fn after_step(take home: PlainHome, step: Step) -> PlainHome? {
     }
     :start(answer) => return after_start(home, answer)
     :finish => return after_finish(home)
-    :tick(job, _) | :unpin(job) if not home.chores.any(it => it.job == job) => return none
+    :tick(job, _) | :unpin(job) | :put_back(job) if not home.chores.any(it => it.job == job) =>
+      return none
+    :set_aside(job) if not home.basics().any(it => it.job == job) => return none
     else => home.visit = try visit_after_step(try home.visit, step, today)
+  }
+
+  marked = home.basics().map(it => it.job)
+  if edit home.visit is some(open) and open.begun_on is none {
+    open.aside.retain(job => marked.has(job))
   }
 
   if home.visit is some(visit) {
@@ -251,9 +282,11 @@ fn after_start(take home: PlainHome, answer: Answer) -> PlainHome? {
 
 fn visit_after_step(take visit: PlainVisit, step: Step, today: Int) -> PlainVisit? {
   match step {
-    :pin(_) | :unpin(_) if visit.has_started(today) => return none
+    :pin(_) | :unpin(_) | :set_aside(_) | :put_back(_) if visit.has_started(today) => return none
     :pin(job) => if not visit.pins.has(job) { visit.pins.push(job) }
     :unpin(job) => visit.pins.retain(it => it != job)
+    :set_aside(job) => if not visit.aside.has(job) { visit.aside.push(job) }
+    :put_back(job) => visit.aside.retain(it => it != job)
     :book(days, length) if visit.begun_on is none or visit.day == today + days => {
       visit.day = today + days
       visit.minutes = length.minutes
@@ -314,6 +347,8 @@ fn is_accepted(home: TestHome, ann: TestClient, step: Step, today: Int) -> Bool 
       | :remove(job)
       | :pin(job)
       | :unpin(job)
+      | :set_aside(job)
+      | :put_back(job)
       | :tick(job, _) {
     // The page has no button for a chore that has gone.
     if not home.chores().any(it => it.details.name == job.title) { return false }
@@ -351,6 +386,9 @@ fn is_accepted(home: TestHome, ann: TestClient, step: Step, today: Int) -> Bool 
     :pin(_) if visit is none => return false
     :pin(job) => ann.post_call(home.pin(job.title))
     :unpin(job) => ann.post_call(Server.pins.unpin(id, visit_id, home.chore(job.title).id))
+    :set_aside(job) =>
+      ann.post_call(Server.basics.set_aside(id, visit_id, home.chore(job.title).id))
+    :put_back(job) => ann.post_call(Server.basics.put_back(id, visit_id, home.chore(job.title).id))
     :book(days, length) => {
       wanted = Booking { ..on_day(today + days), minutes: length.minutes }
       if visit is none {
@@ -426,6 +464,8 @@ fn check_screens(home: TestHome, ann: TestClient, model: PlainHome) {
 
     expect (row.is_pinned, row.is_done, row.pushes_out)
       == (visit.pins.has(job), visit.ticked.has(job), titles(cost))
-    expect row.is_basic == (planned.has(job) and chores_shown[i].is_basic)
+    expect row.is_set_aside == visit.aside.has(job)
+    expect row.is_basic
+      == if planned.has(job) { chores_shown[i].is_basic } else { row.is_set_aside }
   }
 }

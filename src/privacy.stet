@@ -5,6 +5,7 @@ part privacy_changes
 
 import calls { CallError, Edit, Seen }
 import server/backend { Now, Tx, User }
+import ./basics
 import ./chores
 import ./clients { Greeting }
 import ./history

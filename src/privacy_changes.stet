@@ -15,6 +15,8 @@ pub type Change =
   | leave
   | pin(Text, Text, Seen<List<Text>>)
   | unpin(Text, Text)
+  | set_aside(Text, Text)
+  | put_back(Text, Text)
   | book(Booking)
   | rebook(Text, Edit<Booking>)
   | cancel(Text, Seen<Booking>)
@@ -35,7 +37,8 @@ pub fn make(user: User, edit db: State, edit tx: Tx, id: Text, change: Change) -
 
   claim if known is some(home)
       and home.cleaner_id != user.id
-      and change is not (:accept(_) | :leave | :pin(_, _, _) | :unpin(_, _)) {
+      and change is not (:accept(_) | :leave | :pin(_, _, _) | :unpin(_, _))
+      and change is not (:set_aside(_, _) | :put_back(_, _)) {
     fails CallError(refusal)
       and identical(refusal, calls.forbidden("Only this home's cleaner can do that."))
   }
@@ -62,6 +65,9 @@ pub fn make(user: User, edit db: State, edit tx: Tx, id: Text, change: Change) -
     :leave => clients.leave(user, edit db, id)
     :pin(visit_id, chore_id, seen) => pins.pin(user, edit db, edit tx, id, visit_id, chore_id, seen)
     :unpin(visit_id, chore_id) => pins.unpin(user, edit db, edit tx, id, visit_id, chore_id)
+    :set_aside(visit_id, chore_id) =>
+      basics.set_aside(user, edit db, edit tx, id, visit_id, chore_id)
+    :put_back(visit_id, chore_id) => basics.put_back(user, edit db, edit tx, id, visit_id, chore_id)
     :book(booking) => visits.book(user, edit db, edit tx, id, booking)
     :rebook(visit_id, booking) =>
       return :booking(visits.rebook(user, edit db, edit tx, id, visit_id, booking))

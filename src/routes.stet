@@ -3,6 +3,7 @@ import server/backend
 import server/http
 import ./account
 import ./account_mail
+import ./basics
 import ./chores
 import ./clients
 import ./history
@@ -25,6 +26,7 @@ pub fn config() -> http.Config {
 // A file's add_routes serves its queries and mutations.
 pub fn add(edit router: backend.Router) {
   account.add_routes(edit router)
+  basics.add_routes(edit router)
   chores.add_routes(edit router)
   clients.add_routes(edit router)
   history.add_routes(edit router)

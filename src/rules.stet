@@ -11,8 +11,9 @@ pub fn is_theirs_to_change(user_id: Str, before: Home?, after: Home?) -> Bool {
   match (before, after) {
     (some(was), some(home)) => {
       if user_id == was.cleaner_id { return home.cleaner_id == user_id }
-      pins = if was.client_ids.has(user_id) { home.pins() } else { was.pins() }
-      visit = was.visit.map(it => Visit { ..it, pins })
+      chosen = if was.client_ids.has(user_id) { home.visit } else { was.visit }
+      (pins, aside_ids) = (chosen?.pins else [], chosen?.aside_ids else [])
+      visit = was.visit.map(it => Visit { ..it, pins, aside_ids })
       home == Home { ..was, client_ids: home.client_ids, invitations: home.invitations, visit }
     }
     (some(home), none) | (none, some(home)) => home.cleaner_id == user_id
@@ -44,8 +45,32 @@ pub fn can_still_be_planned(before: Home?, after: Home?) -> Bool {
 pub fn pins_fit(home: Home) -> Bool {
   visit = home.visit else return true
   home.chores.sum(it => if visit.pins.has(it.id) { Int(it.details.minutes) } else { 0 })
-      + home.chores.sum(it => if it.details.is_basic { Int(it.details.minutes) } else { 0 })
+      + home.chores.sum(it => {
+        if it.details.is_basic and not visit.aside_ids.has(it.id) {
+          Int(it.details.minutes)
+        } else {
+          0
+        }
+      })
     <= visit.booking.minutes
+}
+
+// The visit after this one has them all back.
+pub fn basics_fit(home: Home) -> Bool {
+  visit = home.visit else return true
+  home.chores.sum(it => if it.details.is_basic { Int(it.details.minutes) } else { 0 })
+    <= visit.booking.minutes
+}
+
+pub fn is_basic(chores: [Chore], id: Str) -> Bool {
+  chores.any(it => it.id == id and it.details.is_basic)
+}
+
+// Start fixes what's aside, and none of that is in the plan that it fixes.
+pub fn only_basics_are_aside(home: Home) -> Bool {
+  visit = home.visit else return true
+  work = visit.work else return visit.aside_ids.all(id => is_basic(home.chores, id))
+  work.plan.chores.all(it => not visit.aside_ids.has(it.id))
 }
 
 pub fn no_basic_is_pinned(home: Home) -> Bool {
@@ -89,7 +114,9 @@ pub fn can_be_planned(home: Home) -> Bool {
   chore_ids_differ(home)
     and pins_are_on_chores(home)
     and pins_fit(home)
+    and basics_fit(home)
     and no_basic_is_pinned(home)
+    and only_basics_are_aside(home)
     and fixed_plan_is_sound(home)
 }
 
@@ -107,7 +134,8 @@ pub fn start_is_held(before: Home?, after: Home?) -> Bool {
   }
 
   was.visit?.id == visit.id
-    and work.plan == FixedPlan(plan.line_up(home.chores), visit.pins, visit.booking.minutes)
+    and work.plan
+      == FixedPlan(plan.line_up(home.chores, visit.aside_ids), visit.pins, visit.booking.minutes)
 }
 
 pub fn pins_stay_locked(now: Moment, before: Home?, after: Home?) -> Bool {
@@ -118,6 +146,23 @@ pub fn pins_stay_locked(now: Moment, before: Home?, after: Home?) -> Bool {
 
   // Otherwise a new id would be a way round the lock. Only the sample home arrives with a pin.
   visit.pins.is_empty() or (before is none and not visit.has_started(now))
+}
+
+// What's aside changes in only two ways, and in neither once the visit is under way. A chore that
+// has ceased to be a basic drops out, and while the pins are open, someone chooses, in a change
+// that does nothing else.
+pub fn asides_are_chosen(now: Moment, before: Home?, after: Home?) -> Bool {
+  home = after else return true
+  visit = home.visit else return true
+  if before is some(old_home) and old_home.visit is some(was) and was.id == visit.id {
+    if visit.aside_ids == was.aside_ids { return true }
+    if visit.work is not none { return false }
+    return visit.aside_ids == was.aside_ids.filter(id => is_basic(home.chores, id))
+      or (not was.has_started(now)
+        and home == Home { ..old_home, visit: Visit { ..was, aside_ids: visit.aside_ids } })
+  }
+
+  visit.aside_ids.is_empty()
 }
 
 // A start that's left alone isn't tested again, since a newer release may have other rules for its
@@ -140,7 +185,7 @@ pub fn starts_as_booked(home: Home) -> Bool {
 }
 
 // Chores change in only two ways. The end of a visit dates those that were ticked, and the cleaner
-// edits the list, in a change that does nothing else.
+// edits the list, in a change that does nothing else, apart from ending a basic's time aside.
 pub fn skipped_chores_stay(before: Home?, after: Home?) -> Bool {
   (some(was), some(home)) = (before, after) else return true
   if home.chores == was.chores { return true }
@@ -148,7 +193,8 @@ pub fn skipped_chores_stay(before: Home?, after: Home?) -> Bool {
     return differ_only_if_ticked(was.chores, home.chores, visit)
   }
 
-  home == Home { ..was, chores: home.chores } and is_one_edit(was.chores, home.chores)
+  visit = was.visit.map(it => Visit { ..it, aside_ids: home.visit?.aside_ids else [] })
+  home == Home { ..was, chores: home.chores, visit } and is_one_edit(was.chores, home.chores)
 }
 
 fn differ_only_if_ticked(before: [Chore], after: [Chore], visit: Visit) -> Bool {

@@ -4,6 +4,7 @@ import test_tabs { BrowserTab }
 import time { TimeOfDay }
 import server/scenarios { TestClient }
 import ./account { joined }
+import ./basics
 import ./chores { ListedChore }
 import ./clients
 import ./homes
@@ -114,6 +115,18 @@ pub fn TestHome.pin(self, name: Str) -> ExportCall<()> {
   items = visit.planned + visit.left_out
   item = items.first_where(it => it.chore.details.name == name) else panic("there's no such chore")
   Server.pins.pin(@id, visit.id, item.chore.id, Seen.of(item.pushes_out))
+}
+
+pub fn TestHome.unpin(self, name: Str) -> ExportCall<()> {
+  Server.pins.unpin(@id, @visit().id, @chore(name).id)
+}
+
+pub fn TestHome.set_aside(self, name: Str) -> ExportCall<()> {
+  Server.basics.set_aside(@id, @visit().id, @chore(name).id)
+}
+
+pub fn TestHome.put_back(self, name: Str) -> ExportCall<()> {
+  Server.basics.put_back(@id, @visit().id, @chore(name).id)
 }
 
 pub fn TestHome.pinned(self) -> List<Text> {

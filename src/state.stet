@@ -123,7 +123,7 @@ pub State is saved_state.Stored {
     })
 
     kept_only_cleaner = tx.keeps_rule(
-      "only its cleaner can change a home, apart from its pins and clients",
+      "only its cleaner can change a home, apart from its pins, what's set aside and its clients",
       only_cleaner,
     )
     proved require kept_only_cleaner
@@ -144,7 +144,8 @@ pub State is saved_state.Stored {
       rules.can_still_be_planned(inside(old_row, reader), inside(new_row, reader))
     })
 
-    kept_pins_fit = tx.keeps_rule("the pins and the plan still fit in the visit", pins_fit)
+    kept_pins_fit =
+      tx.keeps_rule("the pins, the basics and the plan still fit in the visit", pins_fit)
     proved require kept_pins_fit
 
     pins_locked = homes.all_changes(before.homes, (id, old_row, new_row) => {
@@ -154,6 +155,15 @@ pub State is saved_state.Stored {
 
     kept_pins_locked = tx.keeps_rule("pins don't change once the visit has started", pins_locked)
     proved require kept_pins_locked
+
+    asides_chosen = homes.all_changes(before.homes, (id, old_row, new_row) => {
+      reader = private_rows.read_as(id)
+      rules.asides_are_chosen(tx.now, inside(old_row, reader), inside(new_row, reader))
+    })
+
+    kept_asides_chosen =
+      tx.keeps_rule("a basic is only set aside by choice, while the pins are open", asides_chosen)
+    proved require kept_asides_chosen
 
     start_held = homes.all_changes(before.homes, (id, old_row, new_row) => {
       reader = private_rows.read_as(id)
@@ -204,7 +214,7 @@ pub State is saved_state.Stored {
       rules.can_be_planned(home)
     })
 
-    checks.guard_rule("the pins and the plan fit in the visit", pins_fit)
+    checks.guard_rule("the pins, the basics and the plan fit in the visit", pins_fit)
   }
 }
 

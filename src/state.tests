@@ -1,8 +1,9 @@
 // These tests break each rule on purpose. The mutations never do, so nothing else would notice if a
 // rule were weakened.
-import ./model/chore { march, most_overdue_first, saved, weekly }
+import ./model/chore { march, saved, weekly }
 import ./model/fixed_plan { FixedPlan }
 import ./model/home { HomeDetails, Invitation }
+import ./model/plan
 import ./model/visit { Visit, Work }
 import ./scene { on_day }
 
@@ -87,7 +88,11 @@ fn started(
   pins: List<Text> = ["Oven"],
   done_ids: List<Text> = [],
 ) -> Work {
-  Work { day: march(1), plan: FixedPlan(most_overdue_first(home.chores), pins, 180), done_ids }
+  Work {
+    day: march(1),
+    plan: FixedPlan(plan.line_up(home.chores, home.visit?.aside_ids else []), pins, 180),
+    done_ids,
+  }
 }
 
 fn may_change_visit(user_id: Str, first: Home, make_edit: fn(edit Visit)) -> Bool {
@@ -199,6 +204,57 @@ test "a fixed plan has its pins and fits, and a chore that has left it can't com
   expect rules.can_be_planned(under_way()) and not rules.can_be_planned(unsound)
 }
 
+// Bath and Windows are basics, and Windows is set aside, since it doesn't fit beside the others.
+fn with_basics(starts_in: Duration) -> Home {
+  var home = booked(starts_in)
+  for edit chore in home.chores { chore.details.is_basic = chore.id != "Oven" }
+  if edit home.visit is some(visit) { visit.aside_ids = ["Windows"] }
+  home
+}
+
+test "only a basic is aside, and it has to fit when it comes back" {
+  first = with_basics(1h)
+  expect not may_change_visit("ann", first, visit => visit.aside_ids.clear())
+  expect not may_change_visit("ann", first, visit => visit.aside_ids.push("Oven"))
+  expect not may_change("rosa", first, home => { home.chores[2].details.is_basic = false })
+  expect may_change("rosa", first, home => { home.chores[2].details.minutes = 100 })
+  expect not may_change("rosa", first, home => { home.chores[2].details.minutes = 101 })
+}
+
+test "only the home's people set a basic aside, while the pins are open, and never to make room" {
+  user_id = each("rosa", "ann", "mal")
+  starts_in = each(0s, 1ms)
+  expect may_change_visit(user_id, with_basics(starts_in), visit => visit.aside_ids.push("Bath"))
+    == (user_id != "mal" and starts_in > 0s)
+  expect not may_change_visit("rosa", with_basics(1h), visit => {
+    visit.aside_ids.push("Bath")
+    visit.booking.minutes = 170
+  })
+
+  expect not may_change("rosa", with_basics(1h), home => {
+    home.chores[1].details.minutes = 90
+    if edit home.visit is some(visit) { visit.aside_ids.push("Bath") }
+  })
+
+  expect not may_change_visit("rosa", with_basics(1h), visit => {
+    visit.id = "other"
+    visit.pins.clear()
+  })
+}
+
+test "unmarking ends a basic's time aside, unless Start has fixed it" {
+  var first = with_basics(0s)
+  (work, is_under_way) = (started(first), each(false, true))
+  if is_under_way and edit first.visit is some(begun) { begun.work = work }
+  is_dropped = each(false, true)
+  is_accepted = may_change("rosa", first, home => {
+    home.chores[2].details.is_basic = false
+    if is_dropped and edit home.visit is some(visit) { visit.aside_ids.clear() }
+  })
+
+  expect is_accepted == (is_dropped != is_under_way)
+}
+
 test "a visit starts at its booked time in the home's zone" {
   var first = booked(1h)
   first.details.zone = "America/New_York"
@@ -214,7 +270,7 @@ test "a visit starts at its booked time in the home's zone" {
   expect not may_change("rosa", first, home => { home.details.zone = "Europe/Berlin" })
 }
 
-test "a client can change nothing about a visit but its pins, and a stranger not even those" {
+test "a client can change nothing about a visit but its pins and what's aside, and a stranger not even those" {
   expect not may_change_visit("ann", booked(1h), visit => { visit.starts_at += 1h })
   expect not may_change_visit("ann", booked(1h), visit => { visit.booking.minutes = 200 })
   expect not may_change("ann", booked(1h), home => { home.visit = none })

@@ -65,7 +65,9 @@ view Cell(chore: ListedChore, field: Str) {
   match field {
     "details.name" => <span class="named">
       <RoomIcon room={@details.room}/>
-      <span class="labeled"><b>{@details.name}</b> if @details.is_basic { <BasicBadge/> }</span>
+      <span class="labeled">
+        <b>{@details.name}</b> if @details.is_basic { <BasicBadge/> }
+      </span>
     </span>
     "details.room" => "{@details.room.label}"
     "details.minutes" => "{wording.minutes(@details.minutes)}"

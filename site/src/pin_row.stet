@@ -21,7 +21,9 @@ pub view PinRow(home_id: Text, visit: NextVisit, item: VisitChore, ...li) {
       }
     </div>
     if not visit.has_started {
-      if not item.is_basic { <PinButton home_id={home_id} visit_id={visit.id} item={item}/> }
+      if not item.is_basic {
+        <PinButton home_id={home_id} visit_id={visit.id} item={item}/>
+      }
     } else if item.is_pinned {
       <PinnedBadge/>
     }

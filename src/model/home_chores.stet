@@ -21,11 +21,11 @@ pub fn Home.add_chore(edit self, id: Str, details: ChoreDetails, now: Moment) {
 
   @check_details(id, details, now)
   @chores.push(Chore { id, details, added_on: @date_at(now) })
-  @check_fit(@are_pins_locked(now), field: "minutes")
+  @check_fit(is_locked: @are_pins_locked(now), field: "minutes")
 }
 
 pub fn Home.change_chore(edit self, id: Str, details: ChoreDetails, now: Moment) {
-  claim identical(self, Home { ..old self, chores: @chores })
+  claim identical(self, Home { ..old self, chores: @chores, visit: @visit })
   claim if succeeds {
     @chores.size == (old @chores).size and every i, chore in old @chores {
       identical(@chores[i], if chore.id == id { Chore { ..chore, details } } else { chore })
@@ -36,7 +36,8 @@ pub fn Home.change_chore(edit self, id: Str, details: ChoreDetails, now: Moment)
 
   @check_details(id, details, now)
   @chores = @chores.map(it => if it.id == id { Chore { ..it, details } } else { it })
-  @check_fit(@are_pins_locked(now), field: "minutes")
+  @keep_only_basics_aside()
+  @check_fit(is_locked: @are_pins_locked(now), field: "minutes")
 }
 
 pub fn Home.remove_chore(edit self, id: Str) {
@@ -51,6 +52,7 @@ pub fn Home.remove_chore(edit self, id: Str) {
   }
 
   @chores.retain(it => it.id != id)
+  @keep_only_basics_aside()
 }
 
 fn Home.check_details(self, id: Str, details: ChoreDetails, now: Moment) {

@@ -4,34 +4,40 @@ part of home
 
 fn Home.pinned_minutes(self, visit: Visit) -> Int { @minutes_where(it => visit.pins.has(it.id)) }
 
-fn Home.basic_minutes(self) -> Int { @minutes_where(it => it.details.is_basic) }
+fn Home.all_basic_minutes(self) -> Int { @minutes_where(it => it.details.is_basic) }
+
+fn Home.kept_basic_minutes(self, visit: Visit) -> Int {
+  @minutes_where(it => it.details.is_basic and not visit.aside_ids.has(it.id))
+}
 
 fn Home.minutes_where(self, counts: fn(Chore) -> Bool) -> Int {
   @chores.sum(it => if counts(it) { Int(it.details.minutes) } else { 0 })
 }
 
-// The shortest that the visit could be.
-fn Home.minutes_needed(self, visit: Visit) -> Int { @pinned_minutes(visit) + @basic_minutes() }
+// The shortest that the visit could be. The one after it has all of the basics back.
+fn Home.minutes_needed(self, visit: Visit) -> Int {
+  max(@pinned_minutes(visit) + @kept_basic_minutes(visit), @all_basic_minutes())
+}
 
 // Refuses a change that has left the visit too short. `is_locked` says whether the pins were locked
 // before it.
-fn Home.check_fit(self, is_locked: Bool, field: Str) {
+fn Home.check_fit(self, is_locked: Bool, field: Str? = none) {
   visit = @visit else return
-  needed = @minutes_needed(visit)
-  if needed <= visit.booking.minutes { return }
+  if @minutes_needed(visit) > visit.booking.minutes {
+    fail calls.invalid(@why_too_short(visit, is_locked), field)
+  }
+}
 
-  basics = @basic_minutes()
-  what = if needed == basics {
-    "The basics"
-  } else if basics == 0 {
-    "The pinned chores"
-  } else {
-    "The pinned chores and the basics"
+fn Home.why_too_short(self, visit: Visit, is_locked: Bool) -> Text {
+  (needed, booked) = (@minutes_needed(visit), visit.booking.minutes)
+  (all, kept) = (@all_basic_minutes(), @kept_basic_minutes(visit))
+  need = "would need {needed} minutes, in a visit of {booked}."
+  if needed == all {
+    if kept == all { return "The basics {need}" }
+    return "The basics {need} That counts any set aside, since the next visit has them back."
   }
 
-  advice = if is_locked or basics > visit.booking.minutes { "" } else { " Unpin a chore first." }
-  fail calls.invalid(
-    "{what} would need {needed} minutes, in a visit of {visit.booking.minutes}.{advice}",
-    field,
-  )
+  what = if kept == 0 { "The pinned chores" } else { "The pinned chores and the basics" }
+  if is_locked or all > booked { return "{what} {need}" }
+  "{what} {need} Unpin a chore{if kept == 0 { "" } else { " or set a basic aside" }} first."
 }

@@ -9,7 +9,9 @@ fn Home.are_pins_locked(self, now: Moment) -> Bool {
 
 pub spec fn Home.has_room_for(self, visit: Visit, chore: Chore) -> Bool {
   pinned = @chores.filter(it => visit.pins.has(it.id)).sum(it => it.details.minutes)
-  basics = @chores.filter(it => it.details.is_basic).sum(it => it.details.minutes)
+  basics = @chores
+    .filter(it => it.details.is_basic and not visit.aside_ids.has(it.id))
+    .sum(it => it.details.minutes)
   not chore.details.is_basic
     and visit.pins.size < 3
     and pinned + basics + chore.details.minutes <= visit.booking.minutes
@@ -21,7 +23,7 @@ pub fn Home.pin_refusal(self, visit: Visit, chore: Chore) -> PinRefusal? {
   (minutes, booked) = (chore.details.minutes, visit.booking.minutes)
   if chore.details.is_basic { return :basic }
   if minutes > booked { return :longer_than_visit }
-  after_basics = booked - @basic_minutes()
+  after_basics = booked - @kept_basic_minutes(visit)
   spare = after_basics - @pinned_minutes(visit)
   if minutes > after_basics { return :longer_than_basics_leave(after_basics, spare) }
   if visit.pins.size >= max_pins { return :too_many }
@@ -59,7 +61,7 @@ pub fn Home.pin(edit self, visit_id: Str, chore_id: Str, now: Moment) -> List<Te
   chore = @chore(chore_id)
   if @pin_refusal(visit, chore) is some(refusal) {
     if refusal is :basic | :too_many { fail calls.invalid(refusal.reason()) }
-    needed = @minutes_needed(visit) + chore.details.minutes
+    needed = @pinned_minutes(visit) + @kept_basic_minutes(visit) + chore.details.minutes
     fail calls.invalid("{refusal.reason()} This pin would need a visit of {needed} minutes.")
   }
 

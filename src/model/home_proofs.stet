@@ -10,7 +10,7 @@ pub proof fn pins_are_honored(home: Home, visit: Visit) {
   claim every pin in visit.pins { plan.includes(planned, pin) }
   claim planned.all_distinct(it => it.id)
 
-  queue = plan.line_up(home.chores)
+  queue = plan.line_up(home.chores, visit.aside_ids)
   prove queue.all_distinct(it => it.id)
   if visit.work is some(work) {
     prove work.plan.chores.all_distinct(it => it.id)
@@ -34,8 +34,13 @@ pub proof fn plan_fits(home: Home, visit: Visit) {
 }
 
 // Pressing Start doesn't itself change the plan.
-pub proof fn start_keeps_the_plan(chores: [Chore], pins: [Text], booked: Minutes) {
-  spec queue = plan.line_up(chores)
+pub proof fn start_keeps_the_plan(
+  chores: [Chore],
+  aside_ids: [Text],
+  pins: [Text],
+  booked: Minutes,
+) {
+  spec queue = plan.line_up(chores, aside_ids)
   spec before = plan.visit_with(queue, pins, booked)
   spec after = FixedPlan(queue, pins, booked).remaining(chores)
   claim after.size == before.size and every i, chore in before {

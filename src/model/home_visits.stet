@@ -38,5 +38,5 @@ pub fn Home.book(edit self, new_id: Str, booking: Booking, now: Moment) {
     none => Visit { id: new_id, booking, starts_at }
   }
 
-  @check_fit(was_locked, field: "minutes")
+  @check_fit(is_locked: was_locked, field: "minutes")
 }

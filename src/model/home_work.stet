@@ -33,7 +33,7 @@ pub fn Home.start(edit self, visit_id: Str, meant: DayMeant?, now: Moment) {
     )
   }
 
-  fixed = FixedPlan(plan.line_up(@chores), visit.pins, visit.booking.minutes)
+  fixed = FixedPlan(plan.line_up(@chores, visit.aside_ids), visit.pins, visit.booking.minutes)
   proof if rules.can_be_planned(self) { pins_are_honored(self, visit) }
   prove rules.minutes_left(fixed.chores, @chores) <= visit.booking.minutes
   prove if rules.can_be_planned(self) { fixed.chores.all_distinct(it => it.id) }
@@ -52,6 +52,7 @@ pub fn Home.undo_start(edit self, visit_id: Str) {
   }
 
   @visit = Visit { ..visit, work: none }
+  @keep_only_basics_aside()
 }
 
 pub fn Home.tick(edit self, visit_id: Str, chore_id: Str, is_done: Bool) {

@@ -11,8 +11,8 @@ pub fn total_minutes(chores: [Chore]) -> Int { chores.sum(it => it.details.minut
 pub fn pinned(queue: [Chore], pins: [Text]) -> List<Chore> { queue.filter(it => pins.has(it.id)) }
 
 // The order in which a home's chores get the time that the pins leave.
-pub fn line_up(chores: [Chore]) -> List<Chore> {
-  chores.filter(it => it.details.is_basic)
+pub fn line_up(chores: [Chore], aside_ids: [Text]) -> List<Chore> {
+  chores.filter(it => it.details.is_basic and not aside_ids.has(it.id))
     + most_overdue_first(chores).filter(it => not it.details.is_basic)
 }
 

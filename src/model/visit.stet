@@ -20,6 +20,10 @@ pub data Visit {
   starts_at: Moment,      // The booking's day and time, in the home's zone.
   pins: List<Text> = [],  // The chores' ids, in the order that they were pinned.
   work: Work? = none,     // This is there once the cleaner has pressed Start.
+
+  // The basics that have been set aside. From Start this is left as it was, even if one of them is
+  // unmarked or removed.
+  aside_ids: List<Text> = [],
 }
 
 pub fn Visit.has_started(self, now: Moment) -> Bool { now >= @starts_at or @work is not none }
@@ -43,13 +47,13 @@ pub proof fn started_and_ticked_mean(visit: Visit, now: Moment, chore_id: Text) 
 // Marking or unmarking a chore after Start makes no difference to this visit.
 pub fn Visit.has_as_basic(self, chore: Chore) -> Bool {
   work = @work else return chore.details.is_basic
-  work.plan.chores.any(it => it.id == chore.id and it.details.is_basic)
+  @aside_ids.has(chore.id) or work.plan.chores.any(it => it.id == chore.id and it.details.is_basic)
 }
 
 // Here and below, `chores` is all of the home's, in the order that they were added.
 pub spec fn Visit.planned(self, chores: [Chore]) -> [Chore] {
   if @work is some(work) { return work.plan.remaining(chores) }
-  plan.visit_with(plan.line_up(chores), @pins, @booking.minutes)
+  plan.visit_with(plan.line_up(chores, @aside_ids), @pins, @booking.minutes)
 }
 
 // The plan follows the home's chores until the cleaner presses Start.
@@ -58,14 +62,14 @@ pub fn Visit.chores_to_do(self, chores: [Chore]) -> List<Chore> {
 
   match @work {
     some(work) => work.plan.remaining(chores)
-    none => plan.suggest(plan.line_up(chores), @pins, @booking.minutes)
+    none => plan.suggest(plan.line_up(chores, @aside_ids), @pins, @booking.minutes)
   }
 }
 
 // The chores that this one has pushed out, or would if it were pinned.
 pub spec fn Visit.displaced_by(self, chores: [Chore], chore_id: Text) -> [Chore] {
   if @work is some(work) { return work.plan.pushed_out_by(chores, chore_id) }
-  queue = plan.line_up(chores)
+  queue = plan.line_up(chores, @aside_ids)
   if @pins.has(chore_id) {
     return plan.blamed_on(queue, @pins, @booking.minutes, chore_id)
   }
@@ -83,9 +87,9 @@ pub fn Visit.cost_of_pin(self, chores: [Chore], chore_id: Str) -> List<Text> {
   pushed_out = if @work is some(work) {
     work.plan.pushed_out_by(chores, chore_id)
   } else if @pins.has(chore_id) {
-    plan.pushed_out_by(plan.line_up(chores), @pins, @booking.minutes, chore_id)
+    plan.pushed_out_by(plan.line_up(chores, @aside_ids), @pins, @booking.minutes, chore_id)
   } else {
-    plan.would_push_out(plan.line_up(chores), @pins, @booking.minutes, chore_id)
+    plan.would_push_out(plan.line_up(chores, @aside_ids), @pins, @booking.minutes, chore_id)
   }
 
   pushed_out.map(it => Text(it.details.name))

@@ -1,0 +1,168 @@
+// Leaving a basic out of one visit.
+import calls { Edit, Seen }
+import tasks
+import server/scenarios { kill, wait }
+import ./basics
+import ./chores
+import ./homes
+import ./main { play }
+import ./model/chore { ChoreDetails, march }
+import ./model/home { HomeDetails }
+import ./model/visit { Booking }
+import ./scene { TestHome, elm_road, on_day }
+import ./visits
+
+with scenarios
+
+fn with_vacuum_aside() -> TestHome {
+  home = elm_road().with_basics().booked()
+  home.cleaner.send(home.set_aside("Vacuum"))
+  home
+}
+
+fn aside(home: TestHome) -> List<Text> {
+  home.visit().left_out.filter(it => it.is_set_aside).map(it => Text(it.chore.details.name))
+}
+
+test "a client has the windows instead of the vacuuming, and changes their mind" {
+  play(() => {
+    home = elm_road().with_basics().booked()
+    ann = home.client("ann")
+    ann.send(home.set_aside("Vacuum"))
+    expect home.plan() == "Toilet, Bath, Mop, Dust: 150"
+    ann.send(home.pin("Windows"))
+    expect home.plan() == "Windows, Toilet: 155"
+    expect home.visit().planned[0].pushes_out == ["Bath", "Mop", "Dust"]
+    kill()
+    scenarios.start([])
+    expect home.plan() == "Windows, Toilet: 155" and aside(home) == ["Vacuum"]
+
+    expect ann.send(home.put_back("Vacuum")) fails e
+      and e.message.contains("would need 190 minutes, in a visit of 180.")
+    ann.send(home.unpin("Windows"))
+    ann.send(home.put_back("Vacuum"))
+    expect home.plan() == "Vacuum, Toilet, Bath, Mop: 155"
+  })
+}
+
+test "a basic stays aside through a move and with time to spare, but has to fit the next visit" {
+  play(() => {
+    home = with_vacuum_aside()
+    home.rebook(Booking { ..on_day(2), minutes: 600 })
+    expect home.plan() == "Toilet, Bath, Mop, Dust, Beds, Oven, Windows: 375"
+    why = "That counts any set aside, since the next visit has them back."
+    expect home.rebook(Booking { ..on_day(2), minutes: 49 }) fails e
+      and e.message == "The basics would need 50 minutes, in a visit of 49. {why}"
+    home.rebook(Booking { ..on_day(2), minutes: 50 })
+    expect home.plan() == "Toilet, Dust: 45"
+    expect home.edit_chore("Vacuum", it => { it.minutes = 36 }) fails e
+      and e.message == "The basics would need 51 minutes, in a visit of 50. {why}"
+
+    home.start_and_tick([])
+    home.cleaner.send(home.finish())
+    expect home.visit().booking.day == march(9) and home.plan() == "Vacuum, Toilet: 50"
+  })
+}
+
+test "canceling a visit brings its basics back" {
+  play(() => {
+    home = with_vacuum_aside()
+    home.cleaner.send(Server.visits.cancel(home.id, home.visit().id, Seen.of(on_day(1))))
+    home.mark("Windows")
+    expect home.booked() fails e
+      and e.message == "The basics would need 190 minutes, in a visit of 180."
+    home.cleaner.send(Server.visits.book(home.id, Booking { ..on_day(1), minutes: 190 }))
+    expect home.plan() == "Windows, Vacuum, Toilet: 190"
+  })
+}
+
+test "a chore that has ceased to be a basic is no longer aside" {
+  play(() => {
+    home = with_vacuum_aside()
+    home.cleaner.send(home.set_aside("Toilet"))
+    if each(false, true) { wait(1h) }
+    home.edit_chore("Vacuum", it => { it.minutes = 10 })
+    expect aside(home) == ["Toilet", "Vacuum"]
+    home.remove_chore("Toilet")
+    home.mark("Vacuum", is_basic: false)
+    expect aside(home).is_empty() and home.plan() == "Bath, Mop, Dust, Beds, Vacuum: 180"
+    home.mark("Vacuum")
+    expect home.plan() == "Vacuum, Bath, Mop, Dust, Beds: 180"
+  })
+}
+
+test "unmarking after Start leaves a chore aside, until the start is undone" {
+  is_marked_again = each(false, true)
+  play(() => {
+    home = with_vacuum_aside()
+    home.start_and_tick([])
+    home.mark("Vacuum", is_basic: false)
+    expect aside(home) == ["Vacuum"]
+    if is_marked_again { home.mark("Vacuum") }
+    home.cleaner.send(Server.visits.undo_start(home.id, home.visit().id))
+    expect aside(home).has("Vacuum") == is_marked_again
+  })
+}
+
+test "only a basic can be set aside, by the home's own people, while its pins are open" {
+  play(() => {
+    home = elm_road().with_basics().booked()
+    (rosa, ann) = (home.cleaner, home.client("ann"))
+    ann.send(home.set_aside("Vacuum"))
+    toilet = home.chore("Toilet")
+    unmark = Edit.of(toilet.details, ChoreDetails { ..toilet.details, is_basic: false })
+    expect ann.send(Server.chores.update(home.id, toilet.id, unmark)) fails e
+      and e.message == "Only this home's cleaner can do that."
+    expect ann.send(home.set_aside("Bath")) fails e
+      and e.message == "Only a chore that's done at every visit can be set aside."
+
+    oak_id = rosa.send(Server.homes.add(HomeDetails { name: "Oak Lane" }))
+    bo = TestHome { id: oak_id, cleaner: rosa }.client("bo")
+    here = bo.post_call(home.put_back("Vacuum"))
+    nowhere = bo.post_call(Server.basics.put_back("nowhere", "visit", "chore"))
+    expect here.status() == 404 and nowhere.status() == 404 and here.body == nowhere.body
+
+    changes = [home.put_back("Vacuum"), home.set_aside("Toilet")]
+    wait(1h)
+    for person in [ann, rosa] {
+      for change in changes {
+        expect person.send(change) fails e
+          and e.message == "The visit has started, so basics can't be set aside or put back."
+      }
+    }
+
+    home.rebook(on_day(2))
+    asker = if each(true, false) { ann } else { rosa }
+    for change in changes { asker.send(change) }
+    expect aside(home) == ["Toilet"]
+  })
+}
+
+test "a request that was meant for one visit sets nothing aside at the next" {
+  play(() => {
+    home = elm_road().with_basics().booked()
+    late = home.set_aside("Vacuum")
+    home.start_and_tick([])
+    home.cleaner.send(home.finish())
+    expect home.cleaner.send(late) fails e
+      and e.message == "That visit has been finished or canceled."
+  })
+}
+
+test "if one client pins the windows as another puts the vacuuming back, one is refused" {
+  play(() => {
+    home = with_vacuum_aside()
+    people = [home.client("ann"), home.client("bo")]
+    wanted = [home.pin("Windows"), home.put_back("Vacuum")]
+    simulate(only: [], () => {
+      replies = tasks.map_index(2, i => people[i].post_call(wanted[i]))
+      expect replies.map(it => it.status()).sorted() == [200, 400]
+      expect home.plan()
+        == if replies[0].status() == 200 {
+          "Windows, Toilet: 155"
+        } else {
+          "Vacuum, Toilet, Bath, Mop: 155"
+        }
+    })
+  })
+}
