@@ -73,7 +73,12 @@ data PlainVisit {
   ticked: List<Job> = [],
 }
 
-data PlainReport { day: Int, done: List<(Text, Minutes)>, skipped: List<(Text, Minutes)> }
+data PlainReport {
+  day: Int,
+  done: List<(Text, Minutes)>,
+  skipped: List<(Text, Minutes)>,
+  set_aside: List<Text>,
+}
 
 // Days are counted from March 1. It's always just after 09:00, and visits are at 10:00.
 data PlainHome {
@@ -316,6 +321,11 @@ fn after_finish(take home: PlainHome) -> PlainHome? {
     skipped: planned
       .filter(it => not visit.ticked.has(it.job))
       .map(it => (Text(it.job.title), it.minutes)),
+    set_aside: titles(
+      home.chores
+        .map(it => it.job)
+        .filter(job => visit.aside.has(job) and not visit.ticked.has(job))
+    ),
   })
 
   for edit done in home.chores {
@@ -434,6 +444,7 @@ fn check_screens(home: TestHome, ann: TestClient, model: PlainHome) {
     expect report.day == march(expected.day)
     expect report.done.map(it => (it.name, it.minutes)) == expected.done
     expect report.skipped.map(it => (it.name, it.minutes)) == expected.skipped
+    expect report.set_aside.map(it => it.name) == expected.set_aside
   }
 
   reply = ann.send(Server.next_visit.show(home.id))

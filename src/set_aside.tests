@@ -1,7 +1,8 @@
 // Leaving a basic out of one visit.
 import calls { Edit, Seen }
 import tasks
-import server/scenarios { kill, wait }
+import test_tabs { css }
+import server/scenarios { becomes_true, kill, wait }
 import ./basics
 import ./chores
 import ./homes
@@ -164,5 +165,79 @@ test "if one client pins the windows as another puts the vacuuming back, one is 
           "Vacuum, Toilet, Bath, Mop: 155"
         }
     })
+  })
+}
+
+test "a client sets a basic aside on the screen, and is told what putting it back needs"
+    with test_tabs {
+  play(() => {
+    home = elm_road().with_basics().booked()
+    tab = home.open(home.client("ann"), "visit")
+    expect not tab.is_visible("Set aside Bath")
+    tab.click("Set aside Vacuum")
+    expect tab.texts(css(".planned b")) == ["Toilet", "Bath", "Mop", "Dust"]
+    expect tab.texts(css(".left-out b")) == ["Beds", "Oven", "Windows", "Vacuum"]
+    expect tab.texts(css("li:has(.set-aside) .badge")) == ["Every visit", "Not this time"]
+    expect tab.texts(css(".cost")).last() == "Would push out “Bath”, “Mop”, and “Dust”"
+
+    tab.click("Pin Windows")
+    tab.click("Put back Vacuum")
+    expect tab.has_text(css("body"), "would need 190 minutes")
+    tab.click("Unpin Windows")
+    tab.click("Put back Vacuum")
+    expect tab.texts(css(".planned b")) == ["Vacuum", "Toilet", "Bath", "Mop"]
+  })
+}
+
+test "a screen that was left open can't get past the lock, and loses its buttons" with test_tabs {
+  play(() => {
+    home = with_vacuum_aside()
+    ann = home.client("ann")
+    wait(1h - 10s)
+    tab = home.open(ann, "visit")
+    tab.set_network(:offline)
+    wait(15s)
+    tab.click("Put back Vacuum")
+    tab.set_network(:ok)
+    expect becomes_true(45s, () => tab.has_text(css("body"), "can't be set aside or put back"))
+    expect becomes_true(45s, () => tab.is_visible("Pins are locked"))
+    expect not tab.is_visible("Put back Vacuum") and not tab.is_visible("Set aside Toilet")
+    expect tab.texts(css("li:has(.set-aside) b")) == ["Vacuum"]
+  })
+}
+
+test "the checklist and the report go by what was a basic, and aside, at Start" with test_tabs {
+  play(() => {
+    home = with_vacuum_aside()
+    home.start_and_tick([])
+    home.mark("Beds")
+    home.mark("Toilet", is_basic: false)
+    tab = home.open(home.cleaner, "visit")
+    expect tab.texts(css(".planned b")) == ["Toilet", "Bath", "Mop", "Dust"]
+    expect tab.texts(css("li:has(.basic) b")) == ["Toilet", "Vacuum"]
+    expect tab.texts(css(".left-out li:has(.set-aside) b")) == ["Vacuum"]
+    for target in ["Bath", "Mop", "Finish visit"] { tab.click(target) }
+    expect tab.is_visible("Set aside: “Vacuum”.")
+    tab.click("Finish")
+    expect home.chore("Vacuum").details.last_done == march(-2)
+    expect home.visit().booking.day == march(8)
+    expect home.plan() == "Beds, Vacuum, Dust, Oven, Toilet: 165"
+
+    tab.click("Past visits")
+    expect tab.texts(css(".report h4")) == ["Skipped", "Set aside"]
+    expect tab.texts(css(".were-done li")) == ["Bath", "Mop"]
+    expect tab.texts(css(".were-skipped li")) == ["Toilet", "Dust"]
+    expect tab.texts(css(".were-set-aside li")) == ["Vacuum"]
+  })
+}
+
+test "a basic that was set aside, and is ticked after all, is done" with test_tabs {
+  play(() => {
+    home = with_vacuum_aside()
+    home.start_and_tick([])
+    tab = home.open(home.cleaner, "visit")
+    for target in ["Vacuum", "Finish visit", "Finish", "Past visits"] { tab.click(target) }
+    expect tab.texts(css(".were-done li")) == ["Vacuum"] and not tab.is_visible("Set aside")
+    expect home.chore("Vacuum").details.last_done == march(1)
   })
 }

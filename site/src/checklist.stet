@@ -2,7 +2,7 @@
 import ../../src/homes { HomeSummary }
 import ../../src/next_visit { NextVisit, VisitChore }
 import ../../src/visits
-import ./chore_parts { BasicBadge, ChoreFacts, PinnedBadge, RoomIcon }
+import ./chore_parts { ChoreFacts, LabeledName, PinnedBadge, RoomIcon }
 import ./pin_row { PushedOut }
 
 pub view Checklist(home: HomeSummary, visit: NextVisit) {
@@ -49,10 +49,7 @@ view TickRow(home: HomeSummary, visit_id: Text, item: VisitChore) {
       />
       <RoomIcon room={@chore.details.room}/>
       <span class="words">
-        <span class="labeled">
-          <b>{@chore.details.name}</b>
-          if item.is_basic { <BasicBadge/> }
-        </span>
+        <LabeledName item={item}/>
         <ChoreFacts chore={@chore} is_done={@is_done}/>
         if item.is_pinned { <PushedOut names={item.pushes_out}/> }
       </span>

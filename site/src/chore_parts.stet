@@ -4,6 +4,7 @@ import locale
 import ../../share/rooms { Room }
 import ../../share/wording
 import ../../src/chores { ListedChore }
+import ../../src/next_visit { VisitChore }
 
 pub view RoomIcon(room: Room) {
   <span class="room-icon room-{room.name}" role="img" aria-label={room.label}>
@@ -37,6 +38,15 @@ pub view PinnedBadge() {
 
 pub view BasicBadge() {
   <span class="badge basic"><Icon name={icons.repeat}/>"Every visit"</span>
+}
+
+// A chore's name in one of the next visit's lists.
+pub view LabeledName(item: VisitChore) {
+  <span class="labeled">
+    <b>{item.chore.details.name}</b>
+    if item.is_basic { <BasicBadge/> }
+    if item.is_set_aside { <span class="badge warning set-aside">"Not this time"</span> }
+  </span>
 }
 
 // The quotes keep the names apart, since one may have an "and" of its own.

@@ -49,6 +49,10 @@ view ReportCard(report: Report) {
       <h4 class="muted">"Skipped"</h4>
       <Chips class="were-skipped" lines={report.skipped}/>
     }
+    if not report.set_aside.is_empty() {
+      <h4 class="muted">"Set aside"</h4>
+      <Chips class="were-set-aside" lines={report.set_aside}/>
+    }
     if not report.note.is_blank() {
       <p class="note">
         <Icon name={icons.message_square}/><span class="typed">{report.note}</span>

@@ -60,3 +60,16 @@ test "a home from an earlier release has no basics, and keeps its plan and its t
   expect visit.cost_of_pin(home.chores, "Oven") == ["Dust", "Beds"]
   expect visit.done_ids() == ["Mop"] and rules.can_be_planned(home)
 }
+
+// That release wrote this when the same visit was finished.
+const report_before_basics = """
+  ha6Ap52CprLFmctEbmV4dERIb3QuoQWHBd8wUmgTjkq3wFx1Q01vcBgtAENNb3AZjlGiBYcF3zBSaBOOSrfAXHVET3Zl
+  bhgyAURPdmVuwFx1REJhdGgYPABEQmF0aA==
+  """
+
+test "a report from an earlier release is as it was, with nothing set aside" {
+  row = codec.from_base64(report_before_basics.replace("\n", "")) else never
+  report = bytes.read_row<Report>(row) else panic("it can't be read")
+  expect report.done.map(it => it.name) == ["Mop"] and report.note == "Hot."
+  expect report.skipped.map(it => it.name) == ["Oven", "Bath"] and report.set_aside.is_empty()
+}

@@ -21,6 +21,7 @@ pub data Report {
   day: Date,
   done: List<ReportLine>,
   skipped: List<ReportLine>,  // These were planned, and weren't done.
+  set_aside: List<ReportLine> = [],  // These basics were left out on purpose, and weren't done.
   note: Note,
 }
 
@@ -38,6 +39,9 @@ pub fn Report.new(chores: [Chore], visit: Visit, work: Work, note: Note) -> Repo
     day: work.day,
     done: queue.filter(it => work.done_ids.has(it.id)).map(it => line(it, visit)),
     skipped: planned.filter(it => not work.done_ids.has(it.id)).map(it => line(it, visit)),
+    set_aside: chores
+      .filter(it => visit.aside_ids.has(it.id) and not work.done_ids.has(it.id))
+      .map(it => line(it, visit)),
     note,
   }
 }
@@ -52,7 +56,8 @@ fn line(chore: Chore, visit: Visit) -> ReportLine {
   }
 }
 
-// It has each ticked chore as done, and the rest of that visit's plan as skipped.
+// It has each ticked chore as done. Of the rest, it has that visit's plan as skipped, and lists what
+// was set aside.
 pub spec fn Report.is_true_to(self, chores: [Chore], visit: Visit, work: Work) -> Bool {
   opaque
   queue = most_overdue_first(chores.map(it => work.plan.version_of(it)))
@@ -61,6 +66,11 @@ pub spec fn Report.is_true_to(self, chores: [Chore], visit: Visit, work: Work) -
     and are_lines_for(
       @skipped,
       work.plan.remaining(chores).filter(it => not work.done_ids.has(it.id)),
+      visit,
+    )
+    and are_lines_for(
+      @set_aside,
+      chores.filter(it => visit.aside_ids.has(it.id) and not work.done_ids.has(it.id)),
       visit,
     )
 }
