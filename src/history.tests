@@ -29,6 +29,18 @@ test "a client sees what was done and skipped, and what has been waiting longest
   })
 }
 
+test "the next visit's screen links to what has been waiting longest" with test_tabs {
+  play(() => {
+    home = elm_road()
+    stage = each("not booked", "booked", "under way")
+    if stage != "not booked" { _ = home.booked() }
+    if stage == "under way" { home.start_and_tick([]) }
+    tab = home.open(home.client("ann"), "visit")
+    tab.click("Waiting longest")
+    expect tab.texts(css(".waiting b")) == ["Bath", "Mop", "Dust", "Beds"]
+  })
+}
+
 test "past visits come newest first, a page at a time" with test_tabs {
   play(() => {
     home = elm_road().booked()

@@ -1,4 +1,4 @@
-import test_tabs { css }
+import test_tabs { BrowserTab, css }
 import server/scenarios { becomes_true, kill, wait }
 import ./main { play }
 import ./model/chore { march }
@@ -172,4 +172,23 @@ test "a visit isn't finished from a screen that's missing a tick" {
     home.start_and_tick(["Mop"])
     expect home.cleaner.send(finishing) fails e and e.code == "changed_elsewhere"
   })
+}
+
+test "where a name doesn't fit in the time bar, its room's icon shows if that does" with test_tabs {
+  play(() => {
+    home = elm_road().booked()
+    home.edit_chore("Mop", it => { it.name = "Mop the hall and the stairs" })
+    home.edit_chore("Beds", it => { it.minutes = 5 })
+    tab = home.open(home.cleaner, "visit")
+    expect tab.texts(css(".stretch .name")) == ["Bath", "Mop the hall and the stairs", "Dust"]
+    expect icons_shown(tab) == [false, false, false, true]
+
+    tab.resize(390, 800)
+    expect tab.texts(css(".stretch .name")) == ["Bath", "Dust"]
+    expect icons_shown(tab) == [false, true, false, false]
+  })
+}
+
+fn icons_shown(tab: BrowserTab) -> List<Bool> {
+  [1, 2, 3, 4].map(place => tab.is_visible(css(".stretch:nth-child({place}) .symbol")))
 }

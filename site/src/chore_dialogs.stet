@@ -84,6 +84,6 @@ view ChoreFields(edit draft: Draft<ChoreDetails>) {
   </div>
   <div>
     <label><input type="checkbox" checked={edit @draft.is_basic}/>"Every visit"</label>
-    <small class="muted">"This makes it a basic, which is planned whether or not it's due."</small>
+    <small class="muted">"It's then a basic, and is planned even if it isn't due."</small>
   </div>
 }

@@ -8,15 +8,19 @@ import ../../src/next_visit { VisitChore }
 
 pub view RoomIcon(room: Room) {
   <span class="room-icon room-{room.name}" role="img" aria-label={room.label}>
-    match room {
-      :kitchen => <Icon name={icons.cooking_pot}/>
-      :bathroom => <Icon name={icons.bath}/>
-      :bedroom => <Icon name={icons.bed_double}/>
-      :living => <Icon name={icons.sofa}/>
-      :laundry => <Icon name={icons.shirt}/>
-      :whole_home => <Icon name={icons.house}/>
-    }
+    <RoomSymbol room={room}/>
   </span>
+}
+
+pub view RoomSymbol(room: Room) {
+  match room {
+    :kitchen => <Icon name={icons.cooking_pot}/>
+    :bathroom => <Icon name={icons.bath}/>
+    :bedroom => <Icon name={icons.bed_double}/>
+    :living => <Icon name={icons.sofa}/>
+    :laundry => <Icon name={icons.shirt}/>
+    :whole_home => <Icon name={icons.house}/>
+  }
 }
 
 pub view Lateness(days_overdue: Int) {

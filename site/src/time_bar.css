@@ -1,7 +1,7 @@
 /* The stripes show through wherever time is spare. */
 .time-bar {
   display: flex;
-  height: 4.8rem;
+  height: 5.2rem;
   overflow: hidden;
   border-radius: 0.6rem;
   background: repeating-linear-gradient(135deg, var(--muted) 0 6px, var(--border) 6px 7px);
@@ -17,23 +17,30 @@
   background: var(--room-tint);
   color: var(--room-ink);
   box-shadow: inset -2px 0 var(--card);
-  font-size: 0.85rem;
   line-height: 1.2;
   text-align: center;
   transition: opacity 150ms;
 }
 
+.stretch > * { font-size: 0.85rem }
 .pinned { box-shadow: inset -2px 0 var(--card), inset 0 -4px var(--primary) }
 .at-risk { opacity: 0.45; text-decoration: line-through }
-.sign { display: flex; justify-content: center }
+.sign, .symbol { display: flex; justify-content: center }
+.symbol { display: none }
 .name { padding-inline: 0.4rem; max-height: 2.4em; overflow: hidden; font-weight: 600 }
 
+/* A stretch's font size is the width that its name needs, which gives each a threshold of its own. */
+@container (width < 1em) {
+  .name { display: none }
+  .symbol { display: flex }
+}
+
 @container (width < 5rem) {
-  .name, .unit { display: none }
+  .unit { display: none }
 }
 
 @container (width < 1.1rem) {
-  .length { display: none }
+  .sign, .symbol, .length { display: none }
 }
 
 .time-scale {
@@ -46,10 +53,5 @@
 }
 
 .mark { position: absolute; translate: -50% }
-
-@media (width < 40rem) {
-  .time-bar { height: 3rem }
-  .name { display: none }
-}
 
 .time-bar.thin { height: 0.9rem }

@@ -4,9 +4,16 @@ import ../../share/wording
 import ../../src/chores { ListedChore }
 import ../../src/model/visit { Booking }
 import ../../src/next_visit { VisitChore }
+import ./chore_parts { RoomSymbol }
 import ./dates
 
 fn percent(minutes: Int, booked: Int) -> F64 { 100.0 * F64(minutes) / F64(booked) }
+
+// Roughly how wide a stretch has to be for this name to fit on two lines.
+fn rems_needed(name: Str) -> F64 {
+  longest_word = name.split(' ').list().map(word => word.char_count()).max() else 0
+  0.8 + 0.52 * F64(max(longest_word, name.char_count() / 2 + 1))
+}
 
 // The list below the bar says the same in words, so screen readers skip this. `at_risk` names the
 // chores that a pin would push out.
@@ -20,6 +27,7 @@ pub view TimeBar(planned: [VisitChore], booked: Int, at_risk: [Text]) {
         class.pinned={item.is_pinned}
         class.at-risk={at_risk.has(details.name)}
         style.width="{percent(details.minutes, booked)}%"
+        style.font-size="{rems_needed(details.name)}rem"
         data-tip="{details.name}, {wording.minutes(details.minutes)}{label}"
       >
         if item.is_done {
@@ -30,6 +38,7 @@ pub view TimeBar(planned: [VisitChore], booked: Int, at_risk: [Text]) {
           <span class="sign"><Icon name={icons.repeat}/></span>
         }
         <span class="name">{details.name}</span>
+        <span class="symbol"><RoomSymbol room={details.room}/></span>
         <span class="length">"{details.minutes}"<span class="unit">" min"</span></span>
       </div>
     }

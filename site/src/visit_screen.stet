@@ -7,6 +7,7 @@ import ./checklist { Checklist }
 import ./home_layout { HomeLayout }
 import ./suggestion { Suggestion }
 import ./visit_card { VisitCard }
+import ./waiting_longest { WaitingLongestLink }
 
 view VisitScreen(home_id: Text) at "/homes/{home_id}/visit" in HomeLayout {
   live home = await Server.homes.one(home_id)
@@ -18,6 +19,7 @@ view VisitScreen(home_id: Text) at "/homes/{home_id}/visit" in HomeLayout {
       it => it.chore.id == @considered and not visit.has_started
     )?.pushes_out else []
     <VisitCard home={@home} visit={visit} at_risk={at_risk} key={visit.id}/>
+    <WaitingLongestLink home_id={home_id}/>
     if visit.is_under_way {
       <Checklist home={@home} visit={visit}/>
     } else {
@@ -25,6 +27,7 @@ view VisitScreen(home_id: Text) at "/homes/{home_id}/visit" in HomeLayout {
     }
   } else {
     <NoVisit home={@home}/>
+    <WaitingLongestLink home_id={home_id}/>
   }
 }
 

@@ -1,6 +1,13 @@
 // The overdue chores, each with a bar that's as long as its wait.
+import icons { Icon }
 import ../../src/chores { ListedChore }
 import ./chore_parts { Lateness, RoomIcon }
+
+pub view WaitingLongestLink(home_id: Text) {
+  <a class="to-waiting" href="/homes/{home_id}/history">
+    <Icon name={icons.hourglass}/>"Waiting longest"
+  </a>
+}
 
 // `queue` starts with the most overdue.
 pub view WaitingLongest(queue: [ListedChore]) {

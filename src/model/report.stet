@@ -20,7 +20,7 @@ pub data Report {
   key visit_id: Text,
   day: Date,
   done: List<ReportLine>,
-  skipped: List<ReportLine>,  // These were planned, and weren't done.
+  skipped: List<ReportLine>,         // These were planned, and weren't done.
   set_aside: List<ReportLine> = [],  // These basics were left out on purpose, and weren't done.
   note: Note,
 }
@@ -56,8 +56,8 @@ fn line(chore: Chore, visit: Visit) -> ReportLine {
   }
 }
 
-// It has each ticked chore as done. Of the rest, it has that visit's plan as skipped, and lists what
-// was set aside.
+// It has each ticked chore as done. Of the rest, it has that visit's plan as skipped, and lists
+// what was set aside.
 pub spec fn Report.is_true_to(self, chores: [Chore], visit: Visit, work: Work) -> Bool {
   opaque
   queue = most_overdue_first(chores.map(it => work.plan.version_of(it)))
