@@ -53,14 +53,15 @@ fn describe_visit(home: Home, visit: Visit, now: Moment) -> NextVisit {
     result.planned.sum(it => it.chore.details.minutes) <= result.booking.minutes
   }
 
-  queue = most_overdue_first(home.chores)
+  queue = plan.line_up(home.chores, visit.aside_ids)
   planned = visit.chores_to_do(home.chores)
   proof if identical(home.visit, some(visit)) and rules.can_be_planned(home) {
     plan_fits(home, visit)
   }
 
-  rows = planned.map(it => describe(it, home, visit))
+  rows = planned.map(it => describe(it, home, visit, queue))
   prove rows.sum(it => it.chore.details.minutes) == plan.total_minutes(planned)
+  left_out = plan.without(most_overdue_first(home.chores), planned)
   NextVisit {
     id: visit.id,
     booking: visit.booking,
@@ -70,11 +71,13 @@ fn describe_visit(home: Home, visit: Visit, now: Moment) -> NextVisit {
     is_under_way: visit.work is not none,
     done_ids: visit.done_ids(),
     planned: rows,
-    left_out: plan.without(queue, planned).map(it => describe(it, home, visit)),
+    left_out: left_out.map(it => describe(it, home, visit, queue)),
   }
 }
 
-fn describe(chore: Chore, home: Home, visit: Visit) -> VisitChore {
+fn describe(chore: Chore, home: Home, visit: Visit, queue: [Chore]) -> VisitChore {
+  proved require identical(queue, plan.line_up(home.chores, visit.aside_ids)[..])
+
   claim is_row_for(result, chore, home, visit)
 
   is_pinned = visit.pins.has(chore.id)
@@ -85,7 +88,7 @@ fn describe(chore: Chore, home: Home, visit: Visit) -> VisitChore {
     is_basic: visit.has_as_basic(chore),
     is_set_aside: visit.aside_ids.has(chore.id),
     is_done: visit.is_ticked(chore.id),
-    pushes_out: if pin_refusal is none { visit.cost_of_pin(home.chores, chore.id) } else { [] },
+    pushes_out: if pin_refusal is none { visit.cost_of_pin(home.chores, queue, chore.id) } else { [] },
     pin_refusal,
   }
 }

@@ -4,7 +4,6 @@ import server/backend { Now, User }
 import ./access
 import ./chores { ListedChore, listed }
 import ./homes { HomeSummary }
-import ./model/chore { most_overdue_first }
 import ./model/home { Home }
 import ./model/plan
 import ./model/visit { Booking }
@@ -67,8 +66,8 @@ fn soonest_first(take mine: List<(Moment?, Glance)>, now: Moment) -> List<Glance
 fn glance(home: Home, summary: HomeSummary, today: Date) -> Glance {
   claim is_true_to(result, home) and result.home.id == summary.id
 
-  queue = most_overdue_first(home.chores)
   planned = home.visit.map(it => it.chores_to_do(home.chores)) else []
+  longest = home.chores.min_by(it => -it.days_overdue(today))
   Glance {
     home: summary,
     today,
@@ -77,7 +76,11 @@ fn glance(home: Home, summary: HomeSummary, today: Date) -> Glance {
     counts_for: home.visit?.counts_for(),
     planned: planned.map(it => listed(it, today)),
     pinned: plan.pinned(planned, home.pins()).map(it => Text(it.details.name)),
-    most_overdue: queue.first_where(it => it.days_overdue(today) > 0).map(it => listed(it, today)),
+    most_overdue: if longest is some(chore) and chore.days_overdue(today) > 0 {
+      listed(chore, today)
+    } else {
+      none
+    },
   }
 }
 

@@ -36,7 +36,7 @@ test "a visit that was already under way keeps its ticks and the plan that it sh
 
   home.add_chore("Garage", weekly("Garage", 130, 40), visit.starts_at)
   expect visit.chores_to_do(home.chores).map(it => it.id) == ["Oven", "Bath", "Mop"]
-  expect visit.cost_of_pin(home.chores, "Oven") == ["Dust", "Beds"]
+  expect visit.cost_of_pin(home.chores, plan.line_up(home.chores, []), "Oven") == ["Dust", "Beds"]
 }
 
 // The release before there were basics wrote this one. Oven is pinned, and Mop is ticked.
@@ -57,7 +57,7 @@ test "a home from an earlier release has no basics, and keeps its plan and its t
   visit = home.visit_with_id("next")
   expect visit.chores_to_do(home.chores)
     == [home.chore("Oven"), home.chore("Bath"), home.chore("Mop")]
-  expect visit.cost_of_pin(home.chores, "Oven") == ["Dust", "Beds"]
+  expect visit.cost_of_pin(home.chores, plan.line_up(home.chores, []), "Oven") == ["Dust", "Beds"]
   expect visit.done_ids() == ["Mop"] and rules.can_be_planned(home)
 }
 

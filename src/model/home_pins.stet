@@ -56,7 +56,7 @@ pub fn Home.pin(edit self, visit_id: Str, chore_id: Str, now: Moment) -> List<Te
   }
 
   var visit = @visit_open_to_pins(visit_id, now)
-  cost = visit.cost_of_pin(@chores, chore_id)
+  cost = visit.cost_of_pin(@chores, plan.line_up(@chores, visit.aside_ids), chore_id)
   if visit.pins.has(chore_id) { return cost }
   chore = @chore(chore_id)
   if @pin_refusal(visit, chore) is some(refusal) {

@@ -81,15 +81,18 @@ pub spec fn are_names_of(names: [Text], chores: [Chore]) -> Bool {
   names.size == chores.size and every i, chore in chores { names[i] == chore.details.name }
 }
 
-pub fn Visit.cost_of_pin(self, chores: [Chore], chore_id: Str) -> List<Text> {
+// The caller lines the chores up, since a screen asks this of every one.
+pub fn Visit.cost_of_pin(self, chores: [Chore], queue: [Chore], chore_id: Str) -> List<Text> {
+  proved require identical(queue, plan.line_up(chores, @aside_ids)[..])
+
   claim are_names_of(result, @displaced_by(chores, chore_id))
 
   pushed_out = if @work is some(work) {
     work.plan.pushed_out_by(chores, chore_id)
   } else if @pins.has(chore_id) {
-    plan.pushed_out_by(plan.line_up(chores, @aside_ids), @pins, @booking.minutes, chore_id)
+    plan.pushed_out_by(queue, @pins, @booking.minutes, chore_id)
   } else {
-    plan.would_push_out(plan.line_up(chores, @aside_ids), @pins, @booking.minutes, chore_id)
+    plan.would_push_out(queue, @pins, @booking.minutes, chore_id)
   }
 
   pushed_out.map(it => Text(it.details.name))
