@@ -12,7 +12,9 @@ export mutation set_aside(
   chore_id: Text,
 ) {
   claim if succeeds {
-    db.has_same_chores(old db, home_id) and db.has_same_pins(old db, home_id)
+    (old db).saved_home(home_id) is some(was)
+      and db.saved_home(home_id) is some(saved)
+      and saved.differs_only_in_aside(was, chore_id, is_aside: true)
   }
 
   var home = access.home_for(db, user, home_id, :set_aside)
@@ -29,7 +31,9 @@ export mutation put_back(
   chore_id: Text,
 ) {
   claim if succeeds {
-    db.has_same_chores(old db, home_id) and db.has_same_pins(old db, home_id)
+    (old db).saved_home(home_id) is some(was)
+      and db.saved_home(home_id) is some(saved)
+      and saved.differs_only_in_aside(was, chore_id, is_aside: false)
   }
 
   var home = access.home_for(db, user, home_id, :set_aside)

@@ -76,7 +76,7 @@ fn describe_visit(home: Home, visit: Visit, now: Moment) -> NextVisit {
 }
 
 fn describe(chore: Chore, home: Home, visit: Visit, queue: [Chore]) -> VisitChore {
-  proved require identical(queue, plan.line_up(home.chores, visit.aside_ids)[..])
+  proved require identical(queue, plan.basics_first(home.chores, visit.aside_ids))
 
   claim is_row_for(result, chore, home, visit)
 
@@ -88,7 +88,11 @@ fn describe(chore: Chore, home: Home, visit: Visit, queue: [Chore]) -> VisitChor
     is_basic: visit.has_as_basic(chore),
     is_set_aside: visit.aside_ids.has(chore.id),
     is_done: visit.is_ticked(chore.id),
-    pushes_out: if pin_refusal is none { visit.cost_of_pin(home.chores, queue, chore.id) } else { [] },
+    pushes_out: if pin_refusal is none {
+      visit.cost_of_pin(home.chores, queue, chore.id)
+    } else {
+      []
+    },
     pin_refusal,
   }
 }

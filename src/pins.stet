@@ -24,7 +24,9 @@ export mutation pin(
       and costs_what_was_seen(was, saved, chore_id, seen.value)
   }
 
-  claim if succeeds { db.has_same_chores(old db, home_id) }
+  claim if succeeds {
+    db.has_same_chores(old db, home_id) and db.has_same_asides(old db, home_id)
+  }
 
   var home = access.home_for(db, user, home_id, :pin)
   pushed_out = home.pin(visit_id, chore_id, tx.now)
@@ -49,7 +51,9 @@ export mutation unpin(
   visit_id: Text,
   chore_id: Text,
 ) {
-  claim if succeeds { db.has_same_chores(old db, home_id) }
+  claim if succeeds {
+    db.has_same_chores(old db, home_id) and db.has_same_asides(old db, home_id)
+  }
 
   var home = access.home_for(db, user, home_id, :pin)
   home.unpin(visit_id, chore_id, tx.now)

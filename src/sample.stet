@@ -38,7 +38,9 @@ fn furnish(edit home: Home, now: Moment, visit_ids: [Text]) -> List<Report> {
   claim has_same_people(home, old home)
   claim if succeeds and rules.can_be_planned(old home) { rules.can_be_planned(home) }
   claim if succeeds {
-    rules.starts_as_booked(home) and rules.pins_stay_locked(now, none, home)
+    rules.starts_as_booked(home)
+      and rules.pins_stay_locked(now, none, home)
+      and has_nothing_aside(home)
   }
 
   // This puts the next visit tomorrow.
@@ -53,7 +55,7 @@ fn furnish(edit home: Home, now: Moment, visit_ids: [Text]) -> List<Report> {
   home.book(visit_ids[0], booking, first_day.start_of_day() - 24h)
   var reports = List<Report>()
   for i, note in notes {
-    invariant rules.starts_as_booked(home)
+    invariant rules.starts_as_booked(home) and (i == 0 or has_nothing_aside(home))
     invariant if rules.can_be_planned(old home) { rules.can_be_planned(home) }
 
     reports.push(play_visit(edit home, note, visit_ids[i + 1]))
@@ -83,7 +85,7 @@ fn details_of(common: CommonChore, day: Date) -> ChoreDetails {
 fn play_visit(edit home: Home, note: Note, next_id: Str) -> Report {
   claim has_same_people(home, old home)
   claim if succeeds and rules.can_be_planned(old home) { rules.can_be_planned(home) }
-  claim if succeeds { rules.starts_as_booked(home) }
+  claim if succeeds { rules.starts_as_booked(home) and has_nothing_aside(home) }
 
   visit = copy (home.visit else panic("the sample's visits repeat"))
   var planned = visit.chores_to_do(home.chores)
@@ -96,4 +98,8 @@ fn play_visit(edit home: Home, note: Note, next_id: Str) -> Report {
 
 spec fn has_same_people(home: Home, other: Home) -> Bool {
   home.cleaner_id == other.cleaner_id and identical(home.client_ids, other.client_ids)
+}
+
+spec fn has_nothing_aside(home: Home) -> Bool {
+  if home.visit is some(visit) { visit.aside_ids.is_empty() } else { true }
 }

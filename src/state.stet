@@ -69,6 +69,11 @@ pub spec fn State.has_same_pins(self, before: State, id: Str) -> Bool {
   home.visit?.pins == was.visit?.pins
 }
 
+pub spec fn State.has_same_asides(self, before: State, id: Str) -> Bool {
+  (some(was), some(home)) = (before.saved_home(id), @saved_home(id)) else return false
+  home.visit?.aside_ids == was.visit?.aside_ids
+}
+
 pub spec fn State.has_same_ticks(self, before: State, id: Str) -> Bool {
   (some(was), some(visit)) =
     (before.saved_home(id)?.visit, @saved_home(id)?.visit) else return false

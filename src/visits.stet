@@ -26,6 +26,7 @@ export mutation rebook(
   claim if succeeds {
     db.has_same_chores(old db, home_id)
       and db.has_same_pins(old db, home_id)
+      and db.has_same_asides(old db, home_id)
       and db.has_same_ticks(old db, home_id)
   }
 

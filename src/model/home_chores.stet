@@ -36,6 +36,11 @@ pub fn Home.change_chore(edit self, id: Str, details: ChoreDetails, now: Moment)
 
   @check_details(id, details, now)
   @chores = @chores.map(it => if it.id == id { Chore { ..it, details } } else { it })
+  prove every i in 0..@chores.size { @chores[i].id == (old @chores)[i].id }
+  prove if rules.chore_ids_differ(old self) { rules.chore_ids_differ(self) }
+  prove if rules.pins_are_on_chores(old self) { rules.pins_are_on_chores(self) }
+  prove if rules.no_basic_is_pinned(old self) { rules.no_basic_is_pinned(self) }
+  prove if rules.fixed_plan_is_sound(old self) { rules.fixed_plan_is_sound(self) }
   @keep_only_basics_aside()
   @check_fit(is_locked: @are_pins_locked(now), field: "minutes")
 }
@@ -52,6 +57,13 @@ pub fn Home.remove_chore(edit self, id: Str) {
   }
 
   @chores.retain(it => it.id != id)
+  prove if rules.pins_fit(old self) { rules.pins_fit(self) }
+  prove if rules.basics_fit(old self) { rules.basics_fit(self) }
+  prove if rules.chore_ids_differ(old self) { rules.chore_ids_differ(self) }
+  prove if rules.pins_are_on_chores(old self) { rules.pins_are_on_chores(self) }
+  prove if rules.no_basic_is_pinned(old self) { rules.no_basic_is_pinned(self) }
+  proof if @visit?.work is some(work) { fewer_minutes_left(work.plan.chores, old @chores, @chores) }
+  prove if rules.fixed_plan_is_sound(old self) { rules.fixed_plan_is_sound(self) }
   @keep_only_basics_aside()
 }
 

@@ -22,6 +22,8 @@ fn Home.minutes_needed(self, visit: Visit) -> Int {
 // Refuses a change that has left the visit too short. `is_locked` says whether the pins were locked
 // before it.
 fn Home.check_fit(self, is_locked: Bool, field: Str? = none) {
+  claim succeeds == (rules.pins_fit(self) and rules.basics_fit(self))
+
   visit = @visit else return
   if @minutes_needed(visit) > visit.booking.minutes {
     fail calls.invalid(@why_too_short(visit, is_locked), field)

@@ -1,4 +1,4 @@
-// What follows from a home's pins fitting in its visit. Nothing here runs.
+// What follows from a home's pins and basics fitting in its visit. Nothing here runs.
 part of home
 
 // In any home that can be saved, a client gets every chore that they pinned, and no chore is
@@ -10,21 +10,61 @@ pub proof fn pins_are_honored(home: Home, visit: Visit) {
   claim every pin in visit.pins { plan.includes(planned, pin) }
   claim planned.all_distinct(it => it.id)
 
-  queue = plan.line_up(home.chores, visit.aside_ids)
+  queue = plan.basics_first(home.chores, visit.aside_ids)
   prove queue.all_distinct(it => it.id)
   if visit.work is some(work) {
     prove work.plan.chores.all_distinct(it => it.id)
     return
   }
 
-  plan.pins_that_fit_are_taken(queue, visit.pins, visit.booking.minutes)
+  pins_and_basics_lead(home, visit)
 
   prove every chore in home.chores {
     if visit.pins.has(chore.id) { plan.includes(planned, chore.id) }
   }
 }
 
-// Nor does its plan run over the booked minutes, before Start or after.
+// Until Start, a basic is in the plan just if it hasn't been set aside. So no pin pushes one out.
+pub proof fn basics_are_honored(home: Home, visit: Visit) {
+  require rules.can_be_planned(home), identical(home.visit, some(visit)), visit.work is none
+
+  spec planned = visit.planned(home.chores)
+  claim every chore in home.chores {
+    if chore.details.is_basic and not visit.aside_ids.has(chore.id) { planned.has(chore) }
+  }
+
+  claim every chore in planned { not visit.aside_ids.has(chore.id) }
+
+  pins_and_basics_lead(home, visit)
+  prove home.chores.all_distinct(it => it.id)
+  prove every chore in home.chores {
+    if visit.aside_ids.has(chore.id) { chore.details.is_basic }
+  }
+
+  prove every chore in planned { plan.basics_first(home.chores, visit.aside_ids).has(chore) }
+}
+
+// The pins come first, and the basics follow in the order that they were added.
+pub proof fn pins_and_basics_lead(home: Home, visit: Visit) {
+  require rules.can_be_planned(home), identical(home.visit, some(visit)), visit.work is none
+
+  spec planned = visit.planned(home.chores)
+  spec lead = most_overdue_first(home.chores).filter(it => visit.pins.has(it.id))
+    + home.chores.filter(it => it.details.is_basic and not visit.aside_ids.has(it.id))
+  claim planned.size >= lead.size and identical(planned[..lead.size], lead)
+
+  pinned = home.chores.filter(it => visit.pins.has(it.id))
+  permutation_filter(most_overdue_first(home.chores), home.chores, it => visit.pins.has(it.id))
+  prove plan.total_minutes(most_overdue_first(home.chores).filter(it => visit.pins.has(it.id)))
+    == plan.total_minutes(pinned)
+  prove plan.total_minutes(pinned) == home.pinned_minutes(visit)
+  prove plan.total_minutes(
+    home.chores.filter(it => it.details.is_basic and not visit.aside_ids.has(it.id))
+  ) == home.kept_basic_minutes(visit)
+  plan.pins_and_basics_are_taken(home.chores, visit.aside_ids, visit.pins, visit.booking.minutes)
+}
+
+// No plan runs over the booked minutes, before Start or after.
 pub proof fn plan_fits(home: Home, visit: Visit) {
   require rules.can_be_planned(home), identical(home.visit, some(visit))
 
@@ -50,6 +90,26 @@ pub proof fn start_keeps_the_plan(
   fixed = FixedPlan(queue, pins, booked)
   prove every chore in fixed.chores { plan.includes(chores, chore.id) }
   prove identical(fixed.chores.filter(it => plan.includes(chores, it.id)), fixed.chores)
+}
+
+proof fn new_visit_fits(home: Home) {
+  require if home.visit is some(visit) { visit.pins.is_empty() and visit.aside_ids.is_empty() }
+
+  claim if rules.basics_fit(home) { rules.pins_fit(home) }
+
+  visit = home.visit else return
+  prove home.pinned_minutes(visit) == 0
+  prove home.kept_basic_minutes(visit) == home.all_basic_minutes()
+}
+
+proof fn fewer_minutes_left(planned: [Chore], before: [Chore], after: [Chore]) {
+  require every chore in after { before.has(chore) }
+
+  claim rules.minutes_left(planned, after) <= rules.minutes_left(planned, before)
+
+  if planned.size > 0 {
+    fewer_minutes_left(planned[..planned.size - 1], before, after)
+  }
 }
 
 proof fn same_minutes_left(planned: [Chore], chores: [Chore]) {

@@ -35,6 +35,7 @@ pub fn Home.start(edit self, visit_id: Str, meant: DayMeant?, now: Moment) {
 
   fixed = FixedPlan(plan.line_up(@chores, visit.aside_ids), visit.pins, visit.booking.minutes)
   proof if rules.can_be_planned(self) { pins_are_honored(self, visit) }
+  proof if rules.can_be_planned(self) { basics_are_honored(self, visit) }
   prove rules.minutes_left(fixed.chores, @chores) <= visit.booking.minutes
   prove if rules.can_be_planned(self) { fixed.chores.all_distinct(it => it.id) }
   prove if rules.can_be_planned(self) { rules.ids_differ(fixed.chores) }
@@ -45,6 +46,7 @@ pub fn Home.start(edit self, visit_id: Str, meant: DayMeant?, now: Moment) {
 
 pub fn Home.undo_start(edit self, visit_id: Str) {
   claim identical(self, Home { ..old self, visit: @visit })
+  claim if succeeds and rules.can_be_planned(old self) { rules.can_be_planned(self) }
 
   visit = @visit_with_id(visit_id)
   if not visit.done_ids().is_empty() {
@@ -105,7 +107,7 @@ pub fn Home.finish(edit self, visit_id: Str, note: Note, next_id: Str, now: Mome
   }
 
   claim if succeeds and @visit is some(next) {
-    next.id != visit_id and next.pins.is_empty() and next.work is none
+    next.id != visit_id and next.pins.is_empty() and next.aside_ids.is_empty() and next.work is none
   }
 
   claim if succeeds and @visit is some(next) { next.booking.day > result.day }
@@ -124,9 +126,11 @@ pub fn Home.finish(edit self, visit_id: Str, note: Note, next_id: Str, now: Mome
     Visit { id: next_id, booking, starts_at: @start_of(booking) }
   })
 
-  prove if @visit is some(next) { next.pins.is_empty() }
+  prove if @visit is some(next) { next.pins.is_empty() and next.aside_ids.is_empty() }
   prove if rules.chore_ids_differ(old self) { rules.chore_ids_differ(self) }
   prove rules.pins_are_on_chores(self)
-  prove rules.pins_fit(self)
+  prove @all_basic_minutes() == (old self).all_basic_minutes()
+  prove if rules.basics_fit(old self) { rules.basics_fit(self) }
+  proof new_visit_fits(self)
   finished
 }

@@ -12,6 +12,8 @@ pub fn pinned(queue: [Chore], pins: [Text]) -> List<Chore> { queue.filter(it => 
 
 // The order in which a home's chores get the time that the pins leave.
 pub fn line_up(chores: [Chore], aside_ids: [Text]) -> List<Chore> {
+  claim identical(result[..], basics_first(chores, aside_ids))
+
   chores.filter(it => it.details.is_basic and not aside_ids.has(it.id))
     + most_overdue_first(chores).filter(it => not it.details.is_basic)
 }

@@ -2,14 +2,23 @@
 part of plan
 
 // No chore goes ahead of a more urgent one, or takes time that a more urgent one could have used.
-pub proof fn most_urgent_go_first(chores: [Chore], pins: [Text], booked: Minutes, day: Date) {
-  spec visit = suggest(most_overdue_first(chores), pins, booked)
+pub proof fn most_urgent_go_first(
+  chores: [Chore],
+  aside_ids: [Text],
+  pins: [Text],
+  booked: Minutes,
+  day: Date,
+) {
+  spec visit = visit_with(basics_first(chores, aside_ids), pins, booked)
   claim is_by_urgency(visit, pins, day)
   claim every chore in chores {
-    visit.has(chore) or minutes_ahead_of(chore, visit, pins, day) + chore.details.minutes > booked
+    visit.has(chore)
+      or (chore.details.is_basic and aside_ids.has(chore.id))
+      or minutes_ahead_of(chore, visit, pins, day) + chore.details.minutes > booked
   }
 
-  queue = most_overdue_first(chores)
+  queue = basics_first(chores, aside_ids)
+  lined_up_by_urgency(chores, aside_ids, day)
   line = pins_first(queue, pins)
   unpinned_stay_in_order(queue, pins, day)
   taken_in_order(line, pins, booked, day)
@@ -21,8 +30,9 @@ pub proof fn most_urgent_go_first(chores: [Chore], pins: [Text], booked: Minutes
 }
 
 spec fn is_as_urgent(chore: Chore, other: Chore, pins: [Text], day: Date) -> Bool {
-  pins.has(chore.id)
-    or (not pins.has(other.id) and chore.days_overdue(day) >= other.days_overdue(day))
+  if pins.has(chore.id) or pins.has(other.id) { return pins.has(chore.id) }
+  if chore.details.is_basic or other.details.is_basic { return chore.details.is_basic }
+  chore.days_overdue(day) >= other.days_overdue(day)
 }
 
 spec fn is_by_urgency(line: [Chore], pins: [Text], day: Date) -> Bool {
@@ -67,15 +77,48 @@ pub proof fn only_one_pin_answers(
 
 // ## Lemmas
 
-pub proof fn pins_that_fit_are_taken(queue: [Chore], pins: [Text], booked: Int) {
-  spec wanted = queue.filter(it => pins.has(it.id))
+// If they fit, a plan begins with the pinned chores, and goes on with the basics that aren't aside.
+pub proof fn pins_and_basics_are_taken(
+  chores: [Chore],
+  aside_ids: [Text],
+  pins: [Text],
+  booked: Int,
+) {
+  spec wanted = most_overdue_first(chores).filter(it => pins.has(it.id))
+  spec basics = chores.filter(it => it.details.is_basic and not aside_ids.has(it.id))
 
-  require wanted.sum(it => it.details.minutes) <= booked
+  require every chore in chores { not (chore.details.is_basic and pins.has(chore.id)) }
+  require wanted.sum(it => it.details.minutes) + basics.sum(it => it.details.minutes) <= booked
 
-  claim every chore in wanted { visit_with(queue, pins, booked).has(chore) }
+  spec visit = visit_with(basics_first(chores, aside_ids), pins, booked)
+  spec count = wanted.size + basics.size
+  claim visit.size >= count and identical(visit[..count], wanted + basics)
 
-  all_are_taken(wanted, booked)
-  taken_from_both(wanted, queue.filter(it => not pins.has(it.id)), booked)
+  queue = basics_first(chores, aside_ids)
+  others = most_overdue_first(chores).filter(it => not it.details.is_basic)
+  rest = others.filter(it => not pins.has(it.id))
+  prove every chore in most_overdue_first(chores) { chores.has(chore) }
+  pinned_are_among_others(most_overdue_first(chores), pins)
+  prove basics.filter(it => pins.has(it.id)).is_empty()
+  prove identical(basics.filter(it => not pins.has(it.id)), basics)
+  filter_join(basics, others, it => pins.has(it.id))
+  filter_join(basics, others, it => not pins.has(it.id))
+  prove identical(queue.filter(it => pins.has(it.id)), wanted)
+  prove identical(queue.filter(it => not pins.has(it.id)), basics + rest)
+  prove identical(pins_first(queue, pins), (wanted + basics) + rest)
+  all_are_taken(wanted + basics, booked)
+  taken_from_both(wanted + basics, rest, booked)
+}
+
+proof fn pinned_are_among_others(chores: [Chore], pins: [Text]) {
+  require every chore in chores { not (chore.details.is_basic and pins.has(chore.id)) }
+
+  claim identical(
+    chores.filter(it => not it.details.is_basic).filter(it => pins.has(it.id)),
+    chores.filter(it => pins.has(it.id)),
+  )
+
+  if chores.size > 0 { pinned_are_among_others(chores[..chores.size - 1], pins) }
 }
 
 proof fn all_are_taken(line: [Chore], booked: Int) {
@@ -136,6 +179,26 @@ proof fn same_pins_same_line(queue: [Chore], pins: [Text], others: [Text]) {
   require every chore in queue { pins.has(chore.id) == others.has(chore.id) }
 
   claim identical(pins_first(queue, pins), pins_first(queue, others))
+}
+
+proof fn lined_up_by_urgency(chores: [Chore], aside_ids: [Text], day: Date) {
+  claim is_by_urgency(basics_first(chores, aside_ids), [], day)
+
+  basics = chores.filter(it => it.details.is_basic and not aside_ids.has(it.id))
+  others = most_overdue_first(chores).filter(it => not it.details.is_basic)
+  others_stay_in_order(most_overdue_first(chores), day)
+  prove every i in 0..basics.size { basics[i].details.is_basic }
+  prove every i in 0..others.size { not others[i].details.is_basic }
+}
+
+proof fn others_stay_in_order(chores: [Chore], day: Date) {
+  require every j in 0..chores.size {
+    every i in 0..j { chores[i].days_overdue(day) >= chores[j].days_overdue(day) }
+  }
+
+  claim is_by_urgency(chores.filter(it => not it.details.is_basic), [], day)
+
+  if chores.size > 0 { others_stay_in_order(chores[..chores.size - 1], day) }
 }
 
 proof fn unpinned_stay_in_order(queue: [Chore], pins: [Text], day: Date) {

@@ -8,6 +8,21 @@ pub spec fn visit_with(queue: [Chore], pins: [Text], booked: Int) -> [Chore] {
   taken_in_turn(pins_first(queue, pins), booked)
 }
 
+pub spec fn basics_first(chores: [Chore], aside_ids: [Text]) -> [Chore] {
+  claim every chore in result {
+    chores.has(chore) and not (chore.details.is_basic and aside_ids.has(chore.id))
+  }
+
+  claim every chore in chores {
+    result.has(chore) or (chore.details.is_basic and aside_ids.has(chore.id))
+  }
+
+  claim if chores.all_distinct(it => it.id) { result.all_distinct(it => it.id) }
+
+  basics = chores.filter(it => it.details.is_basic and not aside_ids.has(it.id))
+  basics + most_overdue_first(chores).filter(it => not it.details.is_basic)
+}
+
 spec fn pins_first(queue: [Chore], pins: [Text]) -> [Chore] {
   claim is_permutation(result, queue)
 

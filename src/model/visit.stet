@@ -53,7 +53,7 @@ pub fn Visit.has_as_basic(self, chore: Chore) -> Bool {
 // Here and below, `chores` is all of the home's, in the order that they were added.
 pub spec fn Visit.planned(self, chores: [Chore]) -> [Chore] {
   if @work is some(work) { return work.plan.remaining(chores) }
-  plan.visit_with(plan.line_up(chores, @aside_ids), @pins, @booking.minutes)
+  plan.visit_with(plan.basics_first(chores, @aside_ids), @pins, @booking.minutes)
 }
 
 // The plan follows the home's chores until the cleaner presses Start.
@@ -69,7 +69,7 @@ pub fn Visit.chores_to_do(self, chores: [Chore]) -> List<Chore> {
 // The chores that this one has pushed out, or would if it were pinned.
 pub spec fn Visit.displaced_by(self, chores: [Chore], chore_id: Text) -> [Chore] {
   if @work is some(work) { return work.plan.pushed_out_by(chores, chore_id) }
-  queue = plan.line_up(chores, @aside_ids)
+  queue = plan.basics_first(chores, @aside_ids)
   if @pins.has(chore_id) {
     return plan.blamed_on(queue, @pins, @booking.minutes, chore_id)
   }
@@ -83,7 +83,7 @@ pub spec fn are_names_of(names: [Text], chores: [Chore]) -> Bool {
 
 // The caller lines the chores up, since a screen asks this of every one.
 pub fn Visit.cost_of_pin(self, chores: [Chore], queue: [Chore], chore_id: Str) -> List<Text> {
-  proved require identical(queue, plan.line_up(chores, @aside_ids)[..])
+  proved require identical(queue, plan.basics_first(chores, @aside_ids))
 
   claim are_names_of(result, @displaced_by(chores, chore_id))
 
