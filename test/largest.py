@@ -79,8 +79,31 @@ def work_largest_visit(home_id, booked):
     assert [line["chore_id"] for line in report["skipped"]] == chore_ids[1:]
 
 
+def set_aside_most_basics():
+    home_id = call("homes/add", details={"name": "Lodge"})
+    for number in range(120):
+        details = {"name": f"{number:060}", "minutes": 6, "every_days": 7, "is_basic": True}
+        call("chores/add", home_id=home_id, details=details)
+    booking = {"day": "9999-12-31", "time": "08:00", "minutes": 720}
+    call("visits/book", home_id=home_id, booking=booking)
+    visit = timed("next_visit/show", home_id=home_id)
+    ids = {"home_id": home_id, "visit_id": visit["id"]}
+    chore_ids = [item["chore"]["id"] for item in visit["planned"]]
+    assert len(chore_ids) == 120
+
+    for chore_id in chore_ids[:-1]:
+        call("basics/set_aside", chore_id=chore_id, **ids)
+    timed("basics/set_aside", chore_id=chore_ids[-1], **ids)
+    timed("basics/put_back", chore_id=chore_ids[0], **ids)
+    assert len(timed("next_visit/show", home_id=home_id)["planned"]) == 1
+    timed("visits/start", **ids)
+    timed("visits/finish", seen=[], note="", **ids)
+    report = call("history/list", home_id=home_id)["reports"][0]
+    assert [line["chore_id"] for line in report["set_aside"]] == chore_ids[1:]
+
+
 def list_most_homes():
-    for _ in range(99):
+    for _ in range(98):
         call("sample/add", zone="Europe/London")
     assert len(timed("overview/list")) == 100
 
@@ -91,6 +114,7 @@ with open("server.log", "w") as log:
     try:
         join()
         work_largest_visit(*plan_largest_visit())
+        set_aside_most_basics()
         list_most_homes()
     finally:
         server.terminate()
