@@ -1,6 +1,6 @@
 # Three Hours of Cleaning
 
-A portal for house cleaners and their clients. A cleaner lists each home's chores and books a visit, and the app fills the time with the chores that are most overdue. Clients pin up to three, and see beforehand what each pin would push out. Pressing Start fixes the plan. The cleaner ticks what was done, and everyone in the home sees what was skipped and what has been waiting longest.
+A portal for house cleaners and their clients. A cleaner lists each home's chores and books a visit, and the app fills the time with the basics, which are done at every visit, and then the chores that are most overdue. Clients pin up to three, and see beforehand what each pin would push out. They can also set a basic aside for one visit. Pressing Start fixes the plan. The cleaner ticks what was done, and everyone in the home sees what was skipped and what has been waiting longest.
 
 ## Starting it
 
@@ -16,9 +16,9 @@ The numbers are those of the rules in [NOTES.md](NOTES.md).
 
 **Proved of the plan (1, 2),** for any home that can be saved:
 - It never runs over the booked minutes, and has no chore twice. Every pinned chore is in it. Ticked chores that are outside the plan don't count toward its minutes.
-- Until Start, pinned chores come first, and then the others, most overdue first. A tie goes to the one that was added first.
-- Until Start, a chore is only left out if the pins, and the chores that are at least as overdue, leave it no room.
-- The next visit's screen and the list of homes are sent the plan for that home's saved chores, pins and minutes, or after Start, the plan that it fixed. A report has the ticked chores as done, and the rest of the fixed plan as skipped.
+- Until Start, pinned chores come first, then the basics in the order they were added, and then the others, most overdue first. A tie goes to the one that was added first.
+- Until Start, a chore is only left out if it's set aside, or if the pins, the basics and the chores that are at least as overdue leave it no room.
+- The next visit's screen and the list of homes are sent the plan for that home's saved chores, pins and minutes, and what's aside, or after Start, the plan that it fixed. A report has the ticked chores as done, the rest of the fixed plan as skipped, and the unticked chores that were aside at Start as set aside.
 - The list of chores has each one once, in order of days overdue. Working out today's date in the home's zone is only tested.
 
 **Proved of a visit that's under way (10, 11, 12):**
@@ -30,19 +30,27 @@ The numbers are those of the rules in [NOTES.md](NOTES.md).
 
 **Proved of pins (3, 4, 5):**
 - No mutation makes the pins too long for their visit, or leaves one on a chore that has gone. Moving or shortening a visit, or editing or removing a chore, never drops a pin to make room. That the homes which a new release starts with have pins that fit is checked as it starts. That a new chore's id is unused is checked on every call.
-- Until its visit starts, a home takes any pin on one of its chores that fits and isn't a fourth. That the page's request gets through to it is only tested.
+- Until its visit starts, a home takes any pin on one of its chores that isn't a basic, fits beside the basics and isn't a fourth. That the page's request gets through to it is only tested.
 - A new pin is only saved if the chores that leave the visit are just those that the request named.
 - In each plan up to the one that Start fixes, a chore that would be planned if there were no pins is either still planned, or sent beside a pin that pushed it out. No chore is beside two pins, and no pin is blamed for one that's planned.
 - No mutation changes a visit's pins once its start time has come, or once the cleaner has pressed Start. A new visit has none, apart from one in a new home, such as the sample. The cleaner can still cancel a visit, or reopen its pins by postponing it, changing the zone or undoing an early start.
 - The start time is worked out again whenever the booked day, the time or the home's zone changes. Turning those three into a moment is only tested. If a later release has new rules for a zone, a visit that's already booked keeps its old moment until the booking or the home's details are saved again.
 
+**Proved of basics (3, 13 to 16):**
+- Until Start, a basic is in the plan unless it's set aside, and one that's aside never is. So no pin pushes one out.
+- No mutation leaves a pin on a basic. Nor does any leave a visit too short for its pins with the basics that aren't aside, or for all of the basics, even while it's under way.
+- A basic is only set aside or put back by the home's cleaner or a client, while the pins are open, in a change that does nothing else. The two calls for that change just the chore that they name. Otherwise a chore only stops being aside if it has ceased to be a basic, and a new visit has nothing aside.
+- From Start, what's aside doesn't change, short of undoing the start or ending the visit.
+- Only the cleaner marks or unmarks a chore, one at a time, in a change that leaves the pins and the booking alone and sets nothing aside.
+- That a basic which fits can be put back, which rows are labeled as basics, and the figures and advice in a refusal are only tested. So is that older homes open with no basics, and with their plans and reports as they were.
+
 **Proved of skipped chores (6):**
 - Finishing or canceling a visit leaves each chore that wasn't ticked just as it was, and no chore gets ahead of it, ties included.
-- Booking, moving, starting, ticking and pinning change no chore. Nor does adding, editing or removing one chore change another.
+- Booking, moving, starting, ticking, pinning and setting aside change no chore. Nor does adding, editing or removing one chore change another.
 - Starting a visit, moving it and undoing its start lose no tick, and finishing it dates each ticked chore.
 
 **Proved of who may change what (8, 9),** for every mutation:
-- Only a home's cleaner changes it or adds a report, except that clients can pin and leave, and someone can join by using up an invitation that hasn't expired.
+- Only a home's cleaner changes it or adds a report, except that clients can pin, set basics aside, put them back and leave, and someone can join by using up an invitation that hasn't expired.
 - Someone who leaves or is removed is no longer a client. A withdrawn link is gone, and so is every link after a removal.
 - A visit's report never changes, and is only deleted with its home.
 
@@ -63,7 +71,7 @@ The numbers are those of the rules in [NOTES.md](NOTES.md).
 
 | Where | What |
 |-|-|
-| src/model/ | Homes, chores and visits as plain values. Start with plan.stet, and its spec in plan_spec.stet. fixed_plan.stet is what Start saves |
+| src/model/ | Homes, chores and visits as plain values. Start with plan.stet, and its spec in plan_spec.stet. fixed_plan.stet is what Start saves, and home_fit.stet says what has to fit |
 | src/state.stet, src/rules.stet | What's saved, and the rules for every change |
 | src/access.stet | Who may see and do what |
 | src/privacy.stet | The proofs that replies give nothing away |
