@@ -2,7 +2,8 @@
 
 ## Open questions
 
-- After the booked time and before Start, nobody can put a basic back, but the cleaner can still unmark it, which ends its being aside. Marking it again then puts it in the plan, if it fits. Should that be refused? It's allowed, since the cleaner decides which chores are basics, and can reopen the pins anyway.
+- What should become of a skipped pin that only fitted because a basic was set aside? The next visit has its basics back, so carrying every pin would break rule 3, and keeping the basic aside would break 13 and 14. For now the skipped pins are taken in the order they were pinned, and one that doesn't fit beside the basics and those already carried is left behind. The report shows it as a skipped pin, without "Carried over".
+- Should pins carry over to a visit whose time has already come, as when last week's is only finished during this week's? They do, and arrive locked, so nobody can remove them unless the cleaner postpones the visit. I don't count the pins that a visit is booked with as a change under rule 5.
 
 ## Rules that always hold
 
@@ -48,6 +49,11 @@ A basic is a chore that's marked "Every visit".
 15. Nobody can set a basic aside or put it back while the pins are locked, and only the cleaner decides which chores are basics.
 16. No chore is both pinned and a basic.
 
+### Skipped pins
+
+17. Finish only pins chores that were pinned for the visit it ends, and weren't ticked.
+18. A report marks a chore "Carried over" exactly when finishing that visit pinned it for the next.
+
 ## Other rules that a user would notice
 
 - Nobody is in charge. Anyone can join, and whoever adds a home is its cleaner.
@@ -56,10 +62,13 @@ A basic is a chore that's marked "Every visit".
 - A chore that's too long for the time left is passed over for shorter ones, so a pin can also let a short chore in. Until the pins lock, one that's longer than the whole visit says so, as does one that's longer than the time left by the basics that aren't set aside.
 - Basics use no pins. A basic's interval and "Last done" decide only its place in the list of chores, under "Waiting longest" and among those left out.
 - Among the common chores, and in a new sample home, the counters, the toilet and the vacuuming are basics.
-- A basic that's set aside is listed with those left out, as "Not this time", and its dates don't change. Moving the visit keeps it aside. Finishing or canceling the visit ends that, as does unmarking it.
+- A basic that's set aside is listed with those left out, as "Not this time", and its dates don't change. Moving the visit keeps it aside. Finishing or canceling the visit ends that, as does unmarking it. So between the booked time and Start, the cleaner can still bring one back, by unmarking it and marking it again.
 - A report lists a basic that was set aside as "Set aside", unless it was ticked or removed. A planned basic that isn't ticked is skipped.
 - A refusal for lack of time gives the minutes that the visit would need. It only advises unpinning or setting a basic aside while the pins are open. With no visit booked, the basics have no limit.
-- A visit has three pins, shared by everyone in the home. A skipped pin doesn't carry over: the report shows that it was skipped, and it can be pinned again.
+- A chore that's too long to pin only says "Setting a basic aside makes room" if it could be pinned with every basic set aside, so never while all three pins are in use. It gives the time that's left either way.
+- A visit has three pins, shared by everyone in the home.
+- When Finish books the next visit, the pins that weren't ticked go over to it in the order they were pinned, each if it fits. There they're ordinary pins, and the report still lists them as skipped. A visit that's booked by hand starts with none.
+- A carried pin is labeled with the date of the report that last skipped it, as in "Skipped on Mar 1", on the checklist too. Moving the visit keeps the label. Unpinning ends it, even if the chore is pinned again, and leaves the report as it is.
 - A visit starts, and its pins lock, at its booked time, or when the cleaner presses Start if that's earlier. Until Start is pressed, the cleaner may reopen the pins by postponing the visit, or by changing to a zone where its time hasn't come. Undoing an early start reopens them too.
 - A pin answers for what it pushed out given the pins before it, for as long as those chores stay out.
 - A pin is refused if what it would push out has changed since the screen was drawn.
