@@ -129,12 +129,49 @@ test "everyone sees which chores are basics, and which one they leave no time fo
     too_long = "This takes longer than the 130 minutes that the basics leave."
     expect tab.texts(css(".cost")).last() == "{too_long} {advice}"
 
-    // It still says so once every pin is in use.
+    // It still says so once every pin is in use, though setting a basic aside would no longer help.
     for name in ["Dust", "Beds", "Mop"] { tab.click("Pin {name}") }
-    expect tab.texts(css(".left-out .cost")) == ["{too_long} The pins leave 20 of those. {advice}"]
+    expect tab.texts(css(".left-out .cost")) == ["{too_long} The pins leave 20 of those."]
 
     tab.click("Chores")
     expect tab.texts(css("tr:has(.basic) b")) == ["Toilet", "Vacuum"]
+  })
+}
+
+test "setting a basic aside is only advised for a chore that it would let in" with test_tabs {
+  play(() => {
+    home = elm_road().with_basics().booked()
+    ann = home.client("ann")
+    for name in ["Bath", "Mop"] { ann.send(home.pin(name)) }
+    oven = "Too long to pin. The basics and the other pins leave 25 minutes. Setting a basic aside makes room."
+    windows =
+      "This takes longer than the 130 minutes that the basics leave. The pins leave 25 of those."
+    tab = home.open(ann, "visit")
+    expect tab.texts(css(".left-out b"))[2..] == ["Oven", "Windows"]
+    expect tab.texts(css(".left-out .cost"))[2..] == [oven, windows]
+    expect tab.is_disabled("Pin Oven") and tab.is_disabled("Pin Windows")
+    expect ann.send(home.pin("Oven")) fails e
+      and e.message == "{oven} This pin would need a visit of 205 minutes."
+    expect ann.send(home.pin("Windows")) fails e
+      and e.message == "{windows} This pin would need a visit of 295 minutes."
+  })
+}
+
+test "that advice is right to the minute, and isn't given for a fourth pin" {
+  (pinned, minutes, is_advised) = each((2, 170, true), (2, 171, false), (3, 131, false))
+  play(() => {
+    home = elm_road().with_basics().booked()
+    home.edit_chore("Windows", it => { it.minutes = minutes })
+    for name in ["Dust", "Beds", "Mop"][..pinned] {
+      home.edit_chore(name, it => { it.minutes = 5 })
+      home.cleaner.send(home.pin(name))
+    }
+
+    expect home.cleaner.send(home.pin("Windows")) fails e
+      and e.message.contains("Setting a basic aside makes room.") == is_advised
+    for name in ["Vacuum", "Toilet"] { home.cleaner.send(home.set_aside(name)) }
+    expect home.cleaner.post_call(home.pin("Windows")).status()
+      == if is_advised { 200 } else { 400 }
   })
 }
 

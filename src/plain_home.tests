@@ -191,6 +191,13 @@ fn PlainHome.can_hold(self, pins: [Job], minutes: Int) -> Bool {
     and @basics().sum(it => it.minutes) <= minutes
 }
 
+fn PlainHome.needs_basics_aside(self, visit: PlainVisit, job: Job) -> Bool {
+  all_aside = PlainHome { ..self, visit: PlainVisit { ..visit, aside: Job.all } }
+  not visit.pins.has(job)
+    and not @can_hold(visit.pins + [job], visit.minutes)
+    and all_aside.can_hold(visit.pins + [job], visit.minutes)
+}
+
 fn PlainHome.cost(self, visit: PlainVisit, job: Job) -> List<Job> {
   all_pins = if visit.pins.has(job) { copy visit.pins } else { visit.pins + [job] }
   if not @can_hold(all_pins, visit.minutes) { return [] }
@@ -475,6 +482,11 @@ fn check_screens(home: TestHome, ann: TestClient, model: PlainHome) {
 
     expect (row.is_pinned, row.is_done, row.pushes_out)
       == (visit.pins.has(job), visit.ticked.has(job), titles(cost))
+    if not shown.has_started {
+      expect (row.pin_refusal?.reason().contains("aside makes room") == true)
+        == model.needs_basics_aside(visit, job)
+    }
+
     expect row.is_set_aside == visit.aside.has(job)
     expect row.is_basic
       == if planned.has(job) { chores_shown[i].is_basic } else { row.is_set_aside }

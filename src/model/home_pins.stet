@@ -17,18 +17,29 @@ pub spec fn Home.has_room_for(self, visit: Visit, chore: Chore) -> Bool {
     and pinned + basics + chore.details.minutes <= visit.booking.minutes
 }
 
+spec fn Home.has_room_without_basics(self, visit: Visit, chore: Chore) -> Bool {
+  pinned = @chores.filter(it => visit.pins.has(it.id)).sum(it => it.details.minutes)
+  not chore.details.is_basic
+    and visit.pins.size < 3
+    and pinned + chore.details.minutes <= visit.booking.minutes
+}
+
 pub fn Home.pin_refusal(self, visit: Visit, chore: Chore) -> PinRefusal? {
   claim (result is none) == @has_room_for(visit, chore)
+  claim if result is some(refusal) {
+    refusal.advises_setting_aside() == @has_room_without_basics(visit, chore)
+  }
 
   (minutes, booked) = (chore.details.minutes, visit.booking.minutes)
   if chore.details.is_basic { return :basic }
   if minutes > booked { return :longer_than_visit }
   after_basics = booked - @kept_basic_minutes(visit)
   spare = after_basics - @pinned_minutes(visit)
-  if minutes > after_basics { return :longer_than_basics_leave(after_basics, spare) }
+  aside_helps = visit.pins.size < max_pins and minutes <= booked - @pinned_minutes(visit)
+  if minutes > after_basics { return :longer_than_basics_leave(after_basics, spare, aside_helps) }
   if visit.pins.size >= max_pins { return :too_many }
   if minutes <= spare { return none }
-  if after_basics < booked { :too_long_with_basics(spare) } else { :too_long(spare) }
+  if after_basics < booked { :too_long_with_basics(spare, aside_helps) } else { :too_long(spare) }
 }
 
 pub spec fn Home.takes_pin(self, visit_id: Str, chore_id: Str, now: Moment) -> Bool {
