@@ -122,6 +122,20 @@ test "they agree on a home whose basics are tight, before a visit and during it"
   compare(tight + before_start[..] + [Step.start(:today)] + after_start[..] + [Step.finish])
 }
 
+test "they agree on skipped pins that may not all fit once the basics are back" (
+  before_start: [Step; 4],
+  after_start: [Step; 4],
+  next_week: [Step; 8],
+) {
+  set_time_limit(5m)
+  tight: List<Step> = [
+    :mark(:bath, true), :mark(:dust, true), :set_aside(:bath), :pin(:oven), :pin(:mop),
+    :pin(:beds),
+  ]
+  first_visit = before_start[..] + [Step.start(:today)] + after_start[..] + [Step.finish]
+  compare(tight + first_visit + next_week[..] + [Step.start(:today), :finish])
+}
+
 test "however late a visit is started and finished, they agree on its dates" (
   before_start: Days,
   answer: Answer,
@@ -344,6 +358,14 @@ fn after_finish(take home: PlainHome) -> PlainHome? {
   var next_day = visit.day + 7
   while next_day <= day or next_day < home.today { next_day += 7 }
   home.visit = PlainVisit { day: next_day, minutes: visit.minutes }
+  var carried = List<Job>()
+  for job in visit.pins {
+    if not visit.ticked.has(job) and home.can_hold(carried + [job], visit.minutes) {
+      carried.push(job)
+    }
+  }
+
+  if edit home.visit is some(next) { next.pins = carried }
   home
 }
 

@@ -144,8 +144,14 @@ pub fn pins_stay_locked(now: Moment, before: Home?, after: Home?) -> Bool {
     return visit.pins == was.pins or not (was.has_started(now) or visit.has_started(now))
   }
 
-  // Otherwise a new id would be a way round the lock. Only the sample home arrives with a pin.
-  visit.pins.is_empty() or (before is none and not visit.has_started(now))
+  // Otherwise a new id would be a way round the lock. Only the sample home arrives with a pin
+  // that no visit skipped.
+  visit.pins.all(pin => before?.visit is some(ended) and is_skipped_pin(ended, pin))
+    or (before is none and not visit.has_started(now))
+}
+
+pub fn is_skipped_pin(ended: Visit, chore_id: Str) -> Bool {
+  ended.work is some(work) and ended.pins.has(chore_id) and not work.done_ids.has(chore_id)
 }
 
 // What's aside changes in only two ways, and in neither once the visit is under way. A chore that

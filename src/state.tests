@@ -167,6 +167,21 @@ fn under_way() -> Home {
   home
 }
 
+test "a new visit only has pins that the one before it skipped" {
+  (first, pin, is_skipped) = each(
+    (under_way(), "Oven", true),
+    (under_way(), "Bath", false),
+    (with_oven_ticked(), "Oven", false),
+    (booked(0s), "Oven", false),
+    (Home { ..booked(0s), visit: none }, "Oven", false),
+  )
+  expect may_change("rosa", first, home => { home.visit = next_week([pin]) }) == is_skipped
+}
+
+fn next_week(pins: List<Text>) -> Visit {
+  Visit { id: "later", booking: on_day(8), starts_at: march(8).start_of_day() + 10h, pins }
+}
+
 fn may_change_work(make_edit: fn(edit Work)) -> Bool {
   may_change_visit("rosa", under_way(), visit => {
     if edit visit.work is some(work) { make_edit(edit work) }

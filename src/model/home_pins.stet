@@ -36,7 +36,10 @@ pub fn Home.pin_refusal(self, visit: Visit, chore: Chore) -> PinRefusal? {
   after_basics = booked - @kept_basic_minutes(visit)
   spare = after_basics - @pinned_minutes(visit)
   aside_helps = visit.pins.size < max_pins and minutes <= booked - @pinned_minutes(visit)
-  if minutes > after_basics { return :longer_than_basics_leave(after_basics, spare, aside_helps) }
+  if minutes > after_basics {
+    return :longer_than_basics_leave(after_basics, spare, aside_helps)
+  }
+
   if visit.pins.size >= max_pins { return :too_many }
   if minutes <= spare { return none }
   if after_basics < booked { :too_long_with_basics(spare, aside_helps) } else { :too_long(spare) }
@@ -102,6 +105,16 @@ pub fn Home.unpin(edit self, visit_id: Str, chore_id: Str, now: Moment) {
 
   var visit = @visit_open_to_pins(visit_id, now)
   visit.pins.retain(id => id != chore_id)
+  @visit = visit
+}
+
+// Pins a skipped chore for the visit that Finish has just booked. That visit has all of the basics
+// back, so a pin that only fitted with one of them aside is left behind.
+fn Home.carry_over(edit self, chore_id: Str) {
+  var visit = copy (@visit else return)
+  chore = @chores.first_where(it => it.id == chore_id) else panic("each pin is on a chore")
+  if visit.pins.has(chore_id) or @pin_refusal(visit, chore) is not none { return }
+  visit.pins.push(chore_id)
   @visit = visit
 }
 

@@ -78,7 +78,7 @@ pub fn Home.tick(edit self, visit_id: Str, chore_id: Str, is_done: Bool) {
 
 fn work_of(visit: Visit) -> Work { visit.work else fail calls.invalid("Start the visit first.") }
 
-// Records what was done, and books the next visit if this one repeats.
+// Records what was done, and books the next visit if this one repeats, with the pins it skipped.
 pub fn Home.finish(edit self, visit_id: Str, note: Note, next_id: Str, now: Moment) -> Report {
   claim @chores.size == (old @chores).size
   claim every i, chore in old @chores {
@@ -107,7 +107,7 @@ pub fn Home.finish(edit self, visit_id: Str, note: Note, next_id: Str, now: Mome
   }
 
   claim if succeeds and @visit is some(next) {
-    next.id != visit_id and next.pins.is_empty() and next.aside_ids.is_empty() and next.work is none
+    next.id != visit_id and next.aside_ids.is_empty() and next.work is none
   }
 
   claim if succeeds and @visit is some(next) { next.booking.day > result.day }
@@ -132,5 +132,9 @@ pub fn Home.finish(edit self, visit_id: Str, note: Note, next_id: Str, now: Mome
   prove @all_basic_minutes() == (old self).all_basic_minutes()
   prove if rules.basics_fit(old self) { rules.basics_fit(self) }
   proof new_visit_fits(self)
+  for id in visit.pins {
+    if not work.done_ids.has(id) { @carry_over(id) }
+  }
+
   finished
 }

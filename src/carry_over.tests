@@ -1,0 +1,156 @@
+// Keeping a skipped pin for the next visit.
+import calls { Seen }
+import tasks
+import server/scenarios { kill, wait }
+import ./main { play }
+import ./model/chore { march }
+import ./model/visit { Booking }
+import ./scene { TestHome, elm_road, on_day }
+import ./visits
+
+with scenarios
+
+fn with_pins(names: [Str]) -> TestHome {
+  home = elm_road().with_basics().booked()
+  ann = home.client("ann")
+  for name in names { ann.send(home.pin(name)) }
+  home
+}
+
+fn do_visit(home: TestHome, ticked: [Str]) {
+  home.start_and_tick(ticked)
+  home.cleaner.send(home.finish())
+}
+
+fn with_oven_skipped() -> TestHome {
+  home = with_pins(["Oven"])
+  do_visit(home, ["Vacuum", "Toilet", "Bath"])
+  home
+}
+
+test "a skipped pin goes over to the next visit, and outlasts a restart and a move" {
+  play(() => {
+    home = with_oven_skipped()
+    expect home.visit().booking.day == march(8)
+    expect home.chore("Oven").details.last_done == march(-6)
+    if each(false, true) {
+      kill()
+      scenarios.start([])
+    }
+
+    if each(false, true) { home.rebook(on_day(9)) }
+    expect home.plan() == "Oven, Vacuum, Toilet, Mop, Dust: 175" and home.pinned() == ["Oven"]
+    expect home.visit().planned[0].pushes_out == ["Beds"]
+  })
+}
+
+test "anyone in the home can remove a carried pin" {
+  play(() => {
+    home = with_oven_skipped()
+    bo = home.client("bo")
+    bo.send(home.unpin("Oven"))
+    expect home.plan() == "Vacuum, Toilet, Mop, Dust, Beds: 160"
+    bo.send(home.pin("Oven"))
+    expect home.pinned() == ["Oven"]
+  })
+}
+
+test "only the unticked pins carry, in the order they were pinned, and count among the three" {
+  play(() => {
+    home = with_pins(["Oven", "Dust", "Beds"])
+    do_visit(home, ["Dust"])
+    expect home.plan() == "Beds, Oven, Vacuum, Toilet, Mop: 180" and home.pinned().size == 2
+    expect home.visit().planned[..2].map(it => it.pushes_out) == [["Bath"], []]
+    home.cleaner.send(home.pin("Mop"))
+    expect home.cleaner.send(home.pin("Dust")) fails e
+      and e.message.starts_with("All 3 pins are in use")
+  })
+}
+
+test "a pin carries each time that it's skipped, until it's ticked" {
+  play(() => {
+    home = with_oven_skipped()
+    wait(24h * 7)
+    do_visit(home, [])
+    expect home.visit().booking.day == march(15) and home.pinned() == ["Oven"]
+    wait(24h * 7)
+    do_visit(home, ["Oven"])
+    expect home.visit().booking.day == march(22) and home.pinned().is_empty()
+  })
+}
+
+test "a visit that doesn't repeat carries nothing to one that's booked by hand" {
+  play(() => {
+    home = elm_road().with_basics().booked()
+    home.rebook(Booking { ..on_day(1), repeat: :once })
+    home.cleaner.send(home.pin("Oven"))
+    do_visit(home, [])
+    home.cleaner.send(Server.visits.book(home.id, on_day(8)))
+    expect home.pinned().is_empty()
+  })
+}
+
+test "canceling a visit drops its carried pins" {
+  play(() => {
+    home = with_oven_skipped()
+    home.cleaner.send(Server.visits.cancel(home.id, home.visit().id, Seen.of(on_day(8))))
+    home.cleaner.send(Server.visits.book(home.id, on_day(8)))
+    expect home.pinned().is_empty()
+  })
+}
+
+test "a pin that only fitted with a basic aside is left behind, and a later one still carries" {
+  (minutes, plan) =
+    each((130, "Windows, Vacuum, Toilet: 180"), (131, "Dust, Vacuum, Toilet, Bath, Beds: 175"))
+  play(() => {
+    home = elm_road().with_basics().booked()
+    home.edit_chore("Windows", it => { it.minutes = minutes })
+    home.cleaner.send(home.set_aside("Vacuum"))
+    for name in ["Windows", "Dust"] { home.cleaner.send(home.pin(name)) }
+    do_visit(home, [])
+    expect home.plan() == plan and home.pinned().size == 1
+  })
+}
+
+test "whether a pin fits in the next visit goes by the edits that were made during this one" {
+  play(() => {
+    home = with_pins(["Oven"])
+    home.cleaner.send(home.set_aside("Vacuum"))
+    home.start_and_tick([])
+    home.edit_chore("Oven", it => { it.minutes = 131 })
+    is_unmarked = each(false, true)
+    if is_unmarked { home.mark("Vacuum", is_basic: false) }
+    home.cleaner.send(home.finish())
+    expect home.pinned().has("Oven") == is_unmarked
+  })
+}
+
+test "a pin carries to a visit whose time has already come, where it's locked like any other" {
+  play(() => {
+    home = with_pins(["Oven"])
+    home.start_and_tick([])
+    wait(24h * 7 + 2h)
+    home.cleaner.send(home.finish())
+    expect home.visit().booking.day == march(8) and home.pinned() == ["Oven"]
+    expect home.cleaner.send(home.unpin("Oven")) fails e
+      and e.message == "The visit has started, so its pins can't be changed."
+  })
+}
+
+test "if a pin is ticked as the visit is finished, it's either done or carried" {
+  play(() => {
+    home = with_pins(["Oven"])
+    home.start_and_tick([])
+    wanted = [
+      home.finish(),
+      Server.visits.tick(home.chore("Oven").id, home.id, home.visit().id, true),
+    ]
+    simulate(only: [], () => {
+      replies = tasks.map_index(2, i => home.cleaner.post_call(wanted[i]))
+      is_ticked = replies[1].status() == 200
+      expect replies.map(it => it.status()) == if is_ticked { [400, 200] } else { [200, 400] }
+      if is_ticked { home.cleaner.send(home.finish()) }
+      expect home.visit().booking.day == march(8) and home.pinned().has("Oven") != is_ticked
+    })
+  })
+}
