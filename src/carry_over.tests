@@ -1,10 +1,11 @@
 // Keeping a skipped pin for the next visit.
 import calls { Seen }
 import tasks
+import test_tabs { css }
 import server/scenarios { kill, wait }
 import ./main { play }
 import ./model/chore { march }
-import ./model/visit { Booking }
+import ./model/visit { Booking, DayMeant }
 import ./scene { TestHome, elm_road, on_day }
 import ./visits
 
@@ -41,17 +42,39 @@ test "a skipped pin goes over to the next visit, and outlasts a restart and a mo
     if each(false, true) { home.rebook(on_day(9)) }
     expect home.plan() == "Oven, Vacuum, Toilet, Mop, Dust: 175" and home.pinned() == ["Oven"]
     expect home.visit().planned[0].pushes_out == ["Beds"]
+    expect home.visit().planned.map(it => it.skipped_on) == [march(1), none, none, none, none]
   })
 }
 
-test "anyone in the home can remove a carried pin" {
+test "anyone in the home can remove a carried pin, which ends its label" with test_tabs {
   play(() => {
     home = with_oven_skipped()
-    bo = home.client("bo")
-    bo.send(home.unpin("Oven"))
-    expect home.plan() == "Vacuum, Toilet, Mop, Dust, Beds: 160"
-    bo.send(home.pin("Oven"))
-    expect home.pinned() == ["Oven"]
+    tab = home.open(home.client("bo"), "visit")
+    expect tab.texts(css(".carried")) == ["Skipped on Mar 1"]
+    expect tab.texts(css("li:has(.carried) b")) == ["Oven"]
+    expect tab.is_visible("1 of 3 pins used") and tab.is_visible("Pushed out “Beds”")
+    tab.click("Unpin Oven")
+    expect home.plan() == "Vacuum, Toilet, Mop, Dust, Beds: 160" and tab.count(css(".carried")) == 0
+    tab.click("Pin Oven")
+    expect home.pinned() == ["Oven"] and tab.count(css(".carried")) == 0
+  })
+}
+
+test "a label has its report's date, and outlasts other pins and a start" with test_tabs {
+  (meant, label) =
+    each((DayMeant.booked(march(1)), "Skipped on Mar 1"), (DayMeant.today, "Skipped on Mar 3"))
+  play(() => {
+    home = with_pins(["Oven", "Beds"])
+    wait(48h)
+    home.start_and_tick([], meant)
+    wait(24h)
+    home.cleaner.send(home.finish())
+    for change in [home.pin("Oven"), home.unpin("Beds")] { home.cleaner.send(change) }
+    home.cleaner.send(home.pin("Dust"))
+    home.start_and_tick([])
+    tab = home.open(home.cleaner, "visit")
+    expect tab.is_visible("Checklist") and tab.texts(css(".carried")) == [label]
+    expect tab.texts(css("li:has(.carried) b")) == ["Oven"]
   })
 }
 
@@ -73,6 +96,7 @@ test "a pin carries each time that it's skipped, until it's ticked" {
     wait(24h * 7)
     do_visit(home, [])
     expect home.visit().booking.day == march(15) and home.pinned() == ["Oven"]
+    expect home.visit().planned[0].skipped_on == march(8)
     wait(24h * 7)
     do_visit(home, ["Oven"])
     expect home.visit().booking.day == march(22) and home.pinned().is_empty()

@@ -14,7 +14,8 @@ import ./state { State }
 pub data VisitChore {
   chore: ListedChore,  // Its days overdue are counted to the day of the visit.
   is_pinned: Bool,
-  is_basic: Bool,  // In this visit, which after Start may not be as the chore is now marked.
+  skipped_on: Date?,  // If its pin was carried over, the date of the report that skipped it.
+  is_basic: Bool,     // In this visit, which after Start may not be as the chore is now marked.
   is_set_aside: Bool,
   is_done: Bool,
   pushes_out: List<Text>,
@@ -85,6 +86,7 @@ fn describe(chore: Chore, home: Home, visit: Visit, queue: [Chore]) -> VisitChor
   VisitChore {
     chore: listed(chore, visit.booking.day),
     is_pinned,
+    skipped_on: visit.skipped_on(chore.id),
     is_basic: visit.has_as_basic(chore),
     is_set_aside: visit.aside_ids.has(chore.id),
     is_done: visit.is_ticked(chore.id),
@@ -117,6 +119,7 @@ spec fn is_row_for(row: VisitChore, chore: Chore, home: Home, visit: Visit) -> B
     and row.chore.details == chore.details
     and row.chore.days_overdue == chore.days_overdue(visit.booking.day)
     and row.is_pinned == visit.pins.has(chore.id)
+    and row.skipped_on == visit.skipped_on(chore.id)
     and row.is_basic == visit.has_as_basic(chore)
     and row.is_set_aside == visit.aside_ids.has(chore.id)
     and row.is_done == visit.is_ticked(chore.id)

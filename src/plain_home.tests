@@ -67,6 +67,7 @@ data PlainVisit {
   day: Int,
   minutes: Int,
   pins: List<Job> = [],
+  skipped_on: Map<Job, Int> = Map(),
   aside: List<Job> = [],
   begun_on: Int? = none,
   checklist: List<PlainLine> = [],
@@ -310,7 +311,10 @@ fn visit_after_step(take visit: PlainVisit, step: Step, today: Int) -> PlainVisi
   match step {
     :pin(_) | :unpin(_) | :set_aside(_) | :put_back(_) if visit.has_started(today) => return none
     :pin(job) => if not visit.pins.has(job) { visit.pins.push(job) }
-    :unpin(job) => visit.pins.retain(it => it != job)
+    :unpin(job) => {
+      visit.pins.retain(it => it != job)
+      _ = visit.skipped_on.swap_remove(job)
+    }
     :set_aside(job) => if not visit.aside.has(job) { visit.aside.push(job) }
     :put_back(job) => visit.aside.retain(it => it != job)
     :book(days, length) if visit.begun_on is none or visit.day == today + days => {
@@ -365,7 +369,11 @@ fn after_finish(take home: PlainHome) -> PlainHome? {
     }
   }
 
-  if edit home.visit is some(next) { next.pins = carried }
+  if edit home.visit is some(next) {
+    next.pins = carried
+    next.skipped_on = Map.of(carried, job => (job, day))
+  }
+
   home
 }
 
@@ -509,6 +517,7 @@ fn check_screens(home: TestHome, ann: TestClient, model: PlainHome) {
         == model.needs_basics_aside(visit, job)
     }
 
+    expect row.skipped_on == visit.skipped_on.get(job).map(day => march(day))
     expect row.is_set_aside == visit.aside.has(job)
     expect row.is_basic
       == if planned.has(job) { chores_shown[i].is_basic } else { row.is_set_aside }

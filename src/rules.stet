@@ -13,7 +13,7 @@ pub fn is_theirs_to_change(user_id: Str, before: Home?, after: Home?) -> Bool {
       if user_id == was.cleaner_id { return home.cleaner_id == user_id }
       chosen = if was.client_ids.has(user_id) { home.visit } else { was.visit }
       (pins, aside_ids) = (chosen?.pins else [], chosen?.aside_ids else [])
-      visit = was.visit.map(it => Visit { ..it, pins, aside_ids })
+      visit = was.visit.map(it => Visit { ..it, pins, aside_ids, carried: chosen?.carried else [] })
       home == Home { ..was, client_ids: home.client_ids, invitations: home.invitations, visit }
     }
     (some(home), none) | (none, some(home)) => home.cleaner_id == user_id
@@ -152,6 +152,19 @@ pub fn pins_stay_locked(now: Moment, before: Home?, after: Home?) -> Bool {
 
 pub fn is_skipped_pin(ended: Visit, chore_id: Str) -> Bool {
   ended.work is some(work) and ended.pins.has(chore_id) and not work.done_ids.has(chore_id)
+}
+
+// A carried pin is labeled with the day of the visit that skipped it, until it's unpinned. No other
+// pin is labeled.
+pub fn labels_follow_pins(before: Home?, after: Home?) -> Bool {
+  visit = after?.visit else return true
+  was = before?.visit else return visit.carried.is_empty()
+  if was.id == visit.id {
+    return visit.carried == was.carried.filter(it => visit.pins.has(it.chore_id))
+  }
+
+  visit.carried.map(it => it.chore_id) == visit.pins
+    and visit.carried.all(it => it.skipped_on == was.work?.day)
 }
 
 // What's aside changes in only two ways, and in neither once the visit is under way. A chore that

@@ -161,6 +161,14 @@ pub State is saved_state.Stored {
     kept_pins_locked = tx.keeps_rule("pins don't change once the visit has started", pins_locked)
     proved require kept_pins_locked
 
+    labels_kept = homes.all_changes(before.homes, (id, old_row, new_row) => {
+      reader = private_rows.read_as(id)
+      rules.labels_follow_pins(inside(old_row, reader), inside(new_row, reader))
+    })
+
+    kept_labels_kept = tx.keeps_rule("a carried pin is labeled until it's unpinned", labels_kept)
+    proved require kept_labels_kept
+
     asides_chosen = homes.all_changes(before.homes, (id, old_row, new_row) => {
       reader = private_rows.read_as(id)
       rules.asides_are_chosen(tx.now, inside(old_row, reader), inside(new_row, reader))

@@ -4,7 +4,7 @@ import ./model/chore { march, saved, weekly }
 import ./model/fixed_plan { FixedPlan }
 import ./model/home { HomeDetails, Invitation }
 import ./model/plan
-import ./model/visit { Visit, Work }
+import ./model/visit { CarriedPin, Visit, Work }
 import ./scene { on_day }
 
 // Rosa cleans it, and Ann lives there.
@@ -175,11 +175,45 @@ test "a new visit only has pins that the one before it skipped" {
     (booked(0s), "Oven", false),
     (Home { ..booked(0s), visit: none }, "Oven", false),
   )
-  expect may_change("rosa", first, home => { home.visit = next_week([pin]) }) == is_skipped
+  expect may_change("rosa", first, home => { home.visit = next_week(pin) }) == is_skipped
 }
 
-fn next_week(pins: List<Text>) -> Visit {
-  Visit { id: "later", booking: on_day(8), starts_at: march(8).start_of_day() + 10h, pins }
+fn next_week(pin: Str) -> Visit {
+  Visit {
+    id: "later",
+    booking: on_day(8),
+    starts_at: march(8).start_of_day() + 10h,
+    pins: [pin],
+    carried: [CarriedPin { chore_id: pin, skipped_on: march(1) }],
+  }
+}
+
+test "a carried pin arrives with the day that it was skipped" {
+  labels: List<CarriedPin> = each([], [CarriedPin { chore_id: "Oven", skipped_on: march(2) }])
+  expect not may_change("rosa", under_way(), home => {
+    home.visit = Visit { ..next_week("Oven"), carried: labels }
+  })
+
+  expect not may_change("rosa", under_way(), home => {
+    home.visit = Visit { ..next_week("Oven"), pins: [] }
+  })
+}
+
+test "a label goes with its pin, and nobody can add, change or remove one otherwise" {
+  user_id = each("rosa", "ann")
+  first = Home { ..booked(1h), visit: next_week("Oven") }
+  expect may_change_visit(user_id, first, visit => visit.pins.push("Bath"))
+  expect may_change_visit(user_id, first, visit => {
+    visit.pins.clear()
+    visit.carried.clear()
+  })
+
+  expect not may_change_visit(user_id, first, visit => visit.pins.clear())
+  expect not may_change_visit(user_id, first, visit => visit.carried.clear())
+  expect not may_change_visit(user_id, first, visit => { visit.carried[0].skipped_on = march(2) })
+  expect not may_change_visit(user_id, booked(1h), visit => {
+    visit.carried = next_week("Oven").carried
+  })
 }
 
 fn may_change_work(make_edit: fn(edit Work)) -> Bool {

@@ -50,6 +50,9 @@ pub view LabeledName(item: VisitChore) {
     <b>{item.chore.details.name}</b>
     if item.is_basic { <BasicBadge/> }
     if item.is_set_aside { <span class="badge warning set-aside">"Not this time"</span> }
+    if item.skipped_on is some(day) {
+      <span class="badge warning carried">"Skipped on {locale.date(day, :month_and_day)}"</span>
+    }
   </span>
 }
 

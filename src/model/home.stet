@@ -21,7 +21,7 @@ import ./chore { Chore, ChoreDetails, Minutes, most_overdue_first }
 import ./fixed_plan { FixedPlan }
 import ./plan
 import ./report { Report }
-import ./visit { Booking, DayMeant, Visit, Work, are_names_of }
+import ./visit { Booking, CarriedPin, DayMeant, Visit, Work, are_names_of }
 
 pub type HomeName = Text
   where not it.is_blank() and it.char_count() <= 60, "Name the home, in up to 60 characters."

@@ -58,6 +58,7 @@ test "a home from an earlier release has no basics, and keeps its plan and its t
   expect visit.chores_to_do(home.chores)
     == [home.chore("Oven"), home.chore("Bath"), home.chore("Mop")]
   expect visit.cost_of_pin(home.chores, plan.line_up(home.chores, []), "Oven") == ["Dust", "Beds"]
+  expect visit.pins == ["Oven"] and visit.carried.is_empty()
   expect visit.done_ids() == ["Mop"] and rules.can_be_planned(home)
 }
 

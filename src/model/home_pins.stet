@@ -99,22 +99,25 @@ pub fn Home.unpin(edit self, visit_id: Str, chore_id: Str, now: Moment) {
     old @visit is some(was)
       and not was.has_started(now)
       and @visit is some(new)
-      and identical(new, Visit { ..was, pins: new.pins })
+      and identical(new, Visit { ..was, pins: new.pins, carried: new.carried })
       and new.pins == was.pins.filter(id => id != chore_id)
+      and new.carried == was.carried.filter(it => it.chore_id != chore_id)
   }
 
   var visit = @visit_open_to_pins(visit_id, now)
   visit.pins.retain(id => id != chore_id)
+  visit.carried.retain(it => it.chore_id != chore_id)
   @visit = visit
 }
 
 // Pins a skipped chore for the visit that Finish has just booked. That visit has all of the basics
 // back, so a pin that only fitted with one of them aside is left behind.
-fn Home.carry_over(edit self, chore_id: Str) {
+fn Home.carry_over(edit self, chore_id: Str, skipped_on: Date) {
   var visit = copy (@visit else return)
   chore = @chores.first_where(it => it.id == chore_id) else panic("each pin is on a chore")
   if visit.pins.has(chore_id) or @pin_refusal(visit, chore) is not none { return }
   visit.pins.push(chore_id)
+  visit.carried.push(CarriedPin { chore_id, skipped_on })
   @visit = visit
 }
 

@@ -133,7 +133,7 @@ pub fn Home.finish(edit self, visit_id: Str, note: Note, next_id: Str, now: Mome
   prove if rules.basics_fit(old self) { rules.basics_fit(self) }
   proof new_visit_fits(self)
   for id in visit.pins {
-    if not work.done_ids.has(id) { @carry_over(id) }
+    if not work.done_ids.has(id) { @carry_over(id, work.day) }
   }
 
   finished

@@ -14,6 +14,9 @@ pub type DayMeant = booked(Date) | today
 // `day` is when the chores count as done, however long afterward they're ticked.
 pub data Work { day: Date, plan: FixedPlan, done_ids: List<Text> = [] }
 
+// A pin that came from the visit before. `skipped_on` is the date of that visit's report.
+pub data CarriedPin { chore_id: Text, skipped_on: Date }
+
 pub data Visit {
   id: Text,
   booking: Booking,
@@ -24,6 +27,9 @@ pub data Visit {
   // The basics that have been set aside. From Start this is left as it was, even if one of them is
   // unmarked or removed.
   aside_ids: List<Text> = [],
+
+  // Those of the pins that were carried over, and haven't been unpinned since.
+  carried: List<CarriedPin> = [],
 }
 
 pub fn Visit.has_started(self, now: Moment) -> Bool { now >= @starts_at or @work is not none }
@@ -42,6 +48,10 @@ pub proof fn started_and_ticked_mean(visit: Visit, now: Moment, chore_id: Text) 
   claim (not visit.has_started(now)) == (now < visit.starts_at and visit.work is none)
   claim visit.is_ticked(chore_id)
     == (visit.work is some(work) and any id in work.done_ids { id == chore_id })
+}
+
+pub fn Visit.skipped_on(self, chore_id: Str) -> Date? {
+  @carried.first_where(it => it.chore_id == chore_id)?.skipped_on
 }
 
 // Marking or unmarking a chore after Start makes no difference to this visit.
