@@ -3,6 +3,7 @@ import calls { Seen }
 import tasks
 import test_tabs { css }
 import server/scenarios { kill, wait }
+import ./history
 import ./main { play }
 import ./model/chore { march }
 import ./model/visit { Booking, DayMeant }
@@ -29,6 +30,12 @@ fn with_oven_skipped() -> TestHome {
   home
 }
 
+// The skipped chores that the latest report marks "Carried over".
+fn marked(home: TestHome) -> List<Text> {
+  report = home.cleaner.send(Server.history.list(home.id, none)).reports[0]
+  report.skipped.filter(it => report.carried_ids.has(it.chore_id)).map(it => it.name)
+}
+
 test "a skipped pin goes over to the next visit, and outlasts a restart and a move" {
   play(() => {
     home = with_oven_skipped()
@@ -43,6 +50,7 @@ test "a skipped pin goes over to the next visit, and outlasts a restart and a mo
     expect home.plan() == "Oven, Vacuum, Toilet, Mop, Dust: 175" and home.pinned() == ["Oven"]
     expect home.visit().planned[0].pushes_out == ["Beds"]
     expect home.visit().planned.map(it => it.skipped_on) == [march(1), none, none, none, none]
+    expect marked(home) == ["Oven"]
   })
 }
 
@@ -57,6 +65,8 @@ test "anyone in the home can remove a carried pin, which ends its label" with te
     expect home.plan() == "Vacuum, Toilet, Mop, Dust, Beds: 160" and tab.count(css(".carried")) == 0
     tab.click("Pin Oven")
     expect home.pinned() == ["Oven"] and tab.count(css(".carried")) == 0
+    tab.click("Past visits")
+    expect tab.texts(css(".were-skipped li")) == ["Oven Carried over"]
   })
 }
 
@@ -78,12 +88,15 @@ test "a label has its report's date, and outlasts other pins and a start" with t
   })
 }
 
-test "only the unticked pins carry, in the order they were pinned, and count among the three" {
+test "only the unticked pins carry, in the order they were pinned, and count among the three"
+    with test_tabs {
   play(() => {
     home = with_pins(["Oven", "Dust", "Beds"])
     do_visit(home, ["Dust"])
     expect home.plan() == "Beds, Oven, Vacuum, Toilet, Mop: 180" and home.pinned().size == 2
     expect home.visit().planned[..2].map(it => it.pushes_out) == [["Bath"], []]
+    expect home.open(home.cleaner, "history").texts(css(".were-skipped li"))
+      == ["Beds Carried over", "Oven Carried over", "Vacuum", "Toilet"]
     home.cleaner.send(home.pin("Mop"))
     expect home.cleaner.send(home.pin("Dust")) fails e
       and e.message.starts_with("All 3 pins are in use")
@@ -96,19 +109,23 @@ test "a pin carries each time that it's skipped, until it's ticked" {
     wait(24h * 7)
     do_visit(home, [])
     expect home.visit().booking.day == march(15) and home.pinned() == ["Oven"]
-    expect home.visit().planned[0].skipped_on == march(8)
+    expect home.visit().planned[0].skipped_on == march(8) and marked(home) == ["Oven"]
     wait(24h * 7)
     do_visit(home, ["Oven"])
     expect home.visit().booking.day == march(22) and home.pinned().is_empty()
+    expect marked(home).is_empty()
   })
 }
 
-test "a visit that doesn't repeat carries nothing to one that's booked by hand" {
+test "a visit that doesn't repeat carries nothing to one that's booked by hand" with test_tabs {
   play(() => {
     home = elm_road().with_basics().booked()
     home.rebook(Booking { ..on_day(1), repeat: :once })
     home.cleaner.send(home.pin("Oven"))
     do_visit(home, [])
+    tab = home.open(home.cleaner, "history")
+    expect tab.texts(css(".were-skipped li:has([aria-label=Pinned])")) == ["Oven"]
+    expect not tab.is_visible("Carried over")
     home.cleaner.send(Server.visits.book(home.id, on_day(8)))
     expect home.pinned().is_empty()
   })
@@ -132,7 +149,7 @@ test "a pin that only fitted with a basic aside is left behind, and a later one 
     home.cleaner.send(home.set_aside("Vacuum"))
     for name in ["Windows", "Dust"] { home.cleaner.send(home.pin(name)) }
     do_visit(home, [])
-    expect home.plan() == plan and home.pinned().size == 1
+    expect home.plan() == plan and home.pinned().size == 1 and marked(home) == home.pinned()
   })
 }
 
@@ -175,6 +192,7 @@ test "if a pin is ticked as the visit is finished, it's either done or carried" 
       expect replies.map(it => it.status()) == if is_ticked { [400, 200] } else { [200, 400] }
       if is_ticked { home.cleaner.send(home.finish()) }
       expect home.visit().booking.day == march(8) and home.pinned().has("Oven") != is_ticked
+      expect marked(home) == home.pinned()
     })
   })
 }

@@ -20,8 +20,8 @@ test "a client sees what was done and skipped, and what has been waiting longest
     tab = home.open(home.client("ann"), "history")
     expect tab.is_visible("Monday, Mar 1, 2027") and tab.is_visible("2 done · 1 h 20 min")
     expect tab.texts(css(".were-done li")) == ["Mop", "Beds"]
-    expect tab.texts(css(".were-skipped li")) == ["Oven", "Bath"]
-    expect tab.texts(css("li:has([aria-label=Pinned])")) == ["Oven"]
+    expect tab.texts(css(".were-skipped li")) == ["Oven Carried over", "Bath"]
+    expect tab.texts(css("li:has([aria-label=Pinned])")) == ["Oven Carried over"]
     expect tab.is_visible("The oven was still hot.")
     expect tab.texts(css(".waiting b")) == ["Bath", "Dust"]
     expect tab.texts(css(".waiting .lateness")) == ["20 days overdue", "5 days overdue"]

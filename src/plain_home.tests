@@ -79,6 +79,7 @@ data PlainReport {
   done: List<(Text, Minutes)>,
   skipped: List<(Text, Minutes)>,
   set_aside: List<Text>,
+  carried: List<Job> = [],
 }
 
 // Days are counted from March 1. It's always just after 09:00, and visits are at 10:00.
@@ -369,6 +370,7 @@ fn after_finish(take home: PlainHome) -> PlainHome? {
     }
   }
 
+  home.reports[home.reports.size - 1].carried = carried
   if edit home.visit is some(next) {
     next.pins = carried
     next.skipped_on = Map.of(carried, job => (job, day))
@@ -482,6 +484,8 @@ fn check_screens(home: TestHome, ann: TestClient, model: PlainHome) {
     expect report.done.map(it => (it.name, it.minutes)) == expected.done
     expect report.skipped.map(it => (it.name, it.minutes)) == expected.skipped
     expect report.set_aside.map(it => it.name) == expected.set_aside
+    expect report.carried_ids.map(id => report.skipped.first_where(it => it.chore_id == id)?.name)
+      == expected.carried.map(it => some(Text(it.title)))
   }
 
   reply = ann.send(Server.next_visit.show(home.id))

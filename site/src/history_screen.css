@@ -19,3 +19,4 @@ li {
 li span { display: flex }
 .were-skipped li { border: 1px dashed var(--muted-foreground); background: none; color: var(--foreground) }
 .were-set-aside li { background: var(--muted); color: var(--foreground) }
+.carried { flex: none; color: var(--primary-text); font-weight: 600 }

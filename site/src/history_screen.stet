@@ -47,7 +47,7 @@ view ReportCard(report: Report) {
     if not report.done.is_empty() { <Chips class="were-done" lines={report.done}/> }
     if not report.skipped.is_empty() {
       <h4 class="muted">"Skipped"</h4>
-      <Chips class="were-skipped" lines={report.skipped}/>
+      <Chips class="were-skipped" lines={report.skipped} carried_ids={report.carried_ids}/>
     }
     if not report.set_aside.is_empty() {
       <h4 class="muted">"Set aside"</h4>
@@ -61,7 +61,7 @@ view ReportCard(report: Report) {
   </article>
 }
 
-view Chips(lines: [ReportLine], ...ul) {
+view Chips(lines: [ReportLine], carried_ids: [Text] = [], ...ul) {
   <ul ...>
     for line in lines {
       <li class="room-{line.room.name}">
@@ -69,6 +69,7 @@ view Chips(lines: [ReportLine], ...ul) {
           <span role="img" aria-label="Pinned"><Icon name={icons.pin}/></span>
         }
         {line.name}
+        if carried_ids.has(line.chore_id) { <small class="carried">"Carried over"</small> }
       </li>
     }
   </ul>

@@ -68,9 +68,10 @@ const report_before_basics = """
   bhgyAURPdmVuwFx1REJhdGgYPABEQmF0aA==
   """
 
-test "a report from an earlier release is as it was, with nothing set aside" {
+test "a report from an earlier release is as it was, with nothing set aside or carried" {
   row = codec.from_base64(report_before_basics.replace("\n", "")) else never
   report = bytes.read_row<Report>(row) else panic("it can't be read")
   expect report.done.map(it => it.name) == ["Mop"] and report.note == "Hot."
   expect report.skipped.map(it => it.name) == ["Oven", "Bath"] and report.set_aside.is_empty()
+  expect report.skipped[0].was_pinned and report.carried_ids.is_empty()
 }

@@ -136,5 +136,5 @@ pub fn Home.finish(edit self, visit_id: Str, note: Note, next_id: Str, now: Mome
     if not work.done_ids.has(id) { @carry_over(id, work.day) }
   }
 
-  finished
+  Report { ..finished, carried_ids: @pins() }
 }

@@ -22,6 +22,7 @@ pub data Report {
   done: List<ReportLine>,
   skipped: List<ReportLine>,         // These were planned, and weren't done.
   set_aside: List<ReportLine> = [],  // These basics were left out on purpose, and weren't done.
+  carried_ids: List<Text> = [],      // The skipped pins that went over to the next visit.
   note: Note,
 }
 
