@@ -160,7 +160,9 @@ pub fn labels_follow_pins(before: Home?, after: Home?) -> Bool {
   visit = after?.visit else return true
   was = before?.visit else return visit.carried.is_empty()
   if was.id == visit.id {
-    return visit.carried == was.carried.filter(it => visit.pins.has(it.chore_id))
+    return visit.carried.all(it => was.carried.has(it)) and was.carried.all(it => {
+      not was.pins.has(it.chore_id) or visit.carried.has(it) == visit.pins.has(it.chore_id)
+    })
   }
 
   visit.carried.map(it => it.chore_id) == visit.pins

@@ -35,17 +35,18 @@ export mutation add(user: User, edit db: State, edit tx: Tx, zone: Text) -> Text
 
 // Gives the home its chores and visits, and returns the reports of those that are past.
 fn furnish(edit home: Home, now: Moment, visit_ids: [Text]) -> List<Report> {
+  proved require home.visit is none
+
   claim has_same_people(home, old home)
   claim if succeeds and rules.can_be_planned(old home) { rules.can_be_planned(home) }
   claim if succeeds {
-    rules.starts_as_booked(home)
-      and rules.pins_stay_locked(now, none, home)
-      and has_nothing_aside(home)
+    rules.starts_as_booked(home) and rules.pins_stay_locked(now, none, home) and is_fresh(home)
   }
 
   // This puts the next visit tomorrow.
   first_day = days_before(home.date_at(now), 7 * notes.size - 1)
   for common in CommonChore.all {
+    invariant home.visit is none
     invariant if rules.can_be_planned(old home) { rules.can_be_planned(home) }
 
     home.add_chore(common.name, details_of(common, first_day), now)
@@ -55,7 +56,7 @@ fn furnish(edit home: Home, now: Moment, visit_ids: [Text]) -> List<Report> {
   home.book(visit_ids[0], booking, first_day.start_of_day() - 24h)
   var reports = List<Report>()
   for i, note in notes {
-    invariant rules.starts_as_booked(home) and (i == 0 or has_nothing_aside(home))
+    invariant rules.starts_as_booked(home) and is_fresh(home) and home.pins().is_empty()
     invariant if rules.can_be_planned(old home) { rules.can_be_planned(home) }
 
     reports.push(play_visit(edit home, note, visit_ids[i + 1]))
@@ -85,13 +86,20 @@ fn details_of(common: CommonChore, day: Date) -> ChoreDetails {
 fn play_visit(edit home: Home, note: Note, next_id: Str) -> Report {
   claim has_same_people(home, old home)
   claim if succeeds and rules.can_be_planned(old home) { rules.can_be_planned(home) }
-  claim if succeeds { rules.starts_as_booked(home) and has_nothing_aside(home) }
+  claim if succeeds { rules.starts_as_booked(home) }
+  claim if succeeds and (old home).pins().is_empty() { is_fresh(home) and home.pins().is_empty() }
 
   visit = copy (home.visit else panic("the sample's visits repeat"))
   var planned = visit.chores_to_do(home.chores)
   _ = planned.pop()
   home.start(visit.id, none, visit.starts_at)
-  for done in planned { home.tick(visit.id, done.id, true) }
+  for done in planned {
+    invariant home.pins() == visit.pins
+    invariant if rules.can_be_planned(old home) { rules.can_be_planned(home) }
+    invariant has_same_people(home, old home)
+
+    home.tick(visit.id, done.id, true)
+  }
 
   home.finish(visit.id, note, next_id, visit.starts_at)
 }
@@ -100,6 +108,7 @@ spec fn has_same_people(home: Home, other: Home) -> Bool {
   home.cleaner_id == other.cleaner_id and identical(home.client_ids, other.client_ids)
 }
 
-spec fn has_nothing_aside(home: Home) -> Bool {
-  if home.visit is some(visit) { visit.aside_ids.is_empty() } else { true }
+spec fn is_fresh(home: Home) -> Bool {
+  visit = home.visit else return true
+  visit.aside_ids.is_empty() and visit.carried.is_empty() and visit.work is none
 }

@@ -135,6 +135,15 @@ export mutation finish(
       and saved.is_true_to(was.chores, visit, work)
   }
 
+  // The report marks just the pins that the next visit now has, and those are the skipped ones.
+  claim if succeeds {
+    (old db).saved_home(home_id)?.visit is some(ended)
+      and db.saved_home(home_id) is some(saved)
+      and saved.has_carried_over(ended)
+      and db.saved_report(home_id, visit_id) is some(written)
+      and written.carried_ids == (saved.visit?.pins else [])
+  }
+
   // A chore that was done doesn't stay overdue.
   claim if succeeds {
     (old db).saved_home(home_id) is some(was)

@@ -1,6 +1,7 @@
 // A home, and who belongs to it. All that's needed to plan a visit is in this one value, so the
 // rules that tie its parts together can be stated on its type.
 part home_basics
+part home_carry_over
 part home_chores
 part home_clients
 part home_fit

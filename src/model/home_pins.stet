@@ -110,17 +110,6 @@ pub fn Home.unpin(edit self, visit_id: Str, chore_id: Str, now: Moment) {
   @visit = visit
 }
 
-// Pins a skipped chore for the visit that Finish has just booked. That visit has all of the basics
-// back, so a pin that only fitted with one of them aside is left behind.
-fn Home.carry_over(edit self, chore_id: Str, skipped_on: Date) {
-  var visit = copy (@visit else return)
-  chore = @chores.first_where(it => it.id == chore_id) else panic("each pin is on a chore")
-  if visit.pins.has(chore_id) or @pin_refusal(visit, chore) is not none { return }
-  visit.pins.push(chore_id)
-  visit.carried.push(CarriedPin { chore_id, skipped_on })
-  @visit = visit
-}
-
 fn Home.visit_open_to_pins(self, id: Str, now: Moment) -> Visit {
   visit = @visit_with_id(id)
   if visit.has_started(now) {

@@ -110,6 +110,20 @@ pub fn Home.finish(edit self, visit_id: Str, note: Note, next_id: Str, now: Mome
     next.id != visit_id and next.aside_ids.is_empty() and next.work is none
   }
 
+  claim if succeeds {
+    old @visit is some(ended) and @has_carried_over(ended) and @has_labeled_pins(result.day)
+  }
+
+  claim if succeeds { @pins().size <= (old self).pins().size }
+  claim if succeeds { result.carried_ids == (@visit?.pins else []) }
+
+  // The mark is drawn on a skipped line, so each carried pin needs one.
+  claim if succeeds and rules.can_be_planned(old self) {
+    every id in result.carried_ids { result.skipped.any(it => it.chore_id == id) }
+  }
+
+  // No pin keeps a visit from being finished.
+  claim succeeds == (old @visit is some(ended) and ended.id == visit_id and ended.work is not none)
   claim if succeeds and @visit is some(next) { next.booking.day > result.day }
   claim if succeeds { rules.starts_as_booked(self) }
   claim if succeeds and rules.can_be_planned(old self) { rules.can_be_planned(self) }
@@ -118,6 +132,13 @@ pub fn Home.finish(edit self, visit_id: Str, note: Note, next_id: Str, now: Mome
   visit = @visit_with_id(visit_id)
   work = work_of(visit)
   finished = Report(@chores, visit, work, note)
+  proof if rules.can_be_planned(self) { pins_are_honored(self, visit) }
+  prove if rules.can_be_planned(self) {
+    every pin in visit.pins {
+      visit.is_ticked(pin) or finished.skipped.any(it => it.chore_id == pin)
+    }
+  }
+
   @latest_visit_days.insert(0, work.day)
   @latest_visit_days.truncate(max_visits_a_day)
   @chores = @chores.map(it => if work.done_ids.has(it.id) { it.done_on(work.day) } else { it })
@@ -132,9 +153,6 @@ pub fn Home.finish(edit self, visit_id: Str, note: Note, next_id: Str, now: Mome
   prove @all_basic_minutes() == (old self).all_basic_minutes()
   prove if rules.basics_fit(old self) { rules.basics_fit(self) }
   proof new_visit_fits(self)
-  for id in visit.pins {
-    if not work.done_ids.has(id) { @carry_over(id, work.day) }
-  }
-
+  @carry_over(visit, work.day)
   Report { ..finished, carried_ids: @pins() }
 }

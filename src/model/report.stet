@@ -32,6 +32,9 @@ pub Report is Json
 pub fn Report.new(chores: [Chore], visit: Visit, work: Work, note: Note) -> Report {
   claim result.is_true_to(chores, visit, work) and result.visit_id == visit.id
   claim every missed in result.skipped { plan.includes(work.plan.chores, missed.chore_id) }
+  claim every chore in work.plan.remaining(chores) {
+    work.done_ids.has(chore.id) or result.skipped.any(it => it.chore_id == chore.id)
+  }
 
   queue = most_overdue_first(chores.map(it => work.plan.version_of(it)))
   planned = work.plan.remaining(chores)
