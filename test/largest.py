@@ -79,6 +79,29 @@ def work_largest_visit(home_id, booked):
     assert [line["chore_id"] for line in report["skipped"]] == chore_ids[1:]
 
 
+def carry_most_pins():
+    home_id = call("homes/add", details={"name": "Grange"})
+    for number in range(120):
+        details = {"name": f"{number:060}", "minutes": 7, "every_days": 7}
+        call("chores/add", home_id=home_id, details=details)
+    booking = {"day": "9999-01-01", "time": "08:00", "minutes": 720}
+    call("visits/book", home_id=home_id, booking=booking)
+    for _ in range(3):
+        visit = call("next_visit/show", home_id=home_id)
+        ids = {"home_id": home_id, "visit_id": visit["id"]}
+        last = visit["left_out"][-1]
+        timed("pins/pin", chore_id=last["chore"]["id"], seen=last["pushes_out"], **ids)
+
+    timed("visits/start", **ids)
+    timed("visits/finish", seen=[], note="", **ids)
+    report = timed("history/list", home_id=home_id)["reports"][0]
+    visit = timed("next_visit/show", home_id=home_id)
+    carried = [item for item in visit["planned"] if item.get("skipped_on") == report["day"]]
+    assert [item["chore"]["details"]["name"] for item in carried] == [f"{n:060}" for n in (117, 118, 119)]
+    assert report["carried_ids"] == [item["chore"]["id"] for item in reversed(carried)]
+    timed("pins/unpin", home_id=home_id, visit_id=visit["id"], chore_id=report["carried_ids"][0])
+
+
 def set_aside_most_basics():
     home_id = call("homes/add", details={"name": "Lodge"})
     for number in range(120):
@@ -103,7 +126,7 @@ def set_aside_most_basics():
 
 
 def list_most_homes():
-    for _ in range(98):
+    for _ in range(97):
         call("sample/add", zone="Europe/London")
     assert len(timed("overview/list")) == 100
 
@@ -114,6 +137,7 @@ with open("server.log", "w") as log:
     try:
         join()
         work_largest_visit(*plan_largest_visit())
+        carry_most_pins()
         set_aside_most_basics()
         list_most_homes()
     finally:
