@@ -150,7 +150,7 @@ pub fn pins_stay_locked(now: Moment, before: Home?, after: Home?) -> Bool {
     or (before is none and not visit.has_started(now))
 }
 
-pub fn is_skipped_pin(ended: Visit, chore_id: Str) -> Bool {
+fn is_skipped_pin(ended: Visit, chore_id: Str) -> Bool {
   ended.work is some(work) and ended.pins.has(chore_id) and not work.done_ids.has(chore_id)
 }
 
