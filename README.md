@@ -1,6 +1,6 @@
 # Three Hours of Cleaning
 
-A portal for house cleaners and their clients. A cleaner lists each home's chores and books a visit, and the app fills the time with the basics, which are done at every visit, and then the chores that are most overdue. Clients pin up to three, and see beforehand what each pin would push out. They can also set a basic aside for one visit. Pressing Start fixes the plan. The cleaner ticks what was done, and everyone in the home sees what was skipped and what has been waiting longest.
+A portal for house cleaners and their clients. A cleaner lists each home's chores and books a visit, and the app fills the time with the basics, which are done at every visit, and then the chores that are most overdue. Clients pin up to three, and see beforehand what each pin would push out. They can also set a basic aside for one visit. Pressing Start fixes the plan. The cleaner ticks what was done, and everyone in the home sees what was skipped and what has been waiting longest. A skipped pin carries over to the next visit, if it fits there.
 
 ## Starting it
 
@@ -31,10 +31,16 @@ The numbers are those of the rules in [NOTES.md](NOTES.md).
 **Proved of pins (3, 4, 5):**
 - No mutation makes the pins too long for their visit, or leaves one on a chore that has gone. Moving or shortening a visit, or editing or removing a chore, never drops a pin to make room. That the homes which a new release starts with have pins that fit is checked as it starts. That a new chore's id is unused is checked on every call.
 - Until its visit starts, a home takes any pin on one of its chores that isn't a basic, fits beside the basics and isn't a fourth. That the page's request gets through to it is only tested.
-- A new pin is only saved if the chores that leave the visit are just those that the request named.
+- A request to pin a chore is only saved if the chores that leave the visit are just those that it named.
 - In each plan up to the one that Start fixes, a chore that would be planned if there were no pins is either still planned, or sent beside a pin that pushed it out. No chore is beside two pins, and no pin is blamed for one that's planned.
-- No mutation changes a visit's pins once its start time has come, or once the cleaner has pressed Start. A new visit has none, apart from one in a new home, such as the sample. The cleaner can still cancel a visit, or reopen its pins by postponing it, changing the zone or undoing an early start.
+- No mutation changes a visit's pins once its start time has come, or once the cleaner has pressed Start. A new visit has only pins that the visit it replaces skipped, apart from one in a new home, such as the sample. It may have those even if its time has already come. The cleaner can still cancel a visit, or reopen its pins by postponing it, changing the zone or undoing an early start.
 - The start time is worked out again whenever the booked day, the time or the home's zone changes. Turning those three into a moment is only tested. If a later release has new rules for a zone, a visit that's already booked keeps its old moment until the booking or the home's details are saved again.
+
+**Proved of skipped pins (17, 18):**
+- Finish only pins chores that were pinned for the visit it ends and weren't ticked, and keeps them in the order they were pinned. If it books a visit, it only leaves a skipped pin behind if there's no room for it beside the basics and the pins that were carried. That the earlier pin wins, where two don't both fit, is only tested.
+- The report that Finish saves names as carried over just the pins that the next visit then has, or none if none was booked. Each of them is among its skipped chores. No pin makes Finish refuse.
+- Each carried pin is saved with the date of that report. No mutation changes that label, removes it while the pin stays, keeps it once the pin has gone, or gives one to any other pin.
+- That the screens show the labels and marks on the right chores is only tested. So is that older homes and reports open with none.
 
 **Proved of basics (3, 13 to 16):**
 - Until Start, a basic is in the plan unless it's set aside, and one that's aside never is. So no pin pushes one out.
@@ -42,7 +48,8 @@ The numbers are those of the rules in [NOTES.md](NOTES.md).
 - A basic is only set aside or put back by the home's cleaner or a client, while the pins are open, in a change that does nothing else. The two calls for that change just the chore that they name. Otherwise a chore only stops being aside if it has ceased to be a basic, and a new visit has nothing aside.
 - From Start, what's aside doesn't change, short of undoing the start or ending the visit.
 - Only the cleaner marks or unmarks a chore, one at a time, in a change that leaves the pins and the booking alone and sets nothing aside.
-- That a basic which fits can be put back, which rows are labeled as basics, and the figures and advice in a refusal are only tested. So is that older homes open with no basics, and with their plans and reports as they were.
+- A pin's refusal for lack of room is set to advise setting a basic aside just if the chore could be pinned with all of them aside.
+- That a basic which fits can be put back, which rows are labeled as basics, and a refusal's words, figures and other advice are only tested. So is that older homes open with no basics, and with their plans and reports as they were.
 
 **Proved of skipped chores (6):**
 - Finishing or canceling a visit leaves each chore that wasn't ticked just as it was, and no chore gets ahead of it, ties included.
@@ -71,7 +78,7 @@ The numbers are those of the rules in [NOTES.md](NOTES.md).
 
 | Where | What |
 |-|-|
-| src/model/ | Homes, chores and visits as plain values. Start with plan.stet, and its spec in plan_spec.stet. fixed_plan.stet is what Start saves, and home_fit.stet says what has to fit |
+| src/model/ | Homes, chores and visits as plain values. Start with plan.stet, and its spec in plan_spec.stet. fixed_plan.stet is what Start saves, home_fit.stet says what has to fit, and home_carry_over.stet which pins go on to the next visit |
 | src/state.stet, src/rules.stet | What's saved, and the rules for every change |
 | src/access.stet | Who may see and do what |
 | src/privacy.stet | The proofs that replies give nothing away |
