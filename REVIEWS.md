@@ -30,3 +30,31 @@ Vacuum, Oven and Windows are the chores in TICKET.md.
 - In Chromium: double clicks, a device in another zone, sorting and searching, and 120 chores with the longest names on a phone.
 
 A scene that leaves a tab open through one `wait(25h)` floods the server with requests. The same 25 hours in waits of ten minutes doesn't, so I put that down to the scene's jumping clock.
+
+## January 8, 2027, again, at c0751a5
+
+I looked where the review above didn't: touch and keyboard, accounts and mail, putting it online, upgrades and damaged data. I found four small bugs. None loses data, or shows anyone what isn't theirs. The code hasn't changed since that review, so its two bugs still stand.
+
+### Bugs
+
+1. **On a phone, the time bar crosses out a chore that's planned.** Press "Try a sample home" on a touch screen, tap Pin beside "Clean the oven", and then tap Unpin. "Wash the windows" is back in the plan, so the bar should draw it as it did before. It's faded and struck through, as if it had been pushed out, and still is 20 seconds later. It also reaches the next visit: pin the oven, start, tick the oven and finish, and next week's bar has the windows struck through. Pin and Unpin by keyboard do it too, but not by mouse. The list under the bar is right, and a reload clears it.
+2. **`SMTP=log` doesn't print mail where README.md offers it.** "Putting it online" says "To print mail instead, set SMTP=log", so someone should be able to join with a code from the log. Set it with `HOSTS=app.example.com`, `STET_BEHIND_PROXY=https`, MAIL_FROM and SITE_URL, and try to join. That's refused with "This site can't send email yet", and the log says that the setting is only for development. It's the same on a local network, with HOSTS set and `STET_BEHIND_PROXY=none`. The refusal looks sensible, but README.md promises otherwise.
+3. **A cleaner's name with a long word runs off a client's phone,** as an address does above. Join as `maria.fernandez.rodriguez.cleaning@gmail.com` in the Name field, and open one of her homes as a client, 360 pixels wide. "Cleaned by" should wrap the name, as "Who can see it" does. It's cut off, and makes each of the home's screens 390 pixels wide, and the list of homes 373.
+4. **A home's bare address is an empty screen.** Take `/visit` off the address, leaving `/homes/ID`. It should show the next visit, or say that there's nothing there. It shows the tabs with nothing under them, under the title "Next visit". No link in the app leads there, and I had to change the address by hand.
+
+### For the owner to decide
+
+- **Correcting a zone can block edits to a chore for the rest of the day.** Finish a visit in a home that's in Pacific/Auckland, while it's still the day before in UTC, and then change the home to UTC. Renaming a chore that was ticked is refused with "That day hasn't come yet", though its "Last done" wasn't touched.
+- **A keyboard user loses their place.** After Pin, Unpin, Set aside or Put back moves a chore to the other list, the next Tab starts again from the top of the visit, at "Start visit".
+
+### What I tried
+
+- Joining and resetting through a mail relay of my own, with addresses that it refused, put off or stalled on among good ones. Also an address that's taken, odd case and spaces, a wrong code, an earlier code, and a reset link after a change of password.
+- A session that ends under the Finish dialog, and one that reaches its 30 days under a tick. The note was kept, and the tick was refused with a message. Also Back after signing out, signing out with unsaved details, and posts from another site's page.
+- An invitation from end to end over plain http, as on a local network.
+- In Chromium: double taps and clicks, quick ticks on a slow network, ten tabs at once, and Finish on two devices. Also six browser languages, a dark screen 320 pixels wide, the room filter, the last of 120 rows, odd numbers and half-typed dates.
+- An upgrade from c2029e9 with a Finish dialog open across it, and going back, which was refused with the data intact. Also data from just before 01695d2, with a visit under way.
+- Each data file cut short, changed by a bit or removed, and two servers on one folder. Each time the home was intact, or the server refused to start, except that a journal cut in half started without its later changes, and said so in the log.
+- 100 homes of 120 chores each. Their list took 52 ms, and another user's pins weren't slowed. Also three pages of past visits, while another was finished.
+
+I couldn't try `stet deploy docker` or its backup script, since this machine lacks Stet's extra tools. For the same reason `stet release --verify` built the release, but didn't verify it.
