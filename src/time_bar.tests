@@ -1,9 +1,11 @@
 // What the time bar crosses out.
 import test_tabs { BrowserTab, css, open_blank_tab }
-import server/scenarios
+import server/scenarios { wait }
 import ./account { sign_in_by_form }
 import ./main { play }
+import ./model/chore { march }
 import ./scene { TestHome, elm_road }
+import ./visits
 
 with scenarios
 
@@ -49,3 +51,93 @@ test "a chore is only crossed out while the focus or the mouse is on its rival" 
     expect crossed_out(tab).is_empty()
   })
 }
+
+// Pinning Oven and Beds leaves no room for Bath, whose button is then disabled.
+table Job | title: Str {
+  oven    | "Oven"
+  beds    | "Beds"
+  bath    | "Bath"
+  vacuum  | "Vacuum"
+}
+
+type Step =
+  | point(Job)
+  | point_away
+  | press_by_pointer(Job)
+  | focus(Job)
+  | focus_away
+  | press_by_key(Job)
+  | press_elsewhere(Job)
+  | start_and_undo
+  | start_and_finish
+
+test "whatever anyone does, the bar crosses out just the cost of a chore that someone is on" (
+  has_mouse: Bool,
+  steps: [Step; 24],
+) with test_tabs {
+  set_time_limit(5m)
+  check_steps(has_mouse, steps)
+}
+
+fn check_steps(has_mouse: Bool, steps: [Step]) {
+  play(() => {
+    home = elm_road().with_basics().booked()
+    tab = if has_mouse { home.open(home.cleaner, "visit") } else { open_on_touch_screen(home) }
+    for step in steps {
+      take_step(home, tab, has_mouse, step)
+
+      // The browser says where they are. It leaves `:hover` on whatever a finger last touched.
+      pointed = if has_mouse { tab.texts(css(".left-out li:hover b")) } else { [] }
+      under = pointed + tab.texts(css(".left-out li:has(:focus:enabled) b"))
+      costs = home.visit().left_out
+        .filter(it => under.has(it.chore.details.name))
+        .map(it => it.pushes_out)
+      expect if under.is_empty() {
+        crossed_out(tab).is_empty()
+      } else {
+        costs.has(crossed_out(tab))
+      }
+    }
+  })
+}
+
+fn take_step(home: TestHome, tab: BrowserTab, has_mouse: Bool, step: Step) {
+  match step {
+    :point(job) => point(tab, has_mouse, css(".rows b", text: job.title))
+    :point_away => point(tab, has_mouse, css("h1"))
+    :focus_away => tab.focus("All homes")
+    :press_by_pointer(job) | :focus(job) | :press_by_key(job) if tab.is_disabled(button(job)) => {}
+    :press_by_pointer(job) => if has_mouse { tab.click(button(job)) } else { tab.tap(button(job)) }
+    :focus(job) => tab.focus(button(job))
+    :press_by_key(job) => tab.press_in(button(job), "enter")
+    :press_elsewhere(job) => {
+      call = match tab.texts(button(job))[0] {
+        "Pin" => home.pin(job.title)
+        "Unpin" => home.unpin(job.title)
+        "Set aside" => home.set_aside(job.title)
+        else => home.put_back(job.title)
+      }
+
+      _ = home.cleaner.post_call(call)
+    }
+    :start_and_undo => {
+      home.start_and_tick([])
+      wait(1s)
+      home.cleaner.send(Server.visits.undo_start(home.id, home.visit().id))
+    }
+    // A home can only have five visits in a day.
+    :start_and_finish if home.visit().booking.day == march(29) => {}
+    :start_and_finish => {
+      home.start_and_tick([])
+      home.cleaner.send(home.finish())
+    }
+  }
+
+  wait(1s)
+}
+
+fn point(tab: BrowserTab, has_mouse: Bool, target: Str) {
+  if has_mouse { tab.hover(target) } else { tab.tap(target) }
+}
+
+fn button(job: Job) -> Text { css(`.rows button[aria-label$="` + job.title + `"]`) }
