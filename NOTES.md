@@ -54,6 +54,10 @@ A basic is a chore that's marked "Every visit".
 17. Finish only pins chores that were pinned for the visit it ends, and weren't ticked.
 18. A report marks a chore "Carried over" exactly when finishing that visit pinned it for the next.
 
+### What the screens say
+
+19. The time bar crosses out nothing unless someone is on a left-out chore whose pin would push it out.
+
 ## Other rules that a user would notice
 
 - Nobody is in charge. Anyone can join, and whoever adds a home is its cleaner.
@@ -78,7 +82,7 @@ A basic is a chore that's marked "Every visit".
 - Finishing a repeating visit books the series' first day after both the booked day and the day that the visit counts for, on its usual weekday. Days that have passed by then are left out.
 - After the booked day, Start asks whether the visit was done on that day or is being done today. Either way its pins stay, locked. Only undoing the start changes the answer.
 - Ticked chores and the report are dated the day of the start, or the booked day if the cleaner chose that, however late Finish comes. A chore that was last done after that day keeps its date, and one that has no "Last done" and was added after that day is dated the day it was added. Chores outside the plan can be ticked too.
-- The time bar shows a chore's name where that fits, or else its room's icon if that does.
+- The time bar shows a chore's name where that fits, or else its room's icon if that does. If the pointer and the focus are on different left-out chores, it crosses out for the one that was reached last.
 - Nothing moves or finishes by itself. Once a visit's day has passed (if it's under way, the day that it counts for), its screen and its card say "not finished yet", and the screen tells clients when pinning opens again.
 - Start fixes the plan's chores, their order, their minutes and days overdue, and what each pin pushed out, on every screen and in the report. A new name or room shows at once, and other edits to a planned chore count from the next visit.
 - Start also fixes which chores are basics and which are set aside. Marking or unmarking counts from the next visit, or from undoing the start, so a basic that's unmarked and marked again in between is still aside.

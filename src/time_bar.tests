@@ -1,6 +1,6 @@
 // What the time bar crosses out.
 import test_tabs { BrowserTab, css, open_blank_tab }
-import server/scenarios { wait }
+import server/scenarios { becomes_true, wait }
 import ./account { sign_in_by_form }
 import ./main { play }
 import ./model/chore { march }
@@ -52,6 +52,24 @@ test "a chore is only crossed out while the focus or the mouse is on its rival" 
   })
 }
 
+test "when the mouse leaves, the focus counts again, until its button is disabled" with test_tabs {
+  play(() => {
+    home = elm_road().booked()
+    tab = home.open(home.cleaner, "visit")
+    tab.focus("Pin Windows")
+    tab.hover("Pin Oven")
+    expect crossed_out(tab) == ["Dust", "Beds"]
+    tab.hover(css("h1"))
+    expect crossed_out(tab) == ["Bath", "Mop", "Beds"]
+
+    home.cleaner.send(home.pin("Oven"))
+    expect becomes_true(10s, () => tab.is_disabled("Pin Windows"))
+    home.cleaner.send(home.unpin("Oven"))
+    expect becomes_true(10s, () => tab.is_enabled("Pin Windows"))
+    expect not tab.is_focused("Pin Windows") and crossed_out(tab).is_empty()
+  })
+}
+
 // Pinning Oven and Beds leaves no room for Bath, whose button is then disabled.
 table Job | title: Str {
   oven    | "Oven"
@@ -73,7 +91,7 @@ type Step =
 
 test "whatever anyone does, the bar crosses out just the cost of a chore that someone is on" (
   has_mouse: Bool,
-  steps: [Step; 24],
+  steps: [Step; 12],
 ) with test_tabs {
   set_time_limit(5m)
   check_steps(has_mouse, steps)

@@ -3,10 +3,10 @@ import icons { Icon }
 import ../../share/pin_limits { PinRefusal, max_pins }
 import ../../src/homes { HomeSummary }
 import ../../src/next_visit { NextVisit }
+import ./considering { considering }
 import ./pin_row { PinRow }
 
-// `considered` is the id of the left-out chore that has the pointer or the focus.
-pub view Suggestion(home: HomeSummary, visit: NextVisit, edit considered: Text?) {
+pub view Suggestion(home: HomeSummary, visit: NextVisit, considered: considering) {
   live pin_count = visit.planned.count(it => it.is_pinned)
 
   <div class="halves">
@@ -55,10 +55,11 @@ pub view Suggestion(home: HomeSummary, visit: NextVisit, edit considered: Text?)
             home_id={home.id}
             visit={visit}
             item={item}
-            on.pointerenter={@considered = item.chore.id}
-            on.focusin={@considered = item.chore.id}
-            on.pointerleave={@considered = none}
-            on.focusout={@considered = none}
+            data-left-out={item.chore.id}
+            on.pointerenter={considered.enter(:pointer, item.chore.id)}
+            on.focusin={considered.enter(:focus, item.chore.id)}
+            on.pointerleave={considered.leave(:pointer)}
+            on.focusout={considered.leave(:focus)}
           />
         }
       </ol>
