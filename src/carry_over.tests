@@ -1,7 +1,7 @@
 // Keeping a skipped pin for the next visit.
 import calls { Seen }
 import tasks
-import test_tabs { css }
+import test_tabs { BrowserTab, css }
 import server/scenarios { kill, wait }
 import ./history
 import ./main { play }
@@ -117,14 +117,45 @@ test "a pin carries each time that it's skipped, until it's ticked" {
   })
 }
 
+// What the Finish dialog says of the pins that won't carry over.
+fn warnings(tab: BrowserTab) -> List<Text> { tab.texts(css("dialog p", showing: "carry over")) }
+
+test "Finish names the skipped pins that won't carry over, and the report marks every one"
+    with test_tabs {
+  is_bath_done = each(false, true)
+  play(() => {
+    home = elm_road().with_basics().booked()
+    home.cleaner.send(home.set_aside("Vacuum"))
+    for name in ["Bath", "Oven", "Beds"] { home.cleaner.send(home.pin(name)) }
+    tab = home.open(home.cleaner, "visit")
+    tab.click("Start visit")
+    if is_bath_done { tab.click("Bath") }
+    tab.click("Finish visit")
+    expect warnings(tab) == if is_bath_done { [] } else { ["Won't carry over: “Beds”."] }
+
+    for target in ["Finish", "Past visits"] { tab.click(target) }
+    skipped = tab.texts(css(".were-skipped li"))
+    if is_bath_done {
+      expect skipped == ["Beds Carried over", "Oven Carried over", "Toilet"]
+      expect tab.texts(css(".were-done li")) == ["Bath"] and home.pinned() == ["Beds", "Oven"]
+    } else {
+      expect skipped
+        == ["Bath Carried over", "Beds Not carried over", "Oven Carried over", "Toilet"]
+      expect home.visit().booking.day == march(8) and home.pinned() == ["Bath", "Oven"]
+    }
+  })
+}
+
 test "a visit that doesn't repeat carries nothing to one that's booked by hand" with test_tabs {
   play(() => {
     home = elm_road().with_basics().booked()
     home.rebook(Booking { ..on_day(1), repeat: :once })
     home.cleaner.send(home.pin("Oven"))
-    do_visit(home, [])
-    tab = home.open(home.cleaner, "history")
-    expect tab.texts(css(".were-skipped li:has([aria-label=Pinned])")) == ["Oven"]
+    tab = home.open(home.cleaner, "visit")
+    for target in ["Start visit", "Finish visit"] { tab.click(target) }
+    expect warnings(tab) == ["Won't carry over: “Oven”."]
+    for target in ["Finish", "Past visits"] { tab.click(target) }
+    expect tab.texts(css(".were-skipped li:has([aria-label=Pinned])")) == ["Oven Not carried over"]
     expect not tab.is_visible("Carried over")
     home.cleaner.send(Server.visits.book(home.id, on_day(8)))
     expect home.pinned().is_empty()
