@@ -3,6 +3,7 @@ import calls { Seen }
 import tasks
 import test_tabs { BrowserTab, css }
 import server/scenarios { kill, wait }
+import ../share/repeats { Repeat }
 import ./history
 import ./main { play }
 import ./model/chore { march }
@@ -143,6 +144,42 @@ test "Finish names the skipped pins that won't carry over, and the report marks 
         == ["Bath Carried over", "Beds Not carried over", "Oven Carried over", "Toilet"]
       expect home.visit().booking.day == march(8) and home.pinned() == ["Bath", "Oven"]
     }
+  })
+}
+
+type Job = Int where 0 <= it < 6
+
+const jobs = ["Windows", "Bath", "Oven", "Mop", "Beds", "Dust"]
+
+test "whatever is pinned and ticked, the dialog and the report say what the next visit really gets" (
+  wanted: [Job; 4],
+  ticked: [Job; 2],
+  is_vacuum_aside: Bool,
+  repeat: Repeat,
+) with test_tabs {
+  set_time_limit(2m)
+  play(() => {
+    home = elm_road().with_basics().booked()
+    home.rebook(Booking { ..on_day(1), repeat })
+    if is_vacuum_aside { home.cleaner.send(home.set_aside("Vacuum")) }
+    for job in wanted { _ = home.cleaner.post_call(home.pin(jobs[job])) }
+    home.start_and_tick(ticked.map(job => jobs[job]))
+    asked_for = home.pinned()
+    skipped = home.visit().planned.filter(it => not it.is_done).map(it => it.chore.details.name)
+    tab = home.open(home.cleaner, "visit")
+    tab.click("Finish visit")
+    said = warnings(tab).join("")
+    for target in ["Finish", "Past visits"] { tab.click(target) }
+
+    kept = if repeat is :once { [] } else { home.pinned() }
+    lost = skipped.filter(name => asked_for.has(name) and not kept.has(name))
+    expect said.is_empty() == lost.is_empty()
+    expect jobs.all(name => said.contains("“{name}”") == lost.has(name))
+    expect tab.texts(css(".were-skipped li")) == skipped.map(name => match name {
+      _ if kept.has(name) => Text("{name} Carried over")
+      _ if lost.has(name) => "{name} Not carried over"
+      else => name
+    })
   })
 }
 
