@@ -2,8 +2,7 @@
 
 ## Open questions
 
-- What should become of a skipped pin that only fitted because a basic was set aside? The next visit has its basics back, so carrying every pin would break rule 3, and keeping the basic aside would break 13 and 14. For now the skipped pins are taken in the order they were pinned, and one that doesn't fit beside the basics and those already carried is left behind. The report shows it as a skipped pin, without "Carried over".
-- Should pins carry over to a visit whose time has already come, as when last week's is only finished during this week's? They do, and arrive locked, so nobody can remove them unless the cleaner postpones the visit. I don't count the pins that a visit is booked with as a change under rule 5.
+None.
 
 ## Rules that always hold
 
@@ -25,7 +24,7 @@
 2. Until Start is pressed, pinned chores come first, then the basics in the order they were added, and then the others, most overdue first. A chore is only left out if it's set aside, or doesn't fit in the time that's left.
 3. Two things each fit in a booked visit, even one that's under way: the pins with the basics that aren't set aside, and all of the basics. A change that would break either is refused.
 4. Every chore that the pins push out is shown beside the pin that pushed it out.
-5. Nobody can change the pins once the visit has started.
+5. Nobody can change the pins once the visit has started. Pins still carry over to a visit whose time has already come, and arrive locked.
 6. A skipped chore keeps its place among the overdue.
 
 ### Homes
@@ -52,7 +51,7 @@ A basic is a chore that's marked "Every visit".
 ### Skipped pins
 
 17. Finish only pins chores that were pinned for the visit it ends, and weren't ticked.
-18. A report marks a chore "Carried over" exactly when finishing that visit pinned it for the next.
+18. A report marks a chore "Carried over" exactly when finishing that visit pinned it for the next. It marks every other skipped pin "Not carried over", however old the report is, and no other chore has either mark.
 
 ### What the screens say
 
@@ -71,7 +70,8 @@ A basic is a chore that's marked "Every visit".
 - A refusal for lack of time gives the minutes that the visit would need. It only advises unpinning or setting a basic aside while the pins are open. With no visit booked, the basics have no limit.
 - A chore that's too long to pin only says "Setting a basic aside makes room" if it could be pinned with every basic set aside, so never while all three pins are in use. It gives the time that's left either way.
 - A visit has three pins, shared by everyone in the home.
-- When Finish books the next visit, the pins that weren't ticked go over to it in the order they were pinned, each if it fits. There they're ordinary pins, and the report still lists them as skipped. A visit that's booked by hand starts with none.
+- When Finish books the next visit, the pins that weren't ticked go over to it in the order they were pinned, each if it fits beside all of the basics and those already carried. So the earlier pin wins, and one that doesn't fit is left behind. Those that go over are ordinary pins there, and the report still lists them as skipped. A visit that's booked by hand starts with none.
+- The Finish dialog names the skipped pins that won't carry over, in the checklist's order. That's all of them if no visit follows.
 - A carried pin is labeled with the date of the report that last skipped it, as in "Skipped on Mar 1", on the checklist too. Moving the visit keeps the label. Unpinning ends it, even if the chore is pinned again, and leaves the report as it is.
 - A visit starts, and its pins lock, at its booked time, or when the cleaner presses Start if that's earlier. Until Start is pressed, the cleaner may reopen the pins by postponing the visit, or by changing to a zone where its time hasn't come. Undoing an early start reopens them too.
 - A pin answers for what it pushed out given the pins before it, for as long as those chores stay out.

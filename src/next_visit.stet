@@ -5,7 +5,7 @@ import ../share/pin_limits { PinRefusal }
 import ./access
 import ./chores { ListedChore, listed }
 import ./model/chore { Chore, most_overdue_first }
-import ./model/home { Home, plan_fits }
+import ./model/home { Home, pins_to_carry, plan_fits }
 import ./model/plan
 import ./model/visit { Booking, Visit, are_names_of }
 import ./rules
@@ -30,6 +30,7 @@ pub data NextVisit {
   has_started: Bool,  // Either its time has come, or it's under way.
   is_under_way: Bool,
   done_ids: List<Text>,
+  ids_to_carry: List<Text>,  // The pins that the next visit would get, if this one ended now.
   planned: List<VisitChore>,
   left_out: List<VisitChore>,
 }
@@ -63,14 +64,16 @@ fn describe_visit(home: Home, visit: Visit, now: Moment) -> NextVisit {
   rows = planned.map(it => describe(it, home, visit, queue))
   prove rows.sum(it => it.chore.details.minutes) == plan.total_minutes(planned)
   left_out = plan.without(most_overdue_first(home.chores), planned)
+  today = home.date_at(now)
   NextVisit {
     id: visit.id,
     booking: visit.booking,
-    today: home.date_at(now),
+    today,
     counts_for: visit.counts_for(),
     has_started: visit.has_started(now),
     is_under_way: visit.work is not none,
     done_ids: visit.done_ids(),
+    ids_to_carry: pins_to_carry(home.chores, visit, today),
     planned: rows,
     left_out: left_out.map(it => describe(it, home, visit, queue)),
   }

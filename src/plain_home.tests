@@ -501,6 +501,13 @@ fn check_screens(home: TestHome, ann: TestClient, model: PlainHome) {
     == checklist.map(it => (it.chore.job.title, it.chore.minutes))
   expect glance.pinned == titles(planned[..visit.pins.size])
 
+  if after_finish(model) is some(finished) {
+    expect shown.ids_to_carry
+        .map(id => shown.planned.first_where(it => it.chore.id == id))
+        .map(row => row?.chore.details.name)
+      == (finished.visit?.pins else []).map(it => some(it.title))
+  }
+
   chores_shown = checklist.map(it => it.chore) + line.filter(it => not planned.has(it.job))
   rows = shown.planned + shown.left_out
   expect rows.map(it => (it.chore.details.name, it.chore.details.minutes, it.chore.days_overdue))

@@ -14,6 +14,9 @@ pub view FinishDialog(home_id: Text, visit: NextVisit, on.close) {
   var note = Draft<Note>.blank()
   live decision = calls.deciding_on(visit.done_ids)
   live skipped = visit.planned.filter(it => not it.is_done).map(it => Text(it.chore.details.name))
+  live left_behind = visit.planned
+    .filter(it => it.is_pinned and not it.is_done and not visit.ids_to_carry.has(it.chore.id))
+    .map(it => Text(it.chore.details.name))
   live set_aside = visit.left_out
     .filter(it => it.is_set_aside and not it.is_done)
     .map(it => Text(it.chore.details.name))
@@ -31,6 +34,7 @@ pub view FinishDialog(home_id: Text, visit: NextVisit, on.close) {
       if not @skipped.is_empty() {
         <p>"Skipped: {quoted_list(@skipped)}. A skipped chore keeps its place in line."</p>
       }
+      if not @left_behind.is_empty() { <p>"Won't carry over: {quoted_list(@left_behind)}."</p> }
       if not @set_aside.is_empty() { <p>"Set aside: {quoted_list(@set_aside)}."</p> }
       <label>
         "A note for the client, if you like"

@@ -19,4 +19,6 @@ li {
 li span { display: flex }
 .were-skipped li { border: 1px dashed var(--muted-foreground); background: none; color: var(--foreground) }
 .were-set-aside li { background: var(--muted); color: var(--foreground) }
-.carried { flex: none; color: var(--primary-text); font-weight: 600 }
+.carried, .left-behind { flex: none; font-weight: 600 }
+.carried { color: var(--primary-text) }
+.left-behind { color: light-dark(#8a5200, #f0bd6b) }

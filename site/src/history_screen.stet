@@ -61,7 +61,8 @@ view ReportCard(report: Report) {
   </article>
 }
 
-view Chips(lines: [ReportLine], carried_ids: [Text] = [], ...ul) {
+// The skipped lines come with `carried_ids`, and each pin among them says what became of it.
+view Chips(lines: [ReportLine], carried_ids: [Text]? = none, ...ul) {
   <ul ...>
     for line in lines {
       <li class="room-{line.room.name}">
@@ -69,7 +70,13 @@ view Chips(lines: [ReportLine], carried_ids: [Text] = [], ...ul) {
           <span role="img" aria-label="Pinned"><Icon name={icons.pin}/></span>
         }
         {line.name}
-        if carried_ids.has(line.chore_id) { <small class="carried">"Carried over"</small> }
+        if line.was_pinned and carried_ids is some(ids) {
+          if ids.has(line.chore_id) {
+            <small class="carried">"Carried over"</small>
+          } else {
+            <small class="left-behind">"Not carried over"</small>
+          }
+        }
       </li>
     }
   </ul>

@@ -139,20 +139,16 @@ pub fn Home.finish(edit self, visit_id: Str, note: Note, next_id: Str, now: Mome
     }
   }
 
+  today = @date_at(now)
+  pins = pins_to_carry(@chores, visit, today)
   @latest_visit_days.insert(0, work.day)
   @latest_visit_days.truncate(max_visits_a_day)
   @chores = @chores.map(it => if work.done_ids.has(it.id) { it.done_on(work.day) } else { it })
   prove every i in 0..@chores.size { @chores[i].id == (old @chores)[i].id }
-  @visit = visit.booking.next(work.day, @date_at(now)).map(booking => {
-    Visit { id: next_id, booking, starts_at: @start_of(booking) }
+  carried = pins.map(chore_id => CarriedPin { chore_id, skipped_on: work.day })
+  @visit = visit.booking.next(work.day, today).map(booking => {
+    Visit { id: next_id, booking, starts_at: @start_of(booking), pins, carried }
   })
 
-  prove if @visit is some(next) { next.pins.is_empty() and next.aside_ids.is_empty() }
-  prove if rules.chore_ids_differ(old self) { rules.chore_ids_differ(self) }
-  prove rules.pins_are_on_chores(self)
-  prove @all_basic_minutes() == (old self).all_basic_minutes()
-  prove if rules.basics_fit(old self) { rules.basics_fit(self) }
-  proof new_visit_fits(self)
-  @carry_over(visit, work.day)
-  Report { ..finished, carried_ids: @pins() }
+  Report { ..finished, carried_ids: pins }
 }
