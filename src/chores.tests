@@ -1,4 +1,4 @@
-import test_tabs { css }
+import test_tabs { BrowserTab, css }
 import server/scenarios
 import ./main { play }
 import ./model/chore { ChoreName, weekly }
@@ -14,6 +14,42 @@ test "the table shows each chore's figures, most overdue first" with test_tabs {
     expect tab.texts(css("tbody td"))[..6]
       == ["Bath", "Whole home", "1 h", "Every week", "Feb 2, 2027", "20 days overdue"]
     expect tab.texts(css(".lateness"))[3..] == ["1 day overdue", "Due", "Not due for 3 days"]
+  })
+}
+
+fn found(tab: BrowserTab, typed: Str) -> List<Text> {
+  tab.type("Search", typed)
+  tab.texts(css("tbody b"))
+}
+
+test "the search finds what the rows say, and not the figures behind them" with test_tabs {
+  play(() => {
+    home = elm_road().with_basics().booked()
+    tab = home.open(home.cleaner, "chores")
+    expect found(tab, "45 min") == ["Mop"] and found(tab, "1 h") == ["Bath"]
+    expect found(tab, "Every VISIT") == ["Toilet", "Vacuum"]
+    expect found(tab, "overdue") == ["Bath", "Mop", "Dust", "Beds"]
+    expect found(tab, "week").size == 8 and found(tab, "home oven") == ["Oven"]
+    for typed in ["140", "2027-02-02", "min 45", "mop 45 min", "vacuum every", "min every"] {
+      expect found(tab, typed).is_empty()
+    }
+  })
+}
+
+test "a search works with the sorting and the room filter, and Reset clears it" with test_tabs {
+  play(() => {
+    home = elm_road()
+    home.edit_chore("Bath", it => { it.room = :bathroom })
+    tab = home.open(home.cleaner, "chores")
+    tab.click("Takes")
+    expect found(tab, " overdue ") == ["Dust", "Beds", "Mop", "Bath"]
+    tab.click("Filter by Room")
+    tab.click(css("label", showing: "Whole home"))
+    tab.press("escape")
+    expect tab.texts(css("tbody b")) == ["Dust", "Beds", "Mop"]
+    tab.click("Reset")
+    expect tab.value("Search") == ""
+    expect tab.texts(css("tbody b")) == ["Dust", "Beds", "Mop", "Oven", "Bath", "Windows"]
   })
 }
 
