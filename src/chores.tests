@@ -53,6 +53,43 @@ test "a search works with the sorting and the room filter, and Reset clears it" 
   })
 }
 
+// A stretch of one row's text, which may run across its cells or into figures that aren't shown.
+data Snippet { row: u8, start: u8, length: u8, is_upper: Bool }
+
+test "whatever is typed, a row is found just if its cells on the screen say so" (
+  snippets: [Snippet; 12],
+) with test_tabs {
+  set_time_limit(2m)
+  play(() => {
+    home = elm_road().with_basics()
+    home.edit_chore("Mop", it => { (it.room, it.every_days) = (:living, 90) })
+    home.edit_chore("Beds", it => { (it.name, it.last_done) = ("2 spare beds", none) })
+    tab = home.open(home.cleaner, "chores")
+    names = tab.texts(css("tbody b"))
+    rows = List.filled_by(names.size, i => {
+      cells = tab.texts(css("tbody tr:nth-child({i + 1}) :is(b, .badge, td + td)"))
+      cells.map(cell => cell.lower_ascii())
+    })
+
+    saved = names.map(name => home.chore(name).details)
+    for snippet in snippets {
+      at = Int(snippet.row) % rows.size
+      details = saved[at]
+      text = "{rows[at].join(" ")} {details.minutes} {details.every_days} {details.room.name}"
+      start = Int(snippet.start) % text.size
+      typed = text[start..].first_bytes(1 + Int(snippet.length) % 12).trim()
+      expected = names.filter(name => {
+        i = names.find(name) else never
+        name_and_room = "{name} {saved[i].room.label}".lower_ascii()
+        typed.split(' ').list().all(word => name_and_room.contains(word))
+          or rows[i].any(cell => cell.contains(typed))
+      })
+
+      expect found(tab, if snippet.is_upper { typed.upper_ascii() } else { typed }) == expected
+    }
+  })
+}
+
 test "a cleaner adds a common chore, edits it and removes it" with test_tabs {
   play(() => {
     home = elm_road()
