@@ -67,7 +67,7 @@ test "whatever is typed, a row is found just if its cells on the screen say so" 
     tab = home.open(home.cleaner, "chores")
     names = tab.texts(css("tbody b"))
     rows = List.filled_by(names.size, i => {
-      cells = tab.texts(css("tbody tr:nth-child({i + 1}) :is(b, .badge, td + td)"))
+      cells = tab.texts(css("tr:nth-child({i + 1} of :has(b)) :is(b, .badge, td + td)"))
       cells.map(cell => cell.lower_ascii())
     })
 
