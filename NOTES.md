@@ -91,6 +91,7 @@ A basic is a chore that's marked "Every visit".
 - A note for the client stays on the cleaner's device, even through a sign-out, until it's sent or discarded.
 - Leaving a home's unsaved details asks first. Closing the dialog for a new home, a chore or a booking drops what was typed in it.
 - A past visit is kept as long as its home, and can't be changed. To correct a tick, edit the chore's "Last done".
+- The search under Chores finds a row if its name and room have every word that's typed, or if its "Every visit" label or one of its cells has the whole of it. It ignores case, accents and spaces at either end, and reads hidden columns too.
 - A chore can't be removed while it's pinned or ticked, and no two in a home share a name.
 - An invitation lasts two weeks, and works for whoever has its link. Removing a client withdraws the home's unused links, even if they have just left. A client's own leaving withdraws none.
 - Someone with 100 homes can't add another, but can still accept an invitation. A home has up to 120 chores, 10 clients and 5 visits in a day. A chore or a visit takes up to 12 hours, and a chore repeats within 730 days.

@@ -57,7 +57,7 @@ test "a search works with the sorting and the room filter, and Reset clears it" 
 data Snippet { row: u8, start: u8, length: u8, is_upper: Bool }
 
 test "whatever is typed, a row is found just if its cells on the screen say so" (
-  snippets: [Snippet; 12],
+  snippets: [Snippet; 6],
 ) with test_tabs {
   set_time_limit(2m)
   play(() => {

@@ -40,8 +40,10 @@ pub view PinnedBadge() {
   <span class="badge primary"><Icon name={icons.pin}/>"Pinned"</span>
 }
 
+pub const basic_label = "Every visit"
+
 pub view BasicBadge() {
-  <span class="badge basic"><Icon name={icons.repeat}/>"Every visit"</span>
+  <span class="badge basic"><Icon name={icons.repeat}/>{basic_label}</span>
 }
 
 // A chore's name in one of the next visit's lists.
