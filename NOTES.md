@@ -89,6 +89,7 @@ A basic is a chore that's marked "Every visit".
 - A chore that's added after Start goes under "If there's time". One that's removed leaves the plan and the lists beside the pins, and nothing takes its place.
 - A visit that's under way can't be canceled, moved to another day or made shorter than its plan. Its pins and basics have to fit as they're now marked and at their edited minutes too, and a pinned chore still can't be made a basic, since the start may be undone. Its start can be undone while nothing is ticked, and the plan then follows the chores again.
 - A note for the client stays on the cleaner's device, even through a sign-out, until it's sent or discarded.
+- Whatever a person typed wraps, even in the middle of a word, on every screen and in every dialog.
 - Leaving a home's unsaved details asks first. Closing the dialog for a new home, a chore or a booking drops what was typed in it.
 - A past visit is kept as long as its home, and can't be changed. To correct a tick, edit the chore's "Last done".
 - The search under Chores finds a row if its name and room have every word that's typed, or if its "Every visit" label or one of its cells has the whole of it. It ignores case, accents and spaces at either end, and reads hidden columns too.

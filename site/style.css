@@ -8,13 +8,17 @@
   --font-heading: "Iowan Old Style", "Palatino Linotype", Charter, Georgia, serif;
 }
 
-.brand { font-family: var(--font-heading); font-size: 1.2rem }
+/* Everything inherits this, since what people type may be one long word, such as a link. */
+body { overflow-wrap: anywhere }
+
+.brand { flex: none; font-family: var(--font-heading); font-size: 1.2rem }
+.shell > header { height: auto; min-height: calc(13 * var(--spacing)) }
+.shell > header > .row { flex: initial; flex-wrap: nowrap; min-width: 0; white-space: normal }
 .account { display: flex; align-items: center; gap: 0.5rem; color: inherit; text-decoration: none }
 .home-heading { justify-content: start; flex-wrap: nowrap; gap: 0.5rem }
 .home-panel { display: grid; grid-template-columns: minmax(0, 1fr); gap: 2rem }
 .home-panel :is(h2, h3, p, .row), .card :is(h2, h3, p) { margin: 0 }
 h2, h3 { font-family: var(--font-heading) }
-h1, h2, h3, b { overflow-wrap: anywhere }
 b { font-weight: 600 }
 
 /* Each room has a hue, which tints its icon and its stretch of a visit's time bar. */
@@ -30,7 +34,7 @@ b { font-weight: 600 }
   --room-ink: light-dark(oklch(36% 0.08 var(--hue)), oklch(92% 0.05 var(--hue)));
 }
 
-.typed { white-space: pre-wrap; overflow-wrap: anywhere }
+.typed { white-space: pre-wrap }
 .note { display: flex; max-width: none; gap: 0.6rem; padding: 0.7rem 0.9rem; border-radius: 0.6rem; background: var(--muted) }
 .note > svg { flex: none; margin-top: 0.15rem; color: var(--primary-text) }
 .named { display: flex; align-items: center; gap: 0.7rem }

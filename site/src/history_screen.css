@@ -13,7 +13,6 @@ li {
   background: var(--room-tint);
   color: var(--room-ink);
   font-size: 0.87rem;
-  overflow-wrap: anywhere;
 }
 
 li span { display: flex }

@@ -6,5 +6,5 @@ a { color: inherit; text-decoration: none }
 /* The link covers the whole card. */
 a::after { content: ""; position: absolute; inset: 0 }
 
-.fact { display: flex; gap: 0.5rem; font-size: 0.9rem; overflow-wrap: anywhere }
+.fact { display: flex; gap: 0.5rem; font-size: 0.9rem }
 .fact :global(svg) { flex: none; margin-top: 0.15rem; color: var(--primary-text) }

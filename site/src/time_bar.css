@@ -28,6 +28,7 @@
 .sign, .symbol { display: flex; justify-content: center }
 .symbol { display: none }
 .name { padding-inline: 0.4rem; max-height: 2.4em; overflow: hidden; font-weight: 600 }
+.length { white-space: nowrap }
 
 /* A stretch's font size is the width that its name needs, which gives each a threshold of its own. */
 @container (width < 1em) {

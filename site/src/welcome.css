@@ -24,4 +24,5 @@ h1 { font-size: clamp(2.2rem, 6vw, 4rem); line-height: 1.05 }
   background: var(--room-tint);
   color: var(--room-ink);
   font-weight: 600;
+  white-space: nowrap;
 }
