@@ -7,7 +7,7 @@ import ./basics
 import ./chores
 import ./homes
 import ./main { play }
-import ./model/chore { ChoreDetails, march }
+import ./model/chore { ChoreDetails, basic, march }
 import ./model/home { HomeDetails }
 import ./model/visit { Booking }
 import ./scene { TestHome, elm_road, on_day }
@@ -43,6 +43,54 @@ test "a client has the windows instead of the vacuuming, and changes their mind"
     ann.send(home.unpin("Windows"))
     ann.send(home.put_back("Vacuum"))
     expect home.plan() == "Vacuum, Toilet, Bath, Mop: 155"
+  })
+}
+
+const unpin = "Unpin a chore first."
+const unpin_or_set_aside = "Unpin a chore or set a basic aside first."
+
+fn too_short(needed: Int, booked: Int, advice: Str) -> Text {
+  "The pinned chores and the basics would need {needed} minutes, in a visit of {booked}. {advice}"
+}
+
+test "a shorter visit or a basic that's put back only gets advice that can work" {
+  play(() => {
+    home = with_vacuum_aside()
+    home.cleaner.send(home.pin("Windows"))
+    for (minutes, advice) in [(100, unpin), (139, unpin), (140, unpin_or_set_aside)] {
+      expect home.rebook(Booking { ..on_day(1), minutes }) fails e
+        and e.message == too_short(155, minutes, advice)
+    }
+
+    for (minutes, advice) in [
+      (180, unpin_or_set_aside),
+      (175, unpin_or_set_aside),
+      (174, unpin),
+      (160, unpin),
+    ] {
+      home.rebook(Booking { ..on_day(1), minutes })
+      expect home.cleaner.send(home.put_back("Vacuum")) fails e
+        and e.message == too_short(190, minutes, advice)
+    }
+  })
+}
+
+test "a basic that a change makes can't be set aside first, but one that it lengthens can" {
+  play(() => {
+    home = with_vacuum_aside()
+    home.cleaner.send(home.pin("Windows"))
+    for (minutes, advice) in [(40, unpin_or_set_aside), (41, unpin)] {
+      refusal = too_short(155 + minutes, 180, advice)
+      expect home.cleaner.send(Server.chores.add(home.id, basic("Bins", minutes, 0))) fails e
+        and e.message == refusal
+      expect home.edit_chore("Dust", it => { (it.is_basic, it.minutes) = (true, minutes) }) fails e
+        and e.message == refusal
+      expect home.edit_chore("Windows", it => { it.minutes += minutes }) fails e
+        and e.message == refusal
+    }
+
+    expect home.edit_chore("Toilet", it => { it.minutes = 100 }) fails e
+      and e.message == too_short(240, 180, unpin_or_set_aside)
   })
 }
 
