@@ -138,6 +138,14 @@ test "they agree on skipped pins that may not all fit once the basics are back" 
   compare(tight + first_visit + next_week[..] + [Step.start(:today), :finish])
 }
 
+test "they agree on what would make room in a visit that a pin has nearly filled" (
+  steps: [Step; 12],
+) {
+  set_time_limit(5m)
+  full: List<Step> = [:mark(:dust, true), :mark(:mop, true), :set_aside(:mop), :pin(:windows)]
+  compare(full + steps[..])
+}
+
 test "however late a visit is started and finished, they agree on its dates" (
   before_start: Days,
   answer: Answer,
@@ -163,7 +171,12 @@ fn compare(steps: [Step]) {
     var signed_in_on = 1  // A sign-in lasts 30 days.
     for step in steps {
       next = after_step(model, step)
-      expect is_accepted(home, ann, step, model.today) == (next is not none)
+      refusal = try_step(home, ann, step, model.today)
+      expect (refusal is none) == (next is not none)
+      if refusal is some(message) {
+        expect message.contains("basic aside") == setting_aside_helps(model, step)
+      }
+
       if next is some(changed) { model = changed }
       if model.today >= signed_in_on + 30 {
         (home.cleaner, ann, signed_in_on) = (signed_in("rosa"), signed_in("ann"), model.today)
@@ -295,6 +308,12 @@ fn after_step(take home: PlainHome, step: Step) -> PlainHome? {
   home
 }
 
+// Whether a step would go through once every basic that can be set aside had been.
+fn setting_aside_helps(take home: PlainHome, step: Step) -> Bool {
+  for job in Job.all { home = after_step(home, :set_aside(job)) else home }
+  after_step(home, step) is not none
+}
+
 fn after_start(take home: PlainHome, answer: Answer) -> PlainHome? {
   visit = copy try home.visit
   day = if answer is :booked_day { visit.day } else { home.today }
@@ -386,7 +405,8 @@ fn signed_in(name: Str) -> TestClient {
   as_user(name).with_login(reply)
 }
 
-fn is_accepted(home: TestHome, ann: TestClient, step: Step, today: Int) -> Bool {
+// Returns the refusal's words, or none if the step was accepted.
+fn try_step(home: TestHome, ann: TestClient, step: Step, today: Int) -> Text? {
   (id, rosa) = (home.id, home.cleaner)
   visit = rosa.send(Server.next_visit.show(id))
   (visit_id, booking) = (visit?.id else "", visit?.booking else on_day(1))
@@ -400,13 +420,13 @@ fn is_accepted(home: TestHome, ann: TestClient, step: Step, today: Int) -> Bool 
       | :put_back(job)
       | :tick(job, _) {
     // The page has no button for a chore that has gone.
-    if not home.chores().any(it => it.details.name == job.title) { return false }
+    if not home.chores().any(it => it.details.name == job.title) { return "" }
   }
 
   reply = match step {
     :pass(days) => {
       wait(24h * days)
-      return true
+      return none
     }
     :add(job) => rosa.post_call(Server.chores.add(id, ChoreDetails {
       name: job.title,
@@ -432,7 +452,7 @@ fn is_accepted(home: TestHome, ann: TestClient, step: Step, today: Int) -> Bool 
       was = home.chore(job.title)
       rosa.post_call(Server.chores.remove(id, was.id, Seen.of(was.details)))
     }
-    :pin(_) if visit is none => return false
+    :pin(_) if visit is none => return ""
     :pin(job) => ann.post_call(home.pin(job.title))
     :unpin(job) => ann.post_call(Server.pins.unpin(id, visit_id, home.chore(job.title).id))
     :set_aside(job) =>
@@ -464,7 +484,7 @@ fn is_accepted(home: TestHome, ann: TestClient, step: Step, today: Int) -> Bool 
   }
 
   expect reply.status() is 200 | 400
-  reply.status() == 200
+  if reply.status() == 200 { none } else { reply.text_at("message") }
 }
 
 fn titles(jobs: [Job]) -> List<Text> { jobs.map(it => Text(it.title)) }
