@@ -56,6 +56,7 @@ A basic is a chore that's marked "Every visit".
 ### What the screens say
 
 19. The time bar crosses out nothing unless someone is on a left-out chore whose pin would push it out.
+20. No refusal advises setting a basic aside, unless setting basics aside first could let that same change through.
 
 ## Other rules that a user would notice
 
@@ -67,7 +68,7 @@ A basic is a chore that's marked "Every visit".
 - Among the common chores, and in a new sample home, the counters, the toilet and the vacuuming are basics.
 - A basic that's set aside is listed with those left out, as "Not this time", and its dates don't change. Moving the visit keeps it aside. Finishing or canceling the visit ends that, as does unmarking it. So between the booked time and Start, the cleaner can still bring one back, by unmarking it and marking it again.
 - A report lists a basic that was set aside as "Set aside", unless it was ticked or removed. A planned basic that isn't ticked is skipped.
-- A refusal for lack of time gives the minutes that the visit would need. It only advises unpinning or setting a basic aside while the pins are open. With no visit booked, the basics have no limit.
+- A refusal for lack of time gives the minutes that the visit would need. One that isn't of a pin only advises unpinning or setting a basic aside while the pins are open, and all of the basics would fit. Where setting basics aside couldn't help, it says just "Unpin a chore first." With no visit booked, the basics have no limit.
 - A chore that's too long to pin only says "Setting a basic aside makes room" if it could be pinned with every basic set aside, so never while all three pins are in use. It gives the time that's left either way.
 - A visit has three pins, shared by everyone in the home.
 - When Finish books the next visit, the pins that weren't ticked go over to it in the order they were pinned, each if it fits beside all of the basics and those already carried. So the earlier pin wins, and one that doesn't fit is left behind. Those that go over are ordinary pins there, and the report still lists them as skipped. A visit that's booked by hand starts with none.

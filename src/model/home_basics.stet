@@ -25,9 +25,10 @@ pub fn Home.put_back(edit self, visit_id: Str, chore_id: Str, now: Moment) {
   claim if succeeds and rules.can_be_planned(old self) { rules.can_be_planned(self) }
 
   var visit = @visit_open_to_asides(visit_id, now)
+  before = copy self
   visit.aside_ids.retain(id => id != chore_id)
   @visit = visit
-  @check_fit(is_locked: false)
+  @check_fit(before, now)
 }
 
 spec fn Home.is_open(self, visit_id: Str, now: Moment) -> Bool {

@@ -20,8 +20,9 @@ pub fn Home.add_chore(edit self, id: Str, details: ChoreDetails, now: Moment) {
   }
 
   @check_details(id, details, now)
+  before = copy self
   @chores.push(Chore { id, details, added_on: @date_at(now) })
-  @check_fit(is_locked: @are_pins_locked(now), field: "minutes")
+  @check_fit(before, now, field: "minutes")
 }
 
 pub fn Home.change_chore(edit self, id: Str, details: ChoreDetails, now: Moment) {
@@ -35,6 +36,7 @@ pub fn Home.change_chore(edit self, id: Str, details: ChoreDetails, now: Moment)
   claim if succeeds and rules.can_be_planned(old self) { rules.can_be_planned(self) }
 
   @check_details(id, details, now)
+  before = copy self
   @chores = @chores.map(it => if it.id == id { Chore { ..it, details } } else { it })
   prove every i in 0..@chores.size { @chores[i].id == (old @chores)[i].id }
   prove if rules.chore_ids_differ(old self) { rules.chore_ids_differ(self) }
@@ -42,7 +44,7 @@ pub fn Home.change_chore(edit self, id: Str, details: ChoreDetails, now: Moment)
   prove if rules.no_basic_is_pinned(old self) { rules.no_basic_is_pinned(self) }
   prove if rules.fixed_plan_is_sound(old self) { rules.fixed_plan_is_sound(self) }
   @keep_only_basics_aside()
-  @check_fit(is_locked: @are_pins_locked(now), field: "minutes")
+  @check_fit(before, now, field: "minutes")
 }
 
 pub fn Home.remove_chore(edit self, id: Str) {

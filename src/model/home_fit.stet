@@ -19,18 +19,17 @@ fn Home.minutes_needed(self, visit: Visit) -> Int {
   max(@pinned_minutes(visit) + @kept_basic_minutes(visit), @all_basic_minutes())
 }
 
-// Refuses a change that has left the visit too short. `is_locked` says whether the pins were locked
-// before it.
-fn Home.check_fit(self, is_locked: Bool, field: Str? = none) {
+// Refuses a change that has left the visit too short. `before` is the home without that change.
+fn Home.check_fit(self, before: Home, now: Moment, field: Str? = none) {
   claim succeeds == (rules.pins_fit(self) and rules.basics_fit(self))
 
   visit = @visit else return
   if @minutes_needed(visit) > visit.booking.minutes {
-    fail calls.invalid(@why_too_short(visit, is_locked), field)
+    fail calls.invalid(@why_too_short(visit, before, now), field)
   }
 }
 
-fn Home.why_too_short(self, visit: Visit, is_locked: Bool) -> Text {
+fn Home.why_too_short(self, visit: Visit, before: Home, now: Moment) -> Text {
   (needed, booked) = (@minutes_needed(visit), visit.booking.minutes)
   (all, kept) = (@all_basic_minutes(), @kept_basic_minutes(visit))
   need = "would need {needed} minutes, in a visit of {booked}."
@@ -40,6 +39,17 @@ fn Home.why_too_short(self, visit: Visit, is_locked: Bool) -> Text {
   }
 
   what = if kept == 0 { "The pinned chores" } else { "The pinned chores and the basics" }
-  if is_locked or all > booked { return "{what} {need}" }
-  "{what} {need} Unpin a chore{if kept == 0 { "" } else { " or set a basic aside" }} first."
+  if before.are_pins_locked(now) or all > booked { return "{what} {need}" }
+  aside_helps = @pinned_minutes(visit) + @minutes_brought_in(visit, before) <= booked
+  "{what} {need} Unpin a chore{if aside_helps { " or set a basic aside" } else { "" }} first."
+}
+
+// A basic that a change adds, marks or puts back is in the visit, whatever was set aside first.
+fn Home.minutes_brought_in(self, visit: Visit, before: Home) -> Int {
+  was_aside = before.visit?.aside_ids else []
+  @minutes_where(it => {
+    it.details.is_basic
+      and not visit.aside_ids.has(it.id)
+      and (was_aside.has(it.id) or not rules.is_basic(before.chores, it.id))
+  })
 }

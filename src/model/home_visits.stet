@@ -31,12 +31,12 @@ pub fn Home.book(edit self, new_id: Str, booking: Booking, now: Moment) {
     }
   }
 
-  was_locked = @are_pins_locked(now)
+  before = copy self
   starts_at = @start_of(booking)
   @visit = match @visit {
     some(visit) => Visit { ..visit, booking, starts_at }
     none => Visit { id: new_id, booking, starts_at }
   }
 
-  @check_fit(is_locked: was_locked, field: "minutes")
+  @check_fit(before, now, field: "minutes")
 }
