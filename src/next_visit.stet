@@ -108,6 +108,9 @@ spec fn is_true_to(shown: NextVisit, home: Home, visit: Visit, now: Moment) -> B
   shown.id == visit.id
     and shown.booking == visit.booking
     and shown.has_started == visit.has_started(now)
+    and (if home.date_at(now) returns today {
+      shown.ids_to_carry == pins_to_carry(home.chores, visit, today)
+    })
     and are_rows_for(shown.planned, visit.planned(home.chores), home, visit)
     and are_rows_for(shown.left_out, plan.lost(queue, visit.planned(home.chores)), home, visit)
 }

@@ -92,14 +92,64 @@ pub proof fn start_keeps_the_plan(
   prove identical(fixed.chores.filter(it => plan.includes(chores, it.id)), fixed.chores)
 }
 
-proof fn new_visit_fits(home: Home) {
-  require if home.visit is some(visit) { visit.pins.is_empty() and visit.aside_ids.is_empty() }
+// The pins to carry are chosen before the ticked chores are dated, which changes no minutes.
+proof fn carried_pins_fill(home: Home, undated: [Chore], ended: Visit, next: Visit) {
+  require identical(home.visit, some(next)), next.aside_ids.is_empty()
+  require differ_only_in_dates(undated, home.chores), are_skipped_pins(next.pins, ended)
+  require fill_the_visit(next.pins, undated, ended, next.booking.minutes)
 
-  claim if rules.basics_fit(home) { rules.pins_fit(home) }
+  claim home.has_carried_over(ended)
+  claim if rules.basics_fit(home) and rules.no_basic_is_pinned(home) { rules.pins_fit(home) }
 
-  visit = home.visit else return
-  prove home.pinned_minutes(visit) == 0
-  prove home.kept_basic_minutes(visit) == home.all_basic_minutes()
+  minutes_add_up(undated, home.chores, next, "")
+  prove every chore in home.chores {
+    if rules.chore_ids_differ(home)
+        and minutes_with(undated, next.pins, chore.id) > next.booking.minutes {
+      not home.has_room_for(next, chore)
+    }
+  } by {
+    minutes_add_up(undated, home.chores, next, chore.id)
+    if rules.chore_ids_differ(home) { only_one_has_the_id(home.chores, chore) }
+  }
+}
+
+spec fn differ_only_in_dates(before: [Chore], after: [Chore]) -> Bool {
+  before.size == after.size and every i, chore in before {
+    after[i].id == chore.id
+      and after[i].details.minutes == chore.details.minutes
+      and after[i].details.is_basic == chore.details.is_basic
+  }
+}
+
+proof fn minutes_add_up(undated: [Chore], chores: [Chore], next: Visit, id: Text) {
+  require differ_only_in_dates(undated, chores), next.aside_ids.is_empty()
+
+  spec pinned = chores.filter(it => next.pins.has(it.id)).sum(it => it.details.minutes)
+  spec basics = chores
+    .filter(it => it.details.is_basic and not next.aside_ids.has(it.id))
+    .sum(it => it.details.minutes)
+  claim minutes_with(undated, next.pins, id)
+    <= pinned + basics + chores.filter(it => it.id == id).sum(it => it.details.minutes)
+  claim if chores.all(it => not (it.details.is_basic and next.pins.has(it.id))) {
+    pinned + basics == undated.sum(it => if it.details.is_basic or next.pins.has(it.id) {
+      Int(it.details.minutes)
+    } else {
+      0
+    })
+  }
+
+  if chores.size > 0 {
+    minutes_add_up(undated[..chores.size - 1], chores[..chores.size - 1], next, id)
+  }
+}
+
+proof fn only_one_has_the_id(chores: [Chore], chore: Chore) {
+  require chores.all_distinct(it => it.id), chores.has(chore)
+
+  claim chores.filter(it => it.id == chore.id).sum(it => it.details.minutes)
+    == chore.details.minutes
+
+  pin_adds_its_minutes(chores, [], [chore.id], chore)
 }
 
 proof fn fewer_minutes_left(planned: [Chore], before: [Chore], after: [Chore]) {

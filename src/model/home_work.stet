@@ -117,7 +117,21 @@ pub fn Home.finish(edit self, visit_id: Str, note: Note, next_id: Str, now: Mome
   claim if succeeds { @pins().size <= (old self).pins().size }
   claim if succeeds { result.carried_ids == (@visit?.pins else []) }
 
-  // The mark is drawn on a skipped line, so each carried pin needs one.
+  // That's what the Finish dialog was told.
+  claim if succeeds {
+    old @visit is some(ended)
+      and if (old self).date_at(now) returns day {
+        result.carried_ids == pins_to_carry(old @chores, ended, day)
+      }
+  }
+
+  // The marks are drawn on skipped lines, so each pin that wasn't ticked needs one.
+  claim if succeeds and rules.can_be_planned(old self) {
+    old @visit is some(ended) and every pin in ended.pins {
+      ended.is_ticked(pin) or result.skipped.any(it => it.chore_id == pin and it.was_pinned)
+    }
+  }
+
   claim if succeeds and rules.can_be_planned(old self) {
     every id in result.carried_ids { result.skipped.any(it => it.chore_id == id) }
   }
@@ -144,11 +158,17 @@ pub fn Home.finish(edit self, visit_id: Str, note: Note, next_id: Str, now: Mome
   @latest_visit_days.insert(0, work.day)
   @latest_visit_days.truncate(max_visits_a_day)
   @chores = @chores.map(it => if work.done_ids.has(it.id) { it.done_on(work.day) } else { it })
-  prove every i in 0..@chores.size { @chores[i].id == (old @chores)[i].id }
+  prove differ_only_in_dates(old @chores, @chores)
+  prove @all_basic_minutes() == (old self).all_basic_minutes()
   carried = pins.map(chore_id => CarriedPin { chore_id, skipped_on: work.day })
   @visit = visit.booking.next(work.day, today).map(booking => {
     Visit { id: next_id, booking, starts_at: @start_of(booking), pins, carried }
   })
 
+  prove if rules.chore_ids_differ(old self) { rules.chore_ids_differ(self) }
+  prove if rules.pins_are_on_chores(old self) { rules.pins_are_on_chores(self) }
+  prove if rules.basics_fit(old self) { rules.basics_fit(self) }
+  prove if rules.no_basic_is_pinned(old self) { rules.no_basic_is_pinned(self) }
+  proof if @visit is some(next) { carried_pins_fill(self, old @chores, visit, next) }
   Report { ..finished, carried_ids: pins }
 }
