@@ -30,6 +30,10 @@ fn Home.check_fit(self, before: Home, now: Moment, field: Str? = none) {
 }
 
 fn Home.why_too_short(self, visit: Visit, before: Home, now: Moment) -> Text {
+  proved require identical(@visit, some(visit))
+
+  claim if result.ends_with("aside first.") { @fits_if_set_aside_first(visit, before, now) }
+
   (needed, booked) = (@minutes_needed(visit), visit.booking.minutes)
   (all, kept) = (@all_basic_minutes(), @kept_basic_minutes(visit))
   need = "would need {needed} minutes, in a visit of {booked}."
@@ -52,4 +56,20 @@ fn Home.minutes_brought_in(self, visit: Visit, before: Home) -> Int {
       and not visit.aside_ids.has(it.id)
       and (was_aside.has(it.id) or not rules.is_basic(before.chores, it.id))
   })
+}
+
+// The pins were open before the change, and it would fit had the planned basics been set aside
+// then.
+spec fn Home.fits_if_set_aside_first(self, visit: Visit, before: Home, now: Moment) -> Bool {
+  was_aside = before.visit?.aside_ids else []
+  not before.are_pins_locked(now) and every aside_ids: List<Text> {
+    if every id: Text {
+      aside_ids.has(id)
+        == (visit.aside_ids.has(id)
+          or (rules.is_basic(before.chores, id) and not was_aside.has(id)))
+    } {
+      rules.basics_fit(self)
+        and rules.pins_fit(Home { ..self, visit: Visit { ..visit, aside_ids } })
+    }
+  }
 }
