@@ -11,7 +11,7 @@ import uuid
 cookie = ""
 
 
-def call(name, /, **arguments):
+def call(name, status=200, /, **arguments):
     global cookie
     connection = http.client.HTTPConnection("127.0.0.1", int(os.environ["PORT"]), timeout=30)
     connection.request("POST", f"/_calls/{name}", json.dumps(arguments), {
@@ -22,14 +22,14 @@ def call(name, /, **arguments):
     })
     reply = connection.getresponse()
     body = reply.read()
-    assert reply.status == 200, (name, reply.status, body)
+    assert reply.status == status, (name, reply.status, body)
     cookie = reply.getheader("Set-Cookie", cookie).split(";")[0]
     return json.loads(body)
 
 
-def timed(name, **arguments):
+def timed(name, status=200, /, **arguments):
     start = time.monotonic()
-    result = call(name, **arguments)
+    result = call(name, status, **arguments)
     print(f"{name} took {1000 * (time.monotonic() - start):.0f} ms")
     return result
 
@@ -93,8 +93,10 @@ def carry_most_pins():
         timed("pins/pin", chore_id=last["chore"]["id"], seen=last["pushes_out"], **ids)
 
     timed("visits/start", **ids)
+    foretold = timed("next_visit/show", home_id=home_id)["ids_to_carry"]
     timed("visits/finish", seen=[], note="", **ids)
     report = timed("history/list", home_id=home_id)["reports"][0]
+    assert report["carried_ids"] == foretold
     visit = timed("next_visit/show", home_id=home_id)
     carried = [item for item in visit["planned"] if item.get("skipped_on") == report["day"]]
     assert [item["chore"]["details"]["name"] for item in carried] == [f"{n:060}" for n in (117, 118, 119)]
@@ -125,8 +127,24 @@ def set_aside_most_basics():
     assert [line["chore_id"] for line in report["set_aside"]] == chore_ids[1:]
 
 
+def refuse_among_most_basics():
+    home_id = call("homes/add", details={"name": "Villa"})
+    for number in range(119):
+        details = {"name": f"{number:060}", "minutes": 6, "every_days": 7, "is_basic": True}
+        call("chores/add", home_id=home_id, details=details)
+    call("chores/add", home_id=home_id, details={"name": "Windows", "minutes": 12, "every_days": 7})
+    call("visits/book", home_id=home_id, booking={"day": "9999-12-31", "time": "08:00", "minutes": 720})
+    visit = call("next_visit/show", home_id=home_id)
+    ids = {"home_id": home_id, "visit_id": visit["id"]}
+    basic_id, windows_id = visit["planned"][0]["chore"]["id"], visit["left_out"][0]["chore"]["id"]
+    call("basics/set_aside", chore_id=basic_id, **ids)
+    call("pins/pin", chore_id=windows_id, seen=[], **ids)
+    refusal = timed("basics/put_back", 400, chore_id=basic_id, **ids)
+    assert refusal["message"].endswith("726 minutes, in a visit of 720. Unpin a chore or set a basic aside first.")
+
+
 def list_most_homes():
-    for _ in range(97):
+    for _ in range(96):
         call("sample/add", zone="Europe/London")
     assert len(timed("overview/list")) == 100
 
@@ -139,6 +157,7 @@ with open("server.log", "w") as log:
         work_largest_visit(*plan_largest_visit())
         carry_most_pins()
         set_aside_most_basics()
+        refuse_among_most_basics()
         list_most_homes()
     finally:
         server.terminate()
