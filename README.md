@@ -1,6 +1,6 @@
 # Three Hours of Cleaning
 
-A portal for house cleaners and their clients. A cleaner lists each home's chores and books a visit, and the app fills the time with the basics, which are done at every visit, and then the chores that are most overdue. Clients pin up to three, and see beforehand what each pin would push out. They can also set a basic aside for one visit. Pressing Start fixes the plan. The cleaner ticks what was done, and everyone in the home sees what was skipped and what has been waiting longest. A skipped pin carries over to the next visit, if it fits there.
+A portal for house cleaners and their clients. A cleaner lists each home's chores and books a visit, and the app fills the time with the basics, which are done at every visit, and then the chores that are most overdue. Clients pin up to three, and see beforehand what each pin would push out. They can also set a basic aside for one visit. Pressing Start fixes the plan. The cleaner ticks what was done, and everyone in the home sees what was skipped and what has been waiting longest. A skipped pin carries over to the next visit if it fits there, and if not, the Finish dialog and the report say so.
 
 ## Starting it
 
@@ -13,7 +13,7 @@ Open http://127.0.0.1:8081 and create an account, with the code that's printed i
 ## What's proved, and what's tested
 
 The numbers are those of the rules in [NOTES.md](NOTES.md). The proofs are about what the server saves and sends, and they trust Stet's store, its sign-in and the way that it sends a reply. These gaps apply to all of them:
-- The page is only tested, including its labels, its marks and the requests that it makes.
+- The page is only tested, including its labels, its marks, its search, what the time bar crosses out (19) and the requests that it makes.
 - Working out today's date and a visit's start time in the home's zone is only tested.
 - That a valid request is accepted is only tested. Where a rule below says that something isn't refused, that's proved of the home's own checks, and not of the whole call.
 - That older data opens with its plans, ticks and reports as they were, and with no basics or carried pins, is only tested. That its pins and plans fit is checked as the server starts.
@@ -43,16 +43,18 @@ The numbers are those of the rules in [NOTES.md](NOTES.md). The proofs are about
 **Proved of skipped pins (17, 18):**
 - Finish only pins chores that were pinned for the visit it ends and weren't ticked, and keeps them in the order they were pinned.
 - If Finish books a visit, it only leaves a skipped pin behind when there's no room for it beside the basics and the carried pins. That the earlier pin wins, where two don't both fit, is only tested. Finish isn't refused because of a pin.
-- The report marks as carried over exactly the pins that Finish gave the next visit, and lists each of them as skipped.
+- The report records as carried over exactly the pins that Finish gave the next visit. It lists every pin that wasn't ticked as skipped, and as having been pinned. The page draws both marks from those.
+- The Finish dialog is sent just the pins that Finish would carry, on the same day and with the home unchanged.
 - A carried pin is labeled with the date of that report. The label never changes, and lasts just as long as the pin. No other pin has one.
 
-**Proved of basics (3, 13 to 16):**
+**Proved of basics (3, 13 to 16, 20):**
 - Until Start, a basic is in the plan unless it's set aside, so no pin pushes one out. One that's aside is never in the plan.
 - No basic is pinned. A visit is always long enough for its pins with the basics that aren't aside, and for all of the basics, even while it's under way.
 - Only the cleaner or a client can set a basic aside or put it back, and only while the pins are open. Doing so changes nothing else.
 - Otherwise, a chore only stops being aside if it's no longer a basic. A new visit has nothing aside. From Start, what's aside stays as it is until the start is undone or the visit ends.
 - Only the cleaner marks or unmarks a basic, one at a time. That leaves the pins and the booking alone, and sets nothing aside.
-- When a chore is too long to pin, the server decides to advise setting a basic aside exactly when the chore could be pinned with all of them aside. That the message follows that decision is only tested, as are the words, figures and advice of every refusal.
+- When a chore is too long to pin, the server decides to advise setting a basic aside exactly when the chore could be pinned with all of them aside. That the message follows that decision is only tested.
+- When another change leaves a visit too short, its refusal only ends by advising that if the pins were open, and the changed home would fit with the basics that were planned before it aside. That the same call then goes through is only tested, as is that the advice is given whenever it would help. So are the other words and figures of every refusal.
 
 **Proved of skipped chores (6):**
 - Finishing or canceling a visit leaves each chore that wasn't ticked just as it was, and no chore gets ahead of it, ties included.
@@ -73,7 +75,7 @@ The numbers are those of the rules in [NOTES.md](NOTES.md). The proofs are about
 
 **Checked on every save,** as well as proved: the rules in src/state.stet.
 
-**Only tested:** everything else. That includes when a visit is "not finished yet", how long an invitation lasts, and the limits on homes, chores, clients and visits in a day. One test compares the server with a plain model of a home, and three compare all that outsiders are sent when a secret changes. Others try races, stale screens, lost replies and restarts.
+**Only tested:** everything else. That includes when a visit is "not finished yet", how long an invitation lasts, and the limits on homes, chores, clients and visits in a day. One test compares the server with a plain model of a home, and three compare all that outsiders are sent when a secret changes. On the page, drawn cases check the time bar, the search, and the Finish dialog with the report, and a tour of the screens and dialogs checks that the longest words wrap. Others try races, stale screens, lost replies and restarts.
 
 ## Reading the code
 
