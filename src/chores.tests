@@ -30,6 +30,7 @@ test "the search finds what the rows say, and not the figures behind them" with 
     expect found(tab, "Every VISIT") == ["Toilet", "Vacuum"]
     expect found(tab, "overdue") == ["Bath", "Mop", "Dust", "Beds"]
     expect found(tab, "week").size == 8 and found(tab, "home oven") == ["Oven"]
+    expect found(tab, "feb 2, 2") == ["Bath"]
     for typed in ["140", "2027-02-02", "min 45", "mop 45 min", "vacuum every", "min every"] {
       expect found(tab, typed).is_empty()
     }

@@ -97,6 +97,12 @@ test "whatever anyone does, the bar crosses out just the cost of a chore that so
   check_steps(has_mouse, steps)
 }
 
+test "a tapped pin that's carried, and then unpinned, leaves nothing crossed out" with test_tabs {
+  check_steps(false, [
+    :press_elsewhere(:bath), :press_by_pointer(:oven), :start_and_finish, :press_by_key(:oven),
+  ])
+}
+
 fn check_steps(has_mouse: Bool, steps: [Step]) {
   play(() => {
     home = elm_road().with_basics().booked()
