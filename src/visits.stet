@@ -160,4 +160,5 @@ export mutation finish(
   report = home.finish(visit_id, note, tx.new_id(), tx.now)
   db.add_report(home_id, report)
   db.save_home(home_id, home)
+  prove identical(db.saved_report(home_id, visit_id), some(report))
 }
