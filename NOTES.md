@@ -6,7 +6,13 @@ None.
 
 ## Rules that always hold
 
+A basic is a chore that's marked "Every visit".
+
 ### Who may see and do what
+
+1. People see only their own homes. To anyone else, a home looks as if it didn't exist.
+2. Only a home's cleaner can change the home, its chores or its visits, apart from what this table allows its clients.
+3. Nobody becomes a client without an invitation from the cleaner, and each invitation works once.
 
 | | The home's cleaner | Its clients | Anyone else |
 |-|-|-|-|
@@ -18,83 +24,83 @@ None.
 | Invite and remove clients, and see the invitation links | Yes | No | No |
 | Leave the home | No | Yes | No |
 
-### Visits
+### The plan
 
-1. A suggested visit never runs over the booked minutes.
-2. Until Start is pressed, pinned chores come first, then the basics in the order they were added, and then the others, most overdue first. A chore is only left out if it's set aside, or doesn't fit in the time that's left.
-3. Two things each fit in a booked visit, even one that's under way: the pins with the basics that aren't set aside, and all of the basics. A change that would break either is refused.
-4. Every chore that the pins push out is shown beside the pin that pushed it out.
-5. Nobody can change the pins once the visit has started. Pins still carry over to a visit whose time has already come, and arrive locked.
+4. A plan never runs over the booked minutes. Once Start is pressed, nothing enters it, and only a removed chore leaves it.
+5. Until Start is pressed, pinned chores come first, then the basics in the order they were added, and then the others, most overdue first. A basic is left out exactly when someone in the home has set it aside for that very visit. Any other chore is only left out if it doesn't fit in the time that's left.
 6. A skipped chore keeps its place among the overdue.
 
-### Homes
+### Pins and basics
 
-7. People see only their own homes. To anyone else, a home looks as if it didn't exist.
-8. Only a home's cleaner can change the home, its chores or its visits.
-9. Nobody becomes a client without an invitation from the cleaner, and each invitation works once.
+7. Two things each fit in a booked visit, even one that's under way: the pins with the basics that aren't set aside, and all of the basics. A change that would break either is refused. Nothing is ever unpinned, unmarked or set aside by itself to make room.
+8. No chore is both pinned and a basic.
+9. Once the visit has started, nobody can change its pins, set a basic aside or put one back.
+10. Every chore that the pins push out is shown beside the pin that pushed it out.
+11. The time bar crosses out nothing unless someone is on a left-out chore whose pin would push it out.
+12. No refusal advises setting a basic aside, unless setting basics aside first could let that same change through. So a pin's refusal never says "Setting a basic aside makes room" while all three pins are in use. Any other refusal for lack of time gives advice only while the pins are open and all of the basics would fit, and says just "Unpin a chore first." where setting basics aside couldn't help.
 
-### Starting a visit
+### Starting and finishing
 
-10. Once Start is pressed, nothing enters the plan, only a removed chore leaves it, and it never runs over the booked minutes.
-11. A report calls a chore skipped only if it was in the plan at Start.
-12. No visit is started after its booked day unless the cleaner has said which day it's for, even from a screen left open since before.
-
-### Basics
-
-A basic is a chore that's marked "Every visit".
-
-13. Until Start is pressed, every basic is in the plan unless someone in the home set it aside for that very visit. One that's set aside is never in the plan.
-14. Nothing is ever unpinned, unmarked or set aside by itself to make room.
-15. Nobody can set a basic aside or put it back while the pins are locked, and only the cleaner decides which chores are basics.
-16. No chore is both pinned and a basic.
-
-### Skipped pins
-
-17. Finish only pins chores that were pinned for the visit it ends, and weren't ticked.
-18. A report marks a chore "Carried over" exactly when finishing that visit pinned it for the next. It marks every other skipped pin "Not carried over", however old the report is, and no other chore has either mark.
-
-### What the screens say
-
-19. The time bar crosses out nothing unless someone is on a left-out chore whose pin would push it out.
-20. No refusal advises setting a basic aside, unless setting basics aside first could let that same change through.
+13. No visit is started after its booked day unless the cleaner has said which day it's for, even from a screen left open since before.
+14. A report calls a chore skipped only if it was in the plan at Start.
+15. Finish pins only the chores that were pinned for the visit it ends, and weren't ticked. They carry over to the visit that it books in the order they were pinned, each if it fits beside all of the basics and those already carried, so the earlier pin wins. They're ordinary pins there, and arrive locked if that visit's time has already come. A visit that's booked by hand starts with none.
+16. The Finish dialog names the skipped pins that won't carry over, in the checklist's order, which is all of them if no visit follows. The report lists every skipped pin as skipped, and marks it "Carried over" if finishing that visit pinned it for the next, and otherwise "Not carried over", however old the report is. No other chore has either mark.
 
 ## Other rules that a user would notice
 
-- Nobody is in charge. Anyone can join, and whoever adds a home is its cleaner.
-- "Most overdue" is counted in days past a chore's due date, however often it's done. Spare time goes to chores that aren't due yet, soonest due first.
-- A chore that has never been done is due on the day it's added. Chores that are due together go in the order they were added.
-- A chore that's too long for the time left is passed over for shorter ones, so a pin can also let a short chore in. Until the pins lock, one that's longer than the whole visit says so, as does one that's longer than the time left by the basics that aren't set aside.
-- Basics use no pins. A basic's interval and "Last done" decide only its place in the list of chores, under "Waiting longest" and among those left out.
-- Among the common chores, and in a new sample home, the counters, the toilet and the vacuuming are basics.
-- A basic that's set aside is listed with those left out, as "Not this time", and its dates don't change. Moving the visit keeps it aside. Finishing or canceling the visit ends that, as does unmarking it. So between the booked time and Start, the cleaner can still bring one back, by unmarking it and marking it again.
-- A report lists a basic that was set aside as "Set aside", unless it was ticked or removed. A planned basic that isn't ticked is skipped.
-- A refusal for lack of time gives the minutes that the visit would need. One that isn't of a pin only advises unpinning or setting a basic aside while the pins are open, and all of the basics would fit. Where setting basics aside couldn't help, it says just "Unpin a chore first." With no visit booked, the basics have no limit.
-- A chore that's too long to pin only says "Setting a basic aside makes room" if it could be pinned with every basic set aside, so never while all three pins are in use. It gives the time that's left either way.
-- A visit has three pins, shared by everyone in the home.
-- When Finish books the next visit, the pins that weren't ticked go over to it in the order they were pinned, each if it fits beside all of the basics and those already carried. So the earlier pin wins, and one that doesn't fit is left behind. Those that go over are ordinary pins there, and the report still lists them as skipped. A visit that's booked by hand starts with none.
-- The Finish dialog names the skipped pins that won't carry over, in the checklist's order. That's all of them if no visit follows.
-- A carried pin is labeled with the date of the report that last skipped it, as in "Skipped on Mar 1", on the checklist too. Moving the visit keeps the label. Unpinning ends it, even if the chore is pinned again, and leaves the report as it is.
-- A visit starts, and its pins lock, at its booked time, or when the cleaner presses Start if that's earlier. Until Start is pressed, the cleaner may reopen the pins by postponing the visit, or by changing to a zone where its time hasn't come. Undoing an early start reopens them too.
-- A pin answers for what it pushed out given the pins before it, for as long as those chores stay out.
-- A pin is refused if what it would push out has changed since the screen was drawn.
-- Anyone in the home can remove any pin. Moving a visit keeps its pins, and canceling it drops them and ends the repeat.
-- The next visit counts days overdue to its booked day. The other screens count to today. Both go by the home's time zone, which starts as that of the cleaner's device.
-- A home has one visit booked at a time, for today or later. Visits to different homes may overlap.
-- Finishing a repeating visit books the series' first day after both the booked day and the day that the visit counts for, on its usual weekday. Days that have passed by then are left out.
-- After the booked day, Start asks whether the visit was done on that day or is being done today. Either way its pins stay, locked. Only undoing the start changes the answer.
-- Ticked chores and the report are dated the day of the start, or the booked day if the cleaner chose that, however late Finish comes. A chore that was last done after that day keeps its date, and one that has no "Last done" and was added after that day is dated the day it was added. Chores outside the plan can be ticked too.
-- The time bar shows a chore's name where that fits, or else its room's icon if that does. If the pointer and the focus are on different left-out chores, it crosses out for the one that was reached last.
-- Nothing moves or finishes by itself. Once a visit's day has passed (if it's under way, the day that it counts for), its screen and its card say "not finished yet", and the screen tells clients when pinning opens again.
-- Start fixes the plan's chores, their order, their minutes and days overdue, and what each pin pushed out, on every screen and in the report. A new name or room shows at once, and other edits to a planned chore count from the next visit.
-- Start also fixes which chores are basics and which are set aside. Marking or unmarking counts from the next visit, or from undoing the start, so a basic that's unmarked and marked again in between is still aside.
-- A chore that's added after Start goes under "If there's time". One that's removed leaves the plan and the lists beside the pins, and nothing takes its place.
-- A visit that's under way can't be canceled, moved to another day or made shorter than its plan. Its pins and basics have to fit as they're now marked and at their edited minutes too, and a pinned chore still can't be made a basic, since the start may be undone. Its start can be undone while nothing is ticked, and the plan then follows the chores again.
-- A note for the client stays on the cleaner's device, even through a sign-out, until it's sent or discarded.
-- Whatever a person typed wraps, even in the middle of a word, on every screen and in every dialog.
-- Leaving a home's unsaved details asks first. Closing the dialog for a new home, a chore or a booking drops what was typed in it.
-- A past visit is kept as long as its home, and can't be changed. To correct a tick, edit the chore's "Last done".
-- The search under Chores finds a row if its name and room have every word that's typed, or if its "Every visit" label or one of its cells has the whole of it. It ignores case, accents and spaces at either end, and reads hidden columns too.
-- A chore can't be removed while it's pinned or ticked, and no two in a home share a name.
+### Accounts and homes
+
+- Nobody is in charge. Anyone can join, and whoever adds a home is its cleaner. A sign-in lasts 30 days, even if it's in use.
 - An invitation lasts two weeks, and works for whoever has its link. Removing a client withdraws the home's unused links, even if they have just left. A client's own leaving withdraws none.
 - Someone with 100 homes can't add another, but can still accept an invitation. A home has up to 120 chores, 10 clients and 5 visits in a day. A chore or a visit takes up to 12 hours, and a chore repeats within 730 days.
-- A sign-in lasts 30 days, even if it's in use.
+
+### Chores, and how overdue they are
+
+- "Most overdue" is counted in days past a chore's due date, however often it's done. A chore that has never been done is due on the day it's added, and chores that are due together go in the order they were added.
+- The next visit counts days overdue to its booked day, and the other screens count to today. Both go by the home's time zone, which starts as that of the cleaner's device.
+- A chore can't be removed while it's pinned or ticked, and no two in a home share a name.
+- The search under Chores finds a row if its name and room have every word that's typed, or if its "Every visit" label or one of its cells has the whole of it. It ignores case, accents and spaces at either end, and reads hidden columns too.
+
+### Booking and filling a visit
+
+- A home has one visit booked at a time, for today or later. Visits to different homes may overlap.
+- Moving a visit keeps its pins, their labels and what's set aside. Canceling it drops them, and ends the repeat.
+- A chore that's too long for the time left is passed over for shorter ones, so a pin can also let a short chore in. Spare time goes to chores that aren't due yet, soonest due first.
+- A refusal for lack of time gives the minutes that the visit would need. With no visit booked, the basics have no limit.
+
+### Pins
+
+- A visit has three pins, which everyone in the home shares, and anyone there can remove any of them. Basics use no pins.
+- A pin answers for what it pushed out given the pins before it, for as long as those chores stay out. It's refused if what it would push out has changed since the screen was drawn.
+- Until the pins lock, a chore that's too long to pin gives the time that's left, or says that it's longer than the whole visit. One that's longer than the time left by the basics that aren't set aside says that too.
+- A visit starts, and its pins lock, at its booked time, or when the cleaner presses Start if that's earlier. Until Start is pressed, the cleaner may reopen the pins by postponing the visit, or by changing to a zone where its time hasn't come. Undoing an early start reopens them too.
+- A carried pin is labeled with the date of the report that last skipped it, as in "Skipped on Mar 1", on the checklist too. Unpinning ends the label, even if the chore is pinned again.
+
+### Basics
+
+- A basic's interval and "Last done" decide only its place in the list of chores, under "Waiting longest" and among those left out.
+- Among the common chores, and in a new sample home, the counters, the toilet and the vacuuming are basics.
+- A basic that's set aside is listed with those left out, as "Not this time". Finishing the visit ends that, as does unmarking it. So between the booked time and Start, the cleaner can still bring one back, by unmarking it and marking it again.
+
+### A visit that's under way
+
+- After the booked day, Start asks whether the visit was done on that day or is being done today. Only undoing the start changes the answer.
+- Start fixes the plan's chores, their order, their minutes and days overdue, and what each pin pushed out, on every screen and in the report. A new name or room shows at once, and other edits to a planned chore count from the next visit.
+- Start also fixes which chores are basics and which are set aside. Marking or unmarking counts from the next visit, or from undoing the start, so a basic that's unmarked and marked again in between is still aside.
+- A chore that's added after Start goes under "If there's time", where chores can be ticked too. One that's removed leaves the lists beside the pins as well as the plan.
+- A visit that's under way can't be canceled, moved to another day or made shorter than its plan. Its start can be undone while nothing is ticked, and the plan then follows the chores again. So rules 7 and 8 go by the chores as they're now marked, and at their edited minutes.
+- Nothing moves or finishes by itself. Once a visit's day has passed (if it's under way, the day that it counts for), its screen and its card say "not finished yet", and the screen tells clients when pinning opens again.
+
+### Finishing, and past visits
+
+- Ticked chores and the report are dated the day of the start, or the booked day if the cleaner chose that, however late Finish comes. A chore that was last done after that day keeps its date, and one that has no "Last done" and was added after that day is dated the day it was added.
+- A report lists a basic that was set aside as "Set aside", unless it was ticked or removed. A planned basic that isn't ticked is skipped.
+- Finishing a repeating visit books the series' first day after both the booked day and the day that the visit counts for, on its usual weekday. Days that have passed by then are left out.
+- A past visit is kept as long as its home, and can't be changed. To correct a tick, edit the chore's "Last done".
+
+### Screens and typing
+
+- The time bar shows a chore's name where that fits, or else its room's icon if that does. If the pointer and the focus are on different left-out chores, it crosses out for the one that was reached last.
+- Whatever a person typed wraps, even in the middle of a word, on every screen and in every dialog.
+- A note for the client stays on the cleaner's device, even through a sign-out, until it's sent or discarded.
+- Leaving a home's unsaved details asks first. Closing the dialog for a new home, a chore or a booking drops what was typed in it.

@@ -13,26 +13,26 @@ Open http://127.0.0.1:8081 and create an account, with the code that's printed i
 ## What's proved, and what's tested
 
 The numbers are those of the rules in [NOTES.md](NOTES.md). The proofs are about what the server saves and sends, and they trust Stet's store, its sign-in and the way that it sends a reply. These gaps apply to all of them:
-- The page is only tested, including its labels, its marks, its search, what the time bar crosses out (19) and the requests that it makes.
+- The page is only tested, including its labels, its marks, its search, what the time bar crosses out (11) and the requests that it makes.
 - Working out today's date and a visit's start time in the home's zone is only tested.
 - That a valid request is accepted is only tested. Where a rule below says that something isn't refused, that's proved of the home's own checks, and not of the whole call.
 - That older data opens with its plans, ticks and reports as they were, and with no basics or carried pins, is only tested. That its pins and plans fit is checked as the server starts.
 
-**Proved of the plan (1, 2):**
+**Proved of the plan (4, 5):**
 - It never runs over the booked minutes, has no chore twice, and has every pinned chore. Chores that are ticked outside the plan don't count toward its minutes.
 - Until Start, pinned chores come first, then the basics in the order they were added, and then the others, most overdue first. A tie goes to the one that was added first.
 - Until Start, a chore is only left out if it's set aside, or if the pins, the basics and the chores that are at least as overdue leave it no room.
 - The next visit's screen and the list of homes are sent that home's own plan.
 - The list of chores has each one once, most overdue first.
 
-**Proved of a visit that's under way (10, 11, 12):**
+**Proved of a visit that's under way (4, 13, 14):**
 - Start saves the plan, what each pin pushed out, and the day that the visit counts for. Nothing changes those until the start is undone or the visit ends.
 - The screens are sent that plan, in its order and with its minutes, but with each chore's current name and room. Only a removed chore leaves it or the lists beside the pins, and none comes back.
 - The report lists the ticked chores as done, and the rest of that plan as skipped. It calls no other chore skipped, and lists the unticked basics that were aside at Start as set aside.
 - After the booked day, Start is refused unless it's told which day is meant, and it saves that day. That there's no other way to start a visit is only tested.
 - If Finish books a visit, it comes after the day of the report. That a repeating visit is booked again at all, on the right day and with the same time and length, is only tested.
 
-**Proved of pins (3, 4, 5):**
+**Proved of pins (7, 9, 10):**
 - The pins always fit in their visit, and each is on one of the home's chores. Moving or shortening a visit, or editing or removing a chore, never drops a pin to make room. That a new chore's id is unused is checked on every call.
 - Until the visit starts, a pin isn't refused if its chore isn't a basic, it fits beside the basics and the other pins, and it isn't a fourth. But it's only saved if the request names just the chores that it pushes out.
 - A chore that would be planned if there were no pins is either still planned, or listed beside a pin that pushed it out. No chore is beside two pins, and no pin is blamed for one that's planned. After Start, this goes by the plan that Start saved.
@@ -40,14 +40,14 @@ The numbers are those of the rules in [NOTES.md](NOTES.md). The proofs are about
 - A new visit has only pins that the one before it skipped, except in a new home such as the sample. It gets them even if its own time has already come.
 - The start time is worked out again whenever the booked day, the time or the home's zone changes. If a later release has new rules for a zone, a visit that's already booked keeps its old start until the booking or the home's details are saved again.
 
-**Proved of skipped pins (17, 18):**
+**Proved of skipped pins (15, 16):**
 - Finish only pins chores that were pinned for the visit it ends and weren't ticked, and keeps them in the order they were pinned.
 - If Finish books a visit, it only leaves a skipped pin behind when there's no room for it beside the basics and the carried pins. That the earlier pin wins, where two don't both fit, is only tested. Finish isn't refused because of a pin.
 - The report records as carried over exactly the pins that Finish gave the next visit. It lists every pin that wasn't ticked as skipped, and as having been pinned. The page draws both marks from those.
 - The Finish dialog is sent just the pins that Finish would carry, on the same day and with the home unchanged.
 - A carried pin is labeled with the date of that report. The label never changes, and lasts just as long as the pin. No other pin has one.
 
-**Proved of basics (3, 13 to 16, 20):**
+**Proved of basics (2, 5, 7 to 9, 12):**
 - Until Start, a basic is in the plan unless it's set aside, so no pin pushes one out. One that's aside is never in the plan.
 - No basic is pinned. A visit is always long enough for its pins with the basics that aren't aside, and for all of the basics, even while it's under way.
 - Only the cleaner or a client can set a basic aside or put it back, and only while the pins are open. Doing so changes nothing else.
@@ -61,12 +61,12 @@ The numbers are those of the rules in [NOTES.md](NOTES.md). The proofs are about
 - Booking, moving, starting, ticking, pinning and setting aside change no chore. Nor does adding, editing or removing one chore change another.
 - Starting a visit, moving it and undoing its start lose no tick, and finishing it dates each ticked chore.
 
-**Proved of who may change what (8, 9):**
+**Proved of who may change what (2, 3):**
 - Only a home's cleaner changes it or adds a report, with two exceptions. Clients can pin, unpin, set basics aside, put them back and leave. And someone can join by using up an invitation that hasn't expired.
 - Someone who leaves or is removed is no longer a client. A withdrawn link is gone, and so is every link after a removal.
 - A visit's report never changes, and is only deleted with its home.
 
-**Proved of who is told what (7),** for each of the present calls that names a home:
+**Proved of who is told what (1),** for each of the present calls that names a home:
 - A stranger, or another home's client, gets the same reply or refusal whatever is in a home, and whether or not it exists. A working invitation code is the one exception: it shows the names of the home and its cleaner, and lets them join.
 - Apart from that, no reply depends on the name of anyone who isn't in the home.
 - What a client is sent doesn't depend on the home's invitations, unless they already have a working code. Inviting someone saves the code nowhere else. That no other call copies a code to where a client could read it is only tested.
