@@ -5,7 +5,7 @@ import ../share/pin_limits { PinRefusal }
 import ./access
 import ./chores { ListedChore, listed }
 import ./model/chore { Chore, most_overdue_first }
-import ./model/home { Home, pins_to_carry, plan_fits }
+import ./model/home { Home, Load, pins_to_carry, plan_fits }
 import ./model/plan
 import ./model/visit { Booking, Visit, are_names_of }
 import ./rules
@@ -56,12 +56,13 @@ fn describe_visit(home: Home, visit: Visit, now: Moment) -> NextVisit {
   }
 
   queue = plan.line_up(home.chores, visit.aside_ids)
+  load = home.load_of(visit)
   planned = visit.chores_to_do(home.chores)
   proof if identical(home.visit, some(visit)) and rules.can_be_planned(home) {
     plan_fits(home, visit)
   }
 
-  rows = planned.map(it => describe(it, home, visit, queue))
+  rows = planned.map(it => describe(it, home, visit, queue, load))
   prove rows.sum(it => it.chore.details.minutes) == plan.total_minutes(planned)
   left_out = plan.without(most_overdue_first(home.chores), planned)
   today = home.date_at(now)
@@ -75,17 +76,18 @@ fn describe_visit(home: Home, visit: Visit, now: Moment) -> NextVisit {
     done_ids: visit.done_ids(),
     ids_to_carry: pins_to_carry(home.chores, visit, today),
     planned: rows,
-    left_out: left_out.map(it => describe(it, home, visit, queue)),
+    left_out: left_out.map(it => describe(it, home, visit, queue, load)),
   }
 }
 
-fn describe(chore: Chore, home: Home, visit: Visit, queue: [Chore]) -> VisitChore {
+fn describe(chore: Chore, home: Home, visit: Visit, queue: [Chore], load: Load) -> VisitChore {
   proved require identical(queue, plan.basics_first(home.chores, visit.aside_ids))
+  proved require load == home.load_of(visit)
 
   claim is_row_for(result, chore, home, visit)
 
   is_pinned = visit.pins.has(chore.id)
-  pin_refusal = if is_pinned { none } else { home.pin_refusal(visit, chore) }
+  pin_refusal = if is_pinned { none } else { home.pin_refusal(visit, load, chore) }
   VisitChore {
     chore: listed(chore, visit.booking.day),
     is_pinned,

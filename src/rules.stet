@@ -99,14 +99,18 @@ pub fn minutes_left(planned: [Chore], chores: [Chore]) -> Int {
   planned.sum(it => if has_id(chores, it.id) { Int(it.details.minutes) } else { 0 })
 }
 
+pub fn fixed_plan_fits(home: Home) -> Bool {
+  visit = home.visit else return true
+  work = visit.work else return true
+  minutes_left(work.plan.chores, home.chores) <= visit.booking.minutes
+}
+
 // A plan that Start has fixed has every pin and no chore twice, and what's left of it fits.
 pub fn fixed_plan_is_sound(home: Home) -> Bool {
   visit = home.visit else return true
   work = visit.work else return true
   planned = work.plan.chores
-  ids_differ(planned)
-    and visit.pins.all(pin => has_id(planned, pin))
-    and minutes_left(planned, home.chores) <= visit.booking.minutes
+  ids_differ(planned) and visit.pins.all(pin => has_id(planned, pin)) and fixed_plan_fits(home)
 }
 
 // The planner's claims about pins rest on this.

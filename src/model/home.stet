@@ -22,6 +22,7 @@ import ./chore { Chore, ChoreDetails, Minutes, most_overdue_first }
 import ./fixed_plan { FixedPlan }
 import ./plan
 import ./report { Report }
+import ./shortage { Advice, Cause, Shortage }
 import ./visit { Booking, CarriedPin, DayMeant, Visit, Work, are_names_of }
 
 pub type HomeName = Text

@@ -35,21 +35,12 @@ pub fn pins_to_carry(chores: [Chore], ended: Visit, today: Date) -> List<Text> {
       next.minutes,
     )
 
-    if not ended.is_ticked(id) and minutes_with(chores, carried, id) <= next.minutes {
+    if not ended.is_ticked(id) and fit_in_new_visit(chores, carried[..] + [id], next) {
       carried.push(id)
     }
   }
 
   carried
-}
-
-// The minutes of the basics, the pins and one more chore.
-fn minutes_with(chores: [Chore], pins: [Text], id: Str) -> Int {
-  chores.sum(it => if it.details.is_basic or pins.has(it.id) or it.id == id {
-    Int(it.details.minutes)
-  } else {
-    0
-  })
 }
 
 spec fn are_skipped_pins(pins: [Text], ended: Visit) -> Bool {
@@ -61,15 +52,14 @@ spec fn are_skipped_pins(pins: [Text], ended: Visit) -> Bool {
 
 // They fit beside the basics, and no other skipped pin would too.
 spec fn fill_the_visit(pins: [Text], chores: [Chore], ended: Visit, minutes: Int) -> Bool {
-  (pins.is_empty()
-      or chores.sum(it => if it.details.is_basic or pins.has(it.id) {
-        Int(it.details.minutes)
-      } else {
-        0
-      }) <= minutes)
-    and every id in ended.pins {
-      ended.is_ticked(id) or pins.has(id) or minutes_with(chores, pins, id) > minutes
-    }
+  (pins.is_empty() or minutes_with_basics(chores, pins) <= minutes) and every id in ended.pins {
+    ended.is_ticked(id) or pins.has(id) or minutes_with_basics(chores, pins + [id]) > minutes
+  }
+}
+
+spec fn minutes_with_basics(chores: [Chore], pins: [Text]) -> Int {
+  chores.sum(it => if pins.has(it.id) { Int(it.details.minutes) } else { 0 })
+    + chores.sum(it => if it.details.is_basic { Int(it.details.minutes) } else { 0 })
 }
 
 spec fn Home.has_labeled_pins(self, skipped_on: Date) -> Bool {

@@ -7,44 +7,6 @@ fn Home.are_pins_locked(self, now: Moment) -> Bool {
   @visit is some(visit) and visit.has_started(now)
 }
 
-pub spec fn Home.has_room_for(self, visit: Visit, chore: Chore) -> Bool {
-  pinned = @chores.filter(it => visit.pins.has(it.id)).sum(it => it.details.minutes)
-  basics = @chores
-    .filter(it => it.details.is_basic and not visit.aside_ids.has(it.id))
-    .sum(it => it.details.minutes)
-  not chore.details.is_basic
-    and visit.pins.size < 3
-    and pinned + basics + chore.details.minutes <= visit.booking.minutes
-}
-
-spec fn Home.has_room_without_basics(self, visit: Visit, chore: Chore) -> Bool {
-  pinned = @chores.filter(it => visit.pins.has(it.id)).sum(it => it.details.minutes)
-  not chore.details.is_basic
-    and visit.pins.size < 3
-    and pinned + chore.details.minutes <= visit.booking.minutes
-}
-
-pub fn Home.pin_refusal(self, visit: Visit, chore: Chore) -> PinRefusal? {
-  claim (result is none) == @has_room_for(visit, chore)
-  claim if result is some(refusal) {
-    refusal.advises_setting_aside() == @has_room_without_basics(visit, chore)
-  }
-
-  (minutes, booked) = (chore.details.minutes, visit.booking.minutes)
-  if chore.details.is_basic { return :basic }
-  if minutes > booked { return :longer_than_visit }
-  after_basics = booked - @kept_basic_minutes(visit)
-  spare = after_basics - @pinned_minutes(visit)
-  aside_helps = visit.pins.size < max_pins and minutes <= booked - @pinned_minutes(visit)
-  if minutes > after_basics {
-    return :longer_than_basics_leave(after_basics, spare, aside_helps)
-  }
-
-  if visit.pins.size >= max_pins { return :too_many }
-  if minutes <= spare { return none }
-  if after_basics < booked { :too_long_with_basics(spare, aside_helps) } else { :too_long(spare) }
-}
-
 pub spec fn Home.takes_pin(self, visit_id: Str, chore_id: Str, now: Moment) -> Bool {
   visit = @visit else return false
   if visit.id != visit_id or visit.has_started(now) { return false }
@@ -73,12 +35,7 @@ pub fn Home.pin(edit self, visit_id: Str, chore_id: Str, now: Moment) -> List<Te
   cost = visit.cost_of_pin(@chores, plan.line_up(@chores, visit.aside_ids), chore_id)
   if visit.pins.has(chore_id) { return cost }
   chore = @chore(chore_id)
-  if @pin_refusal(visit, chore) is some(refusal) {
-    if refusal is :basic | :too_many { fail calls.invalid(refusal.reason()) }
-    needed = @pinned_minutes(visit) + @kept_basic_minutes(visit) + chore.details.minutes
-    fail calls.invalid("{refusal.reason()} This pin would need a visit of {needed} minutes.")
-  }
-
+  @check_room_for(visit, chore)
   spec earlier_pins = visit.pins
   visit.pins.push(chore_id)
   proof pin_adds_its_minutes(@chores, earlier_pins, visit.pins, chore)

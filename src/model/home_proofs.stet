@@ -57,10 +57,10 @@ pub proof fn pins_and_basics_lead(home: Home, visit: Visit) {
   permutation_filter(most_overdue_first(home.chores), home.chores, it => visit.pins.has(it.id))
   prove plan.total_minutes(most_overdue_first(home.chores).filter(it => visit.pins.has(it.id)))
     == plan.total_minutes(pinned)
-  prove plan.total_minutes(pinned) == home.pinned_minutes(visit)
+  prove plan.total_minutes(pinned) == home.load_of(visit).pinned
   prove plan.total_minutes(
     home.chores.filter(it => it.details.is_basic and not visit.aside_ids.has(it.id))
-  ) == home.kept_basic_minutes(visit)
+  ) == home.load_of(visit).kept_basics
   plan.pins_and_basics_are_taken(home.chores, visit.aside_ids, visit.pins, visit.booking.minutes)
 }
 
@@ -99,17 +99,20 @@ proof fn carried_pins_fill(home: Home, undated: [Chore], ended: Visit, next: Vis
   require fill_the_visit(next.pins, undated, ended, next.booking.minutes)
 
   claim home.has_carried_over(ended)
-  claim if rules.basics_fit(home) and rules.no_basic_is_pinned(home) { rules.pins_fit(home) }
+  claim if rules.basics_fit(home) { rules.pins_fit(home) }
 
-  minutes_add_up(undated, home.chores, next, "")
+  same_minutes(undated, home.chores, next.pins)
   prove every chore in home.chores {
     if rules.chore_ids_differ(home)
-        and minutes_with(undated, next.pins, chore.id) > next.booking.minutes {
+        and not next.pins.has(chore.id)
+        and minutes_with_basics(undated, next.pins + [chore.id]) > next.booking.minutes {
       not home.has_room_for(next, chore)
     }
   } by {
-    minutes_add_up(undated, home.chores, next, chore.id)
-    if rules.chore_ids_differ(home) { only_one_has_the_id(home.chores, chore) }
+    same_minutes(undated, home.chores, next.pins + [chore.id])
+    if not next.pins.has(chore.id) {
+      pin_adds_its_minutes(home.chores, next.pins, next.pins + [chore.id], chore)
+    }
   }
 }
 
@@ -121,35 +124,14 @@ spec fn differ_only_in_dates(before: [Chore], after: [Chore]) -> Bool {
   }
 }
 
-proof fn minutes_add_up(undated: [Chore], chores: [Chore], next: Visit, id: Text) {
-  require differ_only_in_dates(undated, chores), next.aside_ids.is_empty()
+proof fn same_minutes(undated: [Chore], chores: [Chore], pins: [Text]) {
+  require differ_only_in_dates(undated, chores)
 
-  spec pinned = chores.filter(it => next.pins.has(it.id)).sum(it => it.details.minutes)
-  spec basics = chores
-    .filter(it => it.details.is_basic and not next.aside_ids.has(it.id))
-    .sum(it => it.details.minutes)
-  claim minutes_with(undated, next.pins, id)
-    <= pinned + basics + chores.filter(it => it.id == id).sum(it => it.details.minutes)
-  claim if chores.all(it => not (it.details.is_basic and next.pins.has(it.id))) {
-    pinned + basics == undated.sum(it => if it.details.is_basic or next.pins.has(it.id) {
-      Int(it.details.minutes)
-    } else {
-      0
-    })
-  }
+  claim minutes_with_basics(undated, pins) == minutes_with_basics(chores, pins)
 
   if chores.size > 0 {
-    minutes_add_up(undated[..chores.size - 1], chores[..chores.size - 1], next, id)
+    same_minutes(undated[..chores.size - 1], chores[..chores.size - 1], pins)
   }
-}
-
-proof fn only_one_has_the_id(chores: [Chore], chore: Chore) {
-  require chores.all_distinct(it => it.id), chores.has(chore)
-
-  claim chores.filter(it => it.id == chore.id).sum(it => it.details.minutes)
-    == chore.details.minutes
-
-  pin_adds_its_minutes(chores, [], [chore.id], chore)
 }
 
 proof fn fewer_minutes_left(planned: [Chore], before: [Chore], after: [Chore]) {

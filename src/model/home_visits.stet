@@ -16,19 +16,8 @@ pub fn Home.book(edit self, new_id: Str, booking: Booking, now: Moment) {
     fail calls.invalid("That day has already passed.", field: "day")
   }
 
-  if @visit is some(begun) and begun.work is some(work) {
-    if begun.booking.day != booking.day {
-      fail calls.invalid("This visit is under way. To move it, undo its start.", field: "day")
-    }
-
-    // If the pins and the basics need even longer, that's the figure to give.
-    planned = plan.total_minutes(work.plan.remaining(@chores))
-    if booking.minutes < planned and planned >= @minutes_needed(begun) {
-      fail calls.invalid(
-        "This visit is under way, and its checklist takes {planned} minutes.",
-        field: "minutes",
-      )
-    }
+  if @visit is some(begun) and begun.work is not none and begun.booking.day != booking.day {
+    fail calls.invalid("This visit is under way. To move it, undo its start.", field: "day")
   }
 
   before = copy self

@@ -159,7 +159,7 @@ pub fn Home.finish(edit self, visit_id: Str, note: Note, next_id: Str, now: Mome
   @latest_visit_days.truncate(max_visits_a_day)
   @chores = @chores.map(it => if work.done_ids.has(it.id) { it.done_on(work.day) } else { it })
   prove differ_only_in_dates(old @chores, @chores)
-  prove @all_basic_minutes() == (old self).all_basic_minutes()
+  prove @load_of(visit).all_basics == (old self).load_of(visit).all_basics
   carried = pins.map(chore_id => CarriedPin { chore_id, skipped_on: work.day })
   @visit = visit.booking.next(work.day, today).map(booking => {
     Visit { id: next_id, booking, starts_at: @start_of(booking), pins, carried }
