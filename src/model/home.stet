@@ -2,8 +2,10 @@
 // rules that tie its parts together can be stated on its type.
 part home_basics
 part home_carry_over
+part home_carry_over_proofs
 part home_chores
 part home_clients
+part home_finish
 part home_fit
 part home_pins
 part home_proofs

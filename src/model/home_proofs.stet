@@ -1,8 +1,7 @@
-// What follows from a home's pins and basics fitting in its visit. Nothing here runs.
+// What's true of the plan in any home that can be saved. Nothing here runs.
 part of home
 
-// In any home that can be saved, a client gets every chore that they pinned, and no chore is
-// planned twice.
+// A client gets every chore that they pinned, and no chore is planned twice.
 pub proof fn pins_are_honored(home: Home, visit: Visit) {
   require rules.can_be_planned(home), identical(home.visit, some(visit))
 
@@ -92,47 +91,7 @@ pub proof fn start_keeps_the_plan(
   prove identical(fixed.chores.filter(it => plan.includes(chores, it.id)), fixed.chores)
 }
 
-// The pins to carry are chosen before the ticked chores are dated, which changes no minutes.
-proof fn carried_pins_fill(home: Home, undated: [Chore], ended: Visit, next: Visit) {
-  require identical(home.visit, some(next)), next.aside_ids.is_empty()
-  require differ_only_in_dates(undated, home.chores), are_skipped_pins(next.pins, ended)
-  require fill_the_visit(next.pins, undated, ended, next.booking.minutes)
-
-  claim home.has_carried_over(ended)
-  claim if rules.basics_fit(home) { rules.pins_fit(home) }
-
-  same_minutes(undated, home.chores, next.pins)
-  prove every chore in home.chores {
-    if rules.chore_ids_differ(home)
-        and not next.pins.has(chore.id)
-        and minutes_with_basics(undated, next.pins + [chore.id]) > next.booking.minutes {
-      not home.has_room_for(next, chore)
-    }
-  } by {
-    same_minutes(undated, home.chores, next.pins + [chore.id])
-    if not next.pins.has(chore.id) {
-      pin_adds_its_minutes(home.chores, next.pins, next.pins + [chore.id], chore)
-    }
-  }
-}
-
-spec fn differ_only_in_dates(before: [Chore], after: [Chore]) -> Bool {
-  before.size == after.size and every i, chore in before {
-    after[i].id == chore.id
-      and after[i].details.minutes == chore.details.minutes
-      and after[i].details.is_basic == chore.details.is_basic
-  }
-}
-
-proof fn same_minutes(undated: [Chore], chores: [Chore], pins: [Text]) {
-  require differ_only_in_dates(undated, chores)
-
-  claim minutes_with_basics(undated, pins) == minutes_with_basics(chores, pins)
-
-  if chores.size > 0 {
-    same_minutes(undated[..chores.size - 1], chores[..chores.size - 1], pins)
-  }
-}
+// ## Lemmas about minutes
 
 proof fn fewer_minutes_left(planned: [Chore], before: [Chore], after: [Chore]) {
   require every chore in after { before.has(chore) }

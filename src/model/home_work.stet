@@ -77,98 +77,3 @@ pub fn Home.tick(edit self, visit_id: Str, chore_id: Str, is_done: Bool) {
 }
 
 fn work_of(visit: Visit) -> Work { visit.work else fail calls.invalid("Start the visit first.") }
-
-// Records what was done, and books the next visit if this one repeats, with the pins it skipped.
-pub fn Home.finish(edit self, visit_id: Str, note: Note, next_id: Str, now: Moment) -> Report {
-  claim @chores.size == (old @chores).size
-  claim every i, chore in old @chores {
-    (old @visit is some(ended) and ended.is_ticked(chore.id)) or identical(@chores[i], chore)
-  }
-
-  claim if succeeds {
-    old @visit is some(ended) and ended.work is some(done) and every i, chore in old @chores {
-      if done.done_ids.has(chore.id) { identical(@chores[i], chore.done_on(done.day)) }
-    }
-  }
-
-  claim identical(self, Home {
-    ..old self,
-    chores: @chores,
-    visit: @visit,
-    latest_visit_days: @latest_visit_days,
-  })
-
-  claim if succeeds { old @visit is some(ended) and ended.id == visit_id }
-  claim if succeeds {
-    old @visit is some(ended)
-      and ended.work is some(done)
-      and result.visit_id == visit_id
-      and result.is_true_to(old @chores, ended, done)
-  }
-
-  claim if succeeds and @visit is some(next) {
-    next.id != visit_id and next.aside_ids.is_empty() and next.work is none
-  }
-
-  claim if succeeds {
-    old @visit is some(ended) and @has_carried_over(ended) and @has_labeled_pins(result.day)
-  }
-
-  claim if succeeds { @pins().size <= (old self).pins().size }
-  claim if succeeds { result.carried_ids == (@visit?.pins else []) }
-
-  // That's what the Finish dialog was told.
-  claim if succeeds {
-    old @visit is some(ended)
-      and if (old self).date_at(now) returns day {
-        result.carried_ids == pins_to_carry(old @chores, ended, day)
-      }
-  }
-
-  // The marks are drawn on skipped lines, so each pin that wasn't ticked needs one.
-  claim if succeeds and rules.can_be_planned(old self) {
-    old @visit is some(ended) and every pin in ended.pins {
-      ended.is_ticked(pin) or result.skipped.any(it => it.chore_id == pin and it.was_pinned)
-    }
-  }
-
-  claim if succeeds and rules.can_be_planned(old self) {
-    every id in result.carried_ids { result.skipped.any(it => it.chore_id == id) }
-  }
-
-  // No pin keeps a visit from being finished.
-  claim succeeds == (old @visit is some(ended) and ended.id == visit_id and ended.work is not none)
-  claim if succeeds and @visit is some(next) { next.booking.day > result.day }
-  claim if succeeds { rules.starts_as_booked(self) }
-  claim if succeeds and rules.can_be_planned(old self) { rules.can_be_planned(self) }
-
-  if next_id == visit_id { panic("each visit has an id of its own") }
-  visit = @visit_with_id(visit_id)
-  work = work_of(visit)
-  finished = Report(@chores, visit, work, note)
-  proof if rules.can_be_planned(self) { pins_are_honored(self, visit) }
-  prove if rules.can_be_planned(self) {
-    every pin in visit.pins {
-      visit.is_ticked(pin) or finished.skipped.any(it => it.chore_id == pin)
-    }
-  }
-
-  today = @date_at(now)
-  pins = pins_to_carry(@chores, visit, today)
-  @latest_visit_days.insert(0, work.day)
-  @latest_visit_days.truncate(max_visits_a_day)
-  @chores = @chores.map(it => if work.done_ids.has(it.id) { it.done_on(work.day) } else { it })
-  prove differ_only_in_dates(old @chores, @chores)
-  prove @load_of(visit).all_basics == (old self).load_of(visit).all_basics
-  carried = pins.map(chore_id => CarriedPin { chore_id, skipped_on: work.day })
-  @visit = visit.booking.next(work.day, today).map(booking => {
-    Visit { id: next_id, booking, starts_at: @start_of(booking), pins, carried }
-  })
-
-  prove if rules.chore_ids_differ(old self) { rules.chore_ids_differ(self) }
-  prove if rules.pins_are_on_chores(old self) { rules.pins_are_on_chores(self) }
-  prove if rules.basics_fit(old self) { rules.basics_fit(self) }
-  prove if rules.no_basic_is_pinned(old self) { rules.no_basic_is_pinned(self) }
-  proof if @visit is some(next) { carried_pins_fill(self, old @chores, visit, next) }
-  Report { ..finished, carried_ids: pins }
-}

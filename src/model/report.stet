@@ -29,8 +29,15 @@ pub data Report {
 // Everyone in the home may see all of a report, so it's sent just as it's saved.
 pub Report is Json
 
-pub fn Report.new(chores: [Chore], visit: Visit, work: Work, note: Note) -> Report {
+pub fn Report.new(
+  chores: [Chore],
+  visit: Visit,
+  work: Work,
+  carried_ids: [Text],
+  note: Note,
+) -> Report {
   claim result.is_true_to(chores, visit, work) and result.visit_id == visit.id
+  claim result.carried_ids == carried_ids
   claim every missed in result.skipped { plan.includes(work.plan.chores, missed.chore_id) }
   claim every chore in work.plan.remaining(chores) {
     work.done_ids.has(chore.id) or result.skipped.any(it => it.chore_id == chore.id)
@@ -46,6 +53,7 @@ pub fn Report.new(chores: [Chore], visit: Visit, work: Work, note: Note) -> Repo
     set_aside: chores
       .filter(it => visit.aside_ids.has(it.id) and not work.done_ids.has(it.id))
       .map(it => line(it, visit)),
+    carried_ids,
     note,
   }
 }
