@@ -41,8 +41,9 @@ pub fn can_still_be_planned(before: Home?, after: Home?) -> Bool {
   can_be_planned(home) or (before is some(was) and not can_be_planned(was))
 }
 
-// This doesn't call `Home.check_fit`, or a slip there would change the rule along with the code.
-pub fn pins_fit(home: Home) -> Bool {
+// This counts the basics that aren't set aside. It doesn't call home_fit.stet, or a slip there
+// would change the rule along with the code.
+pub fn pins_and_basics_fit(home: Home) -> Bool {
   visit = home.visit else return true
   home.chores.sum(it => if visit.pins.has(it.id) { Int(it.details.minutes) } else { 0 })
       + home.chores.sum(it => {
@@ -56,7 +57,7 @@ pub fn pins_fit(home: Home) -> Bool {
 }
 
 // The visit after this one has them all back.
-pub fn basics_fit(home: Home) -> Bool {
+pub fn all_basics_fit(home: Home) -> Bool {
   visit = home.visit else return true
   home.chores.sum(it => if it.details.is_basic { Int(it.details.minutes) } else { 0 })
     <= visit.booking.minutes
@@ -117,8 +118,8 @@ pub fn fixed_plan_is_sound(home: Home) -> Bool {
 pub fn can_be_planned(home: Home) -> Bool {
   chore_ids_differ(home)
     and pins_are_on_chores(home)
-    and pins_fit(home)
-    and basics_fit(home)
+    and pins_and_basics_fit(home)
+    and all_basics_fit(home)
     and no_basic_is_pinned(home)
     and only_basics_are_aside(home)
     and fixed_plan_is_sound(home)

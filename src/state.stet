@@ -108,127 +108,118 @@ pub State is saved_state.Stored {
   keeps_jobs = true
 
   // This runs after every change, whichever mutation made it. If a rule is broken, nothing is
-  // saved.
+  // saved. Each rule's `proved require` has it proved of every mutation as well.
   fn rules(before: State, after: State, edit tx: saved_state.Tx) {
     State { names, homes, reports } = after
+    (user_id, now) = (tx.user_id, tx.now)
 
-    only_own_name = names.all_changes(before.names, (user_id, _, _) => user_id == tx.user_id)
-    kept_only_own_name = tx.keeps_rule("nobody can set someone else's name", only_own_name)
-    proved require kept_only_own_name
+    only_own_name = tx.keeps_rule(
+      "nobody can set someone else's name",
+      names.all_changes(before.names, (id, _, _) => id == user_id),
+    )
+    proved require only_own_name
 
     // The other rules can't look inside a row that has the wrong owner, and would let it through.
-    well_filed = homes.all_changes(before.homes, (id, _, row) => row is none or row?.owner == id)
-      and reports.all_changes(before.reports, (key, _, row) => row is none or row?.owner == key.0)
-    kept_well_filed = tx.keeps_rule("each row is filed under its own home", well_filed)
-    proved require kept_well_filed
-
-    only_cleaner = homes.all_changes(before.homes, (id, old_row, new_row) => {
-      reader = private_rows.read_as(id)
-      rules.is_theirs_to_change(tx.user_id, inside(old_row, reader), inside(new_row, reader))
-    })
-
-    kept_only_cleaner = tx.keeps_rule(
-      "only its cleaner can change a home, apart from its pins, what's set aside and its clients",
-      only_cleaner,
+    well_filed = tx.keeps_rule(
+      "each row is filed under its own home",
+      homes.all_changes(before.homes, (id, _, row) => row is none or row?.owner == id)
+        and reports.all_changes(
+          before.reports,
+          (key, _, row) => row is none or row?.owner == key.0,
+        ),
     )
-    proved require kept_only_cleaner
+    proved require well_filed
 
-    only_invited = homes.all_changes(before.homes, (id, old_row, new_row) => {
-      reader = private_rows.read_as(id)
-      (was, home) = (inside(old_row, reader), inside(new_row, reader))
-      rules.clients_were_invited(tx.user_id, tx.now, was, home)
-    })
+    only_cleaner = tx.keeps_rule(
+      "only its cleaner can change a home, apart from its pins, what's set aside and its clients",
+      all_homes(before, after, (was, home) => rules.is_theirs_to_change(user_id, was, home)),
+    )
+    proved require only_cleaner
 
-    kept_only_invited =
-      tx.keeps_rule("a new client uses up an invitation from the cleaner", only_invited)
-    proved require kept_only_invited
+    only_invited = tx.keeps_rule(
+      "a new client uses up an invitation from the cleaner",
+      all_homes(before, after, (was, home) => rules.clients_were_invited(user_id, now, was, home)),
+    )
+    proved require only_invited
 
     // A proof has to start from any rows at all. `invariants` makes sure that they start out sound.
-    pins_fit = homes.all_changes(before.homes, (id, old_row, new_row) => {
-      reader = private_rows.read_as(id)
-      rules.can_still_be_planned(inside(old_row, reader), inside(new_row, reader))
-    })
+    can_still_be_planned = tx.keeps_rule(
+      "the pins, the basics and the plan still fit in the visit",
+      all_homes(before, after, rules.can_still_be_planned),
+    )
+    proved require can_still_be_planned
 
-    kept_pins_fit =
-      tx.keeps_rule("the pins, the basics and the plan still fit in the visit", pins_fit)
-    proved require kept_pins_fit
+    pins_stay_locked = tx.keeps_rule(
+      "pins don't change once the visit has started",
+      all_homes(before, after, (was, home) => rules.pins_stay_locked(now, was, home)),
+    )
+    proved require pins_stay_locked
 
-    pins_locked = homes.all_changes(before.homes, (id, old_row, new_row) => {
-      reader = private_rows.read_as(id)
-      rules.pins_stay_locked(tx.now, inside(old_row, reader), inside(new_row, reader))
-    })
+    labels_follow_pins = tx.keeps_rule(
+      "a carried pin is labeled until it's unpinned",
+      all_homes(before, after, rules.labels_follow_pins),
+    )
+    proved require labels_follow_pins
 
-    kept_pins_locked = tx.keeps_rule("pins don't change once the visit has started", pins_locked)
-    proved require kept_pins_locked
+    asides_are_chosen = tx.keeps_rule(
+      "a basic is only set aside by choice, while the pins are open",
+      all_homes(before, after, (was, home) => rules.asides_are_chosen(now, was, home)),
+    )
+    proved require asides_are_chosen
 
-    labels_kept = homes.all_changes(before.homes, (id, old_row, new_row) => {
-      reader = private_rows.read_as(id)
-      rules.labels_follow_pins(inside(old_row, reader), inside(new_row, reader))
-    })
+    start_is_held = tx.keeps_rule(
+      "Start fixes a visit's plan and its day",
+      all_homes(before, after, rules.start_is_held),
+    )
+    proved require start_is_held
 
-    kept_labels_kept = tx.keeps_rule("a carried pin is labeled until it's unpinned", labels_kept)
-    proved require kept_labels_kept
+    start_follows_booking = tx.keeps_rule(
+      "a visit starts at its booked time in the home's zone",
+      all_homes(before, after, rules.start_follows_booking),
+    )
+    proved require start_follows_booking
 
-    asides_chosen = homes.all_changes(before.homes, (id, old_row, new_row) => {
-      reader = private_rows.read_as(id)
-      rules.asides_are_chosen(tx.now, inside(old_row, reader), inside(new_row, reader))
-    })
+    skipped_chores_stay = tx.keeps_rule(
+      "a chore that a visit didn't do is left as it was",
+      all_homes(before, after, rules.skipped_chores_stay),
+    )
+    proved require skipped_chores_stay
 
-    kept_asides_chosen =
-      tx.keeps_rule("a basic is only set aside by choice, while the pins are open", asides_chosen)
-    proved require kept_asides_chosen
+    only_cleaner_reports = tx.keeps_rule(
+      "only a home's cleaner can add a report",
+      reports.all_changes(before.reports, (key, _, new_row) => {
+        new_row is none
+          or inside(homes.get(key.0), private_rows.read_as(key.0))?.cleaner_id == user_id
+      }),
+    )
+    proved require only_cleaner_reports
 
-    start_held = homes.all_changes(before.homes, (id, old_row, new_row) => {
-      reader = private_rows.read_as(id)
-      rules.start_is_held(inside(old_row, reader), inside(new_row, reader))
-    })
-
-    kept_start_held = tx.keeps_rule("Start fixes a visit's plan and its day", start_held)
-    proved require kept_start_held
-
-    on_time = homes.all_changes(before.homes, (id, old_row, new_row) => {
-      reader = private_rows.read_as(id)
-      rules.start_follows_booking(inside(old_row, reader), inside(new_row, reader))
-    })
-
-    kept_on_time = tx.keeps_rule("a visit starts at its booked time in the home's zone", on_time)
-    proved require kept_on_time
-
-    places_kept = homes.all_changes(before.homes, (id, old_row, new_row) => {
-      reader = private_rows.read_as(id)
-      rules.skipped_chores_stay(inside(old_row, reader), inside(new_row, reader))
-    })
-
-    kept_places_kept =
-      tx.keeps_rule("a chore that a visit didn't do is left as it was", places_kept)
-    proved require kept_places_kept
-
-    by_cleaner = reports.all_changes(before.reports, (key, _, new_row) => {
-      new_row is none
-        or inside(homes.get(key.0), private_rows.read_as(key.0))?.cleaner_id == tx.user_id
-    })
-
-    kept_by_cleaner = tx.keeps_rule("only a home's cleaner can add a report", by_cleaner)
-    proved require kept_by_cleaner
-
-    reports_last = reports.all_changes(before.reports, (key, old_row, new_row) => {
-      old_row is none or (new_row is none and not homes.has(key.0))
-    })
-
-    kept_reports_last =
-      tx.keeps_rule("a visit's report never changes, and only goes with its home", reports_last)
-    proved require kept_reports_last
+    reports_last = tx.keeps_rule(
+      "a visit's report never changes, and only goes with its home",
+      reports.all_changes(before.reports, (key, old_row, new_row) => {
+        old_row is none or (new_row is none and not homes.has(key.0))
+      }),
+    )
+    proved require reports_last
   }
 
   // This runs after every change too, and on all the rows that a new release starts with.
   fn invariants(before: State, after: State, edit checks: saved_state.Checks) {
-    pins_fit = after.homes.all_changes(before.homes, (id, _, new_row) => {
+    can_be_planned = after.homes.all_changes(before.homes, (id, _, new_row) => {
       home = inside(new_row, private_rows.read_as(id)) else return true
       rules.can_be_planned(home)
     })
 
-    checks.guard_rule("the pins, the basics and the plan fit in the visit", pins_fit)
+    checks.guard_rule("the pins, the basics and the plan fit in the visit", can_be_planned)
   }
+}
+
+// Whether a rule holds for each home that has changed. It's given the home as it was and as it is.
+fn all_homes(before: State, after: State, holds: fn(Home?, Home?) -> Bool) -> Bool {
+  after.homes.all_changes(before.homes, (id, old_row, new_row) => {
+    reader = private_rows.read_as(id)
+    holds(inside(old_row, reader), inside(new_row, reader))
+  })
 }
 
 fn inside(row: Private<Home>?, reader: private_rows.Reader) -> Home? { (try row).read(reader) }

@@ -55,7 +55,7 @@ fn Home.visit_open_to_asides(self, id: Str, now: Moment) -> Visit {
 
 // A chore is no longer aside once it has ceased to be a basic, unless Start has fixed that.
 fn Home.keep_only_basics_aside(edit self) {
-  claim if rules.pins_fit(old self) { rules.pins_fit(self) }
+  claim if rules.pins_and_basics_fit(old self) { rules.pins_and_basics_fit(self) }
   claim if @visit?.work is none {
     rules.only_basics_are_aside(self)
   } else {

@@ -19,7 +19,7 @@ proof fn carrying_is_sound(before: Home, home: Home, ended: Visit) {
   prove home.load_of(ended).all_basics == before.load_of(ended).all_basics
   prove if rules.chore_ids_differ(before) { rules.chore_ids_differ(home) }
   prove if rules.pins_are_on_chores(before) { rules.pins_are_on_chores(home) }
-  prove if rules.basics_fit(before) { rules.basics_fit(home) }
+  prove if rules.all_basics_fit(before) { rules.all_basics_fit(home) }
   prove if rules.no_basic_is_pinned(before) { rules.no_basic_is_pinned(home) }
 
   if home.visit is some(next) { carried_pins_fill(home, before.chores, ended, next) }
@@ -31,7 +31,7 @@ proof fn carried_pins_fill(home: Home, undated: [Chore], ended: Visit, next: Vis
   require fill_the_visit(next.pins, undated, ended, next.booking.minutes)
 
   claim home.has_carried_over(ended)
-  claim if rules.basics_fit(home) { rules.pins_fit(home) }
+  claim if rules.all_basics_fit(home) { rules.pins_and_basics_fit(home) }
 
   same_minutes(undated, home.chores, next.pins)
   prove every chore in home.chores {

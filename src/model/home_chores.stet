@@ -59,8 +59,8 @@ pub fn Home.remove_chore(edit self, id: Str) {
   }
 
   @chores.retain(it => it.id != id)
-  prove if rules.pins_fit(old self) { rules.pins_fit(self) }
-  prove if rules.basics_fit(old self) { rules.basics_fit(self) }
+  prove if rules.pins_and_basics_fit(old self) { rules.pins_and_basics_fit(self) }
+  prove if rules.all_basics_fit(old self) { rules.all_basics_fit(self) }
   prove if rules.chore_ids_differ(old self) { rules.chore_ids_differ(self) }
   prove if rules.pins_are_on_chores(old self) { rules.pins_are_on_chores(self) }
   prove if rules.no_basic_is_pinned(old self) { rules.no_basic_is_pinned(self) }

@@ -85,7 +85,9 @@ fn fit_in_new_visit(chores: [Chore], pins: [Text], booking: Booking) -> Bool {
 // Refuses a change that has left the visit too short. `before` is the home without that change.
 fn Home.check_fit(self, before: Home, now: Moment, field: Str? = none) {
   claim succeeds
-    == (rules.pins_fit(self) and rules.basics_fit(self) and rules.fixed_plan_fits(self))
+    == (rules.pins_and_basics_fit(self)
+      and rules.all_basics_fit(self)
+      and rules.fixed_plan_fits(self))
 
   visit = @visit else return
   shortage = @shortage(visit, before, now) else return
@@ -98,7 +100,9 @@ fn Home.shortage(self, visit: Visit, before: Home, now: Moment) -> Shortage? {
   proved require identical(@visit, some(visit))
 
   claim (result is none)
-    == (rules.pins_fit(self) and rules.basics_fit(self) and rules.fixed_plan_fits(self))
+    == (rules.pins_and_basics_fit(self)
+      and rules.all_basics_fit(self)
+      and rules.fixed_plan_fits(self))
   claim if result is some(shortage) and shortage.advises_setting_aside() {
     @fits_if_set_aside_first(visit, before, now)
   }
@@ -145,8 +149,8 @@ spec fn Home.fits_if_set_aside_first(self, visit: Visit, before: Home, now: Mome
         == (visit.aside_ids.has(id)
           or (rules.is_basic(before.chores, id) and not was_aside.has(id)))
     } {
-      rules.basics_fit(self)
-        and rules.pins_fit(Home { ..self, visit: Visit { ..visit, aside_ids } })
+      rules.all_basics_fit(self)
+        and rules.pins_and_basics_fit(Home { ..self, visit: Visit { ..visit, aside_ids } })
     }
   }
 }

@@ -44,7 +44,7 @@ pub fn Home.pin(edit self, visit_id: Str, chore_id: Str, now: Moment) -> List<Te
   prove if rules.chore_ids_differ(old self) { @chores.all_distinct(it => it.id) }
   prove if rules.chore_ids_differ(old self) { rules.chore_ids_differ(self) }
   prove if rules.pins_are_on_chores(old self) { rules.pins_are_on_chores(self) }
-  prove if rules.chore_ids_differ(old self) { rules.pins_fit(self) }
+  prove if rules.chore_ids_differ(old self) { rules.pins_and_basics_fit(self) }
   cost
 }
 

@@ -17,7 +17,9 @@ pub Home is store.Row {
   }
 }
 
-// One that's under way keeps the plan that it was last shown with.
+// One that's under way keeps the plan that it was last shown with. That release had no basics, and
+// planned by `most_overdue_first` alone. `plan.line_up` would give the same order today, but this
+// mustn't follow it if it changes.
 fn upgrade_visit(visit: VisitV1, chores: [Chore]) -> Visit {
   VisitV1 { id, booking, starts_at, pins, work } = visit
   Visit {
