@@ -37,6 +37,14 @@ test "the search finds what the rows say, and not the figures behind them" with 
   })
 }
 
+test "a number in a name is found even if it's typed with a comma" with test_tabs {
+  play(() => {
+    home = elm_road()
+    home.edit_chore("Dust", it => { it.name = "Dust 1000 books" })
+    expect found(home.open(home.cleaner, "chores"), "1,000 dust") == ["Dust 1000 books"]
+  })
+}
+
 test "a search works with the sorting and the room filter, and Reset clears it" with test_tabs {
   play(() => {
     home = elm_road()

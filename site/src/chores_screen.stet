@@ -1,68 +1,21 @@
 // All of a home's chores, in a table that starts with the most overdue.
 import calls
-import fields
 import icons { Icon }
-import locale
-import text_search
-import extra/data_table { DataTable, FilterOption, Query, column }
+import extra/data_table { DataTable, Query }
 import widgets/dialog
 import widgets/menus
-import ../../share/rooms { Room }
-import ../../share/wording
 import ../../src/chores { ListedChore }
 import ../../src/homes
 import ./chore_dialogs { EditChoreDialog, NewChoreDialog }
-import ./chore_parts { BasicBadge, Lateness, RoomIcon, basic_label }
+import ./chore_parts { BasicBadge, Lateness, RoomIcon }
+import ./chore_table { ChoreColumn, Row, column_for, columns }
 import ./home_layout { HomeLayout }
-
-// The table looks for each typed word in the name, the room and `found_in`. That's the cell or the
-// label that has the whole of what's typed, if any does.
-data Row { chore: ListedChore, found_in: Text }
-
-Row is fields.Fields
-
-// The table mustn't search the other columns itself, since it would read the figures behind them.
-fn columns(may_manage: Bool) -> List<data_table.Column> {
-  room_options = Room.all.map(room => FilterOption { value: room.name, label: room.label })
-  var all: List<data_table.Column> = [
-    column("chore.details.name", "Chore", width: 300, cell_class: "wrap", also_shows: ["found_in"]),
-    column("chore.details.room", "Room", options: room_options, cell_class: "wide-only"),
-    column("chore.details.minutes", "Takes", searchable: false),
-    column("chore.details.every_days", "How often", searchable: false),
-    column("chore.details.last_done", "Last done", searchable: false),
-    column("chore.days_overdue", "Today", searchable: false),
-  ]
-
-  if may_manage { all.push(data_table.actions_column("Change")) }
-  all
-}
-
-fn cell_text(chore: ListedChore, field: Str) -> Text {
-  details = chore.details
-  match field {
-    "chore.details.name" => details.name
-    "chore.details.room" => details.room.label
-    "chore.details.minutes" => wording.minutes(details.minutes)
-    "chore.details.every_days" => wording.how_often(details.every_days)
-    "chore.details.last_done" => details.last_done.map(day => locale.date(day)) else "Not yet"
-    else => wording.lateness(chore.days_overdue)
-  }
-}
-
-fn row_for(chore: ListedChore, typed: Str) -> Row {
-  var shown = columns(may_manage: false).map(it => cell_text(chore, it.field))
-  if chore.details.is_basic { shown.push(basic_label) }
-  Row {
-    chore,
-    found_in: shown.first_where(text => text_search.contains(text, typed.trim())) else "",
-  }
-}
 
 view ChoresScreen(home_id: Text) at "/homes/{home_id}/chores" in HomeLayout {
   live home = await Server.homes.one(home_id)
   live listed = await Server.chores.list(home_id)
   var query = Query {}
-  live rows = @listed.map(chore => row_for(chore, @query.search))
+  live rows = @listed.map(chore => Row(chore, @query.search))
   live table = data_table.table(
     @rows,
     row => row.chore.id,
@@ -86,7 +39,7 @@ view ChoresScreen(home_id: Text) at "/homes/{home_id}/chores" in HomeLayout {
       if field == "actions" {
         <RowMenu home_id={home_id} chore={row.chore} on.change={@editing_id = row.chore.id}/>
       } else {
-        <Cell chore={row.chore} field={field}/>
+        <Cell chore={row.chore} column={column_for(field)}/>
       }
     }
   </DataTable>
@@ -98,18 +51,18 @@ view ChoresScreen(home_id: Text) at "/homes/{home_id}/chores" in HomeLayout {
   }
 }
 
-view Cell(chore: ListedChore, field: Str) {
+view Cell(chore: ListedChore, column: ChoreColumn) {
   live details = chore.details
 
-  match field {
-    "chore.details.name" => <span class="named">
+  match column {
+    :chore => <span class="named">
       <RoomIcon room={@details.room}/>
       <span class="labeled">
         <b>{@details.name}</b> if @details.is_basic { <BasicBadge/> }
       </span>
     </span>
-    "chore.days_overdue" => <Lateness days_overdue={chore.days_overdue}/>
-    else => "{cell_text(chore, field)}"
+    :today => <Lateness days_overdue={chore.days_overdue}/>
+    else => "{column.text(chore)}"
   }
 }
 
