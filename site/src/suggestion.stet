@@ -3,10 +3,10 @@ import icons { Icon }
 import ../../share/pin_limits { PinRefusal, max_pins }
 import ../../src/homes { HomeSummary }
 import ../../src/next_visit { NextVisit }
-import ./considering { considering }
+import ./at_risk { LeftOutRow, at_risk }
 import ./pin_row { PinRow }
 
-pub view Suggestion(home: HomeSummary, visit: NextVisit, considered: considering) {
+pub view Suggestion(home: HomeSummary, visit: NextVisit, risk: at_risk) {
   live pin_count = visit.planned.count(it => it.is_pinned)
 
   <div class="halves">
@@ -51,16 +51,7 @@ pub view Suggestion(home: HomeSummary, visit: NextVisit, considered: considering
       if visit.left_out.is_empty() { <p class="empty">"Nothing has to wait."</p> }
       <ol class="rows">
         for item in visit.left_out key item.chore.id {
-          <PinRow
-            home_id={home.id}
-            visit={visit}
-            item={item}
-            data-left-out={item.chore.id}
-            on.pointerenter={considered.enter(:pointer, item.chore.id)}
-            on.focusin={considered.enter(:focus, item.chore.id)}
-            on.pointerleave={considered.leave(:pointer)}
-            on.focusout={considered.leave(:focus)}
-          />
+          <LeftOutRow home_id={home.id} visit={visit} item={item} risk={risk}/>
         }
       </ol>
     </section>

@@ -16,7 +16,7 @@ fn rems_needed(name: Str) -> F64 {
 }
 
 // The list below the bar says the same in words, so screen readers skip this. `at_risk` names the
-// chores that a pin would push out.
+// chores to cross out, which at_risk.stet decides.
 pub view TimeBar(planned: [VisitChore], booked: Int, at_risk: [Text]) {
   <div class="time-bar" aria-hidden="true">
     for item in planned key item.chore.id {

@@ -2,9 +2,9 @@
 import icons { Icon }
 import ../../src/homes { HomeSummary }
 import ../../src/next_visit
+import ./at_risk { at_risk }
 import ./booking_dialogs { BookDialog }
 import ./checklist { Checklist }
-import ./considering { considering }
 import ./home_layout { HomeLayout }
 import ./suggestion { Suggestion }
 import ./visit_card { VisitCard }
@@ -13,18 +13,15 @@ import ./waiting_longest { WaitingLongestLink }
 view VisitScreen(home_id: Text) at "/homes/{home_id}/visit" in HomeLayout {
   live home = await Server.homes.one(home_id)
   live next = await Server.next_visit.show(home_id)
-  live considered = considering(@next)
+  live risk = at_risk(@next)
 
   if @next is some(visit) {
-    at_risk = visit.left_out.first_where(
-      it => it.chore.id == @considered.chore_id and not visit.has_started
-    )?.pushes_out else []
-    <VisitCard home={@home} visit={visit} at_risk={at_risk} key={visit.id}/>
+    <VisitCard home={@home} visit={visit} at_risk={@risk.names} key={visit.id}/>
     <WaitingLongestLink home_id={home_id}/>
     if visit.is_under_way {
       <Checklist home={@home} visit={visit}/>
     } else {
-      <Suggestion home={@home} visit={visit} considered={@considered}/>
+      <Suggestion home={@home} visit={visit} risk={@risk}/>
     }
   } else {
     <NoVisit home={@home}/>
