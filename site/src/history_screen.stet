@@ -47,7 +47,13 @@ view ReportCard(report: Report) {
     if not report.done.is_empty() { <Chips class="were-done" lines={report.done}/> }
     if not report.skipped.is_empty() {
       <h4 class="muted">"Skipped"</h4>
-      <Chips class="were-skipped" lines={report.skipped} carried_ids={report.carried_ids}/>
+      <Chips class="were-skipped" lines={report.skipped}>
+        view mark(line) {
+          if line.was_pinned {
+            <CarryMark is_carried={report.carried_ids.has(line.chore_id)}/>
+          }
+        }
+      </Chips>
     }
     if not report.set_aside.is_empty() {
       <h4 class="muted">"Set aside"</h4>
@@ -61,8 +67,8 @@ view ReportCard(report: Report) {
   </article>
 }
 
-// The skipped lines come with `carried_ids`, and each pin among them says what became of it.
-view Chips(lines: [ReportLine], carried_ids: [Text]? = none, ...ul) {
+// `mark` is drawn after each name.
+view Chips(lines: [ReportLine], mark: view(ReportLine) = view(_line) {}, ...ul) {
   <ul ...>
     for line in lines {
       <li class="room-{line.room.name}">
@@ -70,14 +76,16 @@ view Chips(lines: [ReportLine], carried_ids: [Text]? = none, ...ul) {
           <span role="img" aria-label="Pinned"><Icon name={icons.pin}/></span>
         }
         {line.name}
-        if line.was_pinned and carried_ids is some(ids) {
-          if ids.has(line.chore_id) {
-            <small class="carried">"Carried over"</small>
-          } else {
-            <small class="left-behind">"Not carried over"</small>
-          }
-        }
+        mark(line)
       </li>
     }
   </ul>
+}
+
+view CarryMark(is_carried: Bool) {
+  if is_carried {
+    <small class="carried">"Carried over"</small>
+  } else {
+    <small class="left-behind">"Not carried over"</small>
+  }
 }
