@@ -3,7 +3,6 @@ import calls { Edit, Seen }
 import tasks
 import test_tabs { css }
 import server/scenarios { becomes_true, kill, wait }
-import ./basics
 import ./chores
 import ./homes
 import ./main { play }
