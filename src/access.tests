@@ -250,17 +250,13 @@ const only_for_cleaners = """
 
 // This makes the calls whose arguments the test can't work out by itself.
 fn play_a_visit(home: TestHome, name: HomeName) {
-  TestHome { id, cleaner } = home.booked()
-  for chore_name in [name, "Spare"] {
-    cleaner.send(Server.chores.add(id, weekly(chore_name, 30, 1)))
-  }
-
-  spare = home.chore("Spare")
-  _ = cleaner.send(Server.chores.update(id, spare.id, Edit.of(spare.details, spare.details)))
-  cleaner.send(Server.chores.remove(id, spare.id, Seen.of(spare.details)))
-  cleaner.send(Server.visits.cancel(id, home.visit().id, Seen.of(on_day(1))))
+  cleaner = home.booked().cleaner
+  for chore_name in [name, "Spare"] { home.add_chore(weekly(chore_name, 30, 1)) }
+  home.edit_chore("Spare", _ => {})
+  home.remove_chore("Spare")
+  home.cancel()
   home.booked().rebook(on_day(20))
-  cleaner.send(Server.chores.add(id, basic("Bins", 5, 1)))
+  home.add_chore(basic("Bins", 5, 1))
   cleaner.send(home.set_aside("Bins"))
   cleaner.send(home.pin(name))
   home.start_and_tick([name], meant: :today)

@@ -1,16 +1,15 @@
 // Leaving a basic out of one visit.
-import calls { Edit, Seen }
+import calls { Edit }
 import tasks
 import test_tabs { css }
-import server/scenarios { becomes_true, kill, wait }
+import server/scenarios { becomes_true, wait }
 import ./chores
 import ./homes
 import ./main { play }
 import ./model/chore { ChoreDetails, basic, march }
 import ./model/home { HomeDetails }
 import ./model/visit { Booking }
-import ./scene { TestHome, elm_road, on_day }
-import ./visits
+import ./scene { TestHome, elm_road, on_day, restart_server }
 
 with scenarios
 
@@ -33,8 +32,7 @@ test "a client has the windows instead of the vacuuming, and changes their mind"
     ann.send(home.pin("Windows"))
     expect home.plan() == "Windows, Toilet: 155"
     expect home.visit().planned[0].pushes_out == ["Bath", "Mop", "Dust"]
-    kill()
-    scenarios.start([])
+    restart_server()
     expect home.plan() == "Windows, Toilet: 155" and aside(home) == ["Vacuum"]
 
     expect ann.send(home.put_back("Vacuum")) fails e
@@ -80,8 +78,7 @@ test "a basic that a change makes can't be set aside first, but one that it leng
     home.cleaner.send(home.pin("Windows"))
     for (minutes, advice) in [(40, unpin_or_set_aside), (41, unpin)] {
       refusal = too_short(155 + minutes, 180, advice)
-      expect home.cleaner.send(Server.chores.add(home.id, basic("Bins", minutes, 0))) fails e
-        and e.message == refusal
+      expect home.add_chore(basic("Bins", minutes, 0)) fails e and e.message == refusal
       expect home.edit_chore("Dust", it => { (it.is_basic, it.minutes) = (true, minutes) }) fails e
         and e.message == refusal
       expect home.edit_chore("Windows", it => { it.minutes += minutes }) fails e
@@ -115,11 +112,11 @@ test "a basic stays aside through a move and with time to spare, but has to fit 
 test "canceling a visit brings its basics back" {
   play(() => {
     home = with_vacuum_aside()
-    home.cleaner.send(Server.visits.cancel(home.id, home.visit().id, Seen.of(on_day(1))))
+    home.cancel()
     home.mark("Windows")
     expect home.booked() fails e
       and e.message == "The basics would need 190 minutes, in a visit of 180."
-    home.cleaner.send(Server.visits.book(home.id, Booking { ..on_day(1), minutes: 190 }))
+    home.book(Booking { ..on_day(1), minutes: 190 })
     expect home.plan() == "Windows, Vacuum, Toilet: 190"
   })
 }
@@ -147,7 +144,7 @@ test "unmarking after Start leaves a chore aside, until the start is undone" {
     home.mark("Vacuum", is_basic: false)
     expect aside(home) == ["Vacuum"]
     if is_marked_again { home.mark("Vacuum") }
-    home.cleaner.send(Server.visits.undo_start(home.id, home.visit().id))
+    home.undo_start()
     expect aside(home).has("Vacuum") == is_marked_again
   })
 }

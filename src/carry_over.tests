@@ -1,14 +1,12 @@
 // Keeping a skipped pin for the next visit.
-import calls { Seen }
 import tasks
 import test_tabs { BrowserTab, css }
-import server/scenarios { kill, wait }
+import server/scenarios { wait }
 import ../share/repeats { Repeat }
-import ./history
 import ./main { play }
 import ./model/chore { march }
 import ./model/visit { Booking, DayMeant }
-import ./scene { TestHome, elm_road, on_day }
+import ./scene { TestHome, elm_road, on_day, restart_server }
 import ./visits
 
 with scenarios
@@ -33,7 +31,7 @@ fn with_oven_skipped() -> TestHome {
 
 // The skipped chores that the latest report marks "Carried over".
 fn marked(home: TestHome) -> List<Text> {
-  report = home.cleaner.send(Server.history.list(home.id, none)).reports[0]
+  report = home.latest_report()
   report.skipped.filter(it => report.carried_ids.has(it.chore_id)).map(it => it.name)
 }
 
@@ -42,10 +40,7 @@ test "a skipped pin goes over to the next visit, and outlasts a restart and a mo
     home = with_oven_skipped()
     expect home.visit().booking.day == march(8)
     expect home.chore("Oven").details.last_done == march(-6)
-    if each(false, true) {
-      kill()
-      scenarios.start([])
-    }
+    if each(false, true) { restart_server() }
 
     if each(false, true) { home.rebook(on_day(9)) }
     expect home.plan() == "Oven, Vacuum, Toilet, Mop, Dust: 175" and home.pinned() == ["Oven"]
@@ -194,7 +189,7 @@ test "a visit that doesn't repeat carries nothing to one that's booked by hand" 
     for target in ["Finish", "Past visits"] { tab.click(target) }
     expect tab.texts(css(".were-skipped li:has([aria-label=Pinned])")) == ["Oven Not carried over"]
     expect not tab.is_visible("Carried over")
-    home.cleaner.send(Server.visits.book(home.id, on_day(8)))
+    home.book(on_day(8))
     expect home.pinned().is_empty()
   })
 }
@@ -202,8 +197,9 @@ test "a visit that doesn't repeat carries nothing to one that's booked by hand" 
 test "canceling a visit drops its carried pins" {
   play(() => {
     home = with_oven_skipped()
-    home.cleaner.send(Server.visits.cancel(home.id, home.visit().id, Seen.of(on_day(8))))
-    home.cleaner.send(Server.visits.book(home.id, on_day(8)))
+    expect home.visit().booking == on_day(8)
+    home.cancel()
+    home.book(on_day(8))
     expect home.pinned().is_empty()
   })
 }

@@ -146,15 +146,13 @@ test "a screen that's out of date can't overwrite or remove a chore" {
 test "chores have different names, and there's a limit on them" {
   play(() => {
     home = elm_road()
-    expect home.cleaner.send(Server.chores.add(home.id, weekly(" OVEN", 5, 0))) fails e
+    expect home.add_chore(weekly(" OVEN", 5, 0)) fails e
       and e.message == "This home already has a chore with that name."
     for number in 6..120 {
-      home.cleaner.send(
-        Server.chores.add(home.id, weekly(ChoreName.of("{number}") else never, 5, 0))
-      )
+      home.add_chore(weekly(ChoreName.of("{number}") else never, 5, 0))
     }
 
-    expect home.cleaner.send(Server.chores.add(home.id, weekly("More", 5, 0))) fails e
+    expect home.add_chore(weekly("More", 5, 0)) fails e
       and e.message == "A home can have up to 120 chores."
   })
 }
@@ -170,9 +168,7 @@ test "a ticked chore can't be removed, which would leave the visit unable to fin
   play(() => {
     home = elm_road().booked()
     home.start_and_tick(["Oven"])
-    oven = home.chore("Oven")
-    expect home.cleaner.send(Server.chores.remove(home.id, oven.id, Seen.of(oven.details))) fails e
-      and e.message.starts_with("That chore is ticked.")
+    expect home.remove_chore("Oven") fails e and e.message.starts_with("That chore is ticked.")
     home.cleaner.send(home.finish())
   })
 }

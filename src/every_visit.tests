@@ -1,12 +1,10 @@
 // The chores that are done at every visit.
 import test_tabs { css }
 import server/scenarios { wait }
-import ./chores
 import ./main { play }
 import ./model/chore { basic }
 import ./model/visit { Booking }
 import ./scene { elm_road, on_day }
-import ./visits
 
 with scenarios
 
@@ -58,7 +56,7 @@ test "with no visit booked the basics have no limit, but a booking has to hold t
     home.mark("Windows")
     expect home.booked() fails e
       and e.message == "The basics would need 190 minutes, in a visit of 180."
-    home.cleaner.send(Server.visits.book(home.id, Booking { ..on_day(1), minutes: 190 }))
+    home.book(Booking { ..on_day(1), minutes: 190 })
     expect home.plan() == "Windows, Vacuum, Toilet: 190"
   })
 }
@@ -78,8 +76,7 @@ test "a refusal gives the minutes needed, and advises nothing that's locked" {
     need = "The pinned chores and the basics would need"
     one_over = "{need} 101 minutes, in a visit of 100.{advice}"
 
-    expect home.cleaner.send(Server.chores.add(home.id, basic("Bins", 1, 0))) fails e
-      and e.message == one_over
+    expect home.add_chore(basic("Bins", 1, 0)) fails e and e.message == one_over
     expect home.edit_chore("Toilet", it => { it.minutes = 16 }) fails e and e.message == one_over
     expect home.edit_chore("Oven", it => { it.minutes = 51 }) fails e and e.message == one_over
     expect home.mark("Dust") fails e
@@ -109,7 +106,7 @@ test "a visit that's under way has to hold both its checklist and the basics as 
       and e.message == "The basics would need 165 minutes, in a visit of 10."
     home.rebook(Booking { ..on_day(1), minutes: 165 })
     expect home.plan() == "Vacuum, Toilet, Bath, Mop: 155"
-    home.cleaner.send(Server.visits.undo_start(home.id, home.visit().id))
+    home.undo_start()
     expect home.plan() == "Vacuum, Toilet: 165"
   })
 }

@@ -107,8 +107,8 @@ fn play_trick(home: TestHome, trick: Trick) {
   match trick {
     :book_today => home.rebook(Booking { ..visit.booking, day: visit.today })
     :book_afresh => {
-      rosa.send(Server.visits.cancel(home.id, visit.id, Seen.of(visit.booking)))
-      rosa.send(Server.visits.book(home.id, Booking { ..visit.booking, day: visit.today }))
+      home.cancel()
+      home.book(Booking { ..visit.booking, day: visit.today })
     }
     :move_east | :move_west => {
       was = rosa.send(Server.homes.one(home.id)).details

@@ -1,8 +1,8 @@
 import test_tabs { css, open_blank_tab }
-import server/scenarios { anonymous, kill, start }
+import server/scenarios { anonymous }
 import ./account { join_by_form, joined }
 import ./main { play }
-import ./scene { elm_road }
+import ./scene { elm_road, restart_server }
 import ./overview
 
 with scenarios
@@ -32,8 +32,7 @@ test "a home is added once, even if the call is repeated after a crash" {
     rosa = joined("rosa")
     same_call = rosa.with_header("idempotency-key", "first-home")
     id = same_call.send(Server.homes.add(HomeDetails { name: "Elm Road" }))
-    kill()
-    start([])
+    restart_server()
     expect same_call.send(Server.homes.add(HomeDetails { name: "Elm Road" })) == id
     expect rosa.send(Server.overview.list()).size == 1
     expect joined("mal").send(Server.overview.list()).is_empty()

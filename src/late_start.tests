@@ -2,10 +2,8 @@
 import tasks
 import test_tabs { css }
 import server/scenarios { TestClient, becomes_true, wait }
-import ./history
 import ./main { play }
 import ./model/chore { march }
-import ./pins
 import ./scene { TestHome, elm_road, on_day }
 import ./visits
 
@@ -52,7 +50,7 @@ test "a missed visit that was done on its booked day keeps that date" with test_
     tab.click("Oven")
     home.cleaner.send(home.finish())
 
-    expect home.cleaner.send(Server.history.list(home.id, none)).reports[0].day == march(1)
+    expect home.latest_report().day == march(1)
     expect home.chore("Oven").details.last_done == march(1)
     expect home.visit().booking.day == march(8)
   })
@@ -65,7 +63,7 @@ test "a late start keeps its day when Finish comes later, and the series keeps i
     home.start_and_tick(["Bath"], meant: :today)
     wait(24h)
     home.cleaner.send(home.finish())
-    expect home.cleaner.send(Server.history.list(home.id, none)).reports[0].day == march(2)
+    expect home.latest_report().day == march(2)
     expect home.chore("Bath").details.last_done == march(2)
     expect home.visit().booking.day == march(8)
   })
@@ -129,8 +127,7 @@ test "of two starts that are sent at once for different days, one is refused" {
       statuses = tasks.map_index(2, i => home.cleaner.post_call(starts[i]).status())
       expect statuses.sorted() == [200, 400]
       home.cleaner.send(home.finish())
-      expect home.cleaner.send(Server.history.list(home.id, none)).reports[0].day
-        == march(if statuses[0] == 200 { 1 } else { 2 })
+      expect home.latest_report().day == march(if statuses[0] == 200 { 1 } else { 2 })
     })
   })
 }
@@ -190,8 +187,7 @@ test "a client is told why a missed visit takes no pins" with test_tabs {
     ]
 
     expect not tab.is_visible("Pin Dust") and not tab.is_visible("Unpin Oven")
-    unpin = Server.pins.unpin(home.id, home.visit().id, home.chore("Oven").id)
-    for call in [home.pin("Dust"), unpin] {
+    for call in [home.pin("Dust"), home.unpin("Oven")] {
       expect ann.send(call) fails e and e.message.starts_with("The visit has started")
     }
   })

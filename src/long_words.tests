@@ -1,5 +1,4 @@
 // Whatever a person typed has to wrap, however long its words are.
-import calls { Seen }
 import test_tabs { BrowserTab, css, role }
 import server/scenarios { becomes_true, wait }
 import ./account { joined }
@@ -10,7 +9,6 @@ import ./main { play }
 import ./model/chore { basic, weekly }
 import ./model/home { HomeDetails }
 import ./scene { TestHome, on_day }
-import ./visits
 
 with scenarios
 
@@ -131,7 +129,8 @@ test "the longest words wrap on each of a client's screens and dialogs" with tes
     expect tab.is_visible(css(".unfinished"))
     home.start_and_tick([long("Dust")], meant: :today)
     home.cleaner.send(home.finish(note: long("Note", 1_000)))
-    home.cleaner.send(Server.visits.cancel(home.id, home.visit().id, Seen.of(on_day(8))))
+    expect home.visit().booking == on_day(8)
+    home.cancel()
     press_each(tab, width, ["Past visits", "Chores", "Next visit"])
     expect tab.is_visible("No visit is booked")
   })

@@ -1,12 +1,12 @@
 import calls { Edit }
 import tasks
 import test_tabs { css }
-import server/scenarios { becomes_true, kill, start, wait }
+import server/scenarios { becomes_true, wait }
 import ./main { play }
 import ./model/chore { weekly }
 import ./model/home { HomeDetails }
 import ./model/visit { Booking }
-import ./scene { elm_road, on_day }
+import ./scene { elm_road, on_day, restart_server }
 import ./chores
 import ./homes
 import ./visits
@@ -89,15 +89,12 @@ test "a fourth pin is refused" {
 test "the cleaner can't squeeze out a pin by changing the visit or the chore" {
   play(() => {
     home = elm_road().booked()
-    (rosa, oven) = (home.cleaner, home.chore("Oven"))
     home.client("ann").send(home.pin("Oven"))
     expect home.rebook(Booking { ..on_day(1), minutes: 49 }) fails e
       and e.message.contains("pinned")
-    longer = Edit.of(oven.details, weekly("Oven", 181, 0))
-    expect rosa.send(Server.chores.update(home.id, oven.id, longer)) fails e
+    expect home.edit_chore("Oven", it => { it.minutes = 181 }) fails e
       and e.message.contains("pinned")
-    expect rosa.send(Server.chores.remove(home.id, oven.id, Seen.of(oven.details))) fails e
-      and e.message.contains("pinned")
+    expect home.remove_chore("Oven") fails e and e.message.contains("pinned")
     home.rebook(on_day(4))
     expect home.pinned() == ["Oven"]
   })
@@ -162,8 +159,7 @@ test "a pin is saved once on a bad network, and outlasts a restart" with test_ta
     tab.set_network(each(:lost_request(1), :lost_reply(1)))
     tab.click("Pin Oven")
     expect becomes_true(45s, () => tab.is_visible("1 of 3 pins used"))
-    kill()
-    start([])
+    restart_server()
     expect home.pinned() == ["Oven"]
   })
 }
@@ -175,8 +171,7 @@ test "pins lock at the booked time in the home's zone, even if the cleaner press
     wait(6h - 1m)
     ann.send(home.pin("Oven"))
     wait(1m)
-    unpin = Server.pins.unpin(home.id, home.visit().id, home.chore("Oven").id)
-    for call in [home.pin("Dust"), unpin] {
+    for call in [home.pin("Dust"), home.unpin("Oven")] {
       expect ann.send(call) fails e
         and e.message == "The visit has started, so its pins can't be changed."
     }
@@ -213,7 +208,7 @@ test "a missed visit's pins open again only if the cleaner moves it to a later t
     wait(2h)
     home.rebook(Booking { ..on_day(1), minutes: 200 })
     home.start_and_tick([])
-    home.cleaner.send(Server.visits.undo_start(home.id, home.visit().id))
+    home.undo_start()
     expect ann.send(home.pin("Oven")) fails e and e.message.starts_with("The visit has started")
     home.rebook(on_day(2))
     ann.send(home.pin("Oven"))

@@ -1,15 +1,14 @@
 // Plays generated steps on the real server and on a plain model that's written from NOTES.md. A
 // server that refused everything would keep most of the proved rules, and this would notice.
-import calls { Edit, Seen }
+import calls { Seen }
 import server/scenarios { TestClient, anonymous, as_user, wait }
 import ./account
 import ./basics
 import ./chores
-import ./history
 import ./main { play }
 import ./model/chore { ChoreDetails, ChoreName, Minutes, march }
 import ./model/visit { Booking, DayMeant }
-import ./next_visit
+import ./next_visit { NextVisit }
 import ./overview
 import ./pins
 import ./scene { TestHome, elm_road, on_day }
@@ -407,9 +406,8 @@ fn signed_in(name: Str) -> TestClient {
 
 // Returns the refusal's words, or none if the step was accepted.
 fn try_step(home: TestHome, ann: TestClient, step: Step, today: Int) -> Text? {
-  (id, rosa) = (home.id, home.cleaner)
-  visit = rosa.send(Server.next_visit.show(id))
-  (visit_id, booking) = (visit?.id else "", visit?.booking else on_day(1))
+  visit = home.cleaner.send(Server.next_visit.show(home.id))
+  if step is :pin(_) and visit is none { return "" }
   if step is :resize(job, _)
       | :redate(job, _)
       | :mark(job, _)
@@ -423,50 +421,37 @@ fn try_step(home: TestHome, ann: TestClient, step: Step, today: Int) -> Text? {
     if not home.chores().any(it => it.details.name == job.title) { return "" }
   }
 
-  reply = match step {
-    :pass(days) => {
-      wait(24h * days)
-      return none
-    }
-    :add(job) => rosa.post_call(Server.chores.add(id, ChoreDetails {
-      name: job.title,
-      minutes: job.minutes,
-      every_days: 7,
-    }))
-    :resize(job, length) => {
-      was = home.chore(job.title)
-      change = Edit.of(was.details, ChoreDetails { ..was.details, minutes: length.minutes })
-      rosa.post_call(Server.chores.update(id, was.id, change))
-    }
-    :redate(job, days) => {
-      was = home.chore(job.title)
-      redated = ChoreDetails { ..was.details, last_done: march(today - 3 * days) }
-      rosa.post_call(Server.chores.update(id, was.id, Edit.of(was.details, redated)))
-    }
-    :mark(job, is_basic) => {
-      was = home.chore(job.title)
-      marked = ChoreDetails { ..was.details, is_basic }
-      rosa.post_call(Server.chores.update(id, was.id, Edit.of(was.details, marked)))
-    }
-    :remove(job) => {
-      was = home.chore(job.title)
-      rosa.post_call(Server.chores.remove(id, was.id, Seen.of(was.details)))
-    }
-    :pin(_) if visit is none => return ""
-    :pin(job) => ann.post_call(home.pin(job.title))
-    :unpin(job) => ann.post_call(Server.pins.unpin(id, visit_id, home.chore(job.title).id))
-    :set_aside(job) =>
-      ann.post_call(Server.basics.set_aside(id, visit_id, home.chore(job.title).id))
-    :put_back(job) => ann.post_call(Server.basics.put_back(id, visit_id, home.chore(job.title).id))
+  take_step(home, ann, visit, step, today) catch refusal {
+    expect refusal.status == 400
+    return refusal.message
+  }
+
+  none
+}
+
+// The scene's helpers need a booked visit, and here the server has to refuse a call if there's
+// none.
+fn take_step(home: TestHome, ann: TestClient, visit: NextVisit?, step: Step, today: Int) {
+  (id, rosa) = (home.id, home.cleaner)
+  (visit_id, booking) = (visit?.id else "", visit?.booking else on_day(1))
+  match step {
+    :pass(days) => wait(24h * days)
+    :add(job) =>
+      home.add_chore(ChoreDetails { name: job.title, minutes: job.minutes, every_days: 7 })
+    :resize(job, length) => home.edit_chore(job.title, it => { it.minutes = length.minutes })
+    :redate(job, days) =>
+      home.edit_chore(job.title, it => { it.last_done = march(today - 3 * days) })
+    :mark(job, is_basic) => home.mark(job.title, is_basic)
+    :remove(job) => home.remove_chore(job.title)
+    :pin(job) => ann.send(home.pin(job.title))
+    :unpin(job) => ann.send(Server.pins.unpin(id, visit_id, home.chore(job.title).id))
+    :set_aside(job) => ann.send(Server.basics.set_aside(id, visit_id, home.chore(job.title).id))
+    :put_back(job) => ann.send(Server.basics.put_back(id, visit_id, home.chore(job.title).id))
     :book(days, length) => {
       wanted = Booking { ..on_day(today + days), minutes: length.minutes }
-      if visit is none {
-        rosa.post_call(Server.visits.book(id, wanted))
-      } else {
-        rosa.post_call(Server.visits.rebook(id, visit_id, Edit.of(booking, wanted)))
-      }
+      if visit is none { home.book(wanted) } else { home.rebook(wanted) }
     }
-    :cancel => rosa.post_call(Server.visits.cancel(id, visit_id, Seen.of(booking)))
+    :cancel => rosa.send(Server.visits.cancel(id, visit_id, Seen.of(booking)))
     :start(answer) => {
       meant: DayMeant? = match answer {
         :nothing => none
@@ -474,17 +459,13 @@ fn try_step(home: TestHome, ann: TestClient, step: Step, today: Int) -> Text? {
         :today => :today
       }
 
-      rosa.post_call(Server.visits.start(id, visit_id, meant))
+      rosa.send(Server.visits.start(id, visit_id, meant))
     }
-    :undo_start => rosa.post_call(Server.visits.undo_start(id, visit_id))
+    :undo_start => rosa.send(Server.visits.undo_start(id, visit_id))
     :tick(job, is_done) =>
-      rosa.post_call(Server.visits.tick(home.chore(job.title).id, id, visit_id, is_done))
-    :finish =>
-      rosa.post_call(Server.visits.finish(id, visit_id, Seen.of(visit?.done_ids else []), ""))
+      rosa.send(Server.visits.tick(home.chore(job.title).id, id, visit_id, is_done))
+    :finish => rosa.send(Server.visits.finish(id, visit_id, Seen.of(visit?.done_ids else []), ""))
   }
-
-  expect reply.status() is 200 | 400
-  if reply.status() == 200 { none } else { reply.text_at("message") }
 }
 
 fn titles(jobs: [Job]) -> List<Text> { jobs.map(it => Text(it.title)) }
@@ -499,7 +480,7 @@ fn check_screens(home: TestHome, ann: TestClient, model: PlainHome) {
     == line.first_where(it => it.due < model.today)?.job.title
 
   if model.reports.last() is some(expected) {
-    report = ann.send(Server.history.list(home.id, none)).reports[0]
+    report = home.latest_report(reader: ann)
     expect report.day == march(expected.day)
     expect report.done.map(it => (it.name, it.minutes)) == expected.done
     expect report.skipped.map(it => (it.name, it.minutes)) == expected.skipped

@@ -2,14 +2,16 @@
 import calls { Edit, ExportCall, Seen }
 import test_tabs { BrowserTab }
 import time { TimeOfDay }
-import server/scenarios { TestClient }
+import server/scenarios { TestClient, kill, start }
 import ./account { joined }
 import ./basics
 import ./chores { ListedChore }
 import ./clients
+import ./history
 import ./homes
 import ./model/chore { ChoreDetails, basic, march, weekly }
 import ./model/home { HomeDetails, Note }
+import ./model/report { Report }
 import ./model/visit { Booking, DayMeant }
 import ./next_visit { NextVisit }
 import ./pins
@@ -38,10 +40,7 @@ pub fn elm_road(zone: Str = "UTC") -> TestHome {
 
 // Adds Vacuum and then Toilet, which is the more overdue of the two.
 pub fn TestHome.with_basics(self) -> TestHome {
-  for details in [basic("Vacuum", 35, -4), basic("Toilet", 15, -1)] {
-    @cleaner.send(Server.chores.add(@id, details))
-  }
-
+  for details in [basic("Vacuum", 35, -4), basic("Toilet", 15, -1)] { @add_chore(details) }
   self
 }
 
@@ -53,6 +52,10 @@ pub fn TestHome.chores(self) -> List<ListedChore> { @cleaner.send(Server.chores.
 
 pub fn TestHome.chore(self, name: Str) -> ListedChore {
   copy (@chores().first_where(it => it.details.name == name) else panic("there's no such chore"))
+}
+
+pub fn TestHome.add_chore(self, details: ChoreDetails) {
+  @cleaner.send(Server.chores.add(@id, details))
 }
 
 pub fn TestHome.edit_chore(self, name: Str, make_edit: fn(edit ChoreDetails)) {
@@ -78,9 +81,11 @@ pub fn on_day(day: Int) -> Booking {
 
 // The visit starts an hour after the scene does. Bath, Mop, Dust and Beds take 170 of its minutes.
 pub fn TestHome.booked(self) -> TestHome {
-  @cleaner.send(Server.visits.book(@id, on_day(1)))
+  @book(on_day(1))
   self
 }
+
+pub fn TestHome.book(self, booking: Booking) { @cleaner.send(Server.visits.book(@id, booking)) }
 
 pub fn TestHome.visit(self) -> NextVisit {
   @cleaner.send(Server.next_visit.show(@id)) else panic("no visit is booked")
@@ -95,6 +100,11 @@ pub fn TestHome.plan(self) -> Text {
 pub fn TestHome.rebook(self, booking: Booking) {
   visit = @visit()
   _ = @cleaner.send(Server.visits.rebook(@id, visit.id, Edit.of(visit.booking, booking)))
+}
+
+pub fn TestHome.cancel(self) {
+  visit = @visit()
+  @cleaner.send(Server.visits.cancel(@id, visit.id, Seen.of(visit.booking)))
 }
 
 pub fn TestHome.new_code(self) -> Text {
@@ -141,8 +151,23 @@ pub fn TestHome.start_and_tick(self, names: [Str], meant: DayMeant? = none) {
   }
 }
 
+pub fn TestHome.undo_start(self) { @cleaner.send(Server.visits.undo_start(@id, @visit().id)) }
+
 // The call that the Finish button would make now.
 pub fn TestHome.finish(self, note: Note = "") -> ExportCall<()> {
   visit = @visit()
   Server.visits.finish(@id, visit.id, Seen.of(visit.done_ids), note)
+}
+
+// The first page of past visits, as the cleaner or someone else is sent it.
+pub fn TestHome.reports(self, reader: TestClient? = none) -> List<Report> {
+  (reader else @cleaner).send(Server.history.list(@id, none)).reports
+}
+
+pub fn TestHome.latest_report(self, reader: TestClient? = none) -> Report { @reports(reader)[0] }
+
+// Kills the server, and starts it again on what it had saved.
+pub fn restart_server() {
+  kill()
+  start([])
 }

@@ -2,9 +2,7 @@
 import test_tabs { css }
 import server/scenarios { wait }
 import ./account { joined }
-import ./chores
 import ./clients
-import ./history
 import ./main { play }
 import ./model/chore { ChoreDetails, march }
 import ./model/visit { Booking }
@@ -92,7 +90,7 @@ test "a visit that's started a week early dates its work, and its skipped pin, t
     wait(24h * 7 + 3h)
     tab = home.open(home.cleaner, "visit")
     for target in ["Bath", "Finish visit", "Finish"] { tab.click(target) }
-    expect home.cleaner.send(Server.history.list(home.id, none)).reports[0].day == march(1)
+    expect home.latest_report().day == march(1)
     expect home.chore("Bath").details.last_done == march(1)
     expect home.visit().booking.day == march(15)
     expect home.plan() == "Oven, Vacuum, Toilet, Mop, Dust: 175"
@@ -105,7 +103,7 @@ test "a new chore is found by its name and room or by one cell, even a hidden on
   play(() => {
     home = elm_road().with_basics().booked()
     cafe = ChoreDetails { name: "Café table", room: :kitchen, minutes: 10, every_days: 14 }
-    home.cleaner.send(Server.chores.add(home.id, cafe))
+    home.add_chore(cafe)
     tab = home.open(home.cleaner, "chores")
     for typed in ["cafe", "CAFÉ kitchen", "not yet", "2 weeks"] {
       tab.type("Search", typed)

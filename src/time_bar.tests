@@ -5,7 +5,6 @@ import ./account { sign_in_by_form }
 import ./main { play }
 import ./model/chore { march }
 import ./scene { TestHome, elm_road }
-import ./visits
 
 with scenarios
 
@@ -147,7 +146,7 @@ fn take_step(home: TestHome, tab: BrowserTab, has_mouse: Bool, step: Step) {
     :start_and_undo => {
       home.start_and_tick([])
       wait(1s)
-      home.cleaner.send(Server.visits.undo_start(home.id, home.visit().id))
+      home.undo_start()
     }
     // A home can only have five visits in a day.
     :start_and_finish if home.visit().booking.day == march(29) => {}

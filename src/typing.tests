@@ -1,7 +1,6 @@
 // The two long texts that a cleaner writes mustn't be lost by a step away from their forms.
 import test_tabs { BrowserTab }
 import server/scenarios
-import ./history
 import ./main { play }
 import ./scene { elm_road }
 
@@ -48,8 +47,7 @@ test "a note reaches its own visit's report and no other, wherever the cleaner g
     if detour is not :reload { tab.back() }
     tab.click("Finish visit")
     tab.click("Finish")
-    expect home.cleaner.send(Server.history.list(home.id, none)).reports.map(it => it.note)
-      == ["The tap leaks."]
+    expect home.reports().map(it => it.note) == ["The tap leaks."]
 
     tab.click("Start visit")
     tab.click("Start today")

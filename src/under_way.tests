@@ -1,13 +1,11 @@
 // What becomes of a visit's plan once the cleaner has pressed Start.
 import test_tabs { css }
-import server/scenarios { kill, wait }
-import ./chores
-import ./history
+import server/scenarios { wait }
 import ./main { play }
 import ./model/chore { ChoreDetails, march, weekly }
 import ./model/visit { Booking }
 import ./overview
-import ./scene { elm_road, on_day }
+import ./scene { elm_road, on_day, restart_server }
 
 with scenarios
 
@@ -17,11 +15,8 @@ test "a chore that's added during a visit waits under \"If there's time\"" with 
     home = elm_road().booked()
     (rosa, ann) = (home.cleaner, home.client("ann"))
     home.start_and_tick(["Bath", "Mop"])
-    rosa.send(Server.chores.add(home.id, weekly("Garage", 130, 40)))
-    if each(false, true) {
-      kill()
-      scenarios.start([])
-    }
+    home.add_chore(weekly("Garage", 130, 40))
+    if each(false, true) { restart_server() }
 
     for person in [rosa, ann] {
       tab = home.open(person, "visit")
@@ -34,7 +29,7 @@ test "a chore that's added during a visit waits under \"If there's time\"" with 
     }
 
     rosa.send(home.finish())
-    report = ann.send(Server.history.list(home.id, none)).reports[0]
+    report = home.latest_report(reader: ann)
     expect report.done.map(it => it.name) == ["Bath", "Mop"]
     expect report.skipped.map(it => it.name) == ["Dust", "Beds"]
     expect home.visit().booking.day == march(8)
@@ -47,9 +42,9 @@ test "a late finish doesn't report as skipped a chore that was added since" {
     home = elm_road().booked()
     home.start_and_tick(["Bath", "Mop"])
     wait(24h * 7)
-    home.cleaner.send(Server.chores.add(home.id, weekly("Sink", 10, 40)))
+    home.add_chore(weekly("Sink", 10, 40))
     home.cleaner.send(home.finish())
-    report = home.cleaner.send(Server.history.list(home.id, none)).reports[0]
+    report = home.latest_report()
     expect report.day == march(1) and report.skipped.map(it => it.name) == ["Dust", "Beds"]
     expect home.visit().booking.day == march(8)
   })
@@ -115,14 +110,14 @@ test "a new name or room shows at once, and a removed chore leaves the list besi
 
     home.edit_chore("Beds", it => { it.name = "Linen" })
     home.remove_chore("Dust")
-    home.cleaner.send(Server.chores.add(home.id, weekly("Dust", 30, 5)))
+    home.add_chore(weekly("Dust", 30, 5))
     stove = home.visit().planned[0]
     expect stove.chore.details == ChoreDetails { ..weekly("Stove", 50, 0), room: :kitchen }
     expect stove.pushes_out == ["Linen"]
     expect home.cleaner.send(Server.overview.list())[0].pinned == ["Stove"]
 
     home.cleaner.send(home.finish())
-    report = home.cleaner.send(Server.history.list(home.id, none)).reports[0]
+    report = home.latest_report()
     expect report.done.map(it => "{it.name}, {it.room.name}, {it.minutes}")
       == ["Stove, kitchen, 50"]
     expect home.chore("Stove").details == ChoreDetails {

@@ -1,8 +1,8 @@
 import test_tabs { BrowserTab, css }
-import server/scenarios { becomes_true, kill, wait }
+import server/scenarios { becomes_true, wait }
 import ./main { play }
 import ./model/chore { march }
-import ./scene { elm_road, on_day }
+import ./scene { elm_road, on_day, restart_server }
 import ./next_visit
 
 with scenarios
@@ -53,8 +53,7 @@ test "a screen that's out of date can't book over a visit, or cancel one that ha
   play(() => {
     home = elm_road().booked()
     (rosa, visit) = (home.cleaner, home.visit())
-    expect rosa.send(Server.visits.book(home.id, on_day(9))) fails e
-      and e.message == "The next visit is already booked."
+    expect home.book(on_day(9)) fails e and e.message == "The next visit is already booked."
     home.rebook(on_day(5))
     expect rosa.send(Server.visits.cancel(home.id, visit.id, Seen.of(visit.booking))) fails e
       and e.code == "changed_elsewhere"
@@ -97,11 +96,9 @@ test "ticks need a started visit, outlast a crash, and aren't lost to an undo" {
     expect rosa.send(Server.visits.tick(home.chore("Mop").id, home.id, visit_id, true)) fails e
       and e.message == "Start the visit first."
     home.start_and_tick(["Mop"])
-    kill()
-    scenarios.start([])
+    restart_server()
     rosa.send(Server.visits.start(home.id, visit_id, none))
-    expect rosa.send(Server.visits.undo_start(home.id, visit_id)) fails e
-      and e.message.contains("ticked")
+    expect home.undo_start() fails e and e.message.contains("ticked")
     expect home.visit().planned.map(it => it.is_done) == [false, true, false, false]
   })
 }
