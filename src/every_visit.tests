@@ -1,10 +1,10 @@
 // The chores that are done at every visit.
 import test_tabs { css }
-import server/scenarios { wait }
+import server/scenarios
 import ./main { play }
 import ./model/chore { basic }
 import ./model/visit { Booking }
-import ./scene { elm_road, on_day }
+import ./scene { Stage, elm_road, on_day }
 
 with scenarios
 
@@ -61,8 +61,6 @@ test "with no visit booked the basics have no limit, but a booking has to hold t
   })
 }
 
-type Stage = open | time_has_come | under_way
-
 test "a refusal gives the minutes needed, and advises nothing that's locked" {
   set_time_limit(2m)
   stage = each(Stage.open, :time_has_come, :under_way)
@@ -70,8 +68,7 @@ test "a refusal gives the minutes needed, and advises nothing that's locked" {
     home = elm_road().with_basics().booked()
     home.rebook(Booking { ..on_day(1), minutes: 100 })
     home.cleaner.send(home.pin("Oven"))
-    if stage is :time_has_come { wait(1h) }
-    if stage is :under_way { home.start_and_tick([]) }
+    home.reach(stage)
     advice = if stage is :open { " Unpin a chore or set a basic aside first." } else { "" }
     need = "The pinned chores and the basics would need"
     one_over = "{need} 101 minutes, in a visit of 100.{advice}"

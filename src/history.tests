@@ -5,7 +5,7 @@ import ./homes
 import ./main { play }
 import ./model/home { HomeDetails }
 import ./model/visit { Booking }
-import ./scene { TestHome, elm_road }
+import ./scene { Stage, TestHome, elm_road }
 import ./visits
 
 with scenarios
@@ -32,9 +32,8 @@ test "a client sees what was done and skipped, and what has been waiting longest
 test "the next visit's screen links to what has been waiting longest" with test_tabs {
   play(() => {
     home = elm_road()
-    stage = each("not booked", "booked", "under way")
-    if stage != "not booked" { _ = home.booked() }
-    if stage == "under way" { home.start_and_tick([]) }
+    stage: Stage? = each(none, :open, :under_way)
+    if stage is some(reached) { home.booked().reach(reached) }
     tab = home.open(home.client("ann"), "visit")
     tab.click("Waiting longest")
     expect tab.texts(css(".waiting b")) == ["Bath", "Mop", "Dust", "Beds"]

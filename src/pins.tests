@@ -6,7 +6,7 @@ import ./main { play }
 import ./model/chore { weekly }
 import ./model/home { HomeDetails }
 import ./model/visit { Booking }
-import ./scene { elm_road, on_day, restart_server }
+import ./scene { Stage, elm_road, on_day, restart_server }
 import ./chores
 import ./homes
 import ./visits
@@ -40,20 +40,13 @@ test "a client sees what a pin would push out, pins it, and changes their mind" 
   })
 }
 
-type Stage = booked | time_has_come | under_way
-
 test "everyone is shown what a pin pushed out, at each stage of a visit" with test_tabs {
   set_time_limit(2m)
   play(() => {
     home = elm_road().booked()
     ann = home.client("ann")
     ann.send(home.pin("Oven"))
-    match each(Stage.booked, :time_has_come, :under_way) {
-      :booked => {}
-      :time_has_come => wait(1h)
-      :under_way => home.start_and_tick(["Mop"])
-    }
-
+    home.reach(each(Stage.open, :time_has_come, :under_way), ticked: ["Mop"])
     tab = home.open(if each(true, false) { ann } else { home.cleaner }, "visit")
     expect tab.is_visible("Pushed out “Dust” and “Beds”")
   })

@@ -2,7 +2,7 @@
 import calls { Edit, ExportCall, Seen }
 import test_tabs { BrowserTab }
 import time { TimeOfDay }
-import server/scenarios { TestClient, kill, start }
+import server/scenarios { TestClient, kill, start, wait }
 import ./account { joined }
 import ./basics
 import ./chores { ListedChore }
@@ -148,6 +148,17 @@ pub fn TestHome.start_and_tick(self, names: [Str], meant: DayMeant? = none) {
   @cleaner.send(Server.visits.start(@id, visit_id, meant))
   for name in names {
     @cleaner.send(Server.visits.tick(@chore(name).id, @id, visit_id, true))
+  }
+}
+
+pub type Stage = open | time_has_come | under_way
+
+// Takes the visit that `booked` made to that stage. `ticked` only counts if it's under way.
+pub fn TestHome.reach(self, stage: Stage, ticked: [Str] = []) {
+  match stage {
+    :open => {}
+    :time_has_come => wait(1h)
+    :under_way => @start_and_tick(ticked)
   }
 }
 

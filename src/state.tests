@@ -8,7 +8,7 @@ import ./model/visit { CarriedPin, Visit, Work }
 import ./scene { on_day }
 
 // Rosa cleans it, and Ann lives there.
-fn elm_road() -> Home {
+fn empty_home() -> Home {
   Home { cleaner_id: "rosa", details: HomeDetails { name: "Elm Road" }, client_ids: ["ann"] }
 }
 
@@ -16,7 +16,7 @@ fn report_on(day: Int) -> Private<Report> {
   Private("elm", Report { visit_id: "last", day: march(day), done: [], skipped: [], note: "" })
 }
 
-fn is_allowed(user_id: Str, first: Home = elm_road(), make_edit: fn(edit State)) -> Bool {
+fn is_allowed(user_id: Str, first: Home = empty_home(), make_edit: fn(edit State)) -> Bool {
   var before = State {}
   before.save_home("elm", first)
   before.reports.insert(("elm", "last"), report_on(1))
@@ -26,7 +26,7 @@ fn is_allowed(user_id: Str, first: Home = elm_road(), make_edit: fn(edit State))
   tx.broken_rule is none
 }
 
-fn may_change(user_id: Str, first: Home = elm_road(), make_edit: fn(edit Home)) -> Bool {
+fn may_change(user_id: Str, first: Home = empty_home(), make_edit: fn(edit Home)) -> Bool {
   var changed = copy first
   make_edit(edit changed)
   is_allowed(user_id, first, db => db.save_home("elm", changed))
@@ -40,7 +40,7 @@ test "nobody can set someone else's name" {
 test "only its cleaner can add, change or delete a home" {
   user_id = each("rosa", "ann", "mal", "")
   is_cleaner = user_id == "rosa"
-  expect is_allowed(user_id, db => db.save_home("oak", Home { ..elm_road(), client_ids: [] }))
+  expect is_allowed(user_id, db => db.save_home("oak", Home { ..empty_home(), client_ids: [] }))
     == is_cleaner
   expect is_allowed(user_id, db => db.homes.remove("elm")) == is_cleaner
   expect may_change(user_id, home => { home.details.name = "Mine" }) == is_cleaner
@@ -49,7 +49,7 @@ test "only its cleaner can add, change or delete a home" {
 
 test "a new client uses up an invitation from the cleaner" {
   invitation = Invitation { code: "secret", invitee: "Bo", expires_at: Moment.epoch() + 1s }
-  invited = Home { ..elm_road(), invitations: [invitation] }
+  invited = Home { ..empty_home(), invitations: [invitation] }
   expired = Home {
     ..invited,
     invitations: [Invitation { ..invitation, expires_at: Moment.epoch() }],
@@ -60,7 +60,7 @@ test "a new client uses up an invitation from the cleaner" {
   expect not may_change("bo", expired, home => home.admit("bo", "secret"))
   expect not may_change(each("rosa", "ann"), invited, home => home.admit("bo", "secret"))
   expect not may_change("ann", home => home.invitations.push(invitation))
-  expect not is_allowed("rosa", db => db.save_home("oak", elm_road()))
+  expect not is_allowed("rosa", db => db.save_home("oak", empty_home()))
 }
 
 test "only the cleaner or the client themselves can remove a client" {
@@ -69,9 +69,9 @@ test "only the cleaner or the client themselves can remove a client" {
 }
 
 // The oven is pinned, for a visit of 180 minutes.
-fn booked(starts_in: Duration) -> Home {
+fn with_oven_pinned(starts_in: Duration) -> Home {
   Home {
-    ..elm_road(),
+    ..empty_home(),
     chores: [weekly("Oven", 100, 0), weekly("Bath", 80, 0), weekly("Windows", 81, 0)].map(saved),
     visit: Visit {
       id: "next",
@@ -84,7 +84,7 @@ fn booked(starts_in: Duration) -> Home {
 
 // What Start would save for that visit, with these chores ticked.
 fn started(
-  home: Home = booked(1h),
+  home: Home = with_oven_pinned(1h),
   pins: List<Text> = ["Oven"],
   done_ids: List<Text> = [],
 ) -> Work {
@@ -102,67 +102,90 @@ fn may_change_visit(user_id: Str, first: Home, make_edit: fn(edit Visit)) -> Boo
 }
 
 test "the pinned chores fit in the visit" {
-  expect may_change_visit("ann", booked(1h), visit => visit.pins.push("Bath"))
-  expect not may_change_visit("ann", booked(1h), visit => visit.pins.push("Windows"))
-  expect may_change_visit("rosa", booked(1h), visit => { visit.booking.minutes = 100 })
-  expect not may_change_visit("rosa", booked(1h), visit => { visit.booking.minutes = 99 })
-  expect not may_change("rosa", booked(1h), home => { home.chores[0].details.minutes = 181 })
+  expect may_change_visit("ann", with_oven_pinned(1h), visit => visit.pins.push("Bath"))
+  expect not may_change_visit("ann", with_oven_pinned(1h), visit => visit.pins.push("Windows"))
+  expect may_change_visit("rosa", with_oven_pinned(1h), visit => { visit.booking.minutes = 100 })
+  expect not may_change_visit("rosa", with_oven_pinned(1h), visit => { visit.booking.minutes = 99 })
+  expect not may_change("rosa", with_oven_pinned(1h), home => {
+    home.chores[0].details.minutes = 181
+  })
 }
 
 test "the basics fit beside the pins, and none is pinned" {
   position = each(0, 1, 2)
-  is_accepted = may_change("rosa", booked(1h), home => {
+  is_accepted = may_change("rosa", with_oven_pinned(1h), home => {
     home.chores[position].details.minutes = if position == 0 { 5 } else { 79 + position }
     home.chores[position].details.is_basic = true
   })
 
   expect is_accepted == (position == 1)
-  expect not may_change("ann", booked(1h), home => { home.chores[1].details.is_basic = true })
+  expect not may_change("ann", with_oven_pinned(1h), home => {
+    home.chores[1].details.is_basic = true
+  })
 }
 
 test "each pin is on just one of the home's chores" {
-  expect may_change("rosa", booked(1h), home => home.chores.retain(it => it.id != "Bath"))
-  expect not may_change("rosa", booked(1h), home => home.chores.retain(it => it.id != "Oven"))
-  expect not may_change_visit("ann", booked(1h), visit => visit.pins.push("Hob"))
-  expect may_change("rosa", booked(1h), home => home.chores.push(saved(weekly("Hob", 5, 0))))
-  expect not may_change("rosa", booked(1h), home => home.chores.push(saved(weekly("Bath", 5, 0))))
+  expect may_change("rosa", with_oven_pinned(1h), home => home.chores.retain(it => it.id != "Bath"))
+  expect not may_change(
+    "rosa",
+    with_oven_pinned(1h),
+    home => home.chores.retain(it => it.id != "Oven"),
+  )
+  expect not may_change_visit("ann", with_oven_pinned(1h), visit => visit.pins.push("Hob"))
+  expect may_change(
+    "rosa",
+    with_oven_pinned(1h),
+    home => home.chores.push(saved(weekly("Hob", 5, 0))),
+  )
+  expect not may_change(
+    "rosa",
+    with_oven_pinned(1h),
+    home => home.chores.push(saved(weekly("Bath", 5, 0))),
+  )
 }
 
 test "a home whose pins already didn't fit isn't saved again" {
-  var overfull = booked(1h)
+  var overfull = with_oven_pinned(1h)
   overfull.chores[0].details.minutes = 181
   expect not may_change("rosa", overfull, home => { home.details.name = "Mine" })
-  expect not rules.can_still_be_planned(booked(1h), overfull)
+  expect not rules.can_still_be_planned(with_oven_pinned(1h), overfull)
   expect not rules.can_still_be_planned(none, overfull)
 }
 
 test "pins don't change once the visit has started" {
-  expect may_change_visit("ann", booked(1ms), visit => visit.pins.clear())
-  expect not may_change_visit(each("ann", "rosa"), booked(0s), visit => visit.pins.clear())
+  expect may_change_visit("ann", with_oven_pinned(1ms), visit => visit.pins.clear())
+  expect not may_change_visit(
+    each("ann", "rosa"),
+    with_oven_pinned(0s),
+    visit => visit.pins.clear(),
+  )
 
-  var early = booked(1h)
+  var early = with_oven_pinned(1h)
   if edit early.visit is some(begun) { begun.work = started() }
   expect not may_change_visit("ann", early, visit => visit.pins.clear())
 }
 
 test "pins can't be changed along with the visit's id, or with its start" {
-  expect not may_change_visit("rosa", booked(each(0s, 1h)), visit => { visit.id = "other" })
-  expect may_change_visit("rosa", booked(0s), visit => {
+  expect not may_change_visit("rosa", with_oven_pinned(each(0s, 1h)), visit => {
+    visit.id = "other"
+  })
+
+  expect may_change_visit("rosa", with_oven_pinned(0s), visit => {
     visit.id = "other"
     visit.pins.clear()
   })
 
-  expect not may_change_visit("rosa", booked(1h), visit => {
+  expect not may_change_visit("rosa", with_oven_pinned(1h), visit => {
     visit.work = started(pins: [])
     visit.pins.clear()
   })
 
-  expect rules.pins_stay_locked(Moment.epoch(), none, booked(1ms))
-  expect not rules.pins_stay_locked(Moment.epoch(), none, booked(0s))
+  expect rules.pins_stay_locked(Moment.epoch(), none, with_oven_pinned(1ms))
+  expect not rules.pins_stay_locked(Moment.epoch(), none, with_oven_pinned(0s))
 }
 
 fn under_way() -> Home {
-  var home = booked(0s)
+  var home = with_oven_pinned(0s)
   if edit home.visit is some(begun) { begun.work = started() }
   home
 }
@@ -172,8 +195,8 @@ test "a new visit only has pins that the one before it skipped" {
     (under_way(), "Oven", true),
     (under_way(), "Bath", false),
     (with_oven_ticked(), "Oven", false),
-    (booked(0s), "Oven", false),
-    (Home { ..booked(0s), visit: none }, "Oven", false),
+    (with_oven_pinned(0s), "Oven", false),
+    (Home { ..with_oven_pinned(0s), visit: none }, "Oven", false),
   )
   expect may_change("rosa", first, home => { home.visit = next_week(pin) }) == is_skipped
 }
@@ -201,7 +224,7 @@ test "a carried pin arrives with the day that it was skipped" {
 
 test "a label goes with its pin, and nobody can add, change or remove one otherwise" {
   user_id = each("rosa", "ann")
-  first = Home { ..booked(1h), visit: next_week("Oven") }
+  first = Home { ..with_oven_pinned(1h), visit: next_week("Oven") }
   expect may_change_visit(user_id, first, visit => visit.pins.push("Bath"))
   expect may_change_visit(user_id, first, visit => {
     visit.pins.clear()
@@ -211,7 +234,7 @@ test "a label goes with its pin, and nobody can add, change or remove one otherw
   expect not may_change_visit(user_id, first, visit => visit.pins.clear())
   expect not may_change_visit(user_id, first, visit => visit.carried.clear())
   expect not may_change_visit(user_id, first, visit => { visit.carried[0].skipped_on = march(2) })
-  expect not may_change_visit(user_id, booked(1h), visit => {
+  expect not may_change_visit(user_id, with_oven_pinned(1h), visit => {
     visit.carried = next_week("Oven").carried
   })
 }
@@ -223,9 +246,9 @@ fn may_change_work(make_edit: fn(edit Work)) -> Bool {
 }
 
 test "Start saves the plan as it then is, and that plan and its day are left alone" {
-  expect may_change_visit("rosa", booked(0s), visit => { visit.work = started() })
-  expect not may_change_visit("rosa", booked(0s), visit => {
-    visit.work = Work { day: march(1), plan: FixedPlan(booked(0s).chores, ["Oven"], 100) }
+  expect may_change_visit("rosa", with_oven_pinned(0s), visit => { visit.work = started() })
+  expect not may_change_visit("rosa", with_oven_pinned(0s), visit => {
+    visit.work = Work { day: march(1), plan: FixedPlan(with_oven_pinned(0s).chores, ["Oven"], 100) }
   })
 
   expect may_change_work(work => work.done_ids.push("Windows"))
@@ -234,7 +257,7 @@ test "Start saves the plan as it then is, and that plan and its day are left alo
   expect not may_change_work(work => work.plan.costs.clear())
   expect not may_change_work(work => { work.plan.chores[1].details.minutes = 20 })
   expect not may_change_work(work => { work.day = march(2) })
-  expect not rules.start_is_held(each(none, some(elm_road())), under_way())
+  expect not rules.start_is_held(each(none, some(empty_home())), under_way())
 }
 
 test "a fixed plan has its pins and fits, and a chore that has left it can't come back" {
@@ -254,15 +277,15 @@ test "a fixed plan has its pins and fits, and a chore that has left it can't com
 }
 
 // Bath and Windows are basics, and Windows is set aside, since it doesn't fit beside the others.
-fn with_basics(starts_in: Duration) -> Home {
-  var home = booked(starts_in)
+fn with_windows_aside(starts_in: Duration) -> Home {
+  var home = with_oven_pinned(starts_in)
   for edit chore in home.chores { chore.details.is_basic = chore.id != "Oven" }
   if edit home.visit is some(visit) { visit.aside_ids = ["Windows"] }
   home
 }
 
 test "only a basic is aside, and it has to fit when it comes back" {
-  first = with_basics(1h)
+  first = with_windows_aside(1h)
   expect not may_change_visit("ann", first, visit => visit.aside_ids.clear())
   expect not may_change_visit("ann", first, visit => visit.aside_ids.push("Oven"))
   expect not may_change("rosa", first, home => { home.chores[2].details.is_basic = false })
@@ -273,26 +296,29 @@ test "only a basic is aside, and it has to fit when it comes back" {
 test "only the home's people set a basic aside, while the pins are open, and never to make room" {
   user_id = each("rosa", "ann", "mal")
   starts_in = each(0s, 1ms)
-  expect may_change_visit(user_id, with_basics(starts_in), visit => visit.aside_ids.push("Bath"))
-    == (user_id != "mal" and starts_in > 0s)
-  expect not may_change_visit("rosa", with_basics(1h), visit => {
+  expect may_change_visit(
+    user_id,
+    with_windows_aside(starts_in),
+    visit => visit.aside_ids.push("Bath"),
+  ) == (user_id != "mal" and starts_in > 0s)
+  expect not may_change_visit("rosa", with_windows_aside(1h), visit => {
     visit.aside_ids.push("Bath")
     visit.booking.minutes = 170
   })
 
-  expect not may_change("rosa", with_basics(1h), home => {
+  expect not may_change("rosa", with_windows_aside(1h), home => {
     home.chores[1].details.minutes = 90
     if edit home.visit is some(visit) { visit.aside_ids.push("Bath") }
   })
 
-  expect not may_change_visit("rosa", with_basics(1h), visit => {
+  expect not may_change_visit("rosa", with_windows_aside(1h), visit => {
     visit.id = "other"
     visit.pins.clear()
   })
 }
 
 test "unmarking ends a basic's time aside, unless Start has fixed it" {
-  var first = with_basics(0s)
+  var first = with_windows_aside(0s)
   (work, is_under_way) = (started(first), each(false, true))
   if is_under_way and edit first.visit is some(begun) { begun.work = work }
   is_dropped = each(false, true)
@@ -305,7 +331,7 @@ test "unmarking ends a basic's time aside, unless Start has fixed it" {
 }
 
 test "a visit starts at its booked time in the home's zone" {
-  var first = booked(1h)
+  var first = with_oven_pinned(1h)
   first.details.zone = "America/New_York"
   hour_in_utc = each(10, 15)
   is_accepted = may_change_visit("rosa", first, visit => {
@@ -320,10 +346,10 @@ test "a visit starts at its booked time in the home's zone" {
 }
 
 test "a client can change nothing about a visit but its pins and what's aside, and a stranger not even those" {
-  expect not may_change_visit("ann", booked(1h), visit => { visit.starts_at += 1h })
-  expect not may_change_visit("ann", booked(1h), visit => { visit.booking.minutes = 200 })
-  expect not may_change("ann", booked(1h), home => { home.visit = none })
-  expect not may_change_visit("mal", booked(1h), visit => visit.pins.clear())
+  expect not may_change_visit("ann", with_oven_pinned(1h), visit => { visit.starts_at += 1h })
+  expect not may_change_visit("ann", with_oven_pinned(1h), visit => { visit.booking.minutes = 200 })
+  expect not may_change("ann", with_oven_pinned(1h), home => { home.visit = none })
+  expect not may_change_visit("mal", with_oven_pinned(1h), visit => visit.pins.clear())
 }
 
 test "a chore that a visit didn't do is left as it was" {
@@ -337,7 +363,7 @@ test "a chore that a visit didn't do is left as it was" {
 }
 
 fn with_oven_ticked() -> Home {
-  var home = booked(0s)
+  var home = with_oven_pinned(0s)
   if edit home.visit is some(begun) { begun.work = started(done_ids: ["Oven"]) }
   home
 }
@@ -348,7 +374,7 @@ test "the end of a visit can't date a ticked chore back, or touch a chore if it 
     home.chores[0].details.last_done = march(-30)
   })
 
-  expect not may_change("rosa", booked(1h), home => {
+  expect not may_change("rosa", with_oven_pinned(1h), home => {
     home.visit = none
     home.chores[0].details.last_done = march(1)
   })
@@ -359,7 +385,7 @@ type OtherChange = nothing | start | lengthen | unpin | rename
 test "a chore's dates can't change along with anything else" {
   other = each(OtherChange.nothing, :start, :lengthen, :unpin, :rename)
   is_redated = each(false, true)
-  is_accepted = may_change("rosa", booked(1h), home => {
+  is_accepted = may_change("rosa", with_oven_pinned(1h), home => {
     if is_redated { home.chores[1].details.last_done = march(1) }
     if other is :rename { home.details.name = "Oak Lane" }
     work = started(home, done_ids: ["Bath"])
@@ -375,14 +401,17 @@ test "a chore's dates can't change along with anything else" {
 
 test "adding, editing or removing a chore leaves the others' dates and order alone" {
   hob = saved(weekly("Hob", 5, 0))
-  expect not may_change("rosa", booked(1h), home => home.chores.insert(0, hob))
-  expect not may_change("rosa", booked(1h), home => home.chores.swap(1, 2))
-  expect not may_change("rosa", booked(1h), home => { home.chores[1].added_on = march(2) })
-  expect not may_change("rosa", booked(1h), home => {
+  expect not may_change("rosa", with_oven_pinned(1h), home => home.chores.insert(0, hob))
+  expect not may_change("rosa", with_oven_pinned(1h), home => home.chores.swap(1, 2))
+  expect not may_change("rosa", with_oven_pinned(1h), home => {
+    home.chores[1].added_on = march(2)
+  })
+
+  expect not may_change("rosa", with_oven_pinned(1h), home => {
     for edit chore in home.chores { chore.details.last_done = march(1) }
   })
 
-  expect not may_change("rosa", booked(1h), home => {
+  expect not may_change("rosa", with_oven_pinned(1h), home => {
     _ = home.chores.pop()
     home.chores.swap(0, 1)
   })
@@ -404,9 +433,9 @@ test "only a home's cleaner can add a report" {
 }
 
 test "each row is filed under its own home" {
-  expect not is_allowed("mal", db => db.homes.put("oak", Private("ash", elm_road())))
+  expect not is_allowed("mal", db => db.homes.put("oak", Private("ash", empty_home())))
   expect not is_allowed("rosa", db => {
-    db.save_home("oak", Home { ..elm_road(), client_ids: [] })
+    db.save_home("oak", Home { ..empty_home(), client_ids: [] })
     db.reports.put(("oak", "new"), report_on(2))
   })
 }
