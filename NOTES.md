@@ -52,7 +52,6 @@ A basic is a chore that's marked "Every visit".
 
 - Nobody is in charge. Anyone can join, and whoever adds a home is its cleaner. A sign-in lasts 30 days, even if it's in use.
 - An invitation lasts two weeks, and works for whoever has its link. Removing a client withdraws the home's unused links, even if they have just left. A client's own leaving withdraws none.
-- Someone with 100 homes can't add another, but can still accept an invitation. A home has up to 120 chores, 10 clients and 5 visits in a day. A chore or a visit takes up to 12 hours, and a chore repeats within 730 days.
 
 ### Chores, and how overdue they are
 
@@ -96,7 +95,7 @@ A basic is a chore that's marked "Every visit".
 - Ticked chores and the report are dated the day of the start, or the booked day if the cleaner chose that, however late Finish comes. A chore that was last done after that day keeps its date, and one that has no "Last done" and was added after that day is dated the day it was added.
 - A report lists a basic that was set aside as "Set aside", unless it was ticked or removed. A planned basic that isn't ticked is skipped.
 - Finishing a repeating visit books the series' first day after both the booked day and the day that the visit counts for, on its usual weekday. Days that have passed by then are left out.
-- A past visit is kept as long as its home, and can't be changed. To correct a tick, edit the chore's "Last done".
+- To correct a tick once its visit is finished, edit the chore's "Last done".
 
 ### Screens and typing
 
